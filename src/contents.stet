@@ -1,0 +1,79 @@
+// What's known about an event's contents, and how a handler reads them.
+import ./values { Value }
+
+// Fields are named by their keyword or their key. Values that were passed by position are named
+// #1, #2 and so on.
+pub data Contents {
+  fields: Map<Text, Value?> = Map(),  // A field that's none may hold anything, or be missing.
+  is_complete: Bool = false,          // Whether the event is known to have no other fields.
+}
+
+pub const first_position = "#1"
+
+// A field as a handler reads it.
+pub data Field {
+  name: Text,
+  position: Text? = none,   // For a parameter, the name that it has when it's passed by position.
+  fallback: Value? = none,  // What the handler gets if the field is missing, if that's known.
+}
+
+// An expression in a handler.
+pub type Term = literal(Value) | field(Field) | opaque
+
+// Whether a real event with these fields fits what's known.
+pub spec fn Contents.describes(self, actual: Map<Text, Value>) -> Bool {
+  (every name, known in @fields {
+    if known is some(value) { identical(actual.get(name), some(value)) }
+  })
+    and (if @is_complete {
+      every name, _ in actual { @fields.has(name) }
+    })
+}
+
+// Whether the term could have this value when a real event has these fields. A parameter's name
+// and position have to agree, since Python doesn't let a call give it two values.
+pub spec fn Term.could_be(self, actual: Map<Text, Value>, value: Value) -> Bool {
+  match self {
+    :literal(literal) => identical(value, literal)
+    :opaque => true
+    :field(field) => {
+      by_name = actual.get(field.name)
+      by_position = actual.get(field.position else field.name)
+      (if by_name is some(found) { identical(value, found) })
+        and (if by_position is some(found) { identical(value, found) })
+        and (if by_name is none and by_position is none and field.fallback is some(fallback) {
+          identical(value, fallback)
+        })
+    }
+  }
+}
+
+// Returns none if the term's value isn't known.
+pub fn Contents.value_of(self, term: Term) -> Value? {
+  claim every actual: Map<Text, Value> {
+    every value: Value {
+      if @describes(actual) and term.could_be(actual, value) and result is some(known) {
+        identical(known, value)
+      }
+    }
+  }
+
+  match term {
+    :literal(value) => value
+    :opaque => none
+    :field(field) => @read(field)
+  }
+}
+
+fn Contents.read(self, field: Field) -> Value? {
+  if @fields.has(field.name) { return @fields[field.name] }
+  position = field.position else return if @lacks(field.name) { field.fallback } else { none }
+  if @fields.has(position) { return @fields[position] }
+  if @is_complete { field.fallback } else { none }
+}
+
+// Whether the event surely has no such key. A value that was passed by position may be a
+// dictionary itself, with any keys.
+pub fn Contents.lacks(self, key: Str) -> Bool {
+  @is_complete and not @fields.has(key) and not @fields.has(first_position)
+}

@@ -1,0 +1,85 @@
+// The Python literals that an event can carry, and how Python compares them.
+
+// The reader only passes on numbers that an F64 holds exactly.
+pub type Value = text(Text) | number(F64) | flag(Bool) | null
+
+pub type Comparison = equal | same | less | at_most | inside | starts_with | ends_with
+
+// Different values never have the same text, so it can be used as a key.
+pub Value is Shown {
+  fn text(self) -> Text {
+    match self {
+      :text(text) => "\"{text}\""
+      :number(number) => "{number}"
+      :flag(flag) => if flag { "True" } else { "False" }
+      :null => "None"
+    }
+  }
+}
+
+// Reads a value from the command line. Whatever isn't another kind of value is text.
+pub fn parse(word: Str) -> Value {
+  for quote in ["\"", "'"] {
+    if word.strip_prefix(quote)?.strip_suffix(quote) is some(text) { return :text(text) }
+  }
+
+  match word {
+    "True" | "true" => :flag(true)
+    "False" | "false" => :flag(false)
+    "None" | "null" => :null
+    else => if word.to_float() is some(number) { :number(number) } else { :text(word) }
+  }
+}
+
+pub fn Value.is_truthy(self) -> Bool {
+  match self {
+    :text(text) => not text.is_empty()
+    :number(number) => number != 0.0
+    :flag(flag) => flag
+    :null => false
+  }
+}
+
+// In Python, True and False are also the numbers 1 and 0.
+fn Value.as_number(self) -> F64? {
+  match self {
+    :number(number) => number
+    :flag(flag) => if flag { 1.0 } else { 0.0 }
+    :text(_) | :null => none
+  }
+}
+
+// Returns none where Python has no settled answer: `1 < "a"` raises, and `"a" is "a"` varies.
+pub fn compare(left: Value, comparison: Comparison, right: Value) -> Bool? {
+  if comparison is :same {
+    return if left != right { false } else if left is :flag(_) | :null { true } else { none }
+  }
+
+  if left is :text(a) and right is :text(b) { return compare_texts(a, comparison, b) }
+  if left.as_number() is some(a) and right.as_number() is some(b) {
+    return compare_numbers(a, comparison, b)
+  }
+
+  if comparison is :equal { left is :null and right is :null } else { none }
+}
+
+fn compare_texts(left: Str, comparison: Comparison, right: Str) -> Bool? {
+  match comparison {
+    :equal => left == right
+    :less => left < right
+    :at_most => left <= right
+    :inside => right.contains(left)
+    :starts_with => left.starts_with(right)
+    :ends_with => left.ends_with(right)
+    :same => none
+  }
+}
+
+fn compare_numbers(left: F64, comparison: Comparison, right: F64) -> Bool? {
+  match comparison {
+    :equal => left == right
+    :less => left < right
+    :at_most => left <= right
+    :same | :inside | :starts_with | :ends_with => none
+  }
+}
