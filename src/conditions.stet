@@ -11,7 +11,7 @@ pub type Condition =
   | either(Condition, Condition)
 
 // Whether Python could give the condition this outcome when a real event has these fields.
-spec fn Condition.could_give(self, actual: Map<Text, Value>, outcome: Bool) -> Bool {
+pub spec fn Condition.could_give(self, actual: Map<Text, Value>, outcome: Bool) -> Bool {
   match self {
     :truthy(term) => any value: Value {
       term.could_be(actual, value) and value.is_truthy() == outcome

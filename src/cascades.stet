@@ -1,0 +1,102 @@
+// Expands an event into everything that it can set off.
+//
+// The result is a graph with one node for each event and set of known contents. Routes that meet
+// share a node, and a loop is a cycle. Contents only hold values from the scripts or the command
+// line, so there are finitely many nodes.
+import graph
+import ./contents { Contents }
+import ./flow
+import ./scripts { Steps, Subscription, Times }
+
+// What a step comes to for one node's contents. A step that's out of reach is just `next`.
+pub type Move =
+  | next
+  | announce(node: Size, times: Times?)
+  | jump(Size)
+  | fork(Size)  // An unsettled branch, which goes to the next move or to this one.
+
+pub type Moves = List<Move>
+  where every at, move in it {
+    if move is :jump(to) | :fork(to) { at < to <= it.size }
+  }
+
+// One subscription's response to an event, with a move for each of its steps.
+pub data Run { subscription: Size, moves: Moves }
+
+pub data Node { event: Text, contents: Contents, runs: List<Run> = [] }
+
+// The nodes are in breadth-first order, so the first is the starting event.
+pub data Cascade { subscriptions: List<Subscription>, nodes: List<Node> }
+
+type NodeKey { event: Text, fields: List<(Text, Text?)>, is_complete: Bool }
+type Expansion { nodes: List<Node> = [], numbers: Map<NodeKey, Size> = Map() }
+
+pub fn expand(take subscriptions: List<Subscription>, event: Str, known: Contents) -> Cascade {
+  var listeners = Map<Text, List<Size>>()
+  for number, subscription in subscriptions {
+    listeners.get_or_insert(subscription.event, []).push(number)
+  }
+
+  var expansion = Expansion {}, at = 0
+  _ = expansion.node_for(event, known)
+  while at < expansion.nodes.size {
+    node = expansion.nodes[at]
+    for subscription in listeners.get(node.event) else [] {
+      steps = subscriptions[subscription].steps
+      if not flow.can_act(steps, node.contents) { continue }
+      moves = expansion.moves_of(steps, node.contents)
+      expansion.nodes[at].runs.push(Run { subscription, moves })
+    }
+
+    at += 1
+  }
+
+  Cascade { subscriptions, nodes: expansion.nodes }
+}
+
+// Returns the number of the event's node, which is added if it's new.
+fn Expansion.node_for(edit self, event: Str, known: Contents) -> Size {
+  fields = known.fields.keys()
+    .sorted()
+    .map(name => (copy name, known.fields[name].map(value => "{value}")))
+  key = NodeKey { event, fields, is_complete: known.is_complete }
+  if @numbers.get(key) is some(number) { return number }
+
+  @numbers[key] = @nodes.size
+  @nodes.push(Node { event, contents: known })
+  @nodes.size - 1
+}
+
+fn Expansion.moves_of(edit self, steps: Steps, known: Contents) -> Moves {
+  is_reached = flow.reachable(steps, known)
+  var moves = List.filled(steps.size, Move.next)
+  for at, step in steps {
+    if not is_reached[at] { continue }
+    moves[at] = match step {
+      :work => :next
+      :jump(to) => :jump(to)
+      :announce(announcement) => {
+        node = @node_for(announcement.event, announcement.payload.build(known))
+        :announce(node, announcement.times)
+      }
+      :branch(branch) => match branch.condition.decide(known) {
+        some(true) => :next
+        some(false) => :jump(branch.otherwise)
+        none => :fork(branch.otherwise)
+      }
+    }
+  }
+
+  moves
+}
+
+// Returns a graph with an edge from each node to each one that it can announce.
+pub fn Cascade.routes(self) -> graph.Graph {
+  graph.Graph.of(@nodes, (edges, node) => {
+    for run in node.runs {
+      for move in run.moves {
+        if move is :announce(target, _) { edges.add(target) }
+      }
+    }
+  })
+}

@@ -1,0 +1,137 @@
+// Which of a handler's steps can be reached, given what's known of the event's contents.
+import ./contents { Contents }
+import ./scripts { Step, Steps }
+import ./values { Value }
+
+// Whether a handler could get from step `at` to step `goal`, when a real event has these fields.
+spec fn could_reach(steps: Steps, actual: Map<Text, Value>, at: Int, goal: Int) -> Bool {
+  decreases max(steps.size - at, 0)
+
+  if at == goal { return true }
+  step = steps.get(at) else return false
+  match step {
+    :work | :announce(_) => could_reach(steps, actual, at + 1, goal)
+    :jump(to) => could_reach(steps, actual, to, goal)
+    :branch(branch) => (branch.condition.could_give(actual, true)
+        and could_reach(steps, actual, at + 1, goal))
+      or (branch.condition.could_give(actual, false)
+        and could_reach(steps, actual, branch.otherwise, goal))
+  }
+}
+
+// Whether every step that could come straight after this one is marked.
+spec fn marks_next(is_marked: [Bool], actual: Map<Text, Value>, at: Int, step: Step) -> Bool {
+  match step {
+    :work | :announce(_) => is_marked.get(at + 1) == true
+    :jump(to) => is_marked.get(to) == true
+    :branch(branch) => (if branch.condition.could_give(actual, true) {
+      is_marked.get(at + 1) == true
+    })
+      and (if branch.condition.could_give(actual, false) {
+        is_marked.get(branch.otherwise) == true
+      })
+  }
+}
+
+// Returns a flag for each step, and one more for the end.
+pub fn reachable(steps: Steps, known: Contents) -> List<Bool> {
+  claim result.size == steps.size + 1
+  claim every actual: Map<Text, Value> {
+    every at in 0..steps.size {
+      if known.describes(actual) and could_reach(steps, actual, 0, at) { result[at] }
+    }
+  }
+
+  claim if is_contradicted(steps, known) {
+    every at in 1..steps.size { not result[at] }
+  }
+
+  var is_reached = List.filled(steps.size + 1, false)
+  is_reached[0] = true
+  for at, step in steps {
+    invariant is_reached.size == steps.size + 1 and is_reached[0]
+    invariant every actual: Map<Text, Value> {
+      every done in 0..at {
+        if known.describes(actual) and is_reached[done] {
+          marks_next(is_reached, actual, done, steps[done])
+        }
+      }
+    }
+
+    invariant if is_contradicted(steps, known) {
+      every later in 1..steps.size { not is_reached[later] }
+    }
+
+    if not is_reached[at] { continue }
+    match step {
+      :work | :announce(_) => is_reached[at + 1] = true
+      :jump(to) => is_reached[to] = true
+      :branch(branch) => {
+        outcome = branch.condition.decide(known)
+        if outcome != false { is_reached[at + 1] = true }
+        if outcome != true { is_reached[branch.otherwise] = true }
+      }
+    }
+  }
+
+  prove every actual: Map<Text, Value> {
+    every at in 0..steps.size {
+      if known.describes(actual) and could_reach(steps, actual, 0, at) { is_reached[at] }
+    }
+  } by {
+    marks_follow_routes(steps, is_reached, actual, 0, at)
+  }
+
+  is_reached
+}
+
+// Whether the whole handler is under a condition that the known contents make false.
+spec fn is_contradicted(steps: Steps, known: Contents) -> Bool {
+  steps.first() is some(:branch(branch))
+    and branch.otherwise == steps.size
+    and branch.condition.decide(known) == false
+}
+
+// Whether the handler belongs in the cascade, because it can do more than test and return.
+pub fn can_act(steps: Steps, known: Contents) -> Bool {
+  claim if is_contradicted(steps, known) { not result }
+  claim every actual: Map<Text, Value> {
+    every at, step in steps {
+      if known.describes(actual)
+          and could_reach(steps, actual, 0, at)
+          and step is :work | :announce(_) {
+        result
+      }
+    }
+  }
+
+  is_reached = reachable(steps, known)
+  for at, step in steps {
+    if is_reached[at] and step is :work | :announce(_) { return true }
+  }
+
+  false
+}
+
+proof fn marks_follow_routes(
+  steps: Steps,
+  is_marked: [Bool],
+  actual: Map<Text, Value>,
+  at: Size,
+  goal: Size,
+) {
+  require is_marked.size == steps.size + 1, at <= steps.size, goal < steps.size
+  require every each, step in steps {
+    if is_marked[each] { marks_next(is_marked, actual, each, step) }
+  }
+
+  claim if is_marked[at] and could_reach(steps, actual, at, goal) { is_marked[goal] }
+  decreases steps.size - at
+
+  if at == steps.size { return }
+  marks_follow_routes(steps, is_marked, actual, at + 1, goal)
+  if steps[at] is :jump(to) { marks_follow_routes(steps, is_marked, actual, to, goal) }
+  if steps[at] is :branch(branch) {
+    marks_follow_routes(steps, is_marked, actual, branch.otherwise, goal)
+  }
+}

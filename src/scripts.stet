@@ -1,0 +1,43 @@
+// What was found in the scripts: who listens to each event, and what each listener does.
+import ./conditions { Condition }
+import ./payloads { Payload }
+
+pub data Place { file: Text, line: Size }
+
+pub Place is Shown {
+  fn text(self) -> Text { "{@file}:{@line}" }
+}
+
+pub type Times = Int where it >= 1
+
+pub data Announcement {
+  event: Text,
+  payload: Payload,
+  times: Times?,  // How often the loops around it can repeat it, or none if that isn't known.
+  place: Place,
+}
+
+// Goes on to the next step if the condition holds, and to step `otherwise` if it doesn't.
+pub data Branch {
+  condition: Condition,
+  source: Text,  // The condition as the script words it.
+  otherwise: Size,
+}
+
+// `work` is anything else that a handler does, such as muting a microphone.
+pub type Step = work | announce(Announcement) | branch(Branch) | jump(Size)
+
+// A handler's body, with its helpers written out in place. It has no cycles, since a loop in
+// Python is recorded in its announcements' `times`. A jump past the last step ends it.
+pub type Steps = List<Step>
+  where every at, step in it {
+    match step {
+      :branch(branch) => at < branch.otherwise <= it.size
+      :jump(to) => at < to <= it.size
+      :work | :announce(_) => true
+    }
+  }
+
+pub data Handler { name: Text, place: Place }
+
+pub data Subscription { event: Text, handler: Handler, steps: Steps }
