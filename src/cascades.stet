@@ -6,7 +6,7 @@
 import graph
 import ./contents { Contents }
 import ./flow
-import ./scripts { Steps, Subscription, Times }
+import ./scripts { Announcement, Steps, Subscription, Times }
 
 // What a step comes to for one node's contents. A step that's out of reach is just `next`.
 pub type Move =
@@ -90,13 +90,25 @@ fn Expansion.moves_of(edit self, steps: Steps, known: Contents) -> Moves {
   moves
 }
 
+// An announcement that a run can reach, at its step `at`, and the node that it leads to.
+pub data Link { at: Size, announcement: read Announcement, target: Size }
+
+pub fn Cascade.links(self, run: Run) -> List<Link> {
+  var links = List<Link>()
+  for at, step in @subscriptions[run.subscription].steps {
+    if step is :announce(announcement) and run.moves[at] is :announce(target, _) {
+      links.push(Link { at, announcement, target })
+    }
+  }
+
+  links
+}
+
 // Returns a graph with an edge from each node to each one that it can announce.
 pub fn Cascade.routes(self) -> graph.Graph {
   graph.Graph.of(@nodes, (edges, node) => {
     for run in node.runs {
-      for move in run.moves {
-        if move is :announce(target, _) { edges.add(target) }
-      }
+      for link in @links(run) { edges.add(link.target) }
     }
   })
 }

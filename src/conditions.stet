@@ -6,6 +6,7 @@ pub type Condition =
   | truthy(Term)
   | compared(Term, Comparison, Term)
   | has_key(Text)
+  | has_items  // A `for` has something to loop over. That's never known, but it isn't a guard.
   | negated(Condition)
   | both(Condition, Condition)
   | either(Condition, Condition)
@@ -24,6 +25,7 @@ pub spec fn Condition.could_give(self, actual: Map<Text, Value>, outcome: Bool) 
       }
     }
     :has_key(key) => actual.has(key) == outcome
+    :has_items => true
     :negated(inner) => inner.could_give(actual, not outcome)
     :both(a, b) if outcome => a.could_give(actual, true) and b.could_give(actual, true)
     :both(a, b) => a.could_give(actual, false) or b.could_give(actual, false)
@@ -56,6 +58,7 @@ pub fn Condition.decide(self, known: Contents) -> Bool? {
     } else {
       none
     }
+    :has_items => none
     :negated(inner) => not try inner.decide(known)
     :both(a, b) => combine(a.decide(known), b.decide(known), decisive: false)
     :either(a, b) => combine(a.decide(known), b.decide(known), decisive: true)
