@@ -41,3 +41,15 @@ pub type Steps = List<Step>
 pub data Handler { name: Text, place: Place }
 
 pub data Subscription { event: Text, handler: Handler, steps: Steps }
+
+// A place that announces an event, whether or not it's in a handler.
+pub data Mention { event: Text, place: Place }
+
+// Something that couldn't be read, and that the report may be wrong without.
+pub data Warning { place: Place, message: Text }
+
+pub data Scripts {
+  subscriptions: List<Subscription>,
+  announced: List<Mention>,
+  warnings: List<Warning>,
+}

@@ -1,0 +1,1 @@
+# files: src/script_reader

@@ -1,0 +1,85 @@
+"""Reads the calls that announce events and subscribe to them."""
+from dataclasses import dataclass
+
+from stet import Announcement, Base, Payload, Step, Warning
+
+from .symbols import UNKNOWN, Function, Items, Named, text_of
+
+EVENT_KEYWORDS = ("event", "event_name", "event_type", "topic", "name")
+
+
+@dataclass(frozen=True)
+class Subscriber:
+    """A subscription that's waiting for its handler, as a decorator is."""
+
+    events: tuple
+    place: object
+
+    def missing_handler(self):
+        return Warning(self.place, "can't tell which handler is subscribed here")
+
+
+@dataclass
+class Listener:
+    event: str
+    function: Function
+    subscriber: Subscriber
+
+
+def verb_of(callee):
+    """Returns the name by which a callee may be one of the bus's functions."""
+    match callee:
+        case Named(name):
+            return name
+        case Function(scope):
+            return scope.name
+    return None
+
+
+def take_event(arguments):
+    """Removes the argument that names the event, and returns it."""
+    for at, symbol in enumerate(arguments.positional):
+        if not isinstance(symbol, Function):
+            return arguments.positional.pop(at)
+    for keyword in EVENT_KEYWORDS:
+        if keyword in arguments.keywords:
+            return arguments.keywords.pop(keyword)
+    return UNKNOWN
+
+
+def announce(trace, node, arguments):
+    event = text_of(take_event(arguments))
+    if event is None:
+        trace.warn(node, "can't tell which event is announced here")
+    else:
+        payload = Payload(Base.unreadable, {})
+        trace.add(Step.announce(Announcement(event, payload, 1, trace.place(node))))
+    return UNKNOWN
+
+
+def subscribe(trace, node, arguments):
+    first = take_event(arguments)
+    events = [text_of(each) for each in (first.symbols if isinstance(first, Items) else [first])]
+    events += [text_of(each) for each in arguments.positional if text_of(each)]
+    if None in events:
+        trace.warn(node, "can't tell which event is subscribed to here")
+    events = tuple(event for event in events if event is not None)
+    if any("*" in event for event in events):
+        trace.warn(node, "the * in this event's name isn't read as a wildcard")
+    if not events:
+        return UNKNOWN
+
+    subscriber = Subscriber(events, trace.place(node))
+    trace.unattached.append(subscriber)
+    for symbol in [*arguments.positional, *arguments.keywords.values()]:
+        if isinstance(symbol, Function):
+            return attach(trace, subscriber, symbol)
+    return subscriber
+
+
+def attach(trace, subscriber, handler):
+    if isinstance(handler, Function):
+        if subscriber in trace.unattached:
+            trace.unattached.remove(subscriber)
+        trace.listeners += [Listener(event, handler, subscriber) for event in subscriber.events]
+    return handler

@@ -1,0 +1,123 @@
+"""An index of the scripts' modules, classes and functions, and of the names that each binds."""
+import ast
+from collections import Counter, defaultdict
+from dataclasses import dataclass
+
+from stet import Place
+
+FUNCTIONS = (ast.FunctionDef, ast.AsyncFunctionDef, ast.Lambda)
+DEFINITIONS = (*FUNCTIONS, ast.ClassDef)
+MUTATORS = {
+    "add", "append", "clear", "discard", "extend", "insert", "pop", "popitem", "remove",
+    "setdefault", "update",
+}
+
+
+@dataclass(frozen=True)
+class Import:
+    module: str
+    member: str | None = None
+
+
+def last_name(node):
+    """Returns `c` for `a.b.c` or `c`, and None for any other kind of expression."""
+    return getattr(node, "attr", None) or getattr(node, "id", None)
+
+
+def own_nodes(roots):
+    """Yields these nodes and those inside them, but nothing inside a definition."""
+    pending = list(reversed(roots))
+    while pending:
+        node = pending.pop()
+        yield node
+        children = list(ast.iter_child_nodes(node))
+        if isinstance(node, DEFINITIONS):
+            body = set(body_of(node))
+            children = [child for child in children if child not in body]
+        pending.extend(reversed(children))
+
+
+def body_of(node):
+    return [node.body] if isinstance(node, ast.Lambda) else node.body
+
+
+def bindings_in(roots):
+    """Yields each name that's bound, with its expression, definition or Import if it has one."""
+    values = {}
+    for node in own_nodes(roots):
+        match node:
+            case ast.Assign(targets, value):
+                values.update((target, value) for target in targets)
+            case ast.AnnAssign(target, _, value):
+                values[target] = value
+            case ast.Name(name, ast.Store() | ast.Del()):
+                yield name, values.get(node)
+            case ast.FunctionDef(name) | ast.AsyncFunctionDef(name) | ast.ClassDef(name):
+                yield name, node
+            case ast.Import(aliases):
+                for alias in aliases:
+                    top = alias.name.partition(".")[0]
+                    yield alias.asname or top, Import(alias.name if alias.asname else top)
+            case ast.ImportFrom(module, aliases):
+                for alias in aliases:
+                    yield alias.asname or alias.name, Import(module or "", alias.name)
+            case (
+                ast.ExceptHandler(name=str(name))
+                | ast.MatchAs(name=str(name))
+                | ast.MatchStar(name=str(name))
+                | ast.MatchMapping(rest=str(name))
+            ):
+                yield name, None
+
+
+class Scope:
+    """A module, a class or a function."""
+
+    def __init__(self, node, parent, file):
+        self.node, self.parent, self.file = node, parent, file
+        self.name = getattr(node, "name", "<lambda>")
+        self.is_function = isinstance(node, FUNCTIONS)
+        self.is_class = isinstance(node, ast.ClassDef)
+        self.bindings = defaultdict(list)
+        if self.is_function:
+            for parameter in ast.iter_child_nodes(node.args):
+                if isinstance(parameter, ast.arg):
+                    self.bindings[parameter.arg].append(parameter)
+        for name, value in bindings_in(body_of(node)):
+            self.bindings[name].append(value)
+
+    def full_name(self):
+        return f"{self.parent.name}.{self.name}" if self.parent.is_class else self.name
+
+    def place(self, node):
+        return Place(self.file, node.lineno)
+
+
+class Program:
+    def __init__(self, trees, verbs):
+        self.verbs = verbs
+        self.scopes = {}
+        self.constants = {}  # A cache, by scope and name.
+
+        # These go by name alone, so they err toward treating a value as one that changes.
+        self.shared_variables = set()  # (file, name), for each `global` and `nonlocal`
+        self.attribute_stores = Counter()
+        self.mutated_names = set()
+
+        self.modules = [self.index(tree, None, file) for file, tree in trees.items()]
+
+    def index(self, root, parent, file):
+        scope = self.scopes[root] = Scope(root, parent, file)
+        for node in own_nodes(body_of(root)):
+            match node:
+                case ast.Global(names) | ast.Nonlocal(names):
+                    self.shared_variables.update((file, name) for name in names)
+                case ast.Attribute(_, name, ast.Store() | ast.Del()):
+                    self.attribute_stores[name] += 1
+                case ast.Attribute(owner, name) if name in MUTATORS:
+                    self.mutated_names.add(last_name(owner))
+                case ast.Subscript(owner, _, ast.Store() | ast.Del()):
+                    self.mutated_names.add(last_name(owner))
+                case _ if isinstance(node, DEFINITIONS):
+                    self.index(node, scope, file)
+        return scope

@@ -1,0 +1,79 @@
+"""Turns statements into steps."""
+import ast
+
+from stet import Step
+
+from . import bus, names
+from .expressions import assign, evaluate, function
+from .symbols import UNKNOWN
+from .trace import Frame
+
+
+def run(trace, statements):
+    for statement in statements:
+        if is_work(trace, statement):
+            trace.add(Step.work)
+        run_one(trace, statement)
+
+
+def is_work(trace, node):
+    """Whether a statement itself does more than look at the event and turn it away."""
+    match node:
+        case ast.Expr(ast.Constant(str())) | ast.Return(None | ast.Constant(None | False)):
+            return False
+        case ast.Assign() | ast.AnnAssign():
+            return any(has_effect(trace, each) for each in ast.walk(node))
+    return isinstance(node, (ast.Expr, ast.Return, ast.AugAssign, ast.Delete, ast.Pass))
+
+
+def has_effect(trace, node):
+    match node:
+        case ast.Name(name, ast.Store()):
+            return (trace.frame.scope.file, name) in trace.program.shared_variables
+        case ast.Call(ast.Attribute(_, "get")):
+            return False
+        case ast.Attribute(ctx=ast.Store()) | ast.Subscript(ctx=ast.Store()):
+            return True
+    return isinstance(node, (ast.Call, ast.Await))
+
+
+def run_one(trace, node):
+    match node:
+        case ast.Assign(targets, value):
+            symbol = evaluate(trace, value)
+            for target in targets:
+                assign(trace, target, symbol)
+        case ast.AnnAssign(target, _, value) if value:
+            assign(trace, target, evaluate(trace, value))
+        case ast.AugAssign(target, _, value):
+            evaluate(trace, value)
+            assign(trace, target, UNKNOWN)
+        case ast.Delete(targets):
+            for target in targets:
+                assign(trace, target, UNKNOWN)
+        case ast.Expr(value):
+            evaluate(trace, value)
+        case ast.FunctionDef() | ast.AsyncFunctionDef():
+            define(trace, node)
+        case ast.ClassDef():
+            outer, trace.frame = trace.frame, Frame(trace.program.scopes[node], trace.frame)
+            run(trace, node.body)
+            trace.frame = outer
+        case ast.expr():
+            evaluate(trace, node)
+        case _:
+            run(trace, ast.iter_child_nodes(node))
+
+
+def define(trace, node):
+    defined = function(trace, node)
+    for decorator in reversed(node.decorator_list):
+        symbol = evaluate(trace, decorator)
+        if isinstance(symbol, bus.Subscriber):
+            bus.attach(trace, symbol, defined)
+    names.bind(trace, node.name, defined)
+
+
+def run_body(trace, node):
+    """Runs the body of a module or a function."""
+    run(trace, [ast.Return(node.body)] if isinstance(node, ast.Lambda) else node.body)

@@ -1,0 +1,46 @@
+"""What an expression in a script stands for, as far as that can be told without running it."""
+from dataclasses import dataclass
+
+UNKNOWN = None
+
+
+@dataclass(frozen=True)
+class Known:
+    """A literal. Its type is kept so that True and 1 are different symbols."""
+
+    value: object
+    kind: type
+
+
+@dataclass(frozen=True)
+class Items:
+    """A tuple, a list or a set that's written out."""
+
+    symbols: tuple
+
+
+@dataclass(frozen=True)
+class Named:
+    """Something that's only known by its last name, as `emit` is in `self.bus.emit`."""
+
+    name: str
+    is_imported: bool = False  # It comes from a module that isn't among the scripts.
+
+
+@dataclass(frozen=True)
+class Function:
+    scope: object
+    frame: object = None  # The call that it was defined in, whose variables it can see.
+
+
+def known(value):
+    """Returns a symbol for the value, if it's one that values.stet can hold exactly."""
+    if isinstance(value, str):
+        is_exact = not any("\ud800" <= char <= "\udfff" for char in value)
+    else:
+        is_exact = value is None or isinstance(value, (int, float)) and abs(value) < 2**53
+    return Known(value, type(value)) if is_exact else UNKNOWN
+
+
+def text_of(symbol):
+    return symbol.value if isinstance(symbol, Known) and symbol.kind is str else None
