@@ -6,7 +6,7 @@
 import graph
 import ./contents { Contents }
 import ./flow
-import ./scripts { Announcement, Steps, Subscription, Times }
+import ./scripts { Announcement, Branch, Steps, Subscription, Times }
 
 // What a step comes to for one node's contents. A step that's out of reach is just `next`.
 pub type Move =
@@ -24,6 +24,8 @@ pub type Moves = List<Move>
 pub data Run { subscription: Size, moves: Moves }
 
 pub data Node { event: Text, contents: Contents, runs: List<Run> = [] }
+
+pub fn Node.is_heard(self) -> Bool { not @runs.is_empty() }
 
 // The nodes are in breadth-first order, so the first is the starting event.
 pub data Cascade { subscriptions: List<Subscription>, nodes: List<Node> }
@@ -111,4 +113,30 @@ pub fn Cascade.routes(self) -> graph.Graph {
       for link in @links(run) { edges.add(link.target) }
     }
   })
+}
+
+// A fork that has to go one way, or else the step that needs it is out of reach.
+pub data Need { branch: read Branch, outcome: Bool }
+
+// Returns the unsettled conditions that step `goal` of a run depends on.
+pub fn Cascade.needs(self, run: Run, goal: Size) -> List<Need> {
+  steps = @subscriptions[run.subscription].steps
+  var needs = List<Need>(), leads_there = List.filled(run.moves.size + 1, false)
+  leads_there[goal] = true
+  for at in reverse 0..goal {
+    leads_there[at] = match run.moves[at] {
+      :next | :announce(_, _) => leads_there[at + 1]
+      :jump(to) => leads_there[to]
+      :fork(to) => leads_there[at + 1] or leads_there[to]
+    }
+
+    if run.moves[at] is :fork(to)
+        and leads_there[at + 1] != leads_there[to]
+        and steps[at] is :branch(branch) {
+      needs.push(Need { branch, outcome: leads_there[at + 1] })
+    }
+  }
+
+  needs.reverse()
+  needs
 }

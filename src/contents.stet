@@ -77,3 +77,13 @@ fn Contents.read(self, field: Field) -> Value? {
 pub fn Contents.lacks(self, key: Str) -> Bool {
   @is_complete and not @fields.has(key) and not @fields.has(first_position)
 }
+
+// Shows a field that isn't known as `?`, and ends with `…` if there may be others.
+pub Contents is Shown {
+  fn text(self) -> Text {
+    var parts =
+      @fields.keys().sorted().map(name => "{name}={@fields[name].map(value => "{value}") else "?"}")
+    if not @is_complete { parts.push("…") }
+    "\{{parts.join(", ")}}"
+  }
+}

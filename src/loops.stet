@@ -5,10 +5,14 @@ import ./conditions { Condition }
 import ./contents { Contents, Field, Term, first_position }
 import ./payloads { Payload }
 
-pub type Verdict =
-  | endless               // It goes round again whichever way its conditions go.
-  | endless_once_started  // It has conditions, but they give the same answers on every round.
-  | guarded
+pub table Verdict      | label: Str {
+  // It goes round again whichever way its conditions go.
+  endless              | "NO GUARD"
+
+  // It has conditions, but they give the same answers on every round.
+  endless_once_started | "NO GUARD once it starts"
+  guarded              | "guarded"
+}
 
 // Nodes that can all set each other off.
 pub data Loop { nodes: List<Int>, verdict: Verdict }
