@@ -99,7 +99,7 @@ fn changes_in(cascade: Cascade, nodes: [Int]) -> Changes {
   members = Set.of(nodes)
   var changes = Changes {}
   loop {
-    before = changes
+    before = copy changes
     for number in nodes {
       node = cascade.nodes[number]
       for run in node.runs {

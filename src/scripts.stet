@@ -53,3 +53,10 @@ pub data Scripts {
   announced: List<Mention>,
   warnings: List<Warning>,
 }
+
+// Returns every event that's announced or subscribed to, in alphabetical order.
+pub fn Scripts.event_names(self) -> List<Text> {
+  var names = Set.of(@announced.map(mention => copy mention.event))
+  for subscription in @subscriptions { names.add(subscription.event) }
+  names.keys().sorted()
+}

@@ -1,0 +1,103 @@
+// Writes the report: the tree, the run counts, the loops, the unheard events and the warnings.
+import unicode
+import ./cascades { Cascade }
+import ./contents { Contents }
+import ./counts { Count }
+import ./loops { Loop }
+import ./scripts { Scripts }
+import ./tree { add_line }
+
+pub fn write(found: Scripts, event: Str, known: Contents) -> Text {
+  cascade = cascades.expand(found.subscriptions, event, known)
+  cycles = loops.find(cascade)
+  var report = tree.draw(cascade, cycles)
+  report += section("Most runs of each handler", run_counts(cascade))
+  report += section("Loops", loop_lines(cascade, cycles))
+  report += section("Unheard events", unheard_lines(found, cascade))
+  if not found.warnings.is_empty() {
+    var lines = ""
+    for warning in found.warnings {
+      add_line(edit lines, "{warning.place}: {warning.message}", [])
+    }
+
+    report += section("The report may be incomplete", lines)
+  }
+
+  report
+}
+
+fn section(title: Str, body: Str) -> Text {
+  if body.is_empty() { return "\n{title}: none\n" }
+  "\n{title}:\n" + body.lines().map(line => "  {line}\n").join("")
+}
+
+fn run_counts(cascade: Cascade) -> Text {
+  var entries = counts.most_runs(cascade).entry_list()
+  entries.sort_with((a, b) => a.value.exceeds(b.value))
+  var rows = List<List<Text>>()
+  for entry in entries {
+    number = if entry.value is :finite(most) { most.decimal().with_commas() } else { "unbounded" }
+    var row: List<Text> = [number, "{entry.key.name}()", "{entry.key.place}"]
+    if entry.value.exceeds(Count.of(1)) { row.push("can fire more than once") }
+    rows.push(row)
+  }
+
+  unicode.format_table(rows, [:right])
+}
+
+fn loop_lines(cascade: Cascade, cycles: [Loop]) -> Text {
+  var lines = ""
+  for number, cycle in cycles {
+    add_line(edit lines, "loop {number + 1}: {cycle.verdict.label}", [])
+    for line in links_of(cascade, cycle) { lines += line }
+  }
+
+  lines
+}
+
+// Returns a line for each announcement that's part of the loop.
+fn links_of(cascade: Cascade, cycle: Loop) -> Set<Text> {
+  members = Set.of(cycle.nodes)
+  var lines = Set<Text>()
+  for node in cycle.nodes {
+    for run in cascade.nodes[node].runs {
+      subscription = cascade.subscriptions[run.subscription]
+      for link in cascade.links(run) {
+        if not members.has(link.target) { continue }
+        route = "{subscription.event} → {subscription.handler.name}() → {link.announcement.event}"
+        var line = ""
+        add_line(
+          edit line,
+          "  {route}  {link.announcement.place}",
+          tree.circumstances(cascade, run, link),
+        )
+        lines.add(line)
+      }
+    }
+  }
+
+  lines
+}
+
+fn unheard_lines(found: Scripts, cascade: Cascade) -> Text {
+  subscribed = Set.of(found.subscriptions.map(subscription => copy subscription.event))
+  reached = Set.of(cascade.nodes.map(node => copy node.event))
+  var lines = "", elsewhere = ""
+  for node in cascade.nodes {
+    if not node.is_heard() and subscribed.has(node.event) {
+      add_line(edit lines, "{tree.describe(node)}: every handler's condition rules it out", [])
+    }
+  }
+
+  for mention in found.announced {
+    if subscribed.has(mention.event) { continue }
+    line = "{mention.event}: announced at {mention.place}, but nothing subscribes"
+    if reached.has(mention.event) {
+      add_line(edit lines, line, [])
+    } else {
+      add_line(edit elsewhere, line, ["outside this cascade"])
+    }
+  }
+
+  lines + elsewhere
+}
