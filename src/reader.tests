@@ -1,4 +1,6 @@
 // These tests call the real Python.
+import ./cascades { Cascade }
+import ./contents { Contents }
 
 fn read_files(files: [(Str, Str)]) -> Scripts {
   Reader.read(files.map(((name, code)) => Source { name, code: code.bytes }), Verbs {})
@@ -78,4 +80,40 @@ test "a script that Python can't parse is refused" {
   expect read_lines([each("\0", "# coding: runes")]) fails Unparsable { .. }
   expect read_lines(["-".repeat(100_000) + "1"]) fails Unparsable { .. }
   expect read_lines(["a" + "+a".repeat(each(5000, 100_000))]) fails Unparsable { .. }
+}
+
+fn cascade_of(lines: [Str]) -> Cascade {
+  cascades.expand(read_lines(lines).subscriptions, "go", Contents {})
+}
+
+// Announces `sent` to a handler with these parameters, and returns what that passes on.
+fn passed_on(sent: Str, parameters: Str, passed: Str) -> Text {
+  cascade = cascade_of([
+    "on('go', lambda: emit('in', {sent}))",
+    "on('in', lambda {parameters}: emit('out', {passed}))",
+  ])
+  "{cascade.nodes[2].contents}"
+}
+
+test "contents are followed as a dictionary" {
+  sent = each(`{"a": 1}`, `a=1`, `dict(a=1)`, `**{"a": 1}`)
+  expect passed_on(sent, "e", each("e", "**e", "e.copy()", "dict(e)")) == `{a=1}`
+  expect passed_on(sent, "**e", `{**e, "b": -2.5}`) == `{a=1, b=-2.5}`
+  expect passed_on(sent, "e", `w=e["a"], x=e.a, y=e.get("b"), z=e.get("b", "?")`)
+    == `{w=1, x=1, y=None, z="?"}`
+  expect passed_on(`data={"a": 1}`, "data", `x=data["a"]`) == `{x=1}`
+}
+
+test "contents are followed as parameters" {
+  expect passed_on(each(`1, True`, `b=True, a=1`), "a, b, c=3", "x=a, y=b, z=c")
+    == `{x=1, y=True, z=3}`
+  expect passed_on(each(`1`, `a=1`), "a", "a") == `{#1=1}`
+}
+
+test "what might be anything isn't taken as known" {
+  expect passed_on("a=1", "e", `{"a": 2, **e}`) == `{a=?}`
+  expect passed_on("a=1", "e", each(`{**e, **other}`, `{**e, key: 2}`, `*rest`)) == `{…}`
+  expect passed_on("a=1", "e", `x=e["a"] + 1, y=9007199254740993, z="\ud800"`) == `{x=?, y=?, z=?}`
+  expect passed_on(each("load()", "data=load()", `e={"a": 1}`), "e", `x=e.get("a")`) == `{x=?}`
+  expect passed_on("a=1", "e=None", "x=e") == `{x=?}`
 }

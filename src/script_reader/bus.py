@@ -1,8 +1,9 @@
 """Reads the calls that announce events and subscribe to them."""
 from dataclasses import dataclass
 
-from stet import Announcement, Base, Payload, Step, Warning
+from stet import Announcement, Step, Warning
 
+from . import contents
 from .symbols import UNKNOWN, Function, Items, Named, text_of
 
 EVENT_KEYWORDS = ("event", "event_name", "event_type", "topic", "name")
@@ -52,7 +53,7 @@ def announce(trace, node, arguments):
     if event is None:
         trace.warn(node, "can't tell which event is announced here")
     else:
-        payload = Payload(Base.unreadable, {})
+        payload = contents.payload_of(trace, contents.announced_entries(trace, arguments))
         trace.add(Step.announce(Announcement(event, payload, 1, trace.place(node))))
     return UNKNOWN
 

@@ -2,7 +2,7 @@
 import ast
 from dataclasses import dataclass, field
 
-from . import bus, expressions
+from . import bus, contents, expressions
 from .program import last_name
 from .symbols import UNKNOWN, Named
 
@@ -15,8 +15,18 @@ class Arguments:
 
 
 def evaluate_call(trace, node):
-    callee = expressions.evaluate(trace, node.func) or Named(last_name(node.func))
-    return call(trace, node, callee, evaluate_arguments(trace, node))
+    if isinstance(node.func, ast.Attribute):
+        owner = expressions.evaluate(trace, node.func.value)
+        callee = expressions.attribute(trace, owner, node.func.attr)
+    else:
+        owner, callee = UNKNOWN, expressions.evaluate(trace, node.func)
+
+    arguments = evaluate_arguments(trace, node)
+    if isinstance(owner, contents.Dictionary):
+        if hasattr(dict, node.func.attr):
+            return contents.call_method(trace, owner, node.func.attr, arguments)
+        callee = UNKNOWN
+    return call(trace, node, callee or Named(last_name(node.func)), arguments)
 
 
 def evaluate_arguments(trace, node):
@@ -45,4 +55,7 @@ def call(trace, node, callee, arguments):
     match callee:
         case bus.Subscriber() if arguments.positional:
             return bus.attach(trace, callee, arguments.positional[0])
+        case Named("dict"):
+            entries = contents.gather(trace, arguments.positional, arguments)
+            return contents.Dictionary(trace, entries)
     return UNKNOWN

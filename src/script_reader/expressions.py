@@ -1,7 +1,7 @@
 """Works out what an expression stands for, and records whatever it announces on the way."""
 import ast
 
-from . import calls, names
+from . import calls, contents, names
 from .symbols import UNKNOWN, Function, Items, Known, known, text_of
 
 
@@ -17,6 +17,10 @@ def evaluate(trace, node):
             return names.look_up(trace, name)
         case ast.Attribute(owner, name):
             return attribute(trace, evaluate(trace, owner), name)
+        case ast.Subscript(owner, key):
+            return contents.read_key(trace, evaluate(trace, owner), text_of(evaluate(trace, key)))
+        case ast.Dict(keys, values):
+            return dictionary(trace, keys, values)
         case ast.Tuple(items) | ast.List(items) | ast.Set(items):
             symbols = tuple(evaluate(trace, item) for item in items)
             is_spread = any(isinstance(item, ast.Starred) for item in items)
@@ -45,7 +49,19 @@ def evaluate(trace, node):
     return UNKNOWN
 
 
+def dictionary(trace, keys, values):
+    entries = contents.EMPTY
+    for key, value in zip(keys, values):
+        if key is None:
+            entries = entries.updated(contents.entries_of(trace, evaluate(trace, value)))
+        else:
+            entries = entries.with_key(text_of(evaluate(trace, key)), evaluate(trace, value))
+    return contents.Dictionary(trace, entries)
+
+
 def attribute(trace, owner, name):
+    if isinstance(owner, contents.Dictionary):
+        return contents.read_key(trace, owner, name)
     return names.attribute(trace.program, trace.frame.scope, owner, name)
 
 

@@ -12,6 +12,9 @@ MUTATORS = {
     "setdefault", "update",
 }
 
+# The keywords that mean "these are the contents", as in `emit("scene", data={...})`.
+CONTENTS_KEYWORDS = ("data", "payload")
+
 
 @dataclass(frozen=True)
 class Import:
@@ -86,6 +89,23 @@ class Scope:
         for name, value in bindings_in(body_of(node)):
             self.bindings[name].append(value)
 
+    def parameters(self):
+        """Returns a function's positional parameters' names, and its defaults by name."""
+        args = self.node.args
+        positional = [parameter.arg for parameter in args.posonlyargs + args.args]
+        defaults = dict(zip(reversed(positional), reversed(args.defaults)))
+        for parameter, default in zip(args.kwonlyargs, args.kw_defaults):
+            if default:
+                defaults[parameter.arg] = default
+        return positional, defaults
+
+    def has_decorator(self, name):
+        return name in map(last_name, getattr(self.node, "decorator_list", []))
+
+    def takes_self(self):
+        is_method = self.is_function and self.parent.is_class and self.name != "<lambda>"
+        return is_method and not self.has_decorator("staticmethod")
+
     def full_name(self):
         return f"{self.parent.name}.{self.name}" if self.parent.is_class else self.name
 
@@ -104,6 +124,9 @@ class Program:
         self.attribute_stores = Counter()
         self.mutated_names = set()
 
+        # The keywords by which an announcement may pass a record as one field of its contents.
+        self.nesting_keywords = set()
+
         self.modules = [self.index(tree, None, file) for file, tree in trees.items()]
 
     def index(self, root, parent, file):
@@ -118,6 +141,15 @@ class Program:
                     self.mutated_names.add(last_name(owner))
                 case ast.Subscript(owner, _, ast.Store() | ast.Del()):
                     self.mutated_names.add(last_name(owner))
+                case ast.Call(callee) if last_name(callee) in self.verbs.announce:
+                    self.index_announcement(node)
                 case _ if isinstance(node, DEFINITIONS):
                     self.index(node, scope, file)
         return scope
+
+    def index_announcement(self, call):
+        is_alone = len(call.args) + len(call.keywords) == 2
+        for keyword in call.keywords:
+            is_whole = is_alone and keyword.arg in CONTENTS_KEYWORDS
+            if not is_whole and not isinstance(keyword.value, ast.Constant):
+                self.nesting_keywords.add(keyword.arg)

@@ -1,7 +1,7 @@
 """Walks through all of the scripts' code, and gathers what it announces and subscribes."""
 from stet import Handler, Mention, Scripts, Step, Subscription
 
-from . import statements
+from . import contents, statements
 from .trace import Trace
 
 
@@ -39,6 +39,7 @@ class Findings:
     def read_handler(self, listener):
         scope = listener.function.scope
         trace = Trace(self.program, scope)
+        contents.receive(trace, int(scope.takes_self()))
         statements.run_body(trace, scope.node)
         self.gather(trace)
         if Step.work not in trace.steps:

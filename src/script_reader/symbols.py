@@ -1,4 +1,7 @@
-"""What an expression in a script stands for, as far as that can be told without running it."""
+"""What an expression in a script stands for, as far as that can be told without running it.
+
+A field of the event is a `stet.Field`, and a module or a class is its Scope.
+"""
 from dataclasses import dataclass
 
 UNKNOWN = None

@@ -1,0 +1,176 @@
+"""Follows an event's contents from a handler's parameters to the events that it announces."""
+import ast
+from dataclasses import dataclass
+
+from stet import Base, Field, Payload, Term, Value
+
+from . import names
+from .program import CONTENTS_KEYWORDS
+from .symbols import UNKNOWN, Items, Known, known, text_of
+
+
+@dataclass(frozen=True)
+class Entries:
+    """What a dictionary holds at some point: a Base, and then pairs of a key and a symbol."""
+
+    base: Base
+    pairs: tuple = ()
+
+    def with_key(self, key, symbol):
+        if key is None:
+            return UNREADABLE
+        return Entries(self.base, tuple({**dict(self.pairs), key: symbol}.items()))
+
+    def updated(self, other):
+        """Returns the entries of `{**self, **other}`."""
+        if other.base == Base.unreadable:
+            return other
+        if other.base == Base.empty:
+            return Entries(self.base, tuple(dict(self.pairs + other.pairs).items()))
+        in_doubt = tuple((key, UNKNOWN) for key, _ in self.pairs)
+        base = Base.unreadable if self.base == Base.unreadable else Base.received
+        return Entries(base, tuple(dict(in_doubt + other.pairs).items()))
+
+
+EMPTY = Entries(Base.empty)
+UNREADABLE = Entries(Base.unreadable)
+
+
+class Dictionary:
+    """The symbol for one dictionary. It's the key of its Entries in a trace's values."""
+
+    def __init__(self, trace, entries):
+        trace.values[self] = entries
+
+
+def entries_of(trace, symbol):
+    entries = trace.values.get(symbol) if isinstance(symbol, Dictionary) else UNKNOWN
+    return entries or UNREADABLE
+
+
+def value_of(symbol):
+    match symbol:
+        case Known(None):
+            return Value.null
+        case Known(bool(flag)):
+            return Value.flag(flag)
+        case Known(str(text)):
+            return Value.text(text)
+        case Known(number):
+            return Value.number(float(number))
+    return None
+
+
+def term_of(trace, symbol):
+    match symbol, entries_of(trace, symbol).base:
+        case Known(), _:
+            return Term.literal(value_of(symbol))
+        case Field(), _:
+            return Term.field(symbol)
+        case _, Base.parameter(name):
+            return Term.field(Field(name, "#1", None))
+    return Term.opaque
+
+
+def read_key(trace, dictionary, key, fallback=UNKNOWN):
+    entries = entries_of(trace, dictionary)
+    if key is None:
+        return UNKNOWN
+    if key in (own := dict(entries.pairs)):
+        return own[key]
+    if entries.base == Base.unreadable:
+        return UNKNOWN
+    return fallback if entries.base == Base.empty else Field(key, None, value_of(fallback))
+
+
+def call_method(trace, dictionary, method, arguments):
+    entries = entries_of(trace, dictionary)
+    match method, arguments.positional:
+        case "get", [key] if not arguments.keywords and not arguments.spreads:
+            return read_key(trace, dictionary, text_of(key), known(None))
+        case "get", [key, fallback]:
+            return read_key(trace, dictionary, text_of(key), fallback)
+        case "copy", [] if not arguments.keywords:
+            return Dictionary(trace, EMPTY.updated(entries))
+        case "items", [] if entries.base == Base.empty and entries.pairs:
+            return Items(tuple(Items((known(key), symbol)) for key, symbol in entries.pairs))
+    return UNKNOWN
+
+
+def gather(trace, dictionaries, arguments):
+    """Returns the entries of these dictionaries, updated with a call's keywords."""
+    entries = EMPTY
+    for dictionary in [*dictionaries, *arguments.spreads]:
+        entries = entries.updated(entries_of(trace, dictionary))
+    return entries.updated(Entries(Base.empty, tuple(arguments.keywords.items())))
+
+
+def payload_of(trace, entries):
+    return Payload(entries.base, {key: term_of(trace, symbol) for key, symbol in entries.pairs})
+
+
+def announced_entries(trace, arguments):
+    """Returns the contents that are made by an announcement's arguments after the event's name."""
+    match arguments.positional, list(arguments.keywords.items()), arguments.spreads:
+        case [Dictionary() as whole], [], []:
+            return entries_of(trace, whole)
+        case [], [(keyword, whole)], [] if keyword in CONTENTS_KEYWORDS:
+            if not isinstance(whole, Known):
+                return entries_of(trace, whole).with_key(keyword, UNKNOWN)
+        case [Dictionary() as first], pairs, []:
+            return entries_of(trace, first).updated(Entries(Base.empty, tuple(pairs)))
+
+    entries = gather(trace, [], arguments)
+    for at, symbol in enumerate(arguments.positional, 1):
+        entries = entries.with_key(f"#{at}", symbol)
+    return entries
+
+
+def looks_into(node, name):
+    """Whether a function treats its parameter as a record with fields."""
+    methods = {each.func for each in ast.walk(node) if isinstance(each, ast.Call)}
+    for each in ast.walk(node):
+        match each:
+            case ast.Subscript(owner, ast.Constant(str())) | ast.keyword(None, owner):
+                owners = [owner]
+            case ast.Attribute(owner, attribute) if attribute == "get" or each not in methods:
+                owners = [owner]
+            case ast.Dict(keys, values):
+                owners = [value for key, value in zip(keys, values) if key is None]
+            case _:
+                continue
+        if any(isinstance(owner, ast.Name) and owner.id == name for owner in owners):
+            return True
+    return False
+
+
+def default_of(expression):
+    return known(expression.value) if isinstance(expression, ast.Constant) else UNKNOWN
+
+
+def receive(trace, bound_count):
+    """Binds the current function's parameters, after the first few, to an event's contents."""
+    node = trace.frame.scope.node
+    positional, defaults = trace.frame.scope.parameters()
+    positional = positional[bound_count:]
+    keyword_only = [parameter.arg for parameter in node.args.kwonlyargs]
+
+    if positional and all(name in defaults for name in positional[1:] + keyword_only):
+        first = positional[0]
+        if looks_into(node, first):
+            if first not in trace.program.nesting_keywords:
+                return names.bind(trace, first, Dictionary(trace, Entries(Base.received)))
+        elif positional + keyword_only == [first] and not node.args.kwarg and not node.args.vararg:
+            return names.bind(trace, first, Dictionary(trace, Entries(Base.parameter(first))))
+
+    rest = Entries(Base.received)
+    for at, name in enumerate(positional, 1):
+        # The first parameter may be all of the contents, so its default says nothing.
+        fallback = value_of(default_of(defaults.get(name))) if at > 1 else None
+        names.bind(trace, name, Field(name, f"#{at}", fallback))
+        rest = rest.with_key(name, UNKNOWN).with_key(f"#{at}", UNKNOWN)
+    for name in keyword_only:
+        names.bind(trace, name, Field(name, None, value_of(default_of(defaults.get(name)))))
+        rest = rest.with_key(name, UNKNOWN)
+    if node.args.kwarg:
+        names.bind(trace, node.args.kwarg.arg, Dictionary(trace, rest))
