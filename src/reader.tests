@@ -1,6 +1,7 @@
 // These tests call the real Python.
 import ./cascades { Cascade }
 import ./contents { Contents }
+import ./counts
 
 fn read_files(files: [(Str, Str)]) -> Scripts {
   Reader.read(files.map(((name, code)) => Source { name, code: code.bytes }), Verbs {})
@@ -116,4 +117,102 @@ test "what might be anything isn't taken as known" {
   expect passed_on("a=1", "e", `x=e["a"] + 1, y=9007199254740993, z="\ud800"`) == `{x=?, y=?, z=?}`
   expect passed_on(each("load()", "data=load()", `e={"a": 1}`), "e", `x=e.get("a")`) == `{x=?}`
   expect passed_on("a=1", "e=None", "x=e") == `{x=?}`
+}
+
+// Returns the most runs of `target`, after `handle(e)` has been given a scene with this body.
+fn runs_of(target: Str, body: Str, others: Str = "") -> Text {
+  cascade = cascade_of([
+    `on("go", lambda: emit("scene", name="brb", volume=3, muted=True))`,
+    `@on("mic")`,
+    `def mute(e): pass`,
+    others,
+    `@on("scene")`,
+    `def handle(e):`,
+    body.lines().map(line => "  {line}").join("\n"),
+  ])
+
+  for handler, count in counts.most_runs(cascade) {
+    if handler.name == target {
+      return if count is :finite(most) { "{most}" } else { "unbounded" }
+    }
+  }
+
+  "0"
+}
+
+fn mutes(body: Str, others: Str = "") -> Text { runs_of("mute", body, others) }
+
+// Says whether the condition holds, fails or may do either.
+fn outcome(condition: Str) -> Str {
+  constants = "BRB = 'brb'\nBREAKS = [BRB, 'ad']\nSEEN = ['x']\nSEEN.append(y)\nENABLED = False"
+  then = mutes("if {condition}: emit('mic')", constants)
+  otherwise = mutes("if {condition}: return\nemit('mic')", constants)
+  expect then == "1" or otherwise == "1"
+  if then == "0" { "fails" } else if otherwise == "0" { "holds" } else { "either" }
+}
+
+test "simple conditions are settled" {
+  holding = each(
+    `e["name"] == BRB`,
+    `"live" != e.name`,
+    `1 < e["volume"] <= 3`,
+    `e["volume"] >= 3.0`,
+    `e["volume"] > -1`,
+    `e["muted"]`,
+    `e["muted"] is True`,
+    `e.get("x") is None`,
+    `e["name"] in BREAKS`,
+    `e["name"] not in {"a", "b"}`,
+    `"name" in e`,
+    `"x" not in e`,
+    `"r" in e["name"]`,
+    `e["name"].startswith(("x", "br"))`,
+    `e["name"].endswith("rb")`,
+    `busy() or e["muted"]`,
+    `e["muted"] and not e.get("x", 0)`,
+    `(n := e["volume"]) and n == 3`,
+    `(e or {}).get("muted")`,
+  )
+  expect outcome(holding) == "holds" and outcome("not ({holding})") == "fails"
+}
+
+test "other conditions are left open" {
+  expect outcome(
+    each(
+      `busy() and e["muted"]`,
+      `e["name"].upper() == "BRB"`,
+      `e["name"] in SEEN`,
+      `ENABLED`,
+      `e.sender == "x"`,
+    )
+  ) == "either"
+}
+
+test "a handler is left out if all that it does is ruled out" {
+  expect runs_of("handle", "'Docs.'\nname = e.get('name')\nif name != 'live': return\ngo_live()")
+    == "0"
+  expect runs_of("handle", "if e['name'] == 'live': pass") == "0"
+  expect runs_of("handle", "assert e['name'] == 'live'\ngo_live()") == "0"
+  expect runs_of(
+    "handle",
+    each("log(e)", "x.seen = 1", "global n; n = 1") + "\nif e['name'] == 'live': go_live()",
+  ) == "1"
+  expect runs_of("handle", "return") == "1"
+}
+
+test "announcements that exclude each other count once" {
+  expect mutes("if a: emit('mic')\nelif b: emit('mic')\nelse: emit('mic')") == "1"
+  expect mutes("if a:\n  emit('mic')\n  return\nemit('mic')") == "1"
+  expect mutes("emit('mic') if a else emit('mic')") == "1"
+  expect mutes("if a: emit('mic')\nif b: emit('mic')") == "2"
+  expect mutes("e['muted'] or emit('mic')") == "0"
+}
+
+test "a variable is only known if it's the same on every path" {
+  expect mutes("n = 1\nn = 2\nif n == 1: emit('mic')") == "0"
+  expect mutes("n = 1\nif a: n = 2\nif n == {each(1, 2)}: emit('mic')") == "1"
+}
+
+test "a parameter that's only sometimes replaced isn't known" {
+  expect read_lines(["def say(name):", "  if not name: name = 'a'", "  emit(name)"]).events() == []
 }

@@ -2,7 +2,7 @@
 import ast
 from dataclasses import dataclass, field
 
-from . import bus, contents, expressions
+from . import bus, conditions, contents, expressions
 from .program import last_name
 from .symbols import UNKNOWN, Named
 
@@ -26,6 +26,9 @@ def evaluate_call(trace, node):
         if hasattr(dict, node.func.attr):
             return contents.call_method(trace, owner, node.func.attr, arguments)
         callee = UNKNOWN
+    if last_name(node.func) in conditions.AFFIX_TESTS and len(arguments.positional) == 1:
+        comparison = conditions.AFFIX_TESTS[last_name(node.func)]
+        return conditions.compared_to_any(trace, owner, comparison, arguments.positional[0])
     return call(trace, node, callee or Named(last_name(node.func)), arguments)
 
 

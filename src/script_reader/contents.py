@@ -4,7 +4,6 @@ from dataclasses import dataclass
 
 from stet import Base, Field, Payload, Term, Value
 
-from . import names
 from .program import CONTENTS_KEYWORDS
 from .symbols import UNKNOWN, Items, Known, known, text_of
 
@@ -159,18 +158,18 @@ def receive(trace, bound_count):
         first = positional[0]
         if looks_into(node, first):
             if first not in trace.program.nesting_keywords:
-                return names.bind(trace, first, Dictionary(trace, Entries(Base.received)))
+                return trace.bind(first, Dictionary(trace, Entries(Base.received)))
         elif positional + keyword_only == [first] and not node.args.kwarg and not node.args.vararg:
-            return names.bind(trace, first, Dictionary(trace, Entries(Base.parameter(first))))
+            return trace.bind(first, Dictionary(trace, Entries(Base.parameter(first))))
 
     rest = Entries(Base.received)
     for at, name in enumerate(positional, 1):
         # The first parameter may be all of the contents, so its default says nothing.
         fallback = value_of(default_of(defaults.get(name))) if at > 1 else None
-        names.bind(trace, name, Field(name, f"#{at}", fallback))
+        trace.bind(name, Field(name, f"#{at}", fallback))
         rest = rest.with_key(name, UNKNOWN).with_key(f"#{at}", UNKNOWN)
     for name in keyword_only:
-        names.bind(trace, name, Field(name, None, value_of(default_of(defaults.get(name)))))
+        trace.bind(name, Field(name, None, value_of(default_of(defaults.get(name)))))
         rest = rest.with_key(name, UNKNOWN)
     if node.args.kwarg:
-        names.bind(trace, node.args.kwarg.arg, Dictionary(trace, rest))
+        trace.bind(node.args.kwarg.arg, Dictionary(trace, rest))

@@ -1,7 +1,9 @@
 """Works out what an expression stands for, and records whatever it announces on the way."""
 import ast
 
-from . import calls, contents, names
+from stet import Condition
+
+from . import calls, conditions, contents, names
 from .symbols import UNKNOWN, Function, Items, Known, known, text_of
 
 
@@ -33,6 +35,24 @@ def evaluate(trace, node):
             return known(str(symbol.value)) if isinstance(symbol, Known) else UNKNOWN
         case ast.BinOp(left, ast.Add(), right):
             return joined([evaluate(trace, left), evaluate(trace, right)])
+        case ast.UnaryOp(ast.Not(), operand):
+            return Condition.negated(test(trace, operand))
+        case ast.Compare(first, operators, rest):
+            operands = [evaluate(trace, operand) for operand in [first, *rest]]
+            links = zip(operands, operators, operands[1:])
+            tests = [conditions.operation(trace, *link) for link in links]
+            return conditions.combined(Condition.both, tests)
+        case ast.BoolOp(ast.Or(), [value, ast.Dict([])]):
+            symbol = evaluate(trace, value)
+            return symbol if isinstance(symbol, contents.Dictionary) else UNKNOWN
+        case ast.BoolOp(operator, operands):
+            return short_circuit(trace, isinstance(operator, ast.And), operands)
+        case ast.IfExp(question, yes, no):
+            condition = test(trace, question)
+            trace.choose(
+                condition, question, lambda: evaluate(trace, yes), lambda: evaluate(trace, no)
+            )
+            return UNKNOWN
         case ast.Await(value):
             return evaluate(trace, value)
         case ast.NamedExpr(target, value):
@@ -47,6 +67,25 @@ def evaluate(trace, node):
     for child in ast.iter_child_nodes(node):
         evaluate(trace, child)
     return UNKNOWN
+
+
+def test(trace, node):
+    return conditions.truth(trace, evaluate(trace, node))
+
+
+def short_circuit(trace, is_and, operands):
+    tests, skips = [], []
+    for operand in operands[:-1]:
+        tests.append(test(trace, operand))
+        failed = trace.branch(tests[-1], operand)
+        if is_and:
+            skips += failed
+        else:
+            skips += trace.leave()
+            trace.land(failed)
+    tests.append(test(trace, operands[-1]))
+    trace.land(skips)
+    return conditions.combined(Condition.both if is_and else Condition.either, tests)
 
 
 def dictionary(trace, keys, values):
@@ -78,7 +117,7 @@ def function(trace, node):
 def assign(trace, target, symbol):
     match target:
         case ast.Name(name):
-            names.bind(trace, name, symbol)
+            trace.bind(name, symbol)
         case ast.Tuple(targets) | ast.List(targets):
             fits = isinstance(symbol, Items) and len(symbol.symbols) == len(targets)
             for at, each in enumerate(targets):

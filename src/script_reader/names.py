@@ -5,7 +5,7 @@ from pathlib import PurePath
 
 from . import expressions
 from .program import FUNCTIONS, Import, Scope
-from .symbols import UNKNOWN, Function, Items, Known, Named
+from .symbols import UNKNOWN, Function, Known, Named
 from .trace import Trace
 
 
@@ -26,19 +26,11 @@ def look_up(trace, name):
     return constant(program, scope, name)
 
 
-def bind(trace, name, symbol):
-    trace.set((trace.frame, name), unless_mutated(trace.program, name, symbol))
-
-
-def unless_mutated(program, name, symbol):
-    return UNKNOWN if isinstance(symbol, Items) and name in program.mutated_names else symbol
-
-
 def lasting(program, name, symbol):
     """Returns the symbol, unless it's state or a switch, which may differ when a handler runs."""
     if isinstance(symbol, Known) and symbol.kind in (bool, type(None)):
         return UNKNOWN
-    return unless_mutated(program, name, symbol)
+    return program.unless_mutated(name, symbol)
 
 
 def constant(program, scope, name):

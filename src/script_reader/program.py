@@ -5,6 +5,8 @@ from dataclasses import dataclass
 
 from stet import Place
 
+from .symbols import UNKNOWN, Items
+
 FUNCTIONS = (ast.FunctionDef, ast.AsyncFunctionDef, ast.Lambda)
 DEFINITIONS = (*FUNCTIONS, ast.ClassDef)
 MUTATORS = {
@@ -81,11 +83,9 @@ class Scope:
         self.name = getattr(node, "name", "<lambda>")
         self.is_function = isinstance(node, FUNCTIONS)
         self.is_class = isinstance(node, ast.ClassDef)
-        self.bindings = defaultdict(list)
-        if self.is_function:
-            for parameter in ast.iter_child_nodes(node.args):
-                if isinstance(parameter, ast.arg):
-                    self.bindings[parameter.arg].append(parameter)
+        signature = ast.iter_child_nodes(node.args) if self.is_function else []
+        self.parameter_names = [part.arg for part in signature if isinstance(part, ast.arg)]
+        self.bindings = defaultdict(list, {name: [None] for name in self.parameter_names})
         for name, value in bindings_in(body_of(node)):
             self.bindings[name].append(value)
 
@@ -153,3 +153,6 @@ class Program:
             is_whole = is_alone and keyword.arg in CONTENTS_KEYWORDS
             if not is_whole and not isinstance(keyword.value, ast.Constant):
                 self.nesting_keywords.add(keyword.arg)
+
+    def unless_mutated(self, name, symbol):
+        return UNKNOWN if isinstance(symbol, Items) and name in self.mutated_names else symbol

@@ -3,14 +3,16 @@ import ast
 
 from stet import Step
 
-from . import bus, names
-from .expressions import assign, evaluate, function
+from . import bus
+from .expressions import assign, evaluate, function, test
 from .symbols import UNKNOWN
 from .trace import Frame
 
 
 def run(trace, statements):
     for statement in statements:
+        if not trace.is_live:
+            return
         if is_work(trace, statement):
             trace.add(Step.work)
         run_one(trace, statement)
@@ -53,6 +55,14 @@ def run_one(trace, node):
                 assign(trace, target, UNKNOWN)
         case ast.Expr(value):
             evaluate(trace, value)
+        case ast.Return(value) | ast.Raise(value):
+            evaluate(trace, value)
+            trace.exits += trace.leave(type(node))
+        case ast.If(question, body, orelse):
+            condition = test(trace, question)
+            trace.choose(condition, question, lambda: run(trace, body), lambda: run(trace, orelse))
+        case ast.Assert(question):
+            run_one(trace, ast.If(question, [], [ast.Raise()]))
         case ast.FunctionDef() | ast.AsyncFunctionDef():
             define(trace, node)
         case ast.ClassDef():
@@ -71,9 +81,11 @@ def define(trace, node):
         symbol = evaluate(trace, decorator)
         if isinstance(symbol, bus.Subscriber):
             bus.attach(trace, symbol, defined)
-    names.bind(trace, node.name, defined)
+    trace.bind(node.name, defined)
 
 
 def run_body(trace, node):
     """Runs the body of a module or a function."""
+    start = len(trace.steps)
     run(trace, [ast.Return(node.body)] if isinstance(node, ast.Lambda) else node.body)
+    trace.land(trace.take_exits(start, ast.Return))

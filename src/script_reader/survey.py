@@ -41,8 +41,9 @@ class Findings:
         trace = Trace(self.program, scope)
         contents.receive(trace, int(scope.takes_self()))
         statements.run_body(trace, scope.node)
+        trace.land(trace.exits)
         self.gather(trace)
-        if Step.work not in trace.steps:
+        if Step.work not in trace.steps and not trace.announcements():
             trace.add(Step.work)  # Even an empty handler runs.
         handler = Handler(scope.full_name(), scope.place(scope.node))
         self.subscriptions.append(Subscription(listener.event, handler, trace.steps))

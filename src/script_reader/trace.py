@@ -1,7 +1,10 @@
 """The record of one walk through a module, a function or a handler."""
+import ast
 from dataclasses import dataclass
 
-from stet import Step, Warning
+from stet import Branch, Step, Warning
+
+from .symbols import UNKNOWN
 
 
 @dataclass(eq=False)
@@ -12,15 +15,40 @@ class Frame:
     parent: "Frame | None" = None
 
 
+@dataclass
+class Exit:
+    """A jump or a branch whose target hasn't been written yet."""
+
+    at: int
+    values: dict
+    kind: type | None = None  # The kind of statement that made it, such as ast.Return.
+
+
+def merged(first, second):
+    """Returns what's known of the variables after either of two paths."""
+    values = first | second
+    for key, symbol in first.items():
+        if symbol is not values[key] and symbol != values[key]:
+            values[key] = UNKNOWN
+    return values
+
+
 class Trace:
     def __init__(self, program, scope):
         self.program = program
-        self.frame = Frame(scope)
         self.steps = []
         self.values = {}  # Each variable's symbol, by its frame and name.
+        self.is_live = True  # False just after a jump, where nothing can arrive.
+        self.exits = []  # Each return, raise, break and continue that hasn't landed.
         self.listeners = []
         self.unattached = []  # Subscriptions that haven't been given a handler.
         self.warnings = set()
+        self.enter(Frame(scope))
+
+    def enter(self, frame):
+        self.frame = frame
+        for name in frame.scope.parameter_names:
+            self.bind(name, UNKNOWN)
 
     def place(self, node):
         return self.frame.scope.place(node)
@@ -29,10 +57,58 @@ class Trace:
         self.warnings.add(Warning(self.place(node), message))
 
     def add(self, step):
-        self.steps.append(step)
+        if self.is_live:
+            self.steps.append(step)
+
+    def branch(self, condition, source):
+        """Goes on where the condition holds, and returns the exits for where it doesn't."""
+        if not self.is_live:
+            return []
+        text = source if isinstance(source, str) else ast.unparse(source)
+        self.add(Step.branch(Branch(condition, text, None)))
+        return [Exit(len(self.steps) - 1, dict(self.values))]
+
+    def leave(self, kind=None):
+        """Jumps away from here, and returns the exits."""
+        if not self.is_live:
+            return []
+        self.add(Step.jump(None))
+        self.is_live = False
+        return [Exit(len(self.steps) - 1, dict(self.values), kind)]
+
+    def land(self, exits):
+        """Makes these exits lead here."""
+        for each in exits:
+            match self.steps[each.at]:
+                case Step.branch(branch):
+                    self.steps[each.at] = Step.branch(branch._replace(otherwise=len(self.steps)))
+                case _:
+                    self.steps[each.at] = Step.jump(len(self.steps))
+            self.values = merged(self.values, each.values) if self.is_live else each.values
+            self.is_live = True
+
+    def take_exits(self, start, kind):
+        """Removes and returns the exits of one kind that were made since step `start`."""
+        taken, kept = [], []
+        for each in self.exits:
+            (taken if each.at >= start and each.kind is kind else kept).append(each)
+        self.exits = kept
+        return taken
+
+    def choose(self, condition, source, then, otherwise):
+        """Writes an if and an else, whose steps are written by two functions."""
+        failed = self.branch(condition, source)
+        then()
+        done = self.leave()
+        self.land(failed)
+        otherwise()
+        self.land(done)
 
     def announcements(self, start=0):
         return [step._0 for step in self.steps[start:] if isinstance(step, Step.announce)]
 
     def set(self, key, symbol):
         self.values[key] = symbol
+
+    def bind(self, name, symbol):
+        self.set((self.frame, name), self.program.unless_mutated(name, symbol))

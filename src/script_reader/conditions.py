@@ -1,0 +1,72 @@
+"""Builds the Conditions of conditions.stet. Whatever isn't a simple test is opaque."""
+import ast
+
+from stet import Base, Comparison, Condition, Term
+
+from .contents import Dictionary, entries_of, term_of
+from .symbols import Items, Known, known, text_of
+
+OPAQUE = Condition.truthy(Term.opaque)
+AFFIX_TESTS = {"startswith": Comparison.starts_with, "endswith": Comparison.ends_with}
+
+# In `"brb" in x`, only its name tells whether a lone parameter is the contents or a text.
+CONTENTS_NAMES = ("e", "ev", "evt", "event", "payload")
+
+
+def truth(trace, symbol):
+    return symbol if isinstance(symbol, Condition) else Condition.truthy(term_of(trace, symbol))
+
+
+def combined(join, conditions):
+    """Joins one or more conditions as a balanced tree, so that a long list isn't a deep one."""
+    if len(conditions) == 1:
+        return conditions[0]
+    half = len(conditions) // 2
+    return join(combined(join, conditions[:half]), combined(join, conditions[half:]))
+
+
+def compared(trace, left, comparison, right):
+    return Condition.compared(term_of(trace, left), comparison, term_of(trace, right))
+
+
+def compared_to_any(trace, left, comparison, right):
+    choices = right.symbols if isinstance(right, Items) else [right]
+    return combined(Condition.either, [compared(trace, left, comparison, each) for each in choices])
+
+
+def operation(trace, left, operator, right):
+    match operator:
+        case ast.Eq():
+            return compared(trace, left, Comparison.equal, right)
+        case ast.Is():
+            return compared(trace, left, Comparison.same, right)
+        case ast.Lt():
+            return compared(trace, left, Comparison.less, right)
+        case ast.LtE():
+            return compared(trace, left, Comparison.at_most, right)
+        case ast.Gt():
+            return compared(trace, right, Comparison.less, left)
+        case ast.GtE():
+            return compared(trace, right, Comparison.at_most, left)
+        case ast.In():
+            return membership(trace, left, right)
+    opposite = {ast.NotEq: ast.Eq, ast.IsNot: ast.Is, ast.NotIn: ast.In}[type(operator)]
+    return Condition.negated(operation(trace, left, opposite(), right))
+
+
+def membership(trace, item, container):
+    if isinstance(container, Items):
+        return compared_to_any(trace, item, Comparison.equal, container)
+    if not isinstance(container, Dictionary):
+        return compared(trace, item, Comparison.inside, container)
+
+    entries, key = entries_of(trace, container), text_of(item)
+    if key is None:
+        return OPAQUE
+    if key in (own := dict(entries.pairs)):
+        return truth(trace, known(True)) if isinstance(own[key], Known) else OPAQUE
+    if entries.base == Base.empty:
+        return truth(trace, known(False))
+    if entries.base == Base.received or entries.base in map(Base.parameter, CONTENTS_NAMES):
+        return Condition.has_key(key)
+    return OPAQUE
