@@ -84,6 +84,8 @@ fn announces_despite_guards(
       :announce(target, _) => targets.has(target) or announces[at + 1]
       :fork(to) if steps[at] is :branch(branch) and is_guard(branch.condition, node.contents) =>
         announces[at + 1] and announces[to]
+      :fork(_) if steps[at] is :branch(branch) and branch.condition is :has_items =>
+        announces[at + 1]
       :fork(to) => announces[at + 1] or announces[to]
     }
   }

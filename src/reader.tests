@@ -2,6 +2,7 @@
 import ./cascades { Cascade }
 import ./contents { Contents }
 import ./counts
+import ./loops { Verdict }
 
 fn read_files(files: [(Str, Str)]) -> Scripts {
   Reader.read(files.map(((name, code)) => Source { name, code: code.bytes }), Verbs {})
@@ -215,4 +216,43 @@ test "a variable is only known if it's the same on every path" {
 
 test "a parameter that's only sometimes replaced isn't known" {
   expect read_lines(["def say(name):", "  if not name: name = 'a'", "  emit(name)"]).events() == []
+}
+
+test "an announcement in a loop counts for each round" {
+  expect mutes("for side in ('left', 'right'): emit('mic')") == "2"
+  expect mutes("for n in ['brb', 'ad', 'brb']:\n  if n != e['name']: continue\n  emit('mic')")
+    == "2"
+  expect mutes("for i in range(3): [emit('mic') for j in range(1, 5)]") == "12"
+  expect mutes("for i in range(0): emit('mic')") == "0"
+  expect mutes(each("for x in xs", "while busy()") + ": emit('mic')") == "unbounded"
+  expect mutes("for x in xs:\n  if x:\n    emit('mic')\n    break\nelse: emit('mic')") == "1"
+  expect mutes("n = 0\nfor i in range(2):\n  if n: emit('mic')\n  n = 1") != "0"
+}
+
+test "any line of a try may raise" {
+  expect mutes("try: return emit('mic')\nexcept A: emit('mic')\nexcept B: emit('mic')") == "2"
+  expect mutes("try:\n  if a: return\nfinally: emit('mic')\nemit('mic')") == "2"
+  expect mutes("try: n = 1; f(); n = 2\n{each("except", "finally")}:\n  if n == 1: emit('mic')")
+    == "1"
+  expect mutes("with suppress(A): raise A\nemit('mic')") == "1"
+  expect mutes("with lock: raise A\nemit('mic')") == "0"
+}
+
+test "a match takes its first case that fits" {
+  cases = "\n  case 'ad': emit('mic')\n  case 'x' | 'brb': pass\n  case _: emit('mic')"
+  expect mutes("match e['name']:{cases}") == "0"
+  expect mutes("match other:{cases}") == "1"
+  expect mutes("match e:\n  case \{'name': 'brb', 'muted': True}: emit('mic')") == "1"
+  expect mutes("match e:\n  case \{'name': 'brb'} if not e['muted']: emit('mic')") == "0"
+}
+
+// Returns the verdict on the loop that a handler of "go" makes with this body.
+fn verdict(body: Str, above: Str = "@on('go')") -> Verdict? {
+  cascade = cascade_of([above, "def handle(e):", body.lines().map(line => "  {line}").join("\n")])
+  loops.find(cascade).first()?.verdict
+}
+
+test "a for isn't a guard, but a condition inside it may be" {
+  expect verdict("for screen in screens: emit('go')") == :endless_once_started
+  expect verdict("for screen in screens:\n  if screen.busy: return\nemit('go')") == :guarded
 }

@@ -4,7 +4,7 @@ from dataclasses import dataclass, field
 
 from . import bus, conditions, contents, expressions
 from .program import last_name
-from .symbols import UNKNOWN, Named
+from .symbols import UNKNOWN, Known, Named, Range
 
 
 @dataclass
@@ -58,7 +58,18 @@ def call(trace, node, callee, arguments):
     match callee:
         case bus.Subscriber() if arguments.positional:
             return bus.attach(trace, callee, arguments.positional[0])
+        case Named("range") if not arguments.spreads:
+            return range_of(arguments.positional)
         case Named("dict"):
             entries = contents.gather(trace, arguments.positional, arguments)
             return contents.Dictionary(trace, entries)
+    return UNKNOWN
+
+
+def range_of(limits):
+    match limits:
+        case [Known(int(stop))]:
+            return Range(max(stop, 0))
+        case [Known(int(start)), Known(int(stop))]:
+            return Range(max(stop - start, 0))
     return UNKNOWN

@@ -3,7 +3,7 @@ import ast
 
 from stet import Condition
 
-from . import calls, conditions, contents, names
+from . import blocks, calls, conditions, contents, names
 from .symbols import UNKNOWN, Function, Items, Known, known, text_of
 
 
@@ -52,6 +52,9 @@ def evaluate(trace, node):
             trace.choose(
                 condition, question, lambda: evaluate(trace, yes), lambda: evaluate(trace, no)
             )
+            return UNKNOWN
+        case ast.ListComp() | ast.SetComp() | ast.DictComp() | ast.GeneratorExp():
+            blocks.run_comprehension(trace, node)
             return UNKNOWN
         case ast.Await(value):
             return evaluate(trace, value)

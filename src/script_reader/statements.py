@@ -3,8 +3,7 @@ import ast
 
 from stet import Step
 
-from . import bus
-from .expressions import assign, evaluate, function, test
+from . import blocks, bus, expressions
 from .symbols import UNKNOWN
 from .trace import Frame
 
@@ -42,27 +41,39 @@ def has_effect(trace, node):
 def run_one(trace, node):
     match node:
         case ast.Assign(targets, value):
-            symbol = evaluate(trace, value)
+            symbol = expressions.evaluate(trace, value)
             for target in targets:
-                assign(trace, target, symbol)
+                expressions.assign(trace, target, symbol)
         case ast.AnnAssign(target, _, value) if value:
-            assign(trace, target, evaluate(trace, value))
+            expressions.assign(trace, target, expressions.evaluate(trace, value))
         case ast.AugAssign(target, _, value):
-            evaluate(trace, value)
-            assign(trace, target, UNKNOWN)
+            expressions.evaluate(trace, value)
+            expressions.assign(trace, target, UNKNOWN)
         case ast.Delete(targets):
             for target in targets:
-                assign(trace, target, UNKNOWN)
+                expressions.assign(trace, target, UNKNOWN)
         case ast.Expr(value):
-            evaluate(trace, value)
+            expressions.evaluate(trace, value)
         case ast.Return(value) | ast.Raise(value):
-            evaluate(trace, value)
+            expressions.evaluate(trace, value)
+            trace.exits += trace.leave(type(node))
+        case ast.Break() | ast.Continue():
             trace.exits += trace.leave(type(node))
         case ast.If(question, body, orelse):
-            condition = test(trace, question)
+            condition = expressions.test(trace, question)
             trace.choose(condition, question, lambda: run(trace, body), lambda: run(trace, orelse))
         case ast.Assert(question):
             run_one(trace, ast.If(question, [], [ast.Raise()]))
+        case ast.For() | ast.AsyncFor():
+            blocks.run_for(trace, node)
+        case ast.While():
+            blocks.run_while(trace, node)
+        case ast.Try() | ast.TryStar():
+            blocks.run_try(trace, node)
+        case ast.With() | ast.AsyncWith():
+            blocks.run_with(trace, node)
+        case ast.Match():
+            blocks.run_match(trace, node)
         case ast.FunctionDef() | ast.AsyncFunctionDef():
             define(trace, node)
         case ast.ClassDef():
@@ -70,15 +81,13 @@ def run_one(trace, node):
             run(trace, node.body)
             trace.frame = outer
         case ast.expr():
-            evaluate(trace, node)
-        case _:
-            run(trace, ast.iter_child_nodes(node))
+            expressions.evaluate(trace, node)
 
 
 def define(trace, node):
-    defined = function(trace, node)
+    defined = expressions.function(trace, node)
     for decorator in reversed(node.decorator_list):
-        symbol = evaluate(trace, decorator)
+        symbol = expressions.evaluate(trace, decorator)
         if isinstance(symbol, bus.Subscriber):
             bus.attach(trace, symbol, defined)
     trace.bind(node.name, defined)

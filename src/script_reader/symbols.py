@@ -23,6 +23,11 @@ class Items:
 
 
 @dataclass(frozen=True)
+class Range:
+    size: int
+
+
+@dataclass(frozen=True)
 class Named:
     """Something that's only known by its last name, as `emit` is in `self.bus.emit`."""
 

@@ -38,6 +38,7 @@ class Trace:
         self.program = program
         self.steps = []
         self.values = {}  # Each variable's symbol, by its frame and name.
+        self.writes = []  # The keys of `values`, each time that one is set.
         self.is_live = True  # False just after a jump, where nothing can arrive.
         self.exits = []  # Each return, raise, break and continue that hasn't landed.
         self.listeners = []
@@ -109,6 +110,11 @@ class Trace:
 
     def set(self, key, symbol):
         self.values[key] = symbol
+        self.writes.append(key)
+
+    def forget(self, keys):
+        for key in set(keys):
+            self.set(key, UNKNOWN)
 
     def bind(self, name, symbol):
         self.set((self.frame, name), self.program.unless_mutated(name, symbol))
