@@ -256,3 +256,62 @@ test "a for isn't a guard, but a condition inside it may be" {
   expect verdict("for screen in screens: emit('go')") == :endless_once_started
   expect verdict("for screen in screens:\n  if screen.busy: return\nemit('go')") == :guarded
 }
+
+test "announcements are followed into helpers, with their arguments" {
+  say = "def say(name, loud=False, **rest):\n  if not loud: emit(name, **rest)"
+  expect mutes("say('mic')\nsay(name='mic')\nsay('mic', e['muted'])", say) == "2"
+  expect mutes("if is_live(e): emit('mic')", "def is_live(x): return x['name'] == 'live'") == "0"
+  expect mutes("announce('Hello!')", "def announce(text): emit('mic', text=text)") == "1"
+  expect mutes("down(2)", "def down(n):\n  if n == 0: emit('mic')\n  else: down(n - 1); down(0)")
+    == "unbounded"
+}
+
+test "methods are found by their class, or else by their name" {
+  classes = """
+    class Desk:
+      def hush(self): emit('mic')
+    class Booth(Desk):
+      def hush(self): super().hush(); self.more()
+      def more(self): emit('mic')
+    desk = Desk()
+    """
+
+  expect mutes("desk.hush()", classes) == "1"
+  expect mutes(each("Booth().hush()", "anything.hush()"), classes) == "2"
+  expect mutes("import obs\nobs.hush()", classes) == "0"
+}
+
+test "a callback is taken to be called, unless it's being unsubscribed" {
+  expect mutes("Timer(1, lambda: emit('mic')).start()") == "1"
+  expect mutes("bus.off('scene', handle)\nemit('mic')") == "1"
+  expect read_lines(["later(1, bus.emit, 'a')"]).warned()
+    == ["1: can't tell which event is announced here"]
+}
+
+test "setup code subscribes each time that it's called" {
+  screens = """
+    class Screen:
+      def __init__(self, scene):
+        self.scene = scene
+        on('scene', self.draw)
+      def draw(self, e):
+        if e['name'] == self.scene: paint()
+    def main(): Screen('brb'), Screen('brb'), Screen('live')
+    """
+
+  expect runs_of("Screen.draw", "pass", screens) == "2"
+  relays = "def relay(a, b): on(a, lambda e: emit(b))\nrelay('scene', 'x')\nrelay('x', 'mic')"
+  expect mutes("pass", relays) == "1"
+  expect runs_of("f", "pass", "def on_scene(f): on('scene', f)\n@on_scene\ndef f(): pass") == "1"
+}
+
+test "a handler that subscribes is reported" {
+  found = read_lines(["@on('a')", "def again(): on('a', again)"])
+  expect found.warned() == ["2: a handler subscribes this each time it runs, but it's counted once"]
+}
+
+test "helpers that announce nothing don't take exponential time" {
+  var helpers = ""
+  for n in 0..60 { helpers += "def f{n}(e): f{n + 1}(e); f{n + 1}(e)\n" }
+  expect mutes("f0(e)\nemit('mic')", helpers) == "1"
+}

@@ -3,7 +3,7 @@ from dataclasses import dataclass
 
 from stet import Announcement, Step, Warning
 
-from . import contents
+from . import contents, names
 from .symbols import UNKNOWN, Function, Items, Named, text_of
 
 EVENT_KEYWORDS = ("event", "event_name", "event_type", "topic", "name")
@@ -25,14 +25,18 @@ class Listener:
     event: str
     function: Function
     subscriber: Subscriber
+    captured: dict  # The variables that it can see in the calls around it.
+
+    def identity(self):
+        return self.event, self.function.scope, self.subscriber.place
 
 
-def verb_of(callee):
+def verb_of(program, callee):
     """Returns the name by which a callee may be one of the bus's functions."""
     match callee:
         case Named(name):
             return name
-        case Function(scope):
+        case Function(scope) if program.is_bus(scope):
             return scope.name
     return None
 
@@ -73,8 +77,9 @@ def subscribe(trace, node, arguments):
     subscriber = Subscriber(events, trace.place(node))
     trace.unattached.append(subscriber)
     for symbol in [*arguments.positional, *arguments.keywords.values()]:
-        if isinstance(symbol, Function):
-            return attach(trace, subscriber, symbol)
+        match names.candidates(trace.program, symbol):
+            case [handler]:
+                return attach(trace, subscriber, handler)
     return subscriber
 
 
@@ -82,5 +87,17 @@ def attach(trace, subscriber, handler):
     if isinstance(handler, Function):
         if subscriber in trace.unattached:
             trace.unattached.remove(subscriber)
-        trace.listeners += [Listener(event, handler, subscriber) for event in subscriber.events]
+        captured = captured_values(trace) if handler.frame else {}
+        for event in subscriber.events:
+            trace.listeners.append(Listener(event, handler, subscriber, captured))
     return handler
+
+
+def captured_values(trace):
+    """Returns the variables as a handler will find them later, when some may have changed."""
+    captured = {}
+    for key, symbol in trace.values.items():
+        match key:
+            case frame, name:
+                captured[key] = UNKNOWN if name in frame.scope.rebound else symbol
+    return captured

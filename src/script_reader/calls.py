@@ -2,9 +2,12 @@
 import ast
 from dataclasses import dataclass, field
 
-from . import bus, conditions, contents, expressions
-from .program import last_name
-from .symbols import UNKNOWN, Known, Named, Range
+from . import bus, conditions, contents, expressions, helpers, names
+from .program import Scope, last_name
+from .symbols import UNKNOWN, Function, Instance, Known, Named, Range
+
+# Calls whose names begin like this are given a function so that it won't be called.
+UNSUBSCRIBING = ("off", "unsubscribe", "unlisten", "unregister", "disconnect", "remove", "discard")
 
 
 @dataclass
@@ -50,7 +53,7 @@ def evaluate_arguments(trace, node):
 
 
 def call(trace, node, callee, arguments):
-    verb = bus.verb_of(callee)
+    verb = bus.verb_of(trace.program, callee)
     if verb in trace.program.verbs.announce:
         return bus.announce(trace, node, arguments)
     if verb in trace.program.verbs.subscribe:
@@ -58,12 +61,45 @@ def call(trace, node, callee, arguments):
     match callee:
         case bus.Subscriber() if arguments.positional:
             return bus.attach(trace, callee, arguments.positional[0])
+        case Named("super"):
+            return callee
         case Named("range") if not arguments.spreads:
             return range_of(arguments.positional)
         case Named("dict"):
             entries = contents.gather(trace, arguments.positional, arguments)
             return contents.Dictionary(trace, entries)
+        case Function():
+            return helpers.follow(trace, callee, arguments)
+        case Scope(is_class=True):
+            instance = Instance(callee)
+            call(trace, node, expressions.attribute(trace, instance, "__init__"), arguments)
+            return instance
+
+    if methods := names.candidates(trace.program, callee):
+        follow_one_of(trace, methods, arguments)
+    elif not (verb or "").startswith(UNSUBSCRIBING):
+        follow_callbacks(trace, node, arguments)
     return UNKNOWN
+
+
+def follow_one_of(trace, methods, arguments):
+    done = []
+    for method in methods[:-1]:
+        others = trace.branch(conditions.OPAQUE, f"it calls {method.scope.full_name()}")
+        helpers.follow(trace, method, arguments)
+        done += trace.leave()
+        trace.land(others)
+    helpers.follow(trace, methods[-1], arguments)
+    trace.land(done)
+
+
+def follow_callbacks(trace, node, arguments):
+    """Code outside the scripts, such as a timer, is taken to call each function once."""
+    for symbol in [*arguments.positional, *arguments.keywords.values()]:
+        if bus.verb_of(trace.program, symbol) in trace.program.verbs.announce:
+            trace.warn(node, "can't tell which event is announced here")
+        elif isinstance(symbol, Function):
+            helpers.follow(trace, symbol, None)
 
 
 def range_of(limits):

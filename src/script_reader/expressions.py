@@ -4,7 +4,7 @@ import ast
 from stet import Condition
 
 from . import blocks, calls, conditions, contents, names
-from .symbols import UNKNOWN, Function, Items, Known, known, text_of
+from .symbols import UNKNOWN, Function, Instance, Items, Known, Named, known, text_of
 
 
 def evaluate(trace, node):
@@ -102,6 +102,8 @@ def dictionary(trace, keys, values):
 
 
 def attribute(trace, owner, name):
+    if owner == Named("super"):
+        return names.inherited(trace, name)
     if isinstance(owner, contents.Dictionary):
         return contents.read_key(trace, owner, name)
     return names.attribute(trace.program, trace.frame.scope, owner, name)
@@ -127,3 +129,12 @@ def assign(trace, target, symbol):
                 assign(trace, each, symbol.symbols[at] if fits else UNKNOWN)
         case ast.Starred(rest):
             assign(trace, rest, UNKNOWN)
+        case ast.Attribute(owner, name):
+            set_attribute(trace, evaluate(trace, owner), name, symbol)
+
+
+def set_attribute(trace, owner, name, symbol):
+    if isinstance(owner, Instance) and owner is not owner.scope.any_instance:
+        if trace.frame.scope.name == "__init__" and trace.program.attribute_stores[name] == 1:
+            if not any(name in each.bindings for each in names.lineage(trace.program, owner.scope)):
+                owner.attributes[name] = names.lasting(trace.program, name, symbol)

@@ -5,7 +5,7 @@ from pathlib import PurePath
 
 from . import expressions
 from .program import FUNCTIONS, Import, Scope
-from .symbols import UNKNOWN, Function, Known, Named
+from .symbols import UNKNOWN, Function, Instance, Known, Named
 from .trace import Trace
 
 
@@ -91,8 +91,10 @@ def find_module(program, importer, dotted_name):
 def attribute(program, user, owner, name):
     """Returns what `owner.name` stands for, in the scope `user`."""
     match owner:
-        case Scope(is_class=True):
-            return constant(program, owner, name) or Named(name)
+        case Instance(_, attributes) if name in attributes:
+            return attributes[name] or Named(name)
+        case Instance(scope) | (Scope(is_class=True) as scope):
+            return member(program, lineage(program, scope), name, owner)
         case Scope() if symbol := constant(program, owner, name):
             return symbol
         case Scope() if name in owner.bindings and owner is not user:
@@ -100,3 +102,44 @@ def attribute(program, user, owner, name):
         case Scope() | Named(is_imported=True):
             return find_module(program, user, name)
     return Named(name)
+
+
+def lineage(program, scope):
+    """Returns a class, and then those of its ancestors that are in the scripts."""
+    classes = [scope]
+    for each in classes:
+        for base in each.node.bases:
+            symbol = expressions.evaluate(Trace(program, each.parent), base)
+            if isinstance(symbol, Scope) and symbol.is_class and symbol not in classes:
+                classes.append(symbol)
+    return classes
+
+
+def member(program, classes, name, owner):
+    """Looks for a name in each class in turn, and binds it to `owner` if it's a method."""
+    holder = next((each for each in classes if name in each.bindings), None)
+    symbol = constant(program, holder, name) if holder else UNKNOWN
+    if isinstance(symbol, Function) and symbol.scope.takes_self():
+        if isinstance(owner, Instance) or symbol.scope.has_decorator("classmethod"):
+            return Function(symbol.scope, symbol.frame, (owner,))
+    return symbol or Named(name)
+
+
+def inherited(trace, name):
+    """Returns what `super().name` stands for."""
+    method = trace.frame.scope
+    if not method.takes_self() or not method.parameter_names:
+        return Named(name)
+    owner = look_up(trace, method.parameter_names[0]) or method.parent.any_instance
+    return member(trace.program, lineage(trace.program, method.parent)[1:], name, owner)
+
+
+def candidates(program, symbol):
+    """Returns the functions that a symbol may be. An unknown object may be of any class."""
+    match symbol:
+        case Function():
+            return [symbol]
+        case Named(str(name), is_imported=False) if not name.startswith("__"):
+            methods = program.methods.get(name, [])
+            return [Function(scope, None, (scope.parent.any_instance,)) for scope in methods]
+    return []

@@ -5,10 +5,11 @@ from dataclasses import dataclass
 
 from stet import Place
 
-from .symbols import UNKNOWN, Items
+from .symbols import UNKNOWN, Instance, Items
 
 FUNCTIONS = (ast.FunctionDef, ast.AsyncFunctionDef, ast.Lambda)
 DEFINITIONS = (*FUNCTIONS, ast.ClassDef)
+LOOPS = (ast.For, ast.AsyncFor, ast.While, ast.comprehension)
 MUTATORS = {
     "add", "append", "clear", "discard", "extend", "insert", "pop", "popitem", "remove",
     "setdefault", "update",
@@ -83,11 +84,26 @@ class Scope:
         self.name = getattr(node, "name", "<lambda>")
         self.is_function = isinstance(node, FUNCTIONS)
         self.is_class = isinstance(node, ast.ClassDef)
+        self.any_instance = Instance(self) if self.is_class else None
         signature = ast.iter_child_nodes(node.args) if self.is_function else []
         self.parameter_names = [part.arg for part in signature if isinstance(part, ast.arg)]
         self.bindings = defaultdict(list, {name: [None] for name in self.parameter_names})
         for name, value in bindings_in(body_of(node)):
             self.bindings[name].append(value)
+
+        loops = [each for each in own_nodes(body_of(node)) if isinstance(each, LOOPS)]
+        self.rebound = {name for name, values in self.bindings.items() if len(values) > 1}
+        self.rebound.update(name for name, _ in bindings_in(loops))
+
+        kinds = set(map(type, own_nodes(body_of(node))))
+        self.has_closures = not kinds.isdisjoint(DEFINITIONS)
+
+        # Whether a call gives just what the body returns.
+        is_generator = ast.Yield in kinds or ast.YieldFrom in kinds
+        self.is_plain = not is_generator and not getattr(node, "decorator_list", [])
+
+    def statements(self):
+        return [ast.Return(self.node.body)] if isinstance(self.node, ast.Lambda) else self.node.body
 
     def parameters(self):
         """Returns a function's positional parameters' names, and its defaults by name."""
@@ -117,6 +133,9 @@ class Program:
     def __init__(self, trees, verbs):
         self.verbs = verbs
         self.scopes = {}
+        self.methods = defaultdict(list)  # Scopes, by name.
+        self.used_names = set()
+        self.bus_users = set()  # The scopes that name a particular event.
         self.constants = {}  # A cache, by scope and name.
 
         # These go by name alone, so they err toward treating a value as one that changes.
@@ -131,7 +150,10 @@ class Program:
 
     def index(self, root, parent, file):
         scope = self.scopes[root] = Scope(root, parent, file)
+        if scope.takes_self():
+            self.methods[scope.name].append(scope)
         for node in own_nodes(body_of(root)):
+            self.used_names.add(last_name(node))
             match node:
                 case ast.Global(names) | ast.Nonlocal(names):
                     self.shared_variables.update((file, name) for name in names)
@@ -141,13 +163,17 @@ class Program:
                     self.mutated_names.add(last_name(owner))
                 case ast.Subscript(owner, _, ast.Store() | ast.Del()):
                     self.mutated_names.add(last_name(owner))
-                case ast.Call(callee) if last_name(callee) in self.verbs.announce:
-                    self.index_announcement(node)
+                case ast.Call(callee) if self.is_verb(last_name(callee)):
+                    self.index_bus_call(node, scope)
                 case _ if isinstance(node, DEFINITIONS):
                     self.index(node, scope, file)
         return scope
 
-    def index_announcement(self, call):
+    def index_bus_call(self, call, scope):
+        if call.args and scope.bindings.keys().isdisjoint(map(last_name, ast.walk(call.args[0]))):
+            self.bus_users.add(scope)
+        if last_name(call.func) not in self.verbs.announce:
+            return
         is_alone = len(call.args) + len(call.keywords) == 2
         for keyword in call.keywords:
             is_whole = is_alone and keyword.arg in CONTENTS_KEYWORDS
@@ -156,3 +182,13 @@ class Program:
 
     def unless_mutated(self, name, symbol):
         return UNKNOWN if isinstance(symbol, Items) and name in self.mutated_names else symbol
+
+    def is_verb(self, name):
+        return name in self.verbs.announce or name in self.verbs.subscribe
+
+    def is_bus(self, scope):
+        """Whether a function is one of the bus's own, and not just a helper with such a name."""
+        return self.is_verb(scope.name) and scope not in self.bus_users
+
+    def is_inside_bus(self, scope):
+        return scope is not None and (self.is_bus(scope) or self.is_inside_bus(scope.parent))

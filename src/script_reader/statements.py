@@ -3,9 +3,9 @@ import ast
 
 from stet import Step
 
-from . import blocks, bus, expressions
-from .symbols import UNKNOWN
-from .trace import Frame
+from . import blocks, bus, calls, expressions
+from .symbols import UNKNOWN, Function
+from .trace import RESULT, Frame
 
 
 def run(trace, statements):
@@ -54,9 +54,12 @@ def run_one(trace, node):
                 expressions.assign(trace, target, UNKNOWN)
         case ast.Expr(value):
             expressions.evaluate(trace, value)
-        case ast.Return(value) | ast.Raise(value):
-            expressions.evaluate(trace, value)
-            trace.exits += trace.leave(type(node))
+        case ast.Return(value):
+            trace.bind(RESULT, expressions.evaluate(trace, value))
+            trace.exits += trace.leave(ast.Return)
+        case ast.Raise(error):
+            expressions.evaluate(trace, error)
+            trace.exits += trace.leave(ast.Raise)
         case ast.Break() | ast.Continue():
             trace.exits += trace.leave(type(node))
         case ast.If(question, body, orelse):
@@ -88,13 +91,6 @@ def define(trace, node):
     defined = expressions.function(trace, node)
     for decorator in reversed(node.decorator_list):
         symbol = expressions.evaluate(trace, decorator)
-        if isinstance(symbol, bus.Subscriber):
-            bus.attach(trace, symbol, defined)
+        if isinstance(symbol, (bus.Subscriber, Function)):
+            calls.call(trace, decorator, symbol, calls.Arguments([defined]))
     trace.bind(node.name, defined)
-
-
-def run_body(trace, node):
-    """Runs the body of a module or a function."""
-    start = len(trace.steps)
-    run(trace, [ast.Return(node.body)] if isinstance(node, ast.Lambda) else node.body)
-    trace.land(trace.take_exits(start, ast.Return))

@@ -2,7 +2,7 @@
 
 A field of the event is a `stet.Field`, and a module or a class is its Scope.
 """
-from dataclasses import dataclass
+from dataclasses import dataclass, field
 
 UNKNOWN = None
 
@@ -39,6 +39,13 @@ class Named:
 class Function:
     scope: object
     frame: object = None  # The call that it was defined in, whose variables it can see.
+    bound: tuple = ()  # Its first arguments, such as `self`.
+
+
+@dataclass(eq=False)
+class Instance:
+    scope: object
+    attributes: dict = field(default_factory=dict)  # Those that only `__init__` sets.
 
 
 def known(value):

@@ -6,6 +6,8 @@ from stet import Branch, Step, Warning
 
 from .symbols import UNKNOWN
 
+RESULT = "return"  # The variable for a call's result, under a name that no script can use.
+
 
 @dataclass(eq=False)
 class Frame:
@@ -24,6 +26,19 @@ class Exit:
     kind: type | None = None  # The kind of statement that made it, such as ast.Return.
 
 
+@dataclass
+class Checkpoint:
+    """An earlier state of a Trace. The numbers are the sizes of its lists."""
+
+    frame: Frame
+    is_live: bool
+    values: dict
+    unattached: list
+    steps: int
+    listeners: int
+    calls: int
+
+
 def merged(first, second):
     """Returns what's known of the variables after either of two paths."""
     values = first | second
@@ -34,7 +49,7 @@ def merged(first, second):
 
 
 class Trace:
-    def __init__(self, program, scope):
+    def __init__(self, program, scope, enclosing_frame=None):
         self.program = program
         self.steps = []
         self.values = {}  # Each variable's symbol, by its frame and name.
@@ -44,10 +59,15 @@ class Trace:
         self.listeners = []
         self.unattached = []  # Subscriptions that haven't been given a handler.
         self.warnings = set()
-        self.enter(Frame(scope))
+        self.visited = set()  # The scopes that have been entered.
+        self.calls = []  # The helpers that are being written out.
+        self.recursive_calls = None  # Inside a recursion, the helpers that it has reached.
+        self.quiet_calls = {}  # The results of the calls that had no effects.
+        self.enter(Frame(scope, enclosing_frame))
 
     def enter(self, frame):
         self.frame = frame
+        self.visited.add(frame.scope)
         for name in frame.scope.parameter_names:
             self.bind(name, UNKNOWN)
 
@@ -118,3 +138,25 @@ class Trace:
 
     def bind(self, name, symbol):
         self.set((self.frame, name), self.program.unless_mutated(name, symbol))
+
+    def checkpoint(self):
+        sizes = len(self.steps), len(self.listeners), len(self.calls)
+        return Checkpoint(self.frame, self.is_live, dict(self.values), [*self.unattached], *sizes)
+
+    def has_effects_since(self, before):
+        return (
+            len(self.steps) > before.steps
+            or len(self.listeners) > before.listeners
+            or self.unattached != before.unattached
+        )
+
+    def drop_steps(self, before):
+        del self.steps[before.steps:]
+        self.exits = [each for each in self.exits if each.at < before.steps]
+        self.is_live = before.is_live
+
+    def restore(self, before):
+        self.drop_steps(before)
+        del self.listeners[before.listeners:], self.calls[before.calls:]
+        self.frame, self.values = before.frame, dict(before.values)
+        self.unattached = [*before.unattached]

@@ -1,0 +1,114 @@
+"""Writes out the steps of the scripts' own functions, in place of the calls to them."""
+import ast
+
+from . import blocks, contents, statements
+from .symbols import UNKNOWN, Instance, Items, known
+from .trace import RESULT, Frame
+
+
+class Recursion(Exception):
+    def __init__(self, scope):
+        self.scope = scope
+
+
+def follow(trace, function, arguments):
+    """Returns the call's result. `arguments` is None if they aren't known."""
+    scope = function.scope
+    if trace.recursive_calls is not None:
+        if scope in trace.recursive_calls:
+            return UNKNOWN
+        trace.recursive_calls.add(scope)
+        return write_call(trace, function, None)
+    if scope in trace.calls:
+        raise Recursion(scope)
+
+    key = quiet_key(trace, function, arguments)
+    if key in trace.quiet_calls:
+        return trace.quiet_calls[key]
+
+    before = trace.checkpoint()
+    try:
+        result = write_call(trace, function, arguments)
+    except Recursion as recursion:
+        if recursion.scope is not scope:
+            raise
+        trace.restore(before)
+        result = write_recursion(trace, function)
+
+    is_reusable = not function.frame and not isinstance(result, (contents.Dictionary, Instance))
+    if is_reusable and not trace.has_effects_since(before):
+        trace.quiet_calls[key] = result
+    return result
+
+
+def quiet_key(trace, function, arguments):
+    """Identifies a call, so that helpers that call each other don't take exponential time."""
+    if arguments is None:
+        return function
+
+    def state(symbol):
+        is_dictionary = isinstance(symbol, contents.Dictionary)
+        return contents.entries_of(trace, symbol) if is_dictionary else symbol
+
+    symbols = [*arguments.positional, *arguments.keywords.values(), *arguments.spreads]
+    return function, len(arguments.positional), *arguments.keywords, *map(state, symbols)
+
+
+def write_recursion(trace, function):
+    """Writes each function once, for any arguments, and lets it all repeat without limit."""
+    start = len(trace.steps)
+    trace.recursive_calls = set()
+    follow(trace, function, None)
+    trace.recursive_calls = None
+    blocks.repeat(trace, start, None)
+    return UNKNOWN
+
+
+def write_call(trace, function, arguments):
+    before, frame = trace.checkpoint(), Frame(function.scope, function.frame)
+    trace.calls.append(function.scope)
+    trace.enter(frame)
+    bind_arguments(trace, function.bound, arguments)
+    result = run_body(trace)
+    trace.calls.pop()
+    trace.frame = before.frame
+
+    if not trace.announcements(before.steps):
+        trace.drop_steps(before)
+    if not function.scope.has_closures:
+        for name in [*function.scope.bindings, RESULT]:
+            trace.values.pop((frame, name), None)
+    return result if function.scope.is_plain else UNKNOWN
+
+
+def run_body(trace):
+    """Runs the body of the current module or function, and returns its result."""
+    start = len(trace.steps)
+    statements.run(trace, trace.frame.scope.statements())
+    trace.bind(RESULT, known(None))
+    trace.land(trace.take_exits(start, ast.Return))
+    return trace.values[trace.frame, RESULT] if trace.is_live else UNKNOWN
+
+
+def bind_arguments(trace, bound, arguments):
+    scope = trace.frame.scope
+    positional, defaults = scope.parameters()
+    given = [*bound, *(arguments.positional if arguments else [])]
+    if arguments:
+        if not arguments.spreads:
+            for name, default in defaults.items():
+                trace.bind(name, contents.default_of(default))
+
+        # Any of a spread's keys may have gone to a named parameter instead.
+        named = positional + [parameter.arg for parameter in scope.node.args.kwonlyargs]
+        rest = contents.UNREADABLE if arguments.spreads else contents.EMPTY
+        for name, symbol in arguments.keywords.items():
+            if name in named:
+                trace.bind(name, symbol)
+            else:
+                rest = rest.with_key(name, symbol)
+        if scope.node.args.kwarg:
+            trace.bind(scope.node.args.kwarg.arg, contents.Dictionary(trace, rest))
+
+    for name, symbol in zip(positional, given):
+        trace.bind(name, symbol)
