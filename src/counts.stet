@@ -120,6 +120,15 @@ fn most_runs_of(cascade: Cascade, components: graph.Components, handler: Handler
   by_node[0]
 }
 
+// A handler that only subscribes with `once` can't run more often than it subscribes.
+fn allowance(cascade: Cascade, handler: Handler) -> Count {
+  if cascade.subscriptions.any(each => each.handler == handler and not each.is_once) {
+    return :unbounded
+  }
+
+  Count.of(u64(cascade.subscriptions.count(each => each.handler == handler)))
+}
+
 // Returns a count for each handler in the cascade, beginning with those nearest the start.
 pub fn most_runs(cascade: Cascade) -> Map<Handler, Count> {
   components = cascade.routes().strongly_connected_components()
@@ -127,7 +136,10 @@ pub fn most_runs(cascade: Cascade) -> Map<Handler, Count> {
   for node in cascade.nodes {
     for run in node.runs {
       handler = cascade.subscriptions[run.subscription].handler
-      if not counts.has(handler) { counts[handler] = most_runs_of(cascade, components, handler) }
+      if counts.has(handler) { continue }
+      by_routes = most_runs_of(cascade, components, handler)
+      allowed = allowance(cascade, handler)
+      counts[handler] = if by_routes.exceeds(allowed) { allowed } else { by_routes }
     }
   }
 

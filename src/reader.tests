@@ -315,3 +315,22 @@ test "helpers that announce nothing don't take exponential time" {
   for n in 0..60 { helpers += "def f{n}(e): f{n + 1}(e); f{n + 1}(e)\n" }
   expect mutes("f0(e)\nemit('mic')", helpers) == "1"
 }
+
+test "a subscription's filter is a condition of its handler" {
+  handler = "@on('scene', when=lambda e: e['name'] == NAME)\ndef f(e): pass"
+  expect runs_of("f", "pass", "NAME = 'brb'\n{handler}") == "1"
+  expect runs_of("f", "pass", "NAME = 'live'\n{handler}") == "0"
+}
+
+test "a handler that subscribes once runs once" {
+  expect runs_of("f", "emit('x'); emit('x')", "@once('x')\ndef f(e): pass") == "1"
+  expect verdict("emit('go')", each("@once('go')", "@on('go', once=True)")) == :guarded
+}
+
+test "a decorator may guard a loop, or announce events itself" {
+  decorated = "def wrap(f):\n  def wrapper(e):\n    BODY\n  return wrapper\n@on('go')\n@wrap"
+  expect verdict("emit('go')", decorated.replace("BODY", "if not busy: f(e)")) == :guarded
+  expect verdict("emit('go')", decorated.replace("BODY", "log(); f(e)")) == :endless
+  expect read_lines([decorated.replace("BODY", "emit('ran')"), "def f(): pass"]).warned()
+    == ["6: the events that this decorator announces aren't followed"]
+}

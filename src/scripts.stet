@@ -40,7 +40,7 @@ pub type Steps = List<Step>
 
 pub data Handler { name: Text, place: Place }
 
-pub data Subscription { event: Text, handler: Handler, steps: Steps }
+pub data Subscription { event: Text, handler: Handler, steps: Steps, is_once: Bool = false }
 
 // A place that announces an event, whether or not it's in a handler.
 pub data Mention { event: Text, place: Place }

@@ -4,9 +4,10 @@ from dataclasses import dataclass
 from stet import Announcement, Step, Warning
 
 from . import contents, names
-from .symbols import UNKNOWN, Function, Items, Named, text_of
+from .symbols import UNKNOWN, Function, Items, Named, known, text_of
 
 EVENT_KEYWORDS = ("event", "event_name", "event_type", "topic", "name")
+FILTER_KEYWORDS = ("when", "where", "condition", "filter", "predicate")
 
 
 @dataclass(frozen=True)
@@ -15,6 +16,8 @@ class Subscriber:
 
     events: tuple
     place: object
+    filters: tuple  # Functions of the event, which all have to return true.
+    is_once: bool
 
     def missing_handler(self):
         return Warning(self.place, "can't tell which handler is subscribed here")
@@ -62,7 +65,10 @@ def announce(trace, node, arguments):
     return UNKNOWN
 
 
-def subscribe(trace, node, arguments):
+def subscribe(trace, node, verb, arguments):
+    filters = [arguments.keywords.pop(keyword, UNKNOWN) for keyword in FILTER_KEYWORDS]
+    filters = tuple(each for each in filters if isinstance(each, Function))
+    is_once = verb == "once" or arguments.keywords.get("once") == known(True)
     first = take_event(arguments)
     events = [text_of(each) for each in (first.symbols if isinstance(first, Items) else [first])]
     events += [text_of(each) for each in arguments.positional if text_of(each)]
@@ -74,7 +80,7 @@ def subscribe(trace, node, arguments):
     if not events:
         return UNKNOWN
 
-    subscriber = Subscriber(events, trace.place(node))
+    subscriber = Subscriber(events, trace.place(node), filters, is_once)
     trace.unattached.append(subscriber)
     for symbol in [*arguments.positional, *arguments.keywords.values()]:
         match names.candidates(trace.program, symbol):
@@ -87,7 +93,8 @@ def attach(trace, subscriber, handler):
     if isinstance(handler, Function):
         if subscriber in trace.unattached:
             trace.unattached.remove(subscriber)
-        captured = captured_values(trace) if handler.frame else {}
+        is_closure = any(each.frame for each in [handler, *subscriber.filters])
+        captured = captured_values(trace) if is_closure else {}
         for event in subscriber.events:
             trace.listeners.append(Listener(event, handler, subscriber, captured))
     return handler

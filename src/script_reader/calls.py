@@ -57,7 +57,7 @@ def call(trace, node, callee, arguments):
     if verb in trace.program.verbs.announce:
         return bus.announce(trace, node, arguments)
     if verb in trace.program.verbs.subscribe:
-        return bus.subscribe(trace, node, arguments)
+        return bus.subscribe(trace, node, verb, arguments)
     match callee:
         case bus.Subscriber() if arguments.positional:
             return bus.attach(trace, callee, arguments.positional[0])

@@ -136,6 +136,7 @@ class Program:
         self.methods = defaultdict(list)  # Scopes, by name.
         self.used_names = set()
         self.bus_users = set()  # The scopes that name a particular event.
+        self.guarding_decorators = defaultdict(set)  # By scope, as each definition is read.
         self.constants = {}  # A cache, by scope and name.
 
         # These go by name alone, so they err toward treating a value as one that changes.

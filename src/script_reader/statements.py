@@ -4,6 +4,7 @@ import ast
 from stet import Step
 
 from . import blocks, bus, calls, expressions
+from .program import last_name
 from .symbols import UNKNOWN, Function
 from .trace import RESULT, Frame
 
@@ -92,5 +93,16 @@ def define(trace, node):
     for decorator in reversed(node.decorator_list):
         symbol = expressions.evaluate(trace, decorator)
         if isinstance(symbol, (bus.Subscriber, Function)):
-            calls.call(trace, decorator, symbol, calls.Arguments([defined]))
+            result = calls.call(trace, decorator, symbol, calls.Arguments([defined]))
+            if isinstance(result, Function) and result != defined:
+                note_wrapper(trace, decorator, result.scope, defined.scope)
     trace.bind(node.name, defined)
+
+
+def note_wrapper(trace, decorator, wrapper, wrapped):
+    """A wrapper isn't followed, since its `*args` would hide the contents from the handler."""
+    for node in ast.walk(wrapper.node):
+        if isinstance(node, ast.If):
+            trace.program.guarding_decorators[wrapped].add(ast.unparse(decorator))
+        if isinstance(node, ast.Call) and last_name(node.func) in trace.program.verbs.announce:
+            trace.warn(decorator, "the events that this decorator announces aren't followed")

@@ -1,8 +1,10 @@
 """Walks through all of the scripts' code, and gathers what it announces and subscribes."""
+import ast
+
 from stet import Handler, Mention, Scripts, Step, Subscription, Warning
 
-from . import contents, helpers
-from .trace import Trace
+from . import conditions, contents, helpers
+from .trace import Frame, Trace
 
 
 def survey(program):
@@ -18,6 +20,32 @@ def survey(program):
             findings.read(scope)
     findings.read_late_listeners()
     return findings.scripts()
+
+
+def deliver(trace, function):
+    """Runs a function on the event's contents, and returns its result."""
+    scope = function.scope
+    trace.enter(Frame(scope, function.frame))
+    bound = function.bound or ([scope.parent.any_instance] if scope.takes_self() else [])
+    helpers.bind_arguments(trace, bound, None)
+    contents.receive(trace, len(bound))
+    return helpers.run_body(trace)
+
+
+def write_gates(trace, listener, is_once):
+    """Writes the conditions that are outside a handler's body, and returns their exits."""
+    refusals = []
+    for function in listener.subscriber.filters:
+        before = trace.checkpoint()
+        condition = conditions.truth(trace, deliver(trace, function))
+        trace.drop_steps(before)
+        node = function.scope.node
+        refusals += trace.branch(condition, node.body if isinstance(node, ast.Lambda) else node.name)
+    if is_once:
+        refusals += trace.branch(conditions.OPAQUE, "it hasn't run before")
+    for decorator in sorted(trace.program.guarding_decorators[listener.function.scope]):
+        refusals += trace.branch(conditions.OPAQUE, f"@{decorator} lets it run")
+    return refusals
 
 
 class Findings:
@@ -37,7 +65,7 @@ class Findings:
         helpers.run_body(trace)
         self.gather(trace)
         for listener in trace.listeners:
-            self.read_handler(listener)
+            self.read_handler(listener, listener.subscriber.is_once)
 
     def read_late_listeners(self):
         while self.late_listeners:
@@ -45,17 +73,15 @@ class Findings:
             message = "a handler subscribes this each time it runs, but it's counted once"
             self.warnings.add(Warning(listener.subscriber.place, message))
             if listener.identity() not in self.subscribed:
-                self.read_handler(listener)
+                self.read_handler(listener, is_once=False)
 
-    def read_handler(self, listener):
-        function, scope = listener.function, listener.function.scope
-        trace = Trace(self.program, scope, function.frame)
+    def read_handler(self, listener, is_once):
+        scope = listener.function.scope
+        trace = Trace(self.program, scope)
         trace.values |= listener.captured
-        bound = function.bound or ([scope.parent.any_instance] if scope.takes_self() else [])
-        helpers.bind_arguments(trace, bound, None)
-        contents.receive(trace, len(bound))
-        helpers.run_body(trace)
-        trace.land(trace.exits)
+        refusals = write_gates(trace, listener, is_once)
+        deliver(trace, listener.function)
+        trace.land(refusals + trace.exits)
         if Step.work not in trace.steps and not trace.announcements():
             trace.add(Step.work)  # Even an empty handler runs.
 
@@ -63,7 +89,7 @@ class Findings:
         self.late_listeners += trace.listeners
         self.subscribed.add(listener.identity())
         handler = Handler(scope.full_name(), scope.place(scope.node))
-        self.subscriptions.append(Subscription(listener.event, handler, trace.steps))
+        self.subscriptions.append(Subscription(listener.event, handler, trace.steps, is_once))
 
     def gather(self, trace):
         self.announced.update(Mention(each.event, each.place) for each in trace.announcements())

@@ -49,7 +49,7 @@ def merged(first, second):
 
 
 class Trace:
-    def __init__(self, program, scope, enclosing_frame=None):
+    def __init__(self, program, scope):
         self.program = program
         self.steps = []
         self.values = {}  # Each variable's symbol, by its frame and name.
@@ -63,7 +63,7 @@ class Trace:
         self.calls = []  # The helpers that are being written out.
         self.recursive_calls = None  # Inside a recursion, the helpers that it has reached.
         self.quiet_calls = {}  # The results of the calls that had no effects.
-        self.enter(Frame(scope, enclosing_frame))
+        self.enter(Frame(scope))
 
     def enter(self, frame):
         self.frame = frame
