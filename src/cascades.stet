@@ -31,19 +31,25 @@ pub fn Node.is_heard(self) -> Bool { not @runs.is_empty() }
 pub data Cascade { subscriptions: List<Subscription>, nodes: List<Node> }
 
 type NodeKey { event: Text, fields: List<(Text, Text?)>, is_complete: Bool }
-type Expansion { nodes: List<Node> = [], numbers: Map<NodeKey, Size> = Map() }
 
-pub fn expand(take subscriptions: List<Subscription>, event: Str, known: Contents) -> Cascade {
-  var listeners = Map<Text, List<Size>>()
+type Expansion {
+  subscriptions: [Subscription],
+  listeners: Map<Text, List<Size>> = Map(),
+  nodes: List<Node> = [],
+  numbers: Map<NodeKey, Size> = Map(),
+}
+
+pub fn expand(subscriptions: [Subscription], event: Str, known: Contents) -> Cascade {
+  var expansion = Expansion { subscriptions }
   for number, subscription in subscriptions {
-    listeners.get_or_insert(subscription.event, []).push(number)
+    expansion.listeners.get_or_insert(subscription.event, []).push(number)
   }
 
-  var expansion = Expansion {}, at = 0
+  var at = 0
   _ = expansion.node_for(event, known)
   while at < expansion.nodes.size {
     node = expansion.nodes[at]
-    for subscription in listeners.get(node.event) else [] {
+    for subscription in expansion.listeners_of(node.event) {
       steps = subscriptions[subscription].steps
       if not flow.can_act(steps, node.contents) { continue }
       moves = expansion.moves_of(steps, node.contents)
@@ -56,8 +62,25 @@ pub fn expand(take subscriptions: List<Subscription>, event: Str, known: Content
   Cascade { subscriptions, nodes: expansion.nodes }
 }
 
+fn Expansion.listeners_of(self, event: Str) -> List<Size> { @listeners.get(event) else [] }
+
+// An event's handlers share its contents, and their order isn't known. So a field that one of
+// them may change isn't known to any.
+fn Expansion.as_delivered(self, event: Str, announced: Contents) -> Contents {
+  editors = @listeners_of(event).filter(number => @subscriptions[number].edits is not none)
+  var known = announced
+  if editors.any(number => flow.can_act(@subscriptions[number].steps, announced)) {
+    for number in editors {
+      if @subscriptions[number].edits is some(edits) { known = edits.build(known) }
+    }
+  }
+
+  known
+}
+
 // Returns the number of the event's node, which is added if it's new.
-fn Expansion.node_for(edit self, event: Str, known: Contents) -> Size {
+fn Expansion.node_for(edit self, event: Str, announced: Contents) -> Size {
+  known = @as_delivered(event, announced)
   fields = known.fields.keys()
     .sorted()
     .map(name => (copy name, known.fields[name].map(value => "{value}")))

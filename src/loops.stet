@@ -105,6 +105,10 @@ fn changes_in(cascade: Cascade, nodes: [Int]) -> Changes {
     for number in nodes {
       node = cascade.nodes[number]
       for run in node.runs {
+        if cascade.subscriptions[run.subscription].edits is some(edits) {
+          changes.add(edits, node.contents)
+        }
+
         for link in cascade.links(run) {
           if members.has(link.target) { changes.add(link.announcement.payload, node.contents) }
         }

@@ -334,3 +334,35 @@ test "a decorator may guard a loop, or announce events itself" {
   expect read_lines([decorated.replace("BODY", "emit('ran')"), "def f(): pass"]).warned()
     == ["6: the events that this decorator announces aren't followed"]
 }
+
+test "a dictionary that's built in steps is followed" {
+  live = "@on('x')\ndef f(e):\n  if e['name'] == 'live': emit('mic')"
+  change = each(
+    "d['name'] = 'live'",
+    "d.update(name='live')",
+    "d |= \{'name': 'live'}",
+    "if a: d['name'] = 'live'",
+    "d[key] = 1",
+  )
+  expect mutes("d = dict(e)\n{change}\nemit('x', d)", live) == "1"
+  expect mutes("d = dict(e)\nif a: d['other'] = 1\nemit('x', d)", live) == "0"
+  expect mutes("d = dict(e)\nfor i in range(2):\n  emit('x', d)\n  {change}", live) != "0"
+}
+
+test "a field that another handler changes in place isn't known" {
+  rename = "def rename(e): e['name'] = 'live'\n"
+  if_live = "if e['name'] == 'live': emit('mic')"
+  expect mutes(if_live, "{rename}on('scene', rename)") == "1"
+  expect mutes(if_live, "{rename}on('scene', lambda e: emit('x', e))\non('x', rename)") == "1"
+  expect mutes("e = \{'name': 'brb'}\nemit('x', e)\n{if_live}", "{rename}on('x', rename)") == "1"
+
+  // A change to a copy, or by a handler that's left out, makes no difference.
+  expect mutes(if_live, "{rename}on('scene', lambda e: emit('x', \{**e}))\non('x', rename)") == "0"
+  expect mutes(if_live, "{rename}on('scene', rename, when=lambda e: e['volume'] > 5)") == "0"
+}
+
+test "a mark that's left in the contents ends or guards a loop" {
+  expect verdict("if e.get('seen'): return\ne['seen'] = True\nemit('go', e)") is none
+  expect verdict("if 'a' in e['seen']: return\ne['seen'].add('a')\nemit('go', e)") == :guarded
+  expect verdict("if e.get('seen'): return\nemit('go', e)") == :endless_once_started
+}

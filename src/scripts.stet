@@ -40,7 +40,13 @@ pub type Steps = List<Step>
 
 pub data Handler { name: Text, place: Place }
 
-pub data Subscription { event: Text, handler: Handler, steps: Steps, is_once: Bool = false }
+pub data Subscription {
+  event: Text,
+  handler: Handler,
+  steps: Steps,
+  is_once: Bool = false,
+  edits: Payload? = none,  // If it changes the contents in place, what's still known of them.
+}
 
 // A place that announces an event, whether or not it's in a handler.
 pub data Mention { event: Text, place: Place }

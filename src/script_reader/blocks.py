@@ -44,9 +44,14 @@ def run_loop(trace, node, begin_round, times):
     """Writes one round that stands for all of them. `times` is None if it isn't known."""
     for name, _ in bindings_in([node]):
         trace.bind(name, UNKNOWN)
-    start = len(trace.steps)
+    before, start = trace.checkpoint(), len(trace.steps)
     finished = begin_round()
     statements.run(trace, node.body)
+    if edited := trace.edited_since(before):  # Later rounds see these changes, so start again.
+        trace.restore(before)
+        trace.forget(edited)
+        finished = begin_round()
+        statements.run(trace, node.body)
     trace.land(trace.take_exits(start, ast.Continue))
     if goes_round_after_announcing(trace, start):
         repeat(trace, start, times)

@@ -62,6 +62,10 @@ def announce(trace, node, arguments):
     else:
         payload = contents.payload_of(trace, contents.announced_entries(trace, arguments))
         trace.add(Step.announce(Announcement(event, payload, 1, trace.place(node))))
+        if keys := trace.program.edited_keys.get(event):
+            for symbol in [*arguments.positional, *arguments.keywords.values()]:
+                if isinstance(symbol, contents.Dictionary):
+                    contents.edit(trace, symbol, contents.EMPTY.in_doubt(keys))
     return UNKNOWN
 
 

@@ -2,8 +2,10 @@
 import ast
 from dataclasses import dataclass, field
 
+from stet import Field
+
 from . import bus, conditions, contents, expressions, helpers, names
-from .program import Scope, last_name
+from .program import MUTATORS, Scope, last_name
 from .symbols import UNKNOWN, Function, Instance, Known, Named, Range
 
 # Calls whose names begin like this are given a function so that it won't be called.
@@ -29,6 +31,8 @@ def evaluate_call(trace, node):
         if hasattr(dict, node.func.attr):
             return contents.call_method(trace, owner, node.func.attr, arguments)
         callee = UNKNOWN
+    if isinstance(owner, Field) and node.func.attr in MUTATORS:
+        contents.edit_inside(trace, owner)
     if last_name(node.func) in conditions.AFFIX_TESTS and len(arguments.positional) == 1:
         comparison = conditions.AFFIX_TESTS[last_name(node.func)]
         return conditions.compared_to_any(trace, owner, comparison, arguments.positional[0])

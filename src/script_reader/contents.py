@@ -26,9 +26,23 @@ class Entries:
             return other
         if other.base == Base.empty:
             return Entries(self.base, tuple(dict(self.pairs + other.pairs).items()))
-        in_doubt = tuple((key, UNKNOWN) for key, _ in self.pairs)
+        shadowed = self.in_doubt(dict(self.pairs)).pairs
         base = Base.unreadable if self.base == Base.unreadable else Base.received
-        return Entries(base, tuple(dict(in_doubt + other.pairs).items()))
+        return Entries(base, tuple(dict(shadowed + other.pairs).items()))
+
+    def merged(self, other):
+        """Returns what's known of a dictionary that holds either these entries or the other's."""
+        if other is UNKNOWN or other.base != self.base:
+            return UNREADABLE
+        mine, theirs = dict(self.pairs), dict(other.pairs)
+        agreed = {key: symbol for key, symbol in self.pairs if theirs.get(key) == symbol}
+        return Entries(self.base, tuple((key, agreed.get(key, UNKNOWN)) for key in mine | theirs))
+
+    def in_doubt(self, keys):
+        """Forgets these keys. None stands for any key."""
+        if None in keys:
+            return UNREADABLE
+        return self.updated(Entries(Base.empty, tuple((key, UNKNOWN) for key in sorted(keys))))
 
 
 EMPTY = Entries(Base.empty)
@@ -82,6 +96,18 @@ def read_key(trace, dictionary, key, fallback=UNKNOWN):
     return fallback if entries.base == Base.empty else Field(key, None, value_of(fallback))
 
 
+def edit(trace, dictionary, changes):
+    """Updates a dictionary in place, which other handlers see if it's the event's own."""
+    trace.set(dictionary, entries_of(trace, dictionary).updated(changes))
+    if dictionary is trace.received:
+        trace.edited_keys.update(dict(changes.pairs) if changes.base == Base.empty else [None])
+
+
+def edit_inside(trace, field):
+    """Notes that a field holds something, such as a list, that's changed in place."""
+    trace.edited_keys |= {field.name, field.position or field.name}
+
+
 def call_method(trace, dictionary, method, arguments):
     entries = entries_of(trace, dictionary)
     match method, arguments.positional:
@@ -93,6 +119,12 @@ def call_method(trace, dictionary, method, arguments):
             return Dictionary(trace, EMPTY.updated(entries))
         case "items", [] if entries.base == Base.empty and entries.pairs:
             return Items(tuple(Items((known(key), symbol)) for key, symbol in entries.pairs))
+        case "update", others:
+            edit(trace, dictionary, gather(trace, others, arguments))
+        case "pop" | "setdefault", [key, *_]:
+            edit(trace, dictionary, EMPTY.with_key(text_of(key), UNKNOWN))
+        case "clear" | "popitem", []:
+            edit(trace, dictionary, UNREADABLE)
     return UNKNOWN
 
 
@@ -158,9 +190,9 @@ def receive(trace, bound_count):
         first = positional[0]
         if looks_into(node, first):
             if first not in trace.program.nesting_keywords:
-                return trace.bind(first, Dictionary(trace, Entries(Base.received)))
+                return receive_whole(trace, first, Base.received)
         elif positional + keyword_only == [first] and not node.args.kwarg and not node.args.vararg:
-            return trace.bind(first, Dictionary(trace, Entries(Base.parameter(first))))
+            return receive_whole(trace, first, Base.parameter(first))
 
     rest = Entries(Base.received)
     for at, name in enumerate(positional, 1):
@@ -173,3 +205,8 @@ def receive(trace, bound_count):
         rest = rest.with_key(name, UNKNOWN)
     if node.args.kwarg:
         trace.bind(node.args.kwarg.arg, Dictionary(trace, rest))
+
+
+def receive_whole(trace, name, base):
+    trace.received = Dictionary(trace, Entries(base))
+    trace.bind(name, trace.received)

@@ -1,7 +1,7 @@
 """Works out what an expression stands for, and records whatever it announces on the way."""
 import ast
 
-from stet import Condition
+from stet import Condition, Field
 
 from . import blocks, calls, conditions, contents, names
 from .symbols import UNKNOWN, Function, Instance, Items, Known, Named, known, text_of
@@ -131,10 +131,18 @@ def assign(trace, target, symbol):
             assign(trace, rest, UNKNOWN)
         case ast.Attribute(owner, name):
             set_attribute(trace, evaluate(trace, owner), name, symbol)
+        case ast.Subscript(owner, key):
+            holder, name = evaluate(trace, owner), text_of(evaluate(trace, key))
+            if not isinstance(holder, Instance):
+                set_attribute(trace, holder, name, symbol)
 
 
 def set_attribute(trace, owner, name, symbol):
-    if isinstance(owner, Instance) and owner is not owner.scope.any_instance:
+    if isinstance(owner, contents.Dictionary):
+        contents.edit(trace, owner, contents.EMPTY.with_key(name, symbol))
+    elif isinstance(owner, Field):
+        contents.edit_inside(trace, owner)
+    elif isinstance(owner, Instance) and owner is not owner.scope.any_instance:
         if trace.frame.scope.name == "__init__" and trace.program.attribute_stores[name] == 1:
             if not any(name in each.bindings for each in names.lineage(trace.program, owner.scope)):
                 owner.attributes[name] = names.lasting(trace.program, name, symbol)

@@ -137,6 +137,7 @@ class Program:
         self.used_names = set()
         self.bus_users = set()  # The scopes that name a particular event.
         self.guarding_decorators = defaultdict(set)  # By scope, as each definition is read.
+        self.edited_keys = defaultdict(set)  # By event, the keys that its handlers change in place.
         self.constants = {}  # A cache, by scope and name.
 
         # These go by name alone, so they err toward treating a value as one that changes.

@@ -3,7 +3,7 @@ import ast
 
 from stet import Step
 
-from . import blocks, bus, calls, expressions
+from . import blocks, bus, calls, contents, expressions
 from .program import last_name
 from .symbols import UNKNOWN, Function
 from .trace import RESULT, Frame
@@ -47,9 +47,12 @@ def run_one(trace, node):
                 expressions.assign(trace, target, symbol)
         case ast.AnnAssign(target, _, value) if value:
             expressions.assign(trace, target, expressions.evaluate(trace, value))
-        case ast.AugAssign(target, _, value):
-            expressions.evaluate(trace, value)
-            expressions.assign(trace, target, UNKNOWN)
+        case ast.AugAssign(target, operator, value):
+            left, right = expressions.evaluate(trace, target), expressions.evaluate(trace, value)
+            if isinstance(left, contents.Dictionary) and isinstance(operator, ast.BitOr):
+                contents.edit(trace, left, contents.entries_of(trace, right))
+            else:
+                expressions.assign(trace, target, UNKNOWN)
         case ast.Delete(targets):
             for target in targets:
                 expressions.assign(trace, target, UNKNOWN)

@@ -1,13 +1,21 @@
 """Walks through all of the scripts' code, and gathers what it announces and subscribes."""
 import ast
 
-from stet import Handler, Mention, Scripts, Step, Subscription, Warning
+from stet import Base, Handler, Mention, Scripts, Step, Subscription, Warning
 
 from . import conditions, contents, helpers
 from .trace import Frame, Trace
 
 
 def survey(program):
+    """A handler's edits reach whoever announced the event, so this repeats until none is new."""
+    while True:
+        findings = read_all(program)
+        if not findings.has_new_edits:
+            return findings.scripts()
+
+
+def read_all(program):
     """Starts at the modules, so that a setup function that's called twice subscribes twice.
 
     Something else may call the functions that this doesn't reach, so each of those is read once.
@@ -19,7 +27,7 @@ def survey(program):
         if scope not in findings.visited and not program.is_inside_bus(scope):
             findings.read(scope)
     findings.read_late_listeners()
-    return findings.scripts()
+    return findings
 
 
 def deliver(trace, function):
@@ -56,6 +64,7 @@ class Findings:
         self.warnings = set()
         self.visited = set()
         self.subscribed = set()
+        self.has_new_edits = False
         self.late_listeners = []  # Those that a handler subscribes as it runs.
 
     def read(self, scope):
@@ -89,7 +98,17 @@ class Findings:
         self.late_listeners += trace.listeners
         self.subscribed.add(listener.identity())
         handler = Handler(scope.full_name(), scope.place(scope.node))
-        self.subscriptions.append(Subscription(listener.event, handler, trace.steps, is_once))
+        edits = self.note_edits(listener.event, trace)
+        subscription = Subscription(listener.event, handler, trace.steps, is_once, edits)
+        self.subscriptions.append(subscription)
+
+    def note_edits(self, event, trace):
+        if not trace.edited_keys:
+            return None
+        self.has_new_edits |= not trace.edited_keys <= self.program.edited_keys[event]
+        self.program.edited_keys[event] |= trace.edited_keys
+        edited = contents.Entries(Base.received).in_doubt(trace.edited_keys)
+        return contents.payload_of(trace, edited)
 
     def gather(self, trace):
         self.announced.update(Mention(each.event, each.place) for each in trace.announcements())

@@ -4,6 +4,7 @@ from dataclasses import dataclass
 
 from stet import Branch, Step, Warning
 
+from .contents import Dictionary, Entries
 from .symbols import UNKNOWN
 
 RESULT = "return"  # The variable for a call's result, under a name that no script can use.
@@ -37,6 +38,7 @@ class Checkpoint:
     steps: int
     listeners: int
     calls: int
+    writes: int
 
 
 def merged(first, second):
@@ -44,7 +46,7 @@ def merged(first, second):
     values = first | second
     for key, symbol in first.items():
         if symbol is not values[key] and symbol != values[key]:
-            values[key] = UNKNOWN
+            values[key] = symbol.merged(values[key]) if isinstance(symbol, Entries) else UNKNOWN
     return values
 
 
@@ -56,6 +58,8 @@ class Trace:
         self.writes = []  # The keys of `values`, each time that one is set.
         self.is_live = True  # False just after a jump, where nothing can arrive.
         self.exits = []  # Each return, raise, break and continue that hasn't landed.
+        self.received = None  # In a handler, the Dictionary of its event's contents.
+        self.edited_keys = set()  # The keys that it changes there. None stands for any key.
         self.listeners = []
         self.unattached = []  # Subscriptions that haven't been given a handler.
         self.warnings = set()
@@ -140,7 +144,7 @@ class Trace:
         self.set((self.frame, name), self.program.unless_mutated(name, symbol))
 
     def checkpoint(self):
-        sizes = len(self.steps), len(self.listeners), len(self.calls)
+        sizes = len(self.steps), len(self.listeners), len(self.calls), len(self.writes)
         return Checkpoint(self.frame, self.is_live, dict(self.values), [*self.unattached], *sizes)
 
     def has_effects_since(self, before):
@@ -148,7 +152,13 @@ class Trace:
             len(self.steps) > before.steps
             or len(self.listeners) > before.listeners
             or self.unattached != before.unattached
+            or bool(self.edited_since(before))
         )
+
+    def edited_since(self, before):
+        """Returns the dictionaries that were there before, and have been changed."""
+        writes = self.writes[before.writes:]
+        return [key for key in writes if isinstance(key, Dictionary) and key in before.values]
 
     def drop_steps(self, before):
         del self.steps[before.steps:]
