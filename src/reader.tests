@@ -366,3 +366,12 @@ test "a mark that's left in the contents ends or guards a loop" {
   expect verdict("if 'a' in e['seen']: return\ne['seen'].add('a')\nemit('go', e)") == :guarded
   expect verdict("if e.get('seen'): return\nemit('go', e)") == :endless_once_started
 }
+
+test "a tangle of methods that never reach the bus isn't explored" {
+  var tangle = ""
+  for n in 0..40 {
+    tangle += "class C{n}:\n  def m{n}(self, s): x.m{n + 1}(s + 'a'); x.m{n + 1}(s + 'b')\n"
+  }
+
+  expect mutes("x.m0('')\nemit('mic')", tangle) == "1"
+}

@@ -4,8 +4,8 @@ import ast
 from stet import Comparison, Condition, Step
 
 from . import conditions, contents, expressions, statements
-from .program import bindings_in, last_name
 from .symbols import UNKNOWN, Items, Range, known, text_of
+from .syntax import bindings_in, last_name
 
 MAX_TIMES = 2**63 - 1  # The most that an Announcement can hold.
 

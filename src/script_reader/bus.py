@@ -63,7 +63,7 @@ def announce(trace, node, arguments):
         payload = contents.payload_of(trace, contents.announced_entries(trace, arguments))
         trace.add(Step.announce(Announcement(event, payload, 1, trace.place(node))))
         if keys := trace.program.edited_keys.get(event):
-            for symbol in [*arguments.positional, *arguments.keywords.values()]:
+            for symbol in arguments.symbols():
                 if isinstance(symbol, contents.Dictionary):
                     contents.edit(trace, symbol, contents.EMPTY.in_doubt(keys))
     return UNKNOWN
@@ -86,7 +86,7 @@ def subscribe(trace, node, verb, arguments):
 
     subscriber = Subscriber(events, trace.place(node), filters, is_once)
     trace.unattached.append(subscriber)
-    for symbol in [*arguments.positional, *arguments.keywords.values()]:
+    for symbol in arguments.symbols():
         match names.candidates(trace.program, symbol):
             case [handler]:
                 return attach(trace, subscriber, handler)

@@ -1,15 +1,19 @@
 """Reads a call."""
 import ast
+import io
 from dataclasses import dataclass, field
 
 from stet import Field
 
 from . import bus, conditions, contents, expressions, helpers, names
-from .program import MUTATORS, Scope, last_name
+from .program import Scope
 from .symbols import UNKNOWN, Function, Instance, Known, Named, Range
+from .syntax import MUTATORS, last_name
 
 # Calls whose names begin like this are given a function so that it won't be called.
 UNSUBSCRIBING = ("off", "unsubscribe", "unlisten", "unregister", "disconnect", "remove", "discard")
+
+BUILT_IN_METHODS = {name for kind in (dict, list, set, str, io.TextIOBase) for name in dir(kind)}
 
 
 @dataclass
@@ -17,6 +21,9 @@ class Arguments:
     positional: list = field(default_factory=list)
     keywords: dict = field(default_factory=dict)
     spreads: list = field(default_factory=list)  # Each `**x`, and UNKNOWN for a `*x`.
+
+    def symbols(self):
+        return [*self.positional, *self.keywords.values()]
 
 
 def evaluate_call(trace, node):
@@ -79,11 +86,26 @@ def call(trace, node, callee, arguments):
             call(trace, node, expressions.attribute(trace, instance, "__init__"), arguments)
             return instance
 
-    if methods := names.candidates(trace.program, callee):
-        follow_one_of(trace, methods, arguments)
+    methods = names.candidates(trace.program, callee)
+    if len(methods) == 1 or any(method.scope in trace.program.relevance for method in methods):
+        follow_guess(trace, node, methods, arguments)
     elif not (verb or "").startswith(UNSUBSCRIBING):
         follow_callbacks(trace, node, arguments)
     return UNKNOWN
+
+
+def follow_guess(trace, node, methods, arguments):
+    """Follows the methods with the right name. Doubtful guesses multiply, so they don't nest."""
+    name = methods[0].scope.name
+    if trace.guesses and (len(methods) > 1 or name in BUILT_IN_METHODS):
+        if any(method.scope in trace.program.relevance for method in methods):
+            trace.warn(node, f"can't tell whose {name}() is called here")
+        return
+    trace.guesses += 1
+    try:
+        follow_one_of(trace, methods, arguments)
+    finally:
+        trace.guesses -= 1
 
 
 def follow_one_of(trace, methods, arguments):
@@ -99,7 +121,7 @@ def follow_one_of(trace, methods, arguments):
 
 def follow_callbacks(trace, node, arguments):
     """Code outside the scripts, such as a timer, is taken to call each function once."""
-    for symbol in [*arguments.positional, *arguments.keywords.values()]:
+    for symbol in arguments.symbols():
         if bus.verb_of(trace.program, symbol) in trace.program.verbs.announce:
             trace.warn(node, "can't tell which event is announced here")
         elif isinstance(symbol, Function):

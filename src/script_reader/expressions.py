@@ -146,3 +146,5 @@ def set_attribute(trace, owner, name, symbol):
         if trace.frame.scope.name == "__init__" and trace.program.attribute_stores[name] == 1:
             if not any(name in each.bindings for each in names.lineage(trace.program, owner.scope)):
                 owner.attributes[name] = names.lasting(trace.program, name, symbol)
+                if isinstance(symbol, Function) and symbol.scope in trace.program.relevance:
+                    trace.program.relevance.add(name)

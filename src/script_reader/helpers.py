@@ -2,7 +2,7 @@
 import ast
 
 from . import blocks, contents, statements
-from .symbols import UNKNOWN, Instance, Items, known
+from .symbols import UNKNOWN, Function, Instance, known
 from .trace import RESULT, Frame
 
 
@@ -14,6 +14,8 @@ class Recursion(Exception):
 def follow(trace, function, arguments):
     """Returns the call's result. `arguments` is None if they aren't known."""
     scope = function.scope
+    if not is_worth_following(trace, scope, arguments):
+        return UNKNOWN
     if trace.recursive_calls is not None:
         if scope in trace.recursive_calls:
             return UNKNOWN
@@ -41,6 +43,15 @@ def follow(trace, function, arguments):
     return result
 
 
+def is_worth_following(trace, scope, arguments):
+    """A function that can't reach the bus may still build contents, edit them or call back."""
+    relevance = trace.program.relevance
+    if scope in relevance or not trace.calls or trace.calls[-1] in relevance:
+        return True
+    symbols = arguments.symbols() if arguments else []
+    return any(isinstance(symbol, (contents.Dictionary, Function)) for symbol in symbols)
+
+
 def quiet_key(trace, function, arguments):
     """Identifies a call, so that helpers that call each other don't take exponential time."""
     if arguments is None:
@@ -50,7 +61,7 @@ def quiet_key(trace, function, arguments):
         is_dictionary = isinstance(symbol, contents.Dictionary)
         return contents.entries_of(trace, symbol) if is_dictionary else symbol
 
-    symbols = [*arguments.positional, *arguments.keywords.values(), *arguments.spreads]
+    symbols = arguments.symbols() + arguments.spreads
     return function, len(arguments.positional), *arguments.keywords, *map(state, symbols)
 
 
@@ -65,9 +76,9 @@ def write_recursion(trace, function):
 
 
 def write_call(trace, function, arguments):
-    before, frame = trace.checkpoint(), Frame(function.scope, function.frame)
+    before = trace.checkpoint()
     trace.calls.append(function.scope)
-    trace.enter(frame)
+    trace.enter(Frame(function.scope, function.frame))
     bind_arguments(trace, function.bound, arguments)
     result = run_body(trace)
     trace.calls.pop()
@@ -75,9 +86,9 @@ def write_call(trace, function, arguments):
 
     if not trace.announcements(before.steps):
         trace.drop_steps(before)
-    if not function.scope.has_closures:
-        for name in [*function.scope.bindings, RESULT]:
-            trace.values.pop((frame, name), None)
+    if not isinstance(result, Function):  # Only a closure needs the call's variables.
+        kept = [key for key in trace.values if key in before.values or key is result]
+        trace.values = {key: trace.values[key] for key in kept}
     return result if function.scope.is_plain else UNKNOWN
 
 

@@ -4,8 +4,9 @@ from os.path import commonprefix
 from pathlib import PurePath
 
 from . import expressions
-from .program import FUNCTIONS, Import, Scope
+from .program import Scope
 from .symbols import UNKNOWN, Function, Instance, Known, Named
+from .syntax import FUNCTIONS, Import
 from .trace import Trace
 
 

@@ -1,79 +1,16 @@
 """An index of the scripts' modules, classes and functions, and of the names that each binds."""
 import ast
 from collections import Counter, defaultdict
-from dataclasses import dataclass
 
 from stet import Place
 
+from .relevance import Relevance
 from .symbols import UNKNOWN, Instance, Items
-
-FUNCTIONS = (ast.FunctionDef, ast.AsyncFunctionDef, ast.Lambda)
-DEFINITIONS = (*FUNCTIONS, ast.ClassDef)
-LOOPS = (ast.For, ast.AsyncFor, ast.While, ast.comprehension)
-MUTATORS = {
-    "add", "append", "clear", "discard", "extend", "insert", "pop", "popitem", "remove",
-    "setdefault", "update",
-}
+from .syntax import DEFINITIONS, FUNCTIONS, LOOPS, MUTATORS
+from .syntax import bindings_in, body_of, last_name, own_nodes
 
 # The keywords that mean "these are the contents", as in `emit("scene", data={...})`.
 CONTENTS_KEYWORDS = ("data", "payload")
-
-
-@dataclass(frozen=True)
-class Import:
-    module: str
-    member: str | None = None
-
-
-def last_name(node):
-    """Returns `c` for `a.b.c` or `c`, and None for any other kind of expression."""
-    return getattr(node, "attr", None) or getattr(node, "id", None)
-
-
-def own_nodes(roots):
-    """Yields these nodes and those inside them, but nothing inside a definition."""
-    pending = list(reversed(roots))
-    while pending:
-        node = pending.pop()
-        yield node
-        children = list(ast.iter_child_nodes(node))
-        if isinstance(node, DEFINITIONS):
-            body = set(body_of(node))
-            children = [child for child in children if child not in body]
-        pending.extend(reversed(children))
-
-
-def body_of(node):
-    return [node.body] if isinstance(node, ast.Lambda) else node.body
-
-
-def bindings_in(roots):
-    """Yields each name that's bound, with its expression, definition or Import if it has one."""
-    values = {}
-    for node in own_nodes(roots):
-        match node:
-            case ast.Assign(targets, value):
-                values.update((target, value) for target in targets)
-            case ast.AnnAssign(target, _, value):
-                values[target] = value
-            case ast.Name(name, ast.Store() | ast.Del()):
-                yield name, values.get(node)
-            case ast.FunctionDef(name) | ast.AsyncFunctionDef(name) | ast.ClassDef(name):
-                yield name, node
-            case ast.Import(aliases):
-                for alias in aliases:
-                    top = alias.name.partition(".")[0]
-                    yield alias.asname or top, Import(alias.name if alias.asname else top)
-            case ast.ImportFrom(module, aliases):
-                for alias in aliases:
-                    yield alias.asname or alias.name, Import(module or "", alias.name)
-            case (
-                ast.ExceptHandler(name=str(name))
-                | ast.MatchAs(name=str(name))
-                | ast.MatchStar(name=str(name))
-                | ast.MatchMapping(rest=str(name))
-            ):
-                yield name, None
 
 
 class Scope:
@@ -95,10 +32,8 @@ class Scope:
         self.rebound = {name for name, values in self.bindings.items() if len(values) > 1}
         self.rebound.update(name for name, _ in bindings_in(loops))
 
-        kinds = set(map(type, own_nodes(body_of(node))))
-        self.has_closures = not kinds.isdisjoint(DEFINITIONS)
-
         # Whether a call gives just what the body returns.
+        kinds = set(map(type, own_nodes(body_of(node))))
         is_generator = ast.Yield in kinds or ast.YieldFrom in kinds
         self.is_plain = not is_generator and not getattr(node, "decorator_list", [])
 
@@ -149,6 +84,7 @@ class Program:
         self.nesting_keywords = set()
 
         self.modules = [self.index(tree, None, file) for file, tree in trees.items()]
+        self.relevance = Relevance(self.scopes.values(), verbs)
 
     def index(self, root, parent, file):
         scope = self.scopes[root] = Scope(root, parent, file)

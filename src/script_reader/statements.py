@@ -4,8 +4,8 @@ import ast
 from stet import Step
 
 from . import blocks, bus, calls, contents, expressions
-from .program import last_name
 from .symbols import UNKNOWN, Function
+from .syntax import last_name
 from .trace import RESULT, Frame
 
 

@@ -21,7 +21,7 @@ def read_all(program):
     Something else may call the functions that this doesn't reach, so each of those is read once.
     """
     findings = Findings(program)
-    functions = [scope for scope in program.scopes.values() if scope.is_function]
+    functions = [scope for scope in program.scopes.values() if scope in program.relevance]
     functions.sort(key=lambda scope: scope.name in program.used_names or scope.name == "__init__")
     for scope in program.modules + functions:
         if scope not in findings.visited and not program.is_inside_bus(scope):

@@ -65,6 +65,7 @@ class Trace:
         self.warnings = set()
         self.visited = set()  # The scopes that have been entered.
         self.calls = []  # The helpers that are being written out.
+        self.guesses = 0  # How many of those were found by their name alone.
         self.recursive_calls = None  # Inside a recursion, the helpers that it has reached.
         self.quiet_calls = {}  # The results of the calls that had no effects.
         self.enter(Frame(scope))

@@ -1,0 +1,50 @@
+"""Tells which functions might lead to the bus, so that the rest needn't be followed far.
+
+It goes by names alone, so it may include functions that never do.
+"""
+import ast
+from collections import defaultdict
+
+from .syntax import Import, last_name
+
+
+class Relevance:
+    def __init__(self, scopes, verbs):
+        self.dependents = defaultdict(set)  # By name or scope, those that it would make relevant.
+        self.relevant = set()
+        for scope in scopes:
+            self.index(scope)
+        for verb in verbs.announce + verbs.subscribe:
+            self.add(verb)
+
+    def index(self, scope):
+        if scope.is_function:
+            self.depend(scope, scope.node)
+            is_constructor = scope.name == "__init__"
+            self.dependents[scope].add(scope.parent.name if is_constructor else scope.name)
+            if is_constructor:  # It may call an inherited one.
+                self.dependents[scope.parent.name].add(scope)
+            return
+
+        for base in getattr(scope.node, "bases", []):
+            self.depend(scope.name, base)
+        for name, values in scope.bindings.items():
+            for value in values:
+                if isinstance(value, Import) and value.member:
+                    self.dependents[value.member].add(name)
+                elif isinstance(value, ast.expr):
+                    self.depend(name, value)
+
+    def depend(self, dependent, node):
+        for name in filter(None, map(last_name, ast.walk(node))):
+            self.dependents[name].add(dependent)
+
+    def add(self, name):
+        pending = [name]
+        while pending:
+            if (each := pending.pop()) not in self.relevant:
+                self.relevant.add(each)
+                pending += self.dependents[each]
+
+    def __contains__(self, scope):
+        return scope in self.relevant

@@ -1,0 +1,68 @@
+"""Questions about a syntax tree that need no other knowledge of the scripts."""
+import ast
+from dataclasses import dataclass
+
+FUNCTIONS = (ast.FunctionDef, ast.AsyncFunctionDef, ast.Lambda)
+DEFINITIONS = (*FUNCTIONS, ast.ClassDef)
+LOOPS = (ast.For, ast.AsyncFor, ast.While, ast.comprehension)
+MUTATORS = {
+    "add", "append", "clear", "discard", "extend", "insert", "pop", "popitem", "remove",
+    "setdefault", "update",
+}
+
+
+@dataclass(frozen=True)
+class Import:
+    module: str
+    member: str | None = None
+
+
+def last_name(node):
+    """Returns `c` for `a.b.c` or `c`, and None for any other kind of expression."""
+    return getattr(node, "attr", None) or getattr(node, "id", None)
+
+
+def own_nodes(roots):
+    """Yields these nodes and those inside them, but nothing inside a definition."""
+    pending = list(reversed(roots))
+    while pending:
+        node = pending.pop()
+        yield node
+        children = list(ast.iter_child_nodes(node))
+        if isinstance(node, DEFINITIONS):
+            body = set(body_of(node))
+            children = [child for child in children if child not in body]
+        pending.extend(reversed(children))
+
+
+def body_of(node):
+    return [node.body] if isinstance(node, ast.Lambda) else node.body
+
+
+def bindings_in(roots):
+    """Yields each name that's bound, with its expression, definition or Import if it has one."""
+    values = {}
+    for node in own_nodes(roots):
+        match node:
+            case ast.Assign(targets, value):
+                values.update((target, value) for target in targets)
+            case ast.AnnAssign(target, _, value):
+                values[target] = value
+            case ast.Name(name, ast.Store() | ast.Del()):
+                yield name, values.get(node)
+            case ast.FunctionDef(name) | ast.AsyncFunctionDef(name) | ast.ClassDef(name):
+                yield name, node
+            case ast.Import(aliases):
+                for alias in aliases:
+                    top = alias.name.partition(".")[0]
+                    yield alias.asname or top, Import(alias.name if alias.asname else top)
+            case ast.ImportFrom(module, aliases):
+                for alias in aliases:
+                    yield alias.asname or alias.name, Import(module or "", alias.name)
+            case (
+                ast.ExceptHandler(name=str(name))
+                | ast.MatchAs(name=str(name))
+                | ast.MatchStar(name=str(name))
+                | ast.MatchMapping(rest=str(name))
+            ):
+                yield name, None
