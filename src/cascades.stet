@@ -84,7 +84,11 @@ fn Expansion.node_for(edit self, event: Str, announced: Contents) -> Size {
   fields = known.fields.keys()
     .sorted()
     .map(name => (copy name, known.fields[name].map(value => "{value}")))
-  key = NodeKey { event, fields, is_complete: known.is_complete }
+
+  // The starting event may have other fields. Unless that matters, a loop is cut on its return.
+  is_complete = known.is_complete
+    and @listeners_of(event).any(number => @subscriptions[number].looks_beyond(known))
+  key = NodeKey { event, fields, is_complete }
   if @numbers.get(key) is some(number) { return number }
 
   @numbers[key] = @nodes.size

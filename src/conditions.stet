@@ -75,3 +75,14 @@ fn combine(a: Bool?, b: Bool?, decisive: Bool) -> Bool? {
     not decisive
   }
 }
+
+pub fn Condition.looks_beyond(self, known: Contents) -> Bool {
+  match self {
+    :truthy(term) => term.looks_beyond(known)
+    :compared(left, _, right) => left.looks_beyond(known) or right.looks_beyond(known)
+    :has_key(key) => not known.fields.has(key)
+    :has_items => false
+    :negated(inner) => inner.looks_beyond(known)
+    :both(a, b) | :either(a, b) => a.looks_beyond(known) or b.looks_beyond(known)
+  }
+}

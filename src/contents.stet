@@ -78,6 +78,13 @@ pub fn Contents.lacks(self, key: Str) -> Bool {
   @is_complete and not @fields.has(key) and not @fields.has(first_position)
 }
 
+// Whether the term reads a field that these contents don't list.
+pub fn Term.looks_beyond(self, known: Contents) -> Bool {
+  self is :field(field)
+    and not known.fields.has(field.name)
+    and not known.fields.has(field.position else field.name)
+}
+
 // Shows a field that isn't known as `?`, and ends with `…` if there may be others.
 pub Contents is Shown {
   fn text(self) -> Text {

@@ -55,6 +55,9 @@ test "the report has the tree, the counts, the unheard events and the warnings" 
 test "a loop is listed with its route" with scenarios {
   with_tool(() => {
     report = run_command("ping show").stdout
+    expect report.starts_with(
+      "ping  [*1]\n└─ echo()  show/a.py:11\n   └─ ping  [loop 1 back to *1,"
+    )
     expect report.contains("  loop 1: NO GUARD\n    ping → echo() → ping  show/a.py:11\n")
     expect report.contains("unbounded  echo()")
     expect report.contains("but nothing subscribes  [outside this cascade]")
@@ -64,6 +67,15 @@ test "a loop is listed with its route" with scenarios {
 test "a script that's named twice is read once" with scenarios {
   with_tool(() => {
     expect run_command("button show/ ./show/a.py") == run_command("button show")
+  })
+}
+
+test "the starting event's contents can be given" with scenarios {
+  with_tool(() => {
+    write_file("b.py", "@on('a')\ndef loud(e):\n  if e['volume'] > 5: duck()")
+    expect run_command("a b.py {each("", "-w volume=6")}").stdout.contains("1  loud()")
+    report = run_command("a b.py --with volume=5").stdout
+    expect not report.contains("loud") and report.contains("every handler's condition rules it out")
   })
 }
 

@@ -27,3 +27,7 @@ fn Base.build(self, received: Contents) -> Contents {
     :received | :parameter(_) => received
   }
 }
+
+pub fn Payload.looks_beyond(self, known: Contents) -> Bool {
+  @base is :received | :parameter(_) or @fields.any((_, term) => term.looks_beyond(known))
+}

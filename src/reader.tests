@@ -375,3 +375,7 @@ test "a tangle of methods that never reach the bus isn't explored" {
 
   expect mutes("x.m0('')\nemit('mic')", tangle) == "1"
 }
+
+test "an event that returns without the field that set it off isn't a loop" {
+  expect verdict("if {each("e.get('again')", "'again' in e")}: emit('go')") is none
+}

@@ -1,5 +1,6 @@
 // What was found in the scripts: who listens to each event, and what each listener does.
 import ./conditions { Condition }
+import ./contents { Contents }
 import ./payloads { Payload }
 
 pub data Place { file: Text, line: Size }
@@ -46,6 +47,15 @@ pub data Subscription {
   steps: Steps,
   is_once: Bool = false,
   edits: Payload? = none,  // If it changes the contents in place, what's still known of them.
+}
+
+// Whether it could matter to the handler that the event has fields besides the known ones.
+pub fn Subscription.looks_beyond(self, known: Contents) -> Bool {
+  @steps.any(step => match step {
+    :announce(announcement) => announcement.payload.looks_beyond(known)
+    :branch(branch) => branch.condition.looks_beyond(known)
+    :work | :jump(_) => false
+  })
 }
 
 // A place that announces an event, whether or not it's in a handler.
