@@ -379,3 +379,19 @@ test "a tangle of methods that never reach the bus isn't explored" {
 test "an event that returns without the field that set it off isn't a loop" {
   expect verdict("if {each("e.get('again')", "'again' in e")}: emit('go')") is none
 }
+
+test "an Enum's members can be events and contents" {
+  enums = """
+    class Ev(Enum): X = auto(); Y = 'mic'
+    class Name(str, Enum): BRB = 'brb'
+    on(Ev.X, lambda which: which == Ev.Y and emit(Ev.Y.value))
+    """
+
+  expect mutes("emit(Ev.X, Ev.X); emit(Ev.X, Ev.Y)", enums) == "1"
+  expect mutes("if e['name'] != Name.BRB: emit('mic')", enums) == "0"
+}
+
+test "a dataclass's default isn't a constant" {
+  config = "@dataclass\nclass Config:\n  scene: str = 'live'\nconfig = Config('brb')"
+  expect mutes("if e['name'] == config.scene: emit('mic')", config) == "1"
+}

@@ -5,8 +5,8 @@ from pathlib import PurePath
 
 from . import expressions
 from .program import Scope
-from .symbols import UNKNOWN, Function, Instance, Known, Named
-from .syntax import FUNCTIONS, Import
+from .symbols import UNKNOWN, Function, Instance, Known, Member, Named
+from .syntax import FUNCTIONS, Import, last_name
 from .trace import Trace
 
 
@@ -58,8 +58,18 @@ def resolve(program, scope, name):
         case [ast.expr() as value]:
             if program.attribute_stores[name] or (scope.file, name) in program.shared_variables:
                 return UNKNOWN
-            return expressions.evaluate(Trace(program, scope), value)
+            return as_member(scope, name, expressions.evaluate(Trace(program, scope), value))
     return UNKNOWN
+
+
+def as_member(scope, name, symbol):
+    """Returns the symbol as it is, unless the scope is an Enum."""
+    bases = [last_name(base) or "" for base in getattr(scope.node, "bases", [])]
+    if isinstance(symbol, Member) or not any(base.endswith("Enum") for base in bases):
+        return symbol
+    if bases == ["Enum"]:
+        return Member(f"{scope.name}.{name}", str, symbol)
+    return Member(symbol.value, symbol.kind, symbol) if isinstance(symbol, Known) else UNKNOWN
 
 
 def star_import(program, scope, name):
@@ -92,6 +102,8 @@ def find_module(program, importer, dotted_name):
 def attribute(program, user, owner, name):
     """Returns what `owner.name` stands for, in the scope `user`."""
     match owner:
+        case Member(inner=inner) if name == "value":
+            return inner
         case Instance(_, attributes) if name in attributes:
             return attributes[name] or Named(name)
         case Instance(scope) | (Scope(is_class=True) as scope):
@@ -120,6 +132,8 @@ def member(program, classes, name, owner):
     """Looks for a name in each class in turn, and binds it to `owner` if it's a method."""
     holder = next((each for each in classes if name in each.bindings), None)
     symbol = constant(program, holder, name) if holder else UNKNOWN
+    if isinstance(owner, Instance) and holder and name in holder.annotated_names():
+        return Named(name)  # As in a dataclass, the class may only hold a default.
     if isinstance(symbol, Function) and symbol.scope.takes_self():
         if isinstance(owner, Instance) or symbol.scope.has_decorator("classmethod"):
             return Function(symbol.scope, symbol.frame, (owner,))

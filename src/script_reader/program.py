@@ -50,6 +50,10 @@ class Scope:
                 defaults[parameter.arg] = default
         return positional, defaults
 
+    def annotated_names(self):
+        fields = [each for each in self.node.body if isinstance(each, ast.AnnAssign)]
+        return {last_name(field.target) for field in fields}
+
     def has_decorator(self, name):
         return name in map(last_name, getattr(self.node, "decorator_list", []))
 

@@ -16,6 +16,13 @@ class Known:
 
 
 @dataclass(frozen=True)
+class Member(Known):
+    """A member of an Enum. If it only equals itself, it's known by a text such as "Scene.BRB"."""
+
+    inner: object  # The symbol for its `.value`.
+
+
+@dataclass(frozen=True)
 class Items:
     """A tuple, a list or a set that's written out."""
 
