@@ -395,3 +395,14 @@ test "a dataclass's default isn't a constant" {
   config = "@dataclass\nclass Config:\n  scene: str = 'live'\nconfig = Config('brb')"
   expect mutes("if e['name'] == config.scene: emit('mic')", config) == "1"
 }
+
+test "a property's setter is followed" {
+  desk = "class Desk:\n  @muted.setter\n  def muted(self, on): emit('mic')\nclass Other: pass"
+  expect mutes("desk.muted = True\nOther().muted = True", desk) == "1"
+}
+
+test "a handler's call through a table is reported" {
+  found =
+    read_lines(["@on('a')", "def f(e): " + each("ACTIONS[e.key]()", "g = ACTIONS.get(e); g()")])
+  expect found.warned() == ["2: can't tell which function is called here"]
+}

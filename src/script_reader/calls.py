@@ -43,7 +43,16 @@ def evaluate_call(trace, node):
     if last_name(node.func) in conditions.AFFIX_TESTS and len(arguments.positional) == 1:
         comparison = conditions.AFFIX_TESTS[last_name(node.func)]
         return conditions.compared_to_any(trace, owner, comparison, arguments.positional[0])
+    if callee is UNKNOWN and trace.is_handler and is_computed(trace, node.func):
+        trace.warn(node, "can't tell which function is called here")
     return call(trace, node, callee or Named(last_name(node.func)), arguments)
+
+
+def is_computed(trace, callee):
+    """Whether a callee is chosen as the script runs, as from a table of actions."""
+    if isinstance(callee, ast.Name):
+        return callee.id in trace.frame.scope.bindings and not trace.program.is_verb(callee.id)
+    return not isinstance(callee, ast.Attribute)
 
 
 def evaluate_arguments(trace, node):
@@ -92,6 +101,17 @@ def call(trace, node, callee, arguments):
     elif not (verb or "").startswith(UNSUBSCRIBING):
         follow_callbacks(trace, node, arguments)
     return UNKNOWN
+
+
+def follow_setter(trace, target, owner, symbol):
+    """An assignment to a property is a call too."""
+    methods = names.candidates(trace.program, Named(target.attr))
+    setters = [method for method in methods if method.scope.has_decorator("setter")]
+    if setters and isinstance(owner, Instance):
+        classes = names.lineage(trace.program, owner.scope)
+        setters = [setter for setter in setters if setter.scope.parent in classes]
+    if setters:
+        follow_guess(trace, target, setters, Arguments([symbol]))
 
 
 def follow_guess(trace, node, methods, arguments):

@@ -130,7 +130,9 @@ def assign(trace, target, symbol):
         case ast.Starred(rest):
             assign(trace, rest, UNKNOWN)
         case ast.Attribute(owner, name):
-            set_attribute(trace, evaluate(trace, owner), name, symbol)
+            holder = evaluate(trace, owner)
+            set_attribute(trace, holder, name, symbol)
+            calls.follow_setter(trace, target, holder, symbol)
         case ast.Subscript(owner, key):
             holder, name = evaluate(trace, owner), text_of(evaluate(trace, key))
             if not isinstance(holder, Instance):

@@ -48,7 +48,8 @@ def write_gates(trace, listener, is_once):
         condition = conditions.truth(trace, deliver(trace, function))
         trace.drop_steps(before)
         node = function.scope.node
-        refusals += trace.branch(condition, node.body if isinstance(node, ast.Lambda) else node.name)
+        source = node.body if isinstance(node, ast.Lambda) else node.name
+        refusals += trace.branch(condition, source)
     if is_once:
         refusals += trace.branch(conditions.OPAQUE, "it hasn't run before")
     for decorator in sorted(trace.program.guarding_decorators[listener.function.scope]):
@@ -86,7 +87,7 @@ class Findings:
 
     def read_handler(self, listener, is_once):
         scope = listener.function.scope
-        trace = Trace(self.program, scope)
+        trace = Trace(self.program, scope, is_handler=True)
         trace.values |= listener.captured
         refusals = write_gates(trace, listener, is_once)
         deliver(trace, listener.function)

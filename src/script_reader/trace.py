@@ -51,8 +51,9 @@ def merged(first, second):
 
 
 class Trace:
-    def __init__(self, program, scope):
+    def __init__(self, program, scope, is_handler=False):
         self.program = program
+        self.is_handler = is_handler
         self.steps = []
         self.values = {}  # Each variable's symbol, by its frame and name.
         self.writes = []  # The keys of `values`, each time that one is set.
