@@ -406,3 +406,20 @@ test "a handler's call through a table is reported" {
     read_lines(["@on('a')", "def f(e): " + each("ACTIONS[e.key]()", "g = ACTIONS.get(e); g()")])
   expect found.warned() == ["2: can't tell which function is called here"]
 }
+
+test "a library's function isn't taken for a method of the same name" {
+  desk = "class Desk:\n  def print(self): self.obs.print(); emit('mic')"
+  expect mutes("print(e)\ndesk.print()", desk) == "1"
+}
+
+test "a bus that announces events of its own is still the bus" {
+  expect mutes("Bus().emit('mic')", "class Bus:\n  def emit(self, name): self.emit('log')") == "1"
+}
+
+test "a decorator guards a handler that an earlier script subscribes" {
+  found = read_files([
+    ("a.py", "from b import f\non('go', f)"),
+    ("b.py", "def calm(f):\n  def g():\n    if ok: f()\n  return g\n@calm\ndef f(): emit('go')"),
+  ])
+  expect loops.find(cascades.expand(found.subscriptions, "go", Contents {}))[0].verdict == :guarded
+}

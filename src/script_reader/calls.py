@@ -45,7 +45,8 @@ def evaluate_call(trace, node):
         return conditions.compared_to_any(trace, owner, comparison, arguments.positional[0])
     if callee is UNKNOWN and trace.is_handler and is_computed(trace, node.func):
         trace.warn(node, "can't tell which function is called here")
-    return call(trace, node, callee or Named(last_name(node.func)), arguments)
+    by_name = Named(last_name(node.func), is_outside=isinstance(node.func, ast.Name))
+    return call(trace, node, callee or by_name, arguments)
 
 
 def is_computed(trace, callee):
@@ -95,7 +96,9 @@ def call(trace, node, callee, arguments):
             call(trace, node, expressions.attribute(trace, instance, "__init__"), arguments)
             return instance
 
-    methods = names.candidates(trace.program, callee)
+    # A method often wraps a library's method of the same name, and that isn't recursion.
+    running = [trace.frame.scope, *trace.calls]
+    methods = [one for one in names.candidates(trace.program, callee) if one.scope not in running]
     if len(methods) == 1 or any(method.scope in trace.program.relevance for method in methods):
         follow_guess(trace, node, methods, arguments)
     elif not (verb or "").startswith(UNSUBSCRIBING):

@@ -102,7 +102,7 @@ def dictionary(trace, keys, values):
 
 
 def attribute(trace, owner, name):
-    if owner == Named("super"):
+    if owner == Named("super", is_outside=True):
         return names.inherited(trace, name)
     if isinstance(owner, contents.Dictionary):
         return contents.read_key(trace, owner, name)

@@ -96,7 +96,7 @@ def find_module(program, importer, dotted_name):
         return len(shared_end), len(commonprefix([path, folder])), -len(path)
 
     candidates = [module for module in program.modules if module_path(module)[-1:] == wanted[-1:]]
-    return max(candidates, key=fit, default=Named(dotted_name, is_imported=True))
+    return max(candidates, key=fit, default=Named(dotted_name, is_outside=True))
 
 
 def attribute(program, user, owner, name):
@@ -112,7 +112,7 @@ def attribute(program, user, owner, name):
             return symbol
         case Scope() if name in owner.bindings and owner is not user:
             return Named(name)
-        case Scope() | Named(is_imported=True):
+        case Scope() | Named(is_outside=True):
             return find_module(program, user, name)
     return Named(name)
 
@@ -154,7 +154,7 @@ def candidates(program, symbol):
     match symbol:
         case Function():
             return [symbol]
-        case Named(str(name), is_imported=False) if not name.startswith("__"):
+        case Named(str(name), is_outside=False) if not name.startswith("__"):
             methods = program.methods.get(name, [])
             return [Function(scope, None, (scope.parent.any_instance,)) for scope in methods]
     return []

@@ -112,8 +112,11 @@ class Program:
         return scope
 
     def index_bus_call(self, call, scope):
-        if call.args and scope.bindings.keys().isdisjoint(map(last_name, ast.walk(call.args[0]))):
-            self.bus_users.add(scope)
+        # A bus may announce events of its own, such as "new_listener".
+        is_own = ast.unparse(call.func) in (scope.name, f"self.{last_name(call.func)}")
+        if call.args and not is_own:
+            if scope.bindings.keys().isdisjoint(map(last_name, ast.walk(call.args[0]))):
+                self.bus_users.add(scope)
         if last_name(call.func) not in self.verbs.announce:
             return
         is_alone = len(call.args) + len(call.keywords) == 2
@@ -134,3 +137,7 @@ class Program:
 
     def is_inside_bus(self, scope):
         return scope is not None and (self.is_bus(scope) or self.is_inside_bus(scope.parent))
+
+    def learned(self):
+        """Returns how many facts about edits and decorators have been learned by reading."""
+        return sum(map(len, [*self.edited_keys.values(), *self.guarding_decorators.values()]))

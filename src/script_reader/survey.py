@@ -8,10 +8,11 @@ from .trace import Frame, Trace
 
 
 def survey(program):
-    """A handler's edits reach whoever announced the event, so this repeats until none is new."""
+    """What's learned late can affect code that was read early, so this repeats until it settles."""
     while True:
+        learned = program.learned()
         findings = read_all(program)
-        if not findings.has_new_edits:
+        if program.learned() == learned:
             return findings.scripts()
 
 
@@ -65,7 +66,6 @@ class Findings:
         self.warnings = set()
         self.visited = set()
         self.subscribed = set()
-        self.has_new_edits = False
         self.late_listeners = []  # Those that a handler subscribes as it runs.
 
     def read(self, scope):
@@ -106,7 +106,6 @@ class Findings:
     def note_edits(self, event, trace):
         if not trace.edited_keys:
             return None
-        self.has_new_edits |= not trace.edited_keys <= self.program.edited_keys[event]
         self.program.edited_keys[event] |= trace.edited_keys
         edited = contents.Entries(Base.received).in_doubt(trace.edited_keys)
         return contents.payload_of(trace, edited)

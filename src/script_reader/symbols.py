@@ -39,7 +39,7 @@ class Named:
     """Something that's only known by its last name, as `emit` is in `self.bus.emit`."""
 
     name: str
-    is_imported: bool = False  # It comes from a module that isn't among the scripts.
+    is_outside: bool = False  # It isn't the scripts' own, so it can't be one of their methods.
 
 
 @dataclass(frozen=True)
