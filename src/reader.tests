@@ -423,3 +423,10 @@ test "a decorator guards a handler that an earlier script subscribes" {
   ])
   expect loops.find(cascades.expand(found.subscriptions, "go", Contents {}))[0].verdict == :guarded
 }
+
+test "a subscription in a loop counts for each item, or else is reported" {
+  expect read_lines(["for name in ('a', 'b'): on(name, lambda: 1)"]).listeners()
+    == ["a <lambda>", "b <lambda>"]
+  expect read_lines(["for screen in screens: on('a', lambda: 1)"]).warned()
+    == ["1: a loop subscribes this on each round, but it's counted once"]
+}

@@ -1,7 +1,7 @@
 """Turns loops, `try` and `match` into steps that only jump forward."""
 import ast
 
-from stet import Comparison, Condition, Step
+from stet import Comparison, Condition, Step, Warning
 
 from . import conditions, contents, expressions, statements
 from .symbols import UNKNOWN, Items, Range, known, text_of
@@ -55,6 +55,9 @@ def run_loop(trace, node, begin_round, times):
     trace.land(trace.take_exits(start, ast.Continue))
     if goes_round_after_announcing(trace, start):
         repeat(trace, start, times)
+    for listener in trace.listeners[before.listeners:]:
+        message = "a loop subscribes this on each round, but it's counted once"
+        trace.warnings.add(Warning(listener.subscriber.place, message))
 
     breaks = trace.take_exits(start, ast.Break)
     if breaks and node.orelse:  # A later round may break, and so skip the else.
