@@ -14,3 +14,18 @@
 5. A loop that nothing can stop is reported as having no guard.
 6. My scripts are only read. They're never run or changed.
 7. If an announcement or a subscription can't be read, the report says so.
+
+## Other rules
+- A handler is left out only if all that it does is ruled out. One that logs before it tests the event still runs, though its ruled-out announcements don't.
+- The starting event may have fields besides those of `--with`. An announcement that's written out in full has no others, so `event.get("synced")` is then known to be None.
+- A `--with` value is True, False, None (or true, false, null), a number, or else text. Quotes make it text, as in `--with "id='12'"`.
+- A starting event that no script mentions is refused, and so is any script that Python can't parse.
+- In a folder, hidden names, venv, site-packages, node_modules and links to folders are skipped. A file that's named twice is read once.
+- Event names match exactly, with no wildcards. A member of a plain Enum is named as in `Scene.BRB`.
+- A module's or an object's True, False or None is a switch that may change, and not a constant.
+- A field that a handler changes in place isn't known to the other handlers of that event.
+- A subscription counts each time that setup code reaches it, whatever conditions it's under, and unsubscribing is ignored. It counts once if nothing in the scripts calls that code. It also counts once, with a warning, if it's in a loop whose items aren't written out, or if a handler makes it.
+- An announcement in a recursion, or in a loop of unknown length, may be made any number of times. A `for` isn't a guard. `once`, an `except` and a decorator of the scripts' own that has an `if` can be.
+- A function that's passed to outside code, such as a timer, is taken to be called once.
+- A method of an unknown object may be any of the scripts' methods with that name, apart from one that's already running.
+- Events with no subscriber are listed even if they're outside the cascade, and are marked so.
