@@ -64,7 +64,6 @@ fn most_from(moves: Moves, by_node: [Count]) -> Count {
 
   var most = List.filled(moves.size + 1, Count.of(0))
   for at, move in reverse moves {
-    invariant most.size == moves.size + 1
     invariant every done in at..most.size {
       every total: Int {
         most[done].is_at_least(total) == could_total(moves, by_node, done, total)

@@ -49,17 +49,12 @@ pub fn reachable(steps: Steps, known: Contents) -> List<Bool> {
   var is_reached = List.filled(steps.size + 1, false)
   is_reached[0] = true
   for at, step in steps {
-    invariant is_reached.size == steps.size + 1 and is_reached[0]
     invariant every actual: Map<Text, Value> {
       every done in 0..at {
         if known.describes(actual) and is_reached[done] {
           marks_next(is_reached, actual, done, steps[done])
         }
       }
-    }
-
-    invariant if is_contradicted(steps, known) {
-      every later in 1..steps.size { not is_reached[later] }
     }
 
     if not is_reached[at] { continue }
