@@ -34,12 +34,34 @@ pub spec fn Condition.could_give(self, actual: Map<Text, Value>, outcome: Bool) 
   }
 }
 
+// Whether the known contents contradict this outcome of the condition.
+pub spec fn Condition.rules_out(self, known: Contents, outcome: Bool) -> Bool {
+  match self {
+    :truthy(term) => known.value_of(term) is some(value) and value.is_truthy() != outcome
+    :compared(left, comparison, right) => known.value_of(left) is some(a)
+      and known.value_of(right) is some(b)
+      and values.compare(a, comparison, b) == some(not outcome)
+    :has_key(key) if outcome => known.lacks(key)
+    :has_key(key) => known.fields.get(key) is some(some(_))
+    :has_items => false
+    :negated(inner) => inner.rules_out(known, not outcome)
+    :both(a, b) if outcome => a.rules_out(known, true) or b.rules_out(known, true)
+    :both(a, b) => a.rules_out(known, false) and b.rules_out(known, false)
+    :either(a, b) if outcome => a.rules_out(known, true) and b.rules_out(known, true)
+    :either(a, b) => a.rules_out(known, false) or b.rules_out(known, false)
+  }
+}
+
 // Returns the condition's outcome, or none if the known contents don't settle it.
 pub fn Condition.decide(self, known: Contents) -> Bool? {
   // No real event that fits what's known could go the other way.
   claim every actual: Map<Text, Value> {
     if known.describes(actual) and result is some(outcome) { not @could_give(actual, not outcome) }
   }
+
+  // Every contradiction is noticed.
+  claim (result == true) == @rules_out(known, false)
+  claim (result == false) == @rules_out(known, true)
 
   // A test of a known field against another text is never left open.
   claim if self is :compared(:field(field), :equal, :literal(:text(wanted)))

@@ -58,6 +58,18 @@ pub fn Contents.value_of(self, term: Term) -> Value? {
     }
   }
 
+  // What's known is never passed over: a literal, a listed field, or a missing field's fallback.
+  claim if term is :literal(value) { identical(result, some(value)) }
+  claim if term is :field(field) {
+    if @fields.get(field.name) is some(listed) {
+      identical(result, listed)
+    } else if field.position is some(position) and @fields.get(position) is some(listed) {
+      identical(result, listed)
+    } else if @is_complete and not @fields.has(first_position) {
+      identical(result, field.fallback)
+    }
+  }
+
   match term {
     :literal(value) => value
     :opaque => none

@@ -1,5 +1,4 @@
 import ./contents { Field }
-import ./scripts { Branch }
 
 fn if_muted(otherwise: Size) -> Step {
   :branch(Branch {

@@ -201,6 +201,17 @@ test "a handler is left out if all that it does is ruled out" {
   expect runs_of("handle", "return") == "1"
 }
 
+test "a handler is left out by a second test, whatever the first one gives" {
+  first = each("busy()", "e['muted']")
+  body = each(
+    "if not {first}: return\nif e['name'] != NAME: return\ngo_live()",
+    "if not {first}: return\nif e['name'] == NAME: go_live()",
+    "if {first}:\n  if e['name'] == NAME: go_live()",
+  )
+  expect runs_of("handle", body, "NAME = 'live'") == "0"
+  expect runs_of("handle", body, "NAME = 'brb'") == "1"
+}
+
 test "announcements that exclude each other count once" {
   expect mutes("if a: emit('mic')\nelif b: emit('mic')\nelse: emit('mic')") == "1"
   expect mutes("if a:\n  emit('mic')\n  return\nemit('mic')") == "1"
