@@ -1,5 +1,6 @@
 // How an announcement builds its event's contents from the ones that its handler received.
 import ./contents { Contents, Term, first_position }
+import ./values { Value }
 
 // What a payload starts from, before its own fields are set.
 pub type Base =
@@ -10,10 +11,91 @@ pub type Base =
 
 pub data Payload { base: Base, fields: Map<Text, Term> = Map() }
 
+// Whether the announcement could really have the fields `sent`, when its handler got `actual`.
+// `known` only says whether a lone parameter is named for a field, which is how it's read.
+pub spec fn Payload.could_send(
+  self,
+  known: Contents,
+  actual: Map<Text, Value>,
+  sent: Map<Text, Value>,
+) -> Bool {
+  every name: Text {
+    match (@fields.get(name), @base) {
+      (some(term), _) => if sent.get(name) is some(value) {
+        term.could_be(actual, value)
+      } else {
+        term is :opaque
+      }
+      (none, :empty) => not sent.has(name)
+      (none, :unreadable) => true
+      (none, :parameter(field)) if known.fields.has(field) => if name == first_position {
+        not actual.has(field) or identical(sent.get(name), actual.get(field))
+      } else {
+        not sent.has(name)
+      }
+      (none, :received | :parameter(_)) => identical(sent.get(name), actual.get(name))
+    }
+  }
+}
+
 pub fn Payload.build(self, received: Contents) -> Contents {
+  // Nothing is taken as known of the new event unless it's true.
+  claim every actual: Map<Text, Value> {
+    every sent: Map<Text, Value> {
+      if received.describes(actual) and @could_send(received, actual, sent) {
+        result.describes(sent)
+      }
+    }
+  }
+
+  // Nothing that's known is lost on the way.
+  claim @gives(received, result)
+
   var built = @base.build(received)
-  for name, term in @fields { built.fields[name] = received.value_of(term) }
+  spec inherited = built
+  for name, term in @fields {
+    invariant every each: Text {
+      if @fields.has(each) and not _rest.has(each) {
+        identical(built.fields.get(each), some(received.value_of(@fields[each])))
+      } else {
+        identical(built.fields.get(each), inherited.fields.get(each))
+      }
+    }
+
+    built.fields[name] = received.value_of(term)
+  }
+
+  prove @gives(received, built)
+  proof gives_only_truths(self, received, built)
   built
+}
+
+// Whether `built` is all that can be known of the new event's contents.
+pub spec fn Payload.gives(self, received: Contents, built: Contents) -> Bool {
+  is_complete = match @base {
+    :empty => true
+    :unreadable => false
+    :received => received.is_complete
+    :parameter(name) => received.is_complete or received.fields.has(name)
+  }
+
+  built.is_complete == is_complete and every name: Text {
+    identical(built.fields.get(name), @field_sent(received, name))
+  }
+}
+
+// What the new event lists under this name, if anything.
+spec fn Payload.field_sent(self, received: Contents, name: Text) -> Value?? {
+  if @fields.get(name) is some(term) { return some(received.value_of(term)) }
+  match @base {
+    :empty | :unreadable => none
+    :parameter(field) if received.fields.has(field) => if name == first_position {
+      received.fields.get(field)
+    } else {
+      none
+    }
+    :received | :parameter(_) => received.fields.get(name)
+  }
 }
 
 fn Base.build(self, received: Contents) -> Contents {
@@ -30,4 +112,24 @@ fn Base.build(self, received: Contents) -> Contents {
 
 pub fn Payload.looks_beyond(self, known: Contents) -> Bool {
   @base is :received | :parameter(_) or @fields.any((_, term) => term.looks_beyond(known))
+}
+
+pub proof fn gives_only_truths(payload: Payload, received: Contents, built: Contents) {
+  require payload.gives(received, built)
+
+  claim every actual: Map<Text, Value> {
+    every sent: Map<Text, Value> {
+      if received.describes(actual) and payload.could_send(received, actual, sent) {
+        built.describes(sent)
+      }
+    }
+  } by {
+    prove every name: Text {
+      if built.fields.get(name) is some(some(value)) { identical(sent.get(name), some(value)) }
+    }
+
+    prove every name: Text {
+      if built.is_complete and sent.has(name) { built.fields.has(name) }
+    }
+  }
 }
