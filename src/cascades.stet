@@ -6,6 +6,7 @@
 import graph
 import ./contents { Contents }
 import ./flow
+import ./listeners { Listeners }
 import ./scripts { Announcement, Branch, Steps, Subscription, Times }
 
 // What a step comes to for one node's contents. A step that's out of reach is just `next`.
@@ -32,24 +33,15 @@ pub data Cascade { subscriptions: List<Subscription>, nodes: List<Node> }
 
 type NodeKey { event: Text, fields: List<(Text, Text?)>, is_complete: Bool }
 
-type Expansion {
-  subscriptions: [Subscription],
-  listeners: Map<Text, List<Size>> = Map(),
-  nodes: List<Node> = [],
-  numbers: Map<NodeKey, Size> = Map(),
-}
+type Expansion { listeners: Listeners, nodes: List<Node> = [], numbers: Map<NodeKey, Size> = Map() }
 
 pub fn expand(subscriptions: [Subscription], event: Str, known: Contents) -> Cascade {
-  var expansion = Expansion { subscriptions }
-  for number, subscription in subscriptions {
-    expansion.listeners.get_or_insert(subscription.event, []).push(number)
-  }
-
+  var expansion = Expansion { listeners: Listeners(subscriptions) }
   var at = 0
   _ = expansion.node_for(event, known)
   while at < expansion.nodes.size {
     node = expansion.nodes[at]
-    for subscription in expansion.listeners_of(node.event) {
+    for subscription in expansion.listeners.of(node.event) {
       steps = subscriptions[subscription].steps
       if not flow.can_act(steps, node.contents) { continue }
       moves = expansion.moves_of(steps, node.contents)
@@ -62,32 +54,15 @@ pub fn expand(subscriptions: [Subscription], event: Str, known: Contents) -> Cas
   Cascade { subscriptions, nodes: expansion.nodes }
 }
 
-fn Expansion.listeners_of(self, event: Str) -> List<Size> { @listeners.get(event) else [] }
-
-// An event's handlers share its contents, and their order isn't known. So a field that one of
-// them may change isn't known to any.
-fn Expansion.as_delivered(self, event: Str, announced: Contents) -> Contents {
-  editors = @listeners_of(event).filter(number => @subscriptions[number].edits is not none)
-  var known = announced
-  if editors.any(number => flow.can_act(@subscriptions[number].steps, announced)) {
-    for number in editors {
-      if @subscriptions[number].edits is some(edits) { known = edits.build(known) }
-    }
-  }
-
-  known
-}
-
 // Returns the number of the event's node, which is added if it's new.
 fn Expansion.node_for(edit self, event: Str, announced: Contents) -> Size {
-  known = @as_delivered(event, announced)
+  known = @listeners.as_delivered(event, announced)
   fields = known.fields.keys()
     .sorted()
     .map(name => (copy name, known.fields[name].map(value => "{value}")))
 
   // The starting event may have other fields. Unless that matters, a loop is cut on its return.
-  is_complete = known.is_complete
-    and @listeners_of(event).any(number => @subscriptions[number].looks_beyond(known))
+  is_complete = known.is_complete and @listeners.look_beyond(event, known)
   key = NodeKey { event, fields, is_complete }
   if @numbers.get(key) is some(number) { return number }
 

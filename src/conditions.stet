@@ -108,3 +108,14 @@ pub fn Condition.looks_beyond(self, known: Contents) -> Bool {
     :both(a, b) | :either(a, b) => a.looks_beyond(known) or b.looks_beyond(known)
   }
 }
+
+pub proof fn only_the_impossible_is_ruled_out(
+  condition: Condition,
+  known: Contents,
+  actual: Map<Text, Value>,
+  outcome: Bool,
+) {
+  require known.describes(actual)
+
+  claim not (condition.rules_out(known, outcome) and condition.could_give(actual, outcome))
+}

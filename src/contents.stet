@@ -90,6 +90,19 @@ pub fn Contents.lacks(self, key: Str) -> Bool {
   @is_complete and not @fields.has(key) and not @fields.has(first_position)
 }
 
+pub fn Contents.forget(edit self, names: [Text]) {
+  claim @is_complete == old @is_complete
+  claim every name: Text {
+    if names.has(name) {
+      @fields.get(name) is some(none)
+    } else {
+      identical(@fields.get(name), (old @fields).get(name))
+    }
+  }
+
+  for name in names { @fields[name] = none }
+}
+
 // Whether the term reads a field that these contents don't list.
 pub fn Term.looks_beyond(self, known: Contents) -> Bool {
   self is :field(field)

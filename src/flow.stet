@@ -1,10 +1,11 @@
 // Which of a handler's steps can be reached, given what's known of the event's contents.
+import ./conditions
 import ./contents { Contents }
 import ./scripts { Branch, Step, Steps }
 import ./values { Value }
 
 // Whether a handler could get from step `at` to step `goal`, when a real event has these fields.
-spec fn could_reach(steps: Steps, actual: Map<Text, Value>, at: Int, goal: Int) -> Bool {
+pub spec fn could_reach(steps: Steps, actual: Map<Text, Value>, at: Int, goal: Int) -> Bool {
   decreases max(steps.size - at, 0)
 
   if at == goal { return true }
@@ -16,6 +17,13 @@ spec fn could_reach(steps: Steps, actual: Map<Text, Value>, at: Int, goal: Int) 
         and could_reach(steps, actual, at + 1, goal))
       or (branch.condition.could_give(actual, false)
         and could_reach(steps, actual, branch.otherwise, goal))
+  }
+}
+
+// Whether a handler could do more than test and return, when a real event has these fields.
+pub spec fn could_act(steps: Steps, actual: Map<Text, Value>) -> Bool {
+  any at, step in steps {
+    step is :work | :announce(_) and could_reach(steps, actual, 0, at)
   }
 }
 
@@ -34,20 +42,6 @@ spec fn may_lead(step: Step, known: Contents, at: Int, to: Int) -> Bool {
     :jump(target) => to == target
     :branch(branch) => (to == at + 1 and not branch.condition.rules_out(known, true))
       or (to == branch.otherwise and not branch.condition.rules_out(known, false))
-  }
-}
-
-// Whether every step that could come straight after this one is marked.
-spec fn marks_next(is_marked: [Bool], actual: Map<Text, Value>, at: Int, step: Step) -> Bool {
-  match step {
-    :work | :announce(_) => is_marked.get(at + 1) == true
-    :jump(to) => is_marked.get(to) == true
-    :branch(branch) => (if branch.condition.could_give(actual, true) {
-      is_marked.get(at + 1) == true
-    })
-      and (if branch.condition.could_give(actual, false) {
-        is_marked.get(branch.otherwise) == true
-      })
   }
 }
 
@@ -76,14 +70,6 @@ pub fn reachable(steps: Steps, known: Contents) -> List<Bool> {
       }
     }
 
-    invariant every actual: Map<Text, Value> {
-      every done in 0..at {
-        if known.describes(actual) and is_reached[done] {
-          marks_next(is_reached, actual, done, steps[done])
-        }
-      }
-    }
-
     if not is_reached[at] { continue }
     match step {
       :work | :announce(_) => is_reached[at + 1] = true
@@ -101,7 +87,7 @@ pub fn reachable(steps: Steps, known: Contents) -> List<Bool> {
       if known.describes(actual) and could_reach(steps, actual, 0, at) { is_reached[at] }
     }
   } by {
-    marks_follow_routes(steps, is_reached, actual, 0, at)
+    real_routes_are_open(steps, known, actual, 0, at)
   }
 
   is_reached
@@ -166,25 +152,27 @@ pub proof fn a_later_test_leaves_a_handler_out(steps: Steps, known: Contents, la
   prove every at in last + 1..steps.size { not is_open(steps, known, at) }
 }
 
-proof fn marks_follow_routes(
+pub proof fn real_routes_are_open(
   steps: Steps,
-  is_marked: [Bool],
+  known: Contents,
   actual: Map<Text, Value>,
   at: Size,
   goal: Size,
 ) {
-  require is_marked.size == steps.size + 1, at <= steps.size, goal < steps.size
-  require every each, step in steps {
-    if is_marked[each] { marks_next(is_marked, actual, each, step) }
+  require known.describes(actual), at <= steps.size
+
+  claim if is_open(steps, known, at) and could_reach(steps, actual, at, goal) {
+    is_open(steps, known, goal)
   }
 
-  claim if is_marked[at] and could_reach(steps, actual, at, goal) { is_marked[goal] }
   decreases steps.size - at
 
   if at == steps.size { return }
-  marks_follow_routes(steps, is_marked, actual, at + 1, goal)
-  if steps[at] is :jump(to) { marks_follow_routes(steps, is_marked, actual, to, goal) }
+  real_routes_are_open(steps, known, actual, at + 1, goal)
+  if steps[at] is :jump(to) { real_routes_are_open(steps, known, actual, to, goal) }
   if steps[at] is :branch(branch) {
-    marks_follow_routes(steps, is_marked, actual, branch.otherwise, goal)
+    conditions.only_the_impossible_is_ruled_out(branch.condition, known, actual, true)
+    conditions.only_the_impossible_is_ruled_out(branch.condition, known, actual, false)
+    real_routes_are_open(steps, known, actual, branch.otherwise, goal)
   }
 }

@@ -105,8 +105,10 @@ fn changes_in(cascade: Cascade, nodes: [Int]) -> Changes {
     for number in nodes {
       node = cascade.nodes[number]
       for run in node.runs {
-        if cascade.subscriptions[run.subscription].edits is some(edits) {
-          changes.add(edits, node.contents)
+        match cascade.subscriptions[run.subscription].edits {
+          some(:anything) => changes.is_everything = true
+          some(:fields(names)) => changes.fields.extend(names)
+          none => {}
         }
 
         for link in cascade.links(run) {

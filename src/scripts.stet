@@ -41,12 +41,15 @@ pub type Steps = List<Step>
 
 pub data Handler { name: Text, place: Place }
 
+// What a handler changes in place, in the contents that it shares with the event's other handlers.
+pub type Edits = fields(List<Text>) | anything
+
 pub data Subscription {
   event: Text,
   handler: Handler,
   steps: Steps,
   is_once: Bool = false,
-  edits: Payload? = none,  // If it changes the contents in place, what's still known of them.
+  edits: Edits? = none,
 }
 
 // Whether it could matter to the handler that the event has fields besides the known ones.

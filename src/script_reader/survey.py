@@ -1,7 +1,7 @@
 """Walks through all of the scripts' code, and gathers what it announces and subscribes."""
 import ast
 
-from stet import Base, Handler, Mention, Scripts, Step, Subscription, Warning
+from stet import Edits, Handler, Mention, Scripts, Step, Subscription, Warning
 
 from . import conditions, contents, helpers
 from .trace import Frame, Trace
@@ -107,8 +107,9 @@ class Findings:
         if not trace.edited_keys:
             return None
         self.program.edited_keys[event] |= trace.edited_keys
-        edited = contents.Entries(Base.received).in_doubt(trace.edited_keys)
-        return contents.payload_of(trace, edited)
+        if None in trace.edited_keys:
+            return Edits.anything
+        return Edits.fields(sorted(trace.edited_keys))
 
     def gather(self, trace):
         self.announced.update(Mention(each.event, each.place) for each in trace.announcements())
