@@ -8,6 +8,7 @@ import ./contents { Contents }
 import ./flow
 import ./listeners { Listeners }
 import ./scripts { Announcement, Branch, Steps, Subscription, Times }
+import ./sharing { NodeKey }
 
 // What a step comes to for one node's contents. A step that's out of reach is just `next`.
 pub type Move =
@@ -30,8 +31,6 @@ pub fn Node.is_heard(self) -> Bool { not @runs.is_empty() }
 
 // The nodes are in breadth-first order, so the first is the starting event.
 pub data Cascade { subscriptions: List<Subscription>, nodes: List<Node> }
-
-type NodeKey { event: Text, fields: List<(Text, Text?)>, is_complete: Bool }
 
 type Expansion { listeners: Listeners, nodes: List<Node> = [], numbers: Map<NodeKey, Size> = Map() }
 
@@ -57,13 +56,7 @@ pub fn expand(subscriptions: [Subscription], event: Str, known: Contents) -> Cas
 // Returns the number of the event's node, which is added if it's new.
 fn Expansion.node_for(edit self, event: Str, announced: Contents) -> Size {
   known = @listeners.as_delivered(event, announced)
-  fields = known.fields.keys()
-    .sorted()
-    .map(name => (copy name, known.fields[name].map(value => "{value}")))
-
-  // The starting event may have other fields. Unless that matters, a loop is cut on its return.
-  is_complete = known.is_complete and @listeners.look_beyond(event, known)
-  key = NodeKey { event, fields, is_complete }
+  key = NodeKey(@listeners, event, known)
   if @numbers.get(key) is some(number) { return number }
 
   @numbers[key] = @nodes.size

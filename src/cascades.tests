@@ -1,4 +1,6 @@
+import ./payloads { Payload }
 import ./samples { emit, if_scene, on, text }
+import ./scripts { Step }
 
 // Lists each node's event, followed by the handlers that it runs.
 fn outline(take subscriptions: List<Subscription>) -> List<Text> {
@@ -24,6 +26,20 @@ test "an event is expanded once for each set of contents" {
   steps = [emit("scene", text("brb")), emit("scene", text("live")), emit("scene", text("brb"))]
   expect outline([on("go", "press", steps), on("scene", "mute", [if_scene("brb", 2), :work])])
     == ["go: press", "scene: mute", "scene:"]
+}
+
+test "the order of an event's fields doesn't give it another node" {
+  cascade = expand(
+    [on("go", "a", [announce_fields(["x", "y"]), announce_fields(["y", "x"])])],
+    "go",
+    Contents {},
+  )
+  expect cascade.nodes.size == 2
+}
+
+fn announce_fields(names: [Str]) -> Step {
+  payload = Payload { base: :empty, fields: Map.of(names, name => ("{name}", text(name))) }
+  :announce(Announcement { event: "next", payload, times: 1, place: samples.somewhere() })
 }
 
 test "a loop is expanded once" {

@@ -3,7 +3,7 @@ import ./contents { Field, Term }
 import ./payloads { Payload }
 import ./scripts { Announcement, Branch, Handler, Place, Step, Subscription, Times }
 
-fn somewhere() -> Place { Place { file: "show.py", line: 1 } }
+pub fn somewhere() -> Place { Place { file: "show.py", line: 1 } }
 
 pub fn on(event: Str, name: Str, take steps: List<Step>) -> Subscription {
   Subscription { event, handler: Handler { name, place: somewhere() }, steps }

@@ -5,7 +5,19 @@ pub type Value = text(Text) | number(F64) | flag(Bool) | null
 
 pub type Comparison = equal | same | less | at_most | inside | starts_with | ends_with
 
-// Different values never have the same text, so it can be used as a key.
+// A value in a form that can be a key.
+pub type Identity = text(Text) | bits(u64) | flag(Bool) | null
+
+pub fn Value.identity(self) -> Identity {
+  match self {
+    :text(text) => :text(text)
+    :number(number) => :bits(number.bits())
+    :flag(flag) => :flag(flag)
+    :null => :null
+  }
+}
+
+// Different values never have the same text.
 pub Value is Shown {
   fn text(self) -> Text {
     match self {
