@@ -3,12 +3,16 @@
 // The result is a graph with one node for each event and set of known contents. Routes that meet
 // share a node, and a loop is a cycle. Contents only hold values from the scripts or the command
 // line, so there are finitely many nodes.
+part cascade_rules
+
 import graph
 import ./contents { Contents }
+import ./conditions
 import ./flow
-import ./listeners { Listeners }
-import ./scripts { Announcement, Branch, Steps, Subscription, Times }
-import ./sharing { NodeKey }
+import ./listeners { Listeners, is_delivered_as }
+import ./payloads
+import ./scripts { Announcement, Branch, Step, Steps, Subscription, Times }
+import ./sharing { NodeKey, are_alike }
 
 // What a step comes to for one node's contents. A step that's out of reach is just `next`.
 pub type Move =
@@ -33,18 +37,49 @@ pub fn Node.is_heard(self) -> Bool { not @runs.is_empty() }
 pub data Cascade { subscriptions: List<Subscription>, nodes: List<Node> }
 
 type Expansion { listeners: Listeners, nodes: List<Node> = [], numbers: Map<NodeKey, Size> = Map() }
+  claim every key, number in @numbers {
+    number < @nodes.size
+      and key.is_for(@listeners.subscriptions, @nodes[number].event, @nodes[number].contents)
+  }
 
 pub fn expand(subscriptions: [Subscription], event: Str, known: Contents) -> Cascade {
+  claim identical(result.subscriptions[..], subscriptions)
+  claim result.nodes.first() is some(start)
+    and start.event == event
+    and stands_for(subscriptions, event, start.contents, known)
+  claim result.is_whole()
+
   var expansion = Expansion { listeners: Listeners(subscriptions) }
   var at = 0
   _ = expansion.node_for(event, known)
+  spec start = expansion.nodes
   while at < expansion.nodes.size {
+    invariant 0 <= at <= expansion.nodes.size and extends(expansion.nodes, start)
+    invariant identical(expansion.listeners.subscriptions, subscriptions)
+    invariant every node in expansion.nodes[..at] {
+      are_runs_for(subscriptions, expansion.nodes, node.event, node.contents, node.runs)
+    }
+
+    spec before = expansion.nodes
     node = expansion.nodes[at]
-    for subscription in expansion.listeners.of(node.event) {
-      steps = subscriptions[subscription].steps
-      if not flow.can_act(steps, node.contents) { continue }
-      moves = expansion.moves_of(steps, node.contents)
-      expansion.nodes[at].runs.push(Run { subscription, moves })
+    expansion.nodes[at].runs = expansion.runs_of(node.event, node.contents)
+    prove every done in 0..at {
+      are_runs_for(
+        subscriptions,
+        expansion.nodes,
+        before[done].event,
+        before[done].contents,
+        before[done].runs,
+      )
+    } by {
+      runs_outlast_new_nodes(
+        subscriptions,
+        before,
+        expansion.nodes,
+        before[done].event,
+        before[done].contents,
+        before[done].runs,
+      )
     }
 
     at += 1
@@ -55,36 +90,100 @@ pub fn expand(subscriptions: [Subscription], event: Str, known: Contents) -> Cas
 
 // Returns the number of the event's node, which is added if it's new.
 fn Expansion.node_for(edit self, event: Str, announced: Contents) -> Size {
+  claim @follows(old self) and result < @nodes.size and result <= old @nodes.size
+  claim @nodes[result].event == event
+  claim stands_for(@listeners.subscriptions, event, @nodes[result].contents, announced)
+
   known = @listeners.as_delivered(event, announced)
   key = NodeKey(@listeners, event, known)
-  if @numbers.get(key) is some(number) { return number }
+  if @numbers.get(key) is some(number) {
+    proof sharing.only_the_alike_share_a_key(
+      @listeners.subscriptions,
+      key,
+      @nodes[number].event,
+      @nodes[number].contents,
+      event,
+      known,
+    )
+    return number
+  }
 
   @numbers[key] = @nodes.size
   @nodes.push(Node { event, contents: known })
   @nodes.size - 1
 }
 
-fn Expansion.moves_of(edit self, steps: Steps, known: Contents) -> Moves {
-  is_reached = flow.reachable(steps, known)
-  var moves = List.filled(steps.size, Move.next)
-  for at, step in steps {
-    if not is_reached[at] { continue }
-    moves[at] = match step {
-      :work => :next
-      :jump(to) => :jump(to)
-      :announce(announcement) => {
-        node = @node_for(announcement.event, announcement.payload.build(known))
-        :announce(node, announcement.times)
+fn Expansion.runs_of(edit self, event: Str, known: Contents) -> List<Run> {
+  claim @follows(old self)
+  claim are_runs_for(@listeners.subscriptions, @nodes, event, known, result)
+
+  var runs = List<Run>()
+  numbers = @listeners.of(event)
+  for at, subscription in numbers {
+    invariant @follows(old self)
+    invariant every run in runs {
+      is_run_for(@listeners.subscriptions, @nodes, event, known, run)
+        and numbers[..at].has(run.subscription)
+    }
+
+    invariant every number in numbers[..at] {
+      if flow.has_open_action(@listeners.subscriptions[number].steps, known) {
+        any run in runs { run.subscription == number }
       }
-      :branch(branch) => match branch.condition.decide(known) {
-        some(true) => :next
-        some(false) => :jump(branch.otherwise)
-        none => :fork(branch.otherwise)
-      }
+    }
+
+    invariant every later in 0..runs.size {
+      every earlier in 0..later { runs[earlier].subscription < runs[later].subscription }
+    }
+
+    steps = @listeners.subscriptions[subscription].steps
+    if flow.can_act(steps, known) {
+      runs.push(Run { subscription, moves: @moves_of(steps, known) })
     }
   }
 
+  runs
+}
+
+fn Expansion.moves_of(edit self, steps: Steps, known: Contents) -> Moves {
+  claim @follows(old self)
+  claim are_moves_for(@listeners.subscriptions, @nodes, known, steps, result)
+
+  is_reached = flow.reachable(steps, known)
+  var moves = List.filled(steps.size, Move.next)
+  for at, step in steps {
+    invariant @follows(old self) and moves.size == steps.size
+    invariant every each in 0..steps.size {
+      if each < at and is_reached[each] {
+        is_move_for(@listeners.subscriptions, @nodes, known, steps[each], moves[each])
+      } else {
+        moves[each] is :next
+      }
+    }
+
+    if is_reached[at] { moves[at] = @move_for(step, known) }
+  }
+
   moves
+}
+
+fn Expansion.move_for(edit self, step: Step, known: Contents) -> Move {
+  claim @follows(old self)
+  claim is_move_for(@listeners.subscriptions, @nodes, known, step, result)
+
+  match step {
+    :work => :next
+    :jump(to) => :jump(to)
+    :announce(announcement) => {
+      node = @node_for(announcement.event, announcement.payload.build(known))
+      :announce(node, announcement.times)
+    }
+    :branch(branch) => match branch.condition.decide(known) {
+      some(true) => :next
+      some(false) => :jump(branch.otherwise)
+      none => :fork(branch.otherwise)
+    }
+  }
 }
 
 // An announcement that a run can reach, at its step `at`, and the node that it leads to.

@@ -1,6 +1,5 @@
 import ./payloads { Payload }
 import ./samples { emit, if_scene, on, text }
-import ./scripts { Step }
 
 // Lists each node's event, followed by the handlers that it runs.
 fn outline(take subscriptions: List<Subscription>) -> List<Text> {
