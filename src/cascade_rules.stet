@@ -131,3 +131,190 @@ proof fn runs_outlast_new_nodes(
   require extends(nodes, older), are_runs_for(subscriptions, older, event, known, runs)
   claim are_runs_for(subscriptions, nodes, event, known, runs)
 }
+
+// Whether the node accounts for a real event, in which a handler finds the fields `seen`.
+pub spec fn Cascade.covers(self, node: Int, event: Str, seen: Map<Text, Value>) -> Bool {
+  @nodes.get(node) is some(found) and found.event == event and any known: Contents {
+    are_alike(@subscriptions, event, found.contents, known) and known.describes(seen)
+  }
+}
+
+// The next two lemmas are the start and the step of an induction. Between them, every event that's
+// really set off is covered by a node, and every handler that acts on it is there.
+pub proof fn the_start_is_covered(
+  cascade: Cascade,
+  event: Str,
+  known: Contents,
+  sent: Map<Text, Value>,
+  seen: Map<Text, Value>,
+) {
+  require cascade.nodes.first() is some(start)
+    and start.event == event
+    and stands_for(cascade.subscriptions, event, start.contents, known)
+  require known.describes(sent), listeners.could_become(cascade.subscriptions, event, sent, seen)
+
+  claim cascade.covers(0, event, seen)
+
+  what_stands_for_covers(cascade, 0, known, sent, seen)
+}
+
+pub proof fn no_handler_or_route_is_missing(
+  cascade: Cascade,
+  node: Size,
+  subscription: Size,
+  actual: Map<Text, Value>,
+  at: Size,
+) {
+  require cascade.is_whole(), subscription < cascade.subscriptions.size
+  require cascade.covers(node, cascade.subscriptions[subscription].event, actual)
+  require flow.could_act(cascade.subscriptions[subscription].steps, actual)
+  require at < cascade.subscriptions[subscription].steps.size
+  require flow.could_reach(cascade.subscriptions[subscription].steps, actual, 0, at)
+
+  spec steps = cascade.subscriptions[subscription].steps
+  claim any run in cascade.nodes[node].runs {
+    run.subscription == subscription
+      and run.moves.get(at) is some(move)
+      and cascade.allows(node, steps[at], move, actual)
+  }
+
+  spec contents = cascade.nodes[node].contents
+  spec event = cascade.nodes[node].event
+  prove every known: Contents {
+    if are_alike(cascade.subscriptions, event, contents, known) and known.describes(actual) {
+      flow.has_open_action(steps, contents) and flow.is_open(steps, contents, at)
+    }
+  } by {
+    sharing.the_alike_are_judged_alike(cascade.subscriptions, subscription, contents, known)
+    prove every goal in 0..steps.size {
+      if flow.could_reach(steps, actual, 0, goal) { flow.is_open(steps, known, goal) }
+    } by {
+      flow.real_routes_are_open(steps, known, actual, 0, goal)
+    }
+  }
+
+  prove every known: Contents {
+    every move: Move {
+      if are_alike(cascade.subscriptions, event, contents, known)
+          and known.describes(actual)
+          and is_move_for(cascade.subscriptions, cascade.nodes, contents, steps[at], move) {
+        cascade.allows(node, steps[at], move, actual)
+      }
+    }
+  } by {
+    sharing.the_alike_are_judged_alike(cascade.subscriptions, subscription, contents, known)
+    its_move_allows_a_step(cascade, node, known, steps[at], move, actual)
+  }
+}
+
+// Whether the move leaves room for all that the step could really do with these fields.
+pub spec fn Cascade.allows(
+  self,
+  node: Int,
+  step: Step,
+  move: Move,
+  actual: Map<Text, Value>,
+) -> Bool {
+  opaque
+
+  match step {
+    :work => move is :next
+    :jump(to) => move == :jump(to)
+    :branch(branch) => move == :fork(branch.otherwise)
+      or (move is :next and not branch.condition.could_give(actual, false))
+      or (move == :jump(branch.otherwise) and not branch.condition.could_give(actual, true))
+    :announce(announcement) => move is :announce(target, times)
+      and times == announcement.times
+      and @nodes.get(node) is some(source)
+      and every sent: Map<Text, Value> {
+        every seen: Map<Text, Value> {
+          if announcement.payload.could_send(source.contents, actual, sent)
+              and listeners.could_become(@subscriptions, announcement.event, sent, seen) {
+            @covers(target, announcement.event, seen)
+          }
+        }
+      }
+  }
+}
+
+proof fn its_move_allows_a_step(
+  cascade: Cascade,
+  node: Size,
+  known: Contents,
+  step: Step,
+  move: Move,
+  actual: Map<Text, Value>,
+) {
+  require node < cascade.nodes.size, known.describes(actual)
+  require sharing.have_same_fields(cascade.nodes[node].contents, known)
+  require is_move_for(
+    cascade.subscriptions,
+    cascade.nodes,
+    cascade.nodes[node].contents,
+    step,
+    move,
+  )
+  require if step is :branch(branch) {
+    sharing.is_decided_alike(branch.condition, cascade.nodes[node].contents, known)
+  }
+
+  require if step is :announce(each) {
+    sharing.is_built_alike(each.payload, cascade.nodes[node].contents, known)
+  }
+
+  claim cascade.allows(node, step, move, actual)
+
+  if step is :branch(branch) {
+    conditions.only_the_impossible_is_ruled_out(branch.condition, known, actual, true)
+    conditions.only_the_impossible_is_ruled_out(branch.condition, known, actual, false)
+  }
+
+  if step is :announce(announcement) and move is :announce(target, _) {
+    prove every built: Contents {
+      every sent: Map<Text, Value> {
+        every seen: Map<Text, Value> {
+          if announcement.payload.gives(known, built)
+              and stands_for(
+                cascade.subscriptions,
+                announcement.event,
+                cascade.nodes[target].contents,
+                built,
+              )
+              and announcement.payload.could_send(cascade.nodes[node].contents, actual, sent)
+              and listeners.could_become(cascade.subscriptions, announcement.event, sent, seen) {
+            cascade.covers(target, announcement.event, seen)
+          }
+        }
+      }
+    } by {
+      prove announcement.payload.could_send(known, actual, sent)
+      payloads.gives_only_truths(announcement.payload, known, built)
+      what_stands_for_covers(cascade, target, built, sent, seen)
+    }
+  }
+}
+
+proof fn what_stands_for_covers(
+  cascade: Cascade,
+  number: Size,
+  announced: Contents,
+  sent: Map<Text, Value>,
+  seen: Map<Text, Value>,
+) {
+  require number < cascade.nodes.size, announced.describes(sent)
+
+  spec node = cascade.nodes[number]
+
+  require stands_for(cascade.subscriptions, node.event, node.contents, announced)
+  require listeners.could_become(cascade.subscriptions, node.event, sent, seen)
+
+  claim cascade.covers(number, node.event, seen)
+
+  prove every known: Contents {
+    if is_delivered_as(cascade.subscriptions, node.event, announced, known) {
+      known.describes(seen)
+    }
+  } by {
+    listeners.edits_leave_it_true(cascade.subscriptions, node.event, announced, known, sent, seen)
+  }
+}

@@ -6,13 +6,14 @@
 part cascade_rules
 
 import graph
-import ./contents { Contents }
 import ./conditions
+import ./contents { Contents }
 import ./flow
 import ./listeners { Listeners, is_delivered_as }
 import ./payloads
 import ./scripts { Announcement, Branch, Step, Steps, Subscription, Times }
 import ./sharing { NodeKey, are_alike }
+import ./values { Value }
 
 // What a step comes to for one node's contents. A step that's out of reach is just `next`.
 pub type Move =
