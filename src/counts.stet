@@ -1,7 +1,9 @@
 // The most times that each handler could run in a cascade.
+part count_rules
+
 import big { Nat }
 import graph
-import ./cascades { Cascade, Moves, Node }
+import ./cascades { Cascade, Moves, Node, Run }
 import ./scripts { Handler, Times }
 
 // Routes multiply, so 64 events in a row are enough to overflow an Int.
@@ -62,11 +64,21 @@ fn most_from(moves: Moves, by_node: [Count]) -> Count {
     result.is_at_least(total) == could_total(moves, by_node, 0, total)
   }
 
+  claim every tally: Tally {
+    if tally.is_within(by_node) { result.is_at_least(busiest(moves, tally, 0)) }
+  }
+
   var most = List.filled(moves.size + 1, Count.of(0))
   for at, move in reverse moves {
     invariant every done in at..most.size {
       every total: Int {
         most[done].is_at_least(total) == could_total(moves, by_node, done, total)
+      }
+    }
+
+    invariant every tally: Tally {
+      every done in at..most.size {
+        if tally.is_within(by_node) { most[done].is_at_least(busiest(moves, tally, done)) }
       }
     }
 
@@ -83,8 +95,16 @@ fn most_from(moves: Moves, by_node: [Count]) -> Count {
 
 // The most times that one announcement of this node could run the handler.
 fn most_at(cascade: Cascade, node: Node, handler: Handler, by_node: [Count]) -> Count {
+  claim is_enough(cascade, node, handler, by_node, result)
+
   var total = Count.of(0)
-  for run in node.runs {
+  for at, run in node.runs {
+    invariant every tally: Tally {
+      if tally.is_within(by_node) {
+        total.is_at_least(runs_from(cascade, node.runs[..at], handler, tally))
+      }
+    }
+
     if cascade.subscriptions[run.subscription].handler == handler {
       total = total.plus(Count.of(1))
     }
@@ -95,28 +115,68 @@ fn most_at(cascade: Cascade, node: Node, handler: Handler, by_node: [Count]) -> 
   total
 }
 
-// Works back from the last events to the first. The nodes of a component all lead to each other,
-// so they share one count. If going round once more would raise it, it grows without end.
+// Works back from the last events to the first. A node is unbounded until it has been counted, so
+// no count is too low even if the components are out of order.
 fn most_runs_of(cascade: Cascade, components: graph.Components, handler: Handler) -> Count {
-  var by_node = List.filled(cascade.nodes.size, Count.of(0))
+  claim is_never_exceeded(cascade, handler, 0, result)
+
+  var by_node = List.filled(cascade.nodes.size, Count.unbounded)
   for component in 0..components.count {
-    members = components.members(component)
-    var most = Count.of(0)
-    for member in members {
-      most = larger(most, most_at(cascade, cascade.nodes[member], handler, by_node))
-    }
+    invariant are_never_exceeded(cascade, handler, by_node)
 
-    if most == Count.of(0) { continue }
-
-    for member in members { by_node[member] = most }
-    if members.any(
-      member => most_at(cascade, cascade.nodes[member], handler, by_node).exceeds(most)
-    ) {
-      for member in members { by_node[member] = :unbounded }
-    }
+    count_component(cascade, components.members(component), handler, edit by_node)
   }
 
   by_node[0]
+}
+
+// The nodes of a component all lead to each other, so they share one count. If going round once
+// more would raise it, it grows without end.
+fn count_component(cascade: Cascade, members: [u32], handler: Handler, edit by_node: List<Count>) {
+  proved require are_never_exceeded(cascade, handler, by_node)
+  claim are_never_exceeded(cascade, handler, by_node)
+
+  spec before = by_node
+  fill(edit by_node, members, Count.of(0))
+  var most = Count.of(0)
+  for at, member in members {
+    invariant every done in members[..at] {
+      is_enough(cascade, cascade.nodes[done], handler, by_node, most)
+    }
+
+    most = larger(most, most_at(cascade, cascade.nodes[member], handler, by_node))
+  }
+
+  if most != Count.of(0) {
+    fill(edit by_node, members, most)
+    if grows(cascade, members, handler, by_node, most) { fill(edit by_node, members, :unbounded) }
+  }
+
+  proof counts_that_hold_for_a_round_hold_for_good(cascade, handler, before, by_node)
+}
+
+fn grows(
+  cascade: Cascade,
+  members: [u32],
+  handler: Handler,
+  by_node: [Count],
+  most: Count,
+) -> Bool {
+  claim result or every member in members {
+    is_enough(cascade, cascade.nodes[member], handler, by_node, most)
+  }
+
+  members.any(member => most_at(cascade, cascade.nodes[member], handler, by_node).exceeds(most))
+}
+
+fn fill(edit by_node: List<Count>, members: [u32], count: Count) {
+  claim by_node.size == old by_node.size
+  claim every member in members { member < by_node.size and by_node[member] == count }
+  claim every node in 0..by_node.size {
+    by_node[node] == (old by_node)[node] or any member in members { member == node }
+  }
+
+  for member in members { by_node[member] = count }
 }
 
 // A handler that only subscribes with `once` can't run more often than it subscribes.
@@ -130,6 +190,16 @@ fn allowance(cascade: Cascade, handler: Handler) -> Count {
 
 // Returns a count for each handler in the cascade, beginning with those nearest the start.
 pub fn most_runs(cascade: Cascade) -> Map<Handler, Count> {
+  claim every node in cascade.nodes {
+    every run in node.runs {
+      cascade.subscriptions.get(run.subscription) is some(each) and result.has(each.handler)
+    }
+  }
+
+  claim every handler, count in result {
+    is_never_exceeded(cascade, handler, 0, count) or is_used_up_by(cascade, handler, count)
+  }
+
   components = cascade.routes().strongly_connected_components()
   var counts = Map<Handler, Count>()
   for node in cascade.nodes {
