@@ -1,5 +1,5 @@
 import ./contents { Contents }
-import ./samples { emit, if_busy, if_scene, on, text }
+import ./samples { Call, Event, Sketches, emit, if_busy, if_scene, on, text }
 import ./scripts { Subscription }
 
 // Adds a handler for the event "mic", and returns its count in the cascade of "go".
@@ -53,4 +53,63 @@ test "a count beyond 64 bits is exact" {
   }
 
   expect mic_runs(subscriptions) == Count.finite(Nat.from_u64(1).shl(70))
+}
+
+const no_limit = 1_000_000
+
+// Follows the routes one announcement further each time. A route needn't repeat an event to reach
+// a finite count, so one that's still rising after every event has had its turn has no limit.
+fn modeled_runs(sketches: Sketches, handler: Int) -> Int {
+  var runs = List.filled(Event.all.size, 0), depth = 0
+  loop {
+    var deeper = List.filled(runs.size, 0)
+    for number, sketch in sketches {
+      deeper[Int(sketch.event)] += (if number == handler { 1 } else { 0 })
+        + sketch.lines.sum(line => match line {
+          :plain(call) | :guarded(call) => runs_of(call, runs)
+          :one_of(a, b) => max(runs_of(a, runs), runs_of(b, runs))
+        })
+    }
+
+    depth += 1
+    for at in 0..runs.size {
+      if deeper[at] >= no_limit or (deeper[at] != runs[at] and depth > runs.size) {
+        deeper[at] = no_limit
+      }
+    }
+
+    if deeper == runs { return runs[Int(Event.go)] }
+    runs = deeper
+  }
+}
+
+fn runs_of(call: Call, runs: [Int]) -> Int {
+  runs[Int(call.event)] * match call.repeat {
+    :once => 1
+    :twice => 2
+    :freely => no_limit
+  }
+}
+
+// The claims only say that no count is too low.
+test "every count is just what following each route gives" (sketches: Sketches) {
+  subscriptions = samples.subscribe(sketches)
+  counts = most_runs(cascades.expand(subscriptions, "go", Contents {}))
+  for number, subscription in subscriptions {
+    expected: Count? = match modeled_runs(sketches, number) {
+      0 => none
+      runs if runs == no_limit => :unbounded
+      runs => Count.of(u64(runs))
+    }
+
+    expect counts.get(subscription.handler) == expected
+  }
+}
+
+test "a handler that subscribes once is capped, unless it also subscribes for good" {
+  press = on("go", "a", [emit("mic"), emit("mic"), emit("mic")])
+  once = Subscription { ..on("mic", "mute", [:work]), is_once: true }
+  counts = most_runs(cascades.expand([press, once, once], "go", Contents {}))
+  expect counts[once.handler] == Count.of(2)
+  expect mic_runs([press, once]) is some(count) and not Count.of(4).exceeds(count)
 }

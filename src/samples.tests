@@ -26,3 +26,40 @@ pub fn if_scene(name: Str, otherwise: Size) -> Step {
 pub fn if_busy(otherwise: Size) -> Step {
   :branch(Branch { condition: :truthy(:opaque), source: "busy", otherwise })
 }
+
+// Generated cascades. With so few events, most have loops and routes that meet.
+pub type Event = go | scene | mic | screen
+pub type Repeat = once | twice | freely
+pub data Call { event: Event, repeat: Repeat }
+pub type Line = plain(Call) | guarded(Call) | one_of(Call, Call)
+pub type Lines = List<Line> where it.size <= 2
+pub data Sketch { event: Event, lines: Lines }
+pub type Sketches = List<Sketch> where it.size <= 6
+
+// Each handler is named for its position.
+pub fn subscribe(sketches: Sketches) -> List<Subscription> {
+  var subscriptions = List<Subscription>()
+  for number, sketch in sketches {
+    var steps: List<Step> = [:work]
+    for line in sketch.lines {
+      at = steps.size
+      match line {
+        :plain(call) => steps.push(call.step())
+        :guarded(call) => steps.append([if_busy(at + 2), call.step()])
+        :one_of(a, b) => steps.append([if_busy(at + 3), a.step(), :jump(at + 4), b.step()])
+      }
+    }
+
+    subscriptions.push(on(sketch.event.name, "{number}", steps))
+  }
+
+  subscriptions
+}
+
+fn Call.step(self) -> Step {
+  match @repeat {
+    :once => emit(@event.name)
+    :twice => emit(@event.name, times: 2)
+    :freely => emit(@event.name, times: none)
+  }
+}
