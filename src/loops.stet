@@ -1,9 +1,9 @@
 // Finds a cascade's feedback loops, and judges whether anything could stop each one.
-import graph
-import ./cascades { Cascade, Node, Run }
+import ./cascades { Cascade }
 import ./conditions { Condition }
 import ./contents { Contents, Field, Term, first_position }
 import ./payloads { Payload }
+import ./storms { Hold }
 
 pub table Verdict      | label: Str {
   // It goes round again whichever way its conditions go.
@@ -19,78 +19,48 @@ pub data Loop { nodes: List<Int>, verdict: Verdict }
 
 // Returns the loops, beginning with those nearest the start.
 pub fn find(cascade: Cascade) -> List<Loop> {
-  routes = cascade.routes()
+  // A loop is `endless` exactly if it goes on with every one of its forks against it.
+  claim every each in result {
+    (each.verdict is :endless) == storms.hold_a_storm(cascade.nodes, each.nodes, no_holds)
+  }
+
   var groups = Map<Int, List<Int>>()
-  for node, cycle in routes.cycles() {
+  for node, cycle in cascade.routes().cycles() {
     if cycle is some(group) { groups.get_or_insert(group, []).push(node) }
   }
 
-  announcers = routes.reversed()
-  groups.map((_, nodes) => Loop { nodes, verdict: judge(cascade, announcers, nodes) })
+  groups.values().map(nodes => Loop { nodes, verdict: judge(cascade, nodes) })
 }
 
-fn judge(cascade: Cascade, announcers: graph.Graph, nodes: [Int]) -> Verdict {
-  if keeps_going(cascade, announcers, nodes, (_, _) => true) { return :endless }
+const no_holds = Set<Hold>()
 
-  changes = changes_in(cascade, nodes)
-  if keeps_going(
-    cascade,
-    announcers,
-    nodes,
-    (condition, known) => changes.can_flip(condition, known),
-  ) {
+fn judge(cascade: Cascade, nodes: [Int]) -> Verdict {
+  claim (result is :endless) == storms.hold_a_storm(cascade.nodes, nodes, no_holds)
+
+  if storms.keeps_going(cascade.nodes, nodes, no_holds) { return :endless }
+  if storms.keeps_going(cascade.nodes, nodes, holds_in(cascade, nodes)) {
     return :endless_once_started
   }
 
   :guarded
 }
 
-// Whether some of the nodes go on announcing each other, whatever the guards do. It discards each
-// node that a guard can keep from announcing those that remain.
-fn keeps_going(
-  cascade: Cascade,
-  announcers: graph.Graph,
-  nodes: [Int],
-  is_guard: fn(Condition, Contents) -> Bool,
-) -> Bool {
-  var remaining = Set.of(nodes), to_check = copy nodes
-  while to_check.pop() is some(number) {
-    if not remaining.has(number) { continue }
-    node = cascade.nodes[number]
-    if node.runs.any(run => announces_despite_guards(cascade, node, run, remaining, is_guard)) {
-      continue
-    }
-
-    _ = remaining.swap_remove(number)
-    for announcer in announcers.successors(number) { to_check.push(announcer) }
-  }
-
-  not remaining.is_empty()
-}
-
-fn announces_despite_guards(
-  cascade: Cascade,
-  node: Node,
-  run: Run,
-  targets: Set<Int>,
-  is_guard: fn(Condition, Contents) -> Bool,
-) -> Bool {
-  steps = cascade.subscriptions[run.subscription].steps
-  var announces = List.filled(run.moves.size + 1, false)
-  for at, move in reverse run.moves {
-    announces[at] = match move {
-      :next => announces[at + 1]
-      :jump(to) => announces[to]
-      :announce(target, _) => targets.has(target) or announces[at + 1]
-      :fork(to) if steps[at] is :branch(branch) and is_guard(branch.condition, node.contents) =>
-        announces[at + 1] and announces[to]
-      :fork(_) if steps[at] is :branch(branch) and branch.condition is :has_items =>
-        announces[at + 1]
-      :fork(to) => announces[at + 1] or announces[to]
+fn holds_in(cascade: Cascade, nodes: [Int]) -> Set<Hold> {
+  changes = changes_in(cascade, nodes)
+  var holds = Set<Hold>()
+  for node in nodes {
+    for run in cascade.nodes[node].runs {
+      for at, step in cascade.subscriptions[run.subscription].steps {
+        :branch(branch) = step else continue
+        if changes.can_flip(branch.condition, cascade.nodes[node].contents) { continue }
+        hold = Hold { node, subscription: run.subscription, at, outcome: true }
+        holds.add(hold)
+        if branch.condition is not :has_items { holds.add(Hold { ..hold, outcome: false }) }
+      }
     }
   }
 
-  announces[0]
+  holds
 }
 
 // The fields that may get a new, unknown value as a loop goes round. Setting one to a literal
