@@ -1,4 +1,4 @@
-import ./samples { emit, if_busy, if_scene, on, text }
+import ./samples { Event, Sketches, emit, if_busy, if_scene, on, set_off_by, text }
 import ./scripts { Subscription }
 
 fn verdicts(take subscriptions: List<Subscription>) -> List<Verdict> {
@@ -48,4 +48,19 @@ test "a condition on an unknown field is only a guard if the loop changes the fi
 test "separate loops are judged separately" {
   expect verdicts([on("go", "a", [emit("x"), if_busy(3), emit("go")]), on("x", "b", [emit("x")])])
     == [:guarded, :endless]
+}
+
+// The claims take a loop's nodes as given.
+test "the loops are the events that can set each other off" (sketches: Sketches) {
+  cascade = cascades.expand(samples.subscribe(sketches), "go", Contents {})
+  found = find(cascade).map(each => each.nodes.map(node => copy cascade.nodes[node].event).sorted())
+  var expected = List<List<Text>>()
+  for event in set_off_by(sketches, :go) {
+    ring = set_off_by(sketches, event).keys().filter(each => set_off_by(sketches, each).has(event))
+    if not ring.is_empty() {
+      expected.push_unique(ring.map(each => "{each.name}").sorted())
+    }
+  }
+
+  expect found.sorted() == expected.sorted()
 }

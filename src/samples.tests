@@ -63,3 +63,29 @@ fn Call.step(self) -> Step {
     :freely => emit(@event.name, times: none)
   }
 }
+
+pub fn Sketch.calls(self) -> List<Call> {
+  var calls = List<Call>()
+  for line in @lines {
+    match line {
+      :plain(call) | :guarded(call) => calls.push(call)
+      :one_of(a, b) => calls.append([a, b])
+    }
+  }
+
+  calls
+}
+
+// The events that one or more announcements can lead to.
+pub fn set_off_by(sketches: Sketches, start: Event) -> Set<Event> {
+  var found = Set<Event>()
+  for _ in Event.all {
+    for sketch in sketches {
+      if sketch.event == start or found.has(sketch.event) {
+        for call in sketch.calls() { found.add(call.event) }
+      }
+    }
+  }
+
+  found
+}

@@ -1,5 +1,6 @@
+import graph
 import ./contents { Contents }
-import ./samples { emit, if_busy, on, text }
+import ./samples { Event, Sketches, emit, if_busy, on, set_off_by, text }
 import ./scripts { Subscription }
 
 fn drawn(take subscriptions: List<Subscription>) -> Text {
@@ -38,4 +39,41 @@ test "each loop is cut and labeled" {
 
 test "a name can't add a line or a terminal escape" {
   expect drawn([on("go", "a", [emit("x\n\x1b[2J")])]).ends_with("x\u{fffd}\u{fffd}[2J  [unheard]")
+}
+
+test "each handler and announcement is drawn once, and each loop is cut" (sketches: Sketches) {
+  lines = drawn(samples.subscribe(sketches)).lines().map(line => without_twigs(line))
+  var size = 1
+  for number, sketch in sketches {
+    is_reached = sketch.event == :go or set_off_by(sketches, :go).has(sketch.event)
+    expect lines.count(line => line.starts_with("{number}()")) == if is_reached { 1 } else { 0 }
+    if is_reached { size += 1 + sketch.calls().size }
+  }
+
+  expect lines.size == size
+  for event in Event.all {
+    mentions = lines.filter(line => line.starts_with(event.name))
+    is_heard = sketches.any(sketch => sketch.event == event)
+    expect mentions.all(line => line.contains("unheard") != is_heard)
+    if mentions.any(line => line.contains("cut here")) {
+      expect set_off_by(sketches, event).has(event)
+    }
+  }
+}
+
+fn without_twigs(line: Str) -> Text { line.cut_text("─ ").1 else line }
+
+test "no way round a loop misses a cut" (sketches: Sketches) {
+  var above = List<Text>(), uncut = List<(Text, Text)>()
+  for line in drawn(samples.subscribe(sketches)).lines() {
+    name = without_twigs(line)
+    above.truncate((line.char_count() - name.char_count()) / 3)
+    above.push(name.cut(' ').0)
+    is_announcement = above.size > 1 and above.size % 2 == 1
+    if is_announcement and not line.contains("cut here") {
+      uncut.push((above[above.size - 3], above[above.size - 1]))
+    }
+  }
+
+  expect graph.dependency_order(Event.all.map(event => "{event.name}"), uncut) is :sorted(_)
 }
