@@ -4,13 +4,9 @@
 An exact script's conditions only test known contents, so its report has to match exactly. The
 others also flip coins and edit the contents in place, so their counts have to be upper bounds.
 """
-import os
 import random
-import re
-import subprocess
-import sys
-from collections import Counter, defaultdict
-from pathlib import Path
+
+from harness import Recorder, Report, Storm, check_bounds, check_match, kinds_of, try_seeds
 
 EVENTS = ["go", "scene", "mic", "screen"]
 SCENES = ["brb", "live"]
@@ -98,61 +94,38 @@ class Writer:
         return "\n".join(lines)
 
 
-class Storm(Exception):
-    pass
-
-
-class Bus:
-    def __init__(self):
-        self.handlers, self.depth = defaultdict(list), 0
-
+class Bus(Recorder):
     def on(self, event):
         return self.handlers[event].append
 
     def emit(self, event, contents=None, **fields):
-        self.depth += 1
-        if self.depth > STORM_DEPTH:
-            raise Storm
-        for handler in self.handlers[event]:
-            handler(contents or fields)
-        self.depth -= 1
+        self.deliver(event, contents or fields, lambda handler: handler(contents or fields))
 
 
 def execute(script, rng):
-    """Returns how often each handler ran, and whether the run was stopped as a storm."""
-    bus, runs = Bus(), []
-    exec(script, {"bus": bus, "ran": runs.append, "coin": lambda: rng.random() < 0.5})
+    bus = Bus(STORM_DEPTH)
+    names = {"bus": bus, "ran": bus.ran, "coin": lambda: rng.random() < 0.5}
+    exec(compile(script, "show.py", "exec"), names)
     try:
         bus.emit("go", **START)
     except Storm:
-        return Counter(runs), True
-    return Counter(runs), False
+        pass
+    return bus
 
 
 def check(seed):
     rng, is_exact = random.Random(seed), seed % 2 == 0
     script = Writer(rng, is_exact).script()
-    Path("show.py").write_text(script)
-    fields = [f"--with={name}={value}" for name, value in START.items()]
-    command = [os.environ["PROGRAM"], "go", "show.py", *fields]
-    report = subprocess.check_output(command, encoding="utf-8", timeout=60)
-    most = Counter()
-    for count, name in re.findall(r"^ +([\d,]+|unbounded)  (\w+)\(\)", report, re.MULTILINE):
-        most[name] = float("inf") if count == "unbounded" else int(count.replace(",", ""))
-
-    for _ in range(1 if is_exact else 20):
-        runs, is_storm = execute(script, rng)
-        context = f"seed {seed} ran {runs}\n{script}\n{report}"
-        assert runs <= most, context
-        assert "may be incomplete" not in report, context
+    report = Report({"show.py": script}, "go", **START)
+    with report.explaining(seed):
+        assert not report.has_warnings
+        for _ in range(1 if is_exact else 20):
+            real = execute(script, rng)
+            check_bounds(report, real)
         if is_exact:
-            assert is_storm == ("cut here: NO GUARD" in report), context
-            assert is_storm or (runs == most and "Loops: none" in report), context
-        else:
-            assert not is_storm or "cut here" in report, context
-    return "storm" if is_storm else "repeat" if max(runs.values()) > 1 else "plain"
+            check_match(report, real)
+    return kinds_of(report, real)
 
 
-kinds = Counter(map(check, range(int(sys.argv[1]) if sys.argv[1:] else 200)))
-print(kinds)
-assert len(kinds) == 3, "the generated scripts should include every kind of cascade"
+if __name__ == "__main__":
+    try_seeds(check, 200, {"storm", "repeat", "plain", "ruled out", "unheard"})
