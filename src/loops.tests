@@ -1,3 +1,4 @@
+import ./contents { Contents }
 import ./samples { Event, Sketches, emit, if_busy, if_scene, on, set_off_by, text }
 import ./scripts { Subscription }
 

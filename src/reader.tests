@@ -268,6 +268,30 @@ test "a for isn't a guard, but a condition inside it may be" {
   expect verdict("for screen in screens:\n  if screen.busy: return\nemit('go')") == :guarded
 }
 
+test "a field that one way round changes doesn't guard another way" {
+  unseen = "if not e.get('seen'): emit('go', e)"
+  other = each("load()", "dict(e, seen=now())")
+  expect verdict(unseen, "on('go', lambda e: busy() and emit('go', {other}))\n@on('go')")
+    == :endless_once_started
+}
+
+test "a field isn't a guard if it's kept while the others change" {
+  expect verdict("if e['on']: emit('go', dict(load(), on=e['on']))") == :endless_once_started
+  expect verdict("if e['on']: emit('go', dict(load(), off=e['on']))") == :guarded
+}
+
+test "a guard is no use if a field can get round it" {
+  expect verdict("if e['force'] or busy(): emit('go', e)") == :endless_once_started
+  expect verdict("if e['force'] and busy(): emit('go', e)") == :guarded
+}
+
+test "a counter guards a loop, unless the loop sets it back" {
+  count = "if e['n'] < 3: emit('x', dict(e, n=e['n'] + 1))"
+  expect verdict(count, "on('x', lambda e: emit('go', e))\n@on('go')") == :guarded
+  expect verdict(count, "on('x', lambda e: emit('go', dict(e, n=e['first'])))\n@on('go')")
+    == :endless_once_started
+}
+
 test "announcements are followed into helpers, with their arguments" {
   say = "def say(name, loud=False, **rest):\n  if not loud: emit(name, **rest)"
   expect mutes("say('mic')\nsay(name='mic')\nsay('mic', e['muted'])", say) == "2"

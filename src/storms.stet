@@ -5,7 +5,13 @@ import ./cascades { Node, Run }
 pub data Hold { node: Int, subscription: Int, at: Int, outcome: Bool }
 
 // Whether a run announces one of the targets from move `at` on, whichever way the guards go.
-spec fn must_announce(node: Int, run: Run, at: Int, targets: Set<Int>, holds: Set<Hold>) -> Bool {
+pub spec fn must_announce(
+  node: Int,
+  run: Run,
+  at: Int,
+  targets: Set<Int>,
+  holds: Set<Hold>,
+) -> Bool {
   decreases max(run.moves.size - at, 0)
 
   move = run.moves.get(at) else return false
@@ -83,7 +89,7 @@ pub fn keeps_going(nodes: [Node], members: [Int], holds: Set<Hold>) -> Bool {
   not remaining.is_empty()
 }
 
-fn announces(node: Int, run: Run, targets: Set<Int>, holds: Set<Hold>) -> Bool {
+pub fn announces(node: Int, run: Run, targets: Set<Int>, holds: Set<Hold>) -> Bool {
   claim result == must_announce(node, run, 0, targets, holds)
 
   var must = List.filled(run.moves.size + 1, false)

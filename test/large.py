@@ -35,6 +35,14 @@ def test_marks(count=10):
     assert "Loops: none" in report(handlers)
 
 
+def test_changes(count=12):
+    """Each handler changes its own field, so a loop can go round with any set of them changed."""
+    for guard, label in [("e['n{}'] < 3", "guarded"), ("e['on']", "NO GUARD once it starts")]:
+        lines = [f"if {guard.format(n)}: emit('e0', dict(e, n{n}=now()))" for n in range(count)]
+        text = report(("e0", f"h{n}", [line]) for n, line in enumerate(lines))
+        assert text.count(f": {label}\n") == 2**count - 1
+
+
 def test_long_handler():
     """One handler with 300 branches, of which only one is taken."""
     branches = ["if a: pass"] + [f"elif e['key'] == {n}: emit('e1')" for n in range(300)]
@@ -45,4 +53,5 @@ if __name__ == "__main__":
     test_layers()
     test_tangle()
     test_marks()
+    test_changes()
     test_long_handler()

@@ -1,0 +1,74 @@
+// Which fields have been given a new, unknown value since a loop began to go round.
+import ./cascades { Cascade }
+import ./conditions { Condition }
+import ./contents { Contents, Field, Term, first_position }
+import ./payloads { Payload }
+
+// Setting a field to a literal doesn't count, since that leads to a node where the field is known.
+pub data Changes {
+  fields: List<Text> = [],  // Among those that the node lists, in order.
+  has_unlisted: Bool = false,
+}
+
+// Returns the changes that arrive at node `to`, when a handler of node `from` announces this.
+pub fn Changes.after(self, cascade: Cascade, from: Int, payload: Payload, to: Int) -> Changes {
+  known = cascade.nodes[from].contents
+  var next = match payload.base {
+    :empty => Changes {}
+    :unreadable => Changes { has_unlisted: true }
+    :parameter(name) if known.fields.has(name) => if @fields.has(name) {
+      Changes { fields: [first_position] }
+    } else {
+      Changes {}
+    }
+    :received | :parameter(_) => copy self
+  }
+
+  next.fields.retain(name => not payload.fields.has(name))
+  for name, term in payload.fields {
+    if @affects(term, known) { next.fields.push(name) }
+  }
+
+  for run in cascade.nodes[to].runs {
+    match cascade.subscriptions[run.subscription].edits {
+      some(:anything) => return Changes { has_unlisted: true }
+      some(:fields(names)) => next.fields.extend(names)
+      none => {}
+    }
+  }
+
+  next.fields.sort()
+  next.fields.dedup()
+  next
+}
+
+fn Changes.affects(self, term: Term, known: Contents) -> Bool {
+  if known.value_of(term) is not none { return false }
+  :field(field) = term else return true
+  if known.fields.has(field.name) { return @fields.has(field.name) }
+
+  // A key may be inside a value that was passed by position, and a field that the event lacks may
+  // be an attribute that the bus supplies.
+  position = field.position else first_position
+  if known.fields.has(position) {
+    @fields.has(position)
+  } else {
+    @has_unlisted or known.lacks(field.name)
+  }
+}
+
+// Whether the fields that haven't changed could give the condition this outcome by themselves.
+pub fn Changes.can_hold(self, condition: Condition, known: Contents, outcome: Bool) -> Bool {
+  if condition.decide(known) is some(settled) { return settled == outcome }
+  match condition {
+    :truthy(term) => not @affects(term, known)
+    :compared(left, _, right) => not @affects(left, known) and not @affects(right, known)
+    :has_key(name) => not @affects(:field(Field { name }), known)
+    :has_items => outcome
+    :negated(inner) => @can_hold(inner, known, not outcome)
+    :both(a, b) if outcome => @can_hold(a, known, true) and @can_hold(b, known, true)
+    :both(a, b) => @can_hold(a, known, false) or @can_hold(b, known, false)
+    :either(a, b) if outcome => @can_hold(a, known, true) or @can_hold(b, known, true)
+    :either(a, b) => @can_hold(a, known, false) and @can_hold(b, known, false)
+  }
+}

@@ -1,0 +1,117 @@
+// Tells whether some contents would keep a loop going, in spite of its conditions.
+//
+// One way round may change a field that another leaves alone. So a node is visited once for each
+// set of changes that can arrive there, and each of those visits is a lap.
+import ./cascades { Cascade, Link, Move, Node, Run }
+import ./changes { Changes }
+import ./storms { Hold }
+
+type Lap { node: Int, changes: Changes }
+
+// An announcement that stays in the loop.
+type Passage { node: Int, run: read Run, link: Link }
+
+type Laps {
+  cascade: read Cascade,
+  passages: Set<(Int, Int, Int)>,  // The node, the subscription and the step of those to follow.
+  found: List<Lap> = [],
+  numbers: Map<Lap, Size> = Map(),
+  expanded: List<Node> = [],  // The first of the laps, whose moves announce other laps.
+  holds: Set<Hold> = Set(),
+}
+
+pub fn keep_going(cascade: Cascade, nodes: [Int]) -> Bool {
+  var laps = Laps { cascade, passages: repeatable_passages(cascade, nodes) }
+  for node in nodes { _ = laps.number_of(Lap { node, changes: Changes {} }) }
+
+  // There may be very many laps, but a storm is usually among the first.
+  while laps.expanded.size < laps.found.size {
+    for _ in 0..=laps.expanded.size {
+      if laps.expanded.size < laps.found.size { laps.expand_next() }
+    }
+
+    members = List.filled_by(laps.expanded.size, number => number)
+    if storms.keeps_going(laps.expanded, members, laps.holds) { return true }
+  }
+
+  false
+}
+
+fn Laps.number_of(edit self, take lap: Lap) -> Size {
+  if @numbers.get(lap) is some(number) { return number }
+  @numbers[lap] = @found.size
+  @found.push(lap)
+  @found.size - 1
+}
+
+fn Laps.expand_next(edit self) {
+  number = @expanded.size
+  lap = @found[number]
+  node = @cascade.nodes[lap.node]
+  var runs = List<Run>()
+  for run in node.runs {
+    var moves = run.moves.map(move => if move is :announce(_, _) { Move.next } else { move })
+    for link in @cascade.links(run) {
+      if not @passages.has((lap.node, run.subscription, link.at)) { continue }
+      changes = lap.changes.after(@cascade, lap.node, link.announcement.payload, link.target)
+      moves[link.at] = :announce(@number_of(Lap { node: link.target, changes }), 1)
+    }
+
+    runs.push(Run { ..run, moves })
+    @holds.add_all(holds_of(@cascade, lap, number, run))
+  }
+
+  @expanded.push(Node { ..node, runs })
+}
+
+fn holds_of(cascade: Cascade, lap: Lap, number: Int, run: Run) -> Set<Hold> {
+  var holds = Set<Hold>()
+  for at, step in cascade.subscriptions[run.subscription].steps {
+    :branch(branch) = step else continue
+    for outcome in [true, false] {
+      if lap.changes.can_hold(branch.condition, cascade.nodes[lap.node].contents, outcome) {
+        holds.add(Hold { node: number, subscription: run.subscription, at, outcome })
+      }
+    }
+  }
+
+  holds
+}
+
+// Leaves out each announcement that gives its own handler a guard for good, as a counter does. No
+// storm can rely on one, and following them would take a lap for every set of counters.
+fn repeatable_passages(cascade: Cascade, nodes: [Int]) -> Set<(Int, Int, Int)> {
+  members = Set.of(nodes)
+  var passages = List<Passage>()
+  for node in nodes {
+    for run in cascade.nodes[node].runs {
+      for link in cascade.links(run) {
+        if members.has(link.target) { passages.push(Passage { node, run, link }) }
+      }
+    }
+  }
+
+  var is_lasting = Map<Text, Bool>(), repeatable = Set<(Int, Int, Int)>()
+  for passage in passages {
+    var fields = passage.carry(cascade, Changes {}).fields
+    fields.retain(name => is_lasting.get_or_insert_by(name, () => {
+      passages.all(each => each.carry(cascade, Changes { fields: [name] }).fields.has(name))
+    }))
+
+    lap = Lap { node: passage.node, changes: Changes { fields } }
+    if storms.announces(
+      passage.node,
+      passage.run,
+      members,
+      holds_of(cascade, lap, passage.node, passage.run),
+    ) {
+      repeatable.add((passage.node, passage.run.subscription, passage.link.at))
+    }
+  }
+
+  repeatable
+}
+
+fn Passage.carry(self, cascade: Cascade, changes: Changes) -> Changes {
+  changes.after(cascade, @node, @link.announcement.payload, @link.target)
+}
