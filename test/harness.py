@@ -130,7 +130,7 @@ def check_match(report, real):
 
 
 def kinds_of(report, real):
-    kinds = ["storm" if real.is_storm else "repeat" if max(real.runs.values()) > 1 else "plain"]
+    kinds = ["storm" if real.is_storm else "repeat" if real.runs.total() > len(real.runs) else "plain"]
     return kinds + ["ruled out"] * bool(report.ruled_out) + ["unheard"] * bool(real.unsubscribed)
 
 
@@ -139,5 +139,4 @@ def try_seeds(check, count, wanted):
     with Pool(2) as pool:
         results = pool.imap(check, range(int(sys.argv[1]) if sys.argv[1:] else count))
         kinds = Counter(kind for result in results for kind in result)
-    print(kinds)
     assert kinds.keys() >= wanted, f"the generated scripts should include {wanted - kinds.keys()}"

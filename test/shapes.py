@@ -1,0 +1,169 @@
+"""The ways to write a handler, and to get from there to an announcement, for real_shapes.py.
+
+In a template, $name is a new name, and $body is more generated code.
+"""
+from dataclasses import dataclass
+
+# How well the reader has to follow a shape.
+EXACT = 0  # The report matches the run.
+BOUNDED = 1  # The report covers the run.
+WARNED = 2  # The report covers the run, or else says that it may be incomplete.
+
+
+@dataclass
+class Signature:
+    """A function's parameters, and how its body gets at the contents."""
+
+    parameters: str
+    scene: str = "scene"
+    level: str = "level"
+    whole: str | None = None  # A dictionary with both fields.
+    grade: int = EXACT
+
+
+DICTIONARY = Signature("e", "e['scene']", "e.get('level')", whole="e")
+KEYWORDS = Signature("**fields", "fields['scene']", "fields.get('level', 7)", whole="fields")
+NAMED = Signature("scene, level")
+
+
+@dataclass
+class Convention:
+    """The ways to write one event's arguments, and the parameters that can take them."""
+
+    arguments: list
+    signatures: list
+
+
+BY_KEYWORD = Convention(
+    ["scene=$scene, level=$level", "**{'level': $level}, scene=$scene", "**$whole"],
+    [
+        NAMED,
+        KEYWORDS,
+        Signature("level, scene='live'"),
+        Signature("*, scene, level, volume=3"),
+        Signature("scene, **rest", level="rest['level']", whole="dict(rest, scene=scene)"),
+    ],
+)
+CONVENTIONS = [
+    BY_KEYWORD,
+    Convention(
+        ["{'scene': $scene, 'level': $level}", "$whole", "{**$whole, 'scene': $scene}"],
+        [DICTIONARY, Signature("event, volume=3", "event['scene']", "event['level']", "event")],
+    ),
+    Convention(
+        ["data=dict(scene=$scene, level=$level)", "data=$whole"],
+        [Signature("data", "data['scene']", "data['level']", whole="data")],
+    ),
+    Convention(
+        ["$scene, $level", "$scene, level=$level"],
+        [NAMED, Signature("name, level=7, volume=3", scene="name")],
+    ),
+    Convention(
+        ["$scene, $level"],
+        [
+            Signature("a, b, /", "a", "b"),
+            Signature("scene, *rest", level="rest[0]", grade=BOUNDED),
+            Signature("*args, **rest", "args[0]", "args[1]", grade=BOUNDED),
+        ],
+    ),
+    Convention(["$scene", "scene=$scene"], [Signature("scene", level="1")]),
+]
+
+
+@dataclass
+class Listener:
+    """Subscribes a function to $event. The report calls that `label`."""
+
+    code: str
+    label: str = "$name"
+    grade: int = EXACT
+
+
+LISTENERS = [
+    Listener("@bus.on($event)\ndef $name($parameters):\n  $body"),
+    Listener("def $name($parameters):\n  $body\nbus.on($event, $name)"),
+    Listener("def $name($parameters):\n  $body\nfor _ in ('l', 'r'): bus.on($event, handler=$name)"),
+    Listener("""
+def wire_$name(wanted):
+  @bus.on($event)
+  def $name($parameters):
+    if $scene != wanted: return
+    $body
+wire_$name('brb'), wire_$name('live'), wire_$name('brb')"""),
+    Listener(label="$name.handle", code="""
+class $name:
+  def __init__(self, hub, wanted):
+    self.wanted_$name = wanted
+    hub.on($event, self.handle)
+  def handle(self, $parameters):
+    if $scene != self.wanted_$name: return
+    $body
+screens_$name = [$name(bus, each) for each in ('brb', 'live', 'live')]"""),
+    Listener(label="$name.handle", code="""
+class Base$name:
+  def __init__(self): bus.on($event, self.handle)
+  def handle(self, *args, **fields): bus.emit('unheard')
+class $name(Base$name):
+  def __init__(self): super().__init__()
+  def handle(self, $parameters):
+    $body
+$name()"""),
+    Listener(label="$name.handle", code="""
+class $name:
+  @classmethod
+  def handle(cls, $parameters):
+    $body
+bus.on($event, $name.handle)"""),
+    Listener(label="$name.handle", code="""
+class $name:
+  @staticmethod
+  def handle($parameters):
+    $body
+bus.on($event, $name().handle)"""),
+]
+
+
+@dataclass
+class Route:
+    """A handler runs `use`, which leads to a $body. `code` may be in another module."""
+
+    use: str
+    code: str = ""
+    signature: Signature | None = None  # If it's None, the $body is in `use`.
+    grade: int = EXACT
+
+
+def helper(use, code, grade=EXACT):
+    return Route(use, code, NAMED, grade)
+
+
+FUNCTION = "def $name($parameters):\n  $body"
+ROUTES = [
+    helper("$api($scene, level=$level)", FUNCTION),
+    helper("$api(**$whole)", FUNCTION, BOUNDED),
+    helper("$api(*[$scene, $level])", FUNCTION, BOUNDED),
+    Route("$api($whole)", FUNCTION, DICTIONARY),
+    Route("$api(level=$level, scene=$scene)", FUNCTION, KEYWORDS),
+    Route("$api(**$whole)", FUNCTION, KEYWORDS, BOUNDED),
+    Route("def $name():\n  $body\n$name()"),
+    helper("$api.act($scene, $level)", """
+class Desk$name:
+  def act(self, $parameters):
+    $body
+$name = Desk$name()"""),
+    helper("$api().act($scene, $level)", """
+class Base$name:
+  def act(self, scene, level): self.finish(scene, level)
+  def finish(self, scene, level): bus.emit('unheard')
+class $name(Base$name):
+  def act(self, scene, level): super().act(scene, level)
+  def finish(self, $parameters):
+    $body"""),
+    helper("$api.part_$name.act($scene, $level)", """
+class Part$name:
+  def act(self, $parameters):
+    $body
+class Desk$name:
+  def __init__(self): self.part_$name = Part$name()
+$name = Desk$name()"""),
+]
