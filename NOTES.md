@@ -25,7 +25,8 @@
 - A module's or an object's True, False or None is a switch that may change, and not a constant.
 - A field that a handler changes in place isn't known to the other handlers of that event.
 - A subscription counts each time that setup code reaches it, whatever conditions it's under, and unsubscribing is ignored. It counts once if nothing in the scripts calls that code. It also counts once, with a warning, if it's in a loop whose items aren't written out, or if a handler makes it.
-- An announcement in a recursion, or in a loop of unknown length, may be made any number of times. A `for` isn't a guard. `once`, an `except` and a decorator of the scripts' own that has an `if` can be.
+- An announcement in a recursion, or in a loop of unknown length, may be made any number of times. A `for` isn't a guard. `once`, an `except` and a decorator of the scripts' own that has an `if` around its call, or one that returns, can be.
+- A decorator of the scripts' own is reported if it announces, or if it doesn't just pass its arguments on once. One from a library is taken to do that.
 - A function that's passed to outside code, such as a timer, is taken to be called once.
 - A method of an unknown object may be any of the scripts' methods with that name, apart from one that's already running.
 - Events with no subscriber are listed even if they're outside the cascade, and are marked so.

@@ -370,6 +370,35 @@ test "a decorator may guard a loop, or announce events itself" {
     == ["6: the events that this decorator announces aren't followed"]
 }
 
+fn wrapper(body: Str) -> Text {
+  "def wrap(f):\n  def wrapper(*a, **k):\n    {body}\n  return wrapper"
+}
+
+test "a decorator only guards what it wraps and can skip" {
+  calm = wrapper("if not busy: f(*a, **k)")
+  expect verdict("emit('go')", "{calm}\n@wrap\n@on('go')") == :endless
+  expect verdict("again()", "{calm}\n@wrap\ndef again(): emit('go')\n@on('go')") == :guarded
+  logging = wrapper("if debug: log()\n    f(*a, **k)")
+  expect verdict("emit('go')", "{logging}\n@on('go')\n@wrap") == :endless
+}
+
+test "a decorator that repeats a call or changes its arguments is reported, if that matters" {
+  wrap = wrapper(
+    each(
+      "f(*a, **k); f(*a, **k)",
+      "while busy(): f(*a, **k)",
+      "f(*a, x=1)",
+      "k['x'] = 1; f(*a, **k)",
+      "later(f, *a)",
+    )
+  )
+  warning = "6: can't tell how often this decorator calls its function, or with what"
+  expect read_lines([wrap, "@on('a')", "@wrap", "def g(): pass"]).warned() == [warning]
+  expect read_lines([wrap, "", "@wrap", "def g(): emit('a')", "on('b', lambda: g())"]).warned()
+    == [warning]
+  expect read_lines([wrap, "", "@wrap", "def g(): pass", "on('b', lambda: g())"]).warned() == []
+}
+
 test "a dictionary that's built in steps is followed" {
   live = "@on('x')\ndef f(e):\n  if e['name'] == 'live': emit('mic')"
   change = each(

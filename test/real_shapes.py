@@ -18,10 +18,16 @@ STORM_DEPTH = len(EVENTS) * len(SCENES) * len(LEVELS) + 1
 
 BUS = """
 class Bus:
-  def on(self, event, handler=None):
-    if handler is None: return lambda handler: self.on(event, handler)
-    recorder.handlers[event].append(handler)
+  def on(self, event, handler=None, when=None, once=False):
+    if handler is None: return lambda handler: self.on(event, handler, when, once)
+    spent = []
+    def gate(*args, **fields):
+      if spent or when and not when(*args, **fields): return
+      if once: spent.append(True)
+      handler(*args, **fields)
+    recorder.handlers[event].append(gate)
     return handler
+  def once(self, event, handler=None, when=None): return self.on(event, handler, when, True)
   def emit(self, event, *args, **fields):
     recorder.deliver(event, contents_of(args, fields), lambda handler: handler(*args, **fields))
 bus = Bus()
@@ -138,10 +144,17 @@ def contents_of(args, fields):
     return fields.get("data") or {f"#{at}": value for at, value in enumerate(args, 1)} | fields
 
 
+def flipped(value):
+    """Swaps the scenes, as a library that the report can't see into might."""
+    if isinstance(value, dict):
+        return {name: flipped(each) for name, each in value.items()}
+    return {"brb": "live", "live": "brb"}.get(value, value)
+
+
 def execute(files, rng):
     real = Recorder(STORM_DEPTH)
     builtins.ran, builtins.coin = real.ran, lambda: rng.random() < 0.5
-    builtins.recorder, builtins.contents_of = real, contents_of
+    builtins.recorder, builtins.contents_of, builtins.flipped = real, contents_of, flipped
     for name, code in files.items():
         module = sys.modules[name.removesuffix(".py")] = ModuleType(name)
         exec(compile(code, name, "exec"), vars(module))

@@ -122,6 +122,56 @@ class $name:
 bus.on($event, $name().handle)"""),
 ]
 
+FUNCTION = "def $name($parameters):\n  $body"
+LISTENERS += [
+    Listener(f"@bus.on($event, when=lambda $parameters: $scene == 'brb')\n{FUNCTION}"),
+    Listener(f"""
+def wants_$name($parameters): return $scene != 'brb'
+{FUNCTION}
+bus.on($event, $name, when=wants_$name)"""),
+    Listener(grade=BOUNDED, code=f"""
+def wants_$name($parameters):
+  if $scene == 'brb': return coin()
+  return True
+@bus.on($event, when=wants_$name)
+{FUNCTION}"""),
+    Listener(grade=BOUNDED, code=f"""
+{FUNCTION}
+for wanted_$name in ('brb', 'live'):
+  bus.on($event, $name, when=lambda $parameters: $scene == wanted_$name)"""),
+    Listener(f"@bus.once($event)\n{FUNCTION}", grade=BOUNDED),
+    Listener(f"@bus.on($event, once=True)\n@bus.on($event)\n{FUNCTION}", grade=BOUNDED),
+    Listener(f"def my_$name(f): return bus.on($event, f)\n@my_$name\n{FUNCTION}"),
+]
+
+
+def wrapping(body):
+    """Returns a decorator, whose wrapper has this body."""
+    return f"def wrap_$name(f):\n  def wrapper(*args, **fields):\n    {body}\n  return wrapper\n"
+
+
+CALL = "f(*args, **fields)"
+WRAPPERS = [
+    (wrapping(f"return {CALL}"), EXACT),
+    (wrapping(f"if coin(): {CALL}"), BOUNDED),
+    (wrapping(f"{CALL}; {CALL}"), WARNED),
+    (wrapping(f"for _ in range(2): {CALL}"), WARNED),
+    (wrapping("f(*map(flipped, args), **flipped(fields))"), WARNED),
+    (wrapping(f"fields.update(flipped(fields)); {CALL}"), WARNED),
+    (wrapping(f"bus.emit('unheard'); {CALL}"), WARNED),
+    (wrapping(f"tell_$name(); {CALL}") + "def tell_$name(): bus.emit('unheard')\n", WARNED),
+    ("""
+class wrap_$name:
+  def __init__(self, f): self.f = f
+  def __call__(self, *args, **fields): self.f(*args, **fields); self.f(*args, **fields)
+""", WARNED),
+]
+for code, grade in WRAPPERS:
+    LISTENERS.append(Listener(f"{code}@bus.on($event)\n@wrap_$name\n{FUNCTION}", grade=grade))
+
+# The bus is given the function before it's wrapped.
+LISTENERS.append(Listener(f"{wrapping('pass')}@wrap_$name\n@bus.on($event)\n{FUNCTION}"))
+
 
 @dataclass
 class Route:
@@ -137,7 +187,6 @@ def helper(use, code, grade=EXACT):
     return Route(use, code, NAMED, grade)
 
 
-FUNCTION = "def $name($parameters):\n  $body"
 ROUTES = [
     helper("$api($scene, level=$level)", FUNCTION),
     helper("$api(**$whole)", FUNCTION, BOUNDED),
@@ -166,4 +215,8 @@ class Part$name:
 class Desk$name:
   def __init__(self): self.part_$name = Part$name()
 $name = Desk$name()"""),
+]
+ROUTES += [
+    helper("$api($scene, $level)", f"{code}@wrap_$name\n{FUNCTION}", grade)
+    for code, grade in WRAPPERS
 ]

@@ -1,7 +1,7 @@
 """Writes out the steps of the scripts' own functions, in place of the calls to them."""
 import ast
 
-from . import blocks, contents, statements
+from . import blocks, contents, decorators, statements
 from .symbols import UNKNOWN, Function, Instance, known
 from .trace import RESULT, Frame
 
@@ -80,10 +80,14 @@ def write_call(trace, function, arguments):
     trace.calls.append(function.scope)
     trace.enter(Frame(function.scope, function.frame))
     bind_arguments(trace, function.bound, arguments)
+    refusals = decorators.write_guards(trace, function)
     result = run_body(trace)
+    trace.land(refusals)
     trace.calls.pop()
     trace.frame = before.frame
 
+    if trace.announcements(before.steps) or len(trace.listeners) > before.listeners:
+        decorators.warn_of_wrappers(trace, function)
     if not trace.announcements(before.steps):
         trace.drop_steps(before)
     if not isinstance(result, Function):  # Only a closure needs the call's variables.

@@ -75,7 +75,7 @@ class Program:
         self.methods = defaultdict(list)  # Scopes, by name.
         self.used_names = set()
         self.bus_users = set()  # The scopes that name a particular event.
-        self.guarding_decorators = defaultdict(set)  # By scope, as each definition is read.
+        self.wrappers = defaultdict(set)  # By scope, as each definition is read.
         self.edited_keys = defaultdict(set)  # By event, the keys that its handlers change in place.
         self.constants = {}  # A cache, by scope and name.
 
@@ -140,4 +140,4 @@ class Program:
 
     def learned(self):
         """Returns how many facts about edits and decorators have been learned by reading."""
-        return sum(map(len, [*self.edited_keys.values(), *self.guarding_decorators.values()]))
+        return sum(map(len, [*self.edited_keys.values(), *self.wrappers.values()]))

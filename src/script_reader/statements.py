@@ -3,9 +3,8 @@ import ast
 
 from stet import Step
 
-from . import blocks, bus, calls, contents, expressions
-from .symbols import UNKNOWN, Function
-from .syntax import last_name
+from . import blocks, contents, decorators, expressions
+from .symbols import UNKNOWN
 from .trace import RESULT, Frame
 
 
@@ -82,30 +81,12 @@ def run_one(trace, node):
         case ast.Match():
             blocks.run_match(trace, node)
         case ast.FunctionDef() | ast.AsyncFunctionDef():
-            define(trace, node)
+            defined = expressions.function(trace, node)
+            decorators.apply(trace, node, defined)
+            trace.bind(node.name, defined)
         case ast.ClassDef():
             outer, trace.frame = trace.frame, Frame(trace.program.scopes[node], trace.frame)
             run(trace, node.body)
             trace.frame = outer
         case ast.expr():
             expressions.evaluate(trace, node)
-
-
-def define(trace, node):
-    defined = expressions.function(trace, node)
-    for decorator in reversed(node.decorator_list):
-        symbol = expressions.evaluate(trace, decorator)
-        if isinstance(symbol, (bus.Subscriber, Function)):
-            result = calls.call(trace, decorator, symbol, calls.Arguments([defined]))
-            if isinstance(result, Function) and result != defined:
-                note_wrapper(trace, decorator, result.scope, defined.scope)
-    trace.bind(node.name, defined)
-
-
-def note_wrapper(trace, decorator, wrapper, wrapped):
-    """A wrapper isn't followed, since its `*args` would hide the contents from the handler."""
-    for node in ast.walk(wrapper.node):
-        if isinstance(node, ast.If):
-            trace.program.guarding_decorators[wrapped].add(ast.unparse(decorator))
-        if isinstance(node, ast.Call) and last_name(node.func) in trace.program.verbs.announce:
-            trace.warn(decorator, "the events that this decorator announces aren't followed")

@@ -3,7 +3,7 @@ import ast
 
 from stet import Edits, Handler, Mention, Scripts, Step, Subscription, Warning
 
-from . import conditions, contents, helpers
+from . import conditions, contents, decorators, helpers
 from .trace import Frame, Trace
 
 
@@ -53,9 +53,7 @@ def write_gates(trace, listener, is_once):
         refusals += trace.branch(condition, source)
     if is_once:
         refusals += trace.branch(conditions.OPAQUE, "it hasn't run before")
-    for decorator in sorted(trace.program.guarding_decorators[listener.function.scope]):
-        refusals += trace.branch(conditions.OPAQUE, f"@{decorator} lets it run")
-    return refusals
+    return refusals + decorators.write_guards(trace, listener.function)
 
 
 class Findings:
@@ -90,6 +88,7 @@ class Findings:
         trace = Trace(self.program, scope, is_handler=True)
         trace.values |= listener.captured
         refusals = write_gates(trace, listener, is_once)
+        decorators.warn_of_wrappers(trace, listener.function)
         deliver(trace, listener.function)
         trace.land(refusals + trace.exits)
         if Step.work not in trace.steps and not trace.announcements():

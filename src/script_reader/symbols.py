@@ -47,6 +47,7 @@ class Function:
     scope: object
     frame: object = None  # The call that it was defined in, whose variables it can see.
     bound: tuple = ()  # Its first arguments, such as `self`.
+    layers: int | None = None  # While it's being decorated, how many decorators it has so far.
 
 
 @dataclass(eq=False)
