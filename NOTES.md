@@ -27,6 +27,7 @@
 - A subscription counts each time that setup code reaches it, whatever conditions it's under, and unsubscribing is ignored. It counts once if nothing in the scripts calls that code. It also counts once, with a warning, if it's in a loop whose items aren't written out, or if a handler makes it.
 - An announcement in a recursion, or in a loop of unknown length, may be made any number of times. A `for` isn't a guard. `once`, an `except` and a decorator of the scripts' own that has an `if` around its call, or one that returns, can be.
 - A decorator of the scripts' own is reported if it announces, or if it doesn't just pass its arguments on once. One from a library is taken to do that.
+- A `with` block is only taken to swallow an error if it uses `suppress`, or a manager of the scripts' own that could.
 - A function that's passed to outside code, such as a timer, is taken to be called once.
 - A method of an unknown object may be any of the scripts' methods with that name, apart from one that's already running.
 - Events with no subscriber are listed even if they're outside the cascade, and are marked so.

@@ -249,6 +249,18 @@ test "any line of a try may raise" {
   expect mutes("with lock: raise A\nemit('mic')") == "0"
 }
 
+test "a with block calls its manager, which may let the handler go on" {
+  quiet = "class Quiet:\n  def __enter__(self): emit('mic')\n  def __exit__(self, *a): emit('mic')"
+  expect mutes("with lock(), Quiet():\n  if a: return", quiet) == "2"
+  expect read_lines([quiet, "def f(x):", "  with x: emit('a')"]).warned()
+    == ["5: can't tell whose __enter__() is called here"]
+  calm = each(
+    "class calm:\n  def __exit__(self, *a): return True",
+    "@contextmanager\ndef calm():\n  try: yield\n  except A: pass",
+  )
+  expect mutes("with calm(): raise A\nemit('mic')", calm) == "1"
+}
+
 test "a match takes its first case that fits" {
   cases = "\n  case 'ad': emit('mic')\n  case 'x' | 'brb': pass\n  case _: emit('mic')"
   expect mutes("match e['name']:{cases}") == "0"

@@ -86,7 +86,7 @@ class Recorder:
 
     def deliver(self, event, contents, call):
         """Passes each of the event's handlers to `call`. The bus's `emit` calls this directly."""
-        if len(self.is_heard) == self.storm_depth:
+        if self.is_storm or len(self.is_heard) == self.storm_depth:
             self.is_storm = True
             raise Storm
         if not self.handlers[event]:

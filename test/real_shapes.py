@@ -34,7 +34,10 @@ bus = Bus()
 announce = bus.emit"""
 NAMES = "".join(f"{event.upper()} = {event!r}\n" for event in EVENTS + ["unheard"])
 NAMES += "class Events:\n" + textwrap.indent(NAMES, "  ")
-HEADER = "import eventbus, names\nfrom eventbus import bus, announce as say\nfrom names import *\n"
+HEADER = """import eventbus, names, contextlib, threading
+from eventbus import bus, announce as say
+from names import *
+"""
 
 
 def fill(template, **parts):

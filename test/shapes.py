@@ -220,3 +220,34 @@ ROUTES += [
     helper("$api($scene, $level)", f"{code}@wrap_$name\n{FUNCTION}", grade)
     for code, grade in WRAPPERS
 ]
+
+
+def manager(enter="return self", leave="pass"):
+    return f"""
+class $name:
+  def __enter__(self): {enter}
+  def __exit__(self, kind, *rest): {leave}"""
+
+
+ROUTES += [
+    Route("with threading.RLock():\n  $body"),
+    Route("with $api() as $name_desk, threading.RLock():\n  $body", manager()),
+    Route("with $api():\n  $body", manager(enter="bus.emit('unheard')")),
+    Route("with $api():\n  $body", manager(leave="bus.emit('unheard')")),
+    Route("with $api():\n  $body\n  if coin(): return", manager(leave="bus.emit('unheard')"), grade=BOUNDED),
+    Route("with $api(): raise KeyError\n$body", manager(leave="return kind is KeyError"), grade=BOUNDED),
+    Route("with contextlib.suppress(KeyError): raise KeyError\n$body", grade=BOUNDED),
+    helper("with $api($scene, $level): pass", """
+@contextlib.contextmanager
+def $name($parameters):
+  yield
+  $body"""),
+    Route("with $api(): raise KeyError\n$body", grade=BOUNDED, code="""
+@contextlib.contextmanager
+def $name():
+  try: yield
+  except KeyError: pass"""),
+    helper("with $api() as $name_desk: $name_desk.act($scene, $level)", f"""{manager()}
+  def act(self, $parameters):
+    $body"""),
+]

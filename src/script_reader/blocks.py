@@ -5,7 +5,7 @@ from stet import Comparison, Condition, Step, Warning
 
 from . import conditions, contents, expressions, statements
 from .symbols import UNKNOWN, Items, Range, known, text_of
-from .syntax import bindings_in, last_name
+from .syntax import bindings_in
 
 MAX_TIMES = 2**63 - 1  # The most that an Announcement can hold.
 
@@ -149,18 +149,6 @@ def on_each_exit(trace, start, write_steps):
         write_steps()
         trace.exits += trace.leave(kind)
     trace.land(done)
-
-
-def run_with(trace, node):
-    for item in node.items:
-        expressions.evaluate(trace, item.context_expr)
-        expressions.assign(trace, item.optional_vars, UNKNOWN)
-    managers = [last_name(getattr(item.context_expr, "func", None)) for item in node.items]
-    if "suppress" in managers:
-        ignore = ast.ExceptHandler(None, None, [], lineno=node.lineno)
-        run_try(trace, ast.Try(node.body, [ignore], [], [], lineno=node.lineno))
-    else:
-        statements.run(trace, node.body)
 
 
 def run_match(trace, node):

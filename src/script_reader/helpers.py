@@ -2,7 +2,7 @@
 import ast
 
 from . import blocks, contents, decorators, statements
-from .symbols import UNKNOWN, Function, Instance, known
+from .symbols import UNKNOWN, Function, Generator, Instance, known
 from .trace import RESULT, Frame
 
 
@@ -93,6 +93,8 @@ def write_call(trace, function, arguments):
     if not isinstance(result, Function):  # Only a closure needs the call's variables.
         kept = [key for key in trace.values if key in before.values or key is result]
         trace.values = {key: trace.values[key] for key in kept}
+    if function.scope.is_generator:
+        return Generator(function.scope)
     return result if function.scope.is_plain else UNKNOWN
 
 

@@ -34,8 +34,8 @@ class Scope:
 
         # Whether a call gives just what the body returns.
         kinds = set(map(type, own_nodes(body_of(node))))
-        is_generator = ast.Yield in kinds or ast.YieldFrom in kinds
-        self.is_plain = not is_generator and not getattr(node, "decorator_list", [])
+        self.is_generator = ast.Yield in kinds or ast.YieldFrom in kinds
+        self.is_plain = not self.is_generator and not getattr(node, "decorator_list", [])
 
     def statements(self):
         return [ast.Return(self.node.body)] if isinstance(self.node, ast.Lambda) else self.node.body
@@ -73,6 +73,7 @@ class Program:
         self.verbs = verbs
         self.scopes = {}
         self.methods = defaultdict(list)  # Scopes, by name.
+        self.defined_names = set()
         self.used_names = set()
         self.bus_users = set()  # The scopes that name a particular event.
         self.wrappers = defaultdict(set)  # By scope, as each definition is read.
@@ -92,6 +93,7 @@ class Program:
 
     def index(self, root, parent, file):
         scope = self.scopes[root] = Scope(root, parent, file)
+        self.defined_names.add(scope.name)
         if scope.takes_self():
             self.methods[scope.name].append(scope)
         for node in own_nodes(body_of(root)):

@@ -20,9 +20,9 @@ class Relevance:
     def index(self, scope):
         if scope.is_function:
             self.depend(scope, scope.node)
-            is_constructor = scope.name == "__init__"
-            self.dependents[scope].add(scope.parent.name if is_constructor else scope.name)
-            if is_constructor:  # It may call an inherited one.
+            is_special = scope.name.startswith("__") and scope.name.endswith("__")
+            self.dependents[scope].add(scope.parent.name if is_special else scope.name)
+            if scope.name == "__init__":  # It may call an inherited one.
                 self.dependents[scope.parent.name].add(scope)
             return
 

@@ -3,7 +3,7 @@ import ast
 
 from stet import Step
 
-from . import blocks, contents, decorators, expressions
+from . import blocks, contents, decorators, expressions, managers
 from .symbols import UNKNOWN
 from .trace import RESULT, Frame
 
@@ -77,7 +77,7 @@ def run_one(trace, node):
         case ast.Try() | ast.TryStar():
             blocks.run_try(trace, node)
         case ast.With() | ast.AsyncWith():
-            blocks.run_with(trace, node)
+            managers.run_with(trace, node)
         case ast.Match():
             blocks.run_match(trace, node)
         case ast.FunctionDef() | ast.AsyncFunctionDef():

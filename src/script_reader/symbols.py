@@ -50,6 +50,13 @@ class Function:
     layers: int | None = None  # While it's being decorated, how many decorators it has so far.
 
 
+@dataclass(frozen=True)
+class Generator:
+    """What a function that yields returns, which may be made into a context manager."""
+
+    scope: object
+
+
 @dataclass(eq=False)
 class Instance:
     scope: object
