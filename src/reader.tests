@@ -477,6 +477,41 @@ test "a property's setter is followed" {
   expect mutes("desk.muted = True\nOther().muted = True", desk) == "1"
 }
 
+test "a property's getter and a callable object are followed" {
+  expect mutes("x = desk.level", "class Desk:\n  @property\n  def level(self): emit('mic')") == "1"
+  expect mutes("Hush()()", "class Hush:\n  def __call__(self): emit('mic')") == "1"
+}
+
+test "a method is looked for in Python's order, and in the subclasses of an unknown object" {
+  classes = """
+    class Root:
+      def hush(self): self.more()
+      def more(self): pass
+    class Left(Root):
+      def more(self): super().more()
+    class Right(Root):
+      def more(self): emit('mic')
+    class Both(Left, Right): pass
+    """
+
+  expect mutes("Both().hush()", classes) == "1" and mutes("Left().hush()", classes) == "0"
+  expect mutes("anything.hush()", classes) == "1"
+}
+
+test "a subscribed method that a subclass may replace is reported" {
+  classes = """
+    class Base:
+      def __init__(self): on('a', self.draw)
+      def draw(self): pass
+    class Screen(Base):
+      def draw(self): pass
+    """
+
+  expect read_lines([classes]).warned() == ["2: can't tell which handler is subscribed here"]
+  made = read_lines([classes, "Screen()"])
+  expect made.listeners() == ["a Screen.draw"] and made.warned() == []
+}
+
 test "a handler's call through a table is reported" {
   found =
     read_lines(["@on('a')", "def f(e): " + each("ACTIONS[e.key]()", "g = ACTIONS.get(e); g()")])

@@ -251,3 +251,43 @@ def $name():
   def act(self, $parameters):
     $body"""),
 ]
+
+# Methods that aren't where they first seem to be.
+ROUTES += [
+    helper("$api($scene, $level)", """
+class Action$name:
+  def __call__(self, $parameters):
+    $body
+$name = Action$name()"""),
+    helper("$api().act($scene, $level)", """
+class Root$name:
+  def act(self, $parameters):
+    $body
+class Left$name(Root$name): pass
+class Right$name:
+  def act(self, scene, level): pass
+class $name(Left$name, Right$name): pass"""),
+    helper("$api().act($scene, $level)", """
+class Root$name:
+  def act(self, scene, level): pass
+class Left$name(Root$name):
+  def act(self, scene, level): super().act(scene, level)
+class Right$name(Root$name):
+  def act(self, $parameters):
+    $body
+class $name(Left$name, Right$name): pass"""),
+    helper("$api[0].start_$name($scene, $level)", grade=BOUNDED, code="""
+class Base$name:
+  def start_$name(self, scene, level): self.finish_$name(scene, level)
+  def finish_$name(self, scene, level): pass
+class Desk$name(Base$name):
+  def finish_$name(self, $parameters):
+    $body
+$name = list([Desk$name()])"""),
+    Route("$api.state_$name", signature=Signature("self", "'brb'", "1"), code="""
+class Desk$name:
+  @property
+  def state_$name($parameters):
+    $body
+$name = Desk$name()"""),
+]

@@ -97,6 +97,8 @@ def attach(trace, subscriber, handler):
     if isinstance(handler, Function):
         if subscriber in trace.unattached:
             trace.unattached.remove(subscriber)
+        if handler.overrides:
+            trace.warnings.add(subscriber.missing_handler())
         is_closure = any(each.frame for each in [handler, *subscriber.filters])
         captured = captured_values(trace) if is_closure else {}
         for event in subscriber.events:

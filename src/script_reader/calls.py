@@ -89,8 +89,12 @@ def call(trace, node, callee, arguments):
         case Named("dict"):
             entries = contents.gather(trace, arguments.positional, arguments)
             return contents.Dictionary(trace, entries)
+        case Function() if any(each.scope in trace.program.relevance for each in callee.overrides):
+            return follow_one_of(trace, [*callee.overrides, callee], arguments)
         case Function():
             return helpers.follow(trace, callee, arguments)
+        case Instance():
+            return call(trace, node, expressions.attribute(trace, callee, "__call__"), arguments)
         case Scope(is_class=True):
             instance = Instance(callee)
             call(trace, node, expressions.attribute(trace, instance, "__init__"), arguments)
@@ -106,15 +110,17 @@ def call(trace, node, callee, arguments):
     return UNKNOWN
 
 
-def follow_setter(trace, target, owner, symbol):
-    """An assignment to a property is a call too."""
-    methods = names.candidates(trace.program, Named(target.attr))
-    setters = [method for method in methods if method.scope.has_decorator("setter")]
-    if setters and isinstance(owner, Instance):
+def follow_property(trace, node, owner, decorator, arguments):
+    """Reading or setting a property is a call too."""
+    methods = names.candidates(trace.program, Named(node.attr))
+    methods = [method for method in methods if method.scope.has_decorator(decorator)]
+    if methods and isinstance(owner, Instance):
         classes = names.lineage(trace.program, owner.scope)
-        setters = [setter for setter in setters if setter.scope.parent in classes]
-    if setters:
-        follow_guess(trace, target, setters, Arguments([symbol]))
+        methods = [method for method in methods if method.scope.parent in classes]
+    if decorator == "property":
+        methods = [method for method in methods if method.scope in trace.program.relevance]
+    if methods:
+        follow_guess(trace, node, methods, arguments)
 
 
 def follow_guess(trace, node, methods, arguments):

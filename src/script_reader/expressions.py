@@ -18,7 +18,10 @@ def evaluate(trace, node):
         case ast.Name(name):
             return names.look_up(trace, name)
         case ast.Attribute(owner, name):
-            return attribute(trace, evaluate(trace, owner), name)
+            holder = evaluate(trace, owner)
+            if not isinstance(holder, contents.Dictionary):
+                calls.follow_property(trace, node, holder, "property", calls.Arguments())
+            return attribute(trace, holder, name)
         case ast.Subscript(owner, key):
             return contents.read_key(trace, evaluate(trace, owner), text_of(evaluate(trace, key)))
         case ast.Dict(keys, values):
@@ -132,7 +135,7 @@ def assign(trace, target, symbol):
         case ast.Attribute(owner, name):
             holder = evaluate(trace, owner)
             set_attribute(trace, holder, name, symbol)
-            calls.follow_setter(trace, target, holder, symbol)
+            calls.follow_property(trace, target, holder, "setter", calls.Arguments([symbol]))
         case ast.Subscript(owner, key):
             holder, name = evaluate(trace, owner), text_of(evaluate(trace, key))
             if not isinstance(holder, Instance):

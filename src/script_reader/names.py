@@ -1,5 +1,6 @@
 """Finds what a name or an attribute refers to, across the scripts."""
 import ast
+from dataclasses import replace
 from os.path import commonprefix
 from pathlib import PurePath
 
@@ -106,6 +107,11 @@ def attribute(program, user, owner, name):
             return inner
         case Instance(_, attributes) if name in attributes:
             return attributes[name] or Named(name)
+        case Instance(scope) if owner is scope.any_instance:
+            found = member(program, lineage(program, scope), name, owner)
+            if isinstance(found, Function):
+                return replace(found, overrides=overrides_of(program, scope, name))
+            return found
         case Instance(scope) | (Scope(is_class=True) as scope):
             return member(program, lineage(program, scope), name, owner)
         case Scope() if symbol := constant(program, owner, name):
@@ -118,14 +124,27 @@ def attribute(program, user, owner, name):
 
 
 def lineage(program, scope):
-    """Returns a class, and then those of its ancestors that are in the scripts."""
-    classes = [scope]
-    for each in classes:
-        for base in each.node.bases:
-            symbol = expressions.evaluate(Trace(program, each.parent), base)
-            if isinstance(symbol, Scope) and symbol.is_class and symbol not in classes:
-                classes.append(symbol)
-    return classes
+    """Returns a class and those of its ancestors that are in the scripts, in Python's order."""
+    if scope not in program.lineages:
+        program.lineages[scope] = [scope]  # This ends a class that inherits from itself.
+        bases = [expressions.evaluate(Trace(program, scope.parent), x) for x in scope.node.bases]
+        bases = [base for base in bases if isinstance(base, Scope) and base.is_class]
+        classes, lines = [scope], [lineage(program, base) for base in bases] + [bases]
+        while lines := [rest for line in lines if (rest := [x for x in line if x not in classes])]:
+            ready = [line[0] for line in lines if all(line[0] not in other[1:] for other in lines)]
+            classes.append(ready[0] if ready else lines[0][0])
+        program.lineages[scope] = classes
+    return program.lineages[scope]
+
+
+def overrides_of(program, scope, name):
+    """Returns the other methods of this name that an object of one of the subclasses may have."""
+    ancestors = lineage(program, scope)
+    return tuple(
+        method
+        for method in candidates(program, Named(name))
+        if method.scope.parent not in ancestors and scope in lineage(program, method.scope.parent)
+    )
 
 
 def member(program, classes, name, owner):
@@ -146,7 +165,10 @@ def inherited(trace, name):
     if not method.takes_self() or not method.parameter_names:
         return Named(name)
     owner = look_up(trace, method.parameter_names[0]) or method.parent.any_instance
-    return member(trace.program, lineage(trace.program, method.parent)[1:], name, owner)
+    classes = lineage(trace.program, owner.scope) if isinstance(owner, Instance) else []
+    if method.parent not in classes:
+        classes = lineage(trace.program, method.parent)
+    return member(trace.program, classes[classes.index(method.parent) + 1:], name, owner)
 
 
 def candidates(program, symbol):

@@ -79,6 +79,7 @@ class Program:
         self.wrappers = defaultdict(set)  # By scope, as each definition is read.
         self.edited_keys = defaultdict(set)  # By event, the keys that its handlers change in place.
         self.constants = {}  # A cache, by scope and name.
+        self.lineages = {}  # A cache, by class.
 
         # These go by name alone, so they err toward treating a value as one that changes.
         self.shared_variables = set()  # (file, name), for each `global` and `nonlocal`

@@ -47,6 +47,7 @@ class Function:
     scope: object
     frame: object = None  # The call that it was defined in, whose variables it can see.
     bound: tuple = ()  # Its first arguments, such as `self`.
+    overrides: tuple = ()  # If its object's class isn't known, the methods that it may be instead.
     layers: int | None = None  # While it's being decorated, how many decorators it has so far.
 
 
