@@ -518,9 +518,33 @@ test "a handler's call through a table is reported" {
   expect found.warned() == ["2: can't tell which function is called here"]
 }
 
+test "a call of a function that may have been replaced is reported" {
+  replaced = each(
+    "def act(): emit('b')\nact = partial(act)",
+    "if a:\n  def act(): emit('b')\nelse:\n  def act(): pass",
+  )
+  warning: List<Text> = ["1: can't tell which function is called here"]
+  expect read_lines(["on('a', lambda: act())", replaced]).warned() == warning
+  importer = each("from b import act; on('a', lambda: act())", "import b; on('a', lambda: b.act())")
+  expect read_files([("a.py", importer), ("b.py", replaced)]).warned() == warning
+}
+
+test "a call of a stored callback is reported, but not one of a library's method" {
+  found = read_lines([
+    "class Button:",
+    "  def bind(self, action): self.action = action",
+    "  def press(self): self.obs.mute(); self.finish()",
+    "  def finish(self): self.action()",
+    "@on('a')",
+    "def mute(): Button().press(); emit('b')",
+  ])
+  expect found.warned() == ["4: can't tell which function is called here"]
+}
+
 test "a library's function isn't taken for a method of the same name" {
   desk = "class Desk:\n  def print(self): self.obs.print(); emit('mic')"
   expect mutes("print(e)\ndesk.print()", desk) == "1"
+  expect read_lines([desk, "on('a', lambda: print())"]).warned() == []
 }
 
 test "a bus that announces events of its own is still the bus" {

@@ -34,7 +34,7 @@ bus = Bus()
 announce = bus.emit"""
 NAMES = "".join(f"{event.upper()} = {event!r}\n" for event in EVENTS + ["unheard"])
 NAMES += "class Events:\n" + textwrap.indent(NAMES, "  ")
-HEADER = """import eventbus, names, contextlib, threading
+HEADER = """import eventbus, names, contextlib, functools, threading
 from eventbus import bus, announce as say
 from names import *
 """

@@ -291,3 +291,40 @@ class Desk$name:
     $body
 $name = Desk$name()"""),
 ]
+
+# Functions that are handed around, or chosen as the script runs.
+RELAY = """
+def inner_$name(action, *args): action(*args)
+def outer_$name(action, *args): inner_$name(action, *args)
+"""
+ROUTES += [
+    helper("$api[0]($scene, $level)", f"{FUNCTION}\n$name = [$name]", WARNED),
+    helper("$api($scene, $level)", f"{FUNCTION}\n$name = functools.partial($name)", WARNED),
+    helper("$api($scene, $level)", grade=WARNED, code="""
+if threading:
+  def $name($parameters):
+    $body
+else:
+  def $name(scene, level): pass"""),
+    helper("$api.press($scene, $level)", grade=WARNED, code="""
+class Button$name:
+  def __init__(self): self.action_$name = None
+  def press(self, scene, level): self.finish(scene, level)
+  def finish(self, scene, level): self.action_$name(scene, level)
+def act_$name($parameters):
+  $body
+$name = Button$name()
+$name.action_$name = act_$name"""),
+    helper("$api($scene, $level)", grade=BOUNDED, code=f"""{RELAY}
+def $name(scene, level): outer_$name(act_$name, scene, level)
+def act_$name($parameters):
+  $body"""),
+    Route("$api()\n$body", f"{RELAY}def $name(): outer_$name(bus.emit, 'unheard')", grade=WARNED),
+    helper("$api($scene, $level)", grade=BOUNDED, code="""
+def inner_$name(actions, *args):
+  for action in actions: action(*args)
+def outer_$name(actions, *args): inner_$name(actions, *args)
+def $name(scene, level): outer_$name([act_$name], scene, level)
+def act_$name($parameters):
+  $body"""),
+]

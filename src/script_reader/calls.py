@@ -1,5 +1,6 @@
 """Reads a call."""
 import ast
+import builtins
 import io
 from dataclasses import dataclass, field
 
@@ -43,17 +44,26 @@ def evaluate_call(trace, node):
     if last_name(node.func) in conditions.AFFIX_TESTS and len(arguments.positional) == 1:
         comparison = conditions.AFFIX_TESTS[last_name(node.func)]
         return conditions.compared_to_any(trace, owner, comparison, arguments.positional[0])
-    if callee is UNKNOWN and trace.is_handler and is_computed(trace, node.func):
+    if trace.is_handler and is_computed(trace, node.func, owner, callee):
         trace.warn(node, "can't tell which function is called here")
     by_name = Named(last_name(node.func), is_outside=isinstance(node.func, ast.Name))
     return call(trace, node, callee or by_name, arguments)
 
 
-def is_computed(trace, callee):
+def is_computed(trace, node, owner, callee):
     """Whether a callee is chosen as the script runs, as from a table of actions."""
-    if isinstance(callee, ast.Name):
-        return callee.id in trace.frame.scope.bindings and not trace.program.is_verb(callee.id)
-    return not isinstance(callee, ast.Attribute)
+    program = trace.program
+    is_own = isinstance(callee, Named) and not callee.is_outside
+    name = callee.name if is_own else last_name(node)
+    if callee is not UNKNOWN and not is_own or program.is_verb(name):
+        return False
+    if callee is UNKNOWN and not isinstance(node, ast.Attribute):
+        if name is None or name in trace.frame.scope.bindings:
+            return True
+    if isinstance(node, ast.Name) or isinstance(owner, Scope):
+        is_explained = name in program.methods if is_own else hasattr(builtins, name)
+        return name in program.relevance and not is_explained
+    return name in program.callback_names
 
 
 def evaluate_arguments(trace, node):

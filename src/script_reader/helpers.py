@@ -2,7 +2,7 @@
 import ast
 
 from . import blocks, contents, decorators, statements
-from .symbols import UNKNOWN, Function, Generator, Instance, known
+from .symbols import UNKNOWN, Function, Generator, Instance, Items, Named, known
 from .trace import RESULT, Frame
 
 
@@ -49,7 +49,16 @@ def is_worth_following(trace, scope, arguments):
     if scope in relevance or not trace.calls or trace.calls[-1] in relevance:
         return True
     symbols = arguments.symbols() if arguments else []
-    return any(isinstance(symbol, (contents.Dictionary, Function)) for symbol in symbols)
+    return any(may_matter(trace.program, symbol) for symbol in symbols)
+
+
+def may_matter(program, argument):
+    match argument:
+        case Items(symbols):
+            return any(may_matter(program, symbol) for symbol in symbols)
+        case Named(name):
+            return program.is_verb(name)
+    return isinstance(argument, (contents.Dictionary, Function))
 
 
 def quiet_key(trace, function, arguments):

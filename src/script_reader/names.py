@@ -7,7 +7,7 @@ from pathlib import PurePath
 from . import expressions
 from .program import Scope
 from .symbols import UNKNOWN, Function, Instance, Known, Member, Named
-from .syntax import FUNCTIONS, Import, last_name
+from .syntax import DEFINITIONS, FUNCTIONS, Import, body_of, last_name
 from .trace import Trace
 
 
@@ -45,6 +45,8 @@ def constant(program, scope, name):
 
 def resolve(program, scope, name):
     match scope.bindings.get(name, []):
+        case [_, *_, node] if isinstance(node, DEFINITIONS) and node not in body_of(scope.node):
+            return UNKNOWN  # It's under a condition, so an earlier one may be the real one.
         case []:
             return star_import(program, scope, name)
         case [*_, ast.ClassDef() as node]:

@@ -85,12 +85,17 @@ class Program:
         self.shared_variables = set()  # (file, name), for each `global` and `nonlocal`
         self.attribute_stores = Counter()
         self.mutated_names = set()
+        self.called_attributes = set()
 
         # The keywords by which an announcement may pass a record as one field of its contents.
         self.nesting_keywords = set()
 
         self.modules = [self.index(tree, None, file) for file, tree in trees.items()]
-        self.relevance = Relevance(self.scopes.values(), verbs)
+
+        # The attributes that hold some function, as in `self.on_press = action`.
+        stored = {name for name in self.called_attributes if self.attribute_stores[name]}
+        self.callback_names = stored - self.methods.keys()
+        self.relevance = Relevance(self.scopes.values(), verbs, self.callback_names)
 
     def index(self, root, parent, file):
         scope = self.scopes[root] = Scope(root, parent, file)
@@ -99,6 +104,8 @@ class Program:
             self.methods[scope.name].append(scope)
         for node in own_nodes(body_of(root)):
             self.used_names.add(last_name(node))
+            if isinstance(node, ast.Call) and isinstance(node.func, ast.Attribute):
+                self.called_attributes.add(node.func.attr)
             match node:
                 case ast.Global(names) | ast.Nonlocal(names):
                     self.shared_variables.update((file, name) for name in names)

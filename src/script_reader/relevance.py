@@ -9,13 +9,13 @@ from .syntax import Import, last_name
 
 
 class Relevance:
-    def __init__(self, scopes, verbs):
+    def __init__(self, scopes, verbs, callback_names):
         self.dependents = defaultdict(set)  # By name or scope, those that it would make relevant.
         self.relevant = set()
         for scope in scopes:
             self.index(scope)
-        for verb in verbs.announce + verbs.subscribe:
-            self.add(verb)
+        for name in [*verbs.announce, *verbs.subscribe, *callback_names]:
+            self.add(name)
 
     def index(self, scope):
         if scope.is_function:
@@ -46,5 +46,5 @@ class Relevance:
                 self.relevant.add(each)
                 pending += self.dependents[each]
 
-    def __contains__(self, scope):
-        return scope in self.relevant
+    def __contains__(self, scope_or_name):
+        return scope_or_name in self.relevant
