@@ -437,6 +437,27 @@ test "a field that another handler changes in place isn't known" {
   expect mutes(if_live, "{rename}on('scene', rename, when=lambda e: e['volume'] > 5)") == "0"
 }
 
+test "a change in place is noticed, however it's reached" {
+  if_live = "if e['name'] == 'live': emit('mic')"
+  editor = each(
+    "def f(e):\n  if not e: e = \{}\n  e['name'] = 'live'",
+    "def f(e):\n  t = e if a else \{}\n  t.update(name='live'); e.get('x')",
+    "def fix(e): e['name'] = 'live'\ndef f(e):\n  if fix(e) and e['volume'] > 5: duck()",
+    "def f(e):\n  if e.pop('name') and e['volume'] > 5: duck()",
+  )
+  expect mutes(if_live, "{editor}\non('scene', f)") == "1"
+  second = "@on('x')\ndef f(e, n): e['name'] = 'live'"
+  expect mutes("e = \{'name': 'brb'}\nemit('x', e, 1)\n{if_live}", second) == "1"
+}
+
+test "what a filter announces is followed" {
+  expect mutes("pass", "on('scene', lambda e: 1, when=lambda e: emit('mic'))") == "1"
+}
+
+test "values that go to *args aren't passed on with the keywords" {
+  expect passed_on("1, a=2", "*args, **rest", "**rest") == `{#1=?, a=2}`
+}
+
 test "a mark that's left in the contents ends or guards a loop" {
   expect verdict("if e.get('seen'): return\ne['seen'] = True\nemit('go', e)") is none
   expect verdict("if 'a' in e['seen']: return\ne['seen'].add('a')\nemit('go', e)") == :guarded

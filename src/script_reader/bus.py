@@ -63,9 +63,10 @@ def announce(trace, node, arguments):
         payload = contents.payload_of(trace, contents.announced_entries(trace, arguments))
         trace.add(Step.announce(Announcement(event, payload, 1, trace.place(node))))
         if keys := trace.program.edited_keys.get(event):
-            for symbol in arguments.symbols():
-                if isinstance(symbol, contents.Dictionary):
-                    contents.edit(trace, symbol, contents.EMPTY.in_doubt(keys))
+            by_position = {f"#{at}": each for at, each in enumerate(arguments.positional, 1)}
+            for name, symbol in (by_position | arguments.keywords).items():
+                # A handler may have taken the dictionary for one field, and changed any part of it.
+                contents.doubt(trace, symbol, [None] if name in keys else keys)
     return UNKNOWN
 
 

@@ -41,6 +41,8 @@ def evaluate_call(trace, node):
         callee = UNKNOWN
     if isinstance(owner, Field) and node.func.attr in MUTATORS:
         contents.edit_inside(trace, owner)
+    if isinstance(owner, contents.Maybe) and node.func.attr in MUTATORS:
+        contents.doubt(trace, owner, [None])
     if last_name(node.func) in conditions.AFFIX_TESTS and len(arguments.positional) == 1:
         comparison = conditions.AFFIX_TESTS[last_name(node.func)]
         return conditions.compared_to_any(trace, owner, comparison, arguments.positional[0])

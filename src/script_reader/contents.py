@@ -2,7 +2,7 @@
 import ast
 from dataclasses import dataclass
 
-from stet import Base, Field, Payload, Term, Value
+from stet import Base, Field, Payload, Step, Term, Value
 
 from .program import CONTENTS_KEYWORDS
 from .symbols import UNKNOWN, Items, Known, known, text_of
@@ -56,6 +56,25 @@ class Dictionary:
         trace.values[self] = entries
 
 
+@dataclass(frozen=True)
+class Maybe:
+    """The symbol for something that may be one of these dictionaries, or anything else."""
+
+    dictionaries: frozenset
+
+
+def dictionaries_in(symbol):
+    if isinstance(symbol, Maybe):
+        return symbol.dictionaries
+    return frozenset([symbol] if isinstance(symbol, Dictionary) else [])
+
+
+def either(first, second):
+    """Returns the symbol for a value that may be either of two."""
+    dictionaries = dictionaries_in(first) | dictionaries_in(second)
+    return Maybe(dictionaries) if dictionaries else UNKNOWN
+
+
 def entries_of(trace, symbol):
     entries = trace.values.get(symbol) if isinstance(symbol, Dictionary) else UNKNOWN
     return entries or UNREADABLE
@@ -101,11 +120,19 @@ def edit(trace, dictionary, changes):
     trace.set(dictionary, entries_of(trace, dictionary).updated(changes))
     if dictionary is trace.received:
         trace.edited_keys.update(dict(changes.pairs) if changes.base == Base.empty else [None])
+        trace.add(Step.work)
+
+
+def doubt(trace, symbol, keys):
+    """Forgets these keys of each dictionary that the symbol may be. None stands for any key."""
+    for dictionary in dictionaries_in(symbol):
+        edit(trace, dictionary, EMPTY.in_doubt(keys))
 
 
 def edit_inside(trace, field):
     """Notes that a field holds something, such as a list, that's changed in place."""
     trace.edited_keys |= {field.name, field.position or field.name}
+    trace.add(Step.work)
 
 
 def call_method(trace, dictionary, method, arguments):
@@ -203,6 +230,8 @@ def receive(trace, bound_count):
     for name in keyword_only:
         trace.bind(name, Field(name, None, value_of(default_of(defaults.get(name)))))
         rest = rest.with_key(name, UNKNOWN)
+    if node.args.vararg:
+        rest = rest.in_doubt([f"#{at + 1}" for at in range(trace.program.most_positions)])
     if node.args.kwarg:
         trace.bind(node.args.kwarg.arg, Dictionary(trace, rest))
 

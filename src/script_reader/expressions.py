@@ -51,11 +51,14 @@ def evaluate(trace, node):
         case ast.BoolOp(operator, operands):
             return short_circuit(trace, isinstance(operator, ast.And), operands)
         case ast.IfExp(question, yes, no):
-            condition = test(trace, question)
+            sides = []
             trace.choose(
-                condition, question, lambda: evaluate(trace, yes), lambda: evaluate(trace, no)
+                test(trace, question),
+                question,
+                lambda: sides.append(evaluate(trace, yes)),
+                lambda: sides.append(evaluate(trace, no)),
             )
-            return UNKNOWN
+            return contents.either(*sides)
         case ast.ListComp() | ast.SetComp() | ast.DictComp() | ast.GeneratorExp():
             blocks.run_comprehension(trace, node)
             return UNKNOWN
@@ -145,6 +148,8 @@ def assign(trace, target, symbol):
 def set_attribute(trace, owner, name, symbol):
     if isinstance(owner, contents.Dictionary):
         contents.edit(trace, owner, contents.EMPTY.with_key(name, symbol))
+    elif isinstance(owner, contents.Maybe):
+        contents.doubt(trace, owner, [name])
     elif isinstance(owner, Field):
         contents.edit_inside(trace, owner)
     elif isinstance(owner, Instance) and owner is not owner.scope.any_instance:

@@ -1,6 +1,8 @@
 """Writes out the steps of the scripts' own functions, in place of the calls to them."""
 import ast
 
+from stet import Step
+
 from . import blocks, contents, decorators, statements
 from .symbols import UNKNOWN, Function, Generator, Instance, Items, Named, known
 from .trace import RESULT, Frame
@@ -58,7 +60,7 @@ def may_matter(program, argument):
             return any(may_matter(program, symbol) for symbol in symbols)
         case Named(name):
             return program.is_verb(name)
-    return isinstance(argument, (contents.Dictionary, Function))
+    return isinstance(argument, (contents.Dictionary, contents.Maybe, Function))
 
 
 def quiet_key(trace, function, arguments):
@@ -85,7 +87,7 @@ def write_recursion(trace, function):
 
 
 def write_call(trace, function, arguments):
-    before = trace.checkpoint()
+    before, edited_keys = trace.checkpoint(), set(trace.edited_keys)
     trace.calls.append(function.scope)
     trace.enter(Frame(function.scope, function.frame))
     bind_arguments(trace, function.bound, arguments)
@@ -99,6 +101,8 @@ def write_call(trace, function, arguments):
         decorators.warn_of_wrappers(trace, function)
     if not trace.announcements(before.steps):
         trace.drop_steps(before)
+        if trace.edited_keys != edited_keys or trace.received in trace.edited_since(before):
+            trace.add(Step.work)
     if not isinstance(result, Function):  # Only a closure needs the call's variables.
         kept = [key for key in trace.values if key in before.values or key is result]
         trace.values = {key: trace.values[key] for key in kept}

@@ -89,6 +89,7 @@ class Program:
 
         # The keywords by which an announcement may pass a record as one field of its contents.
         self.nesting_keywords = set()
+        self.most_positions = 0  # The most values that an announcement passes by position.
 
         self.modules = [self.index(tree, None, file) for file, tree in trees.items()]
 
@@ -129,6 +130,7 @@ class Program:
                 self.bus_users.add(scope)
         if last_name(call.func) not in self.verbs.announce:
             return
+        self.most_positions = max(self.most_positions, len(call.args) - 1)
         is_alone = len(call.args) + len(call.keywords) == 2
         for keyword in call.keywords:
             is_whole = is_alone and keyword.arg in CONTENTS_KEYWORDS

@@ -47,7 +47,8 @@ def write_gates(trace, listener, is_once):
     for function in listener.subscriber.filters:
         before = trace.checkpoint()
         condition = conditions.truth(trace, deliver(trace, function))
-        trace.drop_steps(before)
+        if not trace.announcements(before.steps) and not trace.edited_keys:
+            trace.drop_steps(before)
         node = function.scope.node
         source = node.body if isinstance(node, ast.Lambda) else node.name
         refusals += trace.branch(condition, source)

@@ -4,7 +4,7 @@ from dataclasses import dataclass
 
 from stet import Branch, Step, Warning
 
-from .contents import Dictionary, Entries
+from .contents import Dictionary, Entries, either
 from .symbols import UNKNOWN
 
 RESULT = "return"  # The variable for a call's result, under a name that no script can use.
@@ -46,7 +46,8 @@ def merged(first, second):
     values = first | second
     for key, symbol in first.items():
         if symbol is not values[key] and symbol != values[key]:
-            values[key] = symbol.merged(values[key]) if isinstance(symbol, Entries) else UNKNOWN
+            merge = Entries.merged if isinstance(symbol, Entries) else either
+            values[key] = merge(symbol, values[key])
     return values
 
 
