@@ -189,6 +189,13 @@ test "other conditions are left open" {
   ) == "either"
 }
 
+test "a list that's changed under another name isn't a constant" {
+  change =
+    each("def add(xs): xs.append('brb')\nadd(LIVE)", "desk.scenes = LIVE\ndesk.scenes.append(x)")
+  expect mutes("if e['name'] in LIVE: emit('mic')", "LIVE = ['live']\n{change}") == "1"
+  expect mutes("if e['name'] in LIVE: emit('mic')", "LIVE = ['live']\nprint(LIVE)") == "0"
+}
+
 test "a handler is left out if all that it does is ruled out" {
   expect runs_of("handle", "'Docs.'\nname = e.get('name')\nif name != 'live': return\ngo_live()")
     == "0"

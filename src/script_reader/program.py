@@ -85,6 +85,8 @@ class Program:
         self.shared_variables = set()  # (file, name), for each `global` and `nonlocal`
         self.attribute_stores = Counter()
         self.mutated_names = set()
+        self.aliases = defaultdict(set)  # By name, the names that are assigned to it.
+        self.arguments = defaultdict(set)  # By a callee's name, the names that are passed to it.
         self.called_attributes = set()
 
         # The keywords by which an announcement may pass a record as one field of its contents.
@@ -92,6 +94,7 @@ class Program:
         self.most_positions = 0  # The most values that an announcement passes by position.
 
         self.modules = [self.index(tree, None, file) for file, tree in trees.items()]
+        self.spread_mutations()
 
         # The attributes that hold some function, as in `self.on_press = action`.
         stored = {name for name in self.called_attributes if self.attribute_stores[name]}
@@ -105,8 +108,7 @@ class Program:
             self.methods[scope.name].append(scope)
         for node in own_nodes(body_of(root)):
             self.used_names.add(last_name(node))
-            if isinstance(node, ast.Call) and isinstance(node.func, ast.Attribute):
-                self.called_attributes.add(node.func.attr)
+            self.index_flow(node)
             match node:
                 case ast.Global(names) | ast.Nonlocal(names):
                     self.shared_variables.update((file, name) for name in names)
@@ -121,6 +123,29 @@ class Program:
                 case _ if isinstance(node, DEFINITIONS):
                     self.index(node, scope, file)
         return scope
+
+    def index_flow(self, node):
+        match node:
+            case ast.Call(callee, positional, keywords):
+                values = positional + [keyword.value for keyword in keywords]
+                self.arguments[last_name(callee)].update(map(last_name, values))
+                if isinstance(callee, ast.Attribute):
+                    self.called_attributes.add(callee.attr)
+            case ast.Assign(targets, value):
+                for target in targets:
+                    self.aliases[last_name(target)].add(last_name(value))
+
+    def spread_mutations(self):
+        """A list that's changed under one name has changed under its others too."""
+        for scope in self.scopes.values():
+            callee = scope.parent.name if scope.name == "__init__" else scope.name
+            for name in scope.parameter_names:
+                self.aliases[name] |= self.arguments[callee]
+        pending = list(self.mutated_names - {None})
+        while pending:
+            found = self.aliases[pending.pop()] - self.mutated_names - {None}
+            self.mutated_names |= found
+            pending += found
 
     def index_bus_call(self, call, scope):
         # A bus may announce events of its own, such as "new_listener".
