@@ -19,7 +19,7 @@
 ## Other rules
 - A handler is left out only if all that it does is ruled out. One that logs before it tests the event still runs, though its ruled-out announcements don't. A call in a condition or a filter is only a test, unless it announces or changes the contents.
 - The starting event may have fields besides those of `--with`. An announcement that's written out in full has no others, so `event.get("synced")` is then known to be None.
-- A `--with` value is True, False, None (or true, false, null), a number, or else text. Quotes make it text, as in `--with "id='12'"`.
+- A `--with` value is True, False, None (or true, false, null), a number, or else text. Quotes make it text, as in `--with "id='12'"`. A number of 2^53 or more isn't known, there or in a script.
 - A starting event that no script mentions is refused, and so is any script that Python can't parse.
 - In a folder, hidden names, venv, site-packages, node_modules and links to folders are skipped. A file that's named twice is read once.
 - Event names match exactly, with no wildcards. A member of a plain Enum is named as in `Scene.BRB`.

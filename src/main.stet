@@ -35,12 +35,10 @@ fn known_contents(fields: [Text]) -> Contents {
   var known = Contents {}
   for field in fields {
     (name, value) = field.cut('=')
-    if name.is_empty() or value is none {
-      fail BadInput { message: "--with needs FIELD=VALUE, but got \"{field}\"" }
-    }
-
+    word = (if name.is_empty() { none } else { value })
+      else fail BadInput { message: "--with needs FIELD=VALUE, but got \"{field}\"" }
     if known.fields.has(name) { fail BadInput { message: "--with gives \"{name}\" twice" } }
-    known.fields[name] = value.map(word => values.parse(word))
+    known.fields[name] = values.parse(word)
   }
 
   known

@@ -29,8 +29,11 @@ pub Value is Shown {
   }
 }
 
-// Reads a value from the command line. Whatever isn't another kind of value is text.
-pub fn parse(word: Str) -> Value {
+const exact_limit = 9_007_199_254_740_992.0  // 2^53
+
+// Reads a value from the command line. Whatever isn't another kind of value is text. A number
+// that's too large to hold exactly, such as a 64-bit id, isn't known.
+pub fn parse(word: Str) -> Value? {
   for quote in ["\"", "'"] {
     if word.strip_prefix(quote)?.strip_suffix(quote) is some(text) { return :text(text) }
   }
@@ -39,7 +42,10 @@ pub fn parse(word: Str) -> Value {
     "True" | "true" => :flag(true)
     "False" | "false" => :flag(false)
     "None" | "null" => :null
-    else => if word.to_float() is some(number) { :number(number) } else { :text(word) }
+    else => match word.to_float() {
+      some(number) => if number.abs() < exact_limit { :number(number) } else { none }
+      none => :text(word)
+    }
   }
 }
 

@@ -4,6 +4,8 @@ expect parse("'") == :text("'")
 expect parse("'12'") == :text("12")
 expect parse("\"True\"") == :text("True")
 expect parse("-1.5") == :number(-1.5)
+expect parse("9007199254740991") == :number(9_007_199_254_740_991.0)
+expect parse("9007199254740993") is none and parse("-9007199254740993") is none
 expect parse("nan") == :text("nan")
 expect parse("true") == :flag(true) and parse("False") == :flag(false) and parse("None") == :null
 
