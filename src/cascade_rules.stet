@@ -106,30 +106,11 @@ pub spec fn Cascade.is_whole(self) -> Bool {
   }
 }
 
-// Whether the nodes begin with the older ones' events and contents.
-spec fn extends(nodes: [Node], older: [Node]) -> Bool {
-  older.size <= nodes.size and every at, node in older {
-    nodes[at].event == node.event and identical(nodes[at].contents, node.contents)
-  }
-}
-
 // Whether nodes have only been added.
 spec fn Expansion.follows(self, older: Expansion) -> Bool {
   identical(@listeners, older.listeners)
     and older.nodes.size <= @nodes.size
     and every at, node in older.nodes { identical(@nodes[at], node) }
-}
-
-proof fn runs_outlast_new_nodes(
-  subscriptions: [Subscription],
-  older: [Node],
-  nodes: [Node],
-  event: Str,
-  known: Contents,
-  runs: [Run],
-) {
-  require extends(nodes, older), are_runs_for(subscriptions, older, event, known, runs)
-  claim are_runs_for(subscriptions, nodes, event, known, runs)
 }
 
 // Whether the node accounts for a real event, in which a handler finds the fields `seen`.
@@ -265,6 +246,7 @@ proof fn its_move_allows_a_step(
   claim cascade.allows(node, step, move, actual)
 
   if step is :branch(branch) {
+    // A side that a real event could take is never ruled out.
     conditions.only_the_impossible_is_ruled_out(branch.condition, known, actual, true)
     conditions.only_the_impossible_is_ruled_out(branch.condition, known, actual, false)
   }
@@ -287,7 +269,6 @@ proof fn its_move_allows_a_step(
         }
       }
     } by {
-      prove announcement.payload.could_send(known, actual, sent)
       payloads.gives_only_truths(announcement.payload, known, built)
       what_stands_for_covers(cascade, target, built, sent, seen)
     }

@@ -53,10 +53,7 @@ pub fn expand(subscriptions: [Subscription], event: Str, known: Contents) -> Cas
   var expansion = Expansion { listeners: Listeners(subscriptions) }
   var at = 0
   _ = expansion.node_for(event, known)
-  spec start = expansion.nodes
   while at < expansion.nodes.size {
-    invariant 0 <= at <= expansion.nodes.size and extends(expansion.nodes, start)
-    invariant identical(expansion.listeners.subscriptions, subscriptions)
     invariant every node in expansion.nodes[..at] {
       are_runs_for(subscriptions, expansion.nodes, node.event, node.contents, node.runs)
     }
@@ -67,15 +64,6 @@ pub fn expand(subscriptions: [Subscription], event: Str, known: Contents) -> Cas
     prove every done in 0..at {
       are_runs_for(
         subscriptions,
-        expansion.nodes,
-        before[done].event,
-        before[done].contents,
-        before[done].runs,
-      )
-    } by {
-      runs_outlast_new_nodes(
-        subscriptions,
-        before,
         expansion.nodes,
         before[done].event,
         before[done].contents,
@@ -121,7 +109,6 @@ fn Expansion.runs_of(edit self, event: Str, known: Contents) -> List<Run> {
   var runs = List<Run>()
   numbers = @listeners.of(event)
   for at, subscription in numbers {
-    invariant @follows(old self)
     invariant every run in runs {
       is_run_for(@listeners.subscriptions, @nodes, event, known, run)
         and numbers[..at].has(run.subscription)
@@ -131,10 +118,6 @@ fn Expansion.runs_of(edit self, event: Str, known: Contents) -> List<Run> {
       if flow.has_open_action(@listeners.subscriptions[number].steps, known) {
         any run in runs { run.subscription == number }
       }
-    }
-
-    invariant every later in 0..runs.size {
-      every earlier in 0..later { runs[earlier].subscription < runs[later].subscription }
     }
 
     steps = @listeners.subscriptions[subscription].steps
@@ -153,15 +136,6 @@ fn Expansion.moves_of(edit self, steps: Steps, known: Contents) -> Moves {
   is_reached = flow.reachable(steps, known)
   var moves = List.filled(steps.size, Move.next)
   for at, step in steps {
-    invariant @follows(old self) and moves.size == steps.size
-    invariant every each in 0..steps.size {
-      if each < at and is_reached[each] {
-        is_move_for(@listeners.subscriptions, @nodes, known, steps[each], moves[each])
-      } else {
-        moves[each] is :next
-      }
-    }
-
     if is_reached[at] { moves[at] = @move_for(step, known) }
   }
 

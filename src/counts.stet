@@ -98,13 +98,7 @@ fn most_at(cascade: Cascade, node: Node, handler: Handler, by_node: [Count]) -> 
   claim is_enough(cascade, node, handler, by_node, result)
 
   var total = Count.of(0)
-  for at, run in node.runs {
-    invariant every tally: Tally {
-      if tally.is_within(by_node) {
-        total.is_at_least(runs_from(cascade, node.runs[..at], handler, tally))
-      }
-    }
-
+  for run in node.runs {
     if cascade.subscriptions[run.subscription].handler == handler {
       total = total.plus(Count.of(1))
     }

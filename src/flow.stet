@@ -171,6 +171,7 @@ pub proof fn real_routes_are_open(
   real_routes_are_open(steps, known, actual, at + 1, goal)
   if steps[at] is :jump(to) { real_routes_are_open(steps, known, actual, to, goal) }
   if steps[at] is :branch(branch) {
+    // A side that a real event could take is never ruled out.
     conditions.only_the_impossible_is_ruled_out(branch.condition, known, actual, true)
     conditions.only_the_impossible_is_ruled_out(branch.condition, known, actual, false)
     real_routes_are_open(steps, known, actual, branch.otherwise, goal)

@@ -65,7 +65,6 @@ pub fn Payload.build(self, received: Contents) -> Contents {
     built.fields[name] = received.value_of(term)
   }
 
-  prove @gives(received, built)
   proof gives_only_truths(self, received, built)
   built
 }
@@ -122,14 +121,6 @@ pub proof fn gives_only_truths(payload: Payload, received: Contents, built: Cont
       if received.describes(actual) and payload.could_send(received, actual, sent) {
         built.describes(sent)
       }
-    }
-  } by {
-    prove every name: Text {
-      if built.fields.get(name) is some(some(value)) { identical(sent.get(name), some(value)) }
-    }
-
-    prove every name: Text {
-      if built.is_complete and sent.has(name) { built.fields.has(name) }
     }
   }
 }

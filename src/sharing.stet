@@ -88,19 +88,13 @@ pub proof fn the_alike_are_judged_alike(
   prove every step in steps {
     if step is :branch(branch) { is_decided_alike(branch.condition, a, b) }
   } by {
-    if step is :branch(branch) {
-      decided_alike(branch.condition, a, b)
-      decided_alike(branch.condition, b, a)
-    }
+    if step is :branch(branch) { decided_alike(branch.condition, b, a) }
   }
 
   prove every step in steps {
     if step is :announce(announcement) { is_built_alike(announcement.payload, a, b) }
   } by {
-    if step is :announce(announcement) {
-      built_alike(announcement.payload, a, b)
-      built_alike(announcement.payload, b, a)
-    }
+    if step is :announce(announcement) { built_alike(announcement.payload, b, a) }
   }
 }
 
