@@ -130,7 +130,8 @@ def check_match(report, real):
 
 
 def kinds_of(report, real):
-    kinds = ["storm" if real.is_storm else "repeat" if real.runs.total() > len(real.runs) else "plain"]
+    has_repeat = real.runs.total() > len(real.runs)
+    kinds = ["storm" if real.is_storm else "repeat" if has_repeat else "plain"]
     return kinds + ["ruled out"] * bool(report.ruled_out) + ["unheard"] * bool(real.unsubscribed)
 
 

@@ -87,7 +87,7 @@ class Game:
         names["load"] = lambda: {name: names["fresh"]() for name in FIELDS}
         exec(script, names)
 
-        self.endings = {}  # By state, then by handler, the states that each way to run it announces.
+        self.endings = {}  # By state and handler, the states that each way to run it announces.
         pending = [("go", *map(Unread, truths)) for truths in product([False, True], repeat=2)]
         for state in pending:
             if state not in self.endings:

@@ -126,7 +126,8 @@ class Writer:
         signature = self.pick(self.conventions[event].signatures)
         later = EVENTS[EVENTS.index(event) + 1:] or ["unheard"]
         events = EVENTS if self.rng.random() < 0.15 else later
-        body = f"ran({fill(listener.label, name=name)!r})\n" + self.block(signature, events, module, 2)
+        label = fill(listener.label, name=name)
+        body = f"ran({label!r})\n" + self.block(signature, events, module, 2)
         if event != "go" and self.rng.random() < 0.4:
             body = f"if {self.condition(signature)}: return\n{body}"
         parts = {"name": name, "event": self.event(event), "body": body}

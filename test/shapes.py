@@ -79,10 +79,11 @@ class Listener:
     grade: int = EXACT
 
 
+FUNCTION = "def $name($parameters):\n  $body"
 LISTENERS = [
-    Listener("@bus.on($event)\ndef $name($parameters):\n  $body"),
-    Listener("def $name($parameters):\n  $body\nbus.on($event, $name)"),
-    Listener("def $name($parameters):\n  $body\nfor _ in ('l', 'r'): bus.on($event, handler=$name)"),
+    Listener(f"@bus.on($event)\n{FUNCTION}"),
+    Listener(f"{FUNCTION}\nbus.on($event, $name)"),
+    Listener(f"{FUNCTION}\nfor _ in ('l', 'r'): bus.on($event, handler=$name)"),
     Listener("""
 def wire_$name(wanted):
   @bus.on($event)
@@ -122,7 +123,8 @@ class $name:
 bus.on($event, $name().handle)"""),
 ]
 
-FUNCTION = "def $name($parameters):\n  $body"
+
+# Filters and `once`.
 LISTENERS += [
     Listener(f"@bus.on($event, when=lambda $parameters: $scene == 'brb')\n{FUNCTION}"),
     Listener(f"""
@@ -229,13 +231,15 @@ class $name:
   def __exit__(self, kind, *rest): {leave}"""
 
 
+ANNOUNCING = manager(leave="bus.emit('unheard')")
+SWALLOWING = manager(leave="return kind is KeyError")
 ROUTES += [
     Route("with threading.RLock():\n  $body"),
     Route("with $api() as $name_desk, threading.RLock():\n  $body", manager()),
     Route("with $api():\n  $body", manager(enter="bus.emit('unheard')")),
-    Route("with $api():\n  $body", manager(leave="bus.emit('unheard')")),
-    Route("with $api():\n  $body\n  if coin(): return", manager(leave="bus.emit('unheard')"), grade=BOUNDED),
-    Route("with $api(): raise KeyError\n$body", manager(leave="return kind is KeyError"), grade=BOUNDED),
+    Route("with $api():\n  $body", ANNOUNCING),
+    Route("with $api():\n  $body\n  if coin(): return", ANNOUNCING, grade=BOUNDED),
+    Route("with $api(): raise KeyError\n$body", SWALLOWING, grade=BOUNDED),
     Route("with contextlib.suppress(KeyError): raise KeyError\n$body", grade=BOUNDED),
     helper("with $api($scene, $level): pass", """
 @contextlib.contextmanager
