@@ -45,7 +45,7 @@ Unheard events:
 ## Reading the report
 - An event is expanded once for each set of known contents. `*1` marks that place, and `same as *1` is another route to it. Counts include every route.
 - `?` is a field that isn't known, `…` means there may be others, and `#1` is a value that was passed by position.
-- A loop with `NO GUARD` never stops. With `NO GUARD once it starts`, it has conditions, but if it goes round once they let it go round again. A `guarded` loop has a condition that could stop it, which is shown for you to judge.
+- A loop with `NO GUARD` has a way round that never stops. With `NO GUARD once it starts`, it has conditions, but they can be passed on fields that it never changes, so the right contents keep it going. A `guarded` loop has a condition that could stop it, which is shown for you to judge.
 - A count is an upper bound. A condition that the known contents don't settle may go either way, each time that it's tested.
 
 ## What it reads
@@ -56,16 +56,31 @@ Unheard events:
 | Fields | `event["name"]`, `event.get("name")`, `event.name`, or the handler's parameters |
 | Conditions, in `if`, `while`, `assert` and `match` | `==`, `!=`, `<`, `<=`, `>`, `>=`, `is`, `in`, `startswith`, `endswith`, `and`, `or`, `not` |
 
-It follows constants, imports, helpers and methods across the scripts that you give it, and can't see into other modules. If it can't tell a call's event or handler, the report ends with a list of those places.
+It follows constants, imports, helpers, methods, properties and `with` blocks across the scripts that you give it, and can't see into other modules. If it can't tell a call's event, handler or function, or what a decorator does, the report ends with a list of those places. NOTES.md says what it takes for granted.
 
 A cascade of 2,000 handlers takes about a second. Time grows with the number of different contents, which doubles for each handler that adds its own mark to an event and announces it again: 15 of those take two seconds. A tangled program of 30,000 lines can take over a minute to read.
 
 ## What's proved, and what's tested
-The Python in src/script_reader turns each handler into a list of steps, and the Stet in src does the rest. These are proved about those steps:
-- If a real event that fits the known contents could get a handler to act, the handler is judged able to act, and each announcement that it could reach is judged reachable.
-- A test that a known text field equals a text is always settled. A handler that's wholly under a condition that's settled as false is judged unable to act.
-- Given a count for each event that a handler announces, the count for one run of it is exactly that of its busiest path.
+The Python in src/script_reader turns each handler into a list of steps, and the Stet in src does the rest. The proofs begin at those steps and end before anything is printed. They cover the calls that return.
 
-The rest is only tested: reading Python, comparing values and judging their truth as Python does, passing contents on, building the cascade from those judgments, adding up counts across it, judging loops, printing, and that the report ends. test/real_bus.py runs generated scripts on a real bus, and compares what happens with their reports.
+**Proved**
+- **No handler or route is missing.** The cascade accounts for any real starting event that fits `--with`. If it accounts for a real event, it has each handler that acts on that, allows each step that the handler takes, and accounts for each event that the handler announces. That holds whatever the handlers were found to change in place.
+- **A contradicted handler is left out.** A subscription is listed under an event, once, exactly if it can get to something that it does without passing a test that the known contents contradict. That covers an early `return` and a later test.
+- **Contents are passed on truly.** An announcement keeps each field that's known and invents none. A handler's only parameter is taken to be the field of that name if one is listed, and otherwise all of the contents.
+- **Sharing loses nothing.** Two announcements only share a place in the cascade if they're of the same event and every handler's tests and announcements come out the same for both.
+- **No count is too low.** Each handler in the cascade has a count, which is at least what following every route of that cascade gives, to any depth. The exception is a handler that only subscribes with `once`, which may be capped at its number of subscriptions.
+- **`NO GUARD` is exact.** Given a loop's events, it gets that verdict exactly if some of them go on announcing each other whichever way their unsettled conditions go.
 
-At run time, the program can only read the paths on its command line, and its Python has no access to your files or the network.
+**Only tested**
+
+| What | Against |
+|-|-|
+| Reading Python, and warning of what can't be read | Generated scripts that are run on a real bus. test/real_bus.py varies the control flow, and test/real_shapes.py the classes, imports, parameters, filters, `once`, decorators, `with` blocks and callbacks. Other ways to write a script have only examples, or no test. |
+| Unheard events | The same runs |
+| Comparing values and judging their truth, which the proofs take as given | Python's own answers, in test/comparisons.py |
+| That no count is too high | A plain model, and those real runs whose conditions are all known |
+| Finding the loops, and cutting each in the tree | Plain models, on generated cascades |
+| `NO GUARD once it starts` or `guarded` | Trying every way to stop generated loops, in test/real_loops.py. It checks each script's worst label, and its conditions never contradict each other. Ones that do can be given the worse label. |
+| Printing, that equal contents are expanded once, and that the report ends | All of the above, examples, and the large cascades of test/large.py |
+
+**Checked at run time.** The program can only read the paths on its command line, and its Python has no access to your files or the network. A handler's steps from the reader have to jump forward.
