@@ -66,7 +66,7 @@ The Python in src/script_reader turns each handler into a list of steps, and the
 **Proved**
 - **No handler or route is missing.** The cascade accounts for any real starting event that fits `--with`. If it accounts for a real event, it has each handler that acts on that, allows each step that the handler takes, and accounts for each event that the handler announces. That holds whatever the handlers were found to change in place.
 - **A contradicted handler is left out.** A subscription is listed under an event, once, exactly if it can get to something that it does without passing a test that the known contents contradict. That covers an early `return` and a later test.
-- **Contents are passed on truly.** An announcement keeps each field that's known and invents none. A handler's only parameter is taken to be the field of that name if one is listed, and otherwise all of the contents.
+- **Contents are passed on truly.** What's known of a field goes with it into an announcement, and nothing else is taken as known. A handler's only parameter is taken to be the field of that name if one is listed, and otherwise all of the contents.
 - **Sharing loses nothing.** Two announcements only share a place in the cascade if they're of the same event and every handler's tests and announcements come out the same for both.
 - **No count is too low.** Each handler in the cascade has a count, which is at least what following every route of that cascade gives, to any depth. The exception is a handler that only subscribes with `once`, which may be capped at its number of subscriptions.
 - **`NO GUARD` is exact.** Given a loop's events, it gets that verdict exactly if some of them go on announcing each other whichever way their unsettled conditions go.

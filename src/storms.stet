@@ -53,8 +53,11 @@ pub fn keeps_going(nodes: [Node], members: [Int], holds: Set<Hold>) -> Bool {
   announcers = announcers_among(nodes, members)
   var remaining = Set.of(members), to_check = copy members
   while to_check.pop() is some(number) {
+    invariant every each in remaining { members.has(each) }
+
+    // A member that's been kept only has to be checked again when one of its targets is discarded.
     invariant every each in remaining {
-      members.has(each) and (to_check.has(each) or goes_on(nodes, each, remaining, holds))
+      to_check.has(each) or goes_on(nodes, each, remaining, holds)
     }
 
     invariant every storm: Set<Int> {
