@@ -593,3 +593,23 @@ test "a subscription in a loop counts for each item, or else is reported" {
   expect read_lines(["for screen in screens: on('a', lambda: 1)"]).warned()
     == ["1: a loop subscribes this on each round, but it's counted once"]
 }
+
+test "a list isn't a constant if it's changed by way of a call, a dictionary or +=" {
+  change = each(
+    "def scenes(): return LIVE\nscenes().append('brb')",
+    "show = \{'scenes': LIVE}\nshow['scenes'].append('brb')",
+    "def add(xs): xs += ['brb']\nadd(LIVE)",
+  )
+  expect mutes("if e['name'] in LIVE: emit('mic')", "LIVE = ['live']\n{change}") == "1"
+}
+
+test "an attribute isn't a constant if setattr or a subclass may replace it" {
+  screen = """
+    class Screen:
+      scene = 'live'
+      def show(self, name): name == self.scene and emit('mic')
+    """
+
+  change = each("class Break(Screen): scene = 'brb'", "setattr(Screen, key, value)")
+  expect mutes("screens[0].show(e['name'])", "{screen}\n{change}") == "1"
+}
