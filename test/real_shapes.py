@@ -2,13 +2,13 @@
 """Like real_bus.py, but with several modules that are written in all the ways of shapes.py."""
 import builtins
 import random
-import re
 import sys
 import textwrap
 from types import ModuleType
 
 from harness import Recorder, Report, Storm, check_bounds, check_match, kinds_of, try_seeds
 from shapes import BY_KEYWORD, CONVENTIONS, EXACT, LISTENERS, ROUTES, WARNED
+from trials import fill
 
 EVENTS = ["go", "scene", "mic"]
 SCENES = ["brb", "live"]
@@ -38,16 +38,6 @@ HEADER = """import eventbus, names, contextlib, functools, threading
 from eventbus import bus, announce as say
 from names import *
 """
-
-
-def fill(template, **parts):
-    """A part that has several lines is indented like its $word."""
-
-    def part(match):
-        text = parts[match[2]]
-        return textwrap.indent(text, match[1]) if match[1] else text
-
-    return re.sub(r"(^ +)?\$([a-z]+)", part, template.strip("\n"), flags=re.MULTILINE)
 
 
 class Writer:
