@@ -109,7 +109,7 @@ def read_key(trace, dictionary, key, fallback=UNKNOWN):
     if key is None:
         return UNKNOWN
     if key in (own := dict(entries.pairs)):
-        return own[key]
+        return trace.program.unless_mutated(key, own[key])
     if entries.base == Base.unreadable:
         return UNKNOWN
     return fallback if entries.base == Base.empty else Field(key, None, value_of(fallback))

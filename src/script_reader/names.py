@@ -6,7 +6,7 @@ from pathlib import PurePath
 
 from . import expressions
 from .program import Scope
-from .symbols import UNKNOWN, Function, Instance, Known, Member, Named
+from .symbols import UNKNOWN, Function, Instance, Items, Known, Member, Named
 from .syntax import DEFINITIONS, FUNCTIONS, Import, body_of, last_name
 from .trace import Trace
 
@@ -35,6 +35,12 @@ def lasting(program, name, symbol):
     return program.unless_mutated(name, symbol)
 
 
+def unless_replaced(program, owner_names, symbol):
+    """Returns the symbol, unless it's a value that `setattr` or the like may have replaced."""
+    is_open = any(map(program.flows.may_replace_attributes, owner_names))
+    return UNKNOWN if is_open and isinstance(symbol, (Known, Items)) else symbol
+
+
 def constant(program, scope, name):
     """Returns what a scope's name stands for, if that's the same whenever it's read."""
     if (scope, name) not in program.constants:
@@ -61,7 +67,9 @@ def resolve(program, scope, name):
         case [ast.expr() as value]:
             if program.attribute_stores[name] or (scope.file, name) in program.shared_variables:
                 return UNKNOWN
-            return as_member(scope, name, expressions.evaluate(Trace(program, scope), value))
+            symbol = as_member(scope, name, expressions.evaluate(Trace(program, scope), value))
+            module_names = [] if scope.parent else [scope.file, *module_path(scope)[-1:]]
+            return unless_replaced(program, module_names, symbol)
     return UNKNOWN
 
 
@@ -71,8 +79,18 @@ def as_member(scope, name, symbol):
     if isinstance(symbol, Member) or not any(base.endswith("Enum") for base in bases):
         return symbol
     if bases == ["Enum"]:
-        return Member(f"{scope.name}.{name}", str, symbol)
+        return Member(f"{scope.name}.{first_name_of(scope, name)}", str, symbol)
     return Member(symbol.value, symbol.kind, symbol) if isinstance(symbol, Known) else UNKNOWN
+
+
+def first_name_of(enum, name):
+    """Members with the same value are one member."""
+    [value] = enum.bindings[name]
+    for other, values in enum.bindings.items():
+        match value, values:
+            case ast.Constant(mine), [ast.Constant(theirs)] if mine == theirs:
+                return other
+    return name
 
 
 def star_import(program, scope, name):
@@ -107,15 +125,8 @@ def attribute(program, user, owner, name):
     match owner:
         case Member(inner=inner) if name == "value":
             return inner
-        case Instance(_, attributes) if name in attributes:
-            return attributes[name] or Named(name)
-        case Instance(scope) if owner is scope.any_instance:
-            found = member(program, lineage(program, scope), name, owner)
-            if isinstance(found, Function):
-                return replace(found, overrides=overrides_of(program, scope, name))
-            return found
         case Instance(scope) | (Scope(is_class=True) as scope):
-            return member(program, lineage(program, scope), name, owner)
+            return class_attribute(program, scope, owner, name) or Named(name)
         case Scope() if symbol := constant(program, owner, name):
             return symbol
         case Scope() if name in owner.bindings and owner is not user:
@@ -123,6 +134,31 @@ def attribute(program, user, owner, name):
         case Scope() | Named(is_outside=True):
             return find_module(program, user, name)
     return Named(name)
+
+
+def class_attribute(program, scope, owner, name):
+    """The owner is the class `scope`, or one of its objects."""
+    classes = lineage(program, scope)
+    if isinstance(owner, Instance) and name in owner.attributes:
+        found = owner.attributes[name]
+    else:
+        found = member(program, classes, name, owner)
+    if owner is scope.any_instance:
+        if isinstance(found, Function):
+            return replace(found, overrides=overrides_of(program, scope, name))
+        others = [each for each in family(program, scope) if each not in classes]
+        if any(name in each.bindings for each in others):
+            return UNKNOWN
+        classes = classes + others
+    return unless_replaced(program, [each.name for each in classes], found)
+
+
+def family(program, scope):
+    """Returns the classes that an object may inherit from, if it's of this class or a subclass."""
+    if scope not in program.families:
+        lines = [lineage(program, each) for each in program.scopes.values() if each.is_class]
+        program.families[scope] = {each for line in lines if scope in line for each in line}
+    return program.families[scope]
 
 
 def lineage(program, scope):

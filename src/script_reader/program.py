@@ -4,10 +4,10 @@ from collections import Counter, defaultdict
 
 from stet import Place
 
+from .flows import Flows, key_of
 from .relevance import Relevance
 from .symbols import UNKNOWN, Instance, Items
-from .syntax import DEFINITIONS, FUNCTIONS, LOOPS, MUTATORS
-from .syntax import bindings_in, body_of, last_name, own_nodes
+from .syntax import DEFINITIONS, FUNCTIONS, LOOPS, bindings_in, body_of, last_name, own_nodes
 
 # The keywords that mean "these are the contents", as in `emit("scene", data={...})`.
 CONTENTS_KEYWORDS = ("data", "payload")
@@ -79,14 +79,11 @@ class Program:
         self.wrappers = defaultdict(set)  # By scope, as each definition is read.
         self.edited_keys = defaultdict(set)  # By event, the keys that its handlers change in place.
         self.constants = {}  # A cache, by scope and name.
-        self.lineages = {}  # A cache, by class.
+        self.lineages, self.families = {}, {}  # Caches, by class.
 
         # These go by name alone, so they err toward treating a value as one that changes.
         self.shared_variables = set()  # (file, name), for each `global` and `nonlocal`
         self.attribute_stores = Counter()
-        self.mutated_names = set()
-        self.aliases = defaultdict(set)  # By name, the names that are assigned to it.
-        self.arguments = defaultdict(set)  # By a callee's name, the names that are passed to it.
         self.called_attributes = set()
 
         # The keywords by which an announcement may pass a record as one field of its contents.
@@ -94,7 +91,7 @@ class Program:
         self.most_positions = 0  # The most values that an announcement passes by position.
 
         self.modules = [self.index(tree, None, file) for file, tree in trees.items()]
-        self.spread_mutations()
+        self.flows = Flows(self.scopes.values(), verbs)
 
         # The attributes that hold some function, as in `self.on_press = action`.
         stored = {name for name in self.called_attributes if self.attribute_stores[name]}
@@ -108,44 +105,20 @@ class Program:
             self.methods[scope.name].append(scope)
         for node in own_nodes(body_of(root)):
             self.used_names.add(last_name(node))
-            self.index_flow(node)
+            if isinstance(node, ast.Call) and isinstance(node.func, ast.Attribute):
+                self.called_attributes.add(node.func.attr)
             match node:
                 case ast.Global(names) | ast.Nonlocal(names):
                     self.shared_variables.update((file, name) for name in names)
                 case ast.Attribute(_, name, ast.Store() | ast.Del()):
                     self.attribute_stores[name] += 1
-                case ast.Attribute(owner, name) if name in MUTATORS:
-                    self.mutated_names.add(last_name(owner))
-                case ast.Subscript(owner, _, ast.Store() | ast.Del()):
-                    self.mutated_names.add(last_name(owner))
+                case ast.Call(ast.Name("setattr"), [_, name, _]) if key_of(name):
+                    self.attribute_stores[key_of(name)] += 1
                 case ast.Call(callee) if self.is_verb(last_name(callee)):
                     self.index_bus_call(node, scope)
                 case _ if isinstance(node, DEFINITIONS):
                     self.index(node, scope, file)
         return scope
-
-    def index_flow(self, node):
-        match node:
-            case ast.Call(callee, positional, keywords):
-                values = positional + [keyword.value for keyword in keywords]
-                self.arguments[last_name(callee)].update(map(last_name, values))
-                if isinstance(callee, ast.Attribute):
-                    self.called_attributes.add(callee.attr)
-            case ast.Assign(targets, value):
-                for target in targets:
-                    self.aliases[last_name(target)].add(last_name(value))
-
-    def spread_mutations(self):
-        """A list that's changed under one name has changed under its others too."""
-        for scope in self.scopes.values():
-            callee = scope.parent.name if scope.name == "__init__" else scope.name
-            for name in scope.parameter_names:
-                self.aliases[name] |= self.arguments[callee]
-        pending = list(self.mutated_names - {None})
-        while pending:
-            found = self.aliases[pending.pop()] - self.mutated_names - {None}
-            self.mutated_names |= found
-            pending += found
 
     def index_bus_call(self, call, scope):
         # A bus may announce events of its own, such as "new_listener".
@@ -162,8 +135,12 @@ class Program:
             if not is_whole and not isinstance(keyword.value, ast.Constant):
                 self.nesting_keywords.add(keyword.arg)
 
-    def unless_mutated(self, name, symbol):
-        return UNKNOWN if isinstance(symbol, Items) and name in self.mutated_names else symbol
+    def unless_mutated(self, name, symbol, depth=0):
+        if not isinstance(symbol, Items):
+            return symbol
+        if self.flows.may_change_items(name, depth):
+            return UNKNOWN
+        return Items(tuple(self.unless_mutated(name, each, depth + 1) for each in symbol.symbols))
 
     def is_verb(self, name):
         return name in self.verbs.announce or name in self.verbs.subscribe
