@@ -613,3 +613,14 @@ test "an attribute isn't a constant if setattr or a subclass may replace it" {
   change = each("class Break(Screen): scene = 'brb'", "setattr(Screen, key, value)")
   expect mutes("screens[0].show(e['name'])", "{screen}\n{change}") == "1"
 }
+
+test "a dictionary that other code shares isn't known, even just after it's set" {
+  state = "STATE = \{'live': True}\non('check', lambda: STATE.update(live=True))"
+  before = each("STATE['live'] = False\nemit('check')", "if a: STATE['live'] = False")
+  expect mutes("{before}\nif STATE['live']: emit('mic')", state) == "1"
+}
+
+test "a change to the contents is noticed after they've been stored" {
+  editor = "def f(e):\n  desk.last = e\n  desk.last['name'] = 'live'\non('scene', f)"
+  expect mutes("if e['name'] == 'live': emit('mic')", editor) == "1"
+}
