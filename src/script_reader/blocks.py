@@ -20,6 +20,7 @@ def run_for(trace, node):
     def begin_round():
         if isinstance(items, Range):
             return []
+        expressions.assign(trace, node.target, contents.part_of(items))
         return trace.branch(Condition.has_items, f"{ast.unparse(node.iter)} has items")
 
     run_loop(trace, node, begin_round, items.size if isinstance(items, Range) else None)

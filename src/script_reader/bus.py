@@ -60,13 +60,17 @@ def announce(trace, node, arguments):
     if event is None:
         trace.warn(node, "can't tell which event is announced here")
     else:
-        payload = contents.payload_of(trace, contents.announced_entries(trace, arguments))
+        entries = contents.announced_entries(trace, arguments)
+        payload = contents.payload_of(trace, entries)
         trace.add(Step.announce(Announcement(event, payload, 1, trace.place(node))))
         if keys := trace.program.edited_keys.get(event):
             by_position = {f"#{at}": each for at, each in enumerate(arguments.positional, 1)}
             for name, symbol in (by_position | arguments.keywords).items():
                 # A handler may have taken the dictionary for one field, and changed any part of it.
                 contents.doubt(trace, symbol, [None] if name in keys else keys)
+            for name, symbol in entries.pairs:
+                if name in keys or None in keys:
+                    contents.doubt(trace, symbol, [None])
     return UNKNOWN
 
 

@@ -7,8 +7,9 @@ from dataclasses import dataclass, field
 from stet import Field
 
 from . import bus, conditions, contents, expressions, helpers, names
+from .flows import holders_of, items_of
 from .program import Scope
-from .symbols import UNKNOWN, Function, Instance, Known, Named, Range
+from .symbols import UNKNOWN, Function, Instance, Known, Named, Range, text_of
 from .syntax import MUTATORS, last_name
 
 # Calls whose names begin like this are given a function so that it won't be called.
@@ -21,10 +22,14 @@ BUILT_IN_METHODS = {name for kind in (dict, list, set, str, io.TextIOBase) for n
 class Arguments:
     positional: list = field(default_factory=list)
     keywords: dict = field(default_factory=dict)
-    spreads: list = field(default_factory=list)  # Each `**x`, and UNKNOWN for a `*x`.
+    spreads: list = field(default_factory=list)  # Each `**x`, and whatever has no known position.
 
     def symbols(self):
         return [*self.positional, *self.keywords.values()]
+
+    def blurred(self):
+        """Returns arguments of which nothing is known, except that they may be these."""
+        return Arguments(spreads=[contents.either(*self.symbols(), *self.spreads)])
 
 
 def evaluate_call(trace, node):
@@ -35,14 +40,12 @@ def evaluate_call(trace, node):
         owner, callee = UNKNOWN, expressions.evaluate(trace, node.func)
 
     arguments = evaluate_arguments(trace, node)
+    if isinstance(node.func, ast.Attribute) and node.func.attr in MUTATORS:
+        note_mutation(trace, node.func, owner, arguments)
     if isinstance(owner, contents.Dictionary):
         if hasattr(dict, node.func.attr):
             return contents.call_method(trace, owner, node.func.attr, arguments)
         callee = UNKNOWN
-    if isinstance(owner, Field) and node.func.attr in MUTATORS:
-        contents.edit_inside(trace, owner)
-    if isinstance(owner, contents.Maybe) and node.func.attr in MUTATORS:
-        contents.doubt(trace, owner, [None])
     if last_name(node.func) in conditions.AFFIX_TESTS and len(arguments.positional) == 1:
         comparison = conditions.AFFIX_TESTS[last_name(node.func)]
         return conditions.compared_to_any(trace, owner, comparison, arguments.positional[0])
@@ -50,6 +53,13 @@ def evaluate_call(trace, node):
         trace.warn(node, "can't tell which function is called here")
     by_name = Named(last_name(node.func), is_outside=isinstance(node.func, ast.Name))
     return call(trace, node, callee or by_name, arguments)
+
+
+def note_mutation(trace, method, owner, arguments):
+    for kept in arguments.positional[-1:]:
+        contents.share(trace, kept, items_of(holders_of(trace.frame.scope, method.value)))
+    if isinstance(owner, Field) or hasattr(dict, method.attr):
+        contents.edit_untracked(trace, owner, None)
 
 
 def is_computed(trace, node, owner, callee):
@@ -71,11 +81,12 @@ def is_computed(trace, node, owner, callee):
 def evaluate_arguments(trace, node):
     arguments = Arguments()
     for argument in node.args:
-        symbol = expressions.evaluate(trace, argument)
         if isinstance(argument, ast.Starred):
-            arguments.spreads.append(UNKNOWN)
-        elif not arguments.spreads:  # Positions aren't known after a `*x`.
-            arguments.positional.append(symbol)
+            arguments.spreads.append(contents.part_of(expressions.evaluate(trace, argument.value)))
+        elif arguments.spreads:  # Positions aren't known after a `*x`.
+            arguments.spreads.append(contents.either(expressions.evaluate(trace, argument)))
+        else:
+            arguments.positional.append(expressions.evaluate(trace, argument))
     for keyword in node.keywords:
         symbol = expressions.evaluate(trace, keyword.value)
         if keyword.arg:
@@ -98,6 +109,9 @@ def call(trace, node, callee, arguments):
             return callee
         case Named("range") if not arguments.spreads:
             return range_of(arguments.positional)
+        case Named("setattr") if len(arguments.positional) == 3:
+            owner, name, symbol = arguments.positional
+            return expressions.set_attribute(trace, owner, text_of(name), symbol)
         case Named("dict"):
             entries = contents.gather(trace, arguments.positional, arguments)
             return contents.Dictionary(trace, entries)
@@ -119,7 +133,7 @@ def call(trace, node, callee, arguments):
         follow_guess(trace, node, methods, arguments)
     elif not (verb or "").startswith(UNSUBSCRIBING):
         follow_callbacks(trace, node, arguments)
-    return UNKNOWN
+    return contents.part_of(*arguments.symbols())
 
 
 def follow_property(trace, node, owner, decorator, arguments):

@@ -4,6 +4,7 @@ from dataclasses import dataclass
 
 from stet import Base, Field, Payload, Step, Term, Value
 
+from .flows import items_of
 from .program import CONTENTS_KEYWORDS
 from .symbols import UNKNOWN, Items, Known, known, text_of
 
@@ -50,15 +51,19 @@ UNREADABLE = Entries(Base.unreadable)
 
 
 class Dictionary:
-    """The symbol for one dictionary. It's the key of its Entries in a trace's values."""
+    """The symbol for one dictionary. It's the key of its Entries in its own trace's values.
+
+    To any other trace it's shared state, of which nothing is ever known.
+    """
 
     def __init__(self, trace, entries):
         trace.values[self] = entries
+        self.loose_keys = set()  # Those that other code may change at any time.
 
 
 @dataclass(frozen=True)
 class Maybe:
-    """The symbol for something that may be one of these dictionaries, or anything else."""
+    """The symbol for something that may be or hold one of these dictionaries, or be anything else."""
 
     dictionaries: frozenset
 
@@ -66,18 +71,31 @@ class Maybe:
 def dictionaries_in(symbol):
     if isinstance(symbol, Maybe):
         return symbol.dictionaries
+    if isinstance(symbol, Items):
+        return frozenset().union(*map(dictionaries_in, symbol.symbols))
     return frozenset([symbol] if isinstance(symbol, Dictionary) else [])
 
 
-def either(first, second):
-    """Returns the symbol for a value that may be either of two."""
-    dictionaries = dictionaries_in(first) | dictionaries_in(second)
+def either(*symbols):
+    """Returns the symbol for a value that may be any of these."""
+    dictionaries = dictionaries_in(Items(symbols))
     return Maybe(dictionaries) if dictionaries else UNKNOWN
+
+
+def part_of(*symbols):
+    """Returns the symbol for a value that's made from the items of any collections among these."""
+    return either(*(symbol for symbol in symbols if not isinstance(symbol, Dictionary)))
 
 
 def entries_of(trace, symbol):
     entries = trace.values.get(symbol) if isinstance(symbol, Dictionary) else UNKNOWN
-    return entries or UNREADABLE
+    if entries is UNKNOWN:
+        return UNREADABLE
+    return entries.in_doubt(symbol.loose_keys) if symbol.loose_keys else entries
+
+
+def values_in(trace, symbol):
+    return [value for _, value in entries_of(trace, symbol).pairs]
 
 
 def value_of(symbol):
@@ -105,11 +123,13 @@ def term_of(trace, symbol):
 
 
 def read_key(trace, dictionary, key, fallback=UNKNOWN):
+    if not isinstance(dictionary, Dictionary):
+        return part_of(dictionary)
     entries = entries_of(trace, dictionary)
     if key is None:
-        return UNKNOWN
+        return either(*values_in(trace, dictionary))
     if key in (own := dict(entries.pairs)):
-        return trace.program.unless_mutated(key, own[key])
+        return trace.program.unless_mutated(key, own[key]) or either(own[key])
     if entries.base == Base.unreadable:
         return UNKNOWN
     return fallback if entries.base == Base.empty else Field(key, None, value_of(fallback))
@@ -117,7 +137,8 @@ def read_key(trace, dictionary, key, fallback=UNKNOWN):
 
 def edit(trace, dictionary, changes):
     """Updates a dictionary in place, which other handlers see if it's the event's own."""
-    trace.set(dictionary, entries_of(trace, dictionary).updated(changes))
+    if dictionary in trace.values:
+        trace.set(dictionary, entries_of(trace, dictionary).updated(changes))
     if dictionary is trace.received:
         trace.edited_keys.update(dict(changes.pairs) if changes.base == Base.empty else [None])
         trace.add(Step.work)
@@ -129,10 +150,24 @@ def doubt(trace, symbol, keys):
         edit(trace, dictionary, EMPTY.in_doubt(keys))
 
 
-def edit_inside(trace, field):
-    """Notes that a field holds something, such as a list, that's changed in place."""
-    trace.edited_keys |= {field.name, field.position or field.name}
-    trace.add(Step.work)
+def share(trace, symbol, holders):
+    """Notes that a value is kept where other code can get at it, and change some of its keys."""
+    if isinstance(symbol, Items):
+        for each in symbol.symbols:
+            share(trace, each, items_of(holders))
+    elif dictionaries_in(symbol) and (keys := trace.program.flows.changed_keys(holders)):
+        doubt(trace, symbol, keys)
+        for dictionary in dictionaries_in(symbol):
+            dictionary.loose_keys |= keys
+
+
+def edit_untracked(trace, owner, key):
+    """Notes a change in place to something whose entries aren't followed, such as a field."""
+    if isinstance(owner, Maybe):
+        doubt(trace, owner, [key])
+    elif isinstance(owner, Field):
+        trace.edited_keys |= {owner.name, owner.position or owner.name}
+        trace.add(Step.work)
 
 
 def call_method(trace, dictionary, method, arguments):

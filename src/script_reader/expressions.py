@@ -1,9 +1,10 @@
 """Works out what an expression stands for, and records whatever it announces on the way."""
 import ast
 
-from stet import Condition, Field
+from stet import Condition
 
 from . import blocks, calls, conditions, contents, names
+from .flows import holders_of
 from .symbols import UNKNOWN, Function, Instance, Items, Known, Named, known, text_of
 
 
@@ -37,7 +38,8 @@ def evaluate(trace, node):
             symbol = evaluate(trace, value)
             return known(str(symbol.value)) if isinstance(symbol, Known) else UNKNOWN
         case ast.BinOp(left, ast.Add(), right):
-            return joined([evaluate(trace, left), evaluate(trace, right)])
+            sides = [evaluate(trace, left), evaluate(trace, right)]
+            return joined(sides) or contents.part_of(*sides)
         case ast.UnaryOp(ast.Not(), operand):
             return Condition.negated(test(trace, operand))
         case ast.Compare(first, operators, rest):
@@ -48,8 +50,10 @@ def evaluate(trace, node):
         case ast.BoolOp(ast.Or(), [value, ast.Dict([])]):
             symbol = evaluate(trace, value)
             return symbol if isinstance(symbol, contents.Dictionary) else UNKNOWN
-        case ast.BoolOp(operator, operands):
-            return short_circuit(trace, isinstance(operator, ast.And), operands)
+        case ast.BoolOp(operator):
+            condition, symbols = short_circuit(trace, node)
+            choices = symbols if isinstance(operator, ast.Or) else symbols[-1:]
+            return contents.either(*choices) or condition
         case ast.IfExp(question, yes, no):
             sides = []
             trace.choose(
@@ -79,22 +83,28 @@ def evaluate(trace, node):
 
 
 def test(trace, node):
+    if isinstance(node, ast.BoolOp):
+        return short_circuit(trace, node)[0]
     return conditions.truth(trace, evaluate(trace, node))
 
 
-def short_circuit(trace, is_and, operands):
-    tests, skips = [], []
-    for operand in operands[:-1]:
-        tests.append(test(trace, operand))
+def short_circuit(trace, node):
+    """Returns the condition that an `and` or an `or` makes, and its operands' symbols."""
+    is_and = isinstance(node.op, ast.And)
+    symbols, tests, skips = [], [], []
+    for operand in node.values:
+        symbols.append((test if isinstance(operand, ast.BoolOp) else evaluate)(trace, operand))
+        tests.append(conditions.truth(trace, symbols[-1]))
+        if operand is node.values[-1]:
+            break
         failed = trace.branch(tests[-1], operand)
         if is_and:
             skips += failed
         else:
             skips += trace.leave()
             trace.land(failed)
-    tests.append(test(trace, operands[-1]))
     trace.land(skips)
-    return conditions.combined(Condition.both if is_and else Condition.either, tests)
+    return conditions.combined(Condition.both if is_and else Condition.either, tests), symbols
 
 
 def dictionary(trace, keys, values):
@@ -126,15 +136,18 @@ def function(trace, node):
 
 
 def assign(trace, target, symbol):
+    scope = trace.frame.scope
+    if isinstance(target, (ast.Attribute, ast.Subscript)) or is_global(trace, target):
+        contents.share(trace, symbol, holders_of(scope, target))
     match target:
         case ast.Name(name):
             trace.bind(name, symbol)
         case ast.Tuple(targets) | ast.List(targets):
             fits = isinstance(symbol, Items) and len(symbol.symbols) == len(targets)
             for at, each in enumerate(targets):
-                assign(trace, each, symbol.symbols[at] if fits else UNKNOWN)
+                assign(trace, each, symbol.symbols[at] if fits else contents.part_of(symbol))
         case ast.Starred(rest):
-            assign(trace, rest, UNKNOWN)
+            assign(trace, rest, contents.either(symbol))
         case ast.Attribute(owner, name):
             holder = evaluate(trace, owner)
             set_attribute(trace, holder, name, symbol)
@@ -145,14 +158,19 @@ def assign(trace, target, symbol):
                 set_attribute(trace, holder, name, symbol)
 
 
+def is_global(trace, target):
+    scope = trace.frame.scope
+    return isinstance(target, ast.Name) and (
+        not scope.is_function or (scope.file, target.id) in trace.program.shared_variables
+    )
+
+
 def set_attribute(trace, owner, name, symbol):
     if isinstance(owner, contents.Dictionary):
         contents.edit(trace, owner, contents.EMPTY.with_key(name, symbol))
-    elif isinstance(owner, contents.Maybe):
-        contents.doubt(trace, owner, [name])
-    elif isinstance(owner, Field):
-        contents.edit_inside(trace, owner)
-    elif isinstance(owner, Instance) and owner is not owner.scope.any_instance:
+    elif not isinstance(owner, Instance):
+        contents.edit_untracked(trace, owner, name)
+    elif owner is not owner.scope.any_instance:
         if trace.frame.scope.name == "__init__" and trace.program.attribute_stores[name] == 1:
             if not any(name in each.bindings for each in names.lineage(trace.program, owner.scope)):
                 owner.attributes[name] = names.lasting(trace.program, name, symbol)

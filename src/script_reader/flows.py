@@ -11,7 +11,7 @@ from .syntax import MUTATORS, body_of, last_name, own_nodes
 
 MAX_DEPTH = 2
 
-# What may be done to a holder.
+# What may be done to a holder, besides a function's change to one key. None stands for any key.
 ITEMS = ("items",)
 ATTRIBUTES = ("attributes",)  # They're replaced by names that aren't written out.
 
@@ -26,6 +26,31 @@ def passed_to(callee):
 
 def key_of(node):
     return node.value if isinstance(node, ast.Constant) and isinstance(node.value, str) else None
+
+
+def holders_of(scope, node):
+    match node:
+        case ast.Name("self" | "cls") if scope.takes_self():
+            return {(scope.parent.name, 0)}
+        case ast.Name(name) | ast.Attribute(_, name):
+            return {(name, 0)}
+        case ast.Subscript(owner, key) | ast.Call(
+            ast.Attribute(owner, "get" | "pop" | "setdefault"), [key, *_]
+        ):
+            return items_of(holders_of(scope, owner)) | {(key_of(key) or node, 0)}
+        case ast.Call(callee):
+            return {(last_name(callee) or node, 0), (node, 0)}
+        case ast.IfExp(_, yes, no):
+            return holders_of(scope, yes) | holders_of(scope, no)
+        case ast.BoolOp(_, operands):
+            return set().union(*(holders_of(scope, each) for each in operands))
+        case ast.NamedExpr(_, value) | ast.Await(value):
+            return holders_of(scope, value)
+        case ast.Starred(value):
+            return items_of(holders_of(scope, value))
+        case ast.Tuple() | ast.List() | ast.Set() | ast.Dict():
+            return {(node, 0)}
+    return set()
 
 
 class Flows:
@@ -43,28 +68,7 @@ class Flows:
         self.spread()
 
     def holders(self, node):
-        match node:
-            case ast.Name("self" | "cls") if self.scope.takes_self():
-                return {(self.scope.parent.name, 0)}
-            case ast.Name(name) | ast.Attribute(_, name):
-                return {(name, 0)}
-            case ast.Subscript(owner, key) | ast.Call(
-                ast.Attribute(owner, "get" | "pop" | "setdefault"), [key, *_]
-            ):
-                return items_of(self.holders(owner)) | {(key_of(key) or node, 0)}
-            case ast.Call(callee):
-                return {(last_name(callee) or node, 0), (node, 0)}
-            case ast.IfExp(_, yes, no):
-                return self.holders(yes) | self.holders(no)
-            case ast.BoolOp(_, operands):
-                return set().union(*map(self.holders, operands))
-            case ast.NamedExpr(_, value) | ast.Await(value):
-                return self.holders(value)
-            case ast.Starred(value):
-                return items_of(self.holders(value))
-            case ast.Tuple() | ast.List() | ast.Set() | ast.Dict():
-                return {(node, 0)}
-        return set()
+        return holders_of(self.scope, node)
 
     def link(self, holders, sources):
         for holder in holders:
@@ -130,10 +134,22 @@ class Flows:
 
     def index_change(self, node):
         match node:
-            case ast.Subscript(owner, _, ast.Store() | ast.Del()) | ast.AugAssign(owner):
+            case ast.Subscript(owner, key, ast.Store() | ast.Del()):
                 self.note(owner, ITEMS)
+                self.note_keys(owner, [key_of(key)])
+            case ast.AugAssign(owner, operator):
+                self.note(owner, ITEMS)
+                self.note_keys(owner, [None] if isinstance(operator, ast.BitOr) else [])
+            case ast.Attribute(owner, name, ast.Store() | ast.Del()):
+                self.note_keys(owner, [name])
             case ast.Attribute(owner, method) if method in MUTATORS:
                 self.note(owner, ITEMS)
+            case ast.Call(ast.Attribute(owner, "pop" | "setdefault"), [key, *_]):
+                self.note_keys(owner, [key_of(key)])
+            case ast.Call(ast.Attribute(owner, "update"), [], keywords):
+                self.note_keys(owner, [keyword.arg for keyword in keywords])
+            case ast.Call(ast.Attribute(owner, "update" | "clear" | "popitem")):
+                self.note_keys(owner, [None])
             case ast.Call(ast.Name("setattr"), [owner, name, _]) if key_of(name) is None:
                 self.note(owner, ATTRIBUTES)
 
@@ -146,6 +162,11 @@ class Flows:
             case _:
                 for holder in self.holders(owner):
                     self.changes[holder].add(change)
+
+    def note_keys(self, owner, keys):
+        if self.scope.is_function and keys:
+            for holder in self.holders(owner):
+                self.changes[holder].update(keys)
 
     def spread(self):
         """What's changed under one name has changed under those that it came from."""
@@ -164,3 +185,7 @@ class Flows:
 
     def may_replace_attributes(self, name):
         return ATTRIBUTES in self.changes.get((name, 0), ())
+
+    def changed_keys(self, holders):
+        changes = set().union(*(self.changes.get(holder, ()) for holder in holders))
+        return changes - {ITEMS, ATTRIBUTES}

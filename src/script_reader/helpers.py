@@ -16,13 +16,13 @@ class Recursion(Exception):
 def follow(trace, function, arguments):
     """Returns the call's result. `arguments` is None if they aren't known."""
     scope = function.scope
-    if not is_worth_following(trace, scope, arguments):
+    if not is_worth_following(trace, function, arguments):
         return UNKNOWN
     if trace.recursive_calls is not None:
         if scope in trace.recursive_calls:
             return UNKNOWN
         trace.recursive_calls.add(scope)
-        return write_call(trace, function, None)
+        return write_call(trace, function, arguments and arguments.blurred())
     if scope in trace.calls:
         raise Recursion(scope)
 
@@ -37,7 +37,7 @@ def follow(trace, function, arguments):
         if recursion.scope is not scope:
             raise
         trace.restore(before)
-        result = write_recursion(trace, function)
+        result = write_recursion(trace, function, arguments)
 
     is_reusable = not function.frame and not isinstance(result, (contents.Dictionary, Instance))
     if is_reusable and not trace.has_effects_since(before):
@@ -45,12 +45,14 @@ def follow(trace, function, arguments):
     return result
 
 
-def is_worth_following(trace, scope, arguments):
+def is_worth_following(trace, function, arguments):
     """A function that can't reach the bus may still build contents, edit them or call back."""
     relevance = trace.program.relevance
-    if scope in relevance or not trace.calls or trace.calls[-1] in relevance:
+    if function.scope in relevance or not trace.calls or trace.calls[-1] in relevance:
         return True
-    symbols = arguments.symbols() if arguments else []
+    if function.frame:  # It can get at the variables around it.
+        return True
+    symbols = arguments.symbols() + arguments.spreads if arguments else []
     return any(may_matter(trace.program, symbol) for symbol in symbols)
 
 
@@ -76,11 +78,11 @@ def quiet_key(trace, function, arguments):
     return function, len(arguments.positional), *arguments.keywords, *map(state, symbols)
 
 
-def write_recursion(trace, function):
+def write_recursion(trace, function, arguments):
     """Writes each function once, for any arguments, and lets it all repeat without limit."""
     start = len(trace.steps)
     trace.recursive_calls = set()
-    follow(trace, function, None)
+    follow(trace, function, arguments)
     trace.recursive_calls = None
     blocks.repeat(trace, start, None)
     return UNKNOWN
@@ -125,9 +127,13 @@ def bind_arguments(trace, bound, arguments):
     positional, defaults = scope.parameters()
     given = [*bound, *(arguments.positional if arguments else [])]
     if arguments:
-        if not arguments.spreads:
-            for name, default in defaults.items():
-                trace.bind(name, contents.default_of(default))
+        spread = [each for one in arguments.spreads for each in contents.values_in(trace, one)]
+        stray = contents.either(contents.part_of(*arguments.spreads), *spread)
+        for name in scope.parameter_names:
+            is_default = name in defaults and not arguments.spreads
+            trace.bind(name, contents.default_of(defaults[name]) if is_default else stray)
+        if scope.node.args.vararg:
+            trace.bind(scope.node.args.vararg.arg, contents.either(stray, *given[len(positional):]))
 
         # Any of a spread's keys may have gone to a named parameter instead.
         named = positional + [parameter.arg for parameter in scope.node.args.kwonlyargs]

@@ -51,7 +51,9 @@ def run_one(trace, node):
             if isinstance(left, contents.Dictionary) and isinstance(operator, ast.BitOr):
                 contents.edit(trace, left, contents.entries_of(trace, right))
             else:
-                expressions.assign(trace, target, UNKNOWN)
+                if isinstance(operator, ast.BitOr):
+                    contents.edit_untracked(trace, left, None)
+                expressions.assign(trace, target, contents.part_of(left, right))
         case ast.Delete(targets):
             for target in targets:
                 expressions.assign(trace, target, UNKNOWN)

@@ -144,7 +144,7 @@ class Trace:
             self.set(key, UNKNOWN)
 
     def bind(self, name, symbol):
-        self.set((self.frame, name), self.program.unless_mutated(name, symbol))
+        self.set((self.frame, name), self.program.unless_mutated(name, symbol) or either(symbol))
 
     def checkpoint(self):
         sizes = len(self.steps), len(self.listeners), len(self.calls), len(self.writes)
