@@ -624,3 +624,22 @@ test "a change to the contents is noticed after they've been stored" {
   editor = "def f(e):\n  desk.last = e\n  desk.last['name'] = 'live'\non('scene', f)"
   expect mutes("if e['name'] == 'live': emit('mic')", editor) == "1"
 }
+
+test "a callback may run after its variables have changed" {
+  expect mutes("ready = False\nlater(1, lambda: ready and emit('mic'))\nready = True") == "1"
+}
+
+test "a callback is followed whatever kind of callable it is, and whoever is given it" {
+  desk = "class Desk:\n  def hush(self): emit('mic')\n  def submit(self, vote): pass"
+  use = each(
+    "Timer(1, desk.hush).start()",
+    "offload(lambda: emit('mic'))",
+    "pool.submit(lambda: emit('mic'))",
+  )
+  expect mutes(use, desk) == "1"
+  expect mutes("Job().start()", "class Job(Thread):\n  def run(self): emit('mic')") == "1"
+}
+
+test "a callback that's given to map runs for each item" {
+  expect mutes("list(map(lambda screen: emit('mic'), screens))") == "unbounded"
+}
