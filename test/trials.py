@@ -50,8 +50,27 @@ class Bus:
 
 
 class Outside:
+    def __init__(self):
+        self.waiting = []
+
     def same(self, value):
         return value
+
+    def now(self, function, *args):
+        function(*args)
+
+    def later(self, function, *args):
+        self.waiting.append(lambda: function(*args))
+
+    def each(self, functions):
+        for function in functions:
+            function()
+
+    def wait(self):
+        while self.waiting:
+            self.waiting.pop(0)()
+
+    submit = offload = remove_after = later
 
 
 def runs_of_mute(script, seed):
@@ -62,6 +81,7 @@ def runs_of_mute(script, seed):
     exec(script, vars(module))
     runs.clear()
     bus.emit("go")
+    module.outside.wait()
     return len(runs)
 
 
