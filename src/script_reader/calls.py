@@ -6,14 +6,11 @@ from dataclasses import dataclass, field
 
 from stet import Field
 
-from . import bus, conditions, contents, expressions, helpers, names
+from . import bus, callbacks, conditions, contents, expressions, helpers, names
 from .flows import holders_of, items_of
 from .program import Scope
 from .symbols import UNKNOWN, Function, Instance, Known, Named, Range, text_of
 from .syntax import MUTATORS, last_name
-
-# Calls whose names begin like this are given a function so that it won't be called.
-UNSUBSCRIBING = ("off", "unsubscribe", "unlisten", "unregister", "disconnect", "remove", "discard")
 
 BUILT_IN_METHODS = {name for kind in (dict, list, set, str, io.TextIOBase) for name in dir(kind)}
 
@@ -125,14 +122,24 @@ def call(trace, node, callee, arguments):
             instance = Instance(callee)
             call(trace, node, expressions.attribute(trace, instance, "__init__"), arguments)
             return instance
+    return call_unknown(trace, node, callee, arguments)
 
+
+def call_unknown(trace, node, callee, arguments):
     # A method often wraps a library's method of the same name, and that isn't recursion.
     running = [trace.frame.scope, *trace.calls]
     methods = [one for one in names.candidates(trace.program, callee) if one.scope not in running]
-    if len(methods) == 1 or any(method.scope in trace.program.relevance for method in methods):
-        follow_guess(trace, node, methods, arguments)
-    elif not (verb or "").startswith(UNSUBSCRIBING):
-        follow_callbacks(trace, node, arguments)
+    earlier, trace.visited = trace.visited, set()
+    try:
+        if len(methods) == 1 or any(method.scope in trace.program.relevance for method in methods):
+            follow_guess(trace, node, methods, arguments)
+
+        # It may be a library's method after all, which calls what the scripts' own doesn't.
+        name = callee.name if isinstance(callee, Named) else None
+        callbacks.follow(trace, node, name, arguments, already_followed=set(trace.visited))
+    finally:
+        earlier |= trace.visited
+        trace.visited = earlier
     return contents.part_of(*arguments.symbols())
 
 
@@ -172,15 +179,6 @@ def follow_one_of(trace, methods, arguments):
         trace.land(others)
     helpers.follow(trace, methods[-1], arguments)
     trace.land(done)
-
-
-def follow_callbacks(trace, node, arguments):
-    """Code outside the scripts, such as a timer, is taken to call each function once."""
-    for symbol in arguments.symbols():
-        if bus.verb_of(trace.program, symbol) in trace.program.verbs.announce:
-            trace.warn(node, "can't tell which event is announced here")
-        elif isinstance(symbol, Function):
-            helpers.follow(trace, symbol, None)
 
 
 def range_of(limits):

@@ -14,7 +14,7 @@ class Recursion(Exception):
 
 
 def follow(trace, function, arguments):
-    """Returns the call's result. `arguments` is None if they aren't known."""
+    """Returns the call's result."""
     scope = function.scope
     if not is_worth_following(trace, function, arguments):
         return UNKNOWN
@@ -22,7 +22,7 @@ def follow(trace, function, arguments):
         if scope in trace.recursive_calls:
             return UNKNOWN
         trace.recursive_calls.add(scope)
-        return write_call(trace, function, arguments and arguments.blurred())
+        return write_call(trace, function, arguments.blurred())
     if scope in trace.calls:
         raise Recursion(scope)
 
@@ -52,8 +52,7 @@ def is_worth_following(trace, function, arguments):
         return True
     if function.frame:  # It can get at the variables around it.
         return True
-    symbols = arguments.symbols() + arguments.spreads if arguments else []
-    return any(may_matter(trace.program, symbol) for symbol in symbols)
+    return any(may_matter(trace.program, each) for each in arguments.symbols() + arguments.spreads)
 
 
 def may_matter(program, argument):
@@ -67,8 +66,6 @@ def may_matter(program, argument):
 
 def quiet_key(trace, function, arguments):
     """Identifies a call, so that helpers that call each other don't take exponential time."""
-    if arguments is None:
-        return function
 
     def state(symbol):
         is_dictionary = isinstance(symbol, contents.Dictionary)

@@ -215,6 +215,8 @@ def candidates(program, symbol):
         case Function():
             return [symbol]
         case Named(str(name), is_outside=False) if not name.startswith("__"):
-            methods = program.methods.get(name, [])
-            return [Function(scope, None, (scope.parent.any_instance,)) for scope in methods]
+            return [
+                Function(scope, None, (scope.parent.any_instance,) if scope.takes_self() else ())
+                for scope in program.methods.get(name, [])
+            ]
     return []

@@ -32,6 +32,11 @@ class Scope:
         self.rebound = {name for name, values in self.bindings.items() if len(values) > 1}
         self.rebound.update(name for name, _ in bindings_in(loops))
 
+        # The names that the functions inside a function use.
+        inner = [each for each in own_nodes(body_of(node)) if isinstance(each, DEFINITIONS)]
+        used = [last_name(each) for top in inner if self.is_function for each in ast.walk(top)]
+        self.captured_names = set(used)
+
         # Whether a call gives just what the body returns.
         kinds = set(map(type, own_nodes(body_of(node))))
         self.is_generator = ast.Yield in kinds or ast.YieldFrom in kinds
@@ -57,9 +62,18 @@ class Scope:
     def has_decorator(self, name):
         return name in map(last_name, getattr(self.node, "decorator_list", []))
 
+    def is_method(self):
+        return self.is_function and self.parent.is_class and self.name != "<lambda>"
+
+    def is_property(self):
+        return self.has_decorator("property") or self.has_decorator("setter")
+
+    def is_thread_body(self):
+        bases = self.parent.node.bases if self.is_method() and self.name == "run" else []
+        return any((last_name(base) or "").endswith("Thread") for base in bases)
+
     def takes_self(self):
-        is_method = self.is_function and self.parent.is_class and self.name != "<lambda>"
-        return is_method and not self.has_decorator("staticmethod")
+        return self.is_method() and not self.has_decorator("staticmethod")
 
     def full_name(self):
         return f"{self.parent.name}.{self.name}" if self.parent.is_class else self.name
@@ -101,8 +115,10 @@ class Program:
     def index(self, root, parent, file):
         scope = self.scopes[root] = Scope(root, parent, file)
         self.defined_names.add(scope.name)
-        if scope.takes_self():
+        if scope.is_method():
             self.methods[scope.name].append(scope)
+            if scope.is_thread_body():
+                self.methods["start"].append(scope)
         for node in own_nodes(body_of(root)):
             self.used_names.add(last_name(node))
             if isinstance(node, ast.Call) and isinstance(node.func, ast.Attribute):

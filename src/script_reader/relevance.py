@@ -22,6 +22,8 @@ class Relevance:
             self.depend(scope, scope.node)
             is_special = scope.name.startswith("__") and scope.name.endswith("__")
             self.dependents[scope].add(scope.parent.name if is_special else scope.name)
+            if scope.is_thread_body():
+                self.dependents[scope].add("start")
             if scope.name == "__init__":  # It may call an inherited one.
                 self.dependents[scope.parent.name].add(scope)
             return

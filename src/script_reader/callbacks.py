@@ -1,0 +1,67 @@
+"""Follows the functions that are passed to outside code, such as a timer."""
+import re
+
+from . import blocks, bus, calls, contents, expressions, names
+from .symbols import Function, Instance, Items, Named
+
+# Calls like these are given a function so that it won't be called.
+UNSUBSCRIBING = re.compile(
+    r"off|disconnect|discard|un(subscribe|listen|register).*"
+    r"|remove(.*(listener|handler|callback|hotkey)s?)?",
+    re.IGNORECASE,
+)
+
+# These call their function for each item. Any other is taken to call it once.
+REPEATING = {"map", "starmap", "imap", "filter", "reduce", "sorted", "sort", "min", "max"}
+
+
+def follow(trace, node, name, arguments, already_followed):
+    """`name` is that of the outside function, if it has one."""
+    if UNSUBSCRIBING.fullmatch(name or ""):
+        return
+    start = len(trace.steps)
+    for callback in callables_among(trace, arguments.symbols()):
+        if bus.verb_of(trace.program, callback) in trace.program.verbs.announce:
+            trace.warn(node, "can't tell which event is announced here")
+        elif already_followed.isdisjoint(scopes_of(trace.program, callback)):
+            call_later(trace, node, callback, arguments.blurred())
+    if name in REPEATING:
+        blocks.repeat(trace, start, None)
+
+
+def scopes_of(program, callback):
+    return [function.scope for function in names.candidates(program, callback)]
+
+
+def callables_among(trace, symbols):
+    program = trace.program
+    for symbol in symbols:
+        match symbol:
+            case Function():
+                yield symbol
+            case Items(items):
+                yield from callables_among(trace, items)
+            case Instance():
+                method = expressions.attribute(trace, symbol, "__call__")
+                yield from callables_among(trace, [method])
+            case Named(name) if name in program.verbs.announce:
+                yield symbol
+            case Named(name) if name not in program.verbs.subscribe:
+                scopes = [each for each in scopes_of(program, symbol) if not each.is_property()]
+                if any(each in program.relevance for each in scopes):
+                    yield symbol
+
+
+def call_later(trace, node, callback, arguments):
+    """The variables around a callback may have changed by the time that it runs."""
+    current = {}
+    for key, symbol in trace.values.items():
+        match key:
+            case frame, name if name in frame.scope.captured_names:
+                for dictionary in contents.dictionaries_in(symbol):
+                    dictionary.loose_keys |= trace.program.flows.changed_keys({(name, 0)})
+                if name in frame.scope.rebound:
+                    current[key] = symbol
+    trace.values |= {key: contents.either(symbol) for key, symbol in current.items()}
+    calls.call(trace, node, callback, arguments)
+    trace.values |= current
