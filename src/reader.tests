@@ -643,3 +643,24 @@ test "a callback is followed whatever kind of callable it is, and whoever is giv
 test "a callback that's given to map runs for each item" {
   expect mutes("list(map(lambda screen: emit('mic'), screens))") == "unbounded"
 }
+
+test "a call of a function that arrives in the contents, or from a registry, is reported" {
+  code = each(
+    "def f(e): e['reply']()",
+    "def f(done): done()",
+    "def f(): (chosen or hush)()",
+    "def run(name): ACTIONS[name]()\ndef press(): run('brb')\ndef f(): press()",
+  )
+  expect read_lines([code, "on('a', f)"]).warned()
+    == ["1: can't tell which function is called here"]
+}
+
+test "a method that Python calls by itself is reported if it announces" {
+  state = "class State:\n  def {each("__setattr__", "__setitem__")}(self, k, v): emit('changed')"
+  expect read_lines([state]).warned() == ["2: can't tell when Python calls this method"]
+}
+
+test "a method of the contents isn't taken for a dictionary's" {
+  screen = "class Screen:\n  def update(self): emit('mic')\non('x', lambda screen: screen.update())"
+  expect mutes("emit('x', Screen())", screen) == "1"
+}
