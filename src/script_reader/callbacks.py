@@ -47,8 +47,9 @@ def callables_among(trace, symbols):
             case Named(name) if name in program.verbs.announce:
                 yield symbol
             case Named(name) if name not in program.verbs.subscribe:
-                scopes = [each for each in scopes_of(program, symbol) if not each.is_property()]
-                if any(each in program.relevance for each in scopes):
+                scopes = scopes_of(program, symbol)
+                is_property = any(each.is_getter() for each in scopes)
+                if not is_property and any(each in program.relevance for each in scopes):
                     yield symbol
 
 

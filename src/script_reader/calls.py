@@ -4,7 +4,7 @@ import builtins
 import io
 from dataclasses import dataclass, field
 
-from stet import Field
+from stet import Base, Condition, Field
 
 from . import bus, callbacks, conditions, contents, expressions, helpers, names
 from .flows import holders_of, items_of
@@ -35,12 +35,15 @@ def evaluate_call(trace, node):
         callee = expressions.attribute(trace, owner, node.func.attr)
     else:
         owner, callee = UNKNOWN, expressions.evaluate(trace, node.func)
+        if last_name(node.func) == "cls" and isinstance(callee, Instance):
+            callee = callee.scope
 
     arguments = evaluate_arguments(trace, node)
     if isinstance(node.func, ast.Attribute) and node.func.attr in MUTATORS:
         note_mutation(trace, node.func, owner, arguments)
     if isinstance(owner, contents.Dictionary):
         if hasattr(dict, node.func.attr):
+            follow_if_an_object(trace, node, owner, arguments)
             return contents.call_method(trace, owner, node.func.attr, arguments)
         callee = UNKNOWN
     if last_name(node.func) in conditions.AFFIX_TESTS and len(arguments.positional) == 1:
@@ -50,6 +53,12 @@ def evaluate_call(trace, node):
         trace.warn(node, "can't tell which function is called here")
     by_name = Named(last_name(node.func), is_outside=isinstance(node.func, ast.Name))
     return call(trace, node, callee or by_name, arguments)
+
+
+def follow_if_an_object(trace, node, owner, arguments):
+    """A lone parameter may be one of the scripts' objects, with its own `update` or `clear`."""
+    if isinstance(contents.entries_of(trace, owner).base, Base.parameter):
+        call_unknown(trace, node, Named(node.func.attr), arguments)
 
 
 def note_mutation(trace, method, owner, arguments):
@@ -64,14 +73,20 @@ def is_computed(trace, node, owner, callee):
     program = trace.program
     is_own = isinstance(callee, Named) and not callee.is_outside
     name = callee.name if is_own else last_name(node)
+    if isinstance(callee, (Field, Condition, contents.Dictionary, contents.Maybe)):
+        return True
+    if isinstance(callee, Function) and isinstance(node, ast.Attribute):
+        is_settled = isinstance(owner, Instance) and name in owner.attributes
+        return name in program.callback_names and not is_settled and not program.is_verb(name)
     if callee is not UNKNOWN and not is_own or program.is_verb(name):
         return False
     if callee is UNKNOWN and not isinstance(node, ast.Attribute):
-        if name is None or name in trace.frame.scope.bindings:
+        if name is None or program.is_variable(trace.frame.scope, name):
             return True
     if isinstance(node, ast.Name) or isinstance(owner, Scope):
         is_explained = name in program.methods if is_own else hasattr(builtins, name)
-        return name in program.relevance and not is_explained
+        is_stored = is_own and program.attribute_stores[name] > 0
+        return (name in program.relevance or is_stored) and not is_explained
     return name in program.callback_names
 
 
@@ -121,6 +136,7 @@ def call(trace, node, callee, arguments):
         case Scope(is_class=True):
             instance = Instance(callee)
             call(trace, node, expressions.attribute(trace, instance, "__init__"), arguments)
+            call(trace, node, expressions.attribute(trace, instance, "__post_init__"), Arguments())
             return instance
     return call_unknown(trace, node, callee, arguments)
 
@@ -143,14 +159,15 @@ def call_unknown(trace, node, callee, arguments):
     return contents.part_of(*arguments.symbols())
 
 
-def follow_property(trace, node, owner, decorator, arguments):
-    """Reading or setting a property is a call too."""
+def follow_property(trace, node, owner, arguments):
+    """Reading or setting a property is a call too. A setter is given its value."""
     methods = names.candidates(trace.program, Named(node.attr))
-    methods = [method for method in methods if method.scope.has_decorator(decorator)]
+    is_wanted = Scope.is_setter if arguments.positional else Scope.is_getter
+    methods = [method for method in methods if is_wanted(method.scope)]
     if methods and isinstance(owner, Instance):
         classes = names.lineage(trace.program, owner.scope)
         methods = [method for method in methods if method.scope.parent in classes]
-    if decorator == "property":
+    if not arguments.positional:
         methods = [method for method in methods if method.scope in trace.program.relevance]
     if methods:
         follow_guess(trace, node, methods, arguments)

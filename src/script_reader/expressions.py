@@ -21,7 +21,7 @@ def evaluate(trace, node):
         case ast.Attribute(owner, name):
             holder = evaluate(trace, owner)
             if not isinstance(holder, contents.Dictionary):
-                calls.follow_property(trace, node, holder, "property", calls.Arguments())
+                calls.follow_property(trace, node, holder, calls.Arguments())
             return attribute(trace, holder, name)
         case ast.Subscript(owner, key):
             return contents.read_key(trace, evaluate(trace, owner), text_of(evaluate(trace, key)))
@@ -151,7 +151,7 @@ def assign(trace, target, symbol):
         case ast.Attribute(owner, name):
             holder = evaluate(trace, owner)
             set_attribute(trace, holder, name, symbol)
-            calls.follow_property(trace, target, holder, "setter", calls.Arguments([symbol]))
+            calls.follow_property(trace, target, holder, calls.Arguments([symbol]))
         case ast.Subscript(owner, key):
             holder, name = evaluate(trace, owner), text_of(evaluate(trace, key))
             if not isinstance(holder, Instance):

@@ -65,8 +65,14 @@ class Scope:
     def is_method(self):
         return self.is_function and self.parent.is_class and self.name != "<lambda>"
 
-    def is_property(self):
-        return self.has_decorator("property") or self.has_decorator("setter")
+    def is_getter(self):
+        return self.has_decorator("property") or self.has_decorator("cached_property")
+
+    def is_setter(self):
+        return self.has_decorator("setter")
+
+    def is_special(self):
+        return self.name.startswith("__") and self.name.endswith("__")
 
     def is_thread_body(self):
         bases = self.parent.node.bases if self.is_method() and self.name == "run" else []
@@ -108,9 +114,11 @@ class Program:
         self.flows = Flows(self.scopes.values(), verbs)
 
         # The attributes that hold some function, as in `self.on_press = action`.
-        stored = {name for name in self.called_attributes if self.attribute_stores[name]}
-        self.callback_names = stored - self.methods.keys()
-        self.relevance = Relevance(self.scopes.values(), verbs, self.callback_names)
+        fields = [scope.annotated_names() for scope in self.scopes.values() if scope.is_class]
+        self.callback_names = self.called_attributes & set(self.attribute_stores).union(*fields)
+        dispatchers = [scope for scope in self.scopes.values() if self.calls_a_value(scope)]
+        starts = [*verbs.announce, *verbs.subscribe, *self.callback_names, *dispatchers]
+        self.relevance = Relevance(self.scopes.values(), starts)
 
     def index(self, root, parent, file):
         scope = self.scopes[root] = Scope(root, parent, file)
@@ -150,6 +158,25 @@ class Program:
             is_whole = is_alone and keyword.arg in CONTENTS_KEYWORDS
             if not is_whole and not isinstance(keyword.value, ast.Constant):
                 self.nesting_keywords.add(keyword.arg)
+
+    def is_variable(self, scope, name):
+        """Whether a name that's used in this scope is set as the functions run."""
+        while scope.parent and name not in scope.bindings:
+            scope = scope.parent
+        return scope.is_function or (scope.file, name) in self.shared_variables
+
+    def calls_a_value(self, scope):
+        """Whether a function calls something that it has been given, or has looked up."""
+        for node in ast.walk(scope.node) if scope.is_function else []:
+            match node:
+                case ast.Call(ast.Attribute() | ast.Name("cls")):
+                    pass
+                case ast.Call(ast.Name(name)):
+                    if name in scope.bindings or (scope.file, name) in self.shared_variables:
+                        return True
+                case ast.Call():
+                    return True
+        return False
 
     def unless_mutated(self, name, symbol, depth=0):
         if not isinstance(symbol, Items):

@@ -9,19 +9,19 @@ from .syntax import Import, last_name
 
 
 class Relevance:
-    def __init__(self, scopes, verbs, callback_names):
+    def __init__(self, scopes, starts):
+        """`starts` has the names and the scopes that may get to the bus by themselves."""
         self.dependents = defaultdict(set)  # By name or scope, those that it would make relevant.
         self.relevant = set()
         for scope in scopes:
             self.index(scope)
-        for name in [*verbs.announce, *verbs.subscribe, *callback_names]:
-            self.add(name)
+        for start in starts:
+            self.add(start)
 
     def index(self, scope):
         if scope.is_function:
             self.depend(scope, scope.node)
-            is_special = scope.name.startswith("__") and scope.name.endswith("__")
-            self.dependents[scope].add(scope.parent.name if is_special else scope.name)
+            self.dependents[scope].add(scope.parent.name if scope.is_special() else scope.name)
             if scope.is_thread_body():
                 self.dependents[scope].add("start")
             if scope.name == "__init__":  # It may call an inherited one.

@@ -6,6 +6,11 @@ from stet import Edits, Handler, Mention, Scripts, Step, Subscription, Warning
 from . import conditions, contents, decorators, helpers
 from .trace import Frame, Trace
 
+# Python calls the other special methods for operators and the like, which aren't followed.
+FOLLOWED_METHODS = {
+    "__init__", "__post_init__", "__call__", "__enter__", "__exit__", "__aenter__", "__aexit__",
+}
+
 
 def survey(program):
     """What's learned late can affect code that was read early, so this repeats until it settles."""
@@ -72,6 +77,9 @@ class Findings:
         if scope.takes_self():
             helpers.bind_arguments(trace, [scope.parent.any_instance], None)
         helpers.run_body(trace)
+        if scope.is_special() and scope.name not in FOLLOWED_METHODS:
+            if trace.announcements() or trace.listeners:
+                trace.warn(scope.node, "can't tell when Python calls this method")
         self.gather(trace)
         for listener in trace.listeners:
             self.read_handler(listener, listener.subscriber.is_once)
