@@ -664,3 +664,14 @@ test "a method of the contents isn't taken for a dictionary's" {
   screen = "class Screen:\n  def update(self): emit('mic')\non('x', lambda screen: screen.update())"
   expect mutes("emit('x', Screen())", screen) == "1"
 }
+
+test "a helper that's named like the bus isn't taken for it" {
+  helper = each(
+    "def trigger(name): emit('m' + name)",
+    "def trigger(name): switch(name)\ndef switch(name): emit('mic')",
+    "def trigger(name): emit(event='mic', text=name)",
+    "class Alert(Emitter):\n  def trigger(self, name): self.emit('mic')\ntrigger = Alert().trigger",
+  )
+  expect mutes("trigger('ic')", helper) == "1"
+  expect mutes("fire('mic')", "def fire(name): emit(name); emit(name)") == "2"
+}
