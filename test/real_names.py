@@ -42,6 +42,19 @@ def trials():
         code = fill(code, name=name, body=fill(body, bus=bus))
         yield Trial(fill(SCRIPT, code=code, use=f"{fill(use, name=name)}({word})"), grade)
 
+    for name in ["hear", "listen"]:
+        yield Trial(f"""
+def {name}(word): return bus.on('g' + word)
+@{name}('o')
+def handle(): bus.emit('mic')""", EXACT)
+    for name in ["tell", "trigger"]:
+        yield Trial(f"""
+class Hub:
+  def on(self, event, handler): bus.on(event, handler)
+  def emit(self, event): bus.emit(event)
+  def {name}(self, word): self.emit('mic')
+Hub().on('go', lambda: Hub().{name}('hi'))""", EXACT)
+
 
 if __name__ == "__main__":
     try_all(list(trials()))

@@ -3,7 +3,7 @@ from dataclasses import dataclass
 
 from stet import Announcement, Step, Warning
 
-from . import contents, names
+from . import contents, names, verbs
 from .symbols import UNKNOWN, Function, Items, Named, known, text_of
 
 EVENT_KEYWORDS = ("event", "event_name", "event_type", "topic", "name")
@@ -42,6 +42,12 @@ def verb_of(program, callee):
         case Function(scope) if program.is_bus(scope):
             return scope.name
     return None
+
+
+def may_be_a_helper(program, callee):
+    """Whether an unknown object's `trigger`, say, may be a method that only uses the bus."""
+    scopes = [each.scope for each in names.candidates(program, callee)]
+    return any(not program.is_bus(each) and not verbs.calls_its_namesake(each) for each in scopes)
 
 
 def take_event(arguments):

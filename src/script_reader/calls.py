@@ -110,6 +110,8 @@ def evaluate_arguments(trace, node):
 
 def call(trace, node, callee, arguments):
     verb = bus.verb_of(trace.program, callee)
+    if trace.program.is_verb(verb) and bus.may_be_a_helper(trace.program, callee):
+        trace.warn(node, f"can't tell whose {verb}() is called here")
     if verb in trace.program.verbs.announce:
         return bus.announce(trace, node, arguments)
     if verb in trace.program.verbs.subscribe:

@@ -8,6 +8,7 @@ from .flows import Flows, key_of
 from .relevance import Relevance
 from .symbols import UNKNOWN, Instance, Items
 from .syntax import DEFINITIONS, FUNCTIONS, LOOPS, bindings_in, body_of, last_name, own_nodes
+from .verbs import find_bus
 
 # The keywords that mean "these are the contents", as in `emit("scene", data={...})`.
 CONTENTS_KEYWORDS = ("data", "payload")
@@ -95,7 +96,6 @@ class Program:
         self.methods = defaultdict(list)  # Scopes, by name.
         self.defined_names = set()
         self.used_names = set()
-        self.bus_users = set()  # The scopes that name a particular event.
         self.wrappers = defaultdict(set)  # By scope, as each definition is read.
         self.edited_keys = defaultdict(set)  # By event, the keys that its handlers change in place.
         self.constants = {}  # A cache, by scope and name.
@@ -112,6 +112,7 @@ class Program:
 
         self.modules = [self.index(tree, None, file) for file, tree in trees.items()]
         self.flows = Flows(self.scopes.values(), verbs)
+        self.bus_scopes = find_bus(self.scopes.values(), verbs)
 
         # The attributes that hold some function, as in `self.on_press = action`.
         fields = [scope.annotated_names() for scope in self.scopes.values() if scope.is_class]
@@ -138,20 +139,13 @@ class Program:
                     self.attribute_stores[name] += 1
                 case ast.Call(ast.Name("setattr"), [_, name, _]) if key_of(name):
                     self.attribute_stores[key_of(name)] += 1
-                case ast.Call(callee) if self.is_verb(last_name(callee)):
-                    self.index_bus_call(node, scope)
+                case ast.Call(callee) if last_name(callee) in self.verbs.announce:
+                    self.index_announcement(node)
                 case _ if isinstance(node, DEFINITIONS):
                     self.index(node, scope, file)
         return scope
 
-    def index_bus_call(self, call, scope):
-        # A bus may announce events of its own, such as "new_listener".
-        is_own = ast.unparse(call.func) in (scope.name, f"self.{last_name(call.func)}")
-        if call.args and not is_own:
-            if scope.bindings.keys().isdisjoint(map(last_name, ast.walk(call.args[0]))):
-                self.bus_users.add(scope)
-        if last_name(call.func) not in self.verbs.announce:
-            return
+    def index_announcement(self, call):
         self.most_positions = max(self.most_positions, len(call.args) - 1)
         is_alone = len(call.args) + len(call.keywords) == 2
         for keyword in call.keywords:
@@ -189,8 +183,7 @@ class Program:
         return name in self.verbs.announce or name in self.verbs.subscribe
 
     def is_bus(self, scope):
-        """Whether a function is one of the bus's own, and not just a helper with such a name."""
-        return self.is_verb(scope.name) and scope not in self.bus_users
+        return scope in self.bus_scopes
 
     def is_inside_bus(self, scope):
         return scope is not None and (self.is_bus(scope) or self.is_inside_bus(scope.parent))
