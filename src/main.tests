@@ -102,6 +102,16 @@ test "bad input is refused with its reason" with scenarios {
   })
 }
 
+test "an event isn't said to be missing without the places that can't be read" with scenarios {
+  with_tool(() => {
+    write_file("b.py", "on('a', actions[0])\non('scene.*', lambda: 1)")
+    expect run_command("a b.py") == refusal(
+      `found no mention of "a", but some places can't be read, such as b.py:1: can't tell which `
+        + "handler is subscribed here. Their events are: scene.*"
+    )
+  })
+}
+
 test "a reader that goes away ends the tool with 141" with scenarios {
   with_tool(() => {
     process = start_command("button show")

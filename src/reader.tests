@@ -675,3 +675,24 @@ test "a helper that's named like the bus isn't taken for it" {
   expect mutes("trigger('ic')", helper) == "1"
   expect mutes("fire('mic')", "def fire(name): emit(name); emit(name)") == "2"
 }
+
+test "a function that's given to a subscribing decorator isn't its handler" {
+  found = read_lines([
+    "def is_live(e): return live",
+    "@on('a', {each("", "check=")}is_live)",
+    "def f(e): 1",
+  ])
+  expect found.listeners() == ["a f"]
+}
+
+test "a filter that can't be read may guard a loop" {
+  expect verdict("emit('go')", "@on('go', when=obs.is_idle)") == :guarded
+}
+
+test "subscriptions that aren't all counted are reported" {
+  expect read_lines(["on('a', lambda: 1, lambda: 2)"]).warned()
+    == ["1: can't tell which handler is subscribed here"]
+  expect read_lines(["def wire(n):", "  on('a', lambda: 1)", "  if n: wire(n - 1)", "wire(2)"])
+      .warned()
+    == ["2: a loop subscribes this on each round, but it's counted once"]
+}
