@@ -40,7 +40,8 @@ class Bus:
     def __init__(self):
         self.handlers = defaultdict(list)
 
-    def on(self, event, *handlers):
+    def on(self, event, *handlers, **options):
+        """Its options, such as a filter, never turn an event away."""
         self.handlers[event] += handlers
         return handlers[0] if handlers else lambda handler: self.on(event, handler)
 
