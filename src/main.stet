@@ -73,7 +73,12 @@ fn map_cascade(options: Options) -> Text {
       "Their events are: {events.join(", ")}"
     }
 
-    fail BadInput { message: "the scripts never mention \"{options.event}\". {hint}" }
+    doubt = match found.warnings.first() {
+      some(each) => ". But some places can't be read, such as {each.place}: {each.message}"
+      none => ""
+    }
+
+    fail BadInput { message: "the scripts never mention \"{options.event}\". {hint}{doubt}" }
   }
 
   report.write(found, options.event, known)

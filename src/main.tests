@@ -92,8 +92,12 @@ test "bad input is refused with its reason" with scenarios {
     expect run_command("button x") == refusal(`"x": no such file or folder`)
     expect run_command("button show/notes") == refusal("found no Python scripts")
     expect run_command("button show/.venv") == refusal("show/.venv/bad.py:1: '(' was never closed")
-    expect run_command("buton show")
-      == refusal(`the scripts never mention "buton". Their events are: button, lihgts, mic, ping`)
+    expect run_command("buton show") == refusal(
+      `the scripts never mention "buton". Their events are: button, lihgts, mic, ping. But some `
+        + "places can't be read, such as show/a.py:8: can't tell which event is announced here"
+    )
+    write_file("b.py", "emit('a')")
+    expect run_command("b b.py") == refusal(`the scripts never mention "b". Their events are: a`)
     expect run_command("mic show --with on") == refusal(`--with needs FIELD=VALUE, but got "on"`)
     expect run_command("mic show -w a=1 -w a=2") == refusal(`--with gives "a" twice`)
     expect run_command("mic show --announce x --subscribe x")
@@ -106,8 +110,8 @@ test "an event isn't said to be missing without the places that can't be read" w
   with_tool(() => {
     write_file("b.py", "on('a', actions[0])\non('scene.*', lambda: 1)")
     expect run_command("a b.py") == refusal(
-      `found no mention of "a", but some places can't be read, such as b.py:1: can't tell which `
-        + "handler is subscribed here. Their events are: scene.*"
+      `the scripts never mention "a". Their events are: scene.*. But some places can't be read, `
+        + "such as b.py:1: can't tell which handler is subscribed here"
     )
   })
 }

@@ -56,9 +56,7 @@ def run_loop(trace, node, begin_round, times):
     trace.land(trace.take_exits(start, ast.Continue))
     if goes_round_after_announcing(trace, start):
         repeat(trace, start, times)
-    for listener in trace.listeners[before.listeners:]:
-        message = "a loop subscribes this on each round, but it's counted once"
-        trace.warnings.add(Warning(listener.subscriber.place, message))
+    warn_of_subscriptions(trace, before)
 
     breaks = trace.take_exits(start, ast.Break)
     if breaks and node.orelse:  # A later round may break, and so skip the else.
@@ -90,6 +88,18 @@ def repeat(trace, start, times):
             case Step.announce(each) if each.times:
                 total = each.times * times if times and each.times * times <= MAX_TIMES else None
                 trace.steps[at] = Step.announce(each._replace(times=total))
+
+
+def warn_of_subscriptions(trace, before):
+    for listener in trace.listeners[before.listeners:]:
+        message = "a loop subscribes this on each round, but it's counted once"
+        trace.warnings.add(Warning(listener.subscriber.place, message))
+
+
+def repeat_freely(trace, before):
+    """Lets all that's been done since the checkpoint happen any number of times."""
+    repeat(trace, before.steps, None)
+    warn_of_subscriptions(trace, before)
 
 
 def run_comprehension(trace, node):

@@ -4,7 +4,7 @@ from dataclasses import dataclass
 from stet import Announcement, Step, Warning
 
 from . import contents, names, verbs
-from .symbols import UNKNOWN, Function, Items, Named, known, text_of
+from .symbols import UNKNOWN, Function, Items, Known, Named, known, text_of
 
 EVENT_KEYWORDS = ("event", "event_name", "event_type", "topic", "name")
 FILTER_KEYWORDS = ("when", "where", "condition", "filter", "predicate")
@@ -17,6 +17,7 @@ class Subscriber:
     events: tuple
     place: object
     filters: tuple  # Functions of the event, which all have to return true.
+    has_unreadable_filter: bool
     is_once: bool
 
     def missing_handler(self):
@@ -81,8 +82,9 @@ def announce(trace, node, arguments):
 
 
 def subscribe(trace, node, verb, arguments):
-    filters = [arguments.keywords.pop(keyword, UNKNOWN) for keyword in FILTER_KEYWORDS]
-    filters = tuple(each for each in filters if isinstance(each, Function))
+    tests = [arguments.keywords.pop(name) for name in FILTER_KEYWORDS if name in arguments.keywords]
+    filters = tuple(each for each in tests if isinstance(each, Function))
+    is_unreadable = any(not isinstance(each, (Function, Known)) for each in tests)
     is_once = verb == "once" or arguments.keywords.get("once") == known(True)
     first = take_event(arguments)
     events = [text_of(each) for each in (first.symbols if isinstance(first, Items) else [first])]
@@ -95,13 +97,17 @@ def subscribe(trace, node, verb, arguments):
     if not events:
         return UNKNOWN
 
-    subscriber = Subscriber(events, trace.place(node), filters, is_once)
+    subscriber = Subscriber(events, trace.place(node), filters, is_unreadable, is_once)
     trace.unattached.append(subscriber)
-    for symbol in arguments.symbols():
-        match names.candidates(trace.program, symbol):
-            case [handler]:
-                return attach(trace, subscriber, handler)
-    return subscriber
+    if node in trace.program.decorators:  # Its handler is the function below it.
+        return subscriber
+
+    choices = [names.candidates(trace.program, symbol) for symbol in arguments.symbols()]
+    handlers = [each[0] for each in choices if len(each) == 1]
+    others = [each for each in arguments.positional if not isinstance(each, Known)]
+    if handlers and (len(handlers) > 1 or len(others) > 1 or arguments.spreads):
+        trace.warnings.add(subscriber.missing_handler())
+    return attach(trace, subscriber, handlers[0]) if handlers else subscriber
 
 
 def attach(trace, subscriber, handler):

@@ -19,14 +19,14 @@ def follow(trace, node, name, arguments, already_followed):
     """`name` is that of the outside function, if it has one."""
     if UNSUBSCRIBING.fullmatch(name or ""):
         return
-    start = len(trace.steps)
+    before = trace.checkpoint() if name in REPEATING else None
     for callback in callables_among(trace, arguments.symbols()):
         if bus.verb_of(trace.program, callback) in trace.program.verbs.announce:
             trace.warn(node, "can't tell which event is announced here")
         elif already_followed.isdisjoint(scopes_of(trace.program, callback)):
             call_later(trace, node, callback, arguments.blurred())
-    if name in REPEATING:
-        blocks.repeat(trace, start, None)
+    if before:
+        blocks.repeat_freely(trace, before)
 
 
 def scopes_of(program, callback):

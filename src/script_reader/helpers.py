@@ -77,11 +77,11 @@ def quiet_key(trace, function, arguments):
 
 def write_recursion(trace, function, arguments):
     """Writes each function once, for any arguments, and lets it all repeat without limit."""
-    start = len(trace.steps)
+    before = trace.checkpoint()
     trace.recursive_calls = set()
     follow(trace, function, arguments)
     trace.recursive_calls = None
-    blocks.repeat(trace, start, None)
+    blocks.repeat_freely(trace, before)
     return UNKNOWN
 
 

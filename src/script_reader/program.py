@@ -96,6 +96,7 @@ class Program:
         self.methods = defaultdict(list)  # Scopes, by name.
         self.defined_names = set()
         self.used_names = set()
+        self.decorators = set()  # Their expressions.
         self.wrappers = defaultdict(set)  # By scope, as each definition is read.
         self.edited_keys = defaultdict(set)  # By event, the keys that its handlers change in place.
         self.constants = {}  # A cache, by scope and name.
@@ -124,6 +125,7 @@ class Program:
     def index(self, root, parent, file):
         scope = self.scopes[root] = Scope(root, parent, file)
         self.defined_names.add(scope.name)
+        self.decorators.update(getattr(root, "decorator_list", []))
         if scope.is_method():
             self.methods[scope.name].append(scope)
             if scope.is_thread_body():

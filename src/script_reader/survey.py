@@ -57,6 +57,8 @@ def write_gates(trace, listener, is_once):
         node = function.scope.node
         source = node.body if isinstance(node, ast.Lambda) else node.name
         refusals += trace.branch(condition, source)
+    if listener.subscriber.has_unreadable_filter:
+        refusals += trace.branch(conditions.OPAQUE, "its filter lets it run")
     if is_once:
         refusals += trace.branch(conditions.OPAQUE, "it hasn't run before")
     return refusals + decorators.write_guards(trace, listener.function)
