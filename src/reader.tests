@@ -696,3 +696,10 @@ test "subscriptions that aren't all counted are reported" {
       .warned()
     == ["2: a loop subscribes this on each round, but it's counted once"]
 }
+
+test "a dictionary isn't confused with the keywords or the parameters beside it" {
+  forced = "@on('x')\ndef f(e, force=False):\n  if e['force']: emit('mic')"
+  expect mutes("emit('x', \{'force': True}, force=False)", forced) == "1"
+  loud = "@on('x')\ndef f(e, quiet=False):\n  if not quiet: emit('mic')"
+  expect mutes("emit('x', \{'quiet': True})", loud) == "1"
+}
