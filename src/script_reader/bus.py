@@ -69,6 +69,8 @@ def announce(trace, node, arguments):
     else:
         entries = contents.announced_entries(trace, arguments)
         payload = contents.payload_of(trace, entries)
+        if len(arguments.positional) == 1:
+            trace.program.bundles[event].add(contents.bundle_of(trace, arguments))
         trace.add(Step.announce(Announcement(event, payload, 1, trace.place(node))))
         if keys := trace.program.edited_keys.get(event):
             by_position = {f"#{at}": each for at, each in enumerate(arguments.positional, 1)}

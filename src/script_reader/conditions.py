@@ -3,14 +3,11 @@ import ast
 
 from stet import Base, Comparison, Condition, Term
 
-from .contents import Dictionary, entries_of, term_of
+from .contents import Dictionary, entries_of, is_contents, term_of
 from .symbols import Items, Known, known, text_of
 
 OPAQUE = Condition.truthy(Term.opaque)
 AFFIX_TESTS = {"startswith": Comparison.starts_with, "endswith": Comparison.ends_with}
-
-# In `"brb" in x`, only its name tells whether a lone parameter is the contents or a text.
-CONTENTS_NAMES = ("e", "ev", "evt", "event", "payload")
 
 
 def truth(trace, symbol):
@@ -67,6 +64,4 @@ def membership(trace, item, container):
         return truth(trace, known(True)) if isinstance(own[key], Known) else OPAQUE
     if entries.base == Base.empty:
         return truth(trace, known(False))
-    if entries.base == Base.received or entries.base in map(Base.parameter, CONTENTS_NAMES):
-        return Condition.has_key(key)
-    return OPAQUE
+    return Condition.has_key(key) if is_contents(entries) else OPAQUE

@@ -8,6 +8,8 @@ from .flows import items_of
 from .program import CONTENTS_KEYWORDS
 from .symbols import UNKNOWN, Items, Known, known, text_of
 
+CONTENTS_NAMES = ("e", "ev", "evt", "event", "payload")
+
 
 @dataclass(frozen=True)
 class Entries:
@@ -219,6 +221,40 @@ def announced_entries(trace, arguments):
     return entries
 
 
+@dataclass(frozen=True)
+class Bundle:
+    """An announcement of one value and any keywords. Among its names, None stands for any."""
+
+    keys: frozenset  # The value's own, which are listed with the keywords.
+    keywords: frozenset
+    is_dictionary: bool  # Whether the value surely is one.
+
+    def fits(self, first, required):
+        """Whether a function could take the value itself as its first parameter."""
+        return first not in self.keys and (None in self.keywords or required <= self.keywords)
+
+    def may_confuse(self, parameter):
+        return parameter not in self.keywords and not self.keys.isdisjoint([parameter, None])
+
+
+def names_in(entries):
+    return frozenset([*dict(entries.pairs), *([] if entries.base == Base.empty else [None])])
+
+
+def bundle_of(trace, arguments):
+    [value], keywords = arguments.positional, names_in(gather(trace, [], arguments))
+    if not isinstance(value, Dictionary):
+        return Bundle(frozenset(), keywords, False)
+    entries = entries_of(trace, value)
+    is_dictionary = is_contents(entries) or not isinstance(entries.base, Base.parameter)
+    return Bundle(names_in(entries), keywords, is_dictionary)
+
+
+def is_contents(entries):
+    """Only its name tells whether a lone parameter is all of the contents or one field."""
+    return entries.base == Base.received or entries.base in map(Base.parameter, CONTENTS_NAMES)
+
+
 def looks_into(node, name):
     """Whether a function treats its parameter as a record with fields."""
     methods = {each.func for each in ast.walk(node) if isinstance(each, ast.Call)}
@@ -241,36 +277,52 @@ def default_of(expression):
     return known(expression.value) if isinstance(expression, ast.Constant) else UNKNOWN
 
 
-def receive(trace, bound_count):
+def receive(trace, bound_count, event):
     """Binds the current function's parameters, after the first few, to an event's contents."""
     node = trace.frame.scope.node
     positional, defaults = trace.frame.scope.parameters()
     positional = positional[bound_count:]
     keyword_only = [parameter.arg for parameter in node.args.kwonlyargs]
+    first, others = positional[0] if positional else None, positional[1:] + keyword_only
+    is_alone = not others and not node.args.kwarg and not node.args.vararg
+    required = set(others) - defaults.keys()
 
-    if positional and all(name in defaults for name in positional[1:] + keyword_only):
-        first = positional[0]
+    # A dictionary's keys are listed with the keywords, but this function may tell them apart.
+    bundles = trace.program.bundles_of(event) if first and not is_alone else []
+    bundles = [each for each in bundles if each.fits(first, required)]
+
+    if first and not required:
         if looks_into(node, first):
             if first not in trace.program.nesting_keywords:
-                return receive_whole(trace, first, Base.received)
-        elif positional + keyword_only == [first] and not node.args.kwarg and not node.args.vararg:
-            return receive_whole(trace, first, Base.parameter(first))
+                keywords = {name for each in bundles for name in each.keywords}
+                return receive_whole(trace, first, Entries(Base.received).in_doubt(keywords))
+        elif is_alone:
+            return receive_whole(trace, first, Entries(Base.parameter(first)))
 
     rest = Entries(Base.received)
+    positional_only = [parameter.arg for parameter in node.args.posonlyargs]
     for at, name in enumerate(positional, 1):
         # The first parameter may be all of the contents, so its default says nothing.
         fallback = value_of(default_of(defaults.get(name))) if at > 1 else None
-        trace.bind(name, Field(name, f"#{at}", fallback))
+        trace.bind(name, Field(f"#{at}" if name in positional_only else name, f"#{at}", fallback))
         rest = rest.with_key(name, UNKNOWN).with_key(f"#{at}", UNKNOWN)
     for name in keyword_only:
         trace.bind(name, Field(name, None, value_of(default_of(defaults.get(name)))))
         rest = rest.with_key(name, UNKNOWN)
     if node.args.vararg:
         rest = rest.in_doubt([f"#{at + 1}" for at in range(trace.program.most_positions)])
+
+    for bundle in bundles:
+        rest = rest.in_doubt(bundle.keys)
+        for name in filter(bundle.may_confuse, others):
+            trace.bind(name, UNKNOWN)
+    if any(each.is_dictionary for each in bundles):
+        trace.received = Dictionary(trace, Entries(Base.received))
+        trace.bind(first, either(trace.received))
     if node.args.kwarg:
         trace.bind(node.args.kwarg.arg, Dictionary(trace, rest))
 
 
-def receive_whole(trace, name, base):
-    trace.received = Dictionary(trace, Entries(base))
+def receive_whole(trace, name, entries):
+    trace.received = Dictionary(trace, entries)
     trace.bind(name, trace.received)

@@ -99,6 +99,8 @@ class Program:
         self.decorators = set()  # Their expressions.
         self.wrappers = defaultdict(set)  # By scope, as each definition is read.
         self.edited_keys = defaultdict(set)  # By event, the keys that its handlers change in place.
+        self.bundles = defaultdict(set)  # By event.
+        self.bundled_events = set()  # Those whose bundles matter to some handler.
         self.constants = {}  # A cache, by scope and name.
         self.lineages, self.families = {}, {}  # Caches, by class.
 
@@ -190,6 +192,11 @@ class Program:
     def is_inside_bus(self, scope):
         return scope is not None and (self.is_bus(scope) or self.is_inside_bus(scope.parent))
 
+    def bundles_of(self, event):
+        self.bundled_events.add(event)
+        return self.bundles[event]
+
     def learned(self):
-        """Returns how many facts about edits and decorators have been learned by reading."""
-        return sum(map(len, [*self.edited_keys.values(), *self.wrappers.values()]))
+        """Returns how many facts about edits, decorators and bundles reading has turned up."""
+        bundles = [self.bundles[event] for event in self.bundled_events]
+        return sum(map(len, [*self.edited_keys.values(), *self.wrappers.values(), *bundles]))

@@ -36,13 +36,13 @@ def read_all(program):
     return findings
 
 
-def deliver(trace, function):
+def deliver(trace, function, event):
     """Runs a function on the event's contents, and returns its result."""
     scope = function.scope
     trace.enter(Frame(scope, function.frame))
     bound = function.bound or ([scope.parent.any_instance] if scope.takes_self() else [])
     helpers.bind_arguments(trace, bound, None)
-    contents.receive(trace, len(bound))
+    contents.receive(trace, len(bound), event)
     return helpers.run_body(trace)
 
 
@@ -51,7 +51,7 @@ def write_gates(trace, listener, is_once):
     refusals = []
     for function in listener.subscriber.filters:
         before = trace.checkpoint()
-        condition = conditions.truth(trace, deliver(trace, function))
+        condition = conditions.truth(trace, deliver(trace, function, listener.event))
         if not trace.announcements(before.steps) and not trace.edited_keys:
             trace.drop_steps(before)
         node = function.scope.node
@@ -100,7 +100,7 @@ class Findings:
         trace.values |= listener.captured
         refusals = write_gates(trace, listener, is_once)
         decorators.warn_of_wrappers(trace, listener.function)
-        deliver(trace, listener.function)
+        deliver(trace, listener.function, listener.event)
         trace.land(refusals + trace.exits)
         if Step.work not in trace.steps and not trace.announcements():
             trace.add(Step.work)  # Even an empty handler runs.
