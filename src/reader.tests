@@ -703,3 +703,19 @@ test "a dictionary isn't confused with the keywords or the parameters beside it"
   loud = "@on('x')\ndef f(e, quiet=False):\n  if not quiet: emit('mic')"
   expect mutes("emit('x', \{'quiet': True})", loud) == "1"
 }
+
+test "a handler is left out if its test is in an expression" {
+  body = each("e['name'] == NAME and duck()", "duck() if e['name'] == NAME else None")
+  expect runs_of("handle", "{each("", "return ")}{body}", "NAME = 'live'") == "0"
+  expect runs_of("handle", body, "NAME = 'brb'") == "1"
+}
+
+test "another function's global doesn't hide a variable of the same name" {
+  body = "name = e['name']\nif name == 'live': go_live()"
+  expect runs_of("handle", body, "def rename(to): global name; name = to") == "0"
+}
+
+test "an Enum's member is itself" {
+  scenes = "class Scene(Enum): BRB = 1\non('x', lambda s: s is not Scene.BRB and emit('mic'))"
+  expect mutes("emit('x', Scene.BRB)", scenes) == "0"
+}
