@@ -81,7 +81,7 @@ def is_computed(trace, node, owner, callee):
     if callee is not UNKNOWN and not is_own or program.is_verb(name):
         return False
     if callee is UNKNOWN and not isinstance(node, ast.Attribute):
-        if name is None or program.is_variable(trace.frame.scope, name):
+        if name is None or trace.frame.scope.is_variable(name):
             return True
     if isinstance(node, ast.Name) or isinstance(owner, Scope):
         is_explained = name in program.methods if is_own else hasattr(builtins, name)

@@ -4,7 +4,7 @@ import ast
 from stet import Base, Comparison, Condition, Term
 
 from .contents import Dictionary, entries_of, is_contents, term_of
-from .symbols import Items, Known, known, text_of
+from .symbols import Items, Known, Member, known, text_of
 
 OPAQUE = Condition.truthy(Term.opaque)
 AFFIX_TESTS = {"startswith": Comparison.starts_with, "endswith": Comparison.ends_with}
@@ -34,6 +34,8 @@ def compared_to_any(trace, left, comparison, right):
 def operation(trace, left, operator, right):
     match operator:
         case ast.Eq():
+            return compared(trace, left, Comparison.equal, right)
+        case ast.Is() if any(isinstance(x, Member) and x.only_equals_itself for x in (left, right)):
             return compared(trace, left, Comparison.equal, right)
         case ast.Is():
             return compared(trace, left, Comparison.same, right)

@@ -1,7 +1,7 @@
 """Works out what an expression stands for, and records whatever it announces on the way."""
 import ast
 
-from stet import Condition
+from stet import Condition, Step
 
 from . import blocks, calls, conditions, contents, names
 from .flows import holders_of
@@ -9,6 +9,8 @@ from .symbols import UNKNOWN, Function, Instance, Items, Known, Named, known, te
 
 
 def evaluate(trace, node):
+    if node in trace.actions:
+        trace.add(Step.work)
     match node:
         case None:
             return known(None)
@@ -137,7 +139,7 @@ def function(trace, node):
 
 def assign(trace, target, symbol):
     scope = trace.frame.scope
-    if isinstance(target, (ast.Attribute, ast.Subscript)) or is_global(trace, target):
+    if isinstance(target, (ast.Attribute, ast.Subscript)) or is_global(scope, target):
         contents.share(trace, symbol, holders_of(scope, target))
     match target:
         case ast.Name(name):
@@ -158,11 +160,9 @@ def assign(trace, target, symbol):
                 set_attribute(trace, holder, name, symbol)
 
 
-def is_global(trace, target):
-    scope = trace.frame.scope
-    return isinstance(target, ast.Name) and (
-        not scope.is_function or (scope.file, target.id) in trace.program.shared_variables
-    )
+def is_global(scope, target):
+    is_name = isinstance(target, ast.Name)
+    return is_name and (not scope.is_function or target.id in scope.shared_names)
 
 
 def set_attribute(trace, owner, name, symbol):

@@ -12,20 +12,16 @@ from .trace import Trace
 
 
 def look_up(trace, name):
-    program, scope = trace.program, trace.frame.scope
-    if (scope.file, name) in program.shared_variables:
+    scope = trace.frame.scope.holder_of(name)
+    if name in scope.shared_names:
         return UNKNOWN
-    while name not in scope.bindings and scope.parent:
-        scope = scope.parent
-        while scope.is_class:  # A method can't see its class's names.
-            scope = scope.parent
 
     frame = trace.frame
     while frame and frame.scope is not scope:
         frame = frame.parent
     if (frame, name) in trace.values:
         return trace.values[frame, name]
-    return constant(program, scope, name)
+    return constant(trace.program, scope, name)
 
 
 def lasting(program, name, symbol):
@@ -65,7 +61,7 @@ def resolve(program, scope, name):
                 return module
             return attribute(program, scope, module, source.member)
         case [ast.expr() as value]:
-            if program.attribute_stores[name] or (scope.file, name) in program.shared_variables:
+            if program.attribute_stores[name] or name in scope.shared_names:
                 return UNKNOWN
             symbol = as_member(scope, name, expressions.evaluate(Trace(program, scope), value))
             module_names = [] if scope.parent else [scope.file, *module_path(scope)[-1:]]
@@ -79,7 +75,7 @@ def as_member(scope, name, symbol):
     if isinstance(symbol, Member) or not any(base.endswith("Enum") for base in bases):
         return symbol
     if bases == ["Enum"]:
-        return Member(f"{scope.name}.{first_name_of(scope, name)}", str, symbol)
+        return Member(f"{scope.name}.{first_name_of(scope, name)}", str, symbol, True)
     return Member(symbol.value, symbol.kind, symbol) if isinstance(symbol, Known) else UNKNOWN
 
 

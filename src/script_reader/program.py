@@ -33,6 +33,10 @@ class Scope:
         self.rebound = {name for name, values in self.bindings.items() if len(values) > 1}
         self.rebound.update(name for name, _ in bindings_in(loops))
 
+        # The names that it, or a function inside it, declares as `global` or `nonlocal`.
+        declared = [each for each in ast.walk(node) if isinstance(each, (ast.Global, ast.Nonlocal))]
+        self.shared_names = {name for each in declared for name in each.names}
+
         # The names that the functions inside a function use.
         inner = [each for each in own_nodes(body_of(node)) if isinstance(each, DEFINITIONS)]
         used = [last_name(each) for top in inner if self.is_function for each in ast.walk(top)]
@@ -42,6 +46,33 @@ class Scope:
         kinds = set(map(type, own_nodes(body_of(node))))
         self.is_generator = ast.Yield in kinds or ast.YieldFrom in kinds
         self.is_plain = not self.is_generator and not getattr(node, "decorator_list", [])
+
+    def holder_of(self, name):
+        """Returns the scope whose variable the name is, when it's used in this one."""
+        scope = self
+        while name not in scope.bindings and scope.parent:
+            scope = scope.parent
+            while scope.is_class:  # A method can't see its class's names.
+                scope = scope.parent
+        return scope
+
+    def is_variable(self, name):
+        """Whether a name that's used in this scope is set as the functions run."""
+        holder = self.holder_of(name)
+        return holder.is_function or name in holder.shared_names
+
+    def calls_a_value(self):
+        """Whether a function calls something that it has been given, or has looked up."""
+        for node in ast.walk(self.node) if self.is_function else []:
+            match node:
+                case ast.Call(ast.Attribute() | ast.Name("cls")):
+                    pass
+                case ast.Call(ast.Name(name)):
+                    if name in self.bindings or name in self.holder_of(name).shared_names:
+                        return True
+                case ast.Call():
+                    return True
+        return False
 
     def statements(self):
         return [ast.Return(self.node.body)] if isinstance(self.node, ast.Lambda) else self.node.body
@@ -105,7 +136,6 @@ class Program:
         self.lineages, self.families = {}, {}  # Caches, by class.
 
         # These go by name alone, so they err toward treating a value as one that changes.
-        self.shared_variables = set()  # (file, name), for each `global` and `nonlocal`
         self.attribute_stores = Counter()
         self.called_attributes = set()
 
@@ -120,7 +150,7 @@ class Program:
         # The attributes that hold some function, as in `self.on_press = action`.
         fields = [scope.annotated_names() for scope in self.scopes.values() if scope.is_class]
         self.callback_names = self.called_attributes & set(self.attribute_stores).union(*fields)
-        dispatchers = [scope for scope in self.scopes.values() if self.calls_a_value(scope)]
+        dispatchers = [scope for scope in self.scopes.values() if scope.calls_a_value()]
         starts = [*verbs.announce, *verbs.subscribe, *self.callback_names, *dispatchers]
         self.relevance = Relevance(self.scopes.values(), starts)
 
@@ -137,8 +167,6 @@ class Program:
             if isinstance(node, ast.Call) and isinstance(node.func, ast.Attribute):
                 self.called_attributes.add(node.func.attr)
             match node:
-                case ast.Global(names) | ast.Nonlocal(names):
-                    self.shared_variables.update((file, name) for name in names)
                 case ast.Attribute(_, name, ast.Store() | ast.Del()):
                     self.attribute_stores[name] += 1
                 case ast.Call(ast.Name("setattr"), [_, name, _]) if key_of(name):
@@ -156,25 +184,6 @@ class Program:
             is_whole = is_alone and keyword.arg in CONTENTS_KEYWORDS
             if not is_whole and not isinstance(keyword.value, ast.Constant):
                 self.nesting_keywords.add(keyword.arg)
-
-    def is_variable(self, scope, name):
-        """Whether a name that's used in this scope is set as the functions run."""
-        while scope.parent and name not in scope.bindings:
-            scope = scope.parent
-        return scope.is_function or (scope.file, name) in self.shared_variables
-
-    def calls_a_value(self, scope):
-        """Whether a function calls something that it has been given, or has looked up."""
-        for node in ast.walk(scope.node) if scope.is_function else []:
-            match node:
-                case ast.Call(ast.Attribute() | ast.Name("cls")):
-                    pass
-                case ast.Call(ast.Name(name)):
-                    if name in scope.bindings or (scope.file, name) in self.shared_variables:
-                        return True
-                case ast.Call():
-                    return True
-        return False
 
     def unless_mutated(self, name, symbol, depth=0):
         if not isinstance(symbol, Items):

@@ -12,26 +12,46 @@ def run(trace, statements):
     for statement in statements:
         if not trace.is_live:
             return
-        if is_work(trace, statement):
+        if isinstance(statement, (ast.Expr, ast.Return)) and not is_docstring(statement):
+            trace.actions.update(actions_in(trace, statement.value))
+        elif is_work(trace, statement):
             trace.add(Step.work)
         run_one(trace, statement)
 
 
-def is_work(trace, node):
-    """Whether a statement itself does more than look at the event and turn it away."""
+def actions_in(trace, node):
+    """Returns the parts of a statement's expression that do more than test or turn away."""
     match node:
-        case ast.Expr(ast.Constant(str())) | ast.Return(None | ast.Constant(None | False)):
-            return False
-        case ast.Assign() | ast.AnnAssign():
-            return any(has_effect(trace, each) for each in ast.walk(node))
-    return isinstance(node, (ast.Expr, ast.Return, ast.AugAssign, ast.Delete, ast.Pass))
+        case None | ast.Constant(None | False):
+            return []
+        case ast.IfExp(_, yes, no):
+            return actions_in(trace, yes) + actions_in(trace, no)
+        case ast.BoolOp(_, [*tests, last]):
+            acting = [each for each in tests if has_effects(trace, each)]
+            return [action for each in [*acting, last] for action in actions_in(trace, each)]
+    return [node]
+
+
+def is_docstring(node):
+    return isinstance(node, ast.Expr) and isinstance(getattr(node.value, "value", None), str)
+
+
+def is_work(trace, node):
+    """Whether any other statement does more than look at the event and turn it away."""
+    if isinstance(node, (ast.Assign, ast.AnnAssign)):
+        return has_effects(trace, node)
+    return isinstance(node, (ast.AugAssign, ast.Delete, ast.Pass))
+
+
+def has_effects(trace, node):
+    return any(has_effect(trace, each) for each in ast.walk(node))
 
 
 def has_effect(trace, node):
     match node:
         case ast.Name(name, ast.Store()):
-            return (trace.frame.scope.file, name) in trace.program.shared_variables
-        case ast.Call(ast.Attribute(_, "get")):
+            return name in trace.frame.scope.shared_names
+        case ast.Call(ast.Attribute(_, "get" | "startswith" | "endswith")):
             return False
         case ast.Attribute(ctx=ast.Store()) | ast.Subscript(ctx=ast.Store()):
             return True

@@ -20,6 +20,7 @@ class Member(Known):
     """A member of an Enum. If it only equals itself, it's known by a text such as "Scene.BRB"."""
 
     inner: object  # The symbol for its `.value`.
+    only_equals_itself: bool = False
 
 
 @dataclass(frozen=True)

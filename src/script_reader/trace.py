@@ -56,6 +56,7 @@ class Trace:
         self.program = program
         self.is_handler = is_handler
         self.steps = []
+        self.actions = set()  # The expressions that are work wherever they're evaluated.
         self.values = {}  # Each variable's symbol, by its frame and name.
         self.writes = []  # The keys of `values`, each time that one is set.
         self.is_live = True  # False just after a jump, where nothing can arrive.
