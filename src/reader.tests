@@ -719,3 +719,19 @@ test "an Enum's member is itself" {
   scenes = "class Scene(Enum): BRB = 1\non('x', lambda s: s is not Scene.BRB and emit('mic'))"
   expect mutes("emit('x', Scene.BRB)", scenes) == "0"
 }
+
+test "a condition that's built up over a long list can be read" {
+  words = List.filled_by(300, n => "'w{n}'").join(", ")
+  expect mutes("ok = True\nfor w in [{words}]: ok = ok and w not in e['name']\nif ok: emit('mic')")
+    == "1"
+}
+
+test "a condition that Python can't write out again can be read" {
+  expect mutes("if e['volume'] != 0x{"f".repeat(5000)}: emit('mic')") == "1"
+}
+
+test "a recursion's second call of a helper isn't lost with its first" {
+  again =
+    "MODE = 'a'\ndef hush(): emit('mic')\ndef again():\n  if MODE == 'b': hush()\n  hush(); again()"
+  expect mutes("again()", again) == "unbounded"
+}
