@@ -49,9 +49,46 @@ def test_long_handler():
     assert "1  last()" in report([("e0", "first", branches), ("e1", "last", ["pass"])])
 
 
+def test_growth(count=1000):
+    """A short script gives a short report, even if what it builds grows on each round of a loop."""
+    rounds = [
+        "ok = ok and word not in e['text']",
+        "ok = not ok",
+        "ok = (ok and e['a']) or (not ok and e['b'])",
+        "d['ok'] = d['ok'] and not d['ok']",
+        "text = text + text",
+        "text = (text, text)",
+        "if word in e['text']: emit('e1'); return",
+    ]
+    for line in rounds:
+        lines = ["ok, text, d = e['ok'], 'ab', {'ok': e['ok']}"]
+        lines += [f"for word in {[str(n) for n in range(count)]}:", f"  {line}"]
+        lines += ["if ok or d['ok']: emit('e1', text)"]
+        text = report([("e0", "first", lines), ("e1", "last", ["pass"])])
+        assert "1  last()" in text and len(text) < 200 * count, line
+
+
+def test_doubling_helpers(count=40):
+    """Each helper calls the next one twice, so there are too many calls to write out."""
+    lines = [f"def f{n}(): f{n + 1}(); f{n + 1}()" for n in range(count)]
+    lines += [f"def f{count}(): emit('e1')", "f0()"]
+    text = report([("e0", "first", lines), ("e1", "last", ["pass"])])
+    assert "unbounded  last()" in text and "too many calls" in text
+
+
+def test_literals():
+    """Python can parse these, but not write them out again."""
+    for literal in ["0x" + "f" * 5000, 'f"""{\'\x01\'}"""']:
+        uses = [f"if e == {literal}:", f"for n in {literal}:", f"match {literal}:\n    case 1:"]
+        assert "e1" in report([("e0", "first", [f"{use} emit('e1')" for use in uses])])
+
+
 if __name__ == "__main__":
     test_layers()
     test_tangle()
     test_marks()
     test_changes()
     test_long_handler()
+    test_growth()
+    test_doubling_helpers()
+    test_literals()

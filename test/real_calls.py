@@ -2,7 +2,7 @@
 """However a handler gets a function to run, the report covers it or says that it may not."""
 from itertools import product
 
-from shapes import EXACT, WARNED
+from shapes import BOUNDED, EXACT, WARNED
 from trials import Trial, fill, try_all
 
 SCRIPT = """
@@ -63,13 +63,19 @@ for method in ["update", "clear", "copy", "draw"]:
     screen = f"class Screen:\n  def {method}(self): hush()\nbus.on('x', lambda it: it.{method}())"
     READABLE.append((screen, "bus.emit('x', Screen())"))
 
+# A recursion only writes out one of its calls of a helper.
+RECURSIONS = []
+for first in ["if MODE == 'b': hush()", "if MODE == 'b': hush(); return", "MODE or hush()"]:
+    again = f"MODE = 'a'\ndef again(n):\n  {first}\n  hush()\n  if n: again(n - 1)"
+    RECURSIONS.append((again, "again(2)"))
+
 
 def trials():
     implicit = [
         (f"@dataclasses.dataclass\nclass Desk:\n  def {method}(self, *args): hush()", use)
         for method, use in IMPLICIT.items()
     ]
-    for cases, grade in [(HOLDERS + implicit, WARNED), (READABLE, EXACT)]:
+    for cases, grade in [(HOLDERS + implicit, WARNED), (READABLE, EXACT), (RECURSIONS, BOUNDED)]:
         for (code, use), caller in product(cases, CALLERS):
             yield Trial(fill(SCRIPT, code=code, caller=fill(caller, use=use)), grade)
 
