@@ -94,8 +94,13 @@ fn Tree.notes_on_repeat(self, from: Int, to: Int) -> List<Text> {
 
 // Says when an announcement is made, and how often.
 pub fn circumstances(cascade: Cascade, run: Run, link: Link) -> List<Text> {
-  var notes = cascade.needs(run, link.at)
-    .map(need => "{if need.outcome { "if" } else { "unless" }} {need.branch.source}")
+  // Each round of a loop that's written out tests the same words again.
+  var tests = Set<Text>()
+  for need in cascade.needs(run, link.at) {
+    tests.add("{if need.outcome { "if" } else { "unless" }} {need.branch.source}")
+  }
+
+  var notes = tests.keys()
   match link.announcement.times {
     some(1) => {}
     some(times) => notes.push("{times} times")

@@ -5,7 +5,7 @@ from stet import Comparison, Condition, Step, Warning
 
 from . import conditions, contents, expressions, statements
 from .symbols import UNKNOWN, Items, Range, known, text_of
-from .syntax import bindings_in
+from .syntax import bindings_in, source_of
 
 MAX_TIMES = 2**63 - 1  # The most that an Announcement can hold.
 
@@ -21,7 +21,7 @@ def run_for(trace, node):
         if isinstance(items, Range):
             return []
         expressions.assign(trace, node.target, contents.part_of(items))
-        return trace.branch(Condition.has_items, f"{ast.unparse(node.iter)} has items")
+        return trace.branch(Condition.has_items, f"{source_of(node.iter)} has items")
 
     run_loop(trace, node, begin_round, items.size if isinstance(items, Range) else None)
 
@@ -167,7 +167,7 @@ def run_match(trace, node):
     for case in node.cases:
         for name, _ in bindings_in([case.pattern]):
             trace.bind(name, UNKNOWN)
-        source = f"{ast.unparse(node.subject)} matches {ast.unparse(case.pattern)}"
+        source = f"{source_of(node.subject)} matches {source_of(case.pattern)}"
         failed = trace.branch(matches(trace, subject, case.pattern), source)
         if case.guard:
             failed += trace.branch(expressions.test(trace, case.guard), case.guard)

@@ -9,9 +9,33 @@ from .symbols import Items, Known, Member, known, text_of
 OPAQUE = Condition.truthy(Term.opaque)
 AFFIX_TESTS = {"startswith": Comparison.starts_with, "endswith": Comparison.ends_with}
 
+# A condition that's built from itself in a loop can get too deep to pass on, or double each time.
+MAX_DEPTH = 100
+MAX_REPEATS = 100
+
 
 def truth(trace, symbol):
-    return symbol if isinstance(symbol, Condition) else Condition.truthy(term_of(trace, symbol))
+    if isinstance(symbol, Condition):
+        return OPAQUE if is_overgrown(symbol) else symbol
+    return Condition.truthy(term_of(trace, symbol))
+
+
+def is_overgrown(condition):
+    pending, seen, repeats = [(condition, 0)], set(), 0
+    while pending:
+        part, depth = pending.pop()
+        match part:
+            case Condition.negated(inner):
+                pending.append((inner, depth + 1))
+            case Condition.both(left, right) | Condition.either(left, right):
+                pending += [(left, depth + 1), (right, depth + 1)]
+            case _:
+                continue
+        repeats += id(part) in seen
+        seen.add(id(part))
+        if depth > MAX_DEPTH or repeats > MAX_REPEATS:
+            return True
+    return False
 
 
 def combined(join, conditions):

@@ -11,7 +11,7 @@ from stet import Place, Warning
 from . import bus, calls, conditions, expressions
 from .program import Scope
 from .symbols import Function, Instance
-from .syntax import LOOPS, MUTATORS, last_name
+from .syntax import LOOPS, MUTATORS, last_name, source_of
 
 
 @dataclass(frozen=True, order=True)
@@ -43,7 +43,7 @@ def note_wrapper(trace, decorator, function, wrapper, wrapped):
         if wrapper.scope in trace.program.relevance:
             trace.warn(decorator, "the events that this decorator announces aren't followed")
             is_doubtful = False  # One warning is enough.
-    source, place = ast.unparse(decorator), trace.place(decorator)
+    source, place = source_of(decorator), trace.place(decorator)
     found = Wrapper(wrapped.layers, source, place, is_guard, is_doubtful)
     trace.program.wrappers[wrapped.scope].add(found)
 
@@ -77,7 +77,7 @@ def passes_arguments_on(scope, nodes, call):
         if isinstance(node, (ast.Attribute, ast.Subscript)):
             if is_store or last_name(node) in MUTATORS:
                 changed.update(map(last_name, ast.walk(node.value)))
-    is_same = list(map(ast.unparse, call.args + call.keywords)) == expected
+    is_same = list(map(source_of, call.args + call.keywords)) == expected
     return is_same and changed.isdisjoint(set(scope.parameter_names) - {"self"})
 
 

@@ -7,6 +7,10 @@ from . import blocks, calls, conditions, contents, names
 from .flows import holders_of
 from .symbols import UNKNOWN, Function, Instance, Items, Known, Named, known, text_of
 
+# A text or a tuple that's built from itself in a loop could double each time.
+MAX_TEXT = 10_000
+MAX_NESTING = 4
+
 
 def evaluate(trace, node):
     if node in trace.actions:
@@ -32,8 +36,9 @@ def evaluate(trace, node):
         case ast.Tuple(items) | ast.List(items) | ast.Set(items):
             symbols = tuple(evaluate(trace, item) for item in items)
             is_spread = any(isinstance(item, ast.Starred) for item in items)
-            # An empty collection is only there to be filled.
-            return Items(symbols) if symbols and not is_spread else UNKNOWN
+            if not symbols or is_spread or nesting_of(Items(symbols)) > MAX_NESTING:
+                return contents.either(*symbols)  # An empty collection is only there to be filled.
+            return Items(symbols)
         case ast.JoinedStr(parts):
             return joined([evaluate(trace, part) for part in parts])
         case ast.FormattedValue(value, -1, None):
@@ -129,7 +134,11 @@ def attribute(trace, owner, name):
 
 def joined(symbols):
     texts = [text_of(symbol) for symbol in symbols]
-    return UNKNOWN if None in texts else known("".join(texts))
+    return UNKNOWN if None in texts or sum(map(len, texts)) > MAX_TEXT else known("".join(texts))
+
+
+def nesting_of(symbol):
+    return 1 + max(map(nesting_of, symbol.symbols), default=0) if isinstance(symbol, Items) else 0
 
 
 def function(trace, node):

@@ -1,11 +1,14 @@
 """Writes out the steps of the scripts' own functions, in place of the calls to them."""
 import ast
 
-from stet import Step
+from stet import Step, Warning
 
 from . import blocks, contents, decorators, statements
 from .symbols import UNKNOWN, Function, Generator, Instance, Items, Named, known
 from .trace import RESULT, Frame
+
+# Helpers that each call the next one twice would take forever to write out call by call.
+MAX_CALLS = 5000
 
 
 class Recursion(Exception):
@@ -29,6 +32,10 @@ def follow(trace, function, arguments):
     key = quiet_key(trace, function, arguments)
     if key in trace.quiet_calls:
         return trace.quiet_calls[key]
+
+    trace.call_count += 1
+    if trace.call_count > MAX_CALLS:
+        return write_roughly(trace, function, arguments)
 
     before = trace.checkpoint()
     try:
@@ -82,6 +89,15 @@ def write_recursion(trace, function, arguments):
     follow(trace, function, arguments)
     trace.recursive_calls = None
     blocks.repeat_freely(trace, before)
+    return UNKNOWN
+
+
+def write_roughly(trace, function, arguments):
+    start = len(trace.steps)
+    write_recursion(trace, function, arguments)
+    if trace.announcements(start):
+        message = "there are too many calls to follow, so this one may repeat any number of times"
+        trace.warnings.add(Warning(function.scope.place(function.scope.node), message))
     return UNKNOWN
 
 

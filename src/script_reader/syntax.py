@@ -22,6 +22,13 @@ def last_name(node):
     return getattr(node, "attr", None) or getattr(node, "id", None)
 
 
+def source_of(node):
+    try:
+        return ast.unparse(node)
+    except ValueError:  # Python refuses a huge number, and some f-strings.
+        return f"what's at line {node.lineno}"
+
+
 def own_nodes(roots):
     """Yields these nodes and those inside them, but nothing inside a definition."""
     pending = list(reversed(roots))

@@ -1,11 +1,12 @@
 """The record of one walk through a module, a function or a handler."""
-import ast
 from dataclasses import dataclass
 
-from stet import Branch, Step, Warning
+from stet import Branch, Condition, Step, Warning
 
+from .conditions import OPAQUE
 from .contents import Dictionary, Entries, either
 from .symbols import UNKNOWN
+from .syntax import source_of
 
 RESULT = "return"  # The variable for a call's result, under a name that no script can use.
 
@@ -68,7 +69,8 @@ class Trace:
         self.warnings = set()
         self.visited = set()  # The scopes that have been entered.
         self.calls = []  # The helpers that are being written out.
-        self.guesses = 0  # How many of those were found by their name alone.
+        self.call_count = 0  # How many have been, in all.
+        self.guesses = 0  # How many of `calls` were found by their name alone.
         self.recursive_calls = None  # Inside a recursion, the helpers that it has reached.
         self.quiet_calls = {}  # The results of the calls that had no effects.
         self.enter(Frame(scope))
@@ -93,7 +95,9 @@ class Trace:
         """Goes on where the condition holds, and returns the exits for where it doesn't."""
         if not self.is_live:
             return []
-        text = source if isinstance(source, str) else ast.unparse(source)
+        text = source if isinstance(source, str) else source_of(source)
+        if self.recursive_calls is not None and condition != Condition.has_items:
+            condition = OPAQUE  # One call of a helper stands for all, so it can't be ruled out.
         self.add(Step.branch(Branch(condition, text, None)))
         return [Exit(len(self.steps) - 1, dict(self.values))]
 
