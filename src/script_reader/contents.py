@@ -70,18 +70,22 @@ class Maybe:
     dictionaries: frozenset
 
 
-def dictionaries_in(symbol):
-    if isinstance(symbol, Maybe):
-        return symbol.dictionaries
-    if isinstance(symbol, Items):
-        return frozenset().union(*map(dictionaries_in, symbol.symbols))
-    return frozenset([symbol] if isinstance(symbol, Dictionary) else [])
+def dictionaries_in(*symbols):
+    found = set()
+    for symbol in symbols:
+        if isinstance(symbol, Dictionary):
+            found.add(symbol)
+        elif isinstance(symbol, Maybe):
+            found |= symbol.dictionaries
+        elif isinstance(symbol, Items):
+            found |= dictionaries_in(*symbol.symbols)
+    return found
 
 
 def either(*symbols):
     """Returns the symbol for a value that may be any of these."""
-    dictionaries = dictionaries_in(Items(symbols))
-    return Maybe(dictionaries) if dictionaries else UNKNOWN
+    dictionaries = dictionaries_in(*symbols)
+    return Maybe(frozenset(dictionaries)) if dictionaries else UNKNOWN
 
 
 def part_of(*symbols):

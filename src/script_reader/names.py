@@ -64,7 +64,7 @@ def resolve(program, scope, name):
             if program.attribute_stores[name] or name in scope.shared_names:
                 return UNKNOWN
             symbol = as_member(scope, name, expressions.evaluate(Trace(program, scope), value))
-            module_names = [] if scope.parent else [scope.file, *module_path(scope)[-1:]]
+            module_names = [] if scope.parent else [scope.file, *scope.module_path[-1:]]
             return unless_replaced(program, module_names, symbol)
     return UNKNOWN
 
@@ -97,22 +97,17 @@ def star_import(program, scope, name):
     return UNKNOWN
 
 
-def module_path(scope):
-    path = PurePath(scope.file).with_suffix("")
-    return (path.parent if path.name == "__init__" else path).parts
-
-
 def find_module(program, importer, dotted_name):
     """Python's search path isn't known, so this takes the nearest script whose name fits best."""
     folder = PurePath(importer.file).parent.parts
     wanted = tuple(dotted_name.split(".")) if dotted_name else folder
 
     def fit(module):
-        path = module_path(module)
+        path = module.module_path
         shared_end = commonprefix([path[::-1], wanted[::-1]])
         return len(shared_end), len(commonprefix([path, folder])), -len(path)
 
-    candidates = [module for module in program.modules if module_path(module)[-1:] == wanted[-1:]]
+    candidates = [module for module in program.modules if module.module_path[-1:] == wanted[-1:]]
     return max(candidates, key=fit, default=Named(dotted_name, is_outside=True))
 
 

@@ -1,6 +1,8 @@
 """An index of the scripts' modules, classes and functions, and of the names that each binds."""
 import ast
 from collections import Counter, defaultdict
+from functools import cached_property
+from pathlib import PurePath
 
 from stet import Place
 
@@ -29,7 +31,8 @@ class Scope:
         for name, value in bindings_in(body_of(node)):
             self.bindings[name].append(value)
 
-        loops = [each for each in own_nodes(body_of(node)) if isinstance(each, LOOPS)]
+        nodes = list(own_nodes(body_of(node)))
+        loops = [each for each in nodes if isinstance(each, LOOPS)]
         self.rebound = {name for name, values in self.bindings.items() if len(values) > 1}
         self.rebound.update(name for name, _ in bindings_in(loops))
 
@@ -38,14 +41,19 @@ class Scope:
         self.shared_names = {name for each in declared for name in each.names}
 
         # The names that the functions inside a function use.
-        inner = [each for each in own_nodes(body_of(node)) if isinstance(each, DEFINITIONS)]
+        inner = [each for each in nodes if isinstance(each, DEFINITIONS)]
         used = [last_name(each) for top in inner if self.is_function for each in ast.walk(top)]
         self.captured_names = set(used)
 
         # Whether a call gives just what the body returns.
-        kinds = set(map(type, own_nodes(body_of(node))))
+        kinds = set(map(type, nodes))
         self.is_generator = ast.Yield in kinds or ast.YieldFrom in kinds
         self.is_plain = not self.is_generator and not getattr(node, "decorator_list", [])
+
+    @cached_property
+    def module_path(self):
+        path = PurePath(self.file).with_suffix("")
+        return (path.parent if path.name == "__init__" else path).parts
 
     def holder_of(self, name):
         """Returns the scope whose variable the name is, when it's used in this one."""
@@ -132,6 +140,7 @@ class Program:
         self.edited_keys = defaultdict(set)  # By event, the keys that its handlers change in place.
         self.bundles = defaultdict(set)  # By event.
         self.bundled_events = set()  # Those whose bundles matter to some handler.
+        self.effects = {}  # A cache, by node.
         self.constants = {}  # A cache, by scope and name.
         self.lineages, self.families = {}, {}  # Caches, by class.
 

@@ -44,7 +44,10 @@ def is_work(trace, node):
 
 
 def has_effects(trace, node):
-    return any(has_effect(trace, each) for each in ast.walk(node))
+    effects = trace.program.effects
+    if node not in effects:
+        effects[node] = any(has_effect(trace, each) for each in ast.walk(node))
+    return effects[node]
 
 
 def has_effect(trace, node):
