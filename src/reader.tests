@@ -735,3 +735,12 @@ test "a recursion's second call of a helper isn't lost with its first" {
     "MODE = 'a'\ndef hush(): emit('mic')\ndef again():\n  if MODE == 'b': hush()\n  hush(); again()"
   expect mutes("again()", again) == "unbounded"
 }
+
+test "a kept generator, a class that's a callback and a property's function aren't lost" {
+  expect read_lines(["def steps():", "  yield; emit('b')", "show = steps()"]).warned()
+    == ["1: can't tell when this generator runs"]
+  expect mutes("later(1, Alert)", "class Alert:\n  def __init__(self): emit('mic')") == "1"
+  key = "class Key:\n  @property\n  def action(self): return chosen"
+  expect read_lines(["on('a', lambda: Key().action())", key]).warned()
+    == ["1: can't tell which function is called here"]
+}
