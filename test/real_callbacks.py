@@ -13,6 +13,8 @@ class Desk:
   def __call__(self, *args): bus.emit('mic')
   @staticmethod
   def quiet(*args): bus.emit('mic')
+class Alert:
+  def __init__(self, *args): bus.emit('mic')
 class Poll:
   def submit(self, vote): pass
 unknown = outside.same(Desk())
@@ -21,6 +23,7 @@ def handle():
   $body
 """
 CALLABLES = ["hush", "lambda *_: hush()", "Desk().hush", "unknown.hush", "unknown.quiet", "Desk()"]
+CALLABLES += ["Alert"]
 USES = [
     ("outside.now($f)", EXACT),
     ("outside.later(function=$f)", EXACT),
@@ -66,6 +69,7 @@ def trials():
     for (off, on, read), timing in product(SWITCHES, TIMINGS):
         yield trial(fill(timing, off=off, on=on, read=read))
         yield trial(fill(timing, off=off.partition("\n")[0], on="pass", read=read), EXACT)
+    yield trial("isinstance(unknown, Alert), print(unknown)", EXACT)
     for edit in EDITS:
         yield trial(f"{edit}\nif d['on']: hush()")
 

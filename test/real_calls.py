@@ -30,6 +30,8 @@ HOLDERS = [
     ("def wrap(f): return lambda: f()\naction = wrap(outside.same(hush))", "action()"),
     ("@dataclasses.dataclass\nclass Key: action: object\nkey = Key(hush)", "key.action()"),
     ("class Key:\n  def press(self): pass\nkey = Key()\nkey.press = hush", "key.press()"),
+    ("class Key:\n  @property\n  def action(self): return hush", "Key().action()"),
+    ("def steps():\n  while True: yield hush()\nshow = steps()", "next(show)"),
     ("bus.on('ask', lambda reply: reply())", "bus.emit('ask', hush)"),
     ("bus.on('ask', lambda n, reply: reply())", "bus.emit('ask', 1, reply=hush)"),
     ("bus.on('ask', lambda e: e['reply']())", "bus.emit('ask', {'reply': hush})"),
