@@ -69,7 +69,7 @@ def trials():
     for (off, on, read), timing in product(SWITCHES, TIMINGS):
         yield trial(fill(timing, off=off, on=on, read=read))
         yield trial(fill(timing, off=off.partition("\n")[0], on="pass", read=read), EXACT)
-    yield trial("isinstance(unknown, Alert), print(unknown)", EXACT)
+    yield trial("isinstance(unknown, Alert), repr(unknown)", EXACT)
     for edit in EDITS:
         yield trial(f"{edit}\nif d['on']: hush()")
 

@@ -59,7 +59,7 @@ READABLE = [
 class Desk:
   def __init__(self): hush()
   @classmethod
-  def another(cls): return cls()""", "Desk().another(); outside.same(Desk).another()"),
+  def another(cls): return cls()""", "Desk().another(); [Desk][0].another()"),
 ]
 for method in ["update", "clear", "copy", "draw"]:
     screen = f"class Screen:\n  def {method}(self): hush()\nbus.on('x', lambda it: it.{method}())"

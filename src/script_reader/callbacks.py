@@ -2,11 +2,12 @@
 import re
 
 from . import blocks, bus, calls, contents, expressions, names
+from .program import Scope
 from .symbols import Function, Instance, Items, Named
 
-# Calls like these are given a function so that it won't be called.
-UNSUBSCRIBING = re.compile(
-    r"off|disconnect|discard|un(subscribe|listen|register).*"
+# Calls like these are given a function or a class, but don't call it.
+NOT_CALLING = re.compile(
+    r"isinstance|issubclass|off|disconnect|discard|un(subscribe|listen|register).*"
     r"|remove(.*(listener|handler|callback|hotkey)s?)?",
     re.IGNORECASE,
 )
@@ -17,7 +18,7 @@ REPEATING = {"map", "starmap", "imap", "filter", "reduce", "sorted", "sort", "mi
 
 def follow(trace, node, name, arguments, already_followed):
     """`name` is that of the outside function, if it has one."""
-    if UNSUBSCRIBING.fullmatch(name or ""):
+    if NOT_CALLING.fullmatch(name or ""):
         return
     before = trace.checkpoint() if name in REPEATING else None
     for callback in callables_among(trace, arguments.symbols()):
@@ -38,6 +39,8 @@ def callables_among(trace, symbols):
     for symbol in symbols:
         match symbol:
             case Function():
+                yield symbol
+            case Scope(is_class=True) if symbol.name in program.relevance:
                 yield symbol
             case Items(items):
                 yield from callables_among(trace, items)

@@ -97,8 +97,17 @@ def write_roughly(trace, function, arguments):
     write_recursion(trace, function, arguments)
     if trace.announcements(start):
         message = "there are too many calls to follow, so this one may repeat any number of times"
-        trace.warnings.add(Warning(function.scope.place(function.scope.node), message))
+        warn_of(trace, function, message)
     return UNKNOWN
+
+
+def warn_of(trace, function, message):
+    trace.warnings.add(Warning(function.scope.place(function.scope.node), message))
+
+
+def is_decorated(function):
+    """A generator that is, as by `contextmanager`, is taken to run where it's called."""
+    return bool(getattr(function.scope.node, "decorator_list", []))
 
 
 def write_call(trace, function, arguments):
@@ -114,6 +123,8 @@ def write_call(trace, function, arguments):
 
     if trace.announcements(before.steps) or len(trace.listeners) > before.listeners:
         decorators.warn_of_wrappers(trace, function)
+        if function.scope.is_generator and not trace.is_handler and not is_decorated(function):
+            warn_of(trace, function, "can't tell when this generator runs")
     if not trace.announcements(before.steps):
         trace.drop_steps(before)
         if trace.edited_keys != edited_keys or trace.received in trace.edited_since(before):

@@ -158,6 +158,7 @@ class Program:
 
         # The attributes that hold some function, as in `self.on_press = action`.
         fields = [scope.annotated_names() for scope in self.scopes.values() if scope.is_class]
+        fields.append({scope.name for scope in self.scopes.values() if scope.is_getter()})
         self.callback_names = self.called_attributes & set(self.attribute_stores).union(*fields)
         dispatchers = [scope for scope in self.scopes.values() if scope.calls_a_value()]
         starts = [*verbs.announce, *verbs.subscribe, *self.callback_names, *dispatchers]
