@@ -2,9 +2,11 @@
 
 ## Open questions
 - **Which event library do the scripts use?** The spec names none. Calls are recognized by their names, such as `emit` and `on`, and options add more. All the scripts are taken to share one bus, which hands each handler just what was announced.
-- **Is a dictionary the same as keywords?** Some buses turn one into the other, so `emit("a", {"x": 1})` and `emit("a", x=1)` are read alike, and a parameter that's named `x` is taken to be that field. On a bus that doesn't, a handler that takes a dictionary beside keywords of the same names can be misread, with no warning.
+- **Is a dictionary the same as keywords?** Some buses turn one into the other, so `emit("a", {"x": 1})` and `emit("a", x=1)` are read alike, and a parameter that's named `x` is taken to be that field. If a handler could take the dictionary itself beside other parameters, a name that could come from either isn't known to it. But a first parameter that's named for one of the dictionary's keys is always taken to be that field, with no warning. Knowing the bus would settle this.
 - **Are the two sides of one `if` separate routes?** They can't both be taken, so the larger side counts, and not their sum. Otherwise a handler would be said to fire twice when it can't.
-- **What is a guard?** Here it's a condition that could stop a loop on a later round. One that always holds for the loop's contents isn't a guard, and nor is one that can be passed on fields that some way round the loop never changes, as `if e["force"] or busy()` can. Moving a value to another field doesn't change it. A condition that can't be read is taken to be a guard.
+- **What is a guard?** Here it's a condition that could stop a loop on a later round. One that always holds for the loop's contents isn't a guard, and nor is one that can be passed on fields that some way round the loop never changes, as `if e["force"] or busy()` can. Moving a value to another field doesn't change it. A condition or a filter that can't be read is taken to be a guard, so a real storm that passes `e["name"].lower() == "brb"` is labeled `guarded`. The alternative is a fourth label for loops that can't be judged.
+- **Is `child.refresh()`, inside `refresh`, a recursion?** If the child's class isn't known, it's taken to be a library's method of the same name, as `self.obs.mute()` is inside `mute`. So a tree of objects that each announce is counted once, with no warning, which is too low. The alternative calls every such wrapper unbounded.
+- **Can an error guard a loop?** A `raise` or an `assert` can in the handler, or in a helper that announces. In any other helper it's ignored, so the loop may be labeled `NO GUARD`. The alternative lets every check of an argument hide a storm.
 - **How many times can a handler in a loop run?** It's reported as unbounded, even if the loop has a guard, unless the known contents show where the loop ends.
 
 ## Rules that must always hold
@@ -17,18 +19,22 @@
 7. If an announcement or a subscription can't be read, the report says so.
 
 ## Other rules
-- A handler is left out only if all that it does is ruled out. One that logs before it tests the event still runs, though its ruled-out announcements don't. A call in a condition or a filter is only a test, unless it announces or changes the contents.
+- A handler is left out only if all that it does is ruled out. One that logs before it tests the event still runs, though its ruled-out announcements don't. A call in a condition or a filter is only a test, unless it announces or changes the contents. `test and act()` and `act() if test else None` are read like an `if`.
 - The starting event may have fields besides those of `--with`. An announcement that's written out in full has no others, so `event.get("synced")` is then known to be None.
 - A `--with` value is True, False, None (or true, false, null), a number, or else text. Quotes make it text, as in `--with "id='12'"`. A number of 2^53 or more isn't known, there or in a script.
-- A starting event that no script mentions is refused, and so is any script that Python can't parse.
-- In a folder, hidden names, venv, site-packages, node_modules and links to folders are skipped. A file that's named twice is read once.
+- A starting event that no script mentions is refused, with the first place that can't be read, if there is one. So is any script that Python can't parse.
+- In a folder, hidden names, venv, site-packages, node_modules and links to folders are skipped. A file that's named twice is read once. A link to a script outside the folder is refused.
 - Event names match exactly, with no wildcards. A member of a plain Enum is named as in `Scene.BRB`.
-- A module's or an object's True, False or None is a switch that may change, and not a constant.
+- A module's or an object's True, False or None is a switch that may change, and not a constant. Nor is a list that's changed under any name, or an attribute that `setattr` or a subclass may replace. An attribute that only `__init__` sets is taken to be set once.
+- To a handler, nothing is known of a dictionary that belongs to a module or an object. One that a handler stores there loses the keys that the scripts change under that name.
 - A field that a handler changes in place isn't known to the other handlers of that event. Outside code is taken not to change the contents.
-- A subscription counts each time that setup code reaches it, whatever conditions it's under, and unsubscribing is ignored. It counts once if nothing in the scripts calls that code. It also counts once, with a warning, if it's in a loop whose items aren't written out, or if a handler makes it.
+- A subscription counts each time that setup code reaches it, whatever conditions it's under, and unsubscribing is ignored. It counts once if nothing in the scripts calls that code. It also counts once, with a warning, if it's in a recursion or a loop whose items aren't written out, or if a handler makes it. Of several handlers in one call, the first counts, with a warning.
 - An announcement in a recursion, or in a loop of unknown length, may be made any number of times. A `for` isn't a guard. `once`, an `except` and a decorator of the scripts' own that has an `if` around its call, or one that returns, can be.
 - A decorator of the scripts' own is reported if it announces, or if it doesn't just pass its arguments on once. One from a library is taken to do that.
 - A `with` block is only taken to swallow an error if it uses `suppress`, or a manager of the scripts' own that could.
-- A function that's passed to outside code, such as a timer, is taken to be called once, there and then.
+- A function, a class or a callable object that's passed to outside code, such as a timer, is taken to be called once, at a time when its variables may have changed. One for `map`, `filter` or a sort key may be called any number of times. A Thread's `start` calls its `run`.
+- A function that's named like the bus's own, such as `trigger`, is followed as a helper if it names an event, or if it stands apart from a way to subscribe and does more than pass an announcement on.
+- A special method that announces, such as `__setattr__`, is reported and not followed, apart from those that make, call or manage an object. So is a generator that setup code makes.
+- After 5,000 calls from one handler or module, the rest are read like a recursion, with a warning. A text of over 10,000 characters that's built with `+` or an f-string isn't known, and nor is a condition that's nested over 100 deep.
 - A method of an unknown object may be any of the scripts' methods with that name, apart from one that's already running.
 - Events with no subscriber are listed even if they're outside the cascade, and are marked so.

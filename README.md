@@ -56,9 +56,9 @@ Unheard events:
 | Fields | `event["name"]`, `event.get("name")`, `event.name`, or the handler's parameters |
 | Conditions, in `if`, `while`, `assert` and `match` | `==`, `!=`, `<`, `<=`, `>`, `>=`, `is`, `in`, `startswith`, `endswith`, `and`, `or`, `not` |
 
-It follows constants, imports, helpers, methods, properties and `with` blocks across the scripts that you give it, and can't see into other modules. If it can't tell a call's event, handler or function, or what a decorator does, the report ends with a list of those places. NOTES.md says what it takes for granted.
+It follows constants, imports, helpers, methods, properties, callbacks and `with` blocks across the scripts that you give it, and can't see into other modules. If it can't tell a call's event, handler or function, what a decorator does, or when Python calls a method such as `__setattr__`, the report ends with a list of those places. NOTES.md says what it takes for granted.
 
-A cascade of 2,000 handlers takes about a second. Time grows with the number of different contents, which doubles for each handler that adds its own mark to an event and announces it again: 15 of those take two seconds. A tangled program of 30,000 lines can take over a minute to read.
+A cascade of 2,000 handlers takes about a second. Time grows with the number of different contents, which doubles for each handler that adds its own mark to an event and announces it again: 15 of those take two seconds. A tangled program of 30,000 lines can take several minutes to read.
 
 ## What's proved, and what's tested
 The Python in src/script_reader turns each handler into a list of steps, and the Stet in src does the rest. The proofs begin at those steps and end before anything is printed. They cover the calls that return.
@@ -75,7 +75,7 @@ The Python in src/script_reader turns each handler into a list of steps, and the
 
 | What | Against |
 |-|-|
-| Reading Python, and warning of what can't be read | Generated scripts that are run on a real bus. test/real_bus.py varies the control flow, and test/real_shapes.py the classes, imports, parameters, filters, `once`, decorators, `with` blocks and callbacks. Other ways to write a script have only examples, or no test. |
+| Reading Python, and warning of what can't be read | Generated scripts that are run on a real bus. test/real_bus.py varies the control flow, and test/real_shapes.py the classes, imports, parameters, filters, `once`, decorators, `with` blocks and callbacks. The other test/real_*.py scripts combine listed ways to change a constant or a dictionary, pass arguments, test them, subscribe, name a helper and reach a function. Other ways to write a script have only examples, or no test, and may be misread with no warning. |
 | Unheard events | The same runs |
 | Comparing values and judging their truth, which the proofs take as given | Python's own answers, in test/comparisons.py |
 | That no count is too high | A plain model, and those real runs whose conditions are all known |

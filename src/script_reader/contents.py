@@ -65,7 +65,7 @@ class Dictionary:
 
 @dataclass(frozen=True)
 class Maybe:
-    """The symbol for something that may be or hold one of these dictionaries, or be anything else."""
+    """The symbol for something unknown, which may be or hold one of these dictionaries."""
 
     dictionaries: frozenset
 
