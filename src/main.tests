@@ -1,4 +1,5 @@
 // These tests run the real main, and the real Python, on a simulated machine.
+import shlex
 import server/scenarios { CommandResult, run_command, start_command, write_file }
 
 const show = """
@@ -122,4 +123,139 @@ test "a reader that goes away ends the tool with 141" with scenarios {
     process.close_output()
     expect process.wait_for_exit(1m) == 141
   })
+}
+
+// The second argument names the script.
+fn expect_report(arguments: [Str], script: Str, stdout: Str) {
+  with_tool(() => {
+    write_file(arguments[1], script)
+    expect run_command(shlex.join(arguments)) == CommandResult { stdout }
+  })
+}
+
+test "an attribute isn't known if __init__ is called again" with scenarios {
+  script = """
+    from lib import bus
+    class Mic:
+        def __init__(self, name):
+            self.name = name
+        def reset(self):
+            self.__init__("boom")
+    mic = Mic("desk")
+    @bus.on("reset")
+    def reset(e):
+        mic.reset()
+    @bus.on("button")
+    def press(e):
+        bus.emit("mute", mic=mic.name)
+    @bus.on("mute")
+    def mute_boom(e):
+        if e["mic"] == "boom":
+            print("muted")
+    """
+
+  stdout = """
+    button
+    └─ press()  mic.py:12
+       └─ mute \{mic=?}
+          └─ mute_boom()  mic.py:15
+
+    Most runs of each handler:
+      1  press()      mic.py:12
+      1  mute_boom()  mic.py:15
+
+    Loops: none
+
+    Unheard events: none
+
+    """
+
+  expect_report(["button", "mic.py"], script, stdout)
+}
+
+test "an attribute isn't known if __init__ sets it in a loop" with scenarios {
+  script = """
+    from lib import bus
+    class Show:
+        def __init__(self, scenes):
+            for scene in scenes:
+                self.scene = scene
+                if scene == "brb":
+                    break
+    show = Show(["brb", "live"])
+    @bus.on("button")
+    def press(e):
+        bus.emit("scene", name=show.scene)
+    @bus.on("scene")
+    def on_break(e):
+        if e["name"] == "brb":
+            print("back soon")
+    """
+
+  stdout = """
+    button
+    └─ press()  show.py:10
+       └─ scene \{name=?}
+          └─ on_break()  show.py:13
+
+    Most runs of each handler:
+      1  press()     show.py:10
+      1  on_break()  show.py:13
+
+    Loops: none
+
+    Unheard events: none
+
+    """
+
+  expect_report(["button", "show.py"], script, stdout)
+}
+
+test "a call of a base class's __init__ is no second call" with scenarios {
+  script = """
+    from lib import bus
+    class Device:
+        def __init__(self, side):
+            self.side = side
+    class Screen(Device):
+        def __init__(self, side):
+            super().__init__(side)
+            bus.on("button", self.show)
+        def show(self, e):
+            bus.emit("draw", side=self.side)
+    class Lamp(Device):
+        def __init__(self, side):
+            Device.__init__(self, side)
+            bus.on("button", self.glow)
+        def glow(self, e):
+            bus.emit("draw", side=self.side)
+    Screen("left")
+    Lamp("right")
+    @bus.on("draw")
+    def draw_right(e):
+        if e["side"] == "right":
+            print("drawn")
+    """
+
+  stdout = """
+    button
+    ├─ Screen.show()  screens.py:9
+    │  └─ draw \{side="left"}  [unheard]
+    └─ Lamp.glow()  screens.py:15
+       └─ draw \{side="right"}
+          └─ draw_right()  screens.py:20
+
+    Most runs of each handler:
+      1  Screen.show()  screens.py:9
+      1  Lamp.glow()    screens.py:15
+      1  draw_right()   screens.py:20
+
+    Loops: none
+
+    Unheard events:
+      draw \{side="left"}: every handler's condition rules it out
+
+    """
+
+  expect_report(["button", "screens.py"], script, stdout)
 }
