@@ -25,7 +25,8 @@
 - A starting event that no script mentions is refused, with the first place that can't be read, if there is one. So is any script that Python can't parse.
 - In a folder, hidden names, venv, site-packages, node_modules and links to folders are skipped. A file that's named twice is read once. A link to a script outside the folder is refused.
 - Event names match exactly, with no wildcards. A member of a plain Enum is named as in `Scene.BRB`.
-- A module's or an object's True, False or None is a switch that may change, and not a constant. Nor is a list that's changed under any name, or an attribute that `setattr` or a subclass may replace. An attribute that only `__init__` sets is taken to be set once.
+- A module's or an object's True, False or None is a switch that may change, and not a constant. Nor is a list that's changed under any name, or an attribute that `setattr` or a subclass may replace.
+- An attribute that only `__init__` sets isn't known if it may be set more than once on one object: in a loop that may go round again, by two calls of a base's `__init__`, by a later call of `__init__`, or because `__new__` may return an earlier object. A later call on `self` counts for every object of that class, and one on an object whose class can't be told counts for every class.
 - To a handler, nothing is known of a dictionary that belongs to a module or an object. One that a handler stores there loses the keys that the scripts change under that name.
 - A field that a handler changes in place isn't known to the other handlers of that event. Outside code is taken not to change the contents.
 - A subscription counts each time that setup code reaches it, whatever conditions it's under, and unsubscribing is ignored. It counts once if nothing in the scripts calls that code. It also counts once, with a warning, if it's in a recursion or a loop whose items aren't written out, or if a handler makes it. Of several handlers in one call, the first counts, with a warning.

@@ -72,7 +72,7 @@ RESETS = [
     ("pass", "outside.same(mic).__init__('boom')"),
     ("pass", "outside.now(mic.__init__, 'boom')"),
     ("pass", "getattr(mic, '__init__')('boom')"),
-    ("made = []\ndef __new__(cls, x):\n  cls.made.append(super().__new__(cls))\n  return cls.made[0]",
+    ("all = []\ndef __new__(cls, x):\n  cls.all.append(super().__new__(cls))\n  return cls.all[0]",
      "Mic('boom')"),
 ]
 

@@ -12,6 +12,16 @@ MAX_TIMES = 2**63 - 1  # The most that an Announcement can hold.
 
 def run_for(trace, node):
     items = expressions.evaluate(trace, node.iter)
+    is_short = items == Range(1) or isinstance(items, Items) and len(items.symbols) == 1
+    outer = trace.short_loops
+    trace.short_loops = outer | {node} if is_short else outer - {node}
+    try:
+        loop_over(trace, node, items)
+    finally:
+        trace.short_loops = outer
+
+
+def loop_over(trace, node, items):
     if isinstance(items, Items):
         return unroll(trace, node, items.symbols)
     if items == Range(0):

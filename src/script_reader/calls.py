@@ -136,7 +136,7 @@ def call(trace, node, callee, arguments):
         case Instance():
             return call(trace, node, expressions.attribute(trace, callee, "__call__"), arguments)
         case Scope(is_class=True):
-            instance = Instance(callee)
+            instance = Instance(callee, node)
             call(trace, node, expressions.attribute(trace, instance, "__init__"), arguments)
             call(trace, node, expressions.attribute(trace, instance, "__post_init__"), Arguments())
             return instance

@@ -3,7 +3,7 @@ import ast
 
 from stet import Condition, Step
 
-from . import blocks, calls, conditions, contents, names
+from . import blocks, calls, conditions, contents, inits, names
 from .flows import holders_of
 from .symbols import UNKNOWN, Function, Instance, Items, Known, Named, known, text_of
 
@@ -182,6 +182,12 @@ def set_attribute(trace, owner, name, symbol):
     elif owner is not owner.scope.any_instance:
         if trace.frame.scope.name == "__init__" and trace.program.attribute_stores[name] == 1:
             if not any(name in each.bindings for each in names.lineage(trace.program, owner.scope)):
-                owner.attributes[name] = names.lasting(trace.program, name, symbol)
+                keep_attribute(trace, owner, name, names.lasting(trace.program, name, symbol))
                 if isinstance(symbol, Function) and symbol.scope in trace.program.relevance:
                     trace.program.relevance.add(name)
+
+
+def keep_attribute(trace, owner, name, symbol):
+    """Each of several branches may set it once, so they have to agree."""
+    is_sure = inits.sets_once(trace, owner, name) and owner.attributes.get(name, symbol) == symbol
+    owner.attributes[name] = symbol if is_sure else UNKNOWN

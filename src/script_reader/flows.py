@@ -28,6 +28,15 @@ def key_of(node):
     return node.value if isinstance(node, ast.Constant) and isinstance(node.value, str) else None
 
 
+def attribute_set_by(node):
+    match node:
+        case ast.Attribute(_, name, ast.Store() | ast.Del()):
+            return name
+        case ast.Call(ast.Name("setattr"), [_, name, _]):
+            return key_of(name)
+    return None
+
+
 def holders_of(scope, node):
     match node:
         case ast.Name("self" | "cls") if scope.takes_self():

@@ -3,7 +3,7 @@ import ast
 
 from stet import Step, Warning
 
-from . import blocks, contents, decorators, statements
+from . import blocks, contents, decorators, inits, statements
 from .symbols import UNKNOWN, Function, Generator, Instance, Items, Named, known
 from .trace import RESULT, Frame
 
@@ -20,6 +20,7 @@ def follow(trace, function, arguments):
     """Returns the call's result."""
     scope = function.scope
     if not is_worth_following(trace, function, arguments):
+        inits.skip(trace, function, arguments)
         return UNKNOWN
     if trace.recursive_calls is not None:
         if scope in trace.recursive_calls:

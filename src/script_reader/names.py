@@ -24,6 +24,16 @@ def look_up(trace, name):
     return constant(trace.program, scope, name)
 
 
+def named_by(program, scope, node):
+    """Returns what a name such as `a.b.c` stands for, whenever the scope uses it."""
+    match node:
+        case ast.Name(name):
+            return look_up(Trace(program, scope), name)
+        case ast.Attribute(owner, name):
+            return attribute(program, scope, named_by(program, scope, owner), name)
+    return UNKNOWN
+
+
 def lasting(program, name, symbol):
     """Returns the symbol, unless it's state or a switch, which may differ when a handler runs."""
     if isinstance(symbol, Known) and symbol.kind in (bool, type(None)):

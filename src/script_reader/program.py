@@ -6,10 +6,12 @@ from pathlib import PurePath
 
 from stet import Place
 
-from .flows import Flows, key_of
+from .flows import Flows, attribute_set_by
 from .relevance import Relevance
 from .symbols import UNKNOWN, Instance, Items
-from .syntax import DEFINITIONS, FUNCTIONS, LOOPS, bindings_in, body_of, last_name, own_nodes
+from .syntax import (
+    DEFINITIONS, FUNCTIONS, LOOPS, bindings_in, body_of, last_name, mere_mentions_in, own_nodes,
+)
 from .verbs import find_bus
 
 # The keywords that mean "these are the contents", as in `emit("scene", data={...})`.
@@ -121,6 +123,19 @@ class Scope:
     def takes_self(self):
         return self.is_method() and not self.has_decorator("staticmethod")
 
+    def class_of_self(self, node):
+        """If an expression is a method's own object, or its class, returns the method's class."""
+        match node:
+            case ast.Call(ast.Name("super"), []) if self.takes_self():
+                return self.parent
+            case ast.Call(ast.Name("super" | "type"), [*_, it]) | ast.Attribute(it, "__class__"):
+                return self.class_of_self(it)
+            case ast.Name(name):
+                method = self.holder_of(name)
+                is_first = method.takes_self() and method.parameter_names[:1] == [name]
+                return method.parent if is_first and name not in method.rebound else None
+        return None
+
     def full_name(self):
         return f"{self.parent.name}.{self.name}" if self.parent.is_class else self.name
 
@@ -143,6 +158,14 @@ class Program:
         self.effects = {}  # A cache, by node.
         self.constants = {}  # A cache, by scope and name.
         self.lineages, self.families = {}, {}  # Caches, by class.
+        self.init_counts, self.resets, self.runs = {}, None, {}  # Caches, for inits and census.
+
+        self.uses = defaultdict(list)  # By name, each scope and node that reads it.
+        self.aliases = defaultdict(list)  # By name, those that it's imported as.
+        self.calls = {}  # By their callees' nodes.
+        self.class_calls = []  # The scope and the callee of each call such as `type(self)()`.
+        self.mere_mentions = set()
+        self.base_names = {"object"}
 
         # These go by name alone, so they err toward treating a value as one that changes.
         self.attribute_stores = Counter()
@@ -174,18 +197,33 @@ class Program:
                 self.methods["start"].append(scope)
         for node in own_nodes(body_of(root)):
             self.used_names.add(last_name(node))
+            self.index_use(scope, node)
             if isinstance(node, ast.Call) and isinstance(node.func, ast.Attribute):
                 self.called_attributes.add(node.func.attr)
             match node:
-                case ast.Attribute(_, name, ast.Store() | ast.Del()):
+                case _ if name := attribute_set_by(node):
                     self.attribute_stores[name] += 1
-                case ast.Call(ast.Name("setattr"), [_, name, _]) if key_of(name):
-                    self.attribute_stores[key_of(name)] += 1
                 case ast.Call(callee) if last_name(callee) in self.verbs.announce:
                     self.index_announcement(node)
                 case _ if isinstance(node, DEFINITIONS):
                     self.index(node, scope, file)
         return scope
+
+    def index_use(self, scope, node):
+        self.mere_mentions.update(mere_mentions_in(node))
+        if isinstance(node, ast.Call):
+            self.calls[node.func] = node
+        match node:
+            case ast.Name(name, ast.Load()) | ast.Attribute(_, name, ast.Load()):
+                self.uses[name].append((scope, node))
+            case ast.Call(ast.Name("getattr"), [_, ast.Constant(str(name)), *_]):
+                self.uses[name].append((scope, node))
+            case ast.Call(ast.Call(ast.Name("type"), [_]) | ast.Attribute(_, "__class__")):
+                self.class_calls.append((scope, node.func))
+            case ast.alias(name, str(alias)):
+                self.aliases[name].append(alias)
+            case ast.ClassDef(bases=bases):
+                self.base_names.update(filter(None, map(last_name, bases)))
 
     def index_announcement(self, call):
         self.most_positions = max(self.most_positions, len(call.args) - 1)

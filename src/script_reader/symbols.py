@@ -62,6 +62,7 @@ class Generator:
 @dataclass(eq=False)
 class Instance:
     scope: object
+    made_at: object = None  # The node of the call that made it, if that's known.
     attributes: dict = field(default_factory=dict)  # Those that only `__init__` sets.
 
 

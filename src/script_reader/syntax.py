@@ -35,11 +35,33 @@ def own_nodes(roots):
     while pending:
         node = pending.pop()
         yield node
-        children = list(ast.iter_child_nodes(node))
-        if isinstance(node, DEFINITIONS):
-            body = set(body_of(node))
-            children = [child for child in children if child not in body]
-        pending.extend(reversed(children))
+        pending.extend(reversed(own_children(node)))
+
+
+def own_children(node):
+    children = list(ast.iter_child_nodes(node))
+    if isinstance(node, DEFINITIONS):
+        body = set(body_of(node))
+        return [child for child in children if child not in body]
+    return children
+
+
+def mere_mentions_in(node):
+    """Returns the parts of a node that may name a class, but can't lead to a call of it."""
+    match node:
+        case ast.Attribute(owner) | ast.MatchClass(owner):
+            return [owner]
+        case ast.Compare(first, _, rest):
+            return [first, *rest]
+        case ast.ClassDef(bases=types) | ast.Call(
+            ast.Name("isinstance" | "issubclass" | "super"), types
+        ):
+            return own_nodes(types)
+        case ast.arg() | ast.AnnAssign() if node.annotation:
+            return own_nodes([node.annotation])
+        case ast.FunctionDef() | ast.AsyncFunctionDef() if node.returns:
+            return own_nodes([node.returns])
+    return []
 
 
 def body_of(node):

@@ -64,6 +64,7 @@ class Trace:
         self.exits = []  # Each return, raise, break and continue that hasn't landed.
         self.received = None  # In a handler, the Dictionary of its event's contents.
         self.edited_keys = set()  # The keys that it changes there. None stands for any key.
+        self.short_loops = frozenset()  # The running `for` loops that have only one round.
         self.listeners = []
         self.unattached = []  # Subscriptions that haven't been given a handler.
         self.warnings = set()
