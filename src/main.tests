@@ -259,3 +259,83 @@ test "a call of a base class's __init__ is no second call" with scenarios {
 
   expect_report(["button", "screens.py"], script, stdout)
 }
+
+test "a method that may call itself on another object is reported" with scenarios {
+  script = """
+    from lib import bus
+    class Panel:
+        def __init__(self):
+            self.children = []
+        def refresh(self):
+            bus.emit("draw")
+            for child in self.children:
+                child.refresh()
+    root = Panel()
+    root.children.append(Panel())
+    root.children.append(Panel())
+    @bus.on("button")
+    def press(e):
+        root.refresh()
+    @bus.on("draw")
+    def draw(e):
+        print("drawn")
+    """
+
+  stdout = """
+    button
+    └─ press()  panels.py:13
+       └─ draw
+          └─ draw()  panels.py:16
+
+    Most runs of each handler:
+      1  press()  panels.py:13
+      1  draw()   panels.py:16
+
+    Loops: none
+
+    Unheard events: none
+
+    The report may be incomplete:
+      panels.py:8: can't tell whose refresh() is called here
+
+    """
+
+  expect_report(["button", "panels.py"], script, stdout)
+}
+
+test "the only wrapper of a library's method isn't reported" with scenarios {
+  script = """
+    from lib import bus, connect
+    class Audio:
+        def __init__(self, obs):
+            self.obs = obs
+        def mute(self):
+            self.obs.mute()
+            bus.emit("muted")
+    audio = Audio(connect())
+    @bus.on("button")
+    def press(e):
+        audio.mute()
+    @bus.on("muted")
+    def light(e):
+        print("red")
+    """
+
+  stdout = """
+    button
+    └─ press()  audio.py:10
+       └─ muted
+          └─ light()  audio.py:13
+
+    Most runs of each handler:
+      1  press()  audio.py:10
+      1  light()  audio.py:13
+
+    Loops: none
+
+    Unheard events: none
+
+    """
+
+  expect_report(["button", "audio.py"], script, stdout)
+}
