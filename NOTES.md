@@ -5,7 +5,6 @@
 - **Is a dictionary the same as keywords?** Some buses turn one into the other, so `emit("a", {"x": 1})` and `emit("a", x=1)` are read alike, and a parameter that's named `x` is taken to be that field. If a handler could take the dictionary itself beside other parameters, a name that could come from either isn't known to it. But a first parameter that's named for one of the dictionary's keys is always taken to be that field, with no warning. Knowing the bus would settle this.
 - **Are the two sides of one `if` separate routes?** They can't both be taken, so the larger side counts, and not their sum. Otherwise a handler would be said to fire twice when it can't.
 - **What is a guard?** Here it's a condition that could stop a loop on a later round. One that always holds for the loop's contents isn't a guard, and nor is one that can be passed on fields that some way round the loop never changes, as `if e["force"] or busy()` can. Moving a value to another field doesn't change it. A condition or a filter that can't be read is taken to be a guard, so a real storm that passes `e["name"].lower() == "brb"` is labeled `guarded`. The alternative is a fourth label for loops that can't be judged.
-- **Is `child.refresh()`, inside `refresh`, a recursion?** If the child's class isn't known, it's taken to be a library's method of the same name, as `self.obs.mute()` is inside `mute`. So a tree of objects that each announce is counted once, with no warning, which is too low. The alternative calls every such wrapper unbounded.
 - **Can an error guard a loop?** A `raise` or an `assert` can in the handler, or in a helper that announces. In any other helper it's ignored, so the loop may be labeled `NO GUARD`. The alternative lets every check of an argument hide a storm.
 - **How many times can a handler in a loop run?** It's reported as unbounded, even if the loop has a guard, unless the known contents show where the loop ends.
 
@@ -37,5 +36,6 @@
 - A function that's named like the bus's own, such as `trigger`, is followed as a helper if it names an event, or if it stands apart from a way to subscribe and does more than pass an announcement on.
 - A special method that announces, such as `__setattr__`, is reported and not followed, apart from those that make, call or manage an object. So is a generator that setup code makes.
 - After 5,000 calls from one handler or module, the rest are read like a recursion, with a warning. A text of over 10,000 characters that's built with `+` or an f-string isn't known, and nor is a condition that's nested over 100 deep.
-- A method of an unknown object may be any of the scripts' methods with that name, apart from one that's already running.
+- A method of an unknown object may be any of the scripts' methods with that name, apart from one that's already running. README.md says when that call is reported.
+- The scripts may make several objects of a class if they call it more than once, in a loop, or in a handler, a callback or a function that may run twice. So may they if they pass the class on, store it, or copy one of its objects. An object of a subclass has a method if it keeps it or still calls it. If a handler runs a method and the scripts aren't seen to make any such object, there may be several.
 - Events with no subscriber are listed even if they're outside the cascade, and are marked so.

@@ -58,6 +58,8 @@ Unheard events:
 
 It follows constants, imports, helpers, methods, properties, callbacks and `with` blocks across the scripts that you give it, and can't see into other modules. If it can't tell a call's event, handler or function, what a decorator does, or when Python calls a method such as `__setattr__`, the report ends with a list of those places. NOTES.md says what it takes for granted.
 
+**A tree of objects is counted once.** Say that `refresh` can announce or subscribe, and calls `child.refresh()` on an object whose class can't be told. That may be a library's method, so it isn't followed back into `refresh`, and the counts may be too low. If the scripts may make more than one object that has the method, the call is listed as `can't tell whose refresh() is called here`. If they make only one, as with a wrapper around a library, nothing is said. That holds even if the one object is its own child, or if a script that you didn't give makes more.
+
 A cascade of 2,000 handlers takes about a second. Time grows with the number of different contents, which doubles for each handler that adds its own mark to an event and announces it again: 15 of those take two seconds. A tangled program of 30,000 lines can take several minutes to read.
 
 ## What's proved, and what's tested

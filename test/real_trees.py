@@ -31,6 +31,9 @@ MAKES = [
     "top = Panel()\nfor n in outside.same([1]): Panel()",
     "top = Panel() if outside else Panel()",
     "if outside: top = Panel()\nelse: top = Panel()",
+    "match outside:\n  case None: top = Panel()\n  case _: top = Panel()",
+    "def make():\n  if outside: return Panel()\n  return Panel()\ntop = make()",
+    "def make():\n  if outside: Panel()\n  return Panel()\ntop = make()",
     "while True:\n  top = Panel()\n  break",
     "def make(): return Panel()\ntop = make()",
     "def make(): return Panel()\ntop = make()\nmake()",
@@ -131,6 +134,7 @@ def cases():
         yield script(descend=descend, start=start, make=make), False
     for act, make in product(ACTS, [ONE, TWO]):
         yield script(act=act, make=make), False
+    yield script(make="top, other = [globals()['Panel']() for n in 'ab']"), False
     for parts in HARMLESS:
         yield script(**parts), True
 

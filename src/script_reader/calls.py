@@ -2,14 +2,14 @@
 import ast
 import builtins
 import io
-from dataclasses import dataclass, field
+from dataclasses import dataclass, field, replace
 
 from stet import Base, Condition, Field
 
-from . import bus, callbacks, conditions, contents, expressions, helpers, names
+from . import bus, callbacks, conditions, contents, expressions, helpers, names, namesakes
 from .flows import holders_of, items_of
 from .program import Scope
-from .symbols import UNKNOWN, Function, Instance, Known, Named, Range, text_of
+from .symbols import UNKNOWN, Function, Instance, Items, Known, Named, Range, text_of
 from .syntax import MUTATORS, last_name
 
 BUILT_IN_METHODS = {name for kind in (dict, list, set, str, io.TextIOBase) for name in dir(kind)}
@@ -51,8 +51,21 @@ def evaluate_call(trace, node):
         return conditions.compared_to_any(trace, owner, comparison, arguments.positional[0])
     if trace.is_handler and is_computed(trace, node.func, owner, callee):
         trace.warn(node, "can't tell which function is called here")
+    if callee == Named(last_name(node.func)) and has_known_class(trace, node.func, owner):
+        callee = replace(callee, has_known_class=True)
     by_name = Named(last_name(node.func), is_outside=isinstance(node.func, ast.Name))
     return call(trace, node, callee or by_name, arguments)
+
+
+def has_known_class(trace, method, owner):
+    match owner, getattr(method, "value", None):
+        case Instance(), _:
+            return owner.made_at is not None
+        case Scope() | Items() | Known() | Named("super"), _:
+            return True
+        case _, ast.Name(name) if hasattr(builtins, name):  # As in `dict.update(self)`.
+            return name not in trace.frame.scope.holder_of(name).bindings
+    return False
 
 
 def follow_if_an_object(trace, node, owner, arguments):
@@ -145,6 +158,7 @@ def call(trace, node, callee, arguments):
 
 def call_unknown(trace, node, callee, arguments):
     # A method often wraps a library's method of the same name, and that isn't recursion.
+    namesakes.note(trace, node, callee)
     running = [trace.frame.scope, *trace.calls]
     methods = [one for one in names.candidates(trace.program, callee) if one.scope not in running]
     earlier, trace.visited = trace.visited, set()

@@ -39,6 +39,8 @@ def objects(program, kinds):
     """Counts the objects of just these classes."""
     uses = [use for kind in kinds for use in uses_of(program, kind)]
     ancestors = {each for kind in kinds for each in names.lineage(program, kind)}
+    if any(program.flows.may_copy(each.name) for each in ancestors):
+        return MANY
     for scope, node in program.uses.get("cls", []):
         method = scope.holder_of("cls")
         if method.parent in ancestors and method.has_decorator("classmethod"):

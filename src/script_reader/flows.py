@@ -14,6 +14,7 @@ MAX_DEPTH = 2
 # What may be done to a holder, besides a function's change to one key. None stands for any key.
 ITEMS = ("items",)
 ATTRIBUTES = ("attributes",)  # They're replaced by names that aren't written out.
+COPIED = ("copied",)
 
 
 def items_of(holders):
@@ -161,6 +162,8 @@ class Flows:
                 self.note_keys(owner, [None])
             case ast.Call(ast.Name("setattr"), [owner, name, _]) if key_of(name) is None:
                 self.note(owner, ATTRIBUTES)
+            case ast.Call(callee, [owner]) if last_name(callee) in ("copy", "deepcopy", "replace"):
+                self.note(owner, COPIED)
 
     def note(self, owner, change):
         match owner:
@@ -195,6 +198,9 @@ class Flows:
     def may_replace_attributes(self, name):
         return ATTRIBUTES in self.changes.get((name, 0), ())
 
+    def may_copy(self, name):
+        return COPIED in self.changes.get((name, 0), ())
+
     def changed_keys(self, holders):
         changes = set().union(*(self.changes.get(holder, ()) for holder in holders))
-        return changes - {ITEMS, ATTRIBUTES}
+        return changes - {ITEMS, ATTRIBUTES, COPIED}

@@ -138,6 +138,14 @@ def write_call(trace, function, arguments):
     return result if function.scope.is_plain else UNKNOWN
 
 
+def run_for_any_object(trace):
+    """Runs the current module or function, as if outside code had called it."""
+    scope = trace.frame.scope
+    if scope.takes_self():
+        bind_arguments(trace, [scope.parent.any_instance], None)
+    run_body(trace)
+
+
 def run_body(trace):
     """Runs the body of the current module or function, and returns its result."""
     start = len(trace.steps)

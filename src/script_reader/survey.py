@@ -3,7 +3,7 @@ import ast
 
 from stet import Edits, Handler, Mention, Scripts, Step, Subscription, Warning
 
-from . import conditions, contents, decorators, helpers
+from . import conditions, contents, decorators, helpers, namesakes
 from .trace import Frame, Trace
 
 # Python calls the other special methods for operators and the like, which aren't followed.
@@ -70,15 +70,14 @@ class Findings:
         self.subscriptions = []
         self.announced = set()
         self.warnings = set()
+        self.namesakes = set()
         self.visited = set()
         self.subscribed = set()
         self.late_listeners = []  # Those that a handler subscribes as it runs.
 
     def read(self, scope):
         trace = Trace(self.program, scope)
-        if scope.takes_self():
-            helpers.bind_arguments(trace, [scope.parent.any_instance], None)
-        helpers.run_body(trace)
+        helpers.run_for_any_object(trace)
         if scope.is_special() and scope.name not in FOLLOWED_METHODS:
             if trace.announcements() or trace.listeners:
                 trace.warn(scope.node, "can't tell when Python calls this method")
@@ -125,7 +124,9 @@ class Findings:
         self.announced.update(Mention(each.event, each.place) for each in trace.announcements())
         self.visited |= trace.visited
         self.warnings |= trace.warnings
+        self.namesakes |= trace.namesakes
         self.warnings.update(subscriber.missing_handler() for subscriber in trace.unattached)
 
     def scripts(self):
-        return Scripts(self.subscriptions, sorted(self.announced), sorted(self.warnings))
+        warnings = self.warnings | namesakes.warnings_of(self.program, self.namesakes)
+        return Scripts(self.subscriptions, sorted(self.announced), sorted(warnings))

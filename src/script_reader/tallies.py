@@ -1,6 +1,8 @@
 """Bounds how often things happen in one run of some code, from its syntax alone."""
 import ast
 from collections import Counter
+from functools import reduce
+from operator import or_
 
 from .syntax import own_children, own_nodes
 
@@ -14,12 +16,25 @@ def repeated(counts):
 def most_times(nodes, tally, short_loops=()):
     """`tally` lists what a node does by itself. The short loops have at most one round."""
 
-    def count(nodes):
-        total, pending = Counter(), list(nodes)
+    def count(block):
+        total = Counter()
+        for node in reversed(block):
+            match node:
+                case ast.If(question, [*_, ast.Return()] as yes, no):
+                    total = count([question]) + (count(yes) | (count(no) + total))
+                case _:
+                    total += count_inside(node)
+        return total
+
+    def count_inside(root):
+        total, pending = Counter(), [root]
         while pending:
             match node := pending.pop():
                 case ast.If(question, yes, no):
                     total += count([question]) + (count(yes) | count(no))
+                case ast.Match(subject, cases):
+                    heads = [subject, *(case.guard for case in cases if case.guard)]
+                    total += count(heads) + reduce(or_, [count(case.body) for case in cases])
                 case ast.IfExp(question, yes, no):
                     total += count([question]) + (count([yes]) | count([no]))
                 case ast.ListComp() | ast.SetComp() | ast.DictComp() | ast.GeneratorExp():

@@ -55,6 +55,7 @@ def merged(first, second):
 class Trace:
     def __init__(self, program, scope, is_handler=False):
         self.program = program
+        self.root = scope
         self.is_handler = is_handler
         self.steps = []
         self.actions = set()  # The expressions that are work wherever they're evaluated.
@@ -68,6 +69,7 @@ class Trace:
         self.listeners = []
         self.unattached = []  # Subscriptions that haven't been given a handler.
         self.warnings = set()
+        self.namesakes = set()  # The calls that may turn out to need a warning.
         self.visited = set()  # The scopes that have been entered.
         self.calls = []  # The helpers that are being written out.
         self.call_count = 0  # How many have been, in all.

@@ -1,0 +1,69 @@
+"""Reports a method that calls another of its own name, as `refresh` does by `child.refresh()`.
+
+That may be a library's method, as in a wrapper, or the same one on another object, as in a tree.
+"""
+import ast
+from dataclasses import dataclass
+from functools import cache
+
+from stet import Warning
+
+from . import census, helpers, names
+from .symbols import Named
+from .syntax import last_name
+from .trace import Trace
+
+
+@dataclass(frozen=True)
+class Namesake:
+    method: object  # The scope of the one that's running.
+    warning: Warning
+    is_in_handler: bool
+
+
+def note(trace, node, callee):
+    if not isinstance(callee, Named) or callee.is_outside or callee.has_known_class:
+        return
+    running = [trace.root, trace.frame.scope, *trace.calls]
+    for method in trace.program.methods.get(callee.name, []):
+        if method in running and method in trace.program.relevance:
+            warning = Warning(trace.place(node), f"can't tell whose {callee.name}() is called here")
+            trace.namesakes.add(Namesake(method, warning, trace.is_handler))
+
+
+def warnings_of(program, namesakes):
+    """This reads the methods again, so it has to come after all else has been read."""
+    owners = cache(lambda method: census.objects(program, classes_with(program, method)))
+    uses_bus = cache(lambda method: can_use_bus(program, method))
+    warnings = set()
+    for each in sorted(namesakes, key=lambda each: each.warning):
+        # If a handler runs it and none are made here, there's no telling how many there are.
+        is_doubtful = owners(each.method) > 1 or owners(each.method) == 0 and each.is_in_handler
+        if is_doubtful and uses_bus(each.method):
+            warnings.add(each.warning)
+    return warnings
+
+
+def can_use_bus(program, method):
+    """Whether it announces, subscribes or does something unreadable, on any object."""
+    trace = Trace(program, method, is_handler=True)
+    helpers.run_for_any_object(trace)
+    return bool(trace.announcements() or trace.listeners or trace.unattached or trace.warnings)
+
+
+def classes_with(program, method):
+    """Returns those that inherit the method, and either keep it or still call it."""
+
+    def has_it(kind):
+        classes = names.lineage(program, kind)
+        nearer = classes[:classes.index(method.parent)]
+        return all(calls_inherited(each) for each in nearer if method.name in each.bindings)
+
+    def calls_inherited(kind):
+        return any(
+            last_name(getattr(node.value, "func", node.value)) in {"super", *program.base_names}
+            for node in ast.walk(kind.node)
+            if isinstance(node, ast.Attribute) and node.attr == method.name
+        )
+
+    return list(filter(has_it, census.heirs(program, method.parent)))
