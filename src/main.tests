@@ -339,3 +339,111 @@ test "the only wrapper of a library's method isn't reported" with scenarios {
 
   expect_report(["button", "audio.py"], script, stdout)
 }
+
+test "a loop through tests of lowered and stripped text has no guard" with scenarios {
+  script = """
+    from lib import bus
+    @bus.on("chat")
+    def brb(e):
+        if e["text"].strip().lower() == "!brb":
+            bus.emit("scene", name="Break")
+    @bus.on("chat")
+    def live(e):
+        text = e["text"].lower()
+        if text.startswith("!live"):
+            bus.emit("scene", name="Live")
+    @bus.on("scene")
+    def echo(e):
+        if e["name"].upper() == "BREAK":
+            bus.emit("chat", text="!Brb")
+    """
+
+  stdout = """
+    chat \{text=" !BRB", …}
+    └─ brb()  chat.py:3
+       └─ scene \{name="Break"}  [*1]
+          └─ echo()  chat.py:12
+             └─ chat \{text="!Brb"}
+                └─ brb()  chat.py:3
+                   └─ scene \{name="Break"}  [loop 1 back to *1, cut here: NO GUARD]
+
+    Most runs of each handler:
+      unbounded  brb()   chat.py:3   can fire more than once
+      unbounded  echo()  chat.py:12  can fire more than once
+
+    Loops:
+      loop 1: NO GUARD
+        scene → echo() → chat  chat.py:14
+        chat → brb() → scene  chat.py:5
+
+    Unheard events: none
+
+    """
+
+  expect_report(["chat", "chat.py", "--with", "text= !BRB"], script, stdout)
+}
+
+test "a field is announced as its text methods leave it" with scenarios {
+  script = """
+    from lib import bus
+    @bus.on("chat")
+    def switch(e):
+        bus.emit("scene", by=e["user"].lower(), name=e["text"].strip().lower())
+    @bus.on("scene")
+    def on_break(e):
+        if e["name"] == "brb":
+            print("back soon")
+    @bus.on("scene")
+    def on_live(e):
+        if e["name"] == "live":
+            print("hello")
+    """
+
+  stdout = """
+    chat \{text=" BRB ", user=7, …}
+    └─ switch()  chat.py:3
+       └─ scene \{by=?, name="brb"}
+          └─ on_break()  chat.py:6
+
+    Most runs of each handler:
+      1  switch()    chat.py:3
+      1  on_break()  chat.py:6
+
+    Loops: none
+
+    Unheard events: none
+
+    """
+
+  expect_report(["chat", "chat.py", "--with", "text= BRB ", "--with", "user=7"], script, stdout)
+}
+
+test "a text method doesn't make an unchanged field a guard" with scenarios {
+  script = """
+    from lib import bus
+    @bus.on("scene")
+    def sync(e):
+        if e["name"].lower() == "brb":
+            bus.emit("scene", name=e["name"])
+    """
+
+  stdout = """
+    scene
+    └─ sync()  sync.py:3
+       └─ scene \{name=?}  [if e['name'].lower() == 'brb'; *1]
+          └─ sync()  sync.py:3
+             └─ scene \{name=?}  [if e['name'].lower() == 'brb'; loop 1 back to *1, cut here: NO GUARD once it starts]
+
+    Most runs of each handler:
+      unbounded  sync()  sync.py:3  can fire more than once
+
+    Loops:
+      loop 1: NO GUARD once it starts
+        scene → sync() → scene  sync.py:5  [if e['name'].lower() == 'brb']
+
+    Unheard events: none
+
+    """
+
+  expect_report(["scene", "sync.py"], script, stdout)
+}
