@@ -4,7 +4,7 @@
 - **Which event library do the scripts use?** The spec names none. Calls are recognized by their names, such as `emit` and `on`, and options add more. All the scripts are taken to share one bus, which hands each handler just what was announced.
 - **Is a dictionary the same as keywords?** Some buses turn one into the other, so `emit("a", {"x": 1})` and `emit("a", x=1)` are read alike, and a parameter that's named `x` is taken to be that field. If a handler could take the dictionary itself beside other parameters, a name that could come from either isn't known to it. But a first parameter that's named for one of the dictionary's keys is always taken to be that field, with no warning. Knowing the bus would settle this.
 - **Are the two sides of one `if` separate routes?** They can't both be taken, so the larger side counts, and not their sum. Otherwise a handler would be said to fire twice when it can't.
-- **What is a guard?** Here it's a condition that could stop a loop on a later round. One that always holds for the loop's contents isn't a guard, and nor is one that can be passed on fields that some way round the loop never changes, as `if e["force"] or busy()` can. Moving a value to another field doesn't change it. A condition or a filter that can't be read is taken to be a guard, so a real storm that passes `e["name"].lower() == "brb"` is labeled `guarded`. The alternative is a fourth label for loops that can't be judged.
+- **What is a guard?** Here it's a condition that could stop a loop on a later round. One that always holds for the loop's contents isn't a guard, and nor is one that can be passed on fields that some way round the loop never changes, as `if e["force"] or busy()` can. Moving a value to another field doesn't change it. A condition or a filter that can't be read is taken to be a guard.
 - **Can an error guard a loop?** A `raise` or an `assert` can in the handler, or in a helper that announces. In any other helper it's ignored, so the loop may be labeled `NO GUARD`. The alternative lets every check of an argument hide a storm.
 - **How many times can a handler in a loop run?** It's reported as unbounded, even if the loop has a guard, unless the known contents show where the loop ends.
 
@@ -19,6 +19,7 @@
 
 ## Other rules
 - A handler is left out only if all that it does is ruled out. One that logs before it tests the event still runs, though its ruled-out announcements don't. A call in a condition or a filter is only a test, unless it announces or changes the contents. `test and act()` and `act() if test else None` are read like an `if`.
+- `lower()`, `upper()` and `strip()` only read if they're called on a field or on known text. On anything else they're calls like any other. So is one that's returned, or is a statement by itself. If one of the scripts' classes has a method of that name, a field that isn't known to be text may be such an object.
 - The starting event may have fields besides those of `--with`. An announcement that's written out in full has no others, so `event.get("synced")` is then known to be None.
 - A `--with` value is True, False, None (or true, false, null), a number, or else text. Quotes make it text, as in `--with "id='12'"`. A number of 2^53 or more isn't known, there or in a script.
 - A starting event that no script mentions is refused, with the first place that can't be read, if there is one. So is any script that Python can't parse.

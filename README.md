@@ -46,6 +46,7 @@ Unheard events:
 - An event is expanded once for each set of known contents. `*1` marks that place, and `same as *1` is another route to it. Counts include every route.
 - `?` is a field that isn't known, `…` means there may be others, and `#1` is a value that was passed by position.
 - A loop with `NO GUARD` has a way round that never stops. With `NO GUARD once it starts`, it has conditions, but they can be passed on fields that it never changes, so the right contents keep it going. A `guarded` loop has a condition that could stop it, which is shown for you to judge.
+- **A `guarded` loop may be one whose test couldn't be read, and it may never stop.** Any test that isn't of the kinds below, such as `e["text"].title() == "Brb"`, is taken to be a guard. So is a test of a field that a handler changes in place.
 - A count is an upper bound. A condition that the known contents don't settle may go either way, each time that it's tested.
 
 ## What it reads
@@ -54,6 +55,7 @@ Unheard events:
 | Announcements, by `emit`, `announce`, `publish`, `dispatch`, `fire`, `trigger` or an `--announce` name | `bus.emit("scene", {"name": "brb"})`, `emit(SCENE, name="brb")`, `emit("scene", "brb")`, `emit("scene", {**event, "synced": True})` |
 | Subscriptions, by `on`, `once`, `subscribe`, `listen`, `add_listener` or a `--subscribe` name | `@bus.on("scene")`, `bus.subscribe("scene", self.draw)`, `@on("scene", when=lambda e: e["name"] == "brb")` |
 | Fields | `event["name"]`, `event.get("name")`, `event.name`, or the handler's parameters |
+| Text methods on a field, with no arguments | `lower()`, `upper()` and `strip()`, alone or chained, as in `text = event["text"].strip().lower()`. The result is known if the field holds known ASCII text. |
 | Conditions, in `if`, `while`, `assert` and `match` | `==`, `!=`, `<`, `<=`, `>`, `>=`, `is`, `in`, `startswith`, `endswith`, `and`, `or`, `not` |
 
 It follows constants, imports, helpers, methods, properties, callbacks and `with` blocks across the scripts that you give it, and can't see into other modules. If it can't tell a call's event, handler or function, what a decorator does, or when Python calls a method such as `__setattr__`, the report ends with a list of those places. NOTES.md says what it takes for granted.

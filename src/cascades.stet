@@ -2,7 +2,7 @@
 //
 // The result is a graph with one node for each event and set of known contents. Routes that meet
 // share a node, and a loop is a cycle. Contents only hold values from the scripts or the command
-// line, so there are finitely many nodes.
+// line, or what lower(), upper() and strip() make of those, so there are finitely many nodes.
 part cascade_rules
 
 import graph

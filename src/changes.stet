@@ -43,8 +43,8 @@ pub fn Changes.after(self, cascade: Cascade, from: Int, payload: Payload, to: In
 }
 
 fn Changes.affects(self, term: Term, known: Contents) -> Bool {
-  if known.value_of(term) is not none { return false }
-  :field(field) = term else return true
+  field = term.source() else return term is :opaque
+  if known.value_of(:field(field)) is not none { return false }
   if known.fields.has(field.name) { return @fields.has(field.name) }
 
   // A key may be inside a value that was passed by position, and a field that the event lacks may

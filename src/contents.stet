@@ -1,5 +1,5 @@
 // What's known about an event's contents, and how a handler reads them.
-import ./values { Value }
+import ./values { TextMethod, Value }
 
 // Fields are named by their keyword or their key. Values that were passed by position are named
 // #1, #2 and so on.
@@ -17,8 +17,31 @@ pub data Field {
   fallback: Value? = none,  // What the handler gets if the field is missing, if that's known.
 }
 
+// A field with some methods called on it, as in `e["text"].strip().lower()`.
+pub data Conversion {
+  field: Field,
+  methods: List<TextMethod>,
+  enums: List<Text> = [],  // Their members are known by texts like "Scene.BRB", but aren't text.
+}
+
+// Returns what the methods make of the field's value, or none if that isn't known.
+pub fn Conversion.apply(self, value: Value) -> Value? {
+  :text(text) = value else return none
+  if text.cut('.') is (owner, some(_)) and @enums.has(owner) { return none }
+  :text(try values.convert(text, @methods))
+}
+
 // An expression in a handler.
-pub type Term = literal(Value) | field(Field) | opaque
+pub type Term = literal(Value) | field(Field) | converted(Conversion) | opaque
+
+// Returns the field that the term reads, if it reads one.
+pub fn Term.source(self) -> read Field? {
+  match self {
+    :field(field) => field
+    :converted(conversion) => conversion.field
+    :literal(_) | :opaque => none
+  }
+}
 
 // Whether a real event with these fields fits what's known.
 pub spec fn Contents.describes(self, actual: Map<Text, Value>) -> Bool {
@@ -30,22 +53,29 @@ pub spec fn Contents.describes(self, actual: Map<Text, Value>) -> Bool {
     })
 }
 
-// Whether the term could have this value when a real event has these fields. A parameter's name
-// and position have to agree, since Python doesn't let a call give it two values.
+// Whether the term could have this value when a real event has these fields.
 pub spec fn Term.could_be(self, actual: Map<Text, Value>, value: Value) -> Bool {
   match self {
     :literal(literal) => identical(value, literal)
     :opaque => true
-    :field(field) => {
-      by_name = actual.get(field.name)
-      by_position = actual.get(field.position else field.name)
-      (if by_name is some(found) { identical(value, found) })
-        and (if by_position is some(found) { identical(value, found) })
-        and (if by_name is none and by_position is none and field.fallback is some(fallback) {
-          identical(value, fallback)
-        })
+    :field(field) => field.could_be(actual, value)
+    :converted(conversion) => any original: Value {
+      conversion.field.could_be(actual, original)
+        and (if conversion.apply(original) is some(converted) { identical(value, converted) })
     }
   }
+}
+
+// A parameter's name and position have to agree, since Python doesn't let a call give it two
+// values.
+pub spec fn Field.could_be(self, actual: Map<Text, Value>, value: Value) -> Bool {
+  by_name = actual.get(@name)
+  by_position = actual.get(@position else @name)
+  (if by_name is some(found) { identical(value, found) })
+    and (if by_position is some(found) { identical(value, found) })
+    and (if by_name is none and by_position is none and @fallback is some(fallback) {
+      identical(value, fallback)
+    })
 }
 
 // Returns none if the term's value isn't known.
@@ -70,10 +100,20 @@ pub fn Contents.value_of(self, term: Term) -> Value? {
     }
   }
 
+  // A conversion is known if its field holds ASCII text, and never if it holds anything but text.
+  claim if term is :converted(conversion) {
+    if @read(conversion.field) is some(:text(text)) {
+      if text.bytes.is_ascii() and conversion.enums.is_empty() { result is some(:text(_)) }
+    } else {
+      result is none
+    }
+  }
+
   match term {
     :literal(value) => value
     :opaque => none
     :field(field) => @read(field)
+    :converted(conversion) => conversion.apply(try @read(conversion.field))
   }
 }
 
@@ -105,7 +145,7 @@ pub fn Contents.forget(edit self, names: [Text]) {
 
 // Whether the term reads a field that these contents don't list.
 pub fn Term.looks_beyond(self, known: Contents) -> Bool {
-  self is :field(field)
+  @source() is some(field)
     and not known.fields.has(field.name)
     and not known.fields.has(field.position else field.name)
 }

@@ -173,6 +173,9 @@ test "simple conditions are settled" {
     `e["muted"] and not e.get("x", 0)`,
     `(n := e["volume"]) and n == 3`,
     `(e or {}).get("muted")`,
+    `e["name"].upper() == "BRB"`,
+    `e.name.upper().strip().lower() == BRB.lower()`,
+    `e.get("x", " A").strip().endswith("A")`,
   )
   expect outcome(holding) == "holds" and outcome("not ({holding})") == "fails"
 }
@@ -181,7 +184,9 @@ test "other conditions are left open" {
   expect outcome(
     each(
       `busy() and e["muted"]`,
-      `e["name"].upper() == "BRB"`,
+      `e["name"].title() == "Brb"`,
+      `e["name"].strip("b") == "r"`,
+      `e["volume"].lower() == "3"`,
       `e["name"] in SEEN`,
       `ENABLED`,
       `e.sender == "x"`,
@@ -743,4 +748,20 @@ test "a kept generator, a class that's a callback and a property's function aren
   key = "class Key:\n  @property\n  def action(self): return chosen"
   expect read_lines(["on('a', lambda: Key().action())", key]).warned()
     == ["1: can't tell which function is called here"]
+}
+
+test "a plain Enum's member isn't text that can be lowered" {
+  scenes = "class Scene(Enum): BRB = 1\non('x', lambda s: s.lower() == 'brb' and emit('mic'))"
+  expect mutes("emit('x', Scene.BRB)", scenes) == "1"
+  expect mutes("emit('x', 'Show.BRB')", scenes) == "0"
+}
+
+test "a field's own lower() is followed, since it may be one of the scripts' objects" {
+  fader = "class Fader:\n  def lower(self): emit('mic')\non('x', lambda e: e['it'].lower())"
+  expect mutes("emit('x', it=Fader())", fader) == "1"
+}
+
+test "a text beyond ASCII that a loop never changes isn't a guard" {
+  field = each("e['text']", "e.get('other', 'É')")
+  expect verdict("if {field}.lower() == 'é': emit('go', text='É')") == :endless_once_started
 }

@@ -5,6 +5,8 @@ pub type Value = text(Text) | number(F64) | flag(Bool) | null
 
 pub type Comparison = equal | same | less | at_most | inside | starts_with | ends_with
 
+pub type TextMethod = lower | upper | strip
+
 // A value in a form that can be a key.
 pub type Identity = text(Text) | bits(u64) | flag(Bool) | null
 
@@ -100,4 +102,25 @@ fn compare_numbers(left: F64, comparison: Comparison, right: F64) -> Bool? {
     :at_most => left <= right
     :same | :inside | :starts_with | :ends_with => none
   }
+}
+
+// Python's strip() also takes off the vertical tab and the four separators.
+const python_spaces = ascii_set_where(c => c is 0x09..=0x0d | 0x1c..=0x20)
+
+// Calls each method in turn. Returns none beyond ASCII, where the answer depends on Python's
+// tables.
+pub fn convert(text: Str, methods: [TextMethod]) -> Text? {
+  claim (result is not none) == text.bytes.is_ascii()
+
+  if not text.bytes.is_ascii() { return none }
+  var converted: Text = text
+  for method in methods {
+    converted = match method {
+      :lower => converted.lower_ascii()
+      :upper => converted.upper_ascii()
+      :strip => converted.trim_chars(python_spaces)
+    }
+  }
+
+  converted
 }

@@ -6,7 +6,7 @@ from dataclasses import dataclass, field, replace
 
 from stet import Base, Condition, Field
 
-from . import bus, callbacks, conditions, contents, expressions, helpers, names, namesakes
+from . import bus, callbacks, conditions, contents, expressions, helpers, names, namesakes, texts
 from .flows import holders_of, items_of
 from .program import Scope
 from .symbols import UNKNOWN, Function, Instance, Items, Known, Named, Range, text_of
@@ -54,7 +54,10 @@ def evaluate_call(trace, node):
     if callee == Named(last_name(node.func)) and has_known_class(trace, node.func, owner):
         callee = replace(callee, has_known_class=True)
     by_name = Named(last_name(node.func), is_outside=isinstance(node.func, ast.Name))
-    return call(trace, node, callee or by_name, arguments)
+    result = call(trace, node, callee or by_name, arguments)
+    if texts.is_conversion(node):
+        return texts.convert(trace, node, owner) or result
+    return result
 
 
 def has_known_class(trace, method, owner):

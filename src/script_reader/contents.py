@@ -2,7 +2,7 @@
 import ast
 from dataclasses import dataclass
 
-from stet import Base, Field, Payload, Step, Term, Value
+from stet import Base, Conversion, Field, Payload, Step, Term, Value
 
 from .flows import items_of
 from .program import CONTENTS_KEYWORDS
@@ -123,6 +123,8 @@ def term_of(trace, symbol):
             return Term.literal(value_of(symbol))
         case Field(), _:
             return Term.field(symbol)
+        case Conversion(), _:
+            return Term.converted(symbol)
         case _, Base.parameter(name):
             return Term.field(Field(name, "#1", None))
     return Term.opaque

@@ -84,7 +84,7 @@ def as_member(scope, name, symbol):
     bases = [last_name(base) or "" for base in getattr(scope.node, "bases", [])]
     if isinstance(symbol, Member) or not any(base.endswith("Enum") for base in bases):
         return symbol
-    if bases == ["Enum"]:
+    if scope.is_plain_enum():
         return Member(f"{scope.name}.{first_name_of(scope, name)}", str, symbol, True)
     return Member(symbol.value, symbol.kind, symbol) if isinstance(symbol, Known) else UNKNOWN
 

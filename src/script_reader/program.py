@@ -120,6 +120,9 @@ class Scope:
         bases = self.parent.node.bases if self.is_method() and self.name == "run" else []
         return any((last_name(base) or "").endswith("Thread") for base in bases)
 
+    def is_plain_enum(self):
+        return self.is_class and list(map(last_name, self.node.bases)) == ["Enum"]
+
     def takes_self(self):
         return self.is_method() and not self.has_decorator("staticmethod")
 
@@ -178,6 +181,7 @@ class Program:
         self.modules = [self.index(tree, None, file) for file, tree in trees.items()]
         self.flows = Flows(self.scopes.values(), verbs)
         self.bus_scopes = find_bus(self.scopes.values(), verbs)
+        self.plain_enums = tuple(each.name for each in self.scopes.values() if each.is_plain_enum())
 
         # The attributes that hold some function, as in `self.on_press = action`.
         fields = [scope.annotated_names() for scope in self.scopes.values() if scope.is_class]

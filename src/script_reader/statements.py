@@ -3,7 +3,7 @@ import ast
 
 from stet import Step
 
-from . import blocks, contents, decorators, expressions, managers
+from . import blocks, contents, decorators, expressions, managers, texts
 from .symbols import UNKNOWN
 from .trace import RESULT, Frame
 
@@ -44,9 +44,12 @@ def is_work(trace, node):
 
 
 def has_effects(trace, node):
+    """A call such as `lower()` is left to be judged once its owner is known."""
     effects = trace.program.effects
     if node not in effects:
         effects[node] = any(has_effect(trace, each) for each in ast.walk(node))
+    if not effects[node]:
+        trace.conversions.update(filter(texts.is_conversion, ast.walk(node)))
     return effects[node]
 
 
@@ -58,7 +61,7 @@ def has_effect(trace, node):
             return False
         case ast.Attribute(ctx=ast.Store()) | ast.Subscript(ctx=ast.Store()):
             return True
-    return isinstance(node, (ast.Call, ast.Await))
+    return isinstance(node, (ast.Call, ast.Await)) and not texts.is_conversion(node)
 
 
 def run_one(trace, node):

@@ -1,6 +1,6 @@
 """What an expression in a script stands for, as far as that can be told without running it.
 
-A field of the event is a `stet.Field`, and a module or a class is its Scope.
+A field of the event is a `stet.Field` or a `stet.Conversion`, and a module or a class is its Scope.
 """
 from dataclasses import dataclass, field
 

@@ -59,6 +59,7 @@ class Trace:
         self.is_handler = is_handler
         self.steps = []
         self.actions = set()  # The expressions that are work wherever they're evaluated.
+        self.conversions = set()  # The calls like `lower()` that are work unless they're on text.
         self.values = {}  # Each variable's symbol, by its frame and name.
         self.writes = []  # The keys of `values`, each time that one is set.
         self.is_live = True  # False just after a jump, where nothing can arrive.

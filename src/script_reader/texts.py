@@ -1,0 +1,37 @@
+"""Reads `lower()`, `upper()` and `strip()`."""
+import ast
+
+from stet import Comparison, Conversion, Step, Term, TextMethod
+
+from . import conditions, contents
+from .symbols import UNKNOWN, Member, known, text_of
+
+METHODS = {"lower": TextMethod.lower, "upper": TextMethod.upper, "strip": TextMethod.strip}
+
+
+def is_conversion(node):
+    match node:
+        case ast.Call(ast.Attribute(_, name), [], []):
+            return name in METHODS
+    return False
+
+
+def convert(trace, node, owner):
+    """Returns the call's result. It's only sure to do nothing else if its owner is text."""
+    name = node.func.attr
+    result = converted(trace, owner, name)
+    if node in trace.conversions and (result is UNKNOWN or name in trace.program.methods):
+        is_text = conditions.compared(trace, result, Comparison.starts_with, known(""))
+        trace.choose(is_text, node, lambda: None, lambda: trace.add(Step.work))
+    return result
+
+
+def converted(trace, owner, name):
+    match contents.term_of(trace, owner):
+        case Term.field(field):
+            return Conversion(field, (METHODS[name],), trace.program.plain_enums)
+        case Term.converted(conversion):
+            return conversion._replace(methods=(*conversion.methods, METHODS[name]))
+    if text_of(owner) is None or isinstance(owner, Member) and owner.only_equals_itself:
+        return UNKNOWN
+    return known(getattr(owner.value, name)())
