@@ -4,7 +4,7 @@
 - **Which event library do the scripts use?** The spec names none. Calls are recognized by their names, such as `emit` and `on`, and options add more. All the scripts are taken to share one bus, which hands each handler just what was announced.
 - **Is a dictionary the same as keywords?** Some buses turn one into the other, so `emit("a", {"x": 1})` and `emit("a", x=1)` are read alike, and a parameter that's named `x` is taken to be that field. If a handler could take the dictionary itself beside other parameters, a name that could come from either isn't known to it. But a first parameter that's named for one of the dictionary's keys is always taken to be that field, with no warning. Knowing the bus would settle this.
 - **Are the two sides of one `if` separate routes?** They can't both be taken, so the larger side counts, and not their sum. Otherwise a handler would be said to fire twice when it can't.
-- **What is a guard?** Here it's a condition that could stop a loop on a later round. One that always holds for the loop's contents isn't a guard, and nor is one that can be passed on fields that some way round the loop never changes, as `if e["force"] or busy()` can. Moving a value to another field doesn't change it. A condition or a filter that can't be read is taken to be a guard.
+- **What is a guard?** Here it's a condition that could stop a loop on a later round. One that always holds for the loop's contents isn't a guard, and nor is one that can be passed on fields that some way round the loop never changes, as `if e["force"] or busy()` can. Moving a value to another field doesn't change it. Nor does passing it through `lower()`, `upper()` or `strip()`, but a test for equality that the result can't pass is a guard. A condition or a filter that can't be read is taken to be a guard.
 - **Can an error guard a loop?** A `raise` or an `assert` can in the handler, or in a helper that announces. In any other helper it's ignored, so the loop may be labeled `NO GUARD`. The alternative lets every check of an argument hide a storm.
 - **How many times can a handler in a loop run?** It's reported as unbounded, even if the loop has a guard, unless the known contents show where the loop ends.
 

@@ -3,11 +3,22 @@ import ./cascades { Cascade }
 import ./conditions { Condition }
 import ./contents { Contents, Field, Term, first_position }
 import ./payloads { Payload }
+import ./values { TextMethod }
+
+// A method that has been applied to a listed field, so that another call would leave it alone.
+pub data Applied { field: Text, method: TextMethod }
 
 // Setting a field to a literal doesn't count, since that leads to a node where the field is known.
 pub data Changes {
   fields: List<Text> = [],  // Among those that the node lists, in order.
   has_unlisted: Bool = false,
+
+  // A field that's only lowered, say, soon stops changing. But it can no longer equal "BRB".
+  applied: List<Applied> = [],
+}
+
+pub fn Changes.includes(self, other: Changes) -> Bool {
+  other.fields.all(name => @fields.has(name)) and other.applied.all(each => @applied.has(each))
 }
 
 // Returns the changes that arrive at node `to`, when a handler of node `from` announces this.
@@ -19,14 +30,19 @@ pub fn Changes.after(self, cascade: Cascade, from: Int, payload: Payload, to: In
     :parameter(name) if known.fields.has(name) => if @fields.has(name) {
       Changes { fields: [first_position] }
     } else {
-      Changes {}
+      Changes { applied: @applied_to(:field(Field { name }), known, first_position) }
     }
     :received | :parameter(_) => copy self
   }
 
   next.fields.retain(name => not payload.fields.has(name))
+  next.applied.retain(each => not payload.fields.has(each.field))
   for name, term in payload.fields {
-    if @affects(term, known) { next.fields.push(name) }
+    if @affects(term, known) {
+      next.fields.push(name)
+    } else {
+      next.applied.append(@applied_to(term, known, name))
+    }
   }
 
   for run in cascade.nodes[to].runs {
@@ -39,7 +55,43 @@ pub fn Changes.after(self, cascade: Cascade, from: Int, payload: Payload, to: In
 
   next.fields.sort()
   next.fields.dedup()
+  next.applied.sort_by(each => (each.field[..], Int(each.method)))
   next
+}
+
+// Returns what has been applied to a field that's given the term's value.
+fn Changes.applied_to(self, term: Term, known: Contents, field: Str) -> List<Applied> {
+  @methods_behind(term, known).map(method => Applied { field, method })
+}
+
+// Returns the methods that would leave the term's value alone.
+fn Changes.methods_behind(self, term: Term, known: Contents) -> List<TextMethod> {
+  field = term.source() else return []
+  name = if known.fields.has(field.name) { field.name } else { field.position else field.name }
+  var methods = @applied.filter(each => each.field == name).map(each => each.method)
+  for method in term.methods() {
+    if method is :lower | :upper { methods.retain(each => each is :strip) }
+    methods.push_unique(method)
+  }
+
+  methods
+}
+
+// Whether a term equals another, if that's settled by what has been applied to its field.
+fn Changes.decide_equal(self, term: Term, other: Term, known: Contents) -> Bool? {
+  field = try term.source()
+  earlier = @methods_behind(:field(field), known)
+  if earlier.is_empty() { return none }
+  if other is :literal(:text(text)) {
+    return if (try values.convert(text, @methods_behind(term, known))) == text {
+      none
+    } else {
+      false
+    }
+  }
+
+  is_idle = (term.methods() + other.methods()).all(method => earlier.has(method))
+  if is_idle and other.source() == field { true } else { none }
 }
 
 fn Changes.affects(self, term: Term, known: Contents) -> Bool {
@@ -60,6 +112,11 @@ fn Changes.affects(self, term: Term, known: Contents) -> Bool {
 // Whether the fields that haven't changed could give the condition this outcome by themselves.
 pub fn Changes.can_hold(self, condition: Condition, known: Contents, outcome: Bool) -> Bool {
   if condition.decide(known) is some(settled) { return settled == outcome }
+  if condition is :compared(a, :equal, b)
+      and (@decide_equal(a, b, known) else @decide_equal(b, a, known)) == some(not outcome) {
+    return false
+  }
+
   match condition {
     :truthy(term) => not @affects(term, known)
     :compared(left, _, right) => not @affects(left, known) and not @affects(right, known)

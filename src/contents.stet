@@ -43,6 +43,10 @@ pub fn Term.source(self) -> read Field? {
   }
 }
 
+pub fn Term.methods(self) -> List<TextMethod> {
+  if self is :converted(conversion) { conversion.methods } else { [] }
+}
+
 // Whether a real event with these fields fits what's known.
 pub spec fn Contents.describes(self, actual: Map<Text, Value>) -> Bool {
   (every name, known in @fields {

@@ -91,14 +91,15 @@ fn repeatable_passages(cascade: Cascade, nodes: [Int]) -> Set<(Int, Int, Int)> {
     }
   }
 
-  var is_lasting = Map<Text, Bool>(), repeatable = Set<(Int, Int, Int)>()
+  var answers = Map<Changes, Bool>(), repeatable = Set<(Int, Int, Int)>()
   for passage in passages {
-    var fields = passage.carry(cascade, Changes {}).fields
-    fields.retain(name => is_lasting.get_or_insert_by(name, () => {
-      passages.all(each => each.carry(cascade, Changes { fields: [name] }).fields.has(name))
-    }))
-
-    lap = Lap { node: passage.node, changes: Changes { fields } }
+    made = passage.carry(cascade, Changes {})
+    fields =
+      made.fields.filter(name => lasts(cascade, passages, Changes { fields: [name] }, edit answers))
+    applied = made.applied.filter(
+      each => lasts(cascade, passages, Changes { applied: [each] }, edit answers)
+    )
+    lap = Lap { node: passage.node, changes: Changes { fields, applied } }
     if storms.announces(
       passage.node,
       passage.run,
@@ -110,6 +111,19 @@ fn repeatable_passages(cascade: Cascade, nodes: [Int]) -> Set<(Int, Int, Int)> {
   }
 
   repeatable
+}
+
+// Whether every passage keeps the change. `answers` remembers those that have been tried.
+fn lasts(
+  cascade: Cascade,
+  passages: [Passage],
+  change: Changes,
+  edit answers: Map<Changes, Bool>,
+) -> Bool {
+  answers.get_or_insert_by(
+    change,
+    () => passages.all(each => each.carry(cascade, change).includes(change)),
+  )
 }
 
 fn Passage.carry(self, cascade: Cascade, changes: Changes) -> Changes {

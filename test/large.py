@@ -43,6 +43,13 @@ def test_changes(count=12):
         assert text.count(f": {label}\n") == 2**count - 1
 
 
+def test_conversions(count=10):
+    """Each handler lowers its own field if it has to, so any set of them may have been lowered."""
+    line = "if e['n{0}'] != e['n{0}'].lower(): emit('e0', dict(e, n{0}=e['n{0}'].lower()))"
+    text = report(("e0", f"h{n}", [line.format(n)]) for n in range(count))
+    assert text.count(": guarded\n") == 2**count - 1
+
+
 def test_long_handler():
     """One handler with 300 branches, of which only one is taken."""
     branches = ["if a: pass"] + [f"elif e['key'] == {n}: emit('e1')" for n in range(300)]
@@ -58,6 +65,7 @@ def test_growth(count=1000):
         "d['ok'] = d['ok'] and not d['ok']",
         "text = text + text",
         "text = (text, text)",
+        "ok = ok.lower()",
         "if word in e['text']: emit('e1'); return",
     ]
     for line in rounds:
@@ -88,6 +96,7 @@ if __name__ == "__main__":
     test_tangle()
     test_marks()
     test_changes()
+    test_conversions()
     test_long_handler()
     test_growth()
     test_doubling_helpers()

@@ -85,8 +85,17 @@ def first(e):
   if $test: bus.emit('scene', {'name': e['text']$passed})
 bus.on('scene', lambda e: bus.emit('go', {'text': e['name']}))
 """
-TESTS = ["e['text'].lower() == 'brb'", "e['text'].strip().upper() != 'BRB'"]
-PASSED = [""]
+TESTS = [
+    "e['text'].lower() == 'brb'",
+    "e['text'].strip().upper() != 'BRB'",
+    "e['text'] == 'BRB'",
+    "' Brb' == e['text']",
+    "e['text'].strip() in ('Brb', 'x')",
+    "e['text'] != e['text'].lower()",
+    "e['text'].strip().upper() != e['text']",
+    "e['text'] == e['text'].lower()",
+]
+PASSED = ["", *METHODS, ".strip().lower()", ".lower().upper().strip()"]
 
 
 def is_a_storm(script, text):
@@ -100,7 +109,7 @@ def is_a_storm(script, text):
 
 
 def test_loops():
-    """A loop is only guarded if no text keeps it going."""
+    """A loop is guarded just if no text keeps it going."""
     for test, passed in product(TESTS, PASSED):
         script = fill(LOOP, test=test, passed=passed)
         can_storm = any(is_a_storm(script, text) for text in ["brb", "BRB", " Brb", " x", "X", ""])
