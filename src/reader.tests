@@ -765,3 +765,8 @@ test "a text beyond ASCII that a loop never changes isn't a guard" {
   field = each("e['text']", "e.get('other', 'É')")
   expect verdict("if {field}.lower() == 'é': emit('go', text='É')") == :endless_once_started
 }
+
+test "making an object of a known class isn't a doubtful call of __init__" {
+  classes = "class Part: pass\nclass Screen:\n  def __init__(self): Part(); parts[0](); emit('a')"
+  expect read_lines([classes, "Screen(), Screen()"]).warned() == []
+}

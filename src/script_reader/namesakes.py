@@ -26,6 +26,8 @@ def note(trace, node, callee):
         return
     running = [trace.root, trace.frame.scope, *trace.calls]
     for method in trace.program.methods.get(callee.name, []):
+        if method.is_special() and last_name(getattr(node, "func", None)) != method.name:
+            return  # Python makes the call, as when a class has no `__init__` of its own.
         if method in running and method in trace.program.relevance:
             warning = Warning(trace.place(node), f"can't tell whose {callee.name}() is called here")
             trace.namesakes.add(Namesake(method, warning, trace.is_handler))
