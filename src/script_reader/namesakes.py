@@ -6,7 +6,7 @@ import ast
 from dataclasses import dataclass
 from functools import cache
 
-from stet import Warning
+from stet import Step, Warning
 
 from . import census, helpers, names
 from .symbols import Named
@@ -46,11 +46,30 @@ def warnings_of(program, namesakes):
     return warnings
 
 
+class UsesBus(Exception):
+    pass
+
+
+class Probe(Trace):
+    """Stops at the first announcement or warning, since a tangled method takes long to read."""
+
+    def add(self, step):
+        if isinstance(step, Step.announce):
+            raise UsesBus
+        super().add(step)
+
+    def warn(self, node, message):
+        raise UsesBus
+
+
 def can_use_bus(program, method):
     """Whether it announces, subscribes or does something unreadable, on any object."""
-    trace = Trace(program, method, is_handler=True)
-    helpers.run_for_any_object(trace)
-    return bool(trace.announcements() or trace.listeners or trace.unattached or trace.warnings)
+    trace = Probe(program, method, is_handler=True)
+    try:
+        helpers.run_for_any_object(trace)
+    except UsesBus:
+        return True
+    return bool(trace.listeners or trace.unattached or trace.warnings)
 
 
 def classes_with(program, method):

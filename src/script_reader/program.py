@@ -167,7 +167,6 @@ class Program:
         self.aliases = defaultdict(list)  # By name, those that it's imported as.
         self.calls = {}  # By their callees' nodes.
         self.class_calls = []  # The scope and the callee of each call such as `type(self)()`.
-        self.mere_mentions = set()
         self.base_names = {"object"}
 
         # These go by name alone, so they err toward treating a value as one that changes.
@@ -214,7 +213,6 @@ class Program:
         return scope
 
     def index_use(self, scope, node):
-        self.mere_mentions.update(mere_mentions_in(node))
         if isinstance(node, ast.Call):
             self.calls[node.func] = node
         match node:
@@ -228,6 +226,11 @@ class Program:
                 self.aliases[name].append(alias)
             case ast.ClassDef(bases=bases):
                 self.base_names.update(filter(None, map(last_name, bases)))
+
+    @cached_property
+    def mere_mentions(self):
+        nodes = [node for module in self.modules for node in ast.walk(module.node)]
+        return {each for node in nodes for each in mere_mentions_in(node)}
 
     def index_announcement(self, call):
         self.most_positions = max(self.most_positions, len(call.args) - 1)
