@@ -1,30 +1,29 @@
 # Notes
 
-## Open questions
-- **Which event library do the scripts use?** The spec names none. Calls are recognized by their names, such as `emit` and `on`, and options add more. All the scripts are taken to share one bus, which hands each handler just what was announced.
-- **Is a dictionary the same as keywords?** Some buses turn one into the other, so `emit("a", {"x": 1})` and `emit("a", x=1)` are read alike, and a parameter that's named `x` is taken to be that field. If a handler could take the dictionary itself beside other parameters, a name that could come from either isn't known to it. But a first parameter that's named for one of the dictionary's keys is always taken to be that field, with no warning. Knowing the bus would settle this.
-- **Are the two sides of one `if` separate routes?** They can't both be taken, so the larger side counts, and not their sum. Otherwise a handler would be said to fire twice when it can't.
-- **What is a guard?** Here it's a condition that could stop a loop on a later round. One that always holds for the loop's contents isn't a guard, and nor is one that can be passed on fields that some way round the loop never changes, as `if e["force"] or busy()` can. Moving a value to another field doesn't change it. Nor does passing it through `lower()`, `upper()` or `strip()`, but a test for equality that the result can't pass is a guard. A condition or a filter that can't be read is taken to be a guard.
-- **Can an error guard a loop?** A `raise` or an `assert` can in the handler, or in a helper that announces. In any other helper it's ignored, so the loop may be labeled `NO GUARD`. The alternative lets every check of an argument hide a storm.
-- **How many times can a handler in a loop run?** It's reported as unbounded, even if the loop has a guard, unless the known contents show where the loop ends.
-
 ## Rules that must always hold
 1. A handler that could act on my event is never missing from its cascade.
 2. A handler whose condition contradicts the event's known contents is left out.
-3. No handler runs more often than the report says, and every separate route to it is counted.
+3. No handler runs more often than the report says, unless the report names a place that it couldn't read. Every separate route to a handler is counted.
 4. Every loop is cut and labeled, so the report always ends.
-5. A loop that nothing can stop is reported as having no guard.
+5. A loop that nothing can stop, and whose tests are all of the kinds that README.md lists, is reported as having no guard.
 6. My scripts are only read. They're never run or changed.
 7. If an announcement or a subscription can't be read, the report says so.
 
 ## Other rules
+- Calls are recognized by their names, such as `emit` and `on`, and options add more. All the scripts are taken to share one bus, which hands each handler just what was announced.
+- A dictionary is read as keywords, so `emit("a", {"x": 1})` and `emit("a", x=1)` are alike, and a parameter that's named `x` is taken to be that field. If a handler could take the dictionary itself beside other parameters, a name that could come from either isn't known to it. But a first parameter that's named for one of the dictionary's keys is always taken to be that field, with no warning.
+- The two sides of one `if` can't both be taken, so the larger side counts, and not their sum.
+- A guard is a condition that could stop a loop on a later round. One that always holds for the loop's contents isn't a guard, and nor is one that can be passed on fields that some way round the loop never changes, as `if e["force"] or busy()` can. A condition or a filter that can't be read is taken to be a guard.
+- Moving a value to another field doesn't change it. Nor does passing it through `lower()`, `upper()` or `strip()`, but a test for equality that the result can't pass is a guard, as in `if text != text.lower(): emit("chat", text.lower())`.
+- A `raise` or an `assert` can guard a loop in the handler, or in a helper that announces. In any other helper it's ignored, so the loop may be labeled `NO GUARD`.
+- A handler in a loop is reported as unbounded, even if the loop has a guard, unless the known contents show where the loop ends.
 - A handler is left out only if all that it does is ruled out. One that logs before it tests the event still runs, though its ruled-out announcements don't. A call in a condition or a filter is only a test, unless it announces or changes the contents. `test and act()` and `act() if test else None` are read like an `if`.
 - `lower()`, `upper()` and `strip()` only read if they're called on a field or on known text. On anything else they're calls like any other. So is one that's returned, or is a statement by itself. If one of the scripts' classes has a method of that name, a field that isn't known to be text may be such an object.
 - The starting event may have fields besides those of `--with`. An announcement that's written out in full has no others, so `event.get("synced")` is then known to be None.
 - A `--with` value is True, False, None (or true, false, null), a number, or else text. Quotes make it text, as in `--with "id='12'"`. A number of 2^53 or more isn't known, there or in a script.
 - A starting event that no script mentions is refused, with the first place that can't be read, if there is one. So is any script that Python can't parse.
 - In a folder, hidden names, venv, site-packages, node_modules and links to folders are skipped. A file that's named twice is read once. A link to a script outside the folder is refused.
-- Event names match exactly, with no wildcards. A member of a plain Enum is named as in `Scene.BRB`.
+- Event names match exactly, with no wildcards. A member of a plain Enum is named as in `Scene.BRB`, and `lower()` and the like aren't known of it.
 - A module's or an object's True, False or None is a switch that may change, and not a constant. Nor is a list that's changed under any name, or an attribute that `setattr` or a subclass may replace.
 - An attribute that only `__init__` sets isn't known if it may be set more than once on one object: in a loop that may go round again, by two calls of a base's `__init__`, by a later call of `__init__`, or because `__new__` may return an earlier object. A later call on `self` counts for every object of that class, and one on an object whose class can't be told counts for every class.
 - To a handler, nothing is known of a dictionary that belongs to a module or an object. One that a handler stores there loses the keys that the scripts change under that name.
@@ -37,6 +36,6 @@
 - A function that's named like the bus's own, such as `trigger`, is followed as a helper if it names an event, or if it stands apart from a way to subscribe and does more than pass an announcement on.
 - A special method that announces, such as `__setattr__`, is reported and not followed, apart from those that make, call or manage an object. So is a generator that setup code makes.
 - After 5,000 calls from one handler or module, the rest are read like a recursion, with a warning. A text of over 10,000 characters that's built with `+` or an f-string isn't known, and nor is a condition that's nested over 100 deep.
-- A method of an unknown object may be any of the scripts' methods with that name, apart from one that's already running. README.md says when that call is reported.
+- A method of an unknown object may be any of the scripts' methods with that name, apart from one that's already running. README.md says when that call is reported. A running method that does something unreadable is taken to be one that can announce.
 - The scripts may make several objects of a class if they call it more than once, in a loop, or in a handler, a callback or a function that may run twice. So may they if they pass the class on, store it, or copy one of its objects. An object of a subclass has a method if it keeps it or still calls it. If a handler runs a method and the scripts aren't seen to make any such object, there may be several.
 - Events with no subscriber are listed even if they're outside the cascade, and are marked so.

@@ -79,12 +79,12 @@ The Python in src/script_reader turns each handler into a list of steps, and the
 
 | What | Against |
 |-|-|
-| Reading Python, and warning of what can't be read | Generated scripts that are run on a real bus. test/real_bus.py varies the control flow, and test/real_shapes.py the classes, imports, parameters, filters, `once`, decorators, `with` blocks and callbacks. The other test/real_*.py scripts combine listed ways to change a constant or a dictionary, pass arguments, test them, subscribe, name a helper and reach a function. Other ways to write a script have only examples, or no test, and may be misread with no warning. |
+| Reading Python, and warning of what can't be read | Generated scripts that are run on a real bus. test/real_bus.py varies the control flow, and test/real_shapes.py the classes, imports, parameters, filters, `once`, decorators, `with` blocks and callbacks. The other test/real_*.py scripts combine listed ways to change a constant or a dictionary, set an attribute in `__init__`, make a tree of objects, pass arguments, test them, subscribe, name a helper and reach a function. Other ways to write a script have only examples, or no test, and may be misread with no warning. |
 | Unheard events | The same runs |
-| Comparing values and judging their truth, which the proofs take as given | Python's own answers, in test/comparisons.py |
+| Comparing values, judging their truth and what `lower()`, `upper()` and `strip()` give, which the proofs take as given | Python's own answers, in test/comparisons.py and test/real_texts.py |
 | That no count is too high | A plain model, and those real runs whose conditions are all known |
 | Finding the loops, and cutting each in the tree | Plain models, on generated cascades |
-| `NO GUARD once it starts` or `guarded` | Trying every way to stop generated loops, in test/real_loops.py. It checks each script's worst label, and its conditions never contradict each other. Ones that do can be given the worse label. |
+| `NO GUARD once it starts` or `guarded` | Trying every way to stop generated loops, in test/real_loops.py. It checks each script's worst label, and its conditions never contradict each other. Ones that do can be given the worse label. test/real_texts.py runs listed loops that test a field, or pass it on, through text methods. One that its own method ends can get the worse label too, unless the test that ends it is `==`, `!=` or `in` a list. |
 | Printing, that equal contents are expanded once, and that the report ends | All of the above, examples, and the large cascades of test/large.py |
 
 **Checked at run time.** The program can only read the paths on its command line, and its Python has no access to your files or the network. A handler's steps from the reader have to jump forward.
