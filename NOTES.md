@@ -3,7 +3,7 @@
 ## Rules that must always hold
 1. A handler that could act on my event is never missing from its cascade.
 2. A handler whose condition contradicts the event's known contents is left out.
-3. No handler runs more often than the report says, unless the report names a place that it couldn't read. Every separate route to a handler is counted.
+3. No handler runs more often than the report says, unless the report names a place that it couldn't read. Every separate route to a handler is counted. README.md gives the one limit, for a method that calls its namesake.
 4. Every loop is cut and labeled, so the report always ends.
 5. A loop that nothing can stop, and whose tests are all of the kinds that README.md lists, is reported as having no guard.
 6. My scripts are only read. They're never run or changed.
