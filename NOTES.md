@@ -7,7 +7,8 @@
 4. Every loop is cut and labeled, so the report always ends.
 5. A loop that nothing can stop, and whose tests are all of the kinds that README.md lists, is reported as having no guard.
 6. My scripts are only read. They're never run or changed.
-7. If an announcement or a subscription can't be read, the report says so.
+7. If an announcement or a subscription can't be read, the report says so. A name that's built from fields is only reported if the cascade reaches it with a part unknown.
+8. A table gives the same counts, loop labels and unheard events as its rows written out with `if` and `elif`.
 
 ## Other rules
 - Calls are recognized by their names, such as `emit` and `on`, and options add more. All the scripts are taken to share one bus, which hands each handler just what was announced.
@@ -21,12 +22,12 @@
 - `lower()`, `upper()` and `strip()` only read if they're called on a field or on known text. On anything else they're calls like any other. So is one that's returned, or is a statement by itself. If one of the scripts' classes has a method of that name, a field that isn't known to be text may be such an object.
 - The starting event may have fields besides those of `--with`. An announcement that's written out in full has no others, so `event.get("synced")` is then known to be None.
 - A `--with` value is True, False, None (or true, false, null), a number, or else text. Quotes make it text, as in `--with "id='12'"`. A number of 2^53 or more isn't known, there or in a script.
-- A starting event that no script mentions is refused, with the first place that can't be read, if there is one. So is any script that Python can't parse.
+- A starting event that no script mentions, and that fits no pattern but a bare `*`, is refused, with the first place that can't be read, if there is one. So is any script that Python can't parse.
 - In a folder, hidden names, venv, site-packages, node_modules and links to folders are skipped. A file that's named twice is read once. A link to a script outside the folder is refused.
-- Event names match exactly, with no wildcards. A member of a plain Enum is named as in `Scene.BRB`, and `lower()` and the like aren't known of it.
+- A member of a plain Enum is named as in `Scene.BRB`, and `lower()` and the like aren't known of it.
 - A module's or an object's True, False or None is a switch that may change, and not a constant. Nor is a list that's changed under any name, or an attribute that `setattr` or a subclass may replace.
 - An attribute that only `__init__` sets isn't known if it may be set more than once on one object: in a loop that may go round again, by two calls of a base's `__init__`, by a later call of `__init__`, or because `__new__` may return an earlier object. A later call on `self` counts for every object of that class, and one on an object whose class can't be told counts for every class.
-- To a handler, nothing is known of a dictionary that belongs to a module or an object. One that a handler stores there loses the keys that the scripts change under that name.
+- To a handler, nothing is known of a dictionary that belongs to a module or an object, unless it's a table. One that a handler stores there loses the keys that the scripts change under that name.
 - A field that a handler changes in place isn't known to the other handlers of that event. Outside code is taken not to change the contents.
 - A subscription counts each time that setup code reaches it, whatever conditions it's under, and unsubscribing is ignored. It counts once if nothing in the scripts calls that code. It also counts once, with a warning, if it's in a recursion or a loop whose items aren't written out, or if a handler makes it. Of several handlers in one call, the first counts, with a warning.
 - An announcement in a recursion, or in a loop of unknown length, may be made any number of times. A `for` isn't a guard. `once`, an `except` and a decorator of the scripts' own that has an `if` around its call, or one that returns, can be.
@@ -39,3 +40,21 @@
 - A method of an unknown object may be any of the scripts' methods with that name, apart from one that's already running. README.md says when that call is reported. A running method that does something unreadable is taken to be one that can announce.
 - The scripts may make several objects of a class if they call it more than once, in a loop, or in a handler, a callback or a function that may run twice. So may they if they pass the class on, store it, or copy one of its objects. An object of a subclass has a method if it keeps it or still calls it. If a handler runs a method and the scripts aren't seen to make any such object, there may be several.
 - Events with no subscriber are listed even if they're outside the cascade, and are marked so.
+
+### Tables
+- A table is a dictionary that's written out with constant keys, and that the scripts never change under any name. `TABLE[key]`, `TABLE.get(key)`, `TABLE.get(key, default)` and `key in TABLE` are read if the key is a constant or a field, perhaps through the text methods.
+- A row is a constant, a function, a lambda or a tuple of those. Any other is unknown, and is reported if it's used as a name or called.
+- A known key picks its row alone. If it's missing, `TABLE[key]` ends there as `raise` would, and `get` gives its default.
+- If the key isn't known, every row is shown in the table's order with one note, and a default comes last. One lookup takes one row, so the largest counts.
+- Each row's event counts as announced at the announcing call.
+
+### Built names
+- A name may be a field, or be built from fields and constants by an f-string, `+` and the text methods. It's known if each part is known text, or a whole number in an f-string. A part with a format isn't known.
+- A built name is listed as unheard if it's reached and nothing subscribes to it.
+- `"a" if test else "b"` is read like an `if` where it names an event.
+- Text that's built from a field to fill another field isn't known.
+
+### Patterns
+- In a subscribed name, `*` stands for any run of characters or none, and the pattern has to fit the whole name. Nothing else is special, and nor is `*` in an announced name.
+- Each subscription that fits is a run of its own, in its place in the order. A `once` pattern runs once in all.
+- A bare `*` is in the tree and the counts, but keeps nothing off "Unheard events".
