@@ -77,7 +77,7 @@ spec fn are_runs_for(
 ) -> Bool {
   (every run in runs { is_run_for(subscriptions, nodes, event, known, run) })
     and (every number, each in subscriptions {
-      if each.event == event and flow.has_open_action(each.steps, known) {
+      if each.hears(event) and flow.has_open_action(each.steps, known) {
         any run in runs { run.subscription == number }
       }
     })
@@ -94,7 +94,7 @@ spec fn is_run_for(
   run: Run,
 ) -> Bool {
   subscriptions.get(run.subscription) is some(subscription)
-    and subscription.event == event
+    and subscription.hears(event)
     and flow.has_open_action(subscription.steps, known)
     and are_moves_for(subscriptions, nodes, known, subscription.steps, run.moves)
 }
@@ -142,12 +142,13 @@ pub proof fn the_start_is_covered(
 pub proof fn no_handler_or_route_is_missing(
   cascade: Cascade,
   node: Size,
+  event: Str,
   subscription: Size,
   actual: Map<Text, Value>,
   at: Size,
 ) {
   require cascade.is_whole(), subscription < cascade.subscriptions.size
-  require cascade.covers(node, cascade.subscriptions[subscription].event, actual)
+  require cascade.covers(node, event, actual), cascade.subscriptions[subscription].hears(event)
   require flow.could_act(cascade.subscriptions[subscription].steps, actual)
   require at < cascade.subscriptions[subscription].steps.size
   require flow.could_reach(cascade.subscriptions[subscription].steps, actual, 0, at)
@@ -160,13 +161,12 @@ pub proof fn no_handler_or_route_is_missing(
   }
 
   spec contents = cascade.nodes[node].contents
-  spec event = cascade.nodes[node].event
   prove every known: Contents {
     if are_alike(cascade.subscriptions, event, contents, known) and known.describes(actual) {
       flow.has_open_action(steps, contents) and flow.is_open(steps, contents, at)
     }
   } by {
-    sharing.the_alike_are_judged_alike(cascade.subscriptions, subscription, contents, known)
+    sharing.the_alike_are_judged_alike(cascade.subscriptions, subscription, event, contents, known)
     prove every goal in 0..steps.size {
       if flow.could_reach(steps, actual, 0, goal) { flow.is_open(steps, known, goal) }
     } by {
@@ -183,7 +183,7 @@ pub proof fn no_handler_or_route_is_missing(
       }
     }
   } by {
-    sharing.the_alike_are_judged_alike(cascade.subscriptions, subscription, contents, known)
+    sharing.the_alike_are_judged_alike(cascade.subscriptions, subscription, event, contents, known)
     its_move_allows_a_step(cascade, node, known, steps[at], move, actual)
   }
 }

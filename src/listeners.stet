@@ -1,51 +1,90 @@
 // Finds an event's subscriptions, and what they can rely on in the contents that they share.
 import ./contents { Contents }
 import ./flow
+import ./patterns
 import ./scripts { Subscription }
 import ./values { Value }
 
-pub type Listeners { pub readonly subscriptions: [Subscription], by_event: Map<Text, List<Size>> }
+pub type Listeners {
+  pub readonly subscriptions: [Subscription],
+  by_name: Map<Text, List<Size>>,
+  starred: List<Size>,
+}
   claim every event: Text {
-    are_listeners(@subscriptions, event, @by_event.get(event) else [])
+    are_named(@subscriptions, event, @by_name.get(event) else [])
   }
+  claim are_starred(@subscriptions, @starred)
+
+spec fn are_named(subscriptions: [Subscription], event: Str, numbers: [Size]) -> Bool {
+  (every number in numbers {
+    number < subscriptions.size
+      and subscriptions[number].event == event
+      and not patterns.has_star(event)
+  })
+    and (every number, each in subscriptions {
+      if each.event == event and not patterns.has_star(event) { numbers.has(number) }
+    })
+    and are_in_order(numbers)
+}
+
+spec fn are_starred(subscriptions: [Subscription], numbers: [Size]) -> Bool {
+  (every number in numbers {
+    number < subscriptions.size and patterns.has_star(subscriptions[number].event)
+  })
+    and (every number, each in subscriptions {
+      if patterns.has_star(each.event) { numbers.has(number) }
+    })
+    and are_in_order(numbers)
+}
+
+spec fn are_in_order(numbers: [Size]) -> Bool {
+  every later in 0..numbers.size {
+    every earlier in 0..later { numbers[earlier] < numbers[later] }
+  }
+}
 
 // Whether these are the numbers of the event's subscriptions, each once and in order.
 pub spec fn are_listeners(subscriptions: [Subscription], event: Str, numbers: [Size]) -> Bool {
   (every number in numbers {
-    number < subscriptions.size and subscriptions[number].event == event
+    number < subscriptions.size and subscriptions[number].hears(event)
   })
     and (every number, each in subscriptions {
-      if each.event == event { numbers.has(number) }
+      if each.hears(event) { numbers.has(number) }
     })
-    and every later in 0..numbers.size {
-      every earlier in 0..later { numbers[earlier] < numbers[later] }
-    }
+    and are_in_order(numbers)
 }
 
 pub fn Listeners.new(subscriptions: [Subscription]) -> Listeners {
   claim identical(result.subscriptions, subscriptions)
 
-  var by_event = Map<Text, List<Size>>()
+  var by_name = Map<Text, List<Size>>(), starred = List<Size>()
   for number, subscription in subscriptions {
     invariant every event: Text {
-      are_listeners(subscriptions[..number], event, by_event.get(event) else [])
+      are_named(subscriptions[..number], event, by_name.get(event) else [])
     }
 
-    by_event.get_or_insert(subscription.event, []).push(number)
+    invariant are_starred(subscriptions[..number], starred)
+
+    if patterns.has_star(subscription.event) {
+      starred.push(number)
+    } else {
+      by_name.get_or_insert(subscription.event, []).push(number)
+    }
   }
 
-  Listeners { subscriptions, by_event }
+  Listeners { subscriptions, by_name, starred }
 }
 
 pub fn Listeners.of(self, event: Str) -> List<Size> {
   claim are_listeners(@subscriptions, event, result)
 
-  @by_event.get(event) else []
+  fitting = @starred.filter(number => patterns.fits(@subscriptions[number].event, event))
+  ((@by_name.get(event) else []) + fitting).sorted()
 }
 
 // Whether it could matter to any of the event's handlers that it has fields besides the known ones.
 pub spec fn is_looked_beyond(subscriptions: [Subscription], event: Str, known: Contents) -> Bool {
-  any each in subscriptions { each.event == event and each.looks_beyond(known) }
+  any each in subscriptions { each.hears(event) and each.looks_beyond(known) }
 }
 
 pub fn Listeners.look_beyond(self, event: Str, known: Contents) -> Bool {
@@ -58,17 +97,17 @@ pub fn Listeners.look_beyond(self, event: Str, known: Contents) -> Bool {
 // Once one has, any of the others may too.
 pub spec fn is_edited(subscriptions: [Subscription], event: Str, announced: Contents) -> Bool {
   any each in subscriptions {
-    each.event == event and each.edits is not none and flow.has_open_action(each.steps, announced)
+    each.hears(event) and each.edits is not none and flow.has_open_action(each.steps, announced)
   }
 }
 
 pub spec fn edits_anything(subscriptions: [Subscription], event: Str) -> Bool {
-  any each in subscriptions { each.event == event and each.edits is some(:anything) }
+  any each in subscriptions { each.hears(event) and each.edits is some(:anything) }
 }
 
 pub spec fn edits_field(subscriptions: [Subscription], event: Str, name: Text) -> Bool {
   any each in subscriptions {
-    each.event == event and each.edits is some(:fields(names)) and names.has(name)
+    each.hears(event) and each.edits is some(:fields(names)) and names.has(name)
   }
 }
 
@@ -80,7 +119,7 @@ pub spec fn could_become(
   seen: Map<Text, Value>,
 ) -> Bool {
   is_touched = any each in subscriptions {
-    each.event == event and each.edits is not none and flow.could_act(each.steps, sent)
+    each.hears(event) and each.edits is not none and flow.could_act(each.steps, sent)
   }
 
   every name: Text {

@@ -15,3 +15,9 @@ test "only what a handler may change is forgotten" {
 test "a handler that's left out changes nothing" {
   expect delivered("live", each(Edits.anything, :fields(["volume"]))) == `{scene="live", volume=3}`
 }
+
+test "patterns and names are listed together, in the order of their subscriptions" {
+  subscriptions = ["a.*", "a.b", "b*", "*", "a.b", "a.*"].map(event => on(event, "f", [:work]))
+  expect Listeners(subscriptions).of("a.b") == [0, 1, 3, 4, 5]
+  expect Listeners(subscriptions).of("a.*") == [0, 3, 5]
+}

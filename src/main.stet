@@ -65,8 +65,8 @@ fn map_cascade(options: Options) -> Text {
   if loaded.is_empty() { fail BadInput { message: "found no Python scripts" } }
 
   found = Reader.read(loaded, verbs) catch e { fail BadInput { message: e.message } }
-  events = found.event_names()
-  if not events.has(options.event) {
+  if not found.mentions(options.event) {
+    events = found.event_names()
     hint = if events.is_empty() {
       "No events were found, so your bus may need --announce and --subscribe"
     } else {

@@ -447,3 +447,94 @@ test "a text method doesn't make an unchanged field a guard" with scenarios {
 
   expect_report(["scene", "sync.py"], script, stdout)
 }
+
+test "each pattern that fits is a run, and a bare * keeps nothing off the unheard events"
+    with scenarios {
+  script = """
+    from rig import bus, obs
+    @bus.on("deck.press")
+    def press(e):
+        bus.emit("scene.brb")
+        bus.emit("mic.mutte")
+    @bus.on("scene.*")
+    @bus.on("*.brb")
+    def redraw(e):
+        obs.draw()
+    @bus.on("*")
+    def log(e):
+        print(e)
+    """
+
+  stdout = """
+    deck.press
+    ├─ press()  deck.py:3
+    │  ├─ scene.brb
+    │  │  ├─ redraw()  deck.py:8
+    │  │  ├─ redraw()  deck.py:8
+    │  │  └─ log()  deck.py:11
+    │  └─ mic.mutte
+    │     └─ log()  deck.py:11
+    └─ log()  deck.py:11
+
+    Most runs of each handler:
+      3  log()     deck.py:11  can fire more than once
+      2  redraw()  deck.py:8   can fire more than once
+      1  press()   deck.py:3
+
+    Loops: none
+
+    Unheard events:
+      mic.mutte: announced at deck.py:5, but nothing subscribes
+
+    """
+
+  expect_report(["deck.press", "deck.py"], script, stdout)
+}
+
+test "a loop through patterns shows real names" with scenarios {
+  script = """
+    from rig import bus
+    @bus.on("scene.*")
+    def sync(e):
+        bus.emit("screen.left.show")
+    @bus.on("screen.*")
+    def shown(e):
+        bus.emit("scene.synced")
+    """
+
+  stdout = """
+    scene.brb
+    └─ sync()  deck.py:3
+       └─ screen.left.show  [*1]
+          └─ shown()  deck.py:6
+             └─ scene.synced
+                └─ sync()  deck.py:3
+                   └─ screen.left.show  [loop 1 back to *1, cut here: NO GUARD]
+
+    Most runs of each handler:
+      unbounded  sync()   deck.py:3  can fire more than once
+      unbounded  shown()  deck.py:6  can fire more than once
+
+    Loops:
+      loop 1: NO GUARD
+        screen.left.show → shown() → scene.synced  deck.py:7
+        scene.synced → sync() → screen.left.show  deck.py:4
+
+    Unheard events: none
+
+    """
+
+  expect_report(["scene.brb", "deck.py"], script, stdout)
+}
+
+test "a bare * neither accepts a starting event nor hides one that's ruled out" with scenarios {
+  with_tool(() => {
+    write_file("b.py", "on('*', lambda e: log(e))\non('a*', lambda e: e['on'] and act())")
+    start = each("b", "*")
+    expect run_command(shlex.join([start, "b.py"]))
+      == refusal("the scripts never mention \"{start}\". Their events are: a*")
+    report = run_command("ab b.py --with on=False").stdout
+    expect report.starts_with("ab \{on=False, …}\n└─ <lambda>()  b.py:1\n\n")
+    expect report.ends_with("ab \{on=False, …}: every handler's condition rules it out\n")
+  })
+}

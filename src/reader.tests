@@ -60,7 +60,6 @@ test "what can't be read is reported" {
       "3: can't tell which event is announced here",
       "4: can't tell which event is subscribed to here",
       "5: can't tell which handler is subscribed here",
-      "6: the * in this event's name isn't read as a wildcard",
     ]
 }
 
@@ -769,4 +768,21 @@ test "a text beyond ASCII that a loop never changes isn't a guard" {
 test "making an object of a known class isn't a doubtful call of __init__" {
   classes = "class Part: pass\nclass Screen:\n  def __init__(self): Part(); parts[0](); emit('a')"
   expect read_lines([classes, "Screen(), Screen()"]).warned() == []
+}
+
+test "a pattern's filter, once and changes in place work as a name's do" {
+  filtered = "@on('sc*', when=lambda e: e['name'] == NAME)\ndef f(e): pass"
+  expect runs_of("f", "pass", "NAME = 'brb'\n{filtered}") == "1"
+  expect runs_of("f", "pass", "NAME = 'live'\n{filtered}") == "0"
+  expect runs_of("f", "emit('x.a'); emit('x.b')", "@once('x.*')\ndef f(e): pass") == "1"
+
+  body = "e = \{'name': 'brb'}\nemit('x.a.b', e)\nif e['name'] == 'live': emit('mic')"
+  rename = "def rename(e): e['name'] = 'live'"
+  expect mutes(body, "{rename}\non('{each("*", "x.*", "*a*b")}', rename)") == "1"
+  expect mutes(body, "{rename}\non('{each("y*", "*b*a*", "x.a.*.b")}', rename)") == "0"
+}
+
+test "a pattern's handler doesn't confuse a dictionary with the parameters beside it" {
+  loud = "@on('x.*')\ndef f(e, quiet=False):\n  if not quiet: emit('mic')"
+  expect mutes("emit('x.a', \{'quiet': True})", loud) == "1"
 }

@@ -3,7 +3,9 @@ import unicode
 import ./cascades { Cascade }
 import ./contents { Contents }
 import ./counts { Count }
+import ./listeners { Listeners }
 import ./loops { Loop }
+import ./patterns
 import ./scripts { Scripts }
 import ./tree { add_line }
 
@@ -61,10 +63,11 @@ fn links_of(cascade: Cascade, cycle: Loop) -> Set<Text> {
   var lines = Set<Text>()
   for node in cycle.nodes {
     for run in cascade.nodes[node].runs {
-      subscription = cascade.subscriptions[run.subscription]
+      handler = cascade.subscriptions[run.subscription].handler
       for link in cascade.links(run) {
         if not members.has(link.target) { continue }
-        route = "{subscription.event} → {subscription.handler.name}() → {link.announcement.event}"
+        route =
+          "{cascade.nodes[node].event} → {handler.name}() → {cascade.nodes[link.target].event}"
         var line = ""
         add_line(
           edit line,
@@ -79,18 +82,24 @@ fn links_of(cascade: Cascade, cycle: Loop) -> Set<Text> {
   lines
 }
 
+// A bare `*` hears everything, as a logger does, so it would hide every misspelled event.
+fn has_audience(bus: Listeners, numbers: [Size]) -> Bool {
+  numbers.any(number => not patterns.is_catch_all(bus.subscriptions[number].event))
+}
+
 fn unheard_lines(found: Scripts, cascade: Cascade) -> Text {
-  subscribed = Set.of(found.subscriptions.map(subscription => copy subscription.event))
+  bus = Listeners(found.subscriptions)
   reached = Set.of(cascade.nodes.map(node => copy node.event))
   var lines = "", elsewhere = ""
   for node in cascade.nodes {
-    if not node.is_heard() and subscribed.has(node.event) {
+    is_heard = has_audience(bus, node.runs.map(run => run.subscription))
+    if not is_heard and has_audience(bus, bus.of(node.event)) {
       add_line(edit lines, "{tree.describe(node)}: every handler's condition rules it out", [])
     }
   }
 
   for mention in found.announced {
-    if subscribed.has(mention.event) { continue }
+    if has_audience(bus, bus.of(mention.event)) { continue }
     line = "{mention.event}: announced at {mention.place}, but nothing subscribes"
     if reached.has(mention.event) {
       add_line(edit lines, line, [])

@@ -1,6 +1,7 @@
 // What was found in the scripts: who listens to each event, and what each listener does.
 import ./conditions { Condition }
 import ./contents { Contents }
+import ./patterns
 import ./payloads { Payload }
 
 pub data Place { file: Text, line: Size }
@@ -45,12 +46,14 @@ pub data Handler { name: Text, place: Place }
 pub type Edits = fields(List<Text>) | anything
 
 pub data Subscription {
-  event: Text,
+  event: Text,  // A name, or a pattern with stars.
   handler: Handler,
   steps: Steps,
   is_once: Bool = false,
   edits: Edits? = none,
 }
+
+pub spec fn Subscription.hears(self, event: Str) -> Bool { patterns.matches(@event, event) }
 
 // Whether it could matter to the handler that the event has fields besides the known ones.
 pub fn Subscription.looks_beyond(self, known: Contents) -> Bool {
@@ -73,9 +76,21 @@ pub data Scripts {
   warnings: List<Warning>,
 }
 
-// Returns every event that's announced or subscribed to, in alphabetical order.
+// Returns every name and pattern that's announced or subscribed to, but for a bare `*`, in
+// alphabetical order.
 pub fn Scripts.event_names(self) -> List<Text> {
   var names = Set.of(@announced.map(mention => copy mention.event))
-  for subscription in @subscriptions { names.add(subscription.event) }
+  for subscription in @subscriptions {
+    if not patterns.is_catch_all(subscription.event) { names.add(subscription.event) }
+  }
+
   names.keys().sorted()
+}
+
+// A bare `*` isn't a mention, or any misspelled event would have one.
+pub fn Scripts.mentions(self, event: Str) -> Bool {
+  @announced.any(mention => mention.event == event)
+    or @subscriptions.any(
+      each => not patterns.is_catch_all(each.event) and patterns.fits(each.event, event)
+    )
 }

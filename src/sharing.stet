@@ -67,10 +67,12 @@ pub proof fn only_the_alike_share_a_key(
 pub proof fn the_alike_are_judged_alike(
   subscriptions: [Subscription],
   number: Size,
+  event: Str,
   a: Contents,
   b: Contents,
 ) {
-  require number < subscriptions.size, are_alike(subscriptions, subscriptions[number].event, a, b)
+  require number < subscriptions.size, subscriptions[number].hears(event)
+  require are_alike(subscriptions, event, a, b)
 
   spec steps = subscriptions[number].steps
   claim every step in steps {

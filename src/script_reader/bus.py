@@ -70,9 +70,9 @@ def announce(trace, node, arguments):
         entries = contents.announced_entries(trace, arguments)
         payload = contents.payload_of(trace, entries)
         if len(arguments.positional) == 1:
-            trace.program.bundles[event].add(contents.bundle_of(trace, arguments))
+            trace.program.bundles.add((event,), [contents.bundle_of(trace, arguments)])
         trace.add(Step.announce(Announcement(event, payload, 1, trace.place(node))))
-        if keys := trace.program.edited_keys.get(event):
+        if keys := trace.program.edited_keys.about((event,)):
             by_position = {f"#{at}": each for at, each in enumerate(arguments.positional, 1)}
             for name, symbol in (by_position | arguments.keywords).items():
                 # A handler may have taken the dictionary for one field, and changed any part of it.
@@ -94,8 +94,6 @@ def subscribe(trace, node, verb, arguments):
     if None in events:
         trace.warn(node, "can't tell which event is subscribed to here")
     events = tuple(event for event in events if event is not None)
-    if any("*" in event for event in events):
-        trace.warn(node, "the * in this event's name isn't read as a wildcard")
     if not events:
         return UNKNOWN
 

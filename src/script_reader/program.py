@@ -12,6 +12,7 @@ from .symbols import UNKNOWN, Instance, Items
 from .syntax import (
     DEFINITIONS, FUNCTIONS, LOOPS, bindings_in, body_of, last_name, mere_mentions_in, own_nodes,
 )
+from .templates import Facts, of_pattern
 from .verbs import find_bus
 
 # The keywords that mean "these are the contents", as in `emit("scene", data={...})`.
@@ -155,9 +156,9 @@ class Program:
         self.used_names = set()
         self.decorators = set()  # Their expressions.
         self.wrappers = defaultdict(set)  # By scope, as each definition is read.
-        self.edited_keys = defaultdict(set)  # By event, the keys that its handlers change in place.
-        self.bundles = defaultdict(set)  # By event.
-        self.bundled_events = set()  # Those whose bundles matter to some handler.
+        self.edited_keys = Facts()  # The keys that an event's handlers change in place.
+        self.bundles = Facts()
+        self.bundled_events = set()  # The templates whose bundles matter to some handler.
         self.effects = {}  # A cache, by node.
         self.constants = {}  # A cache, by scope and name.
         self.lineages, self.families = {}, {}  # Caches, by class.
@@ -257,10 +258,10 @@ class Program:
         return scope is not None and (self.is_bus(scope) or self.is_inside_bus(scope.parent))
 
     def bundles_of(self, event):
-        self.bundled_events.add(event)
-        return self.bundles[event]
+        self.bundled_events.add(of_pattern(event))
+        return self.bundles.about(of_pattern(event))
 
     def learned(self):
         """Returns how many facts about edits, decorators and bundles reading has turned up."""
-        bundles = [self.bundles[event] for event in self.bundled_events]
-        return sum(map(len, [*self.edited_keys.values(), *self.wrappers.values(), *bundles]))
+        bundles = map(self.bundles.about, self.bundled_events)
+        return self.edited_keys.size() + sum(map(len, [*self.wrappers.values(), *bundles]))

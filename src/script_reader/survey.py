@@ -3,7 +3,7 @@ import ast
 
 from stet import Edits, Handler, Mention, Scripts, Step, Subscription, Warning
 
-from . import conditions, contents, decorators, helpers, namesakes
+from . import conditions, contents, decorators, helpers, namesakes, templates
 from .trace import Frame, Trace
 
 # Python calls the other special methods for operators and the like, which aren't followed.
@@ -115,7 +115,7 @@ class Findings:
     def note_edits(self, event, trace):
         if not trace.edited_keys:
             return None
-        self.program.edited_keys[event] |= trace.edited_keys
+        self.program.edited_keys.add(templates.of_pattern(event), trace.edited_keys)
         if None in trace.edited_keys:
             return Edits.anything
         return Edits.fields(sorted(trace.edited_keys))
