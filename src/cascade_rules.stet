@@ -19,13 +19,13 @@ spec fn leads_to(
   subscriptions: [Subscription],
   known: Contents,
   announcement: Announcement,
+  event: Text,
   contents: Contents,
 ) -> Bool {
   opaque
 
-  any built: Contents {
-    announcement.payload.gives(known, built)
-      and stands_for(subscriptions, announcement.event, contents, built)
+  announcement.event.gives(known, event) and any built: Contents {
+    announcement.payload.gives(known, built) and stands_for(subscriptions, event, contents, built)
   }
 }
 
@@ -40,11 +40,13 @@ spec fn is_move_for(
   match step {
     :work => move is :next
     :jump(to) => move == :jump(to)
+    :announce(announcement) if move is :unnamed => every event: Text {
+      not announcement.event.gives(known, event)
+    }
     :announce(announcement) => move is :announce(target, times)
       and times == announcement.times
       and target < nodes.size
-      and nodes[target].event == announcement.event
-      and leads_to(subscriptions, known, announcement, nodes[target].contents)
+      and leads_to(subscriptions, known, announcement, nodes[target].event, nodes[target].contents)
     :branch(branch) if branch.condition.rules_out(known, false) => move is :next
     :branch(branch) if branch.condition.rules_out(known, true) => move == :jump(branch.otherwise)
     :branch(branch) => move == :fork(branch.otherwise)
@@ -121,7 +123,8 @@ pub spec fn Cascade.covers(self, node: Int, event: Str, seen: Map<Text, Value>) 
 }
 
 // The next two lemmas are the start and the step of an induction. Between them, every event that's
-// really set off is covered by a node, and every handler that acts on it is there.
+// really set off is covered by a node, and every handler that acts on it is there. That stops
+// at an announcement whose name isn't known.
 pub proof fn the_start_is_covered(
   cascade: Cascade,
   event: Str,
@@ -204,14 +207,19 @@ pub spec fn Cascade.allows(
     :branch(branch) => move == :fork(branch.otherwise)
       or (move is :next and not branch.condition.could_give(actual, false))
       or (move == :jump(branch.otherwise) and not branch.condition.could_give(actual, true))
+    // The report lists such a place. A name that's written out in full is never one.
+    :announce(announcement) if move is :unnamed => announcement.event is not :fixed(_)
     :announce(announcement) => move is :announce(target, times)
       and times == announcement.times
       and @nodes.get(node) is some(source)
-      and every sent: Map<Text, Value> {
-        every seen: Map<Text, Value> {
-          if announcement.payload.could_send(source.contents, actual, sent)
-              and listeners.could_become(@subscriptions, announcement.event, sent, seen) {
-            @covers(target, announcement.event, seen)
+      and every event: Text {
+        every sent: Map<Text, Value> {
+          every seen: Map<Text, Value> {
+            if announcement.event.could_be(actual, event)
+                and announcement.payload.could_send(source.contents, actual, sent)
+                and listeners.could_become(@subscriptions, event, sent, seen) {
+              @covers(target, event, seen)
+            }
           }
         }
       }
@@ -241,6 +249,7 @@ proof fn its_move_allows_a_step(
 
   require if step is :announce(each) {
     sharing.is_built_alike(each.payload, cascade.nodes[node].contents, known)
+      and sharing.is_named_alike(each.event, cascade.nodes[node].contents, known)
   }
 
   claim cascade.allows(node, step, move, actual)
@@ -252,19 +261,16 @@ proof fn its_move_allows_a_step(
   }
 
   if step is :announce(announcement) and move is :announce(target, _) {
+    spec event = cascade.nodes[target].event
+    event_names.a_known_name_is_the_real_one(announcement.event, known, actual)
     prove every built: Contents {
       every sent: Map<Text, Value> {
         every seen: Map<Text, Value> {
           if announcement.payload.gives(known, built)
-              and stands_for(
-                cascade.subscriptions,
-                announcement.event,
-                cascade.nodes[target].contents,
-                built,
-              )
+              and stands_for(cascade.subscriptions, event, cascade.nodes[target].contents, built)
               and announcement.payload.could_send(cascade.nodes[node].contents, actual, sent)
-              and listeners.could_become(cascade.subscriptions, announcement.event, sent, seen) {
-            cascade.covers(target, announcement.event, seen)
+              and listeners.could_become(cascade.subscriptions, event, sent, seen) {
+            cascade.covers(target, event, seen)
           }
         }
       }

@@ -2,16 +2,18 @@
 //
 // The result is a graph with one node for each event and set of known contents. Routes that meet
 // share a node, and a loop is a cycle. Contents only hold values from the scripts or the command
-// line, or what lower(), upper() and strip() make of those, so there are finitely many nodes.
+// line, or what lower(), upper() and strip() make of those, so there are finitely many nodes. A
+// name may be built from those values, but never becomes one.
 part cascade_rules
 
 import graph
 import ./conditions
 import ./contents { Contents }
+import ./event_names
 import ./flow
 import ./listeners { Listeners, is_delivered_as }
 import ./payloads
-import ./scripts { Announcement, Branch, Step, Steps, Subscription, Times }
+import ./scripts { Announcement, Branch, Place, Step, Steps, Subscription, Times }
 import ./sharing { NodeKey, are_alike }
 import ./values { Value }
 
@@ -19,6 +21,7 @@ import ./values { Value }
 pub type Move =
   | next
   | announce(node: Size, times: Times?)
+  | unnamed  // An announcement whose name has a part that isn't known.
   | jump(Size)
   | fork(Size)  // An unsettled branch, which goes to the next move or to this one.
 
@@ -150,7 +153,8 @@ fn Expansion.move_for(edit self, step: Step, known: Contents) -> Move {
     :work => :next
     :jump(to) => :jump(to)
     :announce(announcement) => {
-      node = @node_for(announcement.event, announcement.payload.build(known))
+      event = announcement.event.build(known) else return :unnamed
+      node = @node_for(event, announcement.payload.build(known))
       :announce(node, announcement.times)
     }
     :branch(branch) => match branch.condition.decide(known) {
@@ -175,6 +179,22 @@ pub fn Cascade.links(self, run: Run) -> List<Link> {
   links
 }
 
+// Returns the places that the cascade reaches, but whose events it can't name.
+pub fn Cascade.unnamed_places(self) -> Set<Place> {
+  var places = Set<Place>()
+  for node in @nodes {
+    for run in node.runs {
+      for at, step in @subscriptions[run.subscription].steps {
+        if step is :announce(announcement) and run.moves[at] is :unnamed {
+          places.add(announcement.place)
+        }
+      }
+    }
+  }
+
+  places
+}
+
 // Returns a graph with an edge from each node to each one that it can announce.
 pub fn Cascade.routes(self) -> graph.Graph {
   graph.Graph.of(@nodes, (edges, node) => {
@@ -194,7 +214,7 @@ pub fn Cascade.needs(self, run: Run, goal: Size) -> List<Need> {
   leads_there[goal] = true
   for at in reverse 0..goal {
     leads_there[at] = match run.moves[at] {
-      :next | :announce(_, _) => leads_there[at + 1]
+      :next | :announce(_, _) | :unnamed => leads_there[at + 1]
       :jump(to) => leads_there[to]
       :fork(to) => leads_there[at + 1] or leads_there[to]
     }

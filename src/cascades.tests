@@ -38,7 +38,7 @@ test "the order of an event's fields doesn't give it another node" {
 
 fn announce_fields(names: [Str]) -> Step {
   payload = Payload { base: :empty, fields: Map.of(names, name => ("{name}", text(name))) }
-  :announce(Announcement { event: "next", payload, times: 1, place: samples.somewhere() })
+  :announce(Announcement { event: :fixed("next"), payload, times: 1, place: samples.somewhere() })
 }
 
 test "a loop is expanded once" {

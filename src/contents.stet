@@ -27,8 +27,13 @@ pub data Conversion {
 // Returns what the methods make of the field's value, or none if that isn't known.
 pub fn Conversion.apply(self, value: Value) -> Value? {
   :text(text) = value else return none
-  if text.cut('.') is (owner, some(_)) and @enums.has(owner) { return none }
+  if is_member(text, @enums) { return none }
   :text(try values.convert(text, @methods))
+}
+
+// Whether the text stands for a member of one of these Enums.
+pub fn is_member(text: Str, enums: [Text]) -> Bool {
+  text.cut('.') is (owner, some(_)) and enums.has(owner)
 }
 
 // An expression in a handler.

@@ -18,7 +18,7 @@ spec fn busiest(moves: Moves, tally: Tally, at: Int) -> Int {
 
   move = moves.get(at) else return 0
   match move {
-    :next => busiest(moves, tally, at + 1)
+    :next | :unnamed => busiest(moves, tally, at + 1)
     :jump(to) => busiest(moves, tally, to)
     :fork(to) => max(busiest(moves, tally, at + 1), busiest(moves, tally, to))
     :announce(node, times) => {

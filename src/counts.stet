@@ -40,7 +40,7 @@ spec fn could_total(moves: Moves, by_node: [Count], at: Int, total: Int) -> Bool
   if total <= 0 { return true }
   move = moves.get(at) else return false
   match move {
-    :next => could_total(moves, by_node, at + 1, total)
+    :next | :unnamed => could_total(moves, by_node, at + 1, total)
     :jump(to) => could_total(moves, by_node, to, total)
     :fork(to) =>
       could_total(moves, by_node, at + 1, total) or could_total(moves, by_node, to, total)
@@ -83,7 +83,7 @@ fn most_from(moves: Moves, by_node: [Count]) -> Count {
     }
 
     most[at] = match move {
-      :next => most[at + 1]
+      :next | :unnamed => most[at + 1]
       :jump(to) => most[to]
       :fork(to) => larger(most[at + 1], most[to])
       :announce(node, times) => by_node[node].repeated(times).plus(most[at + 1])

@@ -538,3 +538,43 @@ test "a bare * neither accepts a starting event nor hides one that's ruled out" 
     expect report.ends_with("ab \{on=False, …}: every handler's condition rules it out\n")
   })
 }
+
+test "a name is built from known fields, and only reported if it's reached" with scenarios {
+  script = """
+    from rig import bus, obs
+    @bus.on("deck.press")
+    def press(e):
+        bus.emit(f"scene.\{e['scene'].lower()}")
+        bus.emit(f"light.\{e['key']}")
+        bus.emit("sound." + e["sound"])
+    @bus.on("scene.brb")
+    def brb(e):
+        obs.show("brb")
+    @bus.on("chat")
+    def chat(e):
+        bus.emit("command." + e["text"])
+    """
+
+  stdout = """
+    deck.press \{key=3, scene="BRB", …}
+    └─ press()  deck.py:3
+       ├─ scene.brb
+       │  └─ brb()  deck.py:8
+       └─ light.3  [unheard]
+
+    Most runs of each handler:
+      1  press()  deck.py:3
+      1  brb()    deck.py:8
+
+    Loops: none
+
+    Unheard events:
+      light.3: announced at deck.py:5, but nothing subscribes
+
+    The report may be incomplete:
+      deck.py:6: can't tell which event is announced here
+
+    """
+
+  expect_report(["deck.press", "deck.py", "--with", "scene=BRB", "--with", "key=3"], script, stdout)
+}

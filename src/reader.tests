@@ -786,3 +786,82 @@ test "a pattern's handler doesn't confuse a dictionary with the parameters besid
   loud = "@on('x.*')\ndef f(e, quiet=False):\n  if not quiet: emit('mic')"
   expect mutes("emit('x.a', \{'quiet': True})", loud) == "1"
 }
+
+// Returns what `handle(e)` announces with this body, and a ? if it reaches a name that isn't known.
+fn names_from(body: Str, others: Str = "") -> Text {
+  found = read_lines([
+    `on("go", lambda: emit("in", scene="Brb ", key=3, level=0.5, on=True, free=pick()))`,
+    others,
+    `@on("in")`,
+    `def handle(e):`,
+    body.lines().map(line => "  {line}").join("\n"),
+  ])
+
+  expect found.warned() == []
+  cascade = cascades.expand(found.subscriptions, "go", Contents {})
+  names = cascade.nodes[2..].map(node => copy node.event)
+  (names + cascade.unnamed_places().map(_ => "?")).join(",")
+}
+
+test "a name is built from fields and constants" {
+  expect names_from("emit(e['scene'])") == "Brb "
+  expect names_from(
+    each(
+      `emit(f"{TOP}.{e['scene'].strip().lower()}.{e['key']}")`,
+      `emit((TOP + "." + e["scene"]).lower().strip() + f".{e.key}")`,
+      `name = f"SCENE.{e.scene}".strip(); name += ".3"; emit(event=name.lower())`,
+      `(lambda name: emit(f"scene.{name}"))(e["scene"].strip().lower() + ".3")`,
+    ),
+    "TOP = 'scene'",
+  ) == "scene.brb.3"
+  expect names_from("emit('x', 'a')", "on('x', lambda it: emit(it) or emit(f'\{it}b'))") == "x,a,ab"
+}
+
+test "a name isn't known if a part is unknown, isn't text or has a format" {
+  name = each(
+    `e["free"]`,
+    `e["key"]`,
+    `"a" + e["key"]`,
+    `f"a{e['level']}"`,
+    `f"a{e['on']}"`,
+    `f"a{e.get('other')}"`,
+    `f"a{e['key']:02}"`,
+    `f"a{e['scene']!r}"`,
+    `f"{3:02}{e['scene']}"`,
+  )
+  expect names_from("emit({name})") == "?"
+  expect names_from("if not e['on']: emit({name})") == ""
+}
+
+test "an Enum's member can name an event through a field, but isn't text in an f-string" {
+  relay = "class Ev(Enum): A = 1\non('x', lambda e: emit(e['to']) or emit(f'to.\{e.to}'))"
+  expect names_from("emit('x', to=Ev.A)", relay) == "x,Ev.A,?"
+}
+
+test "an unknown name that isn't built from fields and constants is reported wherever it is" {
+  name = each(`f"{e['x']}.{pick()}"`, `f"light.{3:02}"`)
+  expect read_lines(["on('a', lambda e: emit({name}))"]).warned()
+    == ["1: can't tell which event is announced here"]
+}
+
+test "text that's built from a field doesn't fill another" {
+  expect passed_on("a='x'", "e", `b=f"{e['a']}", c=e["a"] + "y"`) == `{b=?, c=?}`
+}
+
+test "a built name's handlers may change the contents, or take them beside other parameters" {
+  body = "d = \{'n': 1}\nemit('x.' + e['name'], d)\nif d['n'] == 2: emit('mic')"
+  expect mutes(body, "def f(e): e['n'] = 2\non('{each("x.brb", "*b")}', f)") == "1"
+  expect mutes(body, "def f(e): e['n'] = 2\non('{each("y.brb", "y*")}', f)") == "0"
+  loud = "@on('brb')\ndef f(e, quiet=False):\n  if not quiet: emit('mic')"
+  expect mutes("emit(e['name'], \{'quiet': True})", loud) == "1"
+}
+
+test "events that differ in what a name could be built from don't share a place" {
+  relay = "on('x', lambda e: emit(e.get('to', 'a')))"
+  expect names_from("emit('x')\nemit('x', **load())", relay) == "x,x,a,?"
+}
+
+test "a field that a later handler has captured isn't read from that handler's event" {
+  found = read_lines(["@on('a')", "def f(e):", "  to = e['to']", "  on('b', lambda e: emit(to))"])
+  expect found.warned().has("4: can't tell which event is announced here")
+}

@@ -6,7 +6,7 @@ import ./counts { Count }
 import ./listeners { Listeners }
 import ./loops { Loop }
 import ./patterns
-import ./scripts { Scripts }
+import ./scripts { Mention, Scripts, Warning }
 import ./tree { add_line }
 
 pub fn write(found: Scripts, event: Str, known: Contents) -> Text {
@@ -16,9 +16,10 @@ pub fn write(found: Scripts, event: Str, known: Contents) -> Text {
   report += section("Most runs of each handler", run_counts(cascade))
   report += section("Loops", loop_lines(cascade, cycles))
   report += section("Unheard events", unheard_lines(found, cascade))
-  if not found.warnings.is_empty() {
+  warnings = warnings_of(found, cascade)
+  if not warnings.is_empty() {
     var lines = ""
-    for warning in found.warnings {
+    for warning in warnings {
       add_line(edit lines, "{warning.place}: {warning.message}", [])
     }
 
@@ -26,6 +27,15 @@ pub fn write(found: Scripts, event: Str, known: Contents) -> Text {
   }
 
   report
+}
+
+fn warnings_of(found: Scripts, cascade: Cascade) -> List<Warning> {
+  var warnings = Set.of(found.warnings)
+  for place in cascade.unnamed_places() {
+    warnings.add(Warning { place, message: "can't tell which event is announced here" })
+  }
+
+  warnings.keys().sorted_by(each => (each.place.file[..], each.place.line, each.message[..]))
 }
 
 fn section(title: Str, body: Str) -> Text {
@@ -98,7 +108,7 @@ fn unheard_lines(found: Scripts, cascade: Cascade) -> Text {
     }
   }
 
-  for mention in found.announced {
+  for mention in mentions_of(found, cascade) {
     if has_audience(bus, bus.of(mention.event)) { continue }
     line = "{mention.event}: announced at {mention.place}, but nothing subscribes"
     if reached.has(mention.event) {
@@ -109,4 +119,22 @@ fn unheard_lines(found: Scripts, cascade: Cascade) -> Text {
   }
 
   lines + elsewhere
+}
+
+// Adds the names that are built in this cascade to those that the scripts spell out.
+fn mentions_of(found: Scripts, cascade: Cascade) -> List<Mention> {
+  var mentions = Set.of(found.announced)
+  for node in cascade.nodes {
+    for run in node.runs {
+      for link in cascade.links(run) {
+        if link.announcement.event is :fixed(_) { continue }
+        mentions.add(Mention {
+          event: cascade.nodes[link.target].event,
+          place: link.announcement.place,
+        })
+      }
+    }
+  }
+
+  mentions.keys().sorted_by(each => (each.event[..], each.place.file[..], each.place.line))
 }

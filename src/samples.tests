@@ -13,7 +13,7 @@ pub fn on(event: Str, name: Str, take steps: List<Step>) -> Subscription {
 pub fn emit(event: Str, take scene: Term? = none, times: Times? = 1) -> Step {
   var payload = Payload { base: :received }
   if scene is some(term) { payload.fields["scene"] = term }
-  :announce(Announcement { event, payload, times, place: somewhere() })
+  :announce(Announcement { event: :fixed(event), payload, times, place: somewhere() })
 }
 
 pub fn text(value: Str) -> Term { :literal(:text(value)) }

@@ -1,6 +1,7 @@
 // What was found in the scripts: who listens to each event, and what each listener does.
 import ./conditions { Condition }
 import ./contents { Contents }
+import ./event_names { Name }
 import ./patterns
 import ./payloads { Payload }
 
@@ -13,7 +14,7 @@ pub Place is Shown {
 pub type Times = Int where it >= 1
 
 pub data Announcement {
-  event: Text,
+  event: Name,
   payload: Payload,
   times: Times?,  // How often the loops around it can repeat it, or none if that isn't known.
   place: Place,
@@ -58,13 +59,14 @@ pub spec fn Subscription.hears(self, event: Str) -> Bool { patterns.matches(@eve
 // Whether it could matter to the handler that the event has fields besides the known ones.
 pub fn Subscription.looks_beyond(self, known: Contents) -> Bool {
   @steps.any(step => match step {
-    :announce(announcement) => announcement.payload.looks_beyond(known)
+    :announce(announcement) =>
+      announcement.event.looks_beyond(known) or announcement.payload.looks_beyond(known)
     :branch(branch) => branch.condition.looks_beyond(known)
     :work | :jump(_) => false
   })
 }
 
-// A place that announces an event, whether or not it's in a handler.
+// A place that announces an event whatever the contents, whether or not it's in a handler.
 pub data Mention { event: Text, place: Place }
 
 // Something that couldn't be read, and that the report may be wrong without.

@@ -1,6 +1,7 @@
 // Decides which announcements share a node of the cascade.
 import ./conditions { Condition }
 import ./contents { Contents }
+import ./event_names { Name }
 import ./flow
 import ./listeners { Listeners, is_looked_beyond }
 import ./payloads { Payload }
@@ -84,7 +85,9 @@ pub proof fn the_alike_are_judged_alike(
   }
 
   claim every step in steps {
-    if step is :announce(announcement) { is_built_alike(announcement.payload, a, b) }
+    if step is :announce(announcement) {
+      is_built_alike(announcement.payload, a, b) and is_named_alike(announcement.event, a, b)
+    }
   }
 
   prove every step in steps {
@@ -98,6 +101,12 @@ pub proof fn the_alike_are_judged_alike(
   } by {
     if step is :announce(announcement) { built_alike(announcement.payload, b, a) }
   }
+
+  prove every step in steps {
+    if step is :announce(announcement) { is_named_alike(announcement.event, a, b) }
+  } by {
+    if step is :announce(announcement) { named_alike(announcement.event, b, a) }
+  }
 }
 
 pub spec fn is_decided_alike(condition: Condition, a: Contents, b: Contents) -> Bool {
@@ -107,6 +116,10 @@ pub spec fn is_decided_alike(condition: Condition, a: Contents, b: Contents) -> 
 
 pub spec fn is_built_alike(payload: Payload, a: Contents, b: Contents) -> Bool {
   every built: Contents { payload.gives(a, built) == payload.gives(b, built) }
+}
+
+pub spec fn is_named_alike(name: Name, a: Contents, b: Contents) -> Bool {
+  every event: Text { name.gives(a, event) == name.gives(b, event) }
 }
 
 proof fn decided_alike(condition: Condition, a: Contents, b: Contents) {
@@ -123,4 +136,10 @@ proof fn built_alike(payload: Payload, a: Contents, b: Contents) {
   claim if a.is_complete == b.is_complete or not payload.looks_beyond(a) {
     is_built_alike(payload, a, b)
   }
+}
+
+proof fn named_alike(name: Name, a: Contents, b: Contents) {
+  require have_same_fields(a, b)
+
+  claim if a.is_complete == b.is_complete or not name.looks_beyond(a) { is_named_alike(name, a, b) }
 }

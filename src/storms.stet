@@ -16,7 +16,7 @@ pub spec fn must_announce(
 
   move = run.moves.get(at) else return false
   match move {
-    :next => must_announce(node, run, at + 1, targets, holds)
+    :next | :unnamed => must_announce(node, run, at + 1, targets, holds)
     :jump(to) => must_announce(node, run, to, targets, holds)
     :announce(target, _) => targets.has(target) or must_announce(node, run, at + 1, targets, holds)
     :fork(to) => {
@@ -102,7 +102,7 @@ pub fn announces(node: Int, run: Run, targets: Set<Int>, holds: Set<Hold>) -> Bo
     }
 
     must[at] = match move {
-      :next => must[at + 1]
+      :next | :unnamed => must[at + 1]
       :jump(to) => must[to]
       :announce(target, _) => targets.has(target) or must[at + 1]
       :fork(to) if must[at + 1] == must[to] => must[to]

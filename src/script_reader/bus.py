@@ -1,9 +1,9 @@
 """Reads the calls that announce events and subscribe to them."""
 from dataclasses import dataclass
 
-from stet import Announcement, Step, Warning
+from stet import Announcement, Condition, Conversion, Field, Step, Warning
 
-from . import contents, names, verbs
+from . import contents, event_names, names, verbs
 from .symbols import UNKNOWN, Function, Items, Known, Named, known, text_of
 
 EVENT_KEYWORDS = ("event", "event_name", "event_type", "topic", "name")
@@ -63,24 +63,29 @@ def take_event(arguments):
 
 
 def announce(trace, node, arguments):
-    event = text_of(take_event(arguments))
-    if event is None:
-        trace.warn(node, "can't tell which event is announced here")
+    built = event_names.piece(trace, take_event(arguments))
+    if event_names.is_readable(built):
+        write_announcement(trace, node, built.name, arguments)
     else:
-        entries = contents.announced_entries(trace, arguments)
-        payload = contents.payload_of(trace, entries)
-        if len(arguments.positional) == 1:
-            trace.program.bundles.add((event,), [contents.bundle_of(trace, arguments)])
-        trace.add(Step.announce(Announcement(event, payload, 1, trace.place(node))))
-        if keys := trace.program.edited_keys.about((event,)):
-            by_position = {f"#{at}": each for at, each in enumerate(arguments.positional, 1)}
-            for name, symbol in (by_position | arguments.keywords).items():
-                # A handler may have taken the dictionary for one field, and changed any part of it.
-                contents.doubt(trace, symbol, [None] if name in keys else keys)
-            for name, symbol in entries.pairs:
-                if name in keys or None in keys:
-                    contents.doubt(trace, symbol, [None])
+        trace.warn(node, "can't tell which event is announced here")
     return UNKNOWN
+
+
+def write_announcement(trace, node, event, arguments):
+    template = event_names.template_of(event)
+    entries = contents.announced_entries(trace, arguments)
+    payload = contents.payload_of(trace, entries)
+    if len(arguments.positional) == 1:
+        trace.program.bundles.add(template, [contents.bundle_of(trace, arguments)])
+    trace.add(Step.announce(Announcement(event, payload, 1, trace.place(node))))
+    if keys := trace.program.edited_keys.about(template):
+        by_position = {f"#{at}": each for at, each in enumerate(arguments.positional, 1)}
+        for name, symbol in (by_position | arguments.keywords).items():
+            # A handler may have taken the dictionary for one field, and changed any part of it.
+            contents.doubt(trace, symbol, [None] if name in keys else keys)
+        for name, symbol in entries.pairs:
+            if name in keys or None in keys:
+                contents.doubt(trace, symbol, [None])
 
 
 def subscribe(trace, node, verb, arguments):
@@ -129,5 +134,13 @@ def captured_values(trace):
     for key, symbol in trace.values.items():
         match key:
             case frame, name:
-                captured[key] = UNKNOWN if name in frame.scope.rebound else symbol
+                is_lost = name in frame.scope.rebound or trace.is_handler and reads_contents(symbol)
+                captured[key] = UNKNOWN if is_lost else symbol
     return captured
+
+
+def reads_contents(symbol):
+    """Whether it depends on the running handler's event, which isn't the next one's."""
+    if isinstance(symbol, Items):
+        return any(map(reads_contents, symbol.symbols))
+    return isinstance(symbol, (Field, Conversion, Condition, event_names.Built))

@@ -3,12 +3,11 @@ import ast
 
 from stet import Condition, Step
 
-from . import blocks, calls, conditions, contents, inits, names
+from . import blocks, calls, conditions, contents, event_names, inits, names
 from .flows import holders_of
-from .symbols import UNKNOWN, Function, Instance, Items, Known, Named, known, text_of
+from .symbols import MAX_TEXT, UNKNOWN, Function, Instance, Items, Known, Named, known, text_of
 
-# A text or a tuple that's built from itself in a loop could double each time.
-MAX_TEXT = 10_000
+# A tuple that's built from itself in a loop could double each time.
 MAX_NESTING = 4
 
 
@@ -40,13 +39,16 @@ def evaluate(trace, node):
                 return contents.either(*symbols)  # An empty collection is only there to be filled.
             return Items(symbols)
         case ast.JoinedStr(parts):
-            return joined([evaluate(trace, part) for part in parts])
-        case ast.FormattedValue(value, -1, None):
-            symbol = evaluate(trace, value)
-            return known(str(symbol.value)) if isinstance(symbol, Known) else UNKNOWN
+            return joined(trace, [evaluate(trace, part) for part in parts])
+        case ast.FormattedValue(value, conversion, spec):
+            symbol, has_format = evaluate(trace, value), conversion != -1 or spec is not None
+            evaluate(trace, spec)
+            if isinstance(symbol, Known) and not has_format:
+                return known(str(symbol.value))
+            return event_names.formatted(trace, symbol, has_format)
         case ast.BinOp(left, ast.Add(), right):
             sides = [evaluate(trace, left), evaluate(trace, right)]
-            return joined(sides) or contents.part_of(*sides)
+            return contents.part_of(*sides) or joined(trace, sides)
         case ast.UnaryOp(ast.Not(), operand):
             return Condition.negated(test(trace, operand))
         case ast.Compare(first, operators, rest):
@@ -132,9 +134,11 @@ def attribute(trace, owner, name):
     return names.attribute(trace.program, trace.frame.scope, owner, name)
 
 
-def joined(symbols):
+def joined(trace, symbols):
     texts = [text_of(symbol) for symbol in symbols]
-    return UNKNOWN if None in texts or sum(map(len, texts)) > MAX_TEXT else known("".join(texts))
+    if None in texts:
+        return event_names.joined(trace, symbols)
+    return UNKNOWN if sum(map(len, texts)) > MAX_TEXT else known("".join(texts))
 
 
 def nesting_of(symbol):

@@ -3,7 +3,7 @@ import ast
 
 from stet import Step
 
-from . import blocks, contents, decorators, expressions, managers, texts
+from . import blocks, contents, decorators, event_names, expressions, managers, texts
 from .symbols import UNKNOWN
 from .trace import RESULT, Frame
 
@@ -79,7 +79,8 @@ def run_one(trace, node):
             else:
                 if isinstance(operator, ast.BitOr):
                     contents.edit_untracked(trace, left, None)
-                expressions.assign(trace, target, contents.part_of(left, right))
+                built = isinstance(operator, ast.Add) and event_names.joined(trace, [left, right])
+                expressions.assign(trace, target, built or contents.part_of(left, right))
         case ast.Delete(targets):
             for target in targets:
                 expressions.assign(trace, target, UNKNOWN)

@@ -1,7 +1,7 @@
 """Walks through all of the scripts' code, and gathers what it announces and subscribes."""
 import ast
 
-from stet import Edits, Handler, Mention, Scripts, Step, Subscription, Warning
+from stet import Edits, Handler, Mention, Name, Scripts, Step, Subscription, Warning
 
 from . import conditions, contents, decorators, helpers, namesakes, templates
 from .trace import Frame, Trace
@@ -121,7 +121,9 @@ class Findings:
         return Edits.fields(sorted(trace.edited_keys))
 
     def gather(self, trace):
-        self.announced.update(Mention(each.event, each.place) for each in trace.announcements())
+        for each in trace.announcements():
+            if isinstance(each.event, Name.fixed):
+                self.announced.add(Mention(each.event._0, each.place))
         self.visited |= trace.visited
         self.warnings |= trace.warnings
         self.namesakes |= trace.namesakes

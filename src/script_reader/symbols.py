@@ -6,6 +6,9 @@ from dataclasses import dataclass, field
 
 UNKNOWN = None
 
+# A text that's built from itself in a loop could double each time.
+MAX_TEXT = 10_000
+
 
 @dataclass(frozen=True)
 class Known:

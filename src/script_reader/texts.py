@@ -3,7 +3,7 @@ import ast
 
 from stet import Comparison, Conversion, Step, Term, TextMethod
 
-from . import conditions, contents
+from . import conditions, contents, event_names
 from .symbols import UNKNOWN, Member, known, text_of
 
 METHODS = {"lower": TextMethod.lower, "upper": TextMethod.upper, "strip": TextMethod.strip}
@@ -20,13 +20,16 @@ def convert(trace, node, owner):
     """Returns the call's result. It's only sure to do nothing else if its owner is text."""
     name = node.func.attr
     result = converted(trace, owner, name)
-    if node in trace.conversions and (result is UNKNOWN or name in trace.program.methods):
+    is_read = contents.term_of(trace, result) != Term.opaque
+    if node in trace.conversions and (not is_read or name in trace.program.methods):
         is_text = conditions.compared(trace, result, Comparison.starts_with, known(""))
         trace.choose(is_text, node, lambda: None, lambda: trace.add(Step.work))
     return result
 
 
 def converted(trace, owner, name):
+    if isinstance(owner, event_names.Built):
+        return event_names.converted(owner, name)
     match contents.term_of(trace, owner):
         case Term.field(field):
             return Conversion(field, (METHODS[name],), trace.program.plain_enums)
