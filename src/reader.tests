@@ -865,3 +865,24 @@ test "a field that a later handler has captured isn't read from that handler's e
   found = read_lines(["@on('a')", "def f(e):", "  to = e['to']", "  on('b', lambda e: emit(to))"])
   expect found.warned().has("4: can't tell which event is announced here")
 }
+
+test "a conditional name is read like an if" {
+  body = each(
+    `emit("light.1" if TEST else "light.0")`,
+    `name = "LIGHT.1" if TEST else "LIGHT.0"; emit(name.lower())`,
+    `emit(f"light.{1 if TEST else 0}")`,
+    `emit("light." + ("1" if TEST else "0" if e["on"] else "2"))`,
+  )
+  expect names_from(body.replace("TEST", "e['key'] == 3")) == "light.1"
+  expect names_from(body.replace("TEST", "e['key'] == 4")) == "light.0"
+  expect names_from(body.replace("TEST", "busy()")) == "light.1,light.0"
+  expect mutes("emit('mic' if a else 'mic')") == "1"
+  expect names_from(`emit(f"light.{e['key'] if a else e['free']}")`) == "light.3,?"
+}
+
+test "each side of a conditional name is announced or reported, but neither fills a field" {
+  found = read_lines(["def f(): emit('a' if x else 'b' if y else pick())"])
+  expect found.events() == ["a", "b"]
+  expect found.warned() == ["1: can't tell which event is announced here"]
+  expect passed_on("a=1", "e", "b='x' if e['a'] else 'y'") == `{b=?}`
+}

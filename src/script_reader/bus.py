@@ -63,11 +63,15 @@ def take_event(arguments):
 
 
 def announce(trace, node, arguments):
-    built = event_names.piece(trace, take_event(arguments))
-    if event_names.is_readable(built):
-        write_announcement(trace, node, built.name, arguments)
-    else:
-        trace.warn(node, "can't tell which event is announced here")
+    def write(name):
+        if isinstance(name, event_names.Conditional):
+            trace.choose(name.condition, name.test, lambda: write(name.yes), lambda: write(name.no))
+        elif event_names.is_readable(name):
+            write_announcement(trace, node, name.name, arguments)
+        else:
+            trace.warn(node, "can't tell which event is announced here")
+
+    write(event_names.piece(trace, take_event(arguments)))
     return UNKNOWN
 
 
@@ -143,4 +147,4 @@ def reads_contents(symbol):
     """Whether it depends on the running handler's event, which isn't the next one's."""
     if isinstance(symbol, Items):
         return any(map(reads_contents, symbol.symbols))
-    return isinstance(symbol, (Field, Conversion, Condition, event_names.Built))
+    return isinstance(symbol, (Field, Conversion, Condition, *event_names.NAMES))

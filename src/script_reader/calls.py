@@ -7,7 +7,7 @@ from dataclasses import dataclass, field, replace
 from stet import Base, Condition, Field
 
 from . import bus, callbacks, conditions, contents, expressions, helpers, names, namesakes, texts
-from .event_names import Built
+from .event_names import NAMES
 from .flows import holders_of, items_of
 from .program import Scope
 from .symbols import UNKNOWN, Function, Instance, Items, Known, Named, Range, text_of
@@ -90,7 +90,7 @@ def is_computed(trace, node, owner, callee):
     program = trace.program
     is_own = isinstance(callee, Named) and not callee.is_outside
     name = callee.name if is_own else last_name(node)
-    if isinstance(callee, (Field, Condition, Built, contents.Dictionary, contents.Maybe)):
+    if isinstance(callee, (Field, Condition, *NAMES, contents.Dictionary, contents.Maybe)):
         return True
     if isinstance(callee, Function) and isinstance(node, ast.Attribute):
         is_settled = isinstance(owner, Instance) and name in owner.attributes

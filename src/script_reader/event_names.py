@@ -1,7 +1,7 @@
 """Builds the Names of event_names.stet, from fields and constants."""
-from dataclasses import dataclass
+from dataclasses import dataclass, replace
 
-from stet import Name, Part, Term, TextMethod
+from stet import Condition, Name, Part, Term, TextMethod, Value
 
 from .contents import term_of
 from .symbols import MAX_TEXT, UNKNOWN, Known, text_of
@@ -21,39 +21,69 @@ class Built:
     size: int = 1
 
 
+@dataclass(frozen=True)
+class Conditional:
+    """The same for `yes if test else no`. Each side is a Built, a Conditional or unknown."""
+
+    condition: Condition
+    test: object  # Its node.
+    yes: object
+    no: object
+    size: int
+
+
+NAMES = (Built, Conditional)
+
+
+def conditional(condition, test, yes, no):
+    if not (yes and no or is_readable(yes or no) or isinstance(yes or no, Conditional)):
+        return UNKNOWN  # Nothing suggests that it's text, as in `None if off else obs.mute`.
+    size = sum(side.size if side else 1 for side in (yes, no))
+    return within_limit(Conditional(condition, test, yes, no, size))
+
+
+def on_each_side(symbol, change):
+    if isinstance(symbol, Conditional):
+        sides = on_each_side(symbol.yes, change), on_each_side(symbol.no, change)
+        return conditional(symbol.condition, symbol.test, *sides)
+    return symbol and change(symbol)
+
+
 def piece(trace, symbol):
-    """Returns the symbol as a Built, if it can be part of a name."""
-    if isinstance(symbol, Built):
+    """Returns the symbol as one of the NAMES, if it can be part of a name."""
+    if isinstance(symbol, NAMES):
         return symbol
     if text_of(symbol) is not None:
         return fixed(symbol.value)
-    return field(trace, symbol, is_formatted=False)
+    if (term := term_of(trace, symbol)) == Term.opaque:
+        return UNKNOWN
+    return Built(Name.part(Part(term, False, ())), has_field=not isinstance(symbol, Known))
 
 
 def fixed(text):
     return Built(Name.fixed(text), has_field=False)
 
 
-def field(trace, symbol, is_formatted):
-    term = term_of(trace, symbol)
-    if not isinstance(term, (Term.field, Term.converted)):
-        return UNKNOWN
-    enums = trace.program.plain_enums if is_formatted else ()
-    return Built(Name.part(Part(term, is_formatted, enums)), has_field=True)
-
-
 def formatted(trace, symbol, has_format):
     """Returns what a symbol gives in an f-string, unless it's a constant with no format."""
-    if isinstance(symbol, Known):
-        return Built(UNREAD, has_field=False)
-    built = symbol if isinstance(symbol, Built) else field(trace, symbol, is_formatted=True)
-    return Built(UNREAD, built.has_field) if built and has_format else built
+
+    def format_one(built):
+        if has_format:
+            return Built(UNREAD, built.has_field)
+        match built.name:
+            case Name.part(Part(Term.literal(Value.number(number)))) if number.is_integer():
+                return fixed(str(int(number)))
+            case Name.part(Part(term)):
+                return replace(built, name=Name.part(Part(term, True, trace.program.plain_enums)))
+        return built
+
+    return on_each_side(piece(trace, symbol), format_one)
 
 
 def joined(trace, symbols):
     built, *others = [piece(trace, symbol) for symbol in symbols]
     for other in others:
-        built = built and other and join(built, other)
+        built = on_each_side(built, lambda left: on_each_side(other, lambda x: join(left, x)))
     return built
 
 

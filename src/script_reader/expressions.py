@@ -63,15 +63,8 @@ def evaluate(trace, node):
             condition, symbols = short_circuit(trace, node)
             choices = symbols if isinstance(operator, ast.Or) else symbols[-1:]
             return contents.either(*choices) or condition
-        case ast.IfExp(question, yes, no):
-            sides = []
-            trace.choose(
-                test(trace, question),
-                question,
-                lambda: sides.append(evaluate(trace, yes)),
-                lambda: sides.append(evaluate(trace, no)),
-            )
-            return contents.either(*sides)
+        case ast.IfExp():
+            return conditional(trace, node)
         case ast.ListComp() | ast.SetComp() | ast.DictComp() | ast.GeneratorExp():
             blocks.run_comprehension(trace, node)
             return UNKNOWN
@@ -95,6 +88,18 @@ def test(trace, node):
     if isinstance(node, ast.BoolOp):
         return short_circuit(trace, node)[0]
     return conditions.truth(trace, evaluate(trace, node))
+
+
+def conditional(trace, node):
+    condition, sides = test(trace, node.test), []
+    trace.choose(
+        condition,
+        node.test,
+        lambda: sides.append(evaluate(trace, node.body)),
+        lambda: sides.append(evaluate(trace, node.orelse)),
+    )
+    pieces = [event_names.piece(trace, side) for side in sides]
+    return contents.either(*sides) or event_names.conditional(condition, node.test, *pieces)
 
 
 def short_circuit(trace, node):

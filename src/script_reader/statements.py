@@ -79,7 +79,8 @@ def run_one(trace, node):
             else:
                 if isinstance(operator, ast.BitOr):
                     contents.edit_untracked(trace, left, None)
-                built = isinstance(operator, ast.Add) and event_names.joined(trace, [left, right])
+                is_join = isinstance(operator, ast.Add)
+                built = event_names.joined(trace, [left, right]) if is_join else UNKNOWN
                 expressions.assign(trace, target, built or contents.part_of(left, right))
         case ast.Delete(targets):
             for target in targets:

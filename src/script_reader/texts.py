@@ -28,8 +28,8 @@ def convert(trace, node, owner):
 
 
 def converted(trace, owner, name):
-    if isinstance(owner, event_names.Built):
-        return event_names.converted(owner, name)
+    if isinstance(owner, event_names.NAMES):
+        return event_names.on_each_side(owner, lambda built: event_names.converted(built, name))
     match contents.term_of(trace, owner):
         case Term.field(field):
             return Conversion(field, (METHODS[name],), trace.program.plain_enums)
