@@ -886,3 +886,84 @@ test "each side of a conditional name is announced or reported, but neither fill
   expect found.warned() == ["1: can't tell which event is announced here"]
   expect passed_on("a=1", "e", "b='x' if e['a'] else 'y'") == `{b=?}`
 }
+
+const tables = """
+  def hush(): emit('quiet')
+  NAMES = \{3: 'three', 'brb': 'away', 2: 'one', 2.0: 'two', None: 'none'}
+  PAIRS = \{3: ('scene', 'brb'), 4: ('mic', 'desk')}
+  ACTIONS = \{3: hush, 4: lambda: emit('loud'), 5: (lambda a, b: a < b and emit('xy'), 'x', 'y')}
+  """
+
+test "a constant key picks its row" {
+  expect names_from("emit(NAMES[3]); emit(NAMES.get('BRB'.lower())); emit(NAMES[2])", tables)
+    == "three,away,two"
+  expect names_from("emit(NAMES.get(9, 'other')); emit(NAMES.get(9) or 'or')", tables) == "other,or"
+  expect names_from("emit('in' if 9 in NAMES else 'out'); emit(NAMES.get(9))", tables) == "out,?"
+  expect read_lines([tables, "on(NAMES[3], ACTIONS[3])"]).listeners() == ["three hush"]
+}
+
+test "a row is unpacked, indexed, tested and called" {
+  body = each(
+    "a, b = PAIRS[3]; emit(f'\{a}.\{b}')",
+    "row = PAIRS.get(3)\nif row is not None: emit(row[0] + '.' + row[-1])",
+    "(lambda a, b: emit(a + '.' + b))(*PAIRS[3])",
+  )
+  expect names_from(body, tables) == "scene.brb"
+  expect names_from("ACTIONS[3](); f, *rest = ACTIONS[5]; f(*rest)", tables) == "quiet,xy"
+  expect names_from("for name in PAIRS.get(9, ()): emit(name)", tables) == ""
+  expect verdict("f = T.get(1)\nif f: f()", "T = \{1: lambda: emit('go')}\n@on('go')") == :endless
+}
+
+test "a table is found wherever it's kept" {
+  (home, name) = each(
+    ("class Desk: keys = \{3: 'mic'}", "Desk.keys"),
+    ("class Desk:\n  def __init__(self): self.keys = \{3: 'mic'}\ndesk = Desk()", "desk.keys"),
+    ("def keys(): return \{3: 'mic'}", "keys()"),
+    ("", "\{3: 'mic'}"),
+  )
+  expect mutes("emit({name}[3])", home) == "1"
+  expect mutes("emit(KEYS['a'])", "KEYS = dict(a='mic')") == "1"
+}
+
+test "a missing key ends the handler, which is left out if it has done nothing yet" {
+  expect names_from("emit('a'); emit(NAMES[9]); emit('b')", tables) == "a"
+  expect names_from("try: emit(NAMES[9])\nexcept KeyError: emit('b')", tables) == "b"
+  expect runs_of("handle", each("emit(NAMES[9])", "desk.scene = NAMES[9]"), tables) == "0"
+  expect runs_of("handle", each("show(log(), NAMES[9])", "log()\nif NAMES[9]: pass"), tables) == "1"
+}
+
+test "any other row is reported if it's used as a name or called" {
+  row = each("pick()", "['a']", "('a', pick())", "\{0: 'a'}", "Desk")
+  lines = [
+    "class Desk: pass",
+    "T = \{1: {row}}",
+    "@on('a')",
+    "def f(e):",
+    "  emit(T[1][0])",
+    "  T[1]()",
+  ]
+  expect read_lines(lines.map(line => line[..])).warned() == [
+    "5: can't tell which event is announced here",
+    "6: can't tell which function is called here",
+  ]
+}
+
+test "a dictionary that's changed, replaced or not written out with constant keys is no table" {
+  made = each(
+    "T = \{1: 'a'}; T[2] = 'b'",
+    "T = \{1: 'a'}; U = T; U.update(more)",
+    "T = \{1: 'a'}; T = \{1: 'b'}",
+    "T = \{1: 'a'}; globals().update(saved)",
+    "T = \{1: 'a', **more}",
+    "T = \{1: 'a', pick(): 'b'}",
+    "T = \{}",
+  )
+  expect read_lines([made, "on('x', lambda: emit(T[1]))"]).warned()
+    == ["2: can't tell which event is announced here"]
+}
+
+test "code that a row rules out still has its own events and subscriptions listed" {
+  found =
+    read_lines(["T = \{1: 0, 2: 'row'}", "if T[1]: emit('own'); emit(T[2]); on('a', lambda: 1)"])
+  expect found.events() == ["own"] and found.listeners() == ["a <lambda>"]
+}

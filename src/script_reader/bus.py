@@ -4,7 +4,7 @@ from dataclasses import dataclass
 from stet import Announcement, Condition, Conversion, Field, Step, Warning
 
 from . import contents, event_names, names, verbs
-from .symbols import UNKNOWN, Function, Items, Known, Named, known, text_of
+from .symbols import UNKNOWN, Function, Items, Known, Named, is_row, known, text_of
 
 EVENT_KEYWORDS = ("event", "event_name", "event_type", "topic", "name")
 FILTER_KEYWORDS = ("when", "where", "condition", "filter", "predicate")
@@ -71,7 +71,15 @@ def announce(trace, node, arguments):
         else:
             trace.warn(node, "can't tell which event is announced here")
 
-    write(event_names.piece(trace, take_event(arguments)))
+    is_first = any(map(is_row, arguments.positional[:1]))  # A row may be a function.
+    event = arguments.positional.pop(0) if is_first else take_event(arguments)
+    if is_row(event) and trace.is_void:
+        return UNKNOWN
+    if is_row(event) and text_of(event) is None and trace.is_handler:
+        # A test may rule it out, as it usually does the None that `get` gives.
+        write_announcement(trace, node, event_names.UNREAD, arguments)
+    else:
+        write(event_names.piece(trace, event))
     return UNKNOWN
 
 

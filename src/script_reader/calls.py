@@ -6,11 +6,16 @@ from dataclasses import dataclass, field, replace
 
 from stet import Base, Condition, Field
 
-from . import bus, callbacks, conditions, contents, expressions, helpers, names, namesakes, texts
+from . import (
+    bus, callbacks, conditions, contents, expressions, helpers, names, namesakes, statements,
+    tables, texts,
+)
 from .event_names import NAMES
 from .flows import holders_of, items_of
 from .program import Scope
-from .symbols import UNKNOWN, Function, Instance, Items, Known, Named, Range, text_of
+from .symbols import (
+    UNKNOWN, Function, Instance, Items, Known, Named, Range, is_row, known, text_of,
+)
 from .syntax import MUTATORS, last_name
 
 BUILT_IN_METHODS = {name for kind in (dict, list, set, str, io.TextIOBase) for name in dir(kind)}
@@ -40,11 +45,15 @@ def evaluate_call(trace, node):
             callee = callee.scope
 
     arguments = evaluate_arguments(trace, node)
+    if statements.has_effect(trace, node):
+        trace.early_work = None
     if isinstance(node.func, ast.Attribute) and node.func.attr in MUTATORS:
         note_mutation(trace, node.func, owner, arguments)
     if isinstance(owner, contents.Dictionary):
         if hasattr(dict, node.func.attr):
             follow_if_an_object(trace, node, owner, arguments)
+            if node.func.attr == "get":
+                return tables.get(trace, node, owner, arguments)
             return contents.call_method(trace, owner, node.func.attr, arguments)
         callee = UNKNOWN
     if last_name(node.func) in conditions.AFFIX_TESTS and len(arguments.positional) == 1:
@@ -111,7 +120,11 @@ def evaluate_arguments(trace, node):
     arguments = Arguments()
     for argument in node.args:
         if isinstance(argument, ast.Starred):
-            arguments.spreads.append(contents.part_of(expressions.evaluate(trace, argument.value)))
+            symbol = expressions.evaluate(trace, argument.value)
+            if is_row(symbol) and isinstance(symbol, Items) and not arguments.spreads:
+                arguments.positional += symbol.symbols
+            else:
+                arguments.spreads.append(contents.part_of(symbol))
         elif arguments.spreads:  # Positions aren't known after a `*x`.
             arguments.spreads.append(contents.either(expressions.evaluate(trace, argument)))
         else:
@@ -145,7 +158,10 @@ def call(trace, node, callee, arguments):
             return expressions.set_attribute(trace, owner, text_of(name), symbol)
         case Named("dict"):
             entries = contents.gather(trace, arguments.positional, arguments)
-            return contents.Dictionary(trace, entries)
+            items = [(known(name), None, symbol) for name, symbol in arguments.keywords.items()]
+            is_written_out = not arguments.positional and not arguments.spreads
+            table = tables.written_out(node, items) if is_written_out else None
+            return contents.Dictionary(trace, entries, table)
         case Function() if any(each.scope in trace.program.relevance for each in callee.overrides):
             return follow_one_of(trace, [*callee.overrides, callee], arguments)
         case Function():

@@ -1,12 +1,28 @@
 """Builds the Conditions of conditions.stet. Whatever isn't a simple test is opaque."""
 import ast
+import operator as python
 
-from stet import Base, Comparison, Condition, Term
+from stet import Base, Comparison, Condition, Term, Value
 
+from . import tables
 from .contents import Dictionary, entries_of, is_contents, term_of
-from .symbols import Items, Known, Member, known, text_of
+from .symbols import Function, Items, Known, Member, is_row, known, text_of
 
 OPAQUE = Condition.truthy(Term.opaque)
+
+# The outcomes that a table's row settles. They're told by identity, from other tests of constants.
+ALWAYS = Condition.truthy(Term.literal(Value.flag(True)))
+NEVER = Condition.truthy(Term.literal(Value.flag(False)))
+SINGLETONS = (bool, type(None))
+TESTS = [
+    (Comparison.equal, python.eq),
+    (Comparison.less, python.lt),
+    (Comparison.at_most, python.le),
+    (Comparison.inside, lambda item, text: item in text),
+    (Comparison.starts_with, str.startswith),
+    (Comparison.ends_with, str.endswith),
+]
+
 AFFIX_TESTS = {"startswith": Comparison.starts_with, "endswith": Comparison.ends_with}
 
 # A condition that's built from itself in a loop can get too deep to pass on, or double each time.
@@ -17,7 +33,20 @@ MAX_REPEATS = 100
 def truth(trace, symbol):
     if isinstance(symbol, Condition):
         return OPAQUE if is_overgrown(symbol) else symbol
+    if is_row(symbol):
+        is_function = isinstance(symbol, Function)
+        return settled(is_function or (symbol.value if isinstance(symbol, Known) else symbol.symbols))
     return Condition.truthy(term_of(trace, symbol))
+
+
+def settled(outcome):
+    return ALWAYS if outcome else NEVER
+
+
+def negated(condition):
+    if condition is ALWAYS or condition is NEVER:
+        return settled(condition is NEVER)
+    return Condition.negated(condition)
 
 
 def is_overgrown(condition):
@@ -39,15 +68,41 @@ def is_overgrown(condition):
 
 
 def combined(join, conditions):
-    """Joins one or more conditions as a balanced tree, so that a long list isn't a deep one."""
+    """Joins conditions with `both` or `either`."""
+    idle, decisive = (ALWAYS, NEVER) if join is Condition.both else (NEVER, ALWAYS)
+    if any(each is decisive for each in conditions):
+        return decisive
+    unsettled = [each for each in conditions if each is not idle]
+    return balanced(join, unsettled) if unsettled else idle
+
+
+def balanced(join, conditions):
+    """Makes a balanced tree, so that a long list isn't a deep one."""
     if len(conditions) == 1:
         return conditions[0]
     half = len(conditions) // 2
-    return join(combined(join, conditions[:half]), combined(join, conditions[half:]))
+    return join(balanced(join, conditions[:half]), balanced(join, conditions[half:]))
 
 
 def compared(trace, left, comparison, right):
+    if (is_row(left) or is_row(right)) and (outcome := decide(left, comparison, right)) is not None:
+        return settled(outcome)
     return Condition.compared(term_of(trace, left), comparison, term_of(trace, right))
+
+
+def decide(left, comparison, right):
+    """Compares a row with a constant. Returns None if Python has no settled answer."""
+    match left, right:
+        case Known(a), Known(b) if comparison == Comparison.same:
+            return None if a == b and {left.kind, right.kind}.isdisjoint(SINGLETONS) else a is b
+        case Known(a), Known(b):
+            try:
+                return next(test(a, b) for each, test in TESTS if each == comparison)
+            except TypeError:
+                return None
+        case (Known(), Function() | Items()) | (Function() | Items(), Known()):
+            return False if comparison in (Comparison.equal, Comparison.same) else None
+    return None
 
 
 def compared_to_any(trace, left, comparison, right):
@@ -74,7 +129,7 @@ def operation(trace, left, operator, right):
         case ast.In():
             return membership(trace, left, right)
     opposite = {ast.NotEq: ast.Eq, ast.IsNot: ast.Is, ast.NotIn: ast.In}[type(operator)]
-    return Condition.negated(operation(trace, left, opposite(), right))
+    return negated(operation(trace, left, opposite(), right))
 
 
 def membership(trace, item, container):
@@ -83,6 +138,8 @@ def membership(trace, item, container):
     if not isinstance(container, Dictionary):
         return compared(trace, item, Comparison.inside, container)
 
+    if condition := tables.has_key(trace, container, item):
+        return condition
     entries, key = entries_of(trace, container), text_of(item)
     if key is None:
         return OPAQUE

@@ -55,11 +55,12 @@ UNREADABLE = Entries(Base.unreadable)
 class Dictionary:
     """The symbol for one dictionary. It's the key of its Entries in its own trace's values.
 
-    To any other trace it's shared state, of which nothing is ever known.
+    To any other trace it's shared state, of which nothing is known unless it's a table.
     """
 
-    def __init__(self, trace, entries):
+    def __init__(self, trace, entries, table=None):
         trace.values[self] = entries
+        self.table = table
         self.loose_keys = set()  # Those that other code may change at any time.
 
 
@@ -145,6 +146,7 @@ def read_key(trace, dictionary, key, fallback=UNKNOWN):
 
 def edit(trace, dictionary, changes):
     """Updates a dictionary in place, which other handlers see if it's the event's own."""
+    dictionary.table = None
     if dictionary in trace.values:
         trace.set(dictionary, entries_of(trace, dictionary).updated(changes))
     if dictionary is trace.received:

@@ -1,11 +1,11 @@
 """Works out what an expression stands for, and records whatever it announces on the way."""
 import ast
 
-from stet import Condition, Step
+from stet import Condition
 
-from . import blocks, calls, conditions, contents, event_names, inits, names
+from . import blocks, calls, conditions, contents, event_names, inits, names, tables
 from .flows import holders_of
-from .symbols import MAX_TEXT, UNKNOWN, Function, Instance, Items, Known, Named, known, text_of
+from .symbols import MAX_TEXT, UNKNOWN, Function, Instance, Items, Known, Named, is_row, known, text_of
 
 # A tuple that's built from itself in a loop could double each time.
 MAX_NESTING = 4
@@ -13,7 +13,7 @@ MAX_NESTING = 4
 
 def evaluate(trace, node):
     if node in trace.actions:
-        trace.add(Step.work)
+        trace.begin_work()
     match node:
         case None:
             return known(None)
@@ -29,28 +29,28 @@ def evaluate(trace, node):
                 calls.follow_property(trace, node, holder, calls.Arguments())
             return attribute(trace, holder, name)
         case ast.Subscript(owner, key):
-            return contents.read_key(trace, evaluate(trace, owner), text_of(evaluate(trace, key)))
-        case ast.Dict(keys, values):
-            return dictionary(trace, keys, values)
+            return tables.subscript(trace, node, evaluate(trace, owner), evaluate(trace, key))
+        case ast.Dict():
+            return dictionary(trace, node)
         case ast.Tuple(items) | ast.List(items) | ast.Set(items):
             symbols = tuple(evaluate(trace, item) for item in items)
             is_spread = any(isinstance(item, ast.Starred) for item in items)
             if not symbols or is_spread or nesting_of(Items(symbols)) > MAX_NESTING:
                 return contents.either(*symbols)  # An empty collection is only there to be filled.
-            return Items(symbols)
+            return Items(symbols, is_tuple=isinstance(node, ast.Tuple))
         case ast.JoinedStr(parts):
             return joined(trace, [evaluate(trace, part) for part in parts])
         case ast.FormattedValue(value, conversion, spec):
             symbol, has_format = evaluate(trace, value), conversion != -1 or spec is not None
             evaluate(trace, spec)
             if isinstance(symbol, Known) and not has_format:
-                return known(str(symbol.value))
+                return known(str(symbol.value), symbol.is_row)
             return event_names.formatted(trace, symbol, has_format)
         case ast.BinOp(left, ast.Add(), right):
             sides = [evaluate(trace, left), evaluate(trace, right)]
             return contents.part_of(*sides) or joined(trace, sides)
         case ast.UnaryOp(ast.Not(), operand):
-            return Condition.negated(test(trace, operand))
+            return conditions.negated(test(trace, operand))
         case ast.Compare(first, operators, rest):
             operands = [evaluate(trace, operand) for operand in [first, *rest]]
             links = zip(operands, operators, operands[1:])
@@ -61,6 +61,8 @@ def evaluate(trace, node):
             return symbol if isinstance(symbol, contents.Dictionary) else UNKNOWN
         case ast.BoolOp(operator):
             condition, symbols = short_circuit(trace, node)
+            if len(symbols) == 1:
+                return symbols[0]
             choices = symbols if isinstance(operator, ast.Or) else symbols[-1:]
             return contents.either(*choices) or condition
         case ast.IfExp():
@@ -98,12 +100,14 @@ def conditional(trace, node):
         lambda: sides.append(evaluate(trace, node.body)),
         lambda: sides.append(evaluate(trace, node.orelse)),
     )
+    if condition is conditions.ALWAYS or condition is conditions.NEVER:
+        return sides[condition is conditions.NEVER]
     pieces = [event_names.piece(trace, side) for side in sides]
     return contents.either(*sides) or event_names.conditional(condition, node.test, *pieces)
 
 
 def short_circuit(trace, node):
-    """Returns the condition that an `and` or an `or` makes, and its operands' symbols."""
+    """Returns the condition that an `and` or an `or` makes, and the symbols that it may give."""
     is_and = isinstance(node.op, ast.And)
     symbols, tests, skips = [], [], []
     for operand in node.values:
@@ -118,17 +122,25 @@ def short_circuit(trace, node):
             skips += trace.leave()
             trace.land(failed)
     trace.land(skips)
+
+    # A row may settle which of the operands it gives.
+    goes_on, stops = conditions.settled(is_and), conditions.settled(not is_and)
+    at = next((at for at, each in enumerate(tests) if each is not goes_on), -1)
+    if tests[at] is stops or at in (-1, len(tests) - 1):
+        symbols = [symbols[at]]
     return conditions.combined(Condition.both if is_and else Condition.either, tests), symbols
 
 
-def dictionary(trace, keys, values):
-    entries = contents.EMPTY
-    for key, value in zip(keys, values):
-        if key is None:
-            entries = entries.updated(contents.entries_of(trace, evaluate(trace, value)))
+def dictionary(trace, node):
+    entries, items = contents.EMPTY, []
+    for key_node, value in zip(node.keys, node.values):
+        key, symbol = key_node and evaluate(trace, key_node), evaluate(trace, value)
+        items.append((key, value, symbol))
+        if key_node is None:
+            entries = entries.updated(contents.entries_of(trace, symbol))
         else:
-            entries = entries.with_key(text_of(evaluate(trace, key)), evaluate(trace, value))
-    return contents.Dictionary(trace, entries)
+            entries = entries.with_key(text_of(key), symbol)
+    return contents.Dictionary(trace, entries, tables.written_out(node, items))
 
 
 def attribute(trace, owner, name):
@@ -143,7 +155,8 @@ def joined(trace, symbols):
     texts = [text_of(symbol) for symbol in symbols]
     if None in texts:
         return event_names.joined(trace, symbols)
-    return UNKNOWN if sum(map(len, texts)) > MAX_TEXT else known("".join(texts))
+    is_too_long = sum(map(len, texts)) > MAX_TEXT
+    return UNKNOWN if is_too_long else known("".join(texts), any(map(is_row, symbols)))
 
 
 def nesting_of(symbol):
@@ -158,10 +171,14 @@ def function(trace, node):
 def assign(trace, target, symbol):
     scope = trace.frame.scope
     if isinstance(target, (ast.Attribute, ast.Subscript)) or is_global(scope, target):
+        trace.early_work = None
         contents.share(trace, symbol, holders_of(scope, target))
     match target:
         case ast.Name(name):
             trace.bind(name, symbol)
+        case ast.Tuple(targets) | ast.List(targets) if is_row(symbol):
+            for each, part in zip(targets, tables.unpack(trace, target, symbol)):
+                assign(trace, each.value if isinstance(each, ast.Starred) else each, part)
         case ast.Tuple(targets) | ast.List(targets):
             fits = isinstance(symbol, Items) and len(symbol.symbols) == len(targets)
             for at, each in enumerate(targets):

@@ -127,9 +127,12 @@ def write_call(trace, function, arguments):
         if function.scope.is_generator and not trace.is_handler and not is_decorated(function):
             warn_of(trace, function, "can't tell when this generator runs")
     if not trace.announcements(before.steps):
+        is_ended_by_row = trace.is_void and not before.is_void
         trace.drop_steps(before)
         if trace.edited_keys != edited_keys or trace.received in trace.edited_since(before):
             trace.add(Step.work)
+        if is_ended_by_row and not function.scope.is_generator:
+            trace.abort(f"{function.scope.name}() returns")
     if not isinstance(result, Function):  # Only a closure needs the call's variables.
         kept = [key for key in trace.values if key in before.values or key is result]
         trace.values = {key: trace.values[key] for key in kept}

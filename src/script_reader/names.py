@@ -1,10 +1,13 @@
 """Finds what a name or an attribute refers to, across the scripts."""
 import ast
+from copy import copy
 from dataclasses import replace
 from os.path import commonprefix
 from pathlib import PurePath
 
 from . import expressions
+from .contents import Dictionary
+from .event_names import NAMES
 from .program import Scope
 from .symbols import UNKNOWN, Function, Instance, Items, Known, Member, Named
 from .syntax import DEFINITIONS, FUNCTIONS, Import, body_of, last_name
@@ -44,7 +47,10 @@ def lasting(program, name, symbol):
 def unless_replaced(program, owner_names, symbol):
     """Returns the symbol, unless it's a value that `setattr` or the like may have replaced."""
     is_open = any(map(program.flows.may_replace_attributes, owner_names))
-    return UNKNOWN if is_open and isinstance(symbol, (Known, Items)) else symbol
+    if is_open and isinstance(symbol, Dictionary) and symbol.table:
+        symbol = copy(symbol)
+        symbol.table = None
+    return UNKNOWN if is_open and isinstance(symbol, (Known, Items, *NAMES)) else symbol
 
 
 def constant(program, scope, name):
@@ -125,7 +131,7 @@ def attribute(program, user, owner, name):
     """Returns what `owner.name` stands for, in the scope `user`."""
     match owner:
         case Member(inner=inner) if name == "value":
-            return inner
+            return replace(inner, is_row=owner.is_row) if isinstance(inner, Known) else inner
         case Instance(scope) | (Scope(is_class=True) as scope):
             return class_attribute(program, scope, owner, name) or Named(name)
         case Scope() if symbol := constant(program, owner, name):

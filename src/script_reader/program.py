@@ -1,6 +1,7 @@
 """An index of the scripts' modules, classes and functions, and of the names that each binds."""
 import ast
 from collections import Counter, defaultdict
+from dataclasses import replace
 from functools import cached_property
 from pathlib import PurePath
 
@@ -246,7 +247,11 @@ class Program:
             return symbol
         if self.flows.may_change_items(name, depth):
             return UNKNOWN
-        return Items(tuple(self.unless_mutated(name, each, depth + 1) for each in symbol.symbols))
+        symbols = tuple(self.unless_mutated(name, each, depth + 1) for each in symbol.symbols)
+        return replace(symbol, symbols=symbols)
+
+    def may_change_table(self, node):
+        return self.flows.may_change_items(node, 0)
 
     def is_verb(self, name):
         return name in self.verbs.announce or name in self.verbs.subscribe

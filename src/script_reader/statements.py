@@ -1,8 +1,6 @@
 """Turns statements into steps."""
 import ast
 
-from stet import Step
-
 from . import blocks, contents, decorators, event_names, expressions, managers, texts
 from .symbols import UNKNOWN
 from .trace import RESULT, Frame
@@ -12,10 +10,11 @@ def run(trace, statements):
     for statement in statements:
         if not trace.is_live:
             return
+        trace.early_work = None
         if isinstance(statement, (ast.Expr, ast.Return)) and not is_docstring(statement):
             trace.actions.update(actions_in(trace, statement.value))
         elif is_work(trace, statement):
-            trace.add(Step.work)
+            trace.begin_work()
         run_one(trace, statement)
 
 

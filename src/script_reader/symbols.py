@@ -11,7 +11,14 @@ MAX_TEXT = 10_000
 
 
 @dataclass(frozen=True)
-class Known:
+class Storable:
+    """A symbol that a table can hold."""
+
+    is_row: bool = field(default=False, compare=False, kw_only=True)  # It came from a table.
+
+
+@dataclass(frozen=True)
+class Known(Storable):
     """A literal. Its type is kept so that True and 1 are different symbols."""
 
     value: object
@@ -27,10 +34,11 @@ class Member(Known):
 
 
 @dataclass(frozen=True)
-class Items:
+class Items(Storable):
     """A tuple, a list or a set that's written out."""
 
     symbols: tuple
+    is_tuple: bool = field(default=False, compare=False)
 
 
 @dataclass(frozen=True)
@@ -48,7 +56,7 @@ class Named:
 
 
 @dataclass(frozen=True)
-class Function:
+class Function(Storable):
     scope: object
     frame: object = None  # The call that it was defined in, whose variables it can see.
     bound: tuple = ()  # Its first arguments, such as `self`.
@@ -70,14 +78,18 @@ class Instance:
     attributes: dict = field(default_factory=dict)  # Those that only `__init__` sets.
 
 
-def known(value):
+def known(value, is_row=False):
     """Returns a symbol for the value, if it's one that values.stet can hold exactly."""
     if isinstance(value, str):
         is_exact = not any("\ud800" <= char <= "\udfff" for char in value)
     else:
         is_exact = value is None or isinstance(value, (int, float)) and abs(value) < 2**53
-    return Known(value, type(value)) if is_exact else UNKNOWN
+    return Known(value, type(value), is_row=is_row) if is_exact else UNKNOWN
 
 
 def text_of(symbol):
     return symbol.value if isinstance(symbol, Known) and symbol.kind is str else None
+
+
+def is_row(symbol):
+    return isinstance(symbol, Storable) and symbol.is_row

@@ -37,4 +37,4 @@ def converted(trace, owner, name):
             return conversion._replace(methods=(*conversion.methods, METHODS[name]))
     if text_of(owner) is None or isinstance(owner, Member) and owner.only_equals_itself:
         return UNKNOWN
-    return known(getattr(owner.value, name)())
+    return known(getattr(owner.value, name)(), owner.is_row)

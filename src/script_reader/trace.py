@@ -1,9 +1,10 @@
 """The record of one walk through a module, a function or a handler."""
-from dataclasses import dataclass
+import ast
+from dataclasses import dataclass, replace
 
 from stet import Branch, Condition, Step, Warning
 
-from .conditions import OPAQUE
+from .conditions import ALWAYS, NEVER, OPAQUE
 from .contents import Dictionary, Entries, either
 from .symbols import UNKNOWN
 from .syntax import source_of
@@ -25,6 +26,7 @@ class Exit:
 
     at: int
     values: dict
+    is_void: bool
     kind: type | None = None  # The kind of statement that made it, such as ast.Return.
 
 
@@ -34,6 +36,7 @@ class Checkpoint:
 
     frame: Frame
     is_live: bool
+    is_void: bool
     values: dict
     unattached: list
     steps: int
@@ -63,6 +66,8 @@ class Trace:
         self.values = {}  # Each variable's symbol, by its frame and name.
         self.writes = []  # The keys of `values`, each time that one is set.
         self.is_live = True  # False just after a jump, where nothing can arrive.
+        self.is_void = False  # A row rules this code out. It's still written, to list its events.
+        self.early_work = None  # The step for a statement's work, until some of that is done.
         self.exits = []  # Each return, raise, break and continue that hasn't landed.
         self.received = None  # In a handler, the Dictionary of its event's contents.
         self.edited_keys = set()  # The keys that it changes there. None stands for any key.
@@ -95,6 +100,10 @@ class Trace:
         if self.is_live:
             self.steps.append(step)
 
+    def begin_work(self):
+        self.early_work = len(self.steps) if self.is_live else None
+        self.add(Step.work)
+
     def branch(self, condition, source):
         """Goes on where the condition holds, and returns the exits for where it doesn't."""
         if not self.is_live:
@@ -103,7 +112,16 @@ class Trace:
         if self.recursive_calls is not None and condition != Condition.has_items:
             condition = OPAQUE  # One call of a helper stands for all, so it can't be ruled out.
         self.add(Step.branch(Branch(condition, text, None)))
-        return [Exit(len(self.steps) - 1, dict(self.values))]
+        failed = Exit(len(self.steps) - 1, dict(self.values), self.is_void or condition is ALWAYS)
+        self.is_void |= condition is NEVER
+        return [failed]
+
+    def abort(self, source):
+        """Raises in the middle of an expression, whose rest is then void, as is work not yet begun."""
+        put_off = [self.steps.pop()] if self.early_work == len(self.steps) - 1 else []
+        self.exits += [replace(each, kind=ast.Raise) for each in self.branch(NEVER, source)]
+        self.steps += put_off
+        self.early_work = None
 
     def leave(self, kind=None):
         """Jumps away from here, and returns the exits."""
@@ -111,7 +129,7 @@ class Trace:
             return []
         self.add(Step.jump(None))
         self.is_live = False
-        return [Exit(len(self.steps) - 1, dict(self.values), kind)]
+        return [Exit(len(self.steps) - 1, dict(self.values), self.is_void, kind)]
 
     def land(self, exits):
         """Makes these exits lead here."""
@@ -121,7 +139,10 @@ class Trace:
                     self.steps[each.at] = Step.branch(branch._replace(otherwise=len(self.steps)))
                 case _:
                     self.steps[each.at] = Step.jump(len(self.steps))
-            self.values = merged(self.values, each.values) if self.is_live else each.values
+            if not self.is_live or self.is_void and not each.is_void:
+                self.values, self.is_void = each.values, each.is_void
+            elif self.is_void == each.is_void:
+                self.values = merged(self.values, each.values)
             self.is_live = True
 
     def take_exits(self, start, kind):
@@ -157,7 +178,8 @@ class Trace:
 
     def checkpoint(self):
         sizes = len(self.steps), len(self.listeners), len(self.calls), len(self.writes)
-        return Checkpoint(self.frame, self.is_live, dict(self.values), [*self.unattached], *sizes)
+        state = self.frame, self.is_live, self.is_void, dict(self.values), [*self.unattached]
+        return Checkpoint(*state, *sizes)
 
     def has_effects_since(self, before):
         return (
@@ -175,7 +197,7 @@ class Trace:
     def drop_steps(self, before):
         del self.steps[before.steps:]
         self.exits = [each for each in self.exits if each.at < before.steps]
-        self.is_live = before.is_live
+        self.is_live, self.is_void, self.early_work = before.is_live, before.is_void, None
 
     def restore(self, before):
         self.drop_steps(before)

@@ -1,0 +1,117 @@
+"""Reads a lookup in a table: a dictionary that's written out, and that the scripts never change."""
+import ast
+from dataclasses import dataclass, replace
+from functools import cached_property
+
+from . import conditions, contents
+from .symbols import UNKNOWN, Function, Items, Known, is_row, text_of
+from .syntax import source_of
+
+NOTHING = Known(None, type(None), is_row=True)
+
+
+@dataclass(eq=False)
+class Table:
+    """A dictionary as it's written out. Whether it's changed is only asked when it's used."""
+
+    node: ast.expr
+    items: list  # For each, the key's symbol, the value's node and the value's symbol.
+
+    @cached_property
+    def rows(self):
+        """By the keys' values, so that 1 and True are one key, as they are in Python."""
+        return {key.value: row_of(node, symbol) for key, node, symbol in self.items}
+
+
+def written_out(node, items):
+    """An empty dictionary is only there to be filled."""
+    has_constant_keys = items and all(isinstance(key, Known) for key, _, _ in items)
+    return Table(node, items) if has_constant_keys else None
+
+
+def row_of(node, symbol):
+    """Returns the symbol marked as a row, if it's of a kind that a row can be."""
+    if isinstance(node, ast.Tuple) and not node.elts:
+        symbol = Items((), is_tuple=True)
+    match symbol:
+        case Known() | Function():
+            return replace(symbol, is_row=True)
+        case Items(symbols, is_tuple=True):
+            nodes = node.elts if isinstance(node, ast.Tuple) else [None] * len(symbols)
+            parts = tuple(map(row_of, nodes, symbols))
+            if all(map(is_row, parts)):
+                return Items(parts, is_tuple=True, is_row=True)
+    return contents.either(symbol)
+
+
+def table_for(trace, owner, key):
+    """Returns the table that the owner is, if this key can be looked up there."""
+    table = owner.table if isinstance(owner, contents.Dictionary) else None
+    if table and isinstance(key, Known) and not trace.program.may_change_table(table.node):
+        return table
+    return None
+
+
+def subscript(trace, node, owner, key):
+    if is_row(owner):
+        return index(trace, node, owner, key)
+    if not (table := table_for(trace, owner, key)):
+        return contents.read_key(trace, owner, text_of(key))
+    if key.value not in table.rows:
+        return fail(trace, node)
+    return row_at(trace, owner, key, key.value)
+
+
+def get(trace, node, owner, arguments):
+    """Reads a call of a dictionary's `get`."""
+    if len(arguments.positional) in (1, 2) and not arguments.keywords and not arguments.spreads:
+        key, *default = arguments.positional
+        if table := table_for(trace, owner, key):
+            if key.value in table.rows:
+                return row_at(trace, owner, key, key.value)
+            row = row_of(node.args[-1], default[0]) if default else NOTHING
+            return row if is_row(row) else default[0]
+    return contents.call_method(trace, owner, "get", arguments)
+
+
+def row_at(trace, owner, key, way):
+    """A handler's own dictionary may hold more than rows do, such as a field."""
+    row = owner.table.rows[way]
+    if is_row(row) or text_of(key) is None:
+        return row
+    return contents.read_key(trace, owner, key.value)
+
+
+def has_key(trace, owner, key):
+    """Returns the condition for `key in owner`, or None if that isn't a lookup."""
+    table = table_for(trace, owner, key)
+    return table and conditions.settled(key.value in table.rows)
+
+
+def index(trace, node, row, key):
+    match row, key:
+        case Known(None), _:
+            return fail(trace, node)
+        case Items(symbols), Known(int(at)):
+            return symbols[at] if -len(symbols) <= at < len(symbols) else fail(trace, node)
+    return UNKNOWN
+
+
+def unpack(trace, node, row):
+    """Returns a row's part for each of the targets in a tuple of them."""
+    count = len(node.elts)
+    if row == NOTHING:
+        return [fail(trace, node)] * count
+    symbols = row.symbols if isinstance(row, Items) else None
+    star = next((at for at, x in enumerate(node.elts) if isinstance(x, ast.Starred)), None)
+    if symbols is None:
+        return [UNKNOWN] * count
+    if star is None or len(symbols) < count - 1:
+        return symbols if len(symbols) == count else [fail(trace, node)] * count
+    end = len(symbols) - (count - 1 - star)
+    return [*symbols[:star], Items(symbols[star:end], is_row=True), *symbols[end:]]
+
+
+def fail(trace, node):
+    trace.abort(f"{source_of(node)} can be read")
+    return NOTHING
