@@ -146,8 +146,8 @@ def read_key(trace, dictionary, key, fallback=UNKNOWN):
 
 def edit(trace, dictionary, changes):
     """Updates a dictionary in place, which other handlers see if it's the event's own."""
-    dictionary.table = None
     if dictionary in trace.values:
+        dictionary.table = None
         trace.set(dictionary, entries_of(trace, dictionary).updated(changes))
     if dictionary is trace.received:
         trace.edited_keys.update(dict(changes.pairs) if changes.base == Base.empty else [None])

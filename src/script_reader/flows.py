@@ -58,7 +58,9 @@ def holders_of(scope, node):
             return holders_of(scope, value)
         case ast.Starred(value):
             return items_of(holders_of(scope, value))
-        case ast.Tuple() | ast.List() | ast.Set() | ast.Dict():
+        case ast.Tuple() | ast.List() | ast.Set() | ast.Dict() | ast.BinOp():
+            return {(node, 0)}
+        case ast.ListComp() | ast.GeneratorExp() | ast.DictComp():
             return {(node, 0)}
     return set()
 

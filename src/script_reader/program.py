@@ -8,6 +8,7 @@ from pathlib import PurePath
 from stet import Place
 
 from .flows import Flows, attribute_set_by
+from .handoffs import Handoffs
 from .relevance import Relevance
 from .symbols import UNKNOWN, Instance, Items
 from .syntax import (
@@ -251,7 +252,11 @@ class Program:
         return replace(symbol, symbols=symbols)
 
     def may_change_table(self, node):
-        return self.flows.may_change_items(node, 0)
+        return self.flows.may_change_items(node, 0) or self.handoffs.may_change(node)
+
+    @cached_property
+    def handoffs(self):
+        return Handoffs(self)
 
     def is_verb(self, name):
         return name in self.verbs.announce or name in self.verbs.subscribe
