@@ -209,23 +209,35 @@ pub data Need { branch: read Branch, outcome: Bool }
 
 // Returns the unsettled conditions that step `goal` of a run depends on.
 pub fn Cascade.needs(self, run: Run, goal: Size) -> List<Need> {
-  steps = @subscriptions[run.subscription].steps
-  var needs = List<Need>(), leads_there = List.filled(run.moves.size + 1, false)
-  leads_there[goal] = true
+  var leads_there = List.filled(goal + 1, true)
   for at in reverse 0..goal {
     leads_there[at] = match run.moves[at] {
       :next | :announce(_, _) | :unnamed => leads_there[at + 1]
-      :jump(to) => leads_there[to]
-      :fork(to) => leads_there[at + 1] or leads_there[to]
-    }
-
-    if run.moves[at] is :fork(to)
-        and leads_there[at + 1] != leads_there[to]
-        and steps[at] is :branch(branch) {
-      needs.push(Need { branch, outcome: leads_there[at + 1] })
+      :jump(to) => to <= goal and leads_there[to]
+      :fork(to) => leads_there[at + 1] or (to <= goal and leads_there[to])
     }
   }
 
-  needs.reverse()
+  steps = @subscriptions[run.subscription].steps
+  var needs = List<Need>(), skipped_to = 0  // Some way to the goal skips the steps before this one.
+  for at, move in run.moves[..goal] {
+    (:jump(to) | :fork(to)) = move else continue
+    is_on_every_way = skipped_to <= at
+    jump_leads_there = to <= goal and leads_there[to]
+    if jump_leads_there { skipped_to = max(skipped_to, to) }
+    if move is :fork(_) and steps[at] is :branch(branch) {
+      is_needed = match branch.role {
+        :test => leads_there[at + 1] != jump_leads_there
+        :row | :rows_left => is_on_every_way and leads_there[at + 1] and skipped_to <= at + 1
+      }
+
+      if is_needed { needs.push(Need { branch, outcome: leads_there[at + 1] }) }
+    }
+  }
+
+  if needs.any(need => need.branch.role is :row) {
+    needs.retain(need => need.branch.role is not :rows_left)
+  }
+
   needs
 }

@@ -1,7 +1,7 @@
 // Short ways for tests to write subscriptions without any Python.
 import ./contents { Field, Term }
 import ./payloads { Payload }
-import ./scripts { Announcement, Branch, Handler, Place, Step, Subscription, Times }
+import ./scripts { Announcement, Branch, Handler, Place, Role, Step, Subscription, Times }
 
 pub fn somewhere() -> Place { Place { file: "show.py", line: 1 } }
 
@@ -21,6 +21,10 @@ pub fn text(value: Str) -> Term { :literal(:text(value)) }
 pub fn if_scene(name: Str, otherwise: Size) -> Step {
   scene = Term.field(Field { name: "scene" })
   :branch(Branch { condition: :compared(scene, :equal, text(name)), source: name, otherwise })
+}
+
+pub fn lookup(role: Role, source: Str, otherwise: Size) -> Step {
+  :branch(Branch { condition: :truthy(:opaque), source, otherwise, role })
 }
 
 pub fn if_busy(otherwise: Size) -> Step {

@@ -20,11 +20,18 @@ pub data Announcement {
   place: Place,
 }
 
+// A lookup in a table is written as an `if` and its `elif`s, but it isn't worded like them.
+pub type Role =
+  | test
+  | row        // It picks a row or the default, which needs no word about the rows before it.
+  | rows_left  // It only says which rows get past a lookup, to what no one row leads to.
+
 // Goes on to the next step if the condition holds, and to step `otherwise` if it doesn't.
 pub data Branch {
   condition: Condition,
   source: Text,  // The condition as the script words it.
   otherwise: Size,
+  role: Role = :test,
 }
 
 // `work` is anything else that a handler does, such as muting a microphone.

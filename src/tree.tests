@@ -1,6 +1,6 @@
 import graph
 import ./contents { Contents }
-import ./samples { Event, Sketches, emit, if_busy, on, set_off_by, text }
+import ./samples { Event, Sketches, emit, if_busy, lookup, on, set_off_by, text }
 import ./scripts { Subscription }
 
 fn drawn(take subscriptions: List<Subscription>) -> Text {
@@ -35,6 +35,31 @@ test "each loop is cut and labeled" {
          │     └─ x  [loop 2 back to *2, cut here: NO GUARD]
          └─ go  [if busy; loop 1 back to *1, cut here: guarded]
       """
+}
+
+test "a row has one note, and what follows the rows only says which ones get that far" {
+  steps = [
+    lookup(:row, "k == 1", 3),
+    emit("a"),
+    :jump(8),
+    lookup(:row, "k == 2", 6),
+    emit("b"),
+    :jump(8),
+    lookup(:row, "k not in T", 7),
+    :jump(12),
+    lookup(:rows_left, "k in T", 9),
+    emit("c"),
+    lookup(:row, "j == 1", 11),
+    emit("d"),
+  ]
+  expect drawn([on("go", "f", steps)]) == """
+    go
+    └─ f()  show.py:1
+       ├─ a  [if k == 1; unheard]
+       ├─ b  [if k == 2; unheard]
+       ├─ c  [if k in T; unheard]
+       └─ d  [if j == 1; unheard]
+    """
 }
 
 test "a name can't add a line or a terminal escape" {

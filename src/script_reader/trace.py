@@ -2,7 +2,7 @@
 import ast
 from dataclasses import dataclass, replace
 
-from stet import Branch, Condition, Step, Warning
+from stet import Branch, Condition, Role, Step, Warning
 
 from .conditions import ALWAYS, NEVER, OPAQUE
 from .contents import Dictionary, Entries, either
@@ -104,14 +104,14 @@ class Trace:
         self.early_work = len(self.steps) if self.is_live else None
         self.add(Step.work)
 
-    def branch(self, condition, source):
+    def branch(self, condition, source, role=Role.test):
         """Goes on where the condition holds, and returns the exits for where it doesn't."""
         if not self.is_live:
             return []
         text = source if isinstance(source, str) else source_of(source)
         if self.recursive_calls is not None and condition != Condition.has_items:
             condition = OPAQUE  # One call of a helper stands for all, so it can't be ruled out.
-        self.add(Step.branch(Branch(condition, text, None)))
+        self.add(Step.branch(Branch(condition, text, None, role)))
         failed = Exit(len(self.steps) - 1, dict(self.values), self.is_void or condition is ALWAYS)
         self.is_void |= condition is NEVER
         return [failed]
