@@ -578,3 +578,216 @@ test "a name is built from known fields, and only reported if it's reached" with
 
   expect_report(["deck.press", "deck.py", "--with", "scene=BRB", "--with", "key=3"], script, stdout)
 }
+
+test "a known key picks its row, and a misspelled row is unheard" with scenarios {
+  script = """
+    from rig import bus, obs
+    BUTTONS = \{"brb": "scene.brb", "live": "scene.live", "mute": "mic.mutte"}
+    @bus.on("deck.press")
+    def press(e):
+        bus.emit(BUTTONS[e["key"]])
+    @bus.on("scene.brb")
+    def light_button(e):
+        bus.emit("deck.press", key="brb")
+    @bus.on("scene.live")
+    def go_live(e):
+        obs.start()
+    """
+
+  stdout = """
+    deck.press \{key="brb", …}  [*1]
+    └─ press()  deck.py:4
+       └─ scene.brb
+          └─ light_button()  deck.py:7
+             └─ deck.press \{key="brb", …}  [loop 1 back to *1, cut here: NO GUARD]
+
+    Most runs of each handler:
+      unbounded  press()         deck.py:4  can fire more than once
+      unbounded  light_button()  deck.py:7  can fire more than once
+
+    Loops:
+      loop 1: NO GUARD
+        deck.press → press() → scene.brb  deck.py:5
+        scene.brb → light_button() → deck.press  deck.py:8
+
+    Unheard events:
+      mic.mutte: announced at deck.py:5, but nothing subscribes  [outside this cascade]
+
+    """
+
+  expect_report(["deck.press", "deck.py", "--with", "key=brb"], script, stdout)
+}
+
+test "an unknown key shows every row, and the largest counts" with scenarios {
+  script = """
+    from rig import bus, obs
+    BUTTONS = \{1: ("scene.switch", "brb"), 2: ("scene.switch", "game"), 3: ("mic.mute", "desk")}
+    @bus.on("deck.press")
+    def press(e):
+        event, name = BUTTONS[e["key"]]
+        bus.emit(event, name=name)
+    @bus.on("scene.switch")
+    def switch(e):
+        obs.show(e["name"])
+        if e["name"] == "brb":
+            bus.emit("mic.mute", name="desk")
+    @bus.on("mic.mute")
+    def mute(e):
+        obs.mute(e["name"])
+    """
+
+  stdout = """
+    deck.press
+    └─ press()  deck.py:4
+       ├─ scene.switch \{name="brb"}  [if e['key'] == 1]
+       │  └─ switch()  deck.py:8
+       │     └─ mic.mute \{name="desk"}  [same as *1]
+       ├─ scene.switch \{name="game"}  [if e['key'] == 2]
+       │  └─ switch()  deck.py:8
+       └─ mic.mute \{name="desk"}  [if e['key'] == 3; *1]
+          └─ mute()  deck.py:13
+
+    Most runs of each handler:
+      1  press()   deck.py:4
+      1  switch()  deck.py:8
+      1  mute()    deck.py:13
+
+    Loops: none
+
+    Unheard events: none
+
+    """
+
+  expect_report(["deck.press", "deck.py"], script, stdout)
+}
+
+test "rows are tested and called" with scenarios {
+  script = """
+    from rig import bus, obs
+    SCENES = \{"!brb": "brb", "!game": "game"}
+    def hush():
+        bus.emit("mic.mute")
+    ACTIONS = \{"brb": hush, "game": lambda: bus.emit("audio.duck")}
+    @bus.on("chat")
+    def command(e):
+        text = e["text"].lower()
+        if text in SCENES:
+            bus.emit("scene", name=SCENES[text])
+    @bus.on("chat")
+    def read_aloud(e):
+        if e["text"].lower() not in SCENES:
+            obs.speak(e["text"])
+    @bus.on("scene")
+    def enter(e):
+        action = ACTIONS.get(e["name"])
+        if action:
+            action()
+    @bus.on("mic.mute")
+    def mute(e):
+        obs.mute()
+    """
+
+  stdout = """
+    chat \{text="!BRB", …}
+    └─ command()  deck.py:7
+       └─ scene \{name="brb"}
+          └─ enter()  deck.py:16
+             └─ mic.mute
+                └─ mute()  deck.py:21
+
+    Most runs of each handler:
+      1  command()  deck.py:7
+      1  enter()    deck.py:16
+      1  mute()     deck.py:21
+
+    Loops: none
+
+    Unheard events:
+      audio.duck: announced at deck.py:5, but nothing subscribes  [outside this cascade]
+
+    """
+
+  expect_report(["chat", "deck.py", "--with", "text=!BRB"], script, stdout)
+}
+
+test "a missing key ends the handler, or gives the default" with scenarios {
+  script = """
+    from rig import bus, obs
+    BUTTONS = \{1: "scene.brb"}
+    @bus.on("deck.press")
+    def strict(e):
+        bus.emit("click")
+        bus.emit(BUTTONS[e["key"]])
+        bus.emit("click")
+    @bus.on("deck.press")
+    def lenient(e):
+        bus.emit(BUTTONS.get(e["key"], "deck.unbound"))
+        bus.emit("light.on" if e["key"] == 1 else "light.off")
+    @bus.on("scene.brb")
+    @bus.on("light.on")
+    def show(e):
+        obs.show()
+    @bus.on("click")
+    def click(e):
+        obs.click()
+    """
+
+  stdout = """
+    deck.press \{key=9, …}
+    ├─ strict()  deck.py:4
+    │  └─ click
+    │     └─ click()  deck.py:17
+    └─ lenient()  deck.py:9
+       ├─ deck.unbound  [unheard]
+       └─ light.off  [unheard]
+
+    Most runs of each handler:
+      1  strict()   deck.py:4
+      1  lenient()  deck.py:9
+      1  click()    deck.py:17
+
+    Loops: none
+
+    Unheard events:
+      deck.unbound: announced at deck.py:10, but nothing subscribes
+      light.off: announced at deck.py:11, but nothing subscribes
+
+    """
+
+  expect_report(["deck.press", "deck.py", "--with", "key=9"], script, stdout)
+}
+
+test "a dictionary that's changed under another name is no table" with scenarios {
+  script = """
+    from rig import bus, obs
+    BUTTONS = \{1: "scene.brb"}
+    @bus.on("deck.press")
+    def press(e):
+        bus.emit(BUTTONS[e["key"]])
+    @bus.on("deck.bind")
+    def bind(e):
+        page = BUTTONS
+        page[e["key"]] = e["event"]
+    @bus.on("scene.brb")
+    def brb(e):
+        obs.show("brb")
+    """
+
+  stdout = """
+    deck.press \{key=1, …}
+    └─ press()  deck.py:4
+
+    Most runs of each handler:
+      1  press()  deck.py:4
+
+    Loops: none
+
+    Unheard events: none
+
+    The report may be incomplete:
+      deck.py:5: can't tell which event is announced here
+
+    """
+
+  expect_report(["deck.press", "deck.py", "--with", "key=1"], script, stdout)
+}

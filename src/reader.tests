@@ -3,6 +3,7 @@ import ./cascades { Cascade }
 import ./contents { Contents }
 import ./counts
 import ./loops { Verdict }
+import ./tree
 
 fn read_files(files: [(Str, Str)]) -> Scripts {
   Reader.read(files.map(((name, code)) => Source { name, code: code.bytes }), Verbs {})
@@ -966,4 +967,76 @@ test "code that a row rules out still has its own events and subscriptions liste
   found =
     read_lines(["T = \{1: 0, 2: 'row'}", "if T[1]: emit('own'); emit(T[2]); on('a', lambda: 1)"])
   expect found.events() == ["own"] and found.listeners() == ["a <lambda>"]
+}
+
+// Returns what a handler announces with this body when nothing is known, with the notes on each.
+fn noted(body: Str, above: Str = "@on('go')") -> List<Text> {
+  found = read_lines([
+    "T = \{2: 'b', 1: 'a'}",
+    "U = \{1: ('x', True), 2: ('y', False), 3: ('x', True)}",
+    above,
+    "def handle(e):",
+    body.lines().map(line => "  {line}").join("\n"),
+  ])
+
+  expect found.warned() == []
+  cascade = cascades.expand(found.subscriptions, "go", Contents {})
+  expect cascade.unnamed_places().is_empty()
+  run = cascade.nodes[0].runs[0]
+  cascade.links(run).map(link => {
+    notes = tree.circumstances(cascade, run, link)
+    ([tree.describe(cascade.nodes[link.target])] + notes).join(" ")
+  })
+}
+
+test "each row has one note, in the lookup's words, and a default comes last" {
+  body = each("emit(T.get(k, 'c'))", "name = T.get(k)\nif name is None: name = 'c'\nemit(name)")
+  expect noted("k = e.key.lower()\n{body}") == ["b if k == 2", "a if k == 1", "c if k not in T"]
+  expect noted("emit(T[e.k]); emit(T[e.j])")
+    == ["b if e.k == 2", "a if e.k == 1", "b if e.j == 2", "a if e.j == 1"]
+  expect noted("name, _ = U[e.k]\nemit(name)")
+    == ["x if e.k == 1", "y if e.k == 2", "x if e.k == 3"]
+}
+
+test "what doesn't use the row is shown once" {
+  expect noted("name = T.get(e.k)\nemit('c')\nif name: emit(name)\nemit('d')")
+    == ["c", "b if e.k == 2", "a if e.k == 1", "d"]
+  expect noted("emit(T[e.k] if on else 'c')")
+    == ["b if on if e.k == 2", "a if on if e.k == 1", "c unless on"]
+  expect noted("p, q = T[e.k], 1\nr = T[e.j]\nemit(p)\nemit(r)").size == 4
+}
+
+test "what only some rows get to says which" {
+  expect noted("T[e.k]\nemit('c')") == ["c if e.k in T"]
+  expect noted("if not U[e.k][1]: return\nemit('c')") == ["c if e.k in [1, 3]"]
+  expect noted("if T.get(e.k) == 'a': return\nemit('c')") == ["c if e.k not in [1]"]
+  expect noted("emit('c')", "@on('go', when=lambda e: T[e.k] == 'a')") == ["c if e.k == 1"]
+}
+
+test "a row is followed out of a helper, into a dictionary and through another table" {
+  rows: List<Text> = ["b if k == 2", "a if k == 1"]
+  expect noted("emit(find(e.k))", "def find(k): return T[k]\n@on('go')") == rows
+  expect noted("k = e.k\nd = \{}\nd['to'] = T[k]\nemit(d['to'])") == rows
+  expect noted("k = e.k\nemit(\{'a': 'a', 'b': 'b'}[T[k]])") == rows
+  expect noted("emit(find(e.k))", "def find(k): return \{1: 'a'}[k]\n@on('go')") == ["a if k == 1"]
+}
+
+test "one key picks the same row of two tables" {
+  expect noted("emit(T[e.k], to=U[e.k][0])") == [`b {to="y"} if e.k == 2`, `a {to="x"} if e.k == 1`]
+}
+
+test "a row that's used twice is still one row" {
+  sides = "SIDES = \{1: ('mic', 'x'), 2: ('x', 'mic')}"
+  uses = each(
+    "emit(a)\nemit(b)",
+    "if c: emit(a)\nother = b\nemit(other)",
+    "for n in (0, 1): emit(a if n else b)",
+    "def say(): emit(a)\nsay()\nemit(b)",
+  )
+  expect mutes("a, b = SIDES[e.sender]\n{uses}", sides) == "1"
+}
+
+test "a key that's neither a constant nor a field isn't looked up" {
+  expect read_lines(["T = \{1: 'a'}", "on('x', lambda e: emit(T[int(e['key'])]))"]).warned()
+    == ["2: can't tell which event is announced here"]
 }

@@ -4,7 +4,8 @@ from dataclasses import dataclass
 from stet import Announcement, Condition, Conversion, Field, Step, Warning
 
 from . import contents, event_names, names, verbs
-from .symbols import UNKNOWN, Function, Items, Known, Named, is_row, known, text_of
+from .event_names import NAMES
+from .symbols import UNKNOWN, Choice, Function, Items, Known, Named, is_row, known, text_of
 
 EVENT_KEYWORDS = ("event", "event_name", "event_type", "topic", "name")
 FILTER_KEYWORDS = ("when", "where", "condition", "filter", "predicate")
@@ -73,7 +74,7 @@ def announce(trace, node, arguments):
 
     is_first = any(map(is_row, arguments.positional[:1]))  # A row may be a function.
     event = arguments.positional.pop(0) if is_first else take_event(arguments)
-    if is_row(event) and trace.is_void:
+    if is_row(event) and trace.route.is_void:
         return UNKNOWN
     if is_row(event) and text_of(event) is None and trace.is_handler:
         # A test may rule it out, as it usually does the None that `get` gives.
@@ -146,13 +147,13 @@ def captured_values(trace):
     for key, symbol in trace.values.items():
         match key:
             case frame, name:
-                is_lost = name in frame.scope.rebound or trace.is_handler and reads_contents(symbol)
+                is_lost = name in frame.scope.rebound or trace.is_handler and is_for_one_event(symbol)
                 captured[key] = UNKNOWN if is_lost else symbol
     return captured
 
 
-def reads_contents(symbol):
-    """Whether it depends on the running handler's event, which isn't the next one's."""
+def is_for_one_event(symbol):
+    """Whether it may depend on the running handler's event, which isn't the next one's."""
     if isinstance(symbol, Items):
-        return any(map(reads_contents, symbol.symbols))
-    return isinstance(symbol, (Field, Conversion, Condition, *event_names.NAMES))
+        return any(map(is_for_one_event, symbol.symbols))
+    return is_row(symbol) or isinstance(symbol, (Field, Conversion, Condition, Choice, *NAMES))

@@ -6,7 +6,7 @@ from stet import Base, Conversion, Field, Payload, Step, Term, Value
 
 from .flows import items_of
 from .program import CONTENTS_KEYWORDS
-from .symbols import UNKNOWN, Items, Known, known, text_of
+from .symbols import UNKNOWN, Choice, Items, Known, known, leaves_of, text_of
 
 CONTENTS_NAMES = ("e", "ev", "evt", "event", "payload")
 
@@ -80,6 +80,8 @@ def dictionaries_in(*symbols):
             found |= symbol.dictionaries
         elif isinstance(symbol, Items):
             found |= dictionaries_in(*symbol.symbols)
+        elif isinstance(symbol, Choice):
+            found |= dictionaries_in(*leaves_of(symbol))
     return found
 
 
@@ -95,7 +97,7 @@ def part_of(*symbols):
 
 
 def entries_of(trace, symbol):
-    entries = trace.values.get(symbol) if isinstance(symbol, Dictionary) else UNKNOWN
+    entries = trace.get(symbol) if isinstance(symbol, Dictionary) else UNKNOWN
     if entries is UNKNOWN:
         return UNREADABLE
     return entries.in_doubt(symbol.loose_keys) if symbol.loose_keys else entries

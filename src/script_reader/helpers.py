@@ -3,7 +3,7 @@ import ast
 
 from stet import Step, Warning
 
-from . import blocks, contents, decorators, inits, statements
+from . import blocks, contents, decorators, inits, rows, statements
 from .symbols import UNKNOWN, Function, Generator, Instance, Items, Named, known
 from .trace import RESULT, Frame
 
@@ -80,7 +80,8 @@ def quiet_key(trace, function, arguments):
         return contents.entries_of(trace, symbol) if is_dictionary else symbol
 
     symbols = arguments.symbols() + arguments.spreads
-    return function, len(arguments.positional), *arguments.keywords, *map(state, symbols)
+    where = trace.picks, trace.route.is_void
+    return function, where, len(arguments.positional), *arguments.keywords, *map(state, symbols)
 
 
 def write_recursion(trace, function, arguments):
@@ -119,6 +120,7 @@ def write_call(trace, function, arguments):
     refusals = decorators.write_guards(trace, function)
     result = run_body(trace)
     trace.land(refusals)
+    result = rows.picked(trace, result)
     trace.calls.pop()
     trace.frame = before.frame
 
@@ -127,7 +129,8 @@ def write_call(trace, function, arguments):
         if function.scope.is_generator and not trace.is_handler and not is_decorated(function):
             warn_of(trace, function, "can't tell when this generator runs")
     if not trace.announcements(before.steps):
-        is_ended_by_row = trace.is_void and not before.is_void
+        rows.insist_on_a_way(trace, before, result)
+        is_ended_by_row = trace.route.is_void and not before.route.is_void
         trace.drop_steps(before)
         if trace.edited_keys != edited_keys or trace.received in trace.edited_since(before):
             trace.add(Step.work)
@@ -150,7 +153,7 @@ def run_for_any_object(trace):
 
 
 def run_body(trace):
-    """Runs the body of the current module or function, and returns its result."""
+    """Runs the body of the current module or function, and returns its result or a Choice."""
     start = len(trace.steps)
     statements.run(trace, trace.frame.scope.statements())
     trace.bind(RESULT, known(None))

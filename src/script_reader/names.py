@@ -23,7 +23,7 @@ def look_up(trace, name):
     while frame and frame.scope is not scope:
         frame = frame.parent
     if (frame, name) in trace.values:
-        return trace.values[frame, name]
+        return trace.get((frame, name))
     return constant(trace.program, scope, name)
 
 

@@ -1,21 +1,48 @@
 """Turns statements into steps."""
 import ast
+from copy import copy
 
-from . import blocks, contents, decorators, event_names, expressions, managers, texts
+from . import blocks, contents, decorators, event_names, expressions, managers, rows, texts
 from .symbols import UNKNOWN
+from .syntax import last_name
 from .trace import RESULT, Frame
 
 
 def run(trace, statements):
-    for statement in statements:
+    starts = []
+    for at, statement in enumerate(statements):
         if not trace.is_live:
             return
-        trace.early_work = None
+        if trace.is_handler:  # Only a handler has fields to look up.
+            starts.append((at, trace.checkpoint()))
+        statement, trace.early_work = as_if(trace, statement), None
         if isinstance(statement, (ast.Expr, ast.Return)) and not is_docstring(statement):
             trace.actions.update(actions_in(trace, statement.value))
         elif is_work(trace, statement):
             trace.begin_work()
-        run_one(trace, statement)
+        try:
+            run_one(trace, statement)
+        except rows.Unpicked as need:
+            rows.write_again(trace, need, starts, lambda first: run(trace, statements[first:at + 1]))
+
+
+def as_if(trace, node):
+    """Gives each side of a conditional name its own statement, since only one may need a row."""
+
+    def with_name(part, name):
+        part = copy(part)
+        if isinstance(part, ast.Call):
+            part.args = [name, *part.args[1:]]
+        else:
+            part.value = with_name(part.value, name)
+        return part
+
+    value = node.value if isinstance(node, (ast.Expr, ast.Return)) else None
+    match value.value if isinstance(value, ast.Await) else value:
+        case ast.Call(callee, [ast.IfExp(question, yes, no), *_]):
+            if last_name(callee) in trace.program.verbs.announce:
+                return ast.If(question, [with_name(node, yes)], [with_name(node, no)])
+    return node
 
 
 def actions_in(trace, node):

@@ -1,9 +1,10 @@
 """Walks through all of the scripts' code, and gathers what it announces and subscribes."""
 import ast
+from functools import partial
 
 from stet import Edits, Handler, Mention, Name, Scripts, Step, Subscription, Warning
 
-from . import conditions, contents, decorators, helpers, namesakes, templates
+from . import conditions, contents, decorators, helpers, namesakes, rows, templates
 from .trace import Frame, Trace
 
 # Python calls the other special methods for operators and the like, which aren't followed.
@@ -46,17 +47,23 @@ def deliver(trace, function, event):
     return helpers.run_body(trace)
 
 
+def write_filter(trace, function, event):
+    before = trace.checkpoint()
+    result = rows.picked(trace, deliver(trace, function, event))
+    condition = conditions.NEVER if trace.route.is_void else conditions.truth(trace, result)
+    if not trace.announcements(before.steps) and not trace.edited_keys:
+        rows.insist_on_a_way(trace, before, result)
+        trace.drop_steps(before)
+    node = function.scope.node
+    source = node.body if isinstance(node, ast.Lambda) else node.name
+    trace.exits += trace.branch(condition, source)
+
+
 def write_gates(trace, listener, is_once):
     """Writes the conditions that are outside a handler's body, and returns their exits."""
     refusals = []
     for function in listener.subscriber.filters:
-        before = trace.checkpoint()
-        condition = conditions.truth(trace, deliver(trace, function, listener.event))
-        if not trace.announcements(before.steps) and not trace.edited_keys:
-            trace.drop_steps(before)
-        node = function.scope.node
-        source = node.body if isinstance(node, ast.Lambda) else node.name
-        refusals += trace.branch(condition, source)
+        rows.attempt(trace, partial(write_filter, trace, function, listener.event))
     if listener.subscriber.has_unreadable_filter:
         refusals += trace.branch(conditions.OPAQUE, "its filter lets it run")
     if is_once:

@@ -5,6 +5,7 @@ A field of the event is a `stet.Field` or a `stet.Conversion`, and a module or a
 from dataclasses import dataclass, field
 
 UNKNOWN = None
+MISSING = object()  # The way that a lookup takes if its key isn't in the table.
 
 # A text that's built from itself in a loop could double each time.
 MAX_TEXT = 10_000
@@ -76,6 +77,20 @@ class Instance:
     scope: object
     made_at: object = None  # The node of the call that made it, if that's known.
     attributes: dict = field(default_factory=dict)  # Those that only `__init__` sets.
+
+
+@dataclass(eq=False)
+class Choice:
+    """What a variable or a dictionary holds, if that depends on a lookup. See rows.py."""
+
+    lookup: object
+    by_way: dict
+
+
+def leaves_of(symbol):
+    if not isinstance(symbol, Choice):
+        return [symbol]
+    return [leaf for each in symbol.by_way.values() for leaf in leaves_of(each)]
 
 
 def known(value, is_row=False):

@@ -3,8 +3,10 @@ import ast
 from dataclasses import dataclass, replace
 from functools import cached_property
 
-from . import conditions, contents
-from .symbols import UNKNOWN, Function, Items, Known, is_row, text_of
+from stet import Term
+
+from . import conditions, contents, rows
+from .symbols import MISSING, UNKNOWN, Function, Items, Known, Member, is_row, text_of
 from .syntax import source_of
 
 NOTHING = Known(None, type(None), is_row=True)
@@ -21,6 +23,17 @@ class Table:
     def rows(self):
         """By the keys' values, so that 1 and True are one key, as they are in Python."""
         return {key.value: row_of(node, symbol) for key, node, symbol in self.items}
+
+    @cached_property
+    def keys(self):
+        return {key.value: key for key, _, _ in reversed(self.items)}
+
+    def term(self, way):
+        return Term.literal(contents.value_of(self.keys[way]))
+
+    def word(self, way):
+        key = self.keys[way]
+        return key.value if isinstance(key, Member) and key.only_equals_itself else repr(key.value)
 
 
 def written_out(node, items):
@@ -44,48 +57,61 @@ def row_of(node, symbol):
     return contents.either(symbol)
 
 
-def table_for(trace, owner, key):
-    """Returns the table that the owner is, if this key can be looked up there."""
+def lookup_of(trace, owner, key, owner_node=None, key_node=None):
+    """Returns a Lookup, if the owner is a table and the key is a constant or a field."""
     table = owner.table if isinstance(owner, contents.Dictionary) else None
-    if table and isinstance(key, Known) and not trace.program.may_change_table(table.node):
-        return table
-    return None
+    if not table or (term := contents.term_of(trace, key)) == Term.opaque:
+        return None
+    if trace.program.may_change_table(table.node):
+        return None
+    return rows.Lookup(table, term, key_node, owner_node)
+
+
+def way_of(trace, lookup, key):
+    if not lookup:
+        return rows.UNREAD
+    if isinstance(key, Known):
+        return key.value if key.value in lookup.table.rows else MISSING
+    return rows.way_of(trace, lookup)
 
 
 def subscript(trace, node, owner, key):
     if is_row(owner):
         return index(trace, node, owner, key)
-    if not (table := table_for(trace, owner, key)):
-        return contents.read_key(trace, owner, text_of(key))
-    if key.value not in table.rows:
+    lookup = lookup_of(trace, owner, key, node.value, node.slice)
+    way = way_of(trace, lookup, key)
+    if way is MISSING:
         return fail(trace, node)
-    return row_at(trace, owner, key, key.value)
+    return row_at(trace, lookup, way) or contents.read_key(trace, owner, text_of(key))
 
 
 def get(trace, node, owner, arguments):
     """Reads a call of a dictionary's `get`."""
+    lookup, key, default = None, UNKNOWN, []
     if len(arguments.positional) in (1, 2) and not arguments.keywords and not arguments.spreads:
         key, *default = arguments.positional
-        if table := table_for(trace, owner, key):
-            if key.value in table.rows:
-                return row_at(trace, owner, key, key.value)
-            row = row_of(node.args[-1], default[0]) if default else NOTHING
-            return row if is_row(row) else default[0]
-    return contents.call_method(trace, owner, "get", arguments)
+        lookup = lookup_of(trace, owner, key, node.func.value, node.args[0])
+    way = way_of(trace, lookup, key)
+    if way is MISSING:
+        row = row_of(node.args[-1], default[0]) if default else NOTHING
+        return row if is_row(row) else default[0]
+    return row_at(trace, lookup, way) or contents.call_method(trace, owner, "get", arguments)
 
 
-def row_at(trace, owner, key, way):
-    """A handler's own dictionary may hold more than rows do, such as a field."""
-    row = owner.table.rows[way]
-    if is_row(row) or text_of(key) is None:
-        return row
-    return contents.read_key(trace, owner, key.value)
+def row_at(trace, lookup, way):
+    """Returns None for any other kind of row, of which a handler may know more if it's its own."""
+    if way is rows.UNREAD:
+        return NOTHING if lookup and trace.route.is_void else None
+    row = lookup.table.rows[way]
+    return row if is_row(row) else None
 
 
 def has_key(trace, owner, key):
     """Returns the condition for `key in owner`, or None if that isn't a lookup."""
-    table = table_for(trace, owner, key)
-    return table and conditions.settled(key.value in table.rows)
+    if not (lookup := lookup_of(trace, owner, key)):
+        return None
+    ways = [way_of(trace, lookup, key)] if isinstance(key, Known) else rows.open_ways(trace, lookup)
+    return conditions.settled(ways[0] is not MISSING) if len(ways) == 1 else lookup.finds_a_row()
 
 
 def index(trace, node, row, key):

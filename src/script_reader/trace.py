@@ -4,8 +4,10 @@ from dataclasses import dataclass, replace
 
 from stet import Branch, Condition, Role, Step, Warning
 
+from . import rows
 from .conditions import ALWAYS, NEVER, OPAQUE
-from .contents import Dictionary, Entries, either
+from .contents import Dictionary, either
+from .routes import Route, meet
 from .symbols import UNKNOWN
 from .syntax import source_of
 
@@ -26,7 +28,7 @@ class Exit:
 
     at: int
     values: dict
-    is_void: bool
+    route: Route
     kind: type | None = None  # The kind of statement that made it, such as ast.Return.
 
 
@@ -36,23 +38,13 @@ class Checkpoint:
 
     frame: Frame
     is_live: bool
-    is_void: bool
+    route: Route
     values: dict
     unattached: list
     steps: int
     listeners: int
     calls: int
     writes: int
-
-
-def merged(first, second):
-    """Returns what's known of the variables after either of two paths."""
-    values = first | second
-    for key, symbol in first.items():
-        if symbol is not values[key] and symbol != values[key]:
-            merge = Entries.merged if isinstance(symbol, Entries) else either
-            values[key] = merge(symbol, values[key])
-    return values
 
 
 class Trace:
@@ -66,7 +58,9 @@ class Trace:
         self.values = {}  # Each variable's symbol, by its frame and name.
         self.writes = []  # The keys of `values`, each time that one is set.
         self.is_live = True  # False just after a jump, where nothing can arrive.
-        self.is_void = False  # A row rules this code out. It's still written, to list its events.
+        self.route = Route()
+        self.picks = ()  # Each lookup whose ways are being written, and the current one of those.
+        self.nested_ways = 0  # How many have been written inside another lookup's.
         self.early_work = None  # The step for a statement's work, until some of that is done.
         self.exits = []  # Each return, raise, break and continue that hasn't landed.
         self.received = None  # In a handler, the Dictionary of its event's contents.
@@ -94,7 +88,8 @@ class Trace:
         return self.frame.scope.place(node)
 
     def warn(self, node, message):
-        self.warnings.add(Warning(self.place(node), message))
+        if not (self.picks and self.route.is_void):  # It's for another row.
+            self.warnings.add(Warning(self.place(node), message))
 
     def add(self, step):
         if self.is_live:
@@ -112,12 +107,15 @@ class Trace:
         if self.recursive_calls is not None and condition != Condition.has_items:
             condition = OPAQUE  # One call of a helper stands for all, so it can't be ruled out.
         self.add(Step.branch(Branch(condition, text, None, role)))
-        failed = Exit(len(self.steps) - 1, dict(self.values), self.is_void or condition is ALWAYS)
-        self.is_void |= condition is NEVER
+        failed = Exit(len(self.steps) - 1, dict(self.values), self.route)
+        if condition is ALWAYS:
+            failed.route = replace(self.route, is_void=True)
+        elif condition is NEVER:
+            self.route = replace(self.route, is_void=True)
         return [failed]
 
     def abort(self, source):
-        """Raises in the middle of an expression, whose rest is then void, as is work not yet begun."""
+        """Raises in the middle of an expression. The rest is void, as is work that hasn't begun."""
         put_off = [self.steps.pop()] if self.early_work == len(self.steps) - 1 else []
         self.exits += [replace(each, kind=ast.Raise) for each in self.branch(NEVER, source)]
         self.steps += put_off
@@ -129,7 +127,7 @@ class Trace:
             return []
         self.add(Step.jump(None))
         self.is_live = False
-        return [Exit(len(self.steps) - 1, dict(self.values), self.is_void, kind)]
+        return [Exit(len(self.steps) - 1, dict(self.values), self.route, kind)]
 
     def land(self, exits):
         """Makes these exits lead here."""
@@ -139,10 +137,10 @@ class Trace:
                     self.steps[each.at] = Step.branch(branch._replace(otherwise=len(self.steps)))
                 case _:
                     self.steps[each.at] = Step.jump(len(self.steps))
-            if not self.is_live or self.is_void and not each.is_void:
-                self.values, self.is_void = each.values, each.is_void
-            elif self.is_void == each.is_void:
-                self.values = merged(self.values, each.values)
+            if not self.is_live or self.route.is_void and not each.route.is_void:
+                self.route, self.values = each.route, each.values
+            elif self.route.is_void == each.route.is_void:
+                self.route, self.values = meet(self.route, self.values, each.route, each.values)
             self.is_live = True
 
     def take_exits(self, start, kind):
@@ -165,6 +163,9 @@ class Trace:
     def announcements(self, start=0):
         return [step._0 for step in self.steps[start:] if isinstance(step, Step.announce)]
 
+    def get(self, key):
+        return rows.picked(self, self.values.get(key))
+
     def set(self, key, symbol):
         self.values[key] = symbol
         self.writes.append(key)
@@ -178,7 +179,7 @@ class Trace:
 
     def checkpoint(self):
         sizes = len(self.steps), len(self.listeners), len(self.calls), len(self.writes)
-        state = self.frame, self.is_live, self.is_void, dict(self.values), [*self.unattached]
+        state = self.frame, self.is_live, self.route, dict(self.values), [*self.unattached]
         return Checkpoint(*state, *sizes)
 
     def has_effects_since(self, before):
@@ -197,7 +198,7 @@ class Trace:
     def drop_steps(self, before):
         del self.steps[before.steps:]
         self.exits = [each for each in self.exits if each.at < before.steps]
-        self.is_live, self.is_void, self.early_work = before.is_live, before.is_void, None
+        self.is_live, self.route, self.early_work = before.is_live, before.route, None
 
     def restore(self, before):
         self.drop_steps(before)

@@ -1,0 +1,161 @@
+"""Writes the statements that use a row once for each row, as an `if` and its `elif`s would be.
+
+A statement that turns out to need a row raises Unpicked, and is then written again for each way.
+A variable that the ways leave different holds a Choice, so that other statements are written once.
+"""
+from dataclasses import dataclass, replace
+
+from stet import Comparison, Condition, Role
+
+from . import conditions, routes
+from .symbols import MISSING, UNKNOWN, Choice, is_row
+from .syntax import source_of
+
+# Lookups of different keys multiply if one's rows are used among another's.
+MAX_NESTED_WAYS = 50_000
+
+UNREAD = object()  # Stands for the way of a lookup that's given up on.
+
+
+@dataclass(eq=False)
+class Lookup:
+    table: object
+    key: object  # The Term.
+    key_node: object
+    table_node: object
+
+    def all_ways(self):
+        return [*self.table.rows, MISSING]
+
+    def condition(self, way):
+        if way is MISSING:
+            return Condition.negated(self.finds_a_row())
+        return Condition.compared(self.key, Comparison.equal, self.table.term(way))
+
+    def finds_a_row(self):
+        return conditions.combined(Condition.either, [*map(self.condition, self.table.rows)])
+
+    def note(self, ways):
+        """Says that the key is one of these, in the script's words."""
+        key, rows = source_of(self.key_node), self.table.rows
+        others = [way for way in rows if way not in ways]
+        if MISSING in ways:
+            excluded = self.listed(others) if len(others) < len(rows) else None
+            return f"{key} not in {excluded or source_of(self.table_node)}"
+        if len(ways) == 1:
+            return f"{key} == {self.table.word(*ways)}"
+        wanted = [way for way in rows if way in ways]
+        return f"{key} in {self.listed(wanted) if others else source_of(self.table_node)}"
+
+    def listed(self, ways):
+        return f"[{', '.join(map(self.table.word, ways))}]"
+
+
+class Unpicked(Exception):
+    def __init__(self, lookup, is_late=False):
+        self.lookup = lookup
+        self.is_late = is_late  # An earlier statement has to be written again too.
+
+
+def open_ways(trace, lookup):
+    """Returns the ways that the lookup may take here. One key has one value in every table."""
+    picks = [(other, way) for other, way in trace.picks if other.key == lookup.key]
+    for _, way in picks:
+        if way is not MISSING:
+            return [way if way in lookup.table.rows else MISSING]
+    possible = trace.route.ways_of(lookup).difference(*(other.table.rows for other, _ in picks))
+    return [way for way in lookup.all_ways() if way in possible] or [MISSING]
+
+
+def way_of(trace, lookup):
+    ways = open_ways(trace, lookup)
+    if len(ways) == 1:
+        return ways[0]
+    if can_split(trace):
+        raise Unpicked(lookup)
+    return UNREAD
+
+
+def can_split(trace):
+    """In a recursion, one call of a helper stands for all."""
+    is_too_many = trace.picks and trace.nested_ways > MAX_NESTED_WAYS
+    return trace.recursive_calls is None and not is_too_many and not trace.route.is_void
+
+
+def picked(trace, symbol):
+    """Returns what a variable or a dictionary holds on the way that's being written."""
+    while isinstance(symbol, Choice):
+        way = way_of(trace, symbol.lookup)
+        if way is UNREAD:
+            return routes.blurred(symbol)
+        if way not in symbol.by_way:  # It was never set on this way.
+            trace.abort(symbol.lookup.note(symbol.by_way))
+            return UNKNOWN
+        symbol = symbol.by_way[way]
+    return symbol
+
+
+def insist_on_a_way(trace, before, result):
+    """The steps since `before` are to be dropped, but the result may rest on a lookup in them."""
+    if is_row(result) or result is conditions.ALWAYS or result is conditions.NEVER:
+        for lookup in trace.route.ways:
+            if trace.route.ways_of(lookup) != before.route.ways_of(lookup) and can_split(trace):
+                raise Unpicked(lookup)
+
+
+def attempt(trace, write):
+    """Writes some steps that aren't a statement's."""
+    before = trace.checkpoint()
+    try:
+        write()
+    except Unpicked as need:
+        write_again(trace, need, [(0, before)], lambda _: attempt(trace, write))
+
+
+def write_again(trace, need, starts, write_from):
+    """`starts` has the position and the checkpoint of each statement so far in a block."""
+    while True:
+        while need.is_late and starts and need.lookup in starts[-1][1].route.spent:
+            starts.pop()
+        if not starts:
+            raise need
+        first, before = starts[-1]
+        trace.restore(before)
+        try:
+            return write_each_way(trace, need.lookup, lambda: write_from(first))
+        except Unpicked as other:
+            need = other
+
+
+def write_each_way(trace, lookup, write):
+    ways, before = open_ways(trace, lookup), trace.checkpoint()
+    outer, done, does_matter = trace.picks, [], False
+    trace.nested_ways += len(ways) if outer else 0
+    try:
+        for way in ways:
+            trace.picks = (*outer, (lookup, way))
+            others = trace.branch(lookup.condition(way), lookup.note([way]), Role.row)
+            if way is ways[-1]:  # No other way is left, so this only gives it its note.
+                trace.land(others)
+                others = []
+            start, exit_count = len(trace.steps), len(trace.exits)
+            trace.route = replace(trace.route, ways=trace.route.ways | {lookup: frozenset([way])})
+            write()
+            goes_on = trace.is_live and not trace.route.is_void
+            exits = [each for each in trace.exits[exit_count:] if not each.route.is_void]
+            does_matter |= bool(trace.announcements(start) or goes_on and exits)
+            done += trace.leave()
+            trace.land(others)
+    finally:
+        trace.picks = outer
+    trace.land(done)
+
+    # Each `if` would be counted by itself, though one lookup takes one row.
+    if does_matter and lookup in before.route.spent and can_split(trace):
+        raise Unpicked(lookup, is_late=True)
+    spent = trace.route.spent - {lookup} | before.route.spent | ({lookup} if does_matter else set())
+    trace.route = replace(trace.route, spent=spent)
+
+    left = trace.route.ways_of(lookup)
+    if 1 < len(left) < len(ways):
+        trace.land(trace.branch(Condition.truthy(lookup.key), lookup.note(left), Role.rows_left))
