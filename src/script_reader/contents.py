@@ -98,7 +98,7 @@ def part_of(*symbols):
 
 def entries_of(trace, symbol):
     entries = trace.get(symbol) if isinstance(symbol, Dictionary) else UNKNOWN
-    if entries is UNKNOWN:
+    if not isinstance(entries, Entries):
         return UNREADABLE
     return entries.in_doubt(symbol.loose_keys) if symbol.loose_keys else entries
 

@@ -8,7 +8,7 @@ from dataclasses import dataclass, replace
 from stet import Comparison, Condition, Role
 
 from . import conditions, routes
-from .symbols import MISSING, UNKNOWN, Choice, is_row
+from .symbols import MISSING, NOTHING, Choice, is_row
 from .syntax import source_of
 
 # Lookups of different keys multiply if one's rows are used among another's.
@@ -87,10 +87,10 @@ def picked(trace, symbol):
     while isinstance(symbol, Choice):
         way = way_of(trace, symbol.lookup)
         if way is UNREAD:
-            return routes.blurred(symbol)
+            return NOTHING if trace.route.is_void else routes.blurred(symbol)
         if way not in symbol.by_way:  # It was never set on this way.
             trace.abort(symbol.lookup.note(symbol.by_way))
-            return UNKNOWN
+            return NOTHING
         symbol = symbol.by_way[way]
     return symbol
 

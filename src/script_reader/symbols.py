@@ -26,6 +26,9 @@ class Known(Storable):
     kind: type
 
 
+NOTHING = Known(None, type(None), is_row=True)  # What a lookup gives if there's no row.
+
+
 @dataclass(frozen=True)
 class Member(Known):
     """A member of an Enum. If it only equals itself, it's known by a text such as "Scene.BRB"."""

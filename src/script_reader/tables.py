@@ -6,10 +6,8 @@ from functools import cached_property
 from stet import Term
 
 from . import conditions, contents, rows
-from .symbols import MISSING, UNKNOWN, Function, Items, Known, Member, is_row, text_of
+from .symbols import MISSING, NOTHING, UNKNOWN, Function, Items, Known, Member, is_row, text_of
 from .syntax import source_of
-
-NOTHING = Known(None, type(None), is_row=True)
 
 
 @dataclass(eq=False)
