@@ -92,6 +92,7 @@ fn repeatable_passages(cascade: Cascade, nodes: [Int]) -> Set<(Int, Int, Int)> {
   }
 
   var answers = Map<Changes, Bool>(), repeatable = Set<(Int, Int, Int)>()
+  var goes_on = Map<(Lap, Int), Bool>()  // A table's rows are many passages with one answer.
   for passage in passages {
     made = passage.carry(cascade, Changes {})
     fields =
@@ -100,12 +101,16 @@ fn repeatable_passages(cascade: Cascade, nodes: [Int]) -> Set<(Int, Int, Int)> {
       each => lasts(cascade, passages, Changes { applied: [each] }, edit answers)
     )
     lap = Lap { node: passage.node, changes: Changes { fields, applied } }
-    if storms.announces(
-      passage.node,
-      passage.run,
-      members,
-      holds_of(cascade, lap, passage.node, passage.run),
-    ) {
+    can_repeat = goes_on.get_or_insert_by(
+      (lap, passage.run.subscription),
+      () => storms.announces(
+        passage.node,
+        passage.run,
+        members,
+        holds_of(cascade, lap, passage.node, passage.run),
+      ),
+    )
+    if can_repeat {
       repeatable.add((passage.node, passage.run.subscription, passage.link.at))
     }
   }

@@ -5,9 +5,8 @@ import subprocess
 from pathlib import Path
 
 
-def report(handlers):
-    """Each handler is its event, its name and its lines."""
-    script = ""
+def report(handlers, script=""):
+    """Each handler is its event, its name and its lines. They follow the script."""
     for event, name, lines in handlers:
         script += f"@on({event!r})\ndef {name}(e):\n" + "".join(f"  {line}\n" for line in lines)
     Path("show.py").write_text(script)
@@ -66,6 +65,9 @@ def test_growth(count=1000):
         "text = text + text",
         "text = (text, text)",
         "ok = ok.lower()",
+        "ok = f'{ok}{word}'; word == '9' and emit(ok)",
+        "text = text + ('a' if ok else 'b')",
+        "ok = {'a': 'b', 'b': 'a'}.get(ok, ok)",
         "if word in e['text']: emit('e1'); return",
     ]
     for line in rounds:
@@ -91,6 +93,38 @@ def test_literals():
         assert "e1" in report([("e0", "first", [f"{use} emit('e1')" for use in uses])])
 
 
+def test_tables(count=200):
+    """Ten lookups of one unknown key, in a row, through variables and in one announcement."""
+    tables = "".join(f"T{t} = { {n: f'b{n}' for n in range(count)} }\n" for t in range(10))
+    in_a_row = [f"emit(T{t}[e['key']])" for t in range(10)]
+    kept = [f"n{t} = T{t}.get(e['key'], 'b0')" for t in range(10)]
+    kept += [f"emit(n{t})" for t in range(10)]
+    together = ["emit(T0[e['key']], " + ", ".join(f"T{t}[e['key']]" for t in range(1, 10)) + ")"]
+    inline = [f"emit({ {n: f'b{n}' for n in range(count)} }[e['key']])"] * 10
+    for lines, most in [(in_a_row, 10), (kept, 10), (together, 1), (inline, 10)]:
+        text = report([("e0", "press", lines), ("b*", "last", ["pass"])], tables)
+        assert f"{most}  last()" in text and text.count("if e['key'] == 199") == most
+
+    # Each row's own handler presses a button again.
+    handlers = [(f"b{n}", f"h{n}", [f"emit('e0', key={(n + 1) % count})"]) for n in range(count)]
+    assert "loop 1: NO GUARD\n" in report([("e0", "press", in_a_row), *handlers], tables)
+
+
+def test_many_keys(count=20):
+    """Lookups of ten different keys in one announcement have too many combinations to write."""
+    lines = ["emit('e1', " + ", ".join(f"T[e['k{t}']]" for t in range(10)) + ")"]
+    start = ["emit('keys', " + ", ".join(f"k{t}={count - 1}" for t in range(10)) + ")"]
+    handlers = [("e0", "first", start), ("keys", "press", lines), ("e1", "last", ["pass"])]
+    assert "1  last()" in report(handlers, f"T = { {n: n for n in range(count)} }\n")
+
+
+def test_patterns(count=2000):
+    """Each handler has its own pattern."""
+    lines = [f"emit('x.{n}.y')" for n in range(count)]
+    handlers = [(f"{'x*'[n % 2]}.{n}.*", f"h{n}", ["pass"]) for n in range(count)]
+    assert report([("e0", "first", lines), *handlers]).count("\n  1  h") == count
+
+
 if __name__ == "__main__":
     test_layers()
     test_tangle()
@@ -101,3 +135,6 @@ if __name__ == "__main__":
     test_growth()
     test_doubling_helpers()
     test_literals()
+    test_tables()
+    test_many_keys()
+    test_patterns()

@@ -132,6 +132,10 @@ def short_circuit(trace, node):
 
 
 def dictionary(trace, node):
+    """One that's all literals is only read once, though it may be met again for each of its rows."""
+    cache = trace.program.literals
+    if node in cache:
+        return contents.Dictionary(trace, *cache[node])
     entries, items = contents.EMPTY, []
     for key_node, value in zip(node.keys, node.values):
         key, symbol = key_node and evaluate(trace, key_node), evaluate(trace, value)
@@ -140,7 +144,15 @@ def dictionary(trace, node):
             entries = entries.updated(contents.entries_of(trace, symbol))
         else:
             entries = entries.with_key(text_of(key), symbol)
-    return contents.Dictionary(trace, entries, tables.written_out(node, items))
+    table = tables.written_out(node, items)
+    if all(map(is_literal, node.keys + node.values)):
+        cache[node] = entries, table
+    return contents.Dictionary(trace, entries, table)
+
+
+def is_literal(node):
+    is_tuple = isinstance(node, ast.Tuple)
+    return all(map(is_literal, node.elts)) if is_tuple else isinstance(node, ast.Constant)
 
 
 def attribute(trace, owner, name):

@@ -161,7 +161,7 @@ class Program:
         self.edited_keys = Facts()  # The keys that an event's handlers change in place.
         self.bundles = Facts()
         self.bundled_events = set()  # The templates whose bundles matter to some handler.
-        self.effects = {}  # A cache, by node.
+        self.effects, self.literals = {}, {}  # Caches, by node.
         self.constants = {}  # A cache, by scope and name.
         self.lineages, self.families = {}, {}  # Caches, by class.
         self.init_counts, self.resets, self.runs = {}, None, {}  # Caches, for inits and census.

@@ -12,7 +12,7 @@ from .symbols import MISSING, NOTHING, Choice, is_row
 from .syntax import source_of
 
 # Lookups of different keys multiply if one's rows are used among another's.
-MAX_NESTED_WAYS = 50_000
+MAX_NESTED_WAYS = 40_000
 
 UNREAD = object()  # Stands for the way of a lookup that's given up on.
 
@@ -38,12 +38,12 @@ class Lookup:
     def note(self, ways):
         """Says that the key is one of these, in the script's words."""
         key, rows = source_of(self.key_node), self.table.rows
+        if len(ways) == 1 and MISSING not in ways:
+            return f"{key} == {self.table.word(*ways)}"
         others = [way for way in rows if way not in ways]
         if MISSING in ways:
             excluded = self.listed(others) if len(others) < len(rows) else None
             return f"{key} not in {excluded or source_of(self.table_node)}"
-        if len(ways) == 1:
-            return f"{key} == {self.table.word(*ways)}"
         wanted = [way for way in rows if way in ways]
         return f"{key} in {self.listed(wanted) if others else source_of(self.table_node)}"
 
