@@ -1040,3 +1040,10 @@ test "a key that's neither a constant nor a field isn't looked up" {
   expect read_lines(["T = \{1: 'a'}", "on('x', lambda e: emit(T[int(e['key'])]))"]).warned()
     == ["2: can't tell which event is announced here"]
 }
+
+test "a missing key in a callback or a task doesn't end the handler" {
+  others = "T = \{1: 'a'}\nasync def press(e): emit(T[e['name']])"
+  later = each("Timer(1, lambda: emit(T[e['name']])).start()", "create_task(press(e))")
+  expect mutes("{later}\nemit('mic')", others) == "1"
+  expect mutes("await press(e)\nemit('mic')", others) == "0"
+}

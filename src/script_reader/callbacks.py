@@ -1,4 +1,5 @@
 """Follows the functions that are passed to outside code, such as a timer."""
+import ast
 import re
 
 from . import blocks, bus, calls, contents, expressions, names
@@ -57,7 +58,10 @@ def callables_among(trace, symbols):
 
 
 def call_later(trace, node, callback, arguments):
-    """The variables around a callback may have changed by the time that it runs."""
+    """The variables around a callback may have changed by the time that it runs.
+
+    If it raises then, that doesn't end the handler.
+    """
     current = {}
     for key, symbol in trace.values.items():
         match key:
@@ -67,5 +71,7 @@ def call_later(trace, node, callback, arguments):
                 if name in frame.scope.rebound:
                     current[key] = symbol
     trace.values |= {key: contents.either(symbol) for key, symbol in current.items()}
+    start = len(trace.steps)
     calls.call(trace, node, callback, arguments)
+    trace.land(trace.take_exits(start, ast.Raise))
     trace.values |= current

@@ -169,6 +169,8 @@ class Program:
         self.uses = defaultdict(list)  # By name, each scope and node that reads it.
         self.aliases = defaultdict(list)  # By name, those that it's imported as.
         self.calls = {}  # By their callees' nodes.
+        self.awaited = set()  # The expressions.
+        self.coroutines = set()  # The names of the `async` functions.
         self.class_calls = []  # The scope and the callee of each call such as `type(self)()`.
         self.base_names = {"object"}
 
@@ -225,6 +227,10 @@ class Program:
                 self.uses[name].append((scope, node))
             case ast.Call(ast.Call(ast.Name("type"), [_]) | ast.Attribute(_, "__class__")):
                 self.class_calls.append((scope, node.func))
+            case ast.Await(value):
+                self.awaited.add(value)
+            case ast.AsyncFunctionDef(name):
+                self.coroutines.add(name)
             case ast.alias(name, str(alias)):
                 self.aliases[name].append(alias)
             case ast.ClassDef(bases=bases):
