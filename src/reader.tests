@@ -865,6 +865,13 @@ test "events that differ in what a name could be built from don't share a place"
 test "a field that a later handler has captured isn't read from that handler's event" {
   found = read_lines(["@on('a')", "def f(e):", "  to = e['to']", "  on('b', lambda e: emit(to))"])
   expect found.warned().has("4: can't tell which event is announced here")
+  kept = read_lines([
+    "class Reply:",
+    "  def __init__(self, to): self.to = to; on('b', self.send)",
+    "  def send(self, e): emit(self.to)",
+    "on('a', lambda e: Reply(e['to']))",
+  ])
+  expect kept.warned().has("3: can't tell which event is announced here")
 }
 
 test "a conditional name is read like an if" {

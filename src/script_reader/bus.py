@@ -5,7 +5,7 @@ from stet import Announcement, Condition, Conversion, Field, Step, Warning
 
 from . import contents, event_names, names, verbs
 from .event_names import NAMES
-from .symbols import UNKNOWN, Choice, Function, Items, Known, Named, is_row, known, text_of
+from .symbols import UNKNOWN, Choice, Function, Instance, Items, Known, Named, is_row, known, text_of
 
 EVENT_KEYWORDS = ("event", "event_name", "event_type", "topic", "name")
 FILTER_KEYWORDS = ("when", "where", "condition", "filter", "predicate")
@@ -136,6 +136,8 @@ def attach(trace, subscriber, handler):
             trace.warnings.add(subscriber.missing_handler())
         is_closure = any(each.frame for each in [handler, *subscriber.filters])
         captured = captured_values(trace) if is_closure else {}
+        if trace.is_handler:
+            forget_this_event([*handler.bound, *captured.values()])
         for event in subscriber.events:
             trace.listeners.append(Listener(event, handler, subscriber, captured))
     return handler
@@ -150,6 +152,14 @@ def captured_values(trace):
                 is_lost = name in frame.scope.rebound or trace.is_handler and is_for_one_event(symbol)
                 captured[key] = UNKNOWN if is_lost else symbol
     return captured
+
+
+def forget_this_event(symbols):
+    for owner in symbols:
+        if isinstance(owner, Instance) and owner.made_at:
+            for name, symbol in owner.attributes.items():
+                if is_for_one_event(symbol):
+                    owner.attributes[name] = UNKNOWN
 
 
 def is_for_one_event(symbol):
