@@ -207,8 +207,9 @@ pub spec fn Cascade.allows(
     :branch(branch) => move == :fork(branch.otherwise)
       or (move is :next and not branch.condition.could_give(actual, false))
       or (move == :jump(branch.otherwise) and not branch.condition.could_give(actual, true))
-    // The report lists such a place. A name that's written out in full is never one.
-    :announce(announcement) if move is :unnamed => announcement.event is not :fixed(_)
+    // The report lists such a place. A name whose parts are all known is never one.
+    :announce(announcement) if move is :unnamed => @nodes.get(node) is some(source)
+      and every event: Text { not announcement.event.gives(source.contents, event) }
     :announce(announcement) => move is :announce(target, times)
       and times == announcement.times
       and @nodes.get(node) is some(source)

@@ -181,6 +181,18 @@ pub fn Cascade.links(self, run: Run) -> List<Link> {
 
 // Returns the places that the cascade reaches, but whose events it can't name.
 pub fn Cascade.unnamed_places(self) -> Set<Place> {
+  claim every node in @nodes {
+    every run in node.runs {
+      every at, move in run.moves {
+        if move is :unnamed
+            and @subscriptions.get(run.subscription)?.steps.get(at)
+              is some(:announce(announcement)) {
+          result.has(announcement.place)
+        }
+      }
+    }
+  }
+
   var places = Set<Place>()
   for node in @nodes {
     for run in node.runs {

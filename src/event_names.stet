@@ -98,4 +98,10 @@ pub proof fn a_known_name_is_the_real_one(name: Name, known: Contents, actual: M
       if name.gives(known, text) and name.could_be(actual, real) { real == text }
     }
   }
+
+  if name is :converted(inner, _) { a_known_name_is_the_real_one(inner, known, actual) }
+  if name is :joined(left, right) {
+    a_known_name_is_the_real_one(left, known, actual)
+    a_known_name_is_the_real_one(right, known, actual)
+  }
 }

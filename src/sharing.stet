@@ -142,4 +142,10 @@ proof fn named_alike(name: Name, a: Contents, b: Contents) {
   require have_same_fields(a, b)
 
   claim if a.is_complete == b.is_complete or not name.looks_beyond(a) { is_named_alike(name, a, b) }
+
+  if name is :converted(inner, _) { named_alike(inner, a, b) }
+  if name is :joined(left, right) {
+    named_alike(left, a, b)
+    named_alike(right, a, b)
+  }
 }
