@@ -40,6 +40,9 @@ class Handoffs(Flows):
     def may_change(self, node):
         return self.may_change_items(node, 0) or self.may_change_items(ANY_NAME, 0)
 
+    def note_keys(self, owner, keys):
+        """Any change spoils a table, and spreading each key this widely would be slow."""
+
     def link_loosely(self, holders, sources):
         """Any part of each holder may be any part of a source."""
         self.link(within(holders), within(sources))
