@@ -1054,3 +1054,8 @@ test "a missing key in a callback or a task doesn't end the handler" {
   expect mutes("{later}\nemit('mic')", others) == "1"
   expect mutes("await press(e)\nemit('mic')", others) == "0"
 }
+
+test "a name isn't reported in code that no row gets to" {
+  expect noted("log()\nif T[e.k] != 'z': return\nname = T.get(e.j)\nif on: name = 'c'\nemit(name)")
+    == []
+}

@@ -5,7 +5,9 @@ from stet import Announcement, Condition, Conversion, Field, Step, Warning
 
 from . import contents, event_names, names, verbs
 from .event_names import NAMES
-from .symbols import UNKNOWN, Choice, Function, Instance, Items, Known, Named, is_row, known, text_of
+from .symbols import (
+    UNKNOWN, Choice, Function, Instance, Items, Known, Named, is_row, known, text_of,
+)
 
 EVENT_KEYWORDS = ("event", "event_name", "event_type", "topic", "name")
 FILTER_KEYWORDS = ("when", "where", "condition", "filter", "predicate")
@@ -149,8 +151,8 @@ def captured_values(trace):
     for key, symbol in trace.values.items():
         match key:
             case frame, name:
-                is_lost = name in frame.scope.rebound or trace.is_handler and is_for_one_event(symbol)
-                captured[key] = UNKNOWN if is_lost else symbol
+                is_lost = trace.is_handler and is_for_one_event(symbol)
+                captured[key] = UNKNOWN if is_lost or name in frame.scope.rebound else symbol
     return captured
 
 

@@ -33,9 +33,11 @@ MAX_REPEATS = 100
 def truth(trace, symbol):
     if isinstance(symbol, Condition):
         return OPAQUE if is_overgrown(symbol) else symbol
-    if is_row(symbol):
-        is_function = isinstance(symbol, Function)
-        return settled(is_function or (symbol.value if isinstance(symbol, Known) else symbol.symbols))
+    match symbol:
+        case Known(value, is_row=True) | Items(value, is_row=True):
+            return settled(value)
+        case Function(is_row=True):
+            return ALWAYS
     return Condition.truthy(term_of(trace, symbol))
 
 

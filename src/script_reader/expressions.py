@@ -5,7 +5,9 @@ from stet import Condition
 
 from . import blocks, calls, conditions, contents, event_names, inits, names, tables
 from .flows import holders_of
-from .symbols import MAX_TEXT, UNKNOWN, Function, Instance, Items, Known, Named, is_row, known, text_of
+from .symbols import (
+    MAX_TEXT, UNKNOWN, Function, Instance, Items, Known, Named, is_row, known, text_of,
+)
 
 # A tuple that's built from itself in a loop could double each time.
 MAX_NESTING = 4
@@ -132,7 +134,7 @@ def short_circuit(trace, node):
 
 
 def dictionary(trace, node):
-    """One that's all literals is only read once, though it may be met again for each of its rows."""
+    """One that's all literals is only read once, since it may be met again for each row."""
     cache = trace.program.literals
     if node in cache:
         return contents.Dictionary(trace, *cache[node])

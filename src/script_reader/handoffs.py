@@ -107,7 +107,7 @@ class Handoffs(Flows):
             case "setattr", [_, attribute, value]:
                 self.link({(key_of(attribute) or ANY_NAME, 0)}, self.holders(value))
             case "get" | "pop" | "setdefault", [key, default]:
-                self.link({(key_of(key) or node, 0)}, self.holders(default))
+                return self.link({(key_of(key) or node, 0)}, self.holders(default))
             case "globals" | "locals" | "vars", _:
                 self.link({(node, 1)}, {(ANY_NAME, 0)})
         if name in self.callees:

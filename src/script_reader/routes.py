@@ -5,7 +5,7 @@ A lookup's ways are its table's keys, and MISSING.
 from dataclasses import dataclass, field
 
 from .contents import Entries, either
-from .symbols import Choice, is_row, leaves_of
+from .symbols import NOTHING, Choice, is_row, leaves_of
 
 
 @dataclass(frozen=True)
@@ -30,6 +30,8 @@ def meet(first_route, first, second_route, second):
         if parting and (symbol != values[key] or is_row(symbol)):
             mine = spread(symbol, parting, first_route)
             values[key] = Choice(parting, mine | spread(values[key], parting, second_route))
+        elif route.is_void and (is_row(symbol) or is_row(values[key])):
+            values[key] = NOTHING  # It's never used, so it needn't be reported as unknown.
         elif symbol != values[key]:
             values[key] = blurred(symbol, values[key])
     return route, values

@@ -23,7 +23,8 @@ def run(trace, statements):
         try:
             run_one(trace, statement)
         except rows.Unpicked as need:
-            rows.write_again(trace, need, starts, lambda first: run(trace, statements[first:at + 1]))
+            so_far = statements[:at + 1]
+            rows.write_again(trace, need, starts, lambda first: run(trace, so_far[first:]))
 
 
 def as_if(trace, node):
