@@ -7,7 +7,7 @@ from shapes import EXACT, WARNED
 from trials import Trial, fill, try_all
 
 SCRIPT = """
-import contextlib, dataclasses, functools, operator
+import contextlib, dataclasses, functools, json, operator
 $home
 $alias
 bus.on('go', lambda: bus.emit('key', {'n': 1}))
@@ -60,6 +60,7 @@ CHANGES = [
     "operator.setitem(xs, 1, 'mic')",
 ]
 READS = ["len(xs)", "copy = dict(xs); copy[1] = 'mic'", "copy = xs.copy(); copy.clear()"]
+READS += ["text = json.dumps(xs); text += '.'"]
 
 
 def trials():
@@ -68,7 +69,7 @@ def trials():
         script = fill(SCRIPT, home=home, alias=alias, list="$list")
         yield Trial(fill(script, list=name, change=CHANGES[(at + at // 6) % 6]), WARNED)
         kept = script.replace("'idle'", "'mic'")
-        yield Trial(fill(kept, list=name, change=READS[at % 3]), EXACT)
+        yield Trial(fill(kept, list=name, change=READS[at % len(READS)]), EXACT)
 
 
 if __name__ == "__main__":

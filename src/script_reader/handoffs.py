@@ -15,6 +15,7 @@ ANY_NAME = "<any name>"  # What `getattr(x, name)` or `globals()[name]` may stan
 
 # These pass on nothing but their arguments' items, in a new collection.
 COPIERS = {*dir(builtins), "copy", "deepcopy"} - {"getattr", "setattr", "next", "min", "max"}
+COPIERS |= {"join", "dump", "dumps", "pprint", "pformat", "debug", "info", "warning", "error"}
 CHANGERS = {"__setitem__", "__delitem__", "__ior__", "setitem", "delitem", "ior"}
 
 
