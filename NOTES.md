@@ -1,5 +1,9 @@
 # Notes
 
+## Open questions
+- Should a table that's handed to a library, as in `rig.load(BUTTONS)`, still be trusted? It is, since the scripts don't change it. If the library does, a handler may be missing with no warning.
+- Should a key such as `int(e["key"])` show every row? It's neither a constant nor a field, so the lookup isn't read, and is reported if it gives a name or a function.
+
 ## Rules that must always hold
 1. A handler that could act on my event is never missing from its cascade.
 2. A handler whose condition contradicts the event's known contents is left out.
@@ -33,7 +37,7 @@
 - An announcement in a recursion, or in a loop of unknown length, may be made any number of times. A `for` isn't a guard. `once`, an `except` and a decorator of the scripts' own that has an `if` around its call, or one that returns, can be.
 - A decorator of the scripts' own is reported if it announces, or if it doesn't just pass its arguments on once. One from a library is taken to do that.
 - A `with` block is only taken to swallow an error if it uses `suppress`, or a manager of the scripts' own that could.
-- A function, a class or a callable object that's passed to outside code, such as a timer, is taken to be called once, at a time when its variables may have changed. One for `map`, `filter` or a sort key may be called any number of times. A Thread's `start` calls its `run`.
+- A function, a class or a callable object that's passed to outside code, such as a timer, is taken to be called once, at a time when its variables may have changed. One for `map`, `filter` or a sort key may be called any number of times. A Thread's `start` calls its `run`. An error in a callback, or in an `async` function that isn't awaited at once, doesn't end the handler.
 - A function that's named like the bus's own, such as `trigger`, is followed as a helper if it names an event, or if it stands apart from a way to subscribe and does more than pass an announcement on.
 - A special method that announces, such as `__setattr__`, is reported and not followed, apart from those that make, call or manage an object. So is a generator that setup code makes.
 - After 5,000 calls from one handler or module, the rest are read like a recursion, with a warning. A text of over 10,000 characters that's built with `+` or an f-string isn't known, and nor is a condition that's nested over 100 deep.
@@ -43,13 +47,18 @@
 
 ### Tables
 - A table is a dictionary that's written out with constant keys, and that the scripts never change under any name. `TABLE[key]`, `TABLE.get(key)`, `TABLE.get(key, default)` and `key in TABLE` are read if the key is a constant or a field, perhaps through the text methods.
-- A row is a constant, a function, a lambda or a tuple of those. Any other is unknown, and is reported if it's used as a name or called.
+- `dict(a=1)` is written out too, but an empty dictionary, or one with `**`, is no table. Changes are traced by name, so a dictionary that only may be changed isn't one either.
+- A row is a constant, one of the scripts' functions, a lambda or a tuple of those. True, False and None are constants there. Any other row, such as a list, a library's function or a tuple that holds one, is unknown. It's reported if a lookup could use it as a name or call it, whatever the cascade.
+- A constant that isn't text, such as the None from `get`, is only reported as a name if the cascade reaches it.
 - A known key picks its row alone. If it's missing, `TABLE[key]` ends there as `raise` would, and `get` gives its default.
-- If the key isn't known, every row is shown in the table's order with one note, and a default comes last. One lookup takes one row, so the largest counts.
-- Each row's event counts as announced at the announcing call.
+- If the key isn't known, every row is shown in the table's order with one note, and a default comes last. One lookup takes one row, so the largest counts, however often the row is used. Separate lookups add up, as separate `if`s do, but one key picks the same row of every table that's used among its rows.
+- Any test around a lookup keeps its own note, even `key in TABLE`. What only some rows get to says which, as in `if e['key'] in BUTTONS`. What's announced between two announcing uses of a row is shown for each row.
+- After 40,000 combinations of rows for different keys in one handler, the inner lookups aren't read.
+- Each row's event counts as announced at the announcing call, unless the key is a constant that picks another, or a test of the row keeps it from that call.
 
 ### Built names
-- A name may be a field, or be built from fields and constants by an f-string, `+` and the text methods. It's known if each part is known text, or a whole number in an f-string. A part with a format isn't known.
+- A name may be a field, or be built from fields and constants by an f-string, `+` and the text methods. It's known if each part is known text, or a whole number in an f-string. A part with a format, `!r` or `!s` isn't known, and nor is a plain Enum's member in an f-string's field.
+- A name with any other kind of part, such as a call, or with over 100 parts, is reported whatever the cascade.
 - A built name is listed as unheard if it's reached and nothing subscribes to it.
 - `"a" if test else "b"` is read like an `if` where it names an event.
 - Text that's built from a field to fill another field isn't known.
@@ -57,4 +66,4 @@
 ### Patterns
 - In a subscribed name, `*` stands for any run of characters or none, and the pattern has to fit the whole name. Nothing else is special, and nor is `*` in an announced name.
 - Each subscription that fits is a run of its own, in its place in the order. A `once` pattern runs once in all.
-- A bare `*` is in the tree and the counts, but keeps nothing off "Unheard events".
+- A bare `*` is in the tree and the counts, but keeps nothing off "Unheard events". `**` is bare too.

@@ -56,22 +56,29 @@ Unheard events:
 | Subscriptions, by `on`, `once`, `subscribe`, `listen`, `add_listener` or a `--subscribe` name | `@bus.on("scene")`, `bus.subscribe("scene", self.draw)`, `@on("scene", when=lambda e: e["name"] == "brb")` |
 | Fields | `event["name"]`, `event.get("name")`, `event.name`, or the handler's parameters |
 | Text methods on a field, with no arguments | `lower()`, `upper()` and `strip()`, alone or chained, as in `text = event["text"].strip().lower()`. The result is known if the field holds known ASCII text. |
+| Tables, which are dictionaries that are written out and never changed | `BUTTONS[event["key"]]`, `BUTTONS.get(key, "deck.unbound")`, `key in BUTTONS`, `name, scene = ROWS[key]`, `ACTIONS[key]()` |
+| Names that are built from fields | `emit(event["to"])`, `emit(f"scene.{event['name'].lower()}")`, `emit("sound." + name)`, `emit("light.on" if live else "light.off")` |
+| Patterns, where `*` is any run of characters | `@bus.on("scene.*")`, `bus.on("*", log)` |
 | Conditions, in `if`, `while`, `assert` and `match` | `==`, `!=`, `<`, `<=`, `>`, `>=`, `is`, `in`, `startswith`, `endswith`, `and`, `or`, `not` |
 
 It follows constants, imports, helpers, methods, properties, callbacks and `with` blocks across the scripts that you give it, and can't see into other modules. If it can't tell a call's event, handler or function, what a decorator does, or when Python calls a method such as `__setattr__`, the report ends with a list of those places. NOTES.md says what it takes for granted.
 
+A known key picks its row of a table. If the key isn't known, every row is shown with a note such as `if e['key'] == 2`. A built name is followed if all of its parts are known, and is otherwise listed at the end, if the cascade reaches it.
+
+**In an f-string, 3.0 can't be told from 3.** A field that holds either gives `light.3`, though Python would announce `light.3.0` for the first. In the same way, a member of a `str` Enum gives its value, though Python may give its name.
+
 **A tree of objects is counted once.** Say that `refresh` can announce or subscribe, and calls `child.refresh()` on an object whose class can't be told. That may be a library's method, so it isn't followed back into `refresh`, and the counts may be too low. If the scripts may make more than one object that has the method, the call is listed as `can't tell whose refresh() is called here`. If they make only one, as with a wrapper around a library, nothing is said. That holds even if the one object is its own child, or if a script that you didn't give makes more.
 
-A cascade of 2,000 handlers takes about a second. Time grows with the number of different contents, which doubles for each handler that adds its own mark to an event and announces it again: 15 of those take two seconds. A tangled program of 30,000 lines can take several minutes to read.
+A cascade of 2,000 handlers takes about a second. Time grows with the number of different contents, which doubles for each handler that adds its own mark to an event and announces it again: 15 of those take two seconds. Ten lookups in a table of 200 rows take under a second, or about three if every row is in a loop. Lookups of different keys in one statement multiply, and two of 200 rows take from 5 to 20 seconds. A tangled program of 30,000 lines can take several minutes to read.
 
 ## What's proved, and what's tested
 The Python in src/script_reader turns each handler into a list of steps, and the Stet in src does the rest. The proofs begin at those steps and end before anything is printed. They cover the calls that return.
 
 **Proved**
-- **No handler or route is missing.** The cascade accounts for any real starting event that fits `--with`. If it accounts for a real event, it has each handler that acts on that, allows each step that the handler takes, and accounts for each event that the handler announces. That holds whatever the handlers were found to change in place.
-- **A contradicted handler is left out.** A subscription is listed under an event, once, exactly if it can get to something that it does without passing a test that the known contents contradict. That covers an early `return` and a later test.
+- **No handler or route is missing.** The cascade accounts for any real starting event that fits `--with`. If it accounts for a real event, it has each handler that acts on that, allows each step that the handler takes, and accounts for each event that the handler announces, under its real name. The exception is a built name with a part that isn't known, whose place is then collected for the list of what can't be read. That holds whatever the handlers were found to change in place.
+- **A contradicted handler is left out.** A subscription is listed under an event, once and in its order, exactly if its name or pattern fits the whole of the event's, and it can get to something that it does without passing a test that the known contents contradict. That covers an early `return` and a later test.
 - **Contents are passed on truly.** What's known of a field goes with it into an announcement, and nothing else is taken as known. A handler's only parameter is taken to be the field of that name if one is listed, and otherwise all of the contents.
-- **Sharing loses nothing.** Two announcements only share a place in the cascade if they're of the same event and every handler's tests and announcements come out the same for both.
+- **Sharing loses nothing.** Two announcements only share a place in the cascade if they're of the same event and every handler's tests, names and announcements come out the same for both.
 - **No count is too low.** Each handler in the cascade has a count, which is at least what following every route of that cascade gives, to any depth. The exception is a handler that only subscribes with `once`, which may be capped at its number of subscriptions.
 - **`NO GUARD` is exact.** Given a loop's events, it gets that verdict exactly if some of them go on announcing each other whichever way their unsettled conditions go.
 
@@ -80,7 +87,9 @@ The Python in src/script_reader turns each handler into a list of steps, and the
 | What | Against |
 |-|-|
 | Reading Python, and warning of what can't be read | Generated scripts that are run on a real bus. test/real_bus.py varies the control flow, and test/real_shapes.py the classes, imports, parameters, filters, `once`, decorators, `with` blocks and callbacks. The other test/real_*.py scripts combine listed ways to change a constant or a dictionary, set an attribute in `__init__`, make a tree of objects, pass arguments, test them, subscribe, name a helper and reach a function. Other ways to write a script have only examples, or no test, and may be misread with no warning. |
-| Unheard events | The same runs |
+| Tables, which the reader writes out as steps | test/real_tables.py compares generated ones with their rows written out with `if` and `elif`, and with real runs. test/real_lookups.py runs handlers that mix several lookups, and checks that no count is too low. test/real_table_changes.py combines listed ways to change a table. |
+| Reading patterns and built names, and the digits that a number gives | Generated scripts on a real bus, in test/real_patterns.py, and examples |
+| Unheard events, and which starting events are accepted | The same runs, and examples |
 | Comparing values, judging their truth and what `lower()`, `upper()` and `strip()` give, which the proofs take as given | Python's own answers, in test/comparisons.py and test/real_texts.py |
 | That no count is too high | A plain model, and those real runs whose conditions are all known |
 | Finding the loops, and cutting each in the tree | Plain models, on generated cascades |
