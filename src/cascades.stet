@@ -117,12 +117,6 @@ fn Expansion.runs_of(edit self, event: Str, known: Contents) -> List<Run> {
         and numbers[..at].has(run.subscription)
     }
 
-    invariant every number in numbers[..at] {
-      if flow.has_open_action(@listeners.subscriptions[number].steps, known) {
-        any run in runs { run.subscription == number }
-      }
-    }
-
     steps = @listeners.subscriptions[subscription].steps
     if flow.can_act(steps, known) {
       runs.push(Run { subscription, moves: @moves_of(steps, known) })

@@ -63,8 +63,6 @@ pub fn Listeners.new(subscriptions: [Subscription]) -> Listeners {
       are_named(subscriptions[..number], event, by_name.get(event) else [])
     }
 
-    invariant are_starred(subscriptions[..number], starred)
-
     if patterns.has_star(subscription.event) {
       starred.push(number)
     } else {

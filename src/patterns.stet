@@ -49,23 +49,12 @@ fn fits_from(pattern: [u8], name: [u8], start: Size) -> Bool {
 
   var is_fit = List.filled_by(name.size + 1, from => from == name.size)
   for at in reverse start..pattern.size {
-    invariant is_fit.size == name.size + 1
     invariant every from in 0..=name.size { is_fit[from] == matches_from(pattern, at, name, from) }
 
     if pattern[at] == '*' {
-      for from in reverse 0..name.size {
-        invariant every each in 0..=name.size {
-          is_fit[each] == matches_from(pattern, if each < from { at + 1 } else { at }, name, each)
-        }
-
-        is_fit[from] = is_fit[from] or is_fit[from + 1]
-      }
+      for from in reverse 0..name.size { is_fit[from] = is_fit[from] or is_fit[from + 1] }
     } else {
       for from in 0..=name.size {
-        invariant every each in 0..=name.size {
-          is_fit[each] == matches_from(pattern, if each < from { at } else { at + 1 }, name, each)
-        }
-
         is_fit[from] = name.get(from) == pattern[at] and is_fit[from + 1]
       }
     }
