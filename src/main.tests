@@ -791,3 +791,241 @@ test "a dictionary that's changed under another name is no table" with scenarios
 
   expect_report(["deck.press", "deck.py", "--with", "key=1"], script, stdout)
 }
+
+test "a checked lookup doesn't guard a loop" with scenarios {
+  script = """
+    from rig import bus, obs
+    SOUNDS = \{"brb": "sound.chime", "live": "sound.horn"}
+    @bus.on("scene.changed")
+    def on_scene(e):
+        if e["scene"] in SOUNDS:
+            bus.emit(SOUNDS[e["scene"]])
+        bus.emit("screen.show", scene=e["scene"])
+    @bus.on("screen.show")
+    def keep_in_sync(e):
+        bus.emit("scene.changed", scene=obs.current_scene())
+    """
+
+  stdout = """
+    scene.changed \{scene="brb", …}
+    └─ on_scene()  show.py:4
+       ├─ sound.chime  [unheard]
+       └─ screen.show \{scene="brb"}
+          └─ keep_in_sync()  show.py:9
+             └─ scene.changed \{scene=?}  [*1]
+                └─ on_scene()  show.py:4
+                   ├─ sound.chime  [if e['scene'] in SOUNDS; if e['scene'] == 'brb'; unheard]
+                   ├─ sound.horn  [if e['scene'] in SOUNDS; if e['scene'] == 'live'; unheard]
+                   └─ screen.show \{scene=?}
+                      └─ keep_in_sync()  show.py:9
+                         └─ scene.changed \{scene=?}  [loop 1 back to *1, cut here: NO GUARD]
+
+    Most runs of each handler:
+      unbounded  on_scene()      show.py:4  can fire more than once
+      unbounded  keep_in_sync()  show.py:9  can fire more than once
+
+    Loops:
+      loop 1: NO GUARD
+        scene.changed → on_scene() → screen.show  show.py:7
+        screen.show → keep_in_sync() → scene.changed  show.py:10
+
+    Unheard events:
+      sound.chime: announced at show.py:6, but nothing subscribes
+      sound.horn: announced at show.py:6, but nothing subscribes
+
+    """
+
+  expect_report(["scene.changed", "show.py", "--with", "scene=brb"], script, stdout)
+}
+
+test "a checked lookup of a field that never changes is no condition on a loop" with scenarios {
+  script = """
+    from rig import bus, obs
+    SOUNDS = \{"brb": "sound.chime", "live": "sound.horn"}
+    @bus.on("scene.changed")
+    def on_scene(e):
+        if e["scene"] in SOUNDS:
+            bus.emit(SOUNDS[e["scene"]])
+        bus.emit("screen.show", scene=e["scene"])
+    @bus.on("screen.show")
+    def keep_in_sync(e):
+        bus.emit("scene.changed", scene=e["scene"])
+    """
+
+  stdout = """
+    scene.changed
+    └─ on_scene()  show.py:4
+       ├─ sound.chime  [if e['scene'] in SOUNDS; if e['scene'] == 'brb'; unheard]
+       ├─ sound.horn  [if e['scene'] in SOUNDS; if e['scene'] == 'live'; unheard]
+       └─ screen.show \{scene=?}  [*1]
+          └─ keep_in_sync()  show.py:9
+             └─ scene.changed \{scene=?}
+                └─ on_scene()  show.py:4
+                   ├─ sound.chime  [if e['scene'] in SOUNDS; if e['scene'] == 'brb'; unheard]
+                   ├─ sound.horn  [if e['scene'] in SOUNDS; if e['scene'] == 'live'; unheard]
+                   └─ screen.show \{scene=?}  [loop 1 back to *1, cut here: NO GUARD]
+
+    Most runs of each handler:
+      unbounded  on_scene()      show.py:4  can fire more than once
+      unbounded  keep_in_sync()  show.py:9  can fire more than once
+
+    Loops:
+      loop 1: NO GUARD
+        screen.show → keep_in_sync() → scene.changed  show.py:10
+        scene.changed → on_scene() → screen.show  show.py:7
+
+    Unheard events:
+      sound.chime: announced at show.py:6, but nothing subscribes
+      sound.horn: announced at show.py:6, but nothing subscribes
+
+    """
+
+  expect_report(["scene.changed", "show.py"], script, stdout)
+}
+
+test "a lookup is checked under an else, and through a helper" with scenarios {
+  script = """
+    from rig import bus, obs
+    SOUNDS = \{"brb": "sound.chime", "live": "sound.horn"}
+    def play(name):
+        if name not in SOUNDS:
+            obs.log("no sound")
+        else:
+            bus.emit(SOUNDS[name])
+    @bus.on("scene.changed")
+    def on_scene(e):
+        play(e["scene"].lower())
+        bus.emit("screen.show", scene=e["scene"])
+    @bus.on("screen.show")
+    def keep_in_sync(e):
+        bus.emit("scene.changed", scene=obs.current_scene())
+    """
+
+  stdout = """
+    scene.changed
+    └─ on_scene()  show.py:9
+       ├─ sound.chime  [unless name not in SOUNDS; if name == 'brb'; unheard]
+       ├─ sound.horn  [unless name not in SOUNDS; if name == 'live'; unheard]
+       └─ screen.show \{scene=?}  [*1]
+          └─ keep_in_sync()  show.py:13
+             └─ scene.changed \{scene=?}
+                └─ on_scene()  show.py:9
+                   ├─ sound.chime  [unless name not in SOUNDS; if name == 'brb'; unheard]
+                   ├─ sound.horn  [unless name not in SOUNDS; if name == 'live'; unheard]
+                   └─ screen.show \{scene=?}  [loop 1 back to *1, cut here: NO GUARD]
+
+    Most runs of each handler:
+      unbounded  on_scene()      show.py:9   can fire more than once
+      unbounded  keep_in_sync()  show.py:13  can fire more than once
+
+    Loops:
+      loop 1: NO GUARD
+        screen.show → keep_in_sync() → scene.changed  show.py:14
+        scene.changed → on_scene() → screen.show  show.py:11
+
+    Unheard events:
+      sound.chime: announced at show.py:7, but nothing subscribes
+      sound.horn: announced at show.py:7, but nothing subscribes
+
+    """
+
+  expect_report(["scene.changed", "show.py"], script, stdout)
+}
+
+test "a lookup is checked by an and, and by a table whose keys it all has" with scenarios {
+  script = """
+    from rig import bus, obs
+    SOUNDS = \{"brb": "sound.chime", "live": "sound.horn"}
+    VOLUMES = \{"brb": 3, "live": 8, "end": 1}
+    @bus.on("scene.changed")
+    def on_scene(e):
+        if e["scene"] in SOUNDS and obs.is_streaming():
+            bus.emit(SOUNDS[e["scene"]], volume=VOLUMES[e["scene"]])
+        bus.emit("screen.show", scene=e["scene"])
+    @bus.on("screen.show")
+    def keep_in_sync(e):
+        bus.emit("scene.changed", scene=obs.current_scene())
+    """
+
+  stdout = """
+    scene.changed
+    └─ on_scene()  show.py:5
+       ├─ sound.chime \{volume=3}  [if e['scene'] in SOUNDS and obs.is_streaming(); if e['scene'] == 'brb'; unheard]
+       ├─ sound.horn \{volume=8}  [if e['scene'] in SOUNDS and obs.is_streaming(); if e['scene'] == 'live'; unheard]
+       └─ screen.show \{scene=?}  [*1]
+          └─ keep_in_sync()  show.py:10
+             └─ scene.changed \{scene=?}
+                └─ on_scene()  show.py:5
+                   ├─ sound.chime \{volume=3}  [if e['scene'] in SOUNDS and obs.is_streaming(); if e['scene'] == 'brb'; unheard]
+                   ├─ sound.horn \{volume=8}  [if e['scene'] in SOUNDS and obs.is_streaming(); if e['scene'] == 'live'; unheard]
+                   └─ screen.show \{scene=?}  [loop 1 back to *1, cut here: NO GUARD]
+
+    Most runs of each handler:
+      unbounded  on_scene()      show.py:5   can fire more than once
+      unbounded  keep_in_sync()  show.py:10  can fire more than once
+
+    Loops:
+      loop 1: NO GUARD
+        screen.show → keep_in_sync() → scene.changed  show.py:11
+        scene.changed → on_scene() → screen.show  show.py:8
+
+    Unheard events:
+      sound.chime: announced at show.py:7, but nothing subscribes
+      sound.horn: announced at show.py:7, but nothing subscribes
+
+    """
+
+  expect_report(["scene.changed", "show.py"], script, stdout)
+}
+
+test "a loop has no guard if each row and the else go round it" with scenarios {
+  script = """
+    from rig import bus, obs
+    SOUNDS = \{"brb": "sound.chime", "live": "sound.horn"}
+    @bus.on("deck")
+    def press(e):
+        if e["key"] in SOUNDS:
+            bus.emit(SOUNDS[e["key"]])
+        else:
+            bus.emit("sound.buzz")
+    @bus.on("sound.*")
+    def echo(e):
+        bus.emit("deck", key=obs.last_key())
+    """
+
+  stdout = """
+    deck
+    └─ press()  show.py:4
+       ├─ sound.chime  [if e['key'] in SOUNDS; if e['key'] == 'brb'; *2]
+       │  └─ echo()  show.py:10
+       │     └─ deck \{key=?}  [*1]
+       │        └─ press()  show.py:4
+       │           ├─ sound.chime  [if e['key'] in SOUNDS; if e['key'] == 'brb'; loop 1 back to *2, cut here: NO GUARD]
+       │           ├─ sound.horn  [if e['key'] in SOUNDS; if e['key'] == 'live'; loop 1 back to *3, cut here: NO GUARD]
+       │           └─ sound.buzz  [unless e['key'] in SOUNDS; loop 1 back to *4, cut here: NO GUARD]
+       ├─ sound.horn  [if e['key'] in SOUNDS; if e['key'] == 'live'; *3]
+       │  └─ echo()  show.py:10
+       │     └─ deck \{key=?}  [loop 1 back to *1, cut here: NO GUARD]
+       └─ sound.buzz  [unless e['key'] in SOUNDS; *4]
+          └─ echo()  show.py:10
+             └─ deck \{key=?}  [loop 1 back to *1, cut here: NO GUARD]
+
+    Most runs of each handler:
+      unbounded  press()  show.py:4   can fire more than once
+      unbounded  echo()   show.py:10  can fire more than once
+
+    Loops:
+      loop 1: NO GUARD
+        sound.chime → echo() → deck  show.py:11
+        sound.horn → echo() → deck  show.py:11
+        sound.buzz → echo() → deck  show.py:11
+        deck → press() → sound.chime  show.py:6  [if e['key'] in SOUNDS; if e['key'] == 'brb']
+        deck → press() → sound.horn  show.py:6  [if e['key'] in SOUNDS; if e['key'] == 'live']
+        deck → press() → sound.buzz  show.py:8  [unless e['key'] in SOUNDS]
+
+    Unheard events: none
+
+    """
+
+  expect_report(["deck", "show.py"], script, stdout)
+}
