@@ -12,7 +12,8 @@ EVENTS = ["go", "scene", "mic", "screen"]
 KEYS = [1, 2, "a", "b"]
 STORM_DEPTH = len(EVENTS) * len(KEYS) + 1
 
-# Ways to set `a` and `b` from the table T, each with what's done if the key is missing.
+# Ways to set `a` and `b` from the table T, each with what's done if the key is missing. The rest of
+# the handler follows, and is also at any $body.
 LOOKUPS = [
     (["a, b = T[$key]"], "raise KeyError"),
     (["k = $key", "row = T[k]", "a = row[0]", "b = row[-1]"], "raise KeyError"),
@@ -22,6 +23,10 @@ LOOKUPS = [
     (["row = T.get($key)", "if row is None: return", "a, b = row"], "return"),
     (["if not (row := T.get($key)): return", "a, b = row"], "return"),
     (["if $key not in T: return", "a, b = T[$key]"], "return"),
+    (
+        ["if $key in T:", "  a, b = T[$key]", "$body", "  return", "a, b = $default"],
+        "a, b = $default",
+    ),
 ]
 HELPERS = [
     "def find(table, key): return table[key]",
@@ -81,9 +86,9 @@ class Writer:
         self.both(f"T{number} = {table}", f"@bus.on({event!r})", f"def handler{number}(e):")
         if "find" in lookup[0]:  # Its call is work, so the handler runs whatever the key.
             self.both("  " + body.pop(0))
-        for line in indented(lookup):
-            line = line.replace("T", f"T{number}").replace("$key", key)
-            self.with_tables.append(line.replace("$default", default))
+        for line in lookup:
+            line = line.replace("T", f"T{number}").replace("$key", key).replace("$default", default)
+            self.with_tables += indented(indented(body) if line == "$body" else [line])
         self.with_tables += indented(body)
 
         for at, (each, row) in enumerate(table.items()):
