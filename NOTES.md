@@ -1,8 +1,7 @@
 # Notes
 
 ## Open questions
-- Should a table that's handed to a library, as in `rig.load(BUTTONS)`, still be trusted? It is, since the scripts don't change it. If the library does, a handler may be missing with no warning.
-- Should a key such as `int(e["key"])` show every row? It's neither a constant nor a field, so the lookup isn't read, and is reported if it gives a name or a function.
+- Should a check hide the rows that it rules out? Under `if key in SOUNDS`, a larger table's other rows and the default of a `get` are still shown and counted, as they would be if they were written out. So one that leads out of a loop makes it `guarded`. Such a row is only left out if its statement goes on to look the key up in a table that lacks it, and then what it announces first isn't counted either.
 
 ## Rules that must always hold
 1. A handler that could act on my event is never missing from its cascade.
@@ -12,7 +11,8 @@
 5. A loop that nothing can stop, and whose tests are all of the kinds that README.md lists, is reported as having no guard.
 6. My scripts are only read. They're never run or changed.
 7. If an announcement or a subscription can't be read, the report says so. A name that's built from fields is only reported if the cascade reaches it with a part unknown.
-8. A table gives the same counts, loop labels and unheard events as its rows written out with `if` and `elif`.
+8. A table gives the same counts, loop labels and unheard events as its rows written out with `if` and `elif`, also where I check the key first.
+9. A lookup that can fail is still a guard.
 
 ## Other rules
 - Calls are recognized by their names, such as `emit` and `on`, and options add more. All the scripts are taken to share one bus, which hands each handler just what was announced.
@@ -51,6 +51,8 @@
 - A row is a constant, one of the scripts' functions, a lambda or a tuple of those. True, False and None are constants there. Any other row, such as a list, a library's function or a tuple that holds one, is unknown. It's reported if a lookup could use it as a name or call it, whatever the cascade.
 - A constant that isn't text, such as the None from `get`, is only reported as a name if the cascade reaches it.
 - A known key picks its row alone. If it's missing, `TABLE[key]` ends there as `raise` would, and `get` gives its default.
+- A lookup can't fail, and is no guard, where `in` or `not in` has found the same key in that table, or in one whose keys it all has. `==` and `in` a list count too. The test itself may still be a guard.
+- The same key is the same field, unchanged, through the same text methods. `e.get("key")` is the same as `e["key"]` unless its default could pass the test. Two defaults that can't be read are taken to be equal.
 - If the key isn't known, every row is shown in the table's order with one note, and a default comes last. One lookup takes one row, so the largest counts, however often the row is used. Separate lookups add up, as separate `if`s do, but one key picks the same row of every table that's used among its rows.
 - Any test around a lookup keeps its own note, even `key in TABLE`. What only some rows get to says which, as in `if e['key'] in BUTTONS`. What's announced between two announcing uses of a row is shown for each row.
 - After 40,000 combinations of rows for different keys in one handler, the inner lookups aren't read.

@@ -1059,3 +1059,74 @@ test "a name isn't reported in code that no row gets to" {
   expect noted("log()\nif T[e.k] != 'z': return\nname = T.get(e.j)\nif on: name = 'c'\nemit(name)")
     == []
 }
+
+// S's keys are all in L, and ONE's in S.
+const checked_tables = """
+  S = \{1: 'a', 2: 'b'}
+  L = \{3: 'c', 1: 'a', 2: 'b'}
+  ONE = \{1: 'a'}
+  """
+
+// Returns the verdict on a loop that goes round, with a new key, if this body lets it.
+fn verdict_after(body: Str) -> Verdict? {
+  lines = body.lines().map(line => "  {line}").join("\n")
+  verdict("play(e)\nemit('go', k=pick())", "{checked_tables}\ndef play(e):\n{lines}\n@on('go')")
+}
+
+test "a checked lookup is no guard, whichever table its statement reads first" {
+  use = each(
+    "emit(L[e.k], to=S[e.k])",
+    "row = L[e.k]\n  emit(row, to=S[e.k])",
+    "if L[e.k] != 'a': emit(S[e.k])",
+    "emit(ONE.get(e.k) or \{2: 'b'}.get(e.k) or S[e.k])",
+  )
+  expect verdict_after("if e.k in S:\n  {use}") == :endless
+  expect verdict_after("if e.k in L:\n  {use}") == :guarded
+}
+
+test "a key is checked by an equality, a list, a match, or two tests together" {
+  check = each(
+    "if e.k == 1:",
+    "if e.k in (2, True):",
+    "match e.k:\n  case 1 | 2:",
+    "if e.k in L and e.k in [1, 2, 4]:",
+  )
+  expect verdict_after("{check} emit(S[e.k])") == :endless
+  expect verdict_after("if e.k {each("!= 1", "in (1, 3)", "< 3")}: emit(S[e.k])") == :guarded
+}
+
+test "a check only counts for the same field, unchanged, whose default can't pass it" {
+  expect verdict_after("if e.get('k') in S: emit(S[e['k']])") == :endless
+  expect verdict_after("if e['k'] in S: emit(S[e.get('k')])") == :endless
+  expect verdict_after("if e.get('k') in S and L[e['k']] != 'a': emit(S[e['k']])") == :endless
+  expect verdict_after("k = e.get('k', pick())\nif k in S: emit(S[k])") == :endless
+  expect verdict_after("if e.get('k', {each("1", "pick()")}) in S: emit(S[e.get('k')])") == :guarded
+  expect verdict_after("if e.k in S:\n  e['k'] = e['j']\n  emit(S[e.k])") == :guarded
+  expect verdict_after("k = e.k\nif k in S:\n  k = k.upper()\n  emit(S[k])") == :guarded
+}
+
+test "a check doesn't reach code that can run without it" {
+  body = each(
+    "try: assert e.k in S\nexcept AssertionError: emit(S[e.k])",
+    "try:\n  if e.k not in S: return\nfinally: emit(S[e.k])",
+    "while e.k not in S and busy(): log()\nemit(S[e.k])",
+    "def need(k): assert k in S\nneed(e.k)\nemit(S[e.k])",
+  )
+  expect verdict_after(body) == :guarded
+}
+
+test "a checked get doesn't give a None that's used as a name, a row or a function" {
+  above = "T = \{1: 'go'}\nP = \{1: ('go', 0)}\nF = \{1: lambda: emit('go', k=pick())}\n@on('go')"
+  use = each("emit(T.get(e.k), k=pick())", "emit(P.get(e.k)[0], k=pick())", "F.get(e.k)()")
+  expect verdict("if e.k in T: {use}\nelse: emit('go', k=pick())", above) == :endless
+}
+
+test "a check leaves each row its own note, even one that it rules out" {
+  above = "{checked_tables}\n@on('go')"
+  expect noted("if e.k in ONE: emit(ONE[e.k])", above) == ["a if e.k in ONE if e.k == 1"]
+  expect noted("if e.k in ONE: emit(S.get(e.k, 'c'))", above) == [
+    "a if e.k in ONE if e.k == 1",
+    "b if e.k in ONE if e.k == 2",
+    "c if e.k in ONE if e.k not in S",
+  ]
+}

@@ -3,7 +3,7 @@ from dataclasses import dataclass
 
 from stet import Announcement, Condition, Conversion, Field, Step, Warning
 
-from . import contents, event_names, names, verbs
+from . import contents, event_names, names, rows, verbs
 from .event_names import NAMES
 from .symbols import (
     UNKNOWN, Choice, Function, Instance, Items, Known, Named, is_row, known, text_of,
@@ -80,6 +80,7 @@ def announce(trace, node, arguments):
         return UNKNOWN
     if is_row(event) and text_of(event) is None and trace.is_handler:
         # A test may rule it out, as it usually does the None that `get` gives.
+        rows.note_failure(trace)
         write_announcement(trace, node, event_names.UNREAD, arguments)
     else:
         write(event_names.piece(trace, event))

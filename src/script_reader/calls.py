@@ -7,14 +7,14 @@ from dataclasses import dataclass, field, replace
 from stet import Base, Condition, Field
 
 from . import (
-    bus, callbacks, conditions, contents, expressions, helpers, names, namesakes, statements,
-    tables, texts,
+    bus, callbacks, conditions, contents, expressions, helpers, names, namesakes, rows,
+    statements, tables, texts,
 )
 from .event_names import NAMES
 from .flows import holders_of, items_of
 from .program import Scope
 from .symbols import (
-    UNKNOWN, Function, Instance, Items, Known, Named, Range, is_row, known, text_of,
+    NOTHING, UNKNOWN, Function, Instance, Items, Known, Named, Range, is_row, known, text_of,
 )
 from .syntax import MUTATORS, last_name
 
@@ -59,6 +59,8 @@ def evaluate_call(trace, node):
     if last_name(node.func) in conditions.AFFIX_TESTS and len(arguments.positional) == 1:
         comparison = conditions.AFFIX_TESTS[last_name(node.func)]
         return conditions.compared_to_any(trace, owner, comparison, arguments.positional[0])
+    if callee is NOTHING:
+        rows.note_failure(trace)
     if trace.is_handler and is_computed(trace, node.func, owner, callee):
         trace.warn(node, "can't tell which function is called here")
     if callee == Named(last_name(node.func)) and has_known_class(trace, node.func, owner):

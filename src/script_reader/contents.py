@@ -188,6 +188,8 @@ def call_method(trace, dictionary, method, arguments):
         case "get", [key] if not arguments.keywords and not arguments.spreads:
             return read_key(trace, dictionary, text_of(key), known(None))
         case "get", [key, fallback]:
+            if not isinstance(fallback, Known):
+                trace.unread_defaults.add(text_of(key))
             return read_key(trace, dictionary, text_of(key), fallback)
         case "copy", [] if not arguments.keywords:
             return Dictionary(trace, EMPTY.updated(entries))

@@ -2,8 +2,9 @@
 
 A lookup's ways are its table's keys, and MISSING.
 """
-from dataclasses import dataclass, field
+from dataclasses import dataclass, field, replace
 
+from . import checks
 from .contents import Entries, either
 from .symbols import NOTHING, Choice, is_row, leaves_of
 
@@ -13,9 +14,13 @@ class Route:
     is_void: bool = False  # A row rules this code out. It's still written, to list its events.
     ways: dict = field(default_factory=dict)  # By lookup, those that can lead here, if it's known.
     spent: frozenset = frozenset()  # The lookups whose ways have differed in what gets announced.
+    found: dict = field(default_factory=dict)  # What its tests have found. See checks.py.
 
     def ways_of(self, lookup):
         return self.ways.get(lookup) or frozenset(lookup.all_ways())
+
+    def finding(self, found):
+        return replace(self, found=checks.both(self.found, found)) if found else self
 
 
 def meet(first_route, first, second_route, second):
@@ -23,6 +28,8 @@ def meet(first_route, first, second_route, second):
     route, parting = first_route, None
     if first_route.ways is not second_route.ways or first_route.spent != second_route.spent:
         route, parting = joined(first_route, second_route)
+    if first_route.found is not second_route.found:
+        route = replace(route, found=checks.either(first_route.found, second_route.found))
     values = first | second
     for key, symbol in first.items():
         if symbol is values[key]:
@@ -48,7 +55,7 @@ def joined(first, second):
                 parting = lookup
         if mine is not theirs and first.ways_of(lookup) != second.ways_of(lookup):
             parted.add(lookup)
-    return Route(first.is_void, ways, first.spent | second.spent | parted), parting
+    return replace(first, ways=ways, spent=first.spent | second.spent | parted), parting
 
 
 def spread(symbol, lookup, route):

@@ -5,9 +5,9 @@ A variable that the ways leave different holds a Choice, so that other statement
 """
 from dataclasses import dataclass, replace
 
-from stet import Comparison, Condition, Role
+from stet import Comparison, Condition, Role, Step
 
-from . import conditions, routes
+from . import checks, conditions, routes
 from .symbols import MISSING, NOTHING, Choice, is_row
 from .syntax import source_of
 
@@ -57,9 +57,13 @@ class Unpicked(Exception):
         self.is_late = is_late  # An earlier statement has to be written again too.
 
 
+def picks_of(trace, key):
+    return [(lookup, way) for lookup, way in trace.picks if lookup.key == key]
+
+
 def open_ways(trace, lookup):
     """Returns the ways that the lookup may take here. One key has one value in every table."""
-    picks = [(other, way) for other, way in trace.picks if other.key == lookup.key]
+    picks = picks_of(trace, lookup.key)
     for _, way in picks:
         if way is not MISSING:
             return [way if way in lookup.table.rows else MISSING]
@@ -130,10 +134,11 @@ def write_again(trace, need, starts, write_from):
 def write_each_way(trace, lookup, write):
     ways, before = open_ways(trace, lookup), trace.checkpoint()
     outer, done, does_matter = trace.picks, [], False
+    forks, closed = {}, set()
     trace.nested_ways += len(ways) if outer else 0
     try:
         for way in ways:
-            trace.picks = (*outer, (lookup, way))
+            trace.picks, forks[way] = (*outer, (lookup, way)), len(trace.steps)
             others = trace.branch(lookup.condition(way), lookup.note([way]), Role.row)
             if way is ways[-1]:  # No other way is left, so this only gives it its note.
                 trace.land(others)
@@ -144,10 +149,18 @@ def write_each_way(trace, lookup, write):
             goes_on = trace.is_live and not trace.route.is_void
             exits = [each for each in trace.exits[exit_count:] if not each.route.is_void]
             does_matter |= bool(trace.announcements(start) or goes_on and exits)
+            has_failed = (lookup, way) in trace.failed_picks
+            if has_failed and is_ruled_out(trace, before.route.found, lookup.key):
+                closed.add(way)
+            note_found(trace, lookup, way, exits)
             done += trace.leave()
             trace.land(others)
     finally:
         trace.picks = outer
+    if len(closed) == len(ways):
+        trace.failed_picks.update(picks_of(trace, lookup.key)[-1:])
+    elif closed:
+        close_ways(trace, forks, closed)
     trace.land(done)
 
     # Each `if` would be counted by itself, though one lookup takes one row.
@@ -156,6 +169,41 @@ def write_each_way(trace, lookup, write):
     spent = trace.route.spent - {lookup} | before.route.spent | ({lookup} if does_matter else set())
     trace.route = replace(trace.route, spent=spent)
 
-    left = trace.route.ways_of(lookup)
-    if 1 < len(left) < len(ways):
+    left = trace.route.ways_of(lookup) - closed
+    if 1 < len(left) < len(ways) - len(closed):
         trace.land(trace.branch(Condition.truthy(lookup.key), lookup.note(left), Role.rows_left))
+
+
+def note_found(trace, lookup, way, exits):
+    """An `in` that's settled by the way leaves no test behind, but has found its key even so."""
+    if (lookup, way) in trace.tested_picks and way is not MISSING:
+        for each in [trace, *exits]:
+            each.route = each.route.finding({lookup.key: frozenset([way])})
+
+
+def note_failure(trace, key=None):
+    """Blames the innermost pick of a missing key. With no key, a `get`'s None has been used."""
+    picks = picks_of(trace, key) if key else [pick for pick in trace.picks if pick[1] is MISSING]
+    if not trace.route.is_void:
+        trace.failed_picks.update(picks[-1:])
+
+
+def is_ruled_out(trace, found, key):
+    """Whether the findings leave the key no value, on the ways that are being written."""
+    values = checks.values_of(trace, found, key)
+    if values is None:
+        return False
+    for lookup, way in picks_of(trace, key):
+        values = values.difference(lookup.table.rows) if way is MISSING else values & {way}
+    return not values
+
+
+def close_ways(trace, forks, closed):
+    """Skips the ways that would fail if a test hadn't ruled them out, so that they're no guard.
+
+    `forks` has the position of each way's branch. The last way that's left becomes the `else`.
+    """
+    for at in map(forks.get, closed):
+        trace.steps[at] = Step.jump(trace.steps[at]._0.otherwise)
+    last = max(at for way, at in forks.items() if way not in closed)
+    trace.steps[last] = Step.branch(trace.steps[last]._0._replace(otherwise=last + 1))

@@ -79,7 +79,7 @@ def subscript(trace, node, owner, key):
     lookup = lookup_of(trace, owner, key, node.value, node.slice)
     way = way_of(trace, lookup, key)
     if way is MISSING:
-        return fail(trace, node)
+        return fail(trace, node, lookup.key)
     return row_at(trace, lookup, way) or contents.read_key(trace, owner, text_of(key))
 
 
@@ -109,7 +109,14 @@ def has_key(trace, owner, key):
     if not (lookup := lookup_of(trace, owner, key)):
         return None
     ways = [way_of(trace, lookup, key)] if isinstance(key, Known) else rows.open_ways(trace, lookup)
-    return conditions.settled(ways[0] is not MISSING) if len(ways) == 1 else lookup.finds_a_row()
+    if len(ways) == 1:
+        trace.tested_picks.update(rows.picks_of(trace, lookup.key))
+        return conditions.settled(ways[0] is not MISSING)
+
+    # As in `e.get("a") in T and T[e["a"]]`, the pick may have read the field in another way.
+    found = {lookup.key: frozenset(lookup.table.rows)}
+    is_missing = any(rows.is_ruled_out(trace, found, each.key) for each, _ in trace.picks)
+    return conditions.NEVER if is_missing else lookup.finds_a_row()
 
 
 def index(trace, node, row, key):
@@ -136,6 +143,7 @@ def unpack(trace, node, row):
     return [*symbols[:star], Items(symbols[star:end], is_row=True), *symbols[end:]]
 
 
-def fail(trace, node):
+def fail(trace, node, key=None):
+    rows.note_failure(trace, key)
     trace.abort(f"{source_of(node)} can be read")
     return NOTHING

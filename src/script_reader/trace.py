@@ -4,7 +4,7 @@ from dataclasses import dataclass, replace
 
 from stet import Branch, Condition, Role, Step, Warning
 
-from . import rows
+from . import checks, rows
 from .conditions import ALWAYS, NEVER, OPAQUE
 from .contents import Dictionary, either
 from .routes import Route, meet
@@ -61,6 +61,9 @@ class Trace:
         self.route = Route()
         self.picks = ()  # Each lookup whose ways are being written, and the current one of those.
         self.nested_ways = 0  # How many have been written inside another lookup's.
+        self.failed_picks = set()  # The picks on which a key has turned out to be missing.
+        self.tested_picks = set()  # Those that have settled an `in`.
+        self.unread_defaults = set()  # The fields that `get` has read with an unknown default.
         self.early_work = None  # The step for a statement's work, until some of that is done.
         self.exits = []  # Each return, raise, break and continue that hasn't landed.
         self.received = None  # In a handler, the Dictionary of its event's contents.
@@ -107,7 +110,9 @@ class Trace:
         if self.recursive_calls is not None and condition != Condition.has_items:
             condition = OPAQUE  # One call of a helper stands for all, so it can't be ruled out.
         self.add(Step.branch(Branch(condition, text, None, role)))
-        failed = Exit(len(self.steps) - 1, dict(self.values), self.route)
+        holds, fails = checks.found_by(condition) if role == Role.test else ({}, {})
+        failed = Exit(len(self.steps) - 1, dict(self.values), self.route.finding(fails))
+        self.route = self.route.finding(holds)
         if condition is ALWAYS:
             failed.route = replace(self.route, is_void=True)
         elif condition is NEVER:
