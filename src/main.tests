@@ -1029,3 +1029,138 @@ test "a loop has no guard if each row and the else go round it" with scenarios {
 
   expect_report(["deck", "show.py"], script, stdout)
 }
+
+test "a lookup that can fail is a guard, and what follows it says so" with scenarios {
+  script = """
+    from rig import bus, obs
+    SOUNDS = \{"brb": "sound.chime", "live": "sound.horn"}
+    @bus.on("scene.changed")
+    def on_scene(e):
+        bus.emit(SOUNDS[e["scene"]])
+        bus.emit("screen.show", scene=e["scene"])
+    @bus.on("screen.show")
+    def keep_in_sync(e):
+        bus.emit("scene.changed", scene=obs.current_scene())
+    """
+
+  stdout = """
+    scene.changed
+    └─ on_scene()  show.py:4
+       ├─ sound.chime  [if e['scene'] == 'brb'; unheard]
+       ├─ sound.horn  [if e['scene'] == 'live'; unheard]
+       └─ screen.show \{scene=?}  [if e['scene'] in SOUNDS; *1]
+          └─ keep_in_sync()  show.py:8
+             └─ scene.changed \{scene=?}
+                └─ on_scene()  show.py:4
+                   ├─ sound.chime  [if e['scene'] == 'brb'; unheard]
+                   ├─ sound.horn  [if e['scene'] == 'live'; unheard]
+                   └─ screen.show \{scene=?}  [if e['scene'] in SOUNDS; loop 1 back to *1, cut here: guarded]
+
+    Most runs of each handler:
+      unbounded  on_scene()      show.py:4  can fire more than once
+      unbounded  keep_in_sync()  show.py:8  can fire more than once
+
+    Loops:
+      loop 1: guarded
+        screen.show → keep_in_sync() → scene.changed  show.py:9
+        scene.changed → on_scene() → screen.show  show.py:6  [if e['scene'] in SOUNDS]
+
+    Unheard events:
+      sound.chime: announced at show.py:5, but nothing subscribes
+      sound.horn: announced at show.py:5, but nothing subscribes
+
+    """
+
+  expect_report(["scene.changed", "show.py"], script, stdout)
+}
+
+test "a check of another key leaves the lookup as a guard, which is shown" with scenarios {
+  script = """
+    from rig import bus, obs
+    SOUNDS = \{"brb": "sound.chime", "live": "sound.horn"}
+    @bus.on("scene.changed")
+    def on_scene(e):
+        if e["scene"].lower() in SOUNDS:
+            bus.emit(SOUNDS[e["scene"]])
+        bus.emit("screen.show", scene=e["scene"])
+    @bus.on("screen.show")
+    def keep_in_sync(e):
+        bus.emit("scene.changed", scene=obs.current_scene())
+    """
+
+  stdout = """
+    scene.changed
+    └─ on_scene()  show.py:4
+       ├─ sound.chime  [if e['scene'].lower() in SOUNDS; if e['scene'] == 'brb'; unheard]
+       ├─ sound.horn  [if e['scene'].lower() in SOUNDS; if e['scene'] == 'live'; unheard]
+       └─ screen.show \{scene=?}  [if e['scene'] in SOUNDS; *1]
+          └─ keep_in_sync()  show.py:9
+             └─ scene.changed \{scene=?}
+                └─ on_scene()  show.py:4
+                   ├─ sound.chime  [if e['scene'].lower() in SOUNDS; if e['scene'] == 'brb'; unheard]
+                   ├─ sound.horn  [if e['scene'].lower() in SOUNDS; if e['scene'] == 'live'; unheard]
+                   └─ screen.show \{scene=?}  [if e['scene'] in SOUNDS; loop 1 back to *1, cut here: guarded]
+
+    Most runs of each handler:
+      unbounded  on_scene()      show.py:4  can fire more than once
+      unbounded  keep_in_sync()  show.py:9  can fire more than once
+
+    Loops:
+      loop 1: guarded
+        screen.show → keep_in_sync() → scene.changed  show.py:10
+        scene.changed → on_scene() → screen.show  show.py:7  [if e['scene'] in SOUNDS]
+
+    Unheard events:
+      sound.chime: announced at show.py:6, but nothing subscribes
+      sound.horn: announced at show.py:6, but nothing subscribes
+
+    """
+
+  expect_report(["scene.changed", "show.py"], script, stdout)
+}
+
+test "a check of a larger table leaves the lookup as a guard, which is shown" with scenarios {
+  script = """
+    from rig import bus, obs
+    SOUNDS = \{"brb": "sound.chime", "live": "sound.horn"}
+    VOLUMES = \{"brb": 3, "live": 8, "end": 1}
+    @bus.on("scene.changed")
+    def on_scene(e):
+        if e["scene"] in VOLUMES:
+            bus.emit(SOUNDS[e["scene"]])
+        bus.emit("screen.show", scene=e["scene"])
+    @bus.on("screen.show")
+    def keep_in_sync(e):
+        bus.emit("scene.changed", scene=obs.current_scene())
+    """
+
+  stdout = """
+    scene.changed
+    └─ on_scene()  show.py:5
+       ├─ sound.chime  [if e['scene'] in VOLUMES; if e['scene'] == 'brb'; unheard]
+       ├─ sound.horn  [if e['scene'] in VOLUMES; if e['scene'] == 'live'; unheard]
+       └─ screen.show \{scene=?}  [if e['scene'] in SOUNDS; *1]
+          └─ keep_in_sync()  show.py:10
+             └─ scene.changed \{scene=?}
+                └─ on_scene()  show.py:5
+                   ├─ sound.chime  [if e['scene'] in VOLUMES; if e['scene'] == 'brb'; unheard]
+                   ├─ sound.horn  [if e['scene'] in VOLUMES; if e['scene'] == 'live'; unheard]
+                   └─ screen.show \{scene=?}  [if e['scene'] in SOUNDS; loop 1 back to *1, cut here: guarded]
+
+    Most runs of each handler:
+      unbounded  on_scene()      show.py:5   can fire more than once
+      unbounded  keep_in_sync()  show.py:10  can fire more than once
+
+    Loops:
+      loop 1: guarded
+        screen.show → keep_in_sync() → scene.changed  show.py:11
+        scene.changed → on_scene() → screen.show  show.py:8  [if e['scene'] in SOUNDS]
+
+    Unheard events:
+      sound.chime: announced at show.py:7, but nothing subscribes
+      sound.horn: announced at show.py:7, but nothing subscribes
+
+    """
+
+  expect_report(["scene.changed", "show.py"], script, stdout)
+}
