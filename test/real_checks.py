@@ -1,11 +1,13 @@
 #!/usr/bin/env python3
-"""Checks that a lookup guards a loop exactly if some real run of its handler fails there.
+"""Checks that a lookup guards a loop, and is shown, exactly if some real run fails there.
 
 A generated handler tests some keys and looks some up, in the same table or in others, and then goes
 round the loop. Nothing but a missing key can stop it. It's run on every kind of key and coin.
 """
 import random
+import re
 from itertools import product
+from traceback import walk_tb
 from types import SimpleNamespace
 
 from harness import Report, try_seeds
@@ -44,6 +46,8 @@ SHAPES = [
     "if $key in $table: log()\nelse: $use",
     "if coin():\n  if $key not in $table: return\n$use",
     "if coin(): $use",
+    "if coin(): return $use",
+    "try: $use\nexcept KeyError: log()",
 ]
 USES = [
     "bus.emit($table[$key])",
@@ -86,10 +90,10 @@ def write_script(rng, contents):
     return "\n".join(lines)
 
 
-def failing_contents(script):
-    """Returns the contents with which some run doesn't find its key in a table."""
+def failures_of(script):
+    """Returns the variables at each place where some run doesn't find its key in a table."""
     bus = SimpleNamespace(on=lambda *_: lambda handler: handler, emit=lambda *_, **fields: None)
-    names, failing = {"bus": bus, "log": lambda: None}, []
+    names, failures = {"bus": bus, "log": lambda: None}, []
     exec(script, names)
     for contents, coins in product(CONTENTS, product([False, True], repeat=4)):
         names["coin"] = iter([*coins, *[True] * 4]).__next__
@@ -97,19 +101,35 @@ def failing_contents(script):
             names["press"](contents)
         except KeyError as error:
             if error.args != ("k",):  # That's the field, and no table.
-                failing.append(contents)
-    return failing
+                *_, (frame, _) = walk_tb(error.__traceback__)
+                failures.append(names | frame.f_locals)
+    return failures
+
+
+def is_false(test, variables):
+    try:
+        return not eval(test, variables)
+    except (NameError, KeyError):  # It's about another place.
+        return False
 
 
 def check(seed):
     rng = random.Random(seed)
     contents, label_if_it_fails = rng.choice(list(RETURNS.items()))
     script = write_script(rng, contents)
-    report, failing = Report({"show.py": script}, "go"), failing_contents(script)
-    expected = label_if_it_fails if failing else "NO GUARD"
+    report, failures = Report({"show.py": script}, "go"), failures_of(script)
+    expected = label_if_it_fails if failures else "NO GUARD"
     with report.explaining(seed):
         assert not report.has_warnings
-        assert report.labels == {expected}, f"it fails for {failing[:1]}, so it's {expected}"
+        assert report.labels == {expected}, f"{len(failures)} runs fail, so it's {expected}"
+
+        # These are the loop's lines for what follows the lookups, in the tree and under "Loops".
+        for line in report.find(r".*[─→] back\b(.*)"):
+            tests = re.findall(r"(?:\[|; )if (.*?)(?=; |\]$)", line)
+            assert bool(tests) == bool(failures), f"{len(failures)} runs fail, but it says: {line}"
+            if expected == "guarded":
+                for variables in failures:
+                    assert any(is_false(test, variables) for test in tests), f"it only says: {line}"
     return [expected]
 
 
