@@ -12,7 +12,7 @@
 6. My scripts are only read. They're never run or changed.
 7. If an announcement or a subscription can't be read, the report says so. A name that's built from fields is only reported if the cascade reaches it with a part unknown.
 8. A table gives the same counts, loop labels and unheard events as its rows written out with `if` and `elif`, also where I check the key first.
-9. A lookup that can fail is still a guard.
+9. A lookup that can fail is still a guard, and the report shows it.
 
 ## Other rules
 - Calls are recognized by their names, such as `emit` and `on`, and options add more. All the scripts are taken to share one bus, which hands each handler just what was announced.
@@ -54,7 +54,8 @@
 - A lookup can't fail, and is no guard, where `in` or `not in` has found the same key in that table, or in one whose keys it all has. `==` and `in` a list count too. The test itself may still be a guard.
 - The same key is the same field, unchanged, through the same text methods. `e.get("key")` is the same as `e["key"]` unless its default could pass the test. Two defaults that can't be read are taken to be equal.
 - If the key isn't known, every row is shown in the table's order with one note, and a default comes last. One lookup takes one row, so the largest counts, however often the row is used. Separate lookups add up, as separate `if`s do, but one key picks the same row of every table that's used among its rows.
-- Any test around a lookup keeps its own note, even `key in TABLE`. What only some rows get to says which, as in `if e['key'] in BUTTONS`. What's announced between two announcing uses of a row is shown for each row.
+- Any test around a lookup keeps its own note, even `key in TABLE`. What only some rows get to says which, as in `if e['key'] in BUTTONS`, even if the lookup is inside an `if`, a loop or a helper that announces. A lookup that can't fail gives no such note. A later lookup's row only has that note beside its own if it's part of a `guarded` loop, and doesn't give the value of the same key.
+- What's announced between two announcing uses of a row is shown for each row.
 - After 40,000 combinations of rows for different keys in one handler, the inner lookups aren't read.
 - Each row's event counts as announced at the announcing call, unless the key is a constant that picks another, or a test of the row keeps it from that call.
 

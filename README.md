@@ -65,7 +65,7 @@ It follows constants, imports, helpers, methods, properties, callbacks and `with
 
 A known key picks its row of a table. If the key isn't known, every row is shown with a note such as `if e['key'] == 2`. A built name is followed if all of its parts are known, and is otherwise listed at the end, if the cascade reaches it.
 
-A lookup that can fail, such as `SOUNDS[e["scene"]]`, is a guard. It's none where `in` or `not in` has already found the same key in that table, or in one whose keys it all has. Tables have these limits:
+A lookup that can fail, such as `SOUNDS[e["scene"]]`, is a guard, and what follows it has the note `if e['scene'] in SOUNDS`. It's no guard where `in` or `not in` has already found the same key in that table, or in one whose keys it all has. Tables have these limits:
 - **If some other kind of test rules out a missing key, the lookup may still be taken for a guard.** `key in SOUNDS.keys()` is one, and so are an earlier `if SOUNDS.get(key)` and a flag that's set under an `if`.
 - A row or a default that a check rules out is still shown and counted, and is taken for a guard if it leads out of the loop.
 - **A table that's handed to a library, as in `rig.load(BUTTONS)`, is still trusted.** If the library changes it, a handler may be missing with no warning.
@@ -93,13 +93,13 @@ The Python in src/script_reader turns each handler into a list of steps, and the
 | What | Against |
 |-|-|
 | Reading Python, and warning of what can't be read | Generated scripts that are run on a real bus. test/real_bus.py varies the control flow, and test/real_shapes.py the classes, imports, parameters, filters, `once`, decorators, `with` blocks and callbacks. The other test/real_*.py scripts combine listed ways to change a constant or a dictionary, set an attribute in `__init__`, make a tree of objects, pass arguments, test them, subscribe, name a helper and reach a function. Other ways to write a script have only examples, or no test, and may be misread with no warning. |
-| Tables, which the reader writes out as steps | test/real_tables.py compares generated ones with their rows written out with `if` and `elif`, and with real runs. test/real_lookups.py runs handlers that mix several lookups, and checks that no count is too low. test/real_checks.py runs handlers that check their keys, and wants a guard exactly if some run fails. test/real_table_changes.py combines listed ways to change a table. |
+| Tables, which the reader writes out as steps | test/real_tables.py compares generated ones with their rows written out with `if` and `elif`, and with real runs. test/real_lookups.py runs handlers that mix several lookups, and checks that no count is too low. test/real_checks.py runs handlers that check their keys, and wants a lookup to be a guard, and to be shown, exactly if some run fails there. test/real_table_changes.py combines listed ways to change a table. |
 | Reading patterns and built names, and the digits that a number gives | Generated scripts on a real bus, in test/real_patterns.py, and examples |
 | Unheard events, and which starting events are accepted | The same runs, and examples |
 | Comparing values, judging their truth and what `lower()`, `upper()` and `strip()` give, which the proofs take as given | Python's own answers, in test/comparisons.py and test/real_texts.py |
 | That no count is too high | A plain model, and those real runs whose conditions are all known |
 | Finding the loops, and cutting each in the tree | Plain models, on generated cascades |
 | `NO GUARD once it starts` or `guarded` | Trying every way to stop generated loops, in test/real_loops.py. It checks each script's worst label, and its conditions never contradict each other. Ones that do can be given the worse label. test/real_texts.py runs listed loops that test a field, or pass it on, through text methods. One that its own method ends can get the worse label too, unless the test that ends it is `==`, `!=` or `in` a list. |
-| Printing, that equal contents are expanded once, and that the report ends | All of the above, examples, and the large cascades of test/large.py |
+| Printing, that a `guarded` loop shows a condition, that equal contents are expanded once, and that the report ends | All of the above, examples, and the large cascades of test/large.py |
 
 **Checked at run time.** The program can only read the paths on its command line, and its Python has no access to your files or the network. A handler's steps from the reader have to jump forward.

@@ -1164,3 +1164,22 @@ test "a check of a larger table leaves the lookup as a guard, which is shown" wi
 
   expect_report(["scene.changed", "show.py"], script, stdout)
 }
+
+test "a row on a guarded loop also shows an earlier lookup that can fail" with scenarios {
+  script = """
+    SOUNDS = \{"brb": "chime", "live": "horn"}
+    SCREENS = \{1: "go"}
+    @bus.on("go")
+    def press(e):
+        if obs.is_live(): obs.play(SOUNDS[e["scene"]])
+        bus.emit(SCREENS.get(e["screen"], "go"), obs.state())
+    """
+
+  with_tool(() => {
+    write_file("show.py", script)
+    report = run_command("go show.py").stdout
+    notes = "[if e['scene'] in SOUNDS; if e['screen'] {each("== 1", "not in SCREENS")}"
+    expect report.contains("{notes}; loop 1 back to *1, cut here: guarded]")
+    expect report.contains("go → press() → go  show.py:6  {notes}]")
+  })
+}

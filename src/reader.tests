@@ -1130,3 +1130,46 @@ test "a check leaves each row its own note, even one that it rules out" {
     "c if e.k in ONE if e.k not in S",
   ]
 }
+
+test "a variable that's set and used under the same check is no guard" {
+  expect verdict_after("if e.k in S: name = S[e.k]\nif e.k in S: emit(name)") == :endless
+}
+
+test "what follows a lookup that can fail says so, wherever the lookup is" {
+  above = "{checked_tables}\n@on('go')"
+  lookup = each(
+    "if on: emit(S[e.k])",
+    "if on: log()\nelif S[e.k] == 'z': log()",
+    "for side in sides: emit(S[e.k])",
+    "try: emit(S[e.k])\nexcept KeyError: return",
+    "def play(): return emit(S[e.k])\nplay()",
+  )
+  expect noted("{lookup}\nemit('end')", above).last() is some(line)
+    and line.starts_with("end if e.k in S")
+  expect noted("on and emit(S[e.k])\nemit('end')", above).last() == "end unless on if e.k in S"
+  expect noted("if on: emit(ONE[e.k])\nemit('end')", above).last() == "end if e.k == 1"
+  expect noted("if on and L.get(e.k) == 'c': return\nemit('end')", above).last()
+    == "end unless on and L.get(e.k) == 'c'"
+  expect noted("if on:\n  if L.get(e.k) == 'c': return\nemit('end')", above).last()
+    == "end if e.k not in [3]"
+}
+
+test "a lookup that can't fail, or can't keep the handler from going on, gives no note" {
+  above = "{checked_tables}\n@on('go')"
+  lookup = each(
+    "if e.k in ONE: emit(S[e.k])",
+    "if e.k in S: emit(L[e.k], to=S[e.k])",
+    "if False: emit(S[e.k])",
+    "if on: emit(S.get(e.k, 'c'))",
+    "try: emit(S[e.k])\nexcept KeyError: log()",
+    "if on: Timer(1, lambda: emit(S[e.k]))",
+  )
+  expect noted("{lookup}\nemit('end')", above).last() == "end"
+  expect noted("if on:\n  emit(S[e.k])\n  return\nemit('end')", above).last() == "end unless on"
+}
+
+test "a checked table of one row has its note on the row's uses alone" {
+  use = each("emit(ONE[e.k])", "name = ONE[e.k]\nemit(name)")
+  expect noted("assert e.k in ONE\n{use}\nemit('end')", "{checked_tables}\n@on('go')")
+    == ["a if e.k in ONE if e.k == 1", "end if e.k in ONE"]
+}

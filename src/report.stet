@@ -82,7 +82,7 @@ fn links_of(cascade: Cascade, cycle: Loop) -> Set<Text> {
         add_line(
           edit line,
           "  {route}  {link.announcement.place}",
-          tree.circumstances(cascade, run, link),
+          tree.circumstances(cascade, run, link, cycle.verdict),
         )
         lines.add(line)
       }

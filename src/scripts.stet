@@ -20,11 +20,51 @@ pub data Announcement {
   place: Place,
 }
 
+// One way through a lookup in a table.
+pub data Way {
+  row: Size?,                 // Its number in the table, or none if the key is missing.
+  at: Size,                   // The step that picks it.
+  failures: List<Size> = [],  // The steps on it where the key may turn out to be missing.
+}
+
+// A lookup as it's written out. Its texts are in the script's words.
+pub data Split {
+  key: Text,
+  table_name: Text,
+  keys: List<Text>,
+  ways: List<Way>,
+  end: Size,  // The first step after its ways.
+}
+
+// Says that the key takes one of these ways.
+pub fn Split.note(self, ways: [Way]) -> Text {
+  rows = ways.filter_map(way => way.row)
+  if rows.size == ways.size {
+    if rows is [only] { return "{@key} == {@keys[only]}" }
+    return "{@key} in {@listed(rows)}"
+  }
+
+  taken = Set.of(rows)
+  var others = List<Size>()
+  for row in 0..@keys.size {
+    if not taken.has(row) { others.push(row) }
+  }
+
+  "{@key} not in {@listed(others)}"
+}
+
+fn Split.listed(self, rows: [Size]) -> Text {
+  if rows.size == @keys.size { return @table_name }
+  "[{rows.map(row => copy @keys[row]).join(", ")}]"
+}
+
 // A lookup in a table is written as an `if` and its `elif`s, but it isn't worded like them.
 pub type Role =
   | test
-  | row        // It picks a row or the default, which needs no word about the rows before it.
-  | rows_left  // It only says which rows get past a lookup, to what no one row leads to.
+
+  // It picks a row or the default, which needs no word about the rows before it. The first of a
+  // lookup's ways lists them all.
+  | row(Split?)
 
 // Goes on to the next step if the condition holds, and to step `otherwise` if it doesn't.
 pub data Branch {

@@ -2,7 +2,7 @@
 // announcements refer to that place, which also cuts every loop.
 import printf
 import ./cascades { Cascade, Link, Node, Run }
-import ./loops { Loop }
+import ./loops { Loop, Verdict }
 
 // An announcement's place in the cascade: its node, its subscription and its step.
 type Origin = (Int, Int, Int)
@@ -58,7 +58,7 @@ fn Tree.draw_links(self, edit drawing: Text, node: Int, run: Run, indent: Str) {
   links = @cascade.links(run)
   for at, link in links {
     is_expanded = @expanded_at.get(link.target) == (node, run.subscription, link.at)
-    var notes = circumstances(@cascade, run, link)
+    var notes = circumstances(@cascade, run, link, @verdict_on(node, link.target))
     notes += if is_expanded {
       @notes_on_expansion(link.target)
     } else {
@@ -92,12 +92,23 @@ fn Tree.notes_on_repeat(self, from: Int, to: Int) -> List<Text> {
   ["same as *{@references[to]}"]
 }
 
-// Says when an announcement is made, and how often.
-pub fn circumstances(cascade: Cascade, run: Run, link: Link) -> List<Text> {
+// Returns none unless the announcement stays in a loop.
+fn Tree.verdict_on(self, from: Int, to: Int) -> Verdict? {
+  number = try @loop_of.get(from)
+  if @loop_of.get(to) == number { @loops[number].verdict } else { none }
+}
+
+// Says when an announcement is made, and how often. The verdict is on the loop that it's part of.
+pub fn circumstances(
+  cascade: Cascade,
+  run: Run,
+  link: Link,
+  verdict: Verdict? = none,
+) -> List<Text> {
   // Each round of a loop that's written out tests the same words again.
   var tests = Set<Text>()
-  for need in cascade.needs(run, link.at) {
-    tests.add("{if need.outcome { "if" } else { "unless" }} {need.branch.source}")
+  for need in cascade.needs(run, link.at, wants_guards: verdict == :guarded) {
+    tests.add("{if need.outcome { "if" } else { "unless" }} {need.test}")
   }
 
   var notes = tests.keys()

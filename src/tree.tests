@@ -1,7 +1,7 @@
 import graph
 import ./contents { Contents }
 import ./samples { Event, Sketches, emit, if_busy, lookup, on, set_off_by, text }
-import ./scripts { Subscription }
+import ./scripts { Split, Subscription, Way }
 
 fn drawn(take subscriptions: List<Subscription>) -> Text {
   cascade = cascades.expand(subscriptions, "go", Contents {})
@@ -38,18 +38,19 @@ test "each loop is cut and labeled" {
 }
 
 test "a row has one note, and what follows the rows only says which ones get that far" {
+  ways: List<Way> = [Way { row: 0, at: 0 }, Way { row: 1, at: 3 }, Way { row: none, at: 6 }]
+  split = Split { key: "k", table_name: "T", keys: ["1", "2"], ways, end: 8 }
   steps = [
-    lookup(:row, "k == 1", 3),
+    lookup(:row(split), "k == 1", 3),
     emit("a"),
     :jump(8),
-    lookup(:row, "k == 2", 6),
+    lookup(:row(none), "k == 2", 6),
     emit("b"),
     :jump(8),
-    lookup(:row, "k not in T", 7),
-    :jump(12),
-    lookup(:rows_left, "k in T", 9),
+    lookup(:row(none), "k not in T", 7),
+    :jump(11),
     emit("c"),
-    lookup(:row, "j == 1", 11),
+    lookup(:row(none), "j == 1", 10),
     emit("d"),
   ]
   expect drawn([on("go", "f", steps)]) == """

@@ -5,7 +5,7 @@ A variable that the ways leave different holds a Choice, so that other statement
 """
 from dataclasses import dataclass, replace
 
-from stet import Comparison, Condition, Role, Step
+from stet import Comparison, Condition, Role, Split, Step, Way
 
 from . import checks, conditions, routes
 from .symbols import MISSING, NOTHING, Choice, is_row
@@ -35,20 +35,11 @@ class Lookup:
     def finds_a_row(self):
         return conditions.combined(Condition.either, [*map(self.condition, self.table.rows)])
 
-    def note(self, ways):
-        """Says that the key is one of these, in the script's words."""
-        key, rows = source_of(self.key_node), self.table.rows
-        if len(ways) == 1 and MISSING not in ways:
-            return f"{key} == {self.table.word(*ways)}"
-        others = [way for way in rows if way not in ways]
-        if MISSING in ways:
-            excluded = self.listed(others) if len(others) < len(rows) else None
-            return f"{key} not in {excluded or source_of(self.table_node)}"
-        wanted = [way for way in rows if way in ways]
-        return f"{key} in {self.listed(wanted) if others else source_of(self.table_node)}"
-
-    def listed(self, ways):
-        return f"[{', '.join(map(self.table.word, ways))}]"
+    def note(self, way):
+        """Says that the key takes this way, in the script's words."""
+        if way is MISSING:
+            return f"{source_of(self.key_node)} not in {source_of(self.table_node)}"
+        return f"{source_of(self.key_node)} == {self.table.word(way)}"
 
 
 class Unpicked(Exception):
@@ -89,11 +80,15 @@ def can_split(trace):
 def picked(trace, symbol):
     """Returns what a variable or a dictionary holds on the way that's being written."""
     while isinstance(symbol, Choice):
+        is_lone = len(symbol.by_way) == 1 and not picks_of(trace, symbol.lookup.key)
+        if is_lone and can_split(trace):
+            raise Unpicked(symbol.lookup)
         way = way_of(trace, symbol.lookup)
         if way is UNREAD:
             return NOTHING if trace.route.is_void else routes.blurred(symbol)
         if way not in symbol.by_way:  # It was never set on this way.
-            trace.abort(symbol.lookup.note(symbol.by_way))
+            note_failure(trace, symbol.lookup.key)
+            trace.abort(f"not {symbol.lookup.note(way)}")
             return NOTHING
         symbol = symbol.by_way[way]
     return symbol
@@ -134,12 +129,12 @@ def write_again(trace, need, starts, write_from):
 def write_each_way(trace, lookup, write):
     ways, before = open_ways(trace, lookup), trace.checkpoint()
     outer, done, does_matter = trace.picks, [], False
-    forks, closed = {}, set()
+    numbers, written, closed = {way: at for at, way in enumerate(lookup.table.rows)}, [], []
     trace.nested_ways += len(ways) if outer else 0
     try:
         for way in ways:
-            trace.picks, forks[way] = (*outer, (lookup, way)), len(trace.steps)
-            others = trace.branch(lookup.condition(way), lookup.note([way]), Role.row)
+            trace.picks = (*outer, (lookup, way))
+            others = trace.branch(lookup.condition(way), lookup.note(way), Role.row(None))
             if way is ways[-1]:  # No other way is left, so this only gives it its note.
                 trace.land(others)
                 others = []
@@ -151,27 +146,29 @@ def write_each_way(trace, lookup, write):
             does_matter |= bool(trace.announcements(start) or goes_on and exits)
             has_failed = (lookup, way) in trace.failed_picks
             if has_failed and is_ruled_out(trace, before.route.found, lookup.key):
-                closed.add(way)
+                closed.append(start - 1)
+            else:
+                failures = [each.at for each in exits if has_failed and trace.is_abort(each)]
+                written.append(Way(numbers.get(way), start - 1, failures))
             note_found(trace, lookup, way, exits)
             done += trace.leave()
             trace.land(others)
     finally:
         trace.picks = outer
-    if len(closed) == len(ways):
+    if written:
+        close_ways(trace, closed, written[-1].at)
+        list_ways(trace, lookup, written)
+    else:  # The way around this lookup is the one that's ruled out.
         trace.failed_picks.update(picks_of(trace, lookup.key)[-1:])
-    elif closed:
-        close_ways(trace, forks, closed)
     trace.land(done)
+    if closed and len(written) == 1:
+        keep_lone_row(trace, lookup, before)
 
     # Each `if` would be counted by itself, though one lookup takes one row.
     if does_matter and lookup in before.route.spent and can_split(trace):
         raise Unpicked(lookup, is_late=True)
     spent = trace.route.spent - {lookup} | before.route.spent | ({lookup} if does_matter else set())
     trace.route = replace(trace.route, spent=spent)
-
-    left = trace.route.ways_of(lookup) - closed
-    if 1 < len(left) < len(ways) - len(closed):
-        trace.land(trace.branch(Condition.truthy(lookup.key), lookup.note(left), Role.rows_left))
 
 
 def note_found(trace, lookup, way, exits):
@@ -198,12 +195,26 @@ def is_ruled_out(trace, found, key):
     return not values
 
 
-def close_ways(trace, forks, closed):
+def close_ways(trace, closed, last):
     """Skips the ways that would fail if a test hadn't ruled them out, so that they're no guard.
 
-    `forks` has the position of each way's branch. The last way that's left becomes the `else`.
+    Each way is given by the position of its branch. The last that's left becomes the `else`.
     """
-    for at in map(forks.get, closed):
+    for at in closed:
         trace.steps[at] = Step.jump(trace.steps[at]._0.otherwise)
-    last = max(at for way, at in forks.items() if way not in closed)
-    trace.steps[last] = Step.branch(trace.steps[last]._0._replace(otherwise=last + 1))
+    trace.change_branch(last, otherwise=last + 1)
+
+
+def keep_lone_row(trace, lookup, before):
+    """A row's uses have its note, even if a check has left no other row to tell it from."""
+    for key in set(trace.writes[before.writes:]):
+        if is_row(trace.values.get(key)):
+            by_way = dict.fromkeys(trace.route.ways_of(lookup), trace.values[key])
+            trace.values[key] = Choice(lookup, by_way)
+
+
+def list_ways(trace, lookup, ways):
+    """Lets the report say which of the ways get to a later step."""
+    key, table = source_of(lookup.key_node), source_of(lookup.table_node)
+    split = Split(key, table, [*map(lookup.table.word, lookup.table.rows)], ways, len(trace.steps))
+    trace.change_branch(ways[0].at, role=Role.row(split))

@@ -126,6 +126,12 @@ class Trace:
         self.steps += put_off
         self.early_work = None
 
+    def change_branch(self, at, **changes):
+        self.steps[at] = Step.branch(self.steps[at]._0._replace(**changes))
+
+    def is_abort(self, exit):
+        return exit.kind is ast.Raise and isinstance(self.steps[exit.at], Step.branch)
+
     def leave(self, kind=None):
         """Jumps away from here, and returns the exits."""
         if not self.is_live:
