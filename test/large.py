@@ -110,6 +110,16 @@ def test_tables(count=200):
     assert "loop 1: NO GUARD\n" in report([("e0", "press", in_a_row), *handlers], tables)
 
 
+def test_checks(count=200):
+    """A loop goes through ten lookups, whose tables have all or only half of the checked keys."""
+    tables = f"ALL = { {n: 'b' for n in range(count)} }\n"
+    tables += f"HALF = { {n: 'b' for n in range(0, count, 2)} }\n"
+    for checked, label in [("HALF", "NO GUARD"), ("ALL", "guarded")]:
+        lines = [f"if e['key'] in {checked}: emit(ALL[e['key']], HALF[e['key']])"] * 10
+        text = report([("e0", "press", [*lines, "emit('e0', key=pick())"])], tables)
+        assert f"loop 1: {label}\n" in text and ("198]]\n" in text) == (label == "guarded")
+
+
 def test_many_keys(count=20):
     """Lookups of ten different keys in one announcement have too many combinations to write."""
     lines = ["emit('e1', " + ", ".join(f"T[e['k{t}']]" for t in range(10)) + ")"]
@@ -136,5 +146,6 @@ if __name__ == "__main__":
     test_doubling_helpers()
     test_literals()
     test_tables()
+    test_checks()
     test_many_keys()
     test_patterns()
