@@ -1173,3 +1173,10 @@ test "a checked table of one row has its note on the row's uses alone" {
   expect noted("assert e.k in ONE\n{use}\nemit('end')", "{checked_tables}\n@on('go')")
     == ["a if e.k in ONE if e.k == 1", "end if e.k in ONE"]
 }
+
+test "a helper that's given two tables reads each of them" {
+  helpers = "def has(table, key): return key in table\ndef find(table, key): return table[key]"
+  others = "A = \{'brb': 'light'}\nB = \{'brb': 'mic', 3: 'mic'}\n{helpers}"
+  expect mutes("emit(find(A, 'brb')); emit(find(B, 'brb'))", others) == "1"
+  expect mutes("if has(A, e.volume): return\nif has(B, e.volume): emit('mic')", others) == "1"
+}
