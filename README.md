@@ -93,7 +93,7 @@ The Python in src/script_reader turns each handler into a list of steps, and the
 | What | Against |
 |-|-|
 | Reading Python, and warning of what can't be read | Generated scripts that are run on a real bus. test/real_bus.py varies the control flow, and test/real_shapes.py the classes, imports, parameters, filters, `once`, decorators, `with` blocks and callbacks. The other test/real_*.py scripts combine listed ways to change a constant or a dictionary, set an attribute in `__init__`, make a tree of objects, pass arguments, test them, subscribe, name a helper and reach a function. Other ways to write a script have only examples, or no test, and may be misread with no warning. |
-| Tables, which the reader writes out as steps | test/real_tables.py compares generated ones with their rows written out with `if` and `elif`, and with real runs. test/real_lookups.py runs handlers that mix several lookups, and checks that no count is too low. test/real_checks.py runs handlers that check their keys, and wants a lookup to be a guard, and to be shown, exactly if some run fails there. test/real_table_changes.py combines listed ways to change a table. |
+| Tables, which the reader writes out as steps | test/real_tables.py compares generated ones with their rows written out with `if` and `elif`, and with real runs. test/real_lookups.py runs handlers that mix several lookups, and checks that no count is too low. test/real_checks.py runs handlers that check their keys, and wants a lookup to be a guard, and to be shown, exactly if some run fails there. test/real_table_changes.py combines listed ways to change a table, and test/real_repeats.py ways to hand two to one helper. |
 | Reading patterns and built names, and the digits that a number gives | Generated scripts on a real bus, in test/real_patterns.py, and examples |
 | Unheard events, and which starting events are accepted | The same runs, and examples |
 | Comparing values, judging their truth and what `lower()`, `upper()` and `strip()` give, which the proofs take as given | Python's own answers, in test/comparisons.py and test/real_texts.py |

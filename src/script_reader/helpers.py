@@ -1,7 +1,7 @@
 """Writes out the steps of the scripts' own functions, in place of the calls to them."""
 import ast
 
-from stet import Step, Warning
+from stet import Base, Step, Warning
 
 from . import blocks, contents, decorators, inits, rows, statements
 from .symbols import UNKNOWN, Function, Generator, Instance, Items, Named, known
@@ -76,8 +76,10 @@ def quiet_key(trace, function, arguments):
     """Identifies a call, so that helpers that call each other don't take exponential time."""
 
     def state(symbol):
-        is_dictionary = isinstance(symbol, contents.Dictionary)
-        return contents.entries_of(trace, symbol) if is_dictionary else symbol
+        if not isinstance(symbol, contents.Dictionary):
+            return symbol
+        entries = contents.entries_of(trace, symbol)
+        return entries, symbol.table if entries.base == Base.unreadable else None
 
     symbols = arguments.symbols() + arguments.spreads
     where = trace.picks, trace.route.is_void
