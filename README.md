@@ -67,7 +67,7 @@ A known key picks its row of a table. If the key isn't known, every row is shown
 
 A lookup that can fail, such as `SOUNDS[e["scene"]]`, is a guard, and what follows it has the note `if e['scene'] in SOUNDS`. It's no guard where `in` or `not in` has already found the same key in that table, or in one whose keys it all has. Tables have these limits:
 - **If some other kind of test rules out a missing key, the lookup may still be taken for a guard.** `key in SOUNDS.keys()` is one, and so are an earlier `if SOUNDS.get(key)` and a flag that's set under an `if`.
-- A row or a default that a check rules out is still shown and counted, and is taken for a guard if it leads out of the loop.
+- A row or a default that a check rules out is still shown and counted, and is taken for a guard if it leads out of the loop. It's only left out if the same statement would fail on it.
 - **A table that's handed to a library, as in `rig.load(BUTTONS)`, is still trusted.** If the library changes it, a handler may be missing with no warning.
 - A key such as `int(e["key"])` isn't looked up, since it's neither a constant nor a field. The lookup is reported if it gives a name or a function.
 
