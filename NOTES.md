@@ -1,7 +1,8 @@
 # Notes
 
 ## Open questions
-- Should a check hide the rows that it rules out? Under `if key in SOUNDS`, a larger table's other rows and the default of a `get` are still shown and counted, as they would be if they were written out. So one that leads out of a loop makes it `guarded`. Such a row is only left out if its statement goes on to look the key up in a table that lacks it, and then what it announces first isn't counted either.
+- How far should a loop that works out its own field be followed? One such as `emit("tick", n=e["n"] + 1)` has new contents on every round, so knowing them all would break rule 4. For now that field stays `?`, as do those of a countdown from over about 3,000. See "Worked-out fields".
+- Should a test of such a `?` still be taken for a guard? It is, as before, so `if e["n"] > 0: emit("tick", n=e["n"] + 1)` is `guarded` though it never stops. That falls short of rule 5.
 
 ## Rules that must always hold
 1. A handler that could act on my event is never missing from its cascade.
@@ -13,6 +14,7 @@
 7. If an announcement or a subscription can't be read, the report says so. A name that's built from fields is only reported if the cascade reaches it with a part unknown.
 8. A table gives the same counts, loop labels and unheard events as its rows written out with `if` and `elif`, also where I check the key first.
 9. A lookup that can fail is still a guard, and the report shows it.
+10. A field that's shown as known has the value that my script would really give it, apart from the limits that README.md gives for f-strings. A handler whose condition contradicts it is left out.
 
 ## Other rules
 - Calls are recognized by their names, such as `emit` and `on`, and options add more. All the scripts are taken to share one bus, which hands each handler just what was announced.
@@ -64,7 +66,14 @@
 - A name with any other kind of part, such as a call, or with over 100 parts, is reported whatever the cascade.
 - A built name is listed as unheard if it's reached and nothing subscribes to it.
 - `"a" if test else "b"` is read like an `if` where it names an event.
-- Text that's built from a field to fill another field isn't known.
+
+### Worked-out fields
+- A field may be text that's built as a name is, on the same terms and with the same limits, or whole numbers that are added and subtracted. `+=` and `-=` count too, and a sum may be part of an f-string. 3.0 is a whole number.
+- Anything else is `?`, with no warning: a part that isn't known, another operator, a fraction, True or False, a plain Enum's member, text plus a number, `a if test else b`, over 100 parts, or a result on the way of 2^53 or more in size.
+- A sum isn't worked out inside a condition, a table's key or an event's name, and nor is text from a field inside the first two.
+- A lone `data=` or `payload=` that's worked out is known as that field, but there may be others.
+- A field that's worked out and isn't known counts as changed on each round of a loop, so a test of it is a guard.
+- If worked-out fields take so many values that they'd add about 20,000 events to the tree, or a route of about 3,000, the ones that add most are `?` wherever that announcement is made. Long texts get there sooner. Those that are worked out from their own earlier values go first, and the rest stay known.
 
 ### Patterns
 - In a subscribed name, `*` stands for any run of characters or none, and the pattern has to fit the whole name. Nothing else is special, and nor is `*` in an announced name.
