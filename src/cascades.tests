@@ -1,3 +1,4 @@
+import ./formulas { Formula }
 import ./payloads { Payload }
 import ./samples { emit, if_scene, on, text }
 
@@ -37,7 +38,11 @@ test "the order of an event's fields doesn't give it another node" {
 }
 
 fn announce_fields(names: [Str]) -> Step {
-  payload = Payload { base: :empty, fields: Map.of(names, name => ("{name}", text(name))) }
+  payload = Payload {
+    base: :empty,
+    fields: Map.of(names, name => ("{name}", Formula.term(text(name)))),
+  }
+
   :announce(Announcement { event: :fixed("next"), payload, times: 1, place: samples.somewhere() })
 }
 

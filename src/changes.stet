@@ -37,11 +37,11 @@ pub fn Changes.after(self, cascade: Cascade, from: Int, payload: Payload, to: In
 
   next.fields.retain(name => not payload.fields.has(name))
   next.applied.retain(each => not payload.fields.has(each.field))
-  for name, term in payload.fields {
-    if @affects(term, known) {
-      next.fields.push(name)
-    } else {
-      next.applied.append(@applied_to(term, known, name))
+  for name, formula in payload.fields {
+    match formula {
+      :term(term) if @affects(term, known) => next.fields.push(name)
+      :term(term) => next.applied.append(@applied_to(term, known, name))
+      else => if formula.work_out(known) is none { next.fields.push(name) }
     }
   }
 

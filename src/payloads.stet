@@ -1,5 +1,6 @@
 // How an announcement builds its event's contents from the ones that its handler received.
-import ./contents { Contents, Term, first_position }
+import ./contents { Contents, first_position }
+import ./formulas { Formula }
 import ./values { Value }
 
 // What a payload starts from, before its own fields are set.
@@ -9,7 +10,7 @@ pub type Base =
   | received
   | parameter(Text)  // The handler's only parameter, which is all of the contents or one field.
 
-pub data Payload { base: Base, fields: Map<Text, Term> = Map() }
+pub data Payload { base: Base, fields: Map<Text, Formula> = Map() }
 
 // Whether the announcement could really have the fields `sent`, when its handler got `actual`.
 // `known` only says whether a lone parameter is named for a field, which is how it's read.
@@ -21,10 +22,10 @@ pub spec fn Payload.could_send(
 ) -> Bool {
   every name: Text {
     match (@fields.get(name), @base) {
-      (some(term), _) => if sent.get(name) is some(value) {
-        term.could_be(actual, value)
+      (some(formula), _) => if sent.get(name) is some(value) {
+        formula.could_be(actual, value)
       } else {
-        term is :opaque
+        formula is :term(:opaque)
       }
       (none, :empty) => not sent.has(name)
       (none, :unreadable) => true
@@ -53,16 +54,16 @@ pub fn Payload.build(self, received: Contents) -> Contents {
 
   var built = @base.build(received)
   spec inherited = built
-  for name, term in @fields {
+  for name, formula in @fields {
     invariant every each: Text {
       if @fields.has(each) and not _rest.has(each) {
-        identical(built.fields.get(each), some(received.value_of(@fields[each])))
+        identical(built.fields.get(each), some(@fields[each].value_in(received)))
       } else {
         identical(built.fields.get(each), inherited.fields.get(each))
       }
     }
 
-    built.fields[name] = received.value_of(term)
+    built.fields[name] = formula.work_out(received)
   }
 
   proof gives_only_truths(self, received, built)
@@ -85,7 +86,7 @@ pub spec fn Payload.gives(self, received: Contents, built: Contents) -> Bool {
 
 // What the new event lists under this name, if anything.
 spec fn Payload.field_sent(self, received: Contents, name: Text) -> Value?? {
-  if @fields.get(name) is some(term) { return some(received.value_of(term)) }
+  if @fields.get(name) is some(formula) { return some(formula.value_in(received)) }
   match @base {
     :empty | :unreadable => none
     :parameter(field) if received.fields.has(field) => if name == first_position {
@@ -110,7 +111,7 @@ fn Base.build(self, received: Contents) -> Contents {
 }
 
 pub fn Payload.looks_beyond(self, known: Contents) -> Bool {
-  @base is :received | :parameter(_) or @fields.any((_, term) => term.looks_beyond(known))
+  @base is :received | :parameter(_) or @fields.any((_, formula) => formula.looks_beyond(known))
 }
 
 pub proof fn gives_only_truths(payload: Payload, received: Contents, built: Contents) {
@@ -122,5 +123,11 @@ pub proof fn gives_only_truths(payload: Payload, received: Contents, built: Cont
         built.describes(sent)
       }
     }
+  }
+
+  prove every _, formula in payload.fields {
+    every actual: Map<Text, Value> { formula.is_true_to(received, actual) }
+  } by {
+    formulas.a_known_value_is_the_real_one(formula, received, actual)
   }
 }

@@ -3,8 +3,8 @@ import ./contents { Field }
 fn brb() -> Contents { Contents { fields: Map.of_pairs([("scene", :text("brb"))]) } }
 
 test "a payload's own fields replace the ones that it passes on" {
-  fields: Map<Text, Term> =
-    Map.of_pairs([("scene", :opaque), ("was", :field(Field { name: "scene" }))])
+  fields: Map<Text, Formula> =
+    Map.of_pairs([("scene", :term(:opaque)), ("was", :term(:field(Field { name: "scene" })))])
   expect Payload { base: :received, fields }.build(brb())
     == Contents { fields: Map.of_pairs([("scene", none), ("was", :text("brb"))]) }
 }

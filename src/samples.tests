@@ -12,7 +12,7 @@ pub fn on(event: Str, name: Str, take steps: List<Step>) -> Subscription {
 // Announces the event with the contents that were received, and with a new scene if there's one.
 pub fn emit(event: Str, take scene: Term? = none, times: Times? = 1) -> Step {
   var payload = Payload { base: :received }
-  if scene is some(term) { payload.fields["scene"] = term }
+  if scene is some(term) { payload.fields["scene"] = :term(term) }
   :announce(Announcement { event: :fixed(event), payload, times, place: somewhere() })
 }
 

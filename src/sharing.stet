@@ -3,6 +3,7 @@ import ./conditions { Condition }
 import ./contents { Contents }
 import ./event_names { Name }
 import ./flow
+import ./formulas { Formula }
 import ./listeners { Listeners, is_looked_beyond }
 import ./payloads { Payload }
 import ./scripts { Subscription }
@@ -135,6 +136,28 @@ proof fn built_alike(payload: Payload, a: Contents, b: Contents) {
 
   claim if a.is_complete == b.is_complete or not payload.looks_beyond(a) {
     is_built_alike(payload, a, b)
+  }
+
+  prove every _, formula in payload.fields { is_worked_out_alike(formula, a, b) } by {
+    worked_out_alike(formula, a, b)
+  }
+}
+
+spec fn is_worked_out_alike(formula: Formula, a: Contents, b: Contents) -> Bool {
+  if a.is_complete == b.is_complete or not formula.looks_beyond(a) {
+    identical(formula.value_in(a), formula.value_in(b))
+  }
+}
+
+proof fn worked_out_alike(formula: Formula, a: Contents, b: Contents) {
+  require have_same_fields(a, b)
+
+  claim is_worked_out_alike(formula, a, b)
+
+  if formula is :formatted(inner) | :converted(inner, _) { worked_out_alike(inner, a, b) }
+  if formula is :combined(left, _, right) {
+    worked_out_alike(left, a, b)
+    worked_out_alike(right, a, b)
   }
 }
 

@@ -2,7 +2,7 @@
 import ast
 from dataclasses import dataclass
 
-from stet import Base, Conversion, Field, Payload, Step, Term, Value
+from stet import Base, Conversion, Field, Formula, Payload, Step, Term, Value
 
 from .flows import items_of
 from .program import CONTENTS_KEYWORDS
@@ -213,7 +213,8 @@ def gather(trace, dictionaries, arguments):
 
 
 def payload_of(trace, entries):
-    return Payload(entries.base, {key: term_of(trace, symbol) for key, symbol in entries.pairs})
+    fields = {key: Formula.term(term_of(trace, symbol)) for key, symbol in entries.pairs}
+    return Payload(entries.base, fields)
 
 
 def announced_entries(trace, arguments):
