@@ -101,6 +101,31 @@ spec fn is_run_for(
     and are_moves_for(subscriptions, nodes, known, subscription.steps, run.moves)
 }
 
+pub spec fn Cascade.starts_with(self, event: Str, known: Contents) -> Bool {
+  @nodes.first() is some(start)
+    and start.event == event
+    and stands_for(@subscriptions, event, start.contents, known)
+}
+
+// Whether the subscriptions that are followed are those that were found, except that a field that's
+// worked out may have become one that could hold anything.
+pub spec fn are_same_but_for_runaways(found: [Subscription], followed: [Subscription]) -> Bool {
+  followed.size == found.size and every number, each in found {
+    identical(Subscription { ..followed[number], steps: each.steps }, each)
+      and followed[number].steps.size == each.steps.size
+      and every at, step in each.steps { is_same_step(step, followed[number].steps[at]) }
+  }
+}
+
+spec fn is_same_step(found: Step, followed: Step) -> Bool {
+  if found is :announce(first) and followed is :announce(second) {
+    identical(Announcement { ..second, payload: first.payload }, first)
+      and second.payload.is_vaguer_than(first.payload)
+  } else {
+    identical(found, followed)
+  }
+}
+
 // Whether every node has been expanded as these rules say.
 pub spec fn Cascade.is_whole(self) -> Bool {
   every node in @nodes {
@@ -132,9 +157,7 @@ pub proof fn the_start_is_covered(
   sent: Map<Text, Value>,
   seen: Map<Text, Value>,
 ) {
-  require cascade.nodes.first() is some(start)
-    and start.event == event
-    and stands_for(cascade.subscriptions, event, start.contents, known)
+  require cascade.starts_with(event, known)
   require known.describes(sent), listeners.could_become(cascade.subscriptions, event, sent, seen)
 
   claim cascade.covers(0, event, seen)

@@ -2,8 +2,8 @@
 //
 // The result is a graph with one node for each event and set of known contents. Routes that meet
 // share a node, and a loop is a cycle. Contents only hold values from the scripts or the command
-// line, or what lower(), upper() and strip() make of those, so there are finitely many nodes. A
-// name may be built from those values, but never becomes one.
+// line, what lower(), upper() and strip() make of those, and as many worked-out ones as growth.stet
+// allows. So there are finitely many nodes. A name may be built from values, but never becomes one.
 part cascade_rules
 
 import graph
@@ -11,6 +11,7 @@ import ./conditions
 import ./contents { Contents }
 import ./event_names
 import ./flow
+import ./growth { Growth, Source }
 import ./listeners { Listeners, is_delivered_as }
 import ./payloads
 import ./scripts { Announcement, Branch, Place, Step, Steps, Subscription, Times, Way }
@@ -46,12 +47,46 @@ type Expansion { listeners: Listeners, nodes: List<Node> = [], numbers: Map<Node
       and key.is_for(@listeners.subscriptions, @nodes[number].event, @nodes[number].contents)
   }
 
+// If some worked-out fields run away, this starts again as if they couldn't be read.
 pub fn expand(subscriptions: [Subscription], event: Str, known: Contents) -> Cascade {
-  claim identical(result.subscriptions[..], subscriptions)
-  claim result.nodes.first() is some(start)
-    and start.event == event
-    and stands_for(subscriptions, event, start.contents, known)
-  claim result.is_whole()
+  claim are_same_but_for_runaways(subscriptions, result.subscriptions)
+  claim result.starts_with(event, known) and result.is_whole()
+
+  var followed = copy subscriptions
+  loop {
+    invariant are_same_but_for_runaways(subscriptions, followed)
+
+    var grown = Growth()
+    if try_to_expand(followed, event, known, edit grown) is some(cascade) { return cascade }
+    for source in grown.runaways() {
+      invariant are_same_but_for_runaways(subscriptions, followed)
+
+      give_up_on(edit followed, source)
+    }
+  }
+}
+
+fn give_up_on(edit subscriptions: List<Subscription>, source: Source) {
+  claim are_same_but_for_runaways(old subscriptions, subscriptions)
+
+  if edit subscriptions[source.subscription].steps[source.at] is :announce(announcement)
+      and announcement.payload.works_out(source.field) {
+    announcement.payload.fields[source.field] = :term(:opaque)
+  }
+}
+
+// Returns none if it grows too much.
+fn try_to_expand(
+  subscriptions: [Subscription],
+  event: Str,
+  known: Contents,
+  edit grown: Growth,
+) -> Cascade? {
+  claim if result is some(cascade) {
+    identical(cascade.subscriptions[..], subscriptions)
+      and cascade.starts_with(event, known)
+      and cascade.is_whole()
+  }
 
   var expansion = Expansion { listeners: Listeners(subscriptions) }
   var at = 0
@@ -74,6 +109,8 @@ pub fn expand(subscriptions: [Subscription], event: Str, known: Contents) -> Cas
       )
     }
 
+    grown.note(subscriptions, expansion.nodes, at)
+    if grown.is_too_much() { return none }
     at += 1
   }
 

@@ -67,7 +67,7 @@ fn Changes.applied_to(self, term: Term, known: Contents, field: Str) -> List<App
 // Returns the methods that would leave the term's value alone.
 fn Changes.methods_behind(self, term: Term, known: Contents) -> List<TextMethod> {
   field = term.source() else return []
-  name = if known.fields.has(field.name) { field.name } else { field.position else field.name }
+  name = field.name_in(known)
   var methods = @applied.filter(each => each.field == name).map(each => each.method)
   for method in term.methods() {
     if method is :lower | :upper { methods.retain(each => each is :strip) }

@@ -17,6 +17,11 @@ pub data Field {
   fallback: Value? = none,  // What the handler gets if the field is missing, if that's known.
 }
 
+// Returns the name that these contents would list it under.
+pub fn Field.name_in(self, known: Contents) -> Str {
+  if known.fields.has(@name) { @name } else { @position else @name }
+}
+
 // A field with some methods called on it, as in `e["text"].strip().lower()`.
 pub data Conversion {
   field: Field,

@@ -113,6 +113,19 @@ pub fn Formula.work_out(self, known: Contents) -> Value? {
   }
 }
 
+// Returns the names of the fields that it reads.
+pub fn Formula.inputs(self, known: Contents) -> List<Text> {
+  match self {
+    :term(term) | :operand(term, _) => if term.source() is some(field) {
+      [field.name_in(known)]
+    } else {
+      []
+    }
+    :formatted(inner) | :converted(inner, _) => inner.inputs(known)
+    :combined(left, _, right) => left.inputs(known) + right.inputs(known)
+  }
+}
+
 // Whether it could matter that the event has fields besides the known ones. A missing field can
 // only be worked with if it has a fallback.
 pub fn Formula.looks_beyond(self, known: Contents) -> Bool {

@@ -110,6 +110,16 @@ fn Base.build(self, received: Contents) -> Contents {
   }
 }
 
+pub fn Payload.works_out(self, name: Str) -> Bool {
+  @fields.get(name) is some(formula) and formula is not :term(_)
+}
+
+// Returns the names of the received fields that one of the new event's is made from.
+pub fn Payload.inputs_of(self, name: Str, received: Contents) -> List<Text> {
+  if @fields.get(name) is some(formula) { return formula.inputs(received) }
+  if @base is :parameter(field) and received.fields.has(field) { [field] } else { [name] }
+}
+
 pub fn Payload.looks_beyond(self, known: Contents) -> Bool {
   @base is :received | :parameter(_) or @fields.any((_, formula) => formula.looks_beyond(known))
 }
@@ -130,4 +140,25 @@ pub proof fn gives_only_truths(payload: Payload, received: Contents, built: Cont
   } by {
     formulas.a_known_value_is_the_real_one(formula, received, actual)
   }
+}
+
+// Whether it's the other payload, except that it may not tell what that works out.
+pub spec fn Payload.is_vaguer_than(self, other: Payload) -> Bool {
+  @base == other.base and every name: Text {
+    identical(@fields.get(name), other.fields.get(name))
+      or (other.works_out(name) and @fields.get(name) is some(:term(:opaque)))
+  }
+}
+
+// Giving up on a field never rules out an event that could really be announced.
+pub proof fn a_vaguer_payload_could_send_as_much(
+  vaguer: Payload,
+  payload: Payload,
+  known: Contents,
+  actual: Map<Text, Value>,
+  sent: Map<Text, Value>,
+) {
+  require vaguer.is_vaguer_than(payload), payload.could_send(known, actual, sent)
+
+  claim vaguer.could_send(known, actual, sent)
 }

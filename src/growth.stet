@@ -1,0 +1,140 @@
+// Tells when worked-out fields take too many values for a cascade to end, and which are to blame.
+//
+// A loop such as `emit("tick", n=e["n"] + 1)` has new contents on every round. It can't be told
+// from a long countdown without following it, so each is followed until it weighs too much.
+import graph
+import ./cascades { Node }
+import ./contents { Contents }
+import ./payloads { Payload }
+import ./scripts { Subscription }
+import ./values { Identity }
+
+// A node weighs this much, plus its depth and its worked-out texts, since the tree prints those.
+const node_weight = 200
+
+// This is enough that a text which a loop adds a few words to is stopped before it's too long.
+const byte_weight = 5
+
+// This is about 20,000 nodes side by side, or 3,000 in a row.
+const max_weight = 5_000_000
+
+// A field that the announcement at step `at` of a subscription works out.
+pub data Source { subscription: Size, at: Size, field: Text }
+
+type Tally {
+  source: Source,
+  values: Set<Identity> = Set(),
+  inputs: Set<Size> = Set(),  // The tallies of the sources whose values it has worked with.
+  weight: Int = 0,
+}
+
+// Where a value was last worked out. A source's first value only takes the place of a `?`, and it's
+// the extra ones that make a cascade grow.
+type Origin { tally: Size, is_extra: Bool }
+
+// The route by which a node was first reached, and the fields that were worked out on the way.
+type Trail { depth: Size = 0, origins: Map<Text, Origin> = Map() }
+
+pub type Growth {
+  trails: List<Trail> = [Trail {}],  // By node.
+  tallies: List<Tally> = [],
+  numbers: Map<Source, Size> = Map(),
+  weight: Int = 0,
+}
+
+pub fn Growth.new() -> Growth { Growth {} }
+
+pub fn Growth.is_too_much(self) -> Bool { @weight > max_weight }
+
+// Weighs the nodes that were added when node `from` was expanded.
+pub fn Growth.note(edit self, subscriptions: [Subscription], nodes: [Node], from: Size) {
+  for run in nodes[from].runs {
+    for at, step in subscriptions[run.subscription].steps {
+      if step is :announce(announcement)
+          and run.moves[at] is :announce(to, _)
+          and to == @trails.size {
+        passage = Passage {
+          subscription: run.subscription,
+          at,
+          payload: announcement.payload,
+          received: nodes[from].contents,
+          sent: nodes[to].contents,
+        }
+
+        trail = @trail_after(from, passage)
+        @weigh(trail, passage.sent)
+        @trails.push(trail)
+      }
+    }
+  }
+}
+
+// An announcement that has led to a new node.
+type Passage {
+  subscription: Size,
+  at: Size,
+  payload: read Payload,
+  received: read Contents,
+  sent: read Contents,
+}
+
+fn Growth.trail_after(edit self, from: Size, passage: Passage) -> Trail {
+  var trail = Trail { depth: @trails[from].depth + 1 }
+  for field, known in passage.sent.fields {
+    value = known else continue
+    names = passage.payload.inputs_of(field, passage.received)
+    inputs = names.filter_map(name => copy @trails[from].origins.get(name))
+    if passage.payload.works_out(field) {
+      source = Source { subscription: passage.subscription, at: passage.at, field }
+      trail.origins[field] = @count(source, value.identity(), inputs)
+    } else if inputs.first() is some(origin) {
+      trail.origins[field] = origin
+    }
+  }
+
+  trail
+}
+
+fn Growth.count(edit self, source: Source, value: Identity, inputs: [Origin]) -> Origin {
+  number = copy @numbers.get_or_insert(source, @tallies.size)
+  if number == @tallies.size { @tallies.push(Tally { source }) }
+  edit tally = @tallies[number]
+  tally.values.add(value)
+  for input in inputs { tally.inputs.add(input.tally) }
+  Origin { tally: number, is_extra: tally.values.size > 1 }
+}
+
+fn Growth.weigh(edit self, trail: Trail, contents: Contents) {
+  var weight = node_weight + trail.depth, blamed = Set<Size>()
+  for field, origin in trail.origins {
+    if contents.fields[field] is some(:text(text)) { weight += byte_weight * text.size }
+    if origin.is_extra { blamed.add(origin.tally) }
+  }
+
+  if not blamed.is_empty() { @weight += weight }
+  for number in blamed { @tallies[number].weight += weight }
+}
+
+// Returns the sources that add most. Those that feed on their own values go first, so that one
+// that only reads a counter isn't blamed for it.
+pub fn Growth.runaways(self) -> List<Source> {
+  inputs = graph.Graph.of(@tallies, (edges, tally) => {
+    for input in tally.inputs { edges.add(input) }
+  })
+
+  var suspects = List<read Tally>()
+  for number, cycle in inputs.cycles() {
+    if cycle is not none and @tallies[number].weight > 0 { suspects.push(@tallies[number]) }
+  }
+
+  if suspects.is_empty() {
+    for tally in @tallies { suspects.push(tally) }
+  }
+
+  // Taking those near the worst too saves starting again for each of many counters.
+  worst = suspects.map(tally => tally.blame()).max() else return []
+  suspects.filter(tally => 2 * tally.blame() > worst).map(tally => copy tally.source)
+}
+
+// A field that only takes turns between two values weighs as much as a counter beside it.
+fn Tally.blame(self) -> Int { @weight * @values.size }
