@@ -115,7 +115,7 @@ test "contents are followed as parameters" {
 test "what might be anything isn't taken as known" {
   expect passed_on("a=1", "e", `{"a": 2, **e}`) == `{a=?}`
   expect passed_on("a=1", "e", each(`{**e, **other}`, `{**e, key: 2}`, `*rest`)) == `{…}`
-  expect passed_on("a=1", "e", `x=e["a"] + 1, y=9007199254740993, z="\ud800"`) == `{x=?, y=?, z=?}`
+  expect passed_on("a=1", "e", `x=e["a"] * 2, y=9007199254740993, z="\ud800"`) == `{x=?, y=?, z=?}`
   expect passed_on(each("load()", "data=load()", `e={"a": 1}`), "e", `x=e.get("a")`) == `{x=?}`
   expect passed_on("a=1", "e=None", "x=e") == `{x=?}`
 }
@@ -845,8 +845,8 @@ test "an unknown name that isn't built from fields and constants is reported whe
     == ["1: can't tell which event is announced here"]
 }
 
-test "text that's built from a field doesn't fill another" {
-  expect passed_on("a='x'", "e", `b=f"{e['a']}", c=e["a"] + "y"`) == `{b=?, c=?}`
+test "text that's built from a field fills another" {
+  expect passed_on("a='x'", "e", `b=f"{e['a']}", c=e["a"] + "y"`) == `{b="x", c="xy"}`
 }
 
 test "a built name's handlers may change the contents, or take them beside other parameters" {
@@ -1179,4 +1179,118 @@ test "a helper that's given two tables reads each of them" {
   others = "A = \{'brb': 'light'}\nB = \{'brb': 'mic', 3: 'mic'}\n{helpers}"
   expect mutes("emit(find(A, 'brb')); emit(find(B, 'brb'))", others) == "1"
   expect mutes("if has(A, e.volume): return\nif has(B, e.volume): emit('mic')", others) == "1"
+}
+
+// Returns the contents of "out", after a handler with this body has been given some fields.
+fn worked_out(body: Str, others: Str = "") -> Text {
+  found = read_lines([
+    "class Scene(Enum): BRB = 1",
+    `on("go", lambda: emit("in", key=2, side=" Left", on=True, scene=Scene.BRB))`,
+    others,
+    `@on("in")`,
+    `def handle(e):`,
+    body.lines().map(line => "  {line}").join("\n"),
+  ])
+
+  expect found.warned() == []
+  cascade = cascades.expand(found.subscriptions, "go", Contents {})
+  cascade.nodes.filter(node => node.event == "out").map(node => "{node.contents}").join(" ")
+}
+
+test "a sum is worked out however it gets to its field" {
+  body = each(
+    `emit("out", n=e["key"] + 1)`,
+    `emit("out", {"n": 5 - e["key"]})`,
+    `emit("out", n=e.get("other", 1) + e.key)`,
+    `emit("out", n=LAST)`,
+    `n = e["key"]; n += 4; n -= 3; emit("out", n=n)`,
+    `d = {"n": 1}; d["n"] += e["key"]; emit("out", **d)`,
+    `emit("out", n=before(before(e["key"] + 3)))`,
+    `emit("out", n=PAGES[e["key"]] - 7)`,
+  )
+  others = "LAST = 4 - 1\nPAGES = \{1: 0, 2: 10}\ndef before(n): return n - 1"
+  expect worked_out(body, others) == `{n=3}`
+  expect passed_on("1", "n", "n + 1, n - 1") == `{#1=2, #2=0}`
+}
+
+test "text is worked out as a name is, and may hold a sum" {
+  body = each(
+    `emit("out", t=f"{e['side'].strip().lower()}{e['key']}")`,
+    `emit("out", t=(e["side"] + "2").lower().strip())`,
+    `t = "le"; t += "ft"; t += f"{e['key']}"; emit("out", t=t)`,
+    `emit("out", t=f"LEFT{e['key'] + 1 - 1}".lower())`,
+  )
+  expect worked_out(body) == `{t="left2"}`
+}
+
+test "an f-string makes text of a sum" {
+  expect worked_out(`n = e["key"] + e["key"]; emit("out", a=n + n, b=f"{n}", c=f"{n}" + f"{n}")`)
+    == `{a=8, b="4", c="44"}`
+}
+
+test "anything else that's worked out isn't known" {
+  value = each(
+    `-e["key"]`,
+    `e["key"] + True`,
+    `e["key"] - pick()`,
+    `e["key"] + 0.5 + 0.5`,
+    `f"{e['key']}" + 1`,
+    `f"{e['key'] - 1:02}"`,
+    `f"{e['side']!r}"`,
+    `f"{e['on']}"`,
+    `"ab" - "b"`,
+    `e["scene"] + "x"`,
+    `Scene.BRB + e["side"]`,
+    `(1 if e["on"] else 2) + 1`,
+  )
+  expect worked_out("emit('out', x={value})") == `{x=?}`
+  expect worked_out(`x = Scene.BRB; x += "x"; emit("out", x=x)`) == `{x=?}`
+}
+
+test "a formula has at most 100 parts" {
+  (ones, wanted) = each((99, `{n=101}`), (100, `{n=?}`))
+  expect worked_out("emit('out', n=e['key']{" + 1".repeat(ones)})") == wanted
+}
+
+test "a sum isn't known if its variable or its field may have changed" {
+  body = each(
+    "n = 0\nwhile busy(): n += 1; emit('out', n=n)",
+    "n = e['key']\nif busy(): n -= 1\nemit('out', n=n)",
+    "d = \{'n': 0}\nfor _ in range(3): d['n'] += 1; emit('out', n=d['n'])",
+    "e['key'] += 1\nemit('out', n=e['key'])",
+    "n = 0\ndef bump():\n  nonlocal n\n  n += 1\nbump()\nemit('out', n=n + 1)",
+  )
+  expect worked_out(body) == `{n=?}`
+}
+
+test "a lone data= that's worked out is a field" {
+  expect worked_out(`emit("out", data=e["key"] + 1)`) == `{data=3, …}`
+  expect worked_out(`emit("out", data=e["other"] + 1)`) == `{data=?, …}`
+}
+
+test "a sum isn't worked out in a condition, a key or a name" {
+  expect outcome("e['volume'] {each("+", "-")} 1 == 9") == "either"
+  expect mutes("next = e['volume'] - 1\nif next == 9: emit('mic')") == "1"
+  expect worked_out(`emit("out", n=T[e["key"] - 1])`, "T = \{1: 5}") == `{n=?}`
+  expect names_from(`emit(f"page.{e['key'] + 1}")`) == "?"
+  name = each(`f"{e['a']}.{e['key'] - 1}"`, `(e["key"] - 1) if busy() else e["key"] - 2`)
+  expect read_lines(["on('a', lambda e: emit({name}))"]).warned()
+    == ["1: can't tell which event is announced here"]
+}
+
+test "events that differ in what a field could be worked out from don't share a place" {
+  relay = "on('x', lambda e: emit('out', n=e.get('n', 0) + 1))"
+  expect worked_out("emit('x')\nemit('x', **load())", relay) == `{n=1} {n=?}`
+  expect cascade_of([
+    "on('go', lambda e: emit('x', n=e['n'] + 1))",
+    "on('x', lambda: emit('go'))",
+  ]).nodes.size == 2
+}
+
+test "a loop whose counter never stops is still cut and labeled" {
+  start = "on('go', lambda: emit('tick', n=0))\n@on('tick')"
+  expect verdict("emit('tick', n=e['n'] + 1)", start) == :endless
+  expect verdict("if busy(): emit('tick', n=e['n'] - 1)", start) == :guarded
+  expect verdict("if e['n'] < 500: emit('tick', n=e['n'] + 1)", start) is none
+  expect verdict("if e['n'] < 2: emit('tick', n=1 - e['n'])", start) == :endless
 }

@@ -6,7 +6,7 @@ from stet import Base, Conversion, Field, Formula, Payload, Step, Term, Value
 
 from .flows import items_of
 from .program import CONTENTS_KEYWORDS
-from .symbols import UNKNOWN, Choice, Items, Known, known, leaves_of, text_of
+from .symbols import UNKNOWN, Built, Choice, Items, Known, known, leaves_of, text_of
 
 CONTENTS_NAMES = ("e", "ev", "evt", "event", "payload")
 
@@ -133,6 +133,10 @@ def term_of(trace, symbol):
     return Term.opaque
 
 
+def formula_of(trace, symbol):
+    return symbol.formula if isinstance(symbol, Built) else Formula.term(term_of(trace, symbol))
+
+
 def read_key(trace, dictionary, key, fallback=UNKNOWN):
     if not isinstance(dictionary, Dictionary):
         return part_of(dictionary)
@@ -213,8 +217,7 @@ def gather(trace, dictionaries, arguments):
 
 
 def payload_of(trace, entries):
-    fields = {key: Formula.term(term_of(trace, symbol)) for key, symbol in entries.pairs}
-    return Payload(entries.base, fields)
+    return Payload(entries.base, {key: formula_of(trace, symbol) for key, symbol in entries.pairs})
 
 
 def announced_entries(trace, arguments):
@@ -224,7 +227,8 @@ def announced_entries(trace, arguments):
             return entries_of(trace, whole)
         case [], [(keyword, whole)], [] if keyword in CONTENTS_KEYWORDS:
             if not isinstance(whole, Known):
-                return entries_of(trace, whole).with_key(keyword, UNKNOWN)
+                field = whole if isinstance(whole, Built) else UNKNOWN
+                return entries_of(trace, whole).with_key(keyword, field)
         case [Dictionary() as first], pairs, []:
             return entries_of(trace, first).updated(Entries(Base.empty, tuple(pairs)))
 

@@ -1,29 +1,21 @@
-"""Builds the Names of event_names.stet, from fields and constants."""
+"""Builds the Names of event_names.stet and the Formulas of formulas.stet."""
 from dataclasses import dataclass, replace
 
-from stet import Condition, Name, Part, Term, TextMethod, Value
+from stet import Condition, Formula, Name, Operator, Part, Term, TextMethod, Value
 
 from .contents import term_of
-from .symbols import MAX_TEXT, UNKNOWN, Known, text_of
+from .symbols import MAX_TEXT, UNKNOWN, Built, Known, Member, text_of
 
 # A name that's built from itself in a loop can get too deep to pass on, or double each time.
 MAX_PIECES = 100
 
 UNREAD = Name.part(Part(Term.opaque, True, ()))
-
-
-@dataclass(frozen=True)
-class Built:
-    """The symbol for text that's only known where it names an event."""
-
-    name: Name
-    has_field: bool
-    size: int = 1
+OPAQUE = Formula.term(Term.opaque)
 
 
 @dataclass(frozen=True)
 class Conditional:
-    """The same for `yes if test else no`. Each side is a Built, a Conditional or unknown."""
+    """`yes if test else no` as a name. Each side is a Built, a Conditional or unknown."""
 
     condition: Condition
     test: object  # Its node.
@@ -36,6 +28,7 @@ NAMES = (Built, Conditional)
 
 
 def conditional(condition, test, yes, no):
+    yes, no = (UNKNOWN if isinstance(x, Built) and x.name is None else x for x in (yes, no))
     if not (yes and no or is_readable(yes or no) or isinstance(yes or no, Conditional)):
         return UNKNOWN  # Nothing suggests that it's text, as in `None if off else obs.mute`.
     size = sum(side.size if side else 1 for side in (yes, no))
@@ -50,18 +43,20 @@ def on_each_side(symbol, change):
 
 
 def piece(trace, symbol):
-    """Returns the symbol as one of the NAMES, if it can be part of a name."""
+    """Returns the symbol as one of the NAMES, if it can be part of a name or a formula."""
     if isinstance(symbol, NAMES):
         return symbol
-    if text_of(symbol) is not None:
-        return fixed(symbol.value)
     if (term := term_of(trace, symbol)) == Term.opaque:
         return UNKNOWN
-    return Built(Name.part(Part(term, False, ())), has_field=not isinstance(symbol, Known))
+    operand = Formula.operand(term, trace.program.plain_enums)
+    if text_of(symbol) is None:
+        return Built(Name.part(Part(term, False, ())), operand, not isinstance(symbol, Known))
+    is_text = not (isinstance(symbol, Member) and symbol.only_equals_itself)
+    return fixed(symbol.value) if is_text else Built(Name.fixed(symbol.value), OPAQUE, False)
 
 
 def fixed(text):
-    return Built(Name.fixed(text), has_field=False)
+    return Built(Name.fixed(text), Formula.term(Term.literal(Value.text(text))), has_field=False)
 
 
 def formatted(trace, symbol, has_format):
@@ -69,7 +64,9 @@ def formatted(trace, symbol, has_format):
 
     def format_one(built):
         if has_format:
-            return Built(UNREAD, built.has_field)
+            return UNKNOWN if built.name is None else Built(UNREAD, OPAQUE, built.has_field)
+        if not isinstance(built.formula, (Formula.term, Formula.formatted)):
+            built = replace(built, formula=Formula.formatted(built.formula))
         match built.name:
             case Name.part(Part(Term.literal(Value.number(number)))) if number.is_integer():
                 return fixed(str(int(number)))
@@ -80,26 +77,38 @@ def formatted(trace, symbol, has_format):
     return on_each_side(piece(trace, symbol), format_one)
 
 
-def joined(trace, symbols):
+def joined(trace, symbols, operator=Operator.plus):
     built, *others = [piece(trace, symbol) for symbol in symbols]
     for other in others:
-        built = on_each_side(built, lambda left: on_each_side(other, lambda x: join(left, x)))
+        built = on_each_side(built, lambda a: on_each_side(other, lambda b: join(a, operator, b)))
     return built
 
 
-def join(left, right):
-    match left.name, right.name:
-        case Name.fixed(start), Name.fixed(end):
-            return fixed(start + end) if len(start + end) <= MAX_TEXT else UNKNOWN
-    name, has_field = Name.joined(left.name, right.name), left.has_field or right.has_field
-    return within_limit(Built(name, has_field, left.size + right.size))
+def join(left, operator, right):
+    match left.name, operator, right.name:
+        case Name.fixed(start), Operator.plus, Name.fixed(end):
+            is_short = len(start + end) <= MAX_TEXT
+            return folded(start + end, left, right) if is_short else UNKNOWN
+    is_name = operator == Operator.plus and left.name is not None and right.name is not None
+    name = Name.joined(left.name, right.name) if is_name else None
+    formula = Formula.combined(left.formula, operator, right.formula)
+    has_field = left.has_field or right.has_field
+    return within_limit(Built(name, formula, has_field, left.size + right.size))
 
 
-def converted(built, method):
+def converted(built, method_name):
     if isinstance(built.name, Name.fixed):
-        return fixed(getattr(built.name._0, method)())
-    name = Name.converted(built.name, (getattr(TextMethod, method),))
-    return within_limit(Built(name, built.has_field, built.size + 1))
+        return folded(getattr(built.name._0, method_name)(), built)
+    method = getattr(TextMethod, method_name)
+    name = None if built.name is None else Name.converted(built.name, (method,))
+    formula = Formula.converted(built.formula, method)
+    return within_limit(Built(name, formula, built.has_field, built.size + 1))
+
+
+def folded(text, *parts):
+    """Returns a text that's made from constants. A plain Enum's member is only text in a name."""
+    is_text = all(part.formula != OPAQUE for part in parts)
+    return fixed(text) if is_text else replace(fixed(text), formula=OPAQUE)
 
 
 def within_limit(built):
@@ -108,7 +117,8 @@ def within_limit(built):
 
 def is_readable(built):
     """If a field is in it, the cascade tells whether it's known."""
-    return isinstance(built, Built) and (built.has_field or isinstance(built.name, Name.fixed))
+    is_name = isinstance(built, Built) and built.name is not None
+    return is_name and (built.has_field or isinstance(built.name, Name.fixed))
 
 
 def template_of(name):

@@ -1,7 +1,7 @@
 """Works out what an expression stands for, and records whatever it announces on the way."""
 import ast
 
-from stet import Condition
+from stet import Condition, Operator
 
 from . import blocks, calls, conditions, contents, event_names, inits, names, tables
 from .flows import holders_of
@@ -51,6 +51,9 @@ def evaluate(trace, node):
         case ast.BinOp(left, ast.Add(), right):
             sides = [evaluate(trace, left), evaluate(trace, right)]
             return contents.part_of(*sides) or joined(trace, sides)
+        case ast.BinOp(left, ast.Sub(), right):
+            sides = [evaluate(trace, left), evaluate(trace, right)]
+            return event_names.joined(trace, sides, Operator.minus)
         case ast.UnaryOp(ast.Not(), operand):
             return conditions.negated(test(trace, operand))
         case ast.Compare(first, operators, rest):

@@ -2,10 +2,14 @@
 import ast
 from copy import copy
 
+from stet import Operator
+
 from . import blocks, contents, decorators, event_names, expressions, managers, rows, texts
 from .symbols import UNKNOWN
 from .syntax import last_name
 from .trace import RESULT, Frame
+
+OPERATORS = {ast.Add: Operator.plus, ast.Sub: Operator.minus}
 
 
 def run(trace, statements):
@@ -106,8 +110,8 @@ def run_one(trace, node):
             else:
                 if isinstance(operator, ast.BitOr):
                     contents.edit_untracked(trace, left, None)
-                is_join = isinstance(operator, ast.Add)
-                built = event_names.joined(trace, [left, right]) if is_join else UNKNOWN
+                sign = OPERATORS.get(type(operator))
+                built = UNKNOWN if sign is None else event_names.joined(trace, [left, right], sign)
                 expressions.assign(trace, target, built or contents.part_of(left, right))
         case ast.Delete(targets):
             for target in targets:

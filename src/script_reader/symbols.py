@@ -90,6 +90,16 @@ class Choice:
     by_way: dict
 
 
+@dataclass(frozen=True)
+class Built:
+    """A text or a sum that's only known where it names an event or fills a field."""
+
+    name: object  # Its Name, or None if it can't be read as one, as with `a - b`.
+    formula: object
+    has_field: bool
+    size: int = 1
+
+
 def leaves_of(symbol):
     if not isinstance(symbol, Choice):
         return [symbol]
