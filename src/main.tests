@@ -1183,3 +1183,306 @@ test "a row on a guarded loop also shows an earlier lookup that can fail" with s
     expect report.contains("go → press() → go  show.py:6  {notes}]")
   })
 }
+
+test "text that's worked out from a known field rules out a handler" with scenarios {
+  script = """
+    from rig import bus, obs
+    @bus.on("deck.press")
+    def press(e):
+        bus.emit("scene.switch", name=f"cam\{e['key']}")
+    @bus.on("scene.switch")
+    def face(e):
+        if e["name"] == "cam1":
+            bus.emit("mic.open")
+    @bus.on("scene.switch")
+    def desk(e):
+        if e["name"] == "cam2":
+            bus.emit("mic.open")
+    @bus.on("mic.open")
+    def open_mic(e):
+        obs.unmute()
+    """
+
+  stdout = """
+    deck.press \{key=2, …}
+    └─ press()  deck.py:3
+       └─ scene.switch \{name="cam2"}
+          └─ desk()  deck.py:10
+             └─ mic.open
+                └─ open_mic()  deck.py:14
+
+    Most runs of each handler:
+      1  press()     deck.py:3
+      1  desk()      deck.py:10
+      1  open_mic()  deck.py:14
+
+    Loops: none
+
+    Unheard events: none
+
+    """
+
+  expect_report(["deck.press", "deck.py", "--with", "key=2"], script, stdout)
+}
+
+test "text that's worked out from an unknown field isn't known" with scenarios {
+  script = """
+    from rig import bus, obs
+    @bus.on("deck.press")
+    def press(e):
+        bus.emit("scene.switch", name=f"cam\{e['key']}")
+    @bus.on("scene.switch")
+    def face(e):
+        if e["name"] == "cam1":
+            bus.emit("mic.open")
+    @bus.on("scene.switch")
+    def desk(e):
+        if e["name"] == "cam2":
+            bus.emit("mic.open")
+    @bus.on("mic.open")
+    def open_mic(e):
+        obs.unmute()
+    """
+
+  stdout = """
+    deck.press
+    └─ press()  deck.py:3
+       └─ scene.switch \{name=?}
+          ├─ face()  deck.py:6
+          │  └─ mic.open  [if e['name'] == 'cam1'; *1]
+          │     └─ open_mic()  deck.py:14
+          └─ desk()  deck.py:10
+             └─ mic.open  [if e['name'] == 'cam2'; same as *1]
+
+    Most runs of each handler:
+      2  open_mic()  deck.py:14  can fire more than once
+      1  press()     deck.py:3
+      1  face()      deck.py:6
+      1  desk()      deck.py:10
+
+    Loops: none
+
+    Unheard events: none
+
+    """
+
+  expect_report(["deck.press", "deck.py"], script, stdout)
+}
+
+test "a sum is known through a variable and a helper" with scenarios {
+  script = """
+    from rig import bus, obs
+    def show(level):
+        bus.emit("meter.show", level + 1)
+    @bus.on("knob.turn")
+    def turn(e):
+        quieter = e["level"] - e["step"]
+        bus.emit("music.set", \{"level": quieter})
+        show(e["level"] + e["step"])
+    @bus.on("music.set")
+    def silence(e):
+        if e["level"] <= 0:
+            obs.mute()
+    @bus.on("music.set")
+    def play(e):
+        if e["level"] > 0:
+            obs.play()
+    @bus.on("meter.show")
+    def meter(height):
+        if height == 16:
+            bus.emit("light.red")
+    """
+
+  stdout = """
+    knob.turn \{level=5, step=10, …}
+    └─ turn()  deck.py:5
+       ├─ music.set \{level=-5}
+       │  └─ silence()  deck.py:10
+       └─ meter.show \{#1=16}
+          └─ meter()  deck.py:18
+             └─ light.red  [unheard]
+
+    Most runs of each handler:
+      1  turn()     deck.py:5
+      1  silence()  deck.py:10
+      1  meter()    deck.py:18
+
+    Loops: none
+
+    Unheard events:
+      light.red: announced at deck.py:20, but nothing subscribes
+
+    """
+
+  expect_report(["knob.turn", "deck.py", "--with", "level=5", "--with", "step=10"], script, stdout)
+}
+
+test "a worked-out field picks a row and builds a name" with scenarios {
+  script = """
+    from rig import bus, obs
+    SOUNDS = \{"left-brb": "sound.chime", "left-live": "sound.horn"}
+    @bus.on("deck.press")
+    def press(e):
+        bus.emit("view.pick", view=e["side"] + "-" + e["scene"].lower())
+    @bus.on("view.pick")
+    def pick(e):
+        bus.emit(SOUNDS[e["view"]])
+        bus.emit(f"screen.\{e['view']}")
+    @bus.on("sound.*")
+    def play(e):
+        obs.play()
+    @bus.on("screen.left-*")
+    def left(e):
+        obs.draw()
+    """
+
+  stdout = """
+    deck.press \{scene="BRB", side="left", …}
+    └─ press()  deck.py:4
+       └─ view.pick \{view="left-brb"}
+          └─ pick()  deck.py:7
+             ├─ sound.chime
+             │  └─ play()  deck.py:11
+             └─ screen.left-brb
+                └─ left()  deck.py:14
+
+    Most runs of each handler:
+      1  press()  deck.py:4
+      1  pick()   deck.py:7
+      1  play()   deck.py:11
+      1  left()   deck.py:14
+
+    Loops: none
+
+    Unheard events: none
+
+    """
+
+  expect_report(
+    ["deck.press", "deck.py", "--with", "scene=BRB", "--with", "side=left"],
+    script,
+    stdout,
+  )
+}
+
+test "anything else that's worked out stays unknown, with no warning" with scenarios {
+  script = """
+    from rig import bus, obs
+    @bus.on("deck.press")
+    def press(e):
+        bus.emit("log.sums", a=e["key"] + 1, b=e["key"] * 2, c=e["gain"] + 1, d=e["live"] + 1)
+        bus.emit("log.large", a=e["key"] + 9007199254740989, b=e["key"] + 9007199254740990)
+        bus.emit("log.texts", a=f"cam\{e['key']:02}", b=f"\{e['who']}\{e['key']}", c="cam" + obs.name())
+        bus.emit("log.mixed", a="cam" + e["key"])
+    @bus.on("log.*")
+    def log(e):
+        print(e)
+    """
+
+  stdout = """
+    deck.press \{gain=0.5, key=2, live=True, …}
+    └─ press()  deck.py:3
+       ├─ log.sums \{a=3, b=?, c=?, d=?}
+       │  └─ log()  deck.py:9
+       ├─ log.large \{a=9007199254740991, b=?}
+       │  └─ log()  deck.py:9
+       ├─ log.texts \{a=?, b=?, c=?}
+       │  └─ log()  deck.py:9
+       └─ log.mixed \{a=?}
+          └─ log()  deck.py:9
+
+    Most runs of each handler:
+      4  log()    deck.py:9  can fire more than once
+      1  press()  deck.py:3
+
+    Loops: none
+
+    Unheard events: none
+
+    """
+
+  expect_report(
+    ["deck.press", "deck.py", "--with", "key=2", "--with", "gain=0.5", "--with", "live=true"],
+    script,
+    stdout,
+  )
+}
+
+test "a worked-out field shares a place with an equal constant" with scenarios {
+  script = """
+    from rig import bus, obs
+    @bus.on("deck.next")
+    def next_page(e):
+        bus.emit("page.show", page=e["page"] + 1)
+    @bus.on("deck.next")
+    def sound_page(e):
+        bus.emit("page.show", page=2)
+    @bus.on("page.show")
+    def draw(e):
+        obs.draw(e["page"])
+    """
+
+  stdout = """
+    deck.next \{page=1, …}
+    ├─ next_page()  deck.py:3
+    │  └─ page.show \{page=2}  [*1]
+    │     └─ draw()  deck.py:9
+    └─ sound_page()  deck.py:6
+       └─ page.show \{page=2}  [same as *1]
+
+    Most runs of each handler:
+      2  draw()        deck.py:9  can fire more than once
+      1  next_page()   deck.py:3
+      1  sound_page()  deck.py:6
+
+    Loops: none
+
+    Unheard events: none
+
+    """
+
+  expect_report(["deck.next", "deck.py", "--with", "page=1"], script, stdout)
+}
+
+test "a countdown is followed to its end" with scenarios {
+  script = """
+    from rig import bus, obs
+    @bus.on("deck.start")
+    def start(e):
+        bus.emit("count.down", left=2)
+    @bus.on("count.down")
+    def tick(e):
+        if e["left"] > 0:
+            bus.emit("count.down", left=e["left"] - 1)
+        else:
+            bus.emit("stream.live")
+    @bus.on("stream.live")
+    def go_live(e):
+        obs.start()
+    """
+
+  stdout = """
+    deck.start
+    └─ start()  deck.py:3
+       └─ count.down \{left=2}
+          └─ tick()  deck.py:6
+             └─ count.down \{left=1}
+                └─ tick()  deck.py:6
+                   └─ count.down \{left=0}
+                      └─ tick()  deck.py:6
+                         └─ stream.live
+                            └─ go_live()  deck.py:12
+
+    Most runs of each handler:
+      3  tick()     deck.py:6   can fire more than once
+      1  start()    deck.py:3
+      1  go_live()  deck.py:12
+
+    Loops: none
+
+    Unheard events: none
+
+    """
+
+  expect_report(["deck.start", "deck.py"], script, stdout)
+}
