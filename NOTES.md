@@ -72,6 +72,7 @@
 - Anything else is `?`, with no warning: a part that isn't known, another operator, a fraction, True or False, a plain Enum's member, text plus a number, `a if test else b`, over 100 parts, or a result on the way of 2^53 or more in size.
 - A sum isn't worked out inside a condition, a table's key or an event's name, and nor is text from a field inside the first two.
 - A lone `data=` or `payload=` that's worked out is known as that field, but there may be others.
+- A key of a dictionary isn't known once a recursion, a generator or an `async` function that isn't awaited at once has changed it. A `for` takes a set's items as they're written.
 - A field that's worked out and isn't known counts as changed on each round of a loop, so a test of it is a guard.
 - If worked-out fields take so many values that they'd add about 20,000 events to the tree, or a route of about 3,000, the ones that add most are `?` wherever that announcement is made. Long texts get there sooner. Those that are worked out from their own earlier values go first, and the rest stay known.
 

@@ -1263,6 +1263,16 @@ test "a sum isn't known if its variable or its field may have changed" {
   expect worked_out(body) == `{n=?}`
 }
 
+test "a count in a dictionary isn't known if a recursion, a generator or a task changes it" {
+  body = each(
+    "def again():\n  emit('out', n=d['n'] + 1, m=d['m'])\n  d['n'] += 1\n  again()\nagain()",
+    "def again():\n  d['n'] += 1\n  if busy(): again()\nagain()\nemit('out', d)",
+    "def steps():\n  d['n'] += 1\n  yield\nlater = steps()\nemit('out', d)",
+    "async def bump(): d['n'] += 1\ncreate_task(bump())\nemit('out', d)",
+  )
+  expect worked_out("d = dict(n=0, m=1 + 1)\n{body}") == `{m=2, n=?}`
+}
+
 test "a lone data= that's worked out is a field" {
   expect worked_out(`emit("out", data=e["key"] + 1)`) == `{data=3, …}`
   expect worked_out(`emit("out", data=e["other"] + 1)`) == `{data=?, …}`

@@ -66,10 +66,12 @@ def evaluate_call(trace, node):
     if callee == Named(last_name(node.func)) and has_known_class(trace, node.func, owner):
         callee = replace(callee, has_known_class=True)
     by_name = Named(last_name(node.func), is_outside=isinstance(node.func, ast.Name))
-    start = len(trace.steps)
+    is_task = last_name(node.func) in trace.program.coroutines and node not in trace.program.awaited
+    before = trace.checkpoint() if is_task else None
     result = call(trace, node, callee or by_name, arguments)
-    if last_name(node.func) in trace.program.coroutines and node not in trace.program.awaited:
-        trace.land(trace.take_exits(start, ast.Raise))  # It runs later, as a task does.
+    if is_task:  # It runs later.
+        trace.land(trace.take_exits(before.steps, ast.Raise))
+        contents.loosen_changes(trace, before)
     if texts.is_conversion(node):
         return texts.convert(trace, node, owner) or result
     return result

@@ -177,6 +177,28 @@ def share(trace, symbol, holders):
             dictionary.loose_keys |= keys
 
 
+def loosen_changes(trace, before):
+    """Lets what has been changed in place since the checkpoint happen at any time.
+
+    Returns whether that leaves less known.
+    """
+    has_loosened = False
+    for dictionary in set(trace.edited_since(before)) & trace.values.keys():
+        earlier, later = before.values[dictionary], trace.values[dictionary]
+        keys = keys_that_differ(earlier, later) - dictionary.loose_keys
+        dictionary.loose_keys |= keys
+        has_loosened |= bool(keys)
+    return has_loosened
+
+
+def keys_that_differ(first, second):
+    """None stands for any key."""
+    if not all(isinstance(each, Entries) for each in (first, second)) or first.base != second.base:
+        return {None}
+    mine, theirs = dict(first.pairs), dict(second.pairs)
+    return (mine.keys() ^ theirs.keys()) | {key for key in mine if mine[key] != theirs.get(key)}
+
+
 def edit_untracked(trace, owner, key):
     """Notes a change in place to something whose entries aren't followed, such as a field."""
     if isinstance(owner, Maybe):

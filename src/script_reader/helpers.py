@@ -92,6 +92,9 @@ def write_recursion(trace, function, arguments):
     trace.recursive_calls = set()
     follow(trace, function, arguments)
     trace.recursive_calls = None
+    if contents.loosen_changes(trace, before):  # Later calls see these changes, so start again.
+        trace.restore(before)
+        return write_recursion(trace, function, arguments)
     blocks.repeat_freely(trace, before)
     return UNKNOWN
 
@@ -142,6 +145,7 @@ def write_call(trace, function, arguments):
         kept = [key for key in trace.values if key in before.values or key is result]
         trace.values = {key: trace.values[key] for key in kept}
     if function.scope.is_generator:
+        contents.loosen_changes(trace, before)  # It only runs as far as it's asked to.
         return Generator(function.scope)
     return result if function.scope.is_plain else UNKNOWN
 
