@@ -74,7 +74,7 @@
 - A lone `data=` or `payload=` that's worked out is known as that field, but there may be others.
 - A key of a dictionary isn't known once a recursion, a generator or an `async` function that isn't awaited at once has changed it. A `for` takes a set's items as they're written.
 - A field that's worked out and isn't known counts as changed on each round of a loop, so a test of it is a guard.
-- If worked-out fields take so many values that they'd add about 20,000 events to the tree, or a route of about 3,000, the ones that add most are `?` wherever that announcement is made. Long texts get there sooner. Those that are worked out from their own earlier values go first, and the rest stay known.
+- If worked-out fields take so many values that they'd add about 50,000 lines to the tree, or a route of about 3,000 events, the ones that add most are `?` wherever that announcement is made. Long texts get there sooner. Those that are worked out from their own earlier values go first, and the rest stay known.
 
 ### Patterns
 - In a subscribed name, `*` stands for any run of characters or none, and the pattern has to fit the whole name. Nothing else is special, and nor is `*` in an announced name.

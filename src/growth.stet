@@ -9,14 +9,14 @@ import ./payloads { Payload }
 import ./scripts { Subscription }
 import ./values { Identity }
 
-// A node weighs this much, plus its depth and its worked-out texts, since the tree prints those.
-const node_weight = 200
+// A line of the tree weighs this much, plus its depth and its worked-out texts.
+const line_weight = 200
 
 // This is enough that a text which a loop adds a few words to is stopped before it's too long.
 const byte_weight = 5
 
-// This is about 20,000 nodes side by side, or 3,000 in a row.
-const max_weight = 5_000_000
+// This is about 50,000 lines side by side, or 3,000 events in a row.
+const max_weight = 10_000_000
 
 // A field that the announcement at step `at` of a subscription works out.
 pub data Source { subscription: Size, at: Size, field: Text }
@@ -35,6 +35,19 @@ type Origin { tally: Size, is_extra: Bool }
 // The route by which a node was first reached, and the fields that were worked out on the way.
 type Trail { depth: Size = 0, origins: Map<Text, Origin> = Map() }
 
+fn Trail.extras(self) -> List<Size> {
+  @origins.values().filter(origin => origin.is_extra).map(origin => origin.tally)
+}
+
+fn Trail.weight_of_a_line(self, contents: Contents) -> Int {
+  var weight = line_weight + @depth
+  for field, _ in @origins {
+    if contents.fields[field] is some(:text(text)) { weight += byte_weight * text.size }
+  }
+
+  weight
+}
+
 pub type Growth {
   trails: List<Trail> = [Trail {}],  // By node.
   tallies: List<Tally> = [],
@@ -46,30 +59,38 @@ pub fn Growth.new() -> Growth { Growth {} }
 
 pub fn Growth.is_too_much(self) -> Bool { @weight > max_weight }
 
-// Weighs the nodes that were added when node `from` was expanded.
+// Weighs node `from`, which has just been expanded. Its new nodes are numbered as they're met.
 pub fn Growth.note(edit self, subscriptions: [Subscription], nodes: [Node], from: Size) {
+  received = nodes[from].contents
+  var lines = nodes[from].runs.size, blamed = Set<Size>()
   for run in nodes[from].runs {
     for at, step in subscriptions[run.subscription].steps {
-      if step is :announce(announcement)
-          and run.moves[at] is :announce(to, _)
-          and to == @trails.size {
+      if step is :announce(announcement) and run.moves[at] is :announce(to, _) {
         passage = Passage {
           subscription: run.subscription,
           at,
           payload: announcement.payload,
-          received: nodes[from].contents,
+          received,
           sent: nodes[to].contents,
         }
 
         trail = @trail_after(from, passage)
-        @weigh(trail, passage.sent)
-        @trails.push(trail)
+        lines += 1
+        blamed.extend(trail.extras())
+        if to == @trails.size { @trails.push(trail) }
       }
     }
   }
+
+  held = @trails[from].extras()
+  if held.is_empty() { return }
+  weight = lines * @trails[from].weight_of_a_line(received)
+  @weight += weight
+  blamed.extend(held)
+  for number in blamed { @tallies[number].weight += weight }
 }
 
-// An announcement that has led to a new node.
+// An announcement that leads from one node to another.
 type Passage {
   subscription: Size,
   at: Size,
@@ -102,17 +123,6 @@ fn Growth.count(edit self, source: Source, value: Identity, inputs: [Origin]) ->
   tally.values.add(value)
   for input in inputs { tally.inputs.add(input.tally) }
   Origin { tally: number, is_extra: tally.values.size > 1 }
-}
-
-fn Growth.weigh(edit self, trail: Trail, contents: Contents) {
-  var weight = node_weight + trail.depth, blamed = Set<Size>()
-  for field, origin in trail.origins {
-    if contents.fields[field] is some(:text(text)) { weight += byte_weight * text.size }
-    if origin.is_extra { blamed.add(origin.tally) }
-  }
-
-  if not blamed.is_empty() { @weight += weight }
-  for number in blamed { @tallies[number].weight += weight }
 }
 
 // Returns the sources that add most. Those that feed on their own values go first, so that one
