@@ -54,6 +54,7 @@
 - A constant that isn't text, such as the None from `get`, is only reported as a name if the cascade reaches it.
 - A known key picks its row alone. If it's missing, `TABLE[key]` ends there as `raise` would, and `get` gives its default.
 - A lookup can't fail, and is no guard, where `in` or `not in` has found the same key in that table, or in one whose keys it all has. `==` and `in` a list count too. The test itself may still be a guard.
+- A row that a check rules out is only left out if its statement goes on to look the key up in a table that lacks it, and then what it announces first isn't counted either.
 - The same key is the same field, unchanged, through the same text methods. `e.get("key")` is the same as `e["key"]` unless its default could pass the test. Two defaults that can't be read are taken to be equal.
 - If the key isn't known, every row is shown in the table's order with one note, and a default comes last. One lookup takes one row, so the largest counts, however often the row is used. Separate lookups add up, as separate `if`s do, but one key picks the same row of every table that's used among its rows.
 - Any test around a lookup keeps its own note, even `key in TABLE`. What only some rows get to says which, as in `if e['key'] in BUTTONS`, even if the lookup is inside an `if`, a loop or a helper that announces. A lookup that can't fail gives no such note. A later lookup's row only has that note beside its own if it's part of a `guarded` loop, and doesn't give the value of the same key.
@@ -70,7 +71,7 @@
 ### Worked-out fields
 - A field may be text that's built as a name is, on the same terms and with the same limits, or whole numbers that are added and subtracted. `+=` and `-=` count too, and a sum may be part of an f-string. 3.0 is a whole number.
 - Anything else is `?`, with no warning: a part that isn't known, another operator, a fraction, True or False, a plain Enum's member, text plus a number, `a if test else b`, over 100 parts, or a result on the way of 2^53 or more in size.
-- A sum isn't worked out inside a condition, a table's key or an event's name, and nor is text from a field inside the first two.
+- A sum isn't worked out inside a condition, a table's key or an event's name, and nor is text that's built from a field with `+` or an f-string inside the first two.
 - A lone `data=` or `payload=` that's worked out is known as that field, but there may be others.
 - A key of a dictionary isn't known once a recursion, a generator or an `async` function that isn't awaited at once has changed it. A `for` takes a set's items as they're written.
 - A field that's worked out and isn't known counts as changed on each round of a loop, so a test of it is a guard.

@@ -46,7 +46,7 @@ Unheard events:
 - An event is expanded once for each set of known contents. `*1` marks that place, and `same as *1` is another route to it. Counts include every route.
 - `?` is a field that isn't known, `…` means there may be others, and `#1` is a value that was passed by position.
 - A loop with `NO GUARD` has a way round that never stops. With `NO GUARD once it starts`, it has conditions, but they can be passed on fields that it never changes, so the right contents keep it going. A `guarded` loop has a condition that could stop it, which is shown for you to judge.
-- **A `guarded` loop may be one whose test couldn't be read, and it may never stop.** Any test that isn't of the kinds below, such as `e["text"].title() == "Brb"`, is taken to be a guard. So is a test of a field that a handler changes in place.
+- **A `guarded` loop may be one whose test couldn't be read, and it may never stop.** Any test that isn't of the kinds below, such as `e["text"].title() == "Brb"`, is taken to be a guard. So is a test of a field that a handler changes in place, or of a `?` that the loop works out afresh on each round, as in `if e["n"] > 0: emit("tick", n=e["n"] + 1)`.
 - A count is an upper bound. A condition that the known contents don't settle may go either way, each time that it's tested.
 
 ## What it reads
@@ -58,6 +58,7 @@ Unheard events:
 | Text methods on a field, with no arguments | `lower()`, `upper()` and `strip()`, alone or chained, as in `text = event["text"].strip().lower()`. The result is known if the field holds known ASCII text. |
 | Tables, which are dictionaries that are written out and never changed | `BUTTONS[event["key"]]`, `BUTTONS.get(key, "deck.unbound")`, `key in BUTTONS`, `name, scene = ROWS[key]`, `ACTIONS[key]()` |
 | Names that are built from fields | `emit(event["to"])`, `emit(f"scene.{event['name'].lower()}")`, `emit("sound." + name)`, `emit("light.on" if live else "light.off")` |
+| Fields that are worked out, as text in the way that a name is, or as whole numbers with `+` and `-` | `emit("scene", name=f"cam{event['key']}")`, `emit("page", {"page": event["page"] + 1})`, `emit("meter", level - step)` |
 | Patterns, where `*` is any run of characters | `@bus.on("scene.*")`, `bus.on("*", log)` |
 | Conditions, in `if`, `while`, `assert` and `match` | `==`, `!=`, `<`, `<=`, `>`, `>=`, `is`, `in`, `startswith`, `endswith`, `and`, `or`, `not` |
 
@@ -65,17 +66,21 @@ It follows constants, imports, helpers, methods, properties, callbacks and `with
 
 A known key picks its row of a table. If the key isn't known, every row is shown with a note such as `if e['key'] == 2`. A built name is followed if all of its parts are known, and is otherwise listed at the end, if the cascade reaches it.
 
+A field that's worked out from known parts is known like any other, so a countdown is followed to its end. Any other operator, a fraction, True or False in a sum, text plus a number, or a result of 2^53 or more in size gives `?`, with no warning. A sum isn't worked out inside a condition, a table's key or an event's name.
+
+**A field that never stops changing stays `?`, so that the report ends.** That goes for a counter in a loop that the known contents don't end, for a countdown from over about 3,000, and for fields whose values would add about 50,000 lines to the tree. Such a field is `?` each time that its announcement is made, even the first. The fields that add most go first, and the rest stay known.
+
 A lookup that can fail, such as `SOUNDS[e["scene"]]`, is a guard, and what follows it has the note `if e['scene'] in SOUNDS`. It's no guard where `in` or `not in` has already found the same key in that table, or in one whose keys it all has. Tables have these limits:
 - **If some other kind of test rules out a missing key, the lookup may still be taken for a guard.** `key in SOUNDS.keys()` is one, and so are an earlier `if SOUNDS.get(key)` and a flag that's set under an `if`.
 - A row or a default that a check rules out is still shown and counted, and is taken for a guard if it leads out of the loop. It's only left out if the same statement would fail on it.
 - **A table that's handed to a library, as in `rig.load(BUTTONS)`, is still trusted.** If the library changes it, a handler may be missing with no warning.
 - A key such as `int(e["key"])` isn't looked up, since it's neither a constant nor a field. The lookup is reported if it gives a name or a function.
 
-**In an f-string, 3.0 can't be told from 3.** A field that holds either gives `light.3`, though Python would announce `light.3.0` for the first. In the same way, a member of a `str` Enum gives its value, though Python may give its name.
+**In an f-string, 3.0 can't be told from 3.** A field that holds either gives `light.3`, though Python would announce `light.3.0` for the first. That holds for text that fills a field too, and for a sum with 3.0 in it. In the same way, a member of a `str` Enum gives its value, though Python may give its name.
 
 **A tree of objects is counted once.** Say that `refresh` can announce or subscribe, and calls `child.refresh()` on an object whose class can't be told. That may be a library's method, so it isn't followed back into `refresh`, and the counts may be too low. If the scripts may make more than one object that has the method, the call is listed as `can't tell whose refresh() is called here`. If they make only one, as with a wrapper around a library, nothing is said. That holds even if the one object is its own child, or if a script that you didn't give makes more.
 
-A cascade of 2,000 handlers takes about a second. Time grows with the number of different contents, which doubles for each handler that adds its own mark to an event and announces it again: 15 of those take two seconds. Ten lookups in a table of 200 rows take under a second, or about three if every row is in a loop. Lookups of different keys in one statement multiply, and two of 200 rows take from 5 to 20 seconds. A tangled program of 30,000 lines can take several minutes to read.
+A cascade of 2,000 handlers takes about a second. Time grows with the number of different contents, which doubles for each handler that adds its own mark to an event and announces it again: 15 of those take two seconds. Worked-out fields add contents too: a countdown from 2,900 takes half a second and prints 50 MB, and 2,000 handlers that each add their own number take about ten seconds. Ten lookups in a table of 200 rows take under a second, or about three if every row is in a loop. Lookups of different keys in one statement multiply, and two of 200 rows take from 5 to 20 seconds. A tangled program of 30,000 lines can take several minutes to read.
 
 ## What's proved, and what's tested
 The Python in src/script_reader turns each handler into a list of steps, and the Stet in src does the rest. The proofs begin at those steps and end before anything is printed. They cover the calls that return.
@@ -83,7 +88,7 @@ The Python in src/script_reader turns each handler into a list of steps, and the
 **Proved**
 - **No handler or route is missing.** The cascade accounts for any real starting event that fits `--with`. If it accounts for a real event, it has each handler that acts on that, allows each step that the handler takes, and accounts for each event that the handler announces, under its real name. The exception is a built name with a part that isn't known, whose place is then collected for the list of what can't be read. That holds whatever the handlers were found to change in place.
 - **A contradicted handler is left out.** A subscription is listed under an event, once and in its order, exactly if its name or pattern fits the whole of the event's, and it can get to something that it does without passing a test that the known contents contradict. That covers an early `return` and a later test.
-- **Contents are passed on truly.** What's known of a field goes with it into an announcement, and nothing else is taken as known. A handler's only parameter is taken to be the field of that name if one is listed, and otherwise all of the contents.
+- **Contents are passed on truly.** What's known of a field goes with it into an announcement, and nothing else is taken as known. A field that's worked out is known if each of its parts and steps is, and no real event that fits could give it another value. The exception is one that's given up on, which is then taken to hold anything. Only a worked-out field can be given up on, and choosing which is only tested. A handler's only parameter is taken to be the field of that name if one is listed, and otherwise all of the contents.
 - **Sharing loses nothing.** Two announcements only share a place in the cascade if they're of the same event and every handler's tests, names and announcements come out the same for both.
 - **No count is too low.** Each handler in the cascade has a count, which is at least what following every route of that cascade gives, to any depth. The exception is a handler that only subscribes with `once`, which may be capped at its number of subscriptions.
 - **`NO GUARD` is exact.** Given a loop's events, it gets that verdict exactly if some of them go on announcing each other whichever way their unsettled conditions go.
@@ -95,6 +100,8 @@ The Python in src/script_reader turns each handler into a list of steps, and the
 | Reading Python, and warning of what can't be read | Generated scripts that are run on a real bus. test/real_bus.py varies the control flow, and test/real_shapes.py the classes, imports, parameters, filters, `once`, decorators, `with` blocks and callbacks. The other test/real_*.py scripts combine listed ways to change a constant or a dictionary, set an attribute in `__init__`, make a tree of objects, pass arguments, test them, subscribe, name a helper and reach a function. Other ways to write a script have only examples, or no test, and may be misread with no warning. |
 | Tables, which the reader writes out as steps | test/real_tables.py compares generated ones with their rows written out with `if` and `elif`, and with real runs. test/real_lookups.py runs handlers that mix several lookups, and checks that no count is too low. test/real_checks.py runs handlers that check their keys, and wants a lookup to be a guard, and to be shown, exactly if some run fails there. test/real_table_changes.py combines listed ways to change a table, and test/real_repeats.py ways to hand two to one helper. |
 | Reading patterns and built names, and the digits that a number gives | Generated scripts on a real bus, in test/real_patterns.py, and examples |
+| Reading the fields that are worked out, and what each `+`, `-` and f-string gives, which the proofs take as given | Python's own answers and generated scripts on a real bus, in test/real_fields.py, and examples |
+| Giving up on the fields that never stop changing, and keeping the others | The same scripts, examples, and the runaway loops of test/large.py |
 | Unheard events, and which starting events are accepted | The same runs, and examples |
 | Comparing values, judging their truth and what `lower()`, `upper()` and `strip()` give, which the proofs take as given | Python's own answers, in test/comparisons.py and test/real_texts.py |
 | That no count is too high | A plain model, and those real runs whose conditions are all known |
