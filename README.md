@@ -101,7 +101,7 @@ The Python in src/script_reader turns each handler into a list of steps, and the
 | Tables, which the reader writes out as steps | test/real_tables.py compares generated ones with their rows written out with `if` and `elif`, and with real runs. test/real_lookups.py runs handlers that mix several lookups, and checks that no count is too low. test/real_checks.py runs handlers that check their keys, and wants a lookup to be a guard, and to be shown, exactly if some run fails there. test/real_table_changes.py combines listed ways to change a table, and test/real_repeats.py ways to hand two to one helper. |
 | Reading patterns and built names, and the digits that a number gives | Generated scripts on a real bus, in test/real_patterns.py, and examples |
 | Reading the fields that are worked out, and what each `+`, `-` and f-string gives, which the proofs take as given | Python's own answers and generated scripts on a real bus, in test/real_fields.py, and examples |
-| Giving up on the fields that never stop changing, and keeping the others | The same scripts, examples, and the runaway loops of test/large.py |
+| Giving up on the fields that never stop changing, and keeping the others | The same scripts, examples, and the runaway loops of test/large_fields.py |
 | Unheard events, and which starting events are accepted | The same runs, and examples |
 | Comparing values, judging their truth and what `lower()`, `upper()` and `strip()` give, which the proofs take as given | Python's own answers, in test/comparisons.py and test/real_texts.py |
 | That no count is too high | A plain model, and those real runs whose conditions are all known |
