@@ -83,15 +83,18 @@ A lookup that can fail, such as `SOUNDS[e["scene"]]`, is a guard, and what follo
 A cascade of 2,000 handlers takes about a second. Time grows with the number of different contents, which doubles for each handler that adds its own mark to an event and announces it again: 15 of those take two seconds. Worked-out fields add contents too: a countdown from 2,900 takes half a second and prints 50 MB, and 2,000 handlers that each add their own number take about ten seconds. Ten lookups in a table of 200 rows take under a second, or about three if every row is in a loop. Lookups of different keys in one statement multiply, and two of 200 rows take from 5 to 20 seconds. A tangled program of 30,000 lines can take several minutes to read.
 
 ## What's proved, and what's tested
-The Python in src/script_reader turns each handler into a list of steps, and the Stet in src does the rest. The proofs begin at those steps and end before anything is printed. They cover the calls that return.
+The Python in src/script_reader turns each handler into a list of steps: its tests, its announcements and its other work. The Stet in src does the rest. **The proofs are about those steps, and not about your scripts.** If a script is misread, a handler can be missing, a count too low or a field wrong, with no warning. REVIEWS.md lists the cases that have been found. Nor do the proofs cover printing the report, or show that the program finishes.
 
 **Proved**
-- **No handler or route is missing.** The cascade accounts for any real starting event that fits `--with`. If it accounts for a real event, it has each handler that acts on that, allows each step that the handler takes, and accounts for each event that the handler announces, under its real name. The exception is a built name with a part that isn't known, whose place is then collected for the list of what can't be read. That holds whatever the handlers were found to change in place.
-- **A contradicted handler is left out.** A subscription is listed under an event, once and in its order, exactly if its name or pattern fits the whole of the event's, and it can get to something that it does without passing a test that the known contents contradict. That covers an early `return` and a later test.
-- **Contents are passed on truly.** What's known of a field goes with it into an announcement, and nothing else is taken as known. A field that's worked out is known if each of its parts and steps is, and no real event that fits could give it another value. The exception is one that's given up on, which is then taken to hold anything. Only a worked-out field can be given up on, and choosing which is only tested. A handler's only parameter is taken to be the field of that name if one is listed, and otherwise all of the contents.
-- **Sharing loses nothing.** Two announcements only share a place in the cascade if they're of the same event and every handler's tests, names and announcements come out the same for both.
-- **No count is too low.** Each handler in the cascade has a count, which is at least what following every route of that cascade gives, to any depth. The exception is a handler that only subscribes with `once`, which may be capped at its number of subscriptions.
-- **`NO GUARD` is exact.** Given a loop's events, it gets that verdict exactly if some of them go on announcing each other whichever way their unsettled conditions go.
+- **No handler or route is missing.** For any starting event that fits `--with`, the cascade has every handler that could act and every event that those could announce, under its real name. It stops at a built name with a part that isn't known, and collects that place for the list of what can't be read.
+- **A contradicted handler is left out.** A handler is listed under an event exactly if its name or pattern fits, and it can get to something that it does without passing a test that the known fields contradict. An early `return` counts. Each subscription is listed once, in its order.
+- **A known field is true.** A field that's passed on keeps its value, and one that's worked out has the only value that its parts could give.
+- **A known field stays known, with two exceptions.** It becomes `?` if one of the event's handlers may change it in place, or if it's worked out and is given up on. A `?` rules no handler out. The proofs would allow giving up on every worked-out field, so it's only tested that any of them is known.
+- **Sharing loses nothing.** Two announcements only share a place in the tree if they're of the same event, and every handler's tests and announcements come out the same for both.
+- **No count is too low for the routes in the cascade.** Each handler's count covers all of them, however deep. What lies beyond a name that can't be read isn't counted. A handler that only subscribes with `once` may be capped at its number of subscriptions.
+- **A loop is labeled plain `NO GUARD` exactly if no condition could stop it,** taking each condition that the known fields don't settle to be able to go either way. So a loop with another label may still never stop. Finding the loops, and choosing between the other two labels, are only tested.
+
+A handler's only parameter is taken to be the field of that name if the event has one listed, and otherwise all of the contents. The proofs assume that your bus does the same.
 
 **Only tested**
 
@@ -102,7 +105,7 @@ The Python in src/script_reader turns each handler into a list of steps, and the
 | Reading patterns and built names, and the digits that a number gives | Generated scripts on a real bus, in test/real_patterns.py, and examples |
 | Reading the fields that are worked out, and what each `+`, `-` and f-string gives, which the proofs take as given | Python's own answers and generated scripts on a real bus, in test/real_fields.py, and examples |
 | Giving up on the fields that never stop changing, and keeping the others | The same scripts, examples, and the runaway loops of test/large_fields.py |
-| Unheard events, and which starting events are accepted | The same runs, and examples |
+| Unheard events, reading `--with`, and which starting events are accepted | The same runs, and examples |
 | Comparing values, judging their truth and what `lower()`, `upper()` and `strip()` give, which the proofs take as given | Python's own answers, in test/comparisons.py and test/real_texts.py |
 | That no count is too high | A plain model, and those real runs whose conditions are all known |
 | Finding the loops, and cutting each in the tree | Plain models, on generated cascades |
