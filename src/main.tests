@@ -1486,3 +1486,64 @@ test "a countdown is followed to its end" with scenarios {
 
   expect_report(["deck.start", "deck.py"], script, stdout)
 }
+
+fn expect_report_on(files: [(Str, Str)], arguments: Str, stdout: Str) {
+  scenarios.run(main, autostart: false, files: files.map(x => (x.0, x.1.bytes)), () => {
+    expect run_command(arguments) == CommandResult { stdout }
+  })
+}
+
+test "a name that could come from either of two scripts isn't guessed" with scenarios {
+  deck = """
+    from rig import bus, obs
+    import sys
+    if sys.platform == "win32":
+        from win import switch, SCENE
+    else:
+        from mac import switch, SCENE
+    @bus.on("deck.press")
+    def press(e):
+        switch()
+        bus.emit("scene", name=SCENE)
+    @bus.on("scene")
+    def on_air(e):
+        if e["name"] == "live":
+            obs.go()
+    """
+
+  win = """
+    from rig import bus, obs
+    SCENE = "brb"
+    def switch():
+        obs.cut()
+    """
+
+  mac = """
+    from rig import bus, obs
+    SCENE = "live"
+    def switch():
+        bus.emit("deck.press", key=2)
+    """
+
+  stdout = """
+    deck.press \{key=2, …}
+    └─ press()  deck.py:8
+       └─ scene \{name=?}
+          └─ on_air()  deck.py:12
+
+    Most runs of each handler:
+      1  press()   deck.py:8
+      1  on_air()  deck.py:12
+
+    Loops: none
+
+    Unheard events: none
+
+    The report may be incomplete:
+      deck.py:9: can't tell which function is called here
+
+    """
+
+  files = [("deck.py", deck), ("win.py", win), ("mac.py", mac)]
+  expect_report_on(files, "--with key=2 deck.press .", stdout)
+}

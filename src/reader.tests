@@ -1304,3 +1304,13 @@ test "a loop whose counter never stops is still cut and labeled" {
   expect verdict("if e['n'] < 500: emit('tick', n=e['n'] + 1)", start) is none
   expect verdict("if e['n'] < 2: emit('tick', n=1 - e['n'])", start) == :endless
 }
+
+test "a later import replaces an earlier value" {
+  earlier = each("SCENE = 'brb'", "from defaults import SCENE", "from defaults import *")
+  later = each("from local import *", "from local import SCENE")
+  expect read_files([
+    ("deck.py", "{earlier}\n{later}\ndef press(): emit(SCENE)"),
+    ("defaults.py", "SCENE = 'brb'"),
+    ("local.py", "SCENE = 'live'"),
+  ]).events() == ["live"]
+}
