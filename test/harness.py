@@ -13,12 +13,17 @@ from pathlib import Path
 NOT_KNOWN = object()
 
 
+def write_files(folder, files):
+    for name, code in files.items():
+        Path(folder, name).parent.mkdir(parents=True, exist_ok=True)
+        Path(folder, name).write_text(code)
+
+
 class Report:
     def __init__(self, files, event, **start):
         """`files` has each script's code, by its name."""
         with tempfile.TemporaryDirectory(dir=".") as folder:
-            for name, code in files.items():
-                Path(folder, name).write_text(code)
+            write_files(folder, files)
             fields = [f"--with={name}={value}" for name, value in start.items()]
             command = [os.path.abspath(os.environ["PROGRAM"]), event, ".", *fields]
             self.text = subprocess.check_output(command, cwd=folder, encoding="utf-8", timeout=60)
