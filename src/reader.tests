@@ -1314,3 +1314,48 @@ test "a later import replaces an earlier value" {
     ("local.py", "SCENE = 'live'"),
   ]).events() == ["live"]
 }
+
+// Reads deck.py, whose handler has this body, beside a win.py and a mac.py.
+fn on_either(imports: Str, body: Str, win: Str, mac: Str) -> Scripts {
+  deck = "def press(e): {body}\non('go', press)\n{imports}"
+  read_files([("deck.py", deck), ("win.py", win), ("mac.py", mac)])
+}
+
+const either_it = "if a: from win import it\nelse: from mac import it"
+
+test "what either of two scripts gives is known if they agree" {
+  (body, code) = each(("emit(it)", "it = 'mic'"), ("emit(it())", "def it(): return 'mic'"))
+  expect on_either(either_it, body, code, code).events() == ["mic"]
+  expect on_either(either_it, body, code, code.replace("mic", "cam")).warned()
+    == ["1: can't tell which event is announced here"]
+}
+
+test "a call from either of two scripts is only reported if it could use the bus" {
+  quiet = "def it(): obs.press()"
+  expect on_either(either_it, "it()", quiet, quiet).warned() == []
+  expect on_either(either_it, "it()", quiet, "def it(): emit('mic')").warned()
+    == ["1: can't tell which function is called here"]
+}
+
+test "a call is reported if its script or its base class is chosen as the scripts run" {
+  imports = each(
+    "import win, mac\nit = win if a else mac",
+    "import win, mac\nit = \{'win': win, 'mac': mac}[platform]",
+    "import win as it\ndef choose():\n  global it\n  import mac as it",
+    "try: from win import Base\nexcept: from mac import Base\nclass Deck(Base): pass\nit = Deck()",
+  )
+  win = "def cut(): pass\nclass Base:\n  def cut(self): pass"
+  expect on_either(imports, "it.cut()", win, win.replace("pass", "emit('mic')")).warned()
+    == ["1: can't tell which function is called here"]
+}
+
+test "a bus or a decorator from either of two libraries is read as usual" {
+  found = read_lines([
+    "try: from rig import bus, timed",
+    "except ImportError: from old import hub as bus, logged as timed",
+    "@bus.on('go')",
+    "@timed",
+    "def press(): bus.emit('mic')",
+  ])
+  expect found.listeners() == ["go press"] and found.events() == ["mic"] and found.warned() == []
+}

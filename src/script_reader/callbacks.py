@@ -4,7 +4,7 @@ import re
 
 from . import blocks, bus, calls, contents, expressions, names
 from .program import Scope
-from .symbols import Function, Instance, Items, Named
+from .symbols import Function, Instance, Items, Named, Unsure
 
 # Calls like these are given a function or a class, but don't call it.
 NOT_CALLING = re.compile(
@@ -42,6 +42,8 @@ def callables_among(trace, symbols):
             case Function():
                 yield symbol
             case Scope(is_class=True) if symbol.name in program.relevance:
+                yield symbol
+            case Unsure(options) if any(callables_among(trace, options)):
                 yield symbol
             case Items(items):
                 yield from callables_among(trace, items)

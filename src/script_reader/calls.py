@@ -8,13 +8,14 @@ from stet import Base, Condition, Field
 
 from . import (
     bus, callbacks, conditions, contents, expressions, helpers, names, namesakes, rows,
-    statements, tables, texts,
+    statements, tables, texts, unsure,
 )
 from .event_names import NAMES
 from .flows import holders_of, items_of
 from .program import Scope
 from .symbols import (
-    NOTHING, UNKNOWN, Function, Instance, Items, Known, Named, Range, is_row, known, text_of,
+    NOTHING, UNKNOWN, Function, Instance, Items, Known, Named, Range, Unsure, is_row, known,
+    text_of,
 )
 from .syntax import MUTATORS, last_name
 
@@ -103,6 +104,8 @@ def note_mutation(trace, method, owner, arguments):
 
 def is_computed(trace, node, owner, callee):
     """Whether a callee is chosen as the script runs, as from a table of actions."""
+    if isinstance(callee, Unsure):
+        return any(is_computed(trace, node, owner, each) for each in callee.options)
     program = trace.program
     is_own = isinstance(callee, Named) and not callee.is_outside
     name = callee.name if is_own else last_name(node)
@@ -154,6 +157,8 @@ def call(trace, node, callee, arguments):
     if verb in trace.program.verbs.subscribe:
         return bus.subscribe(trace, node, verb, arguments)
     match callee:
+        case Unsure():
+            return unsure.call(trace, node, callee, arguments)
         case bus.Subscriber() if arguments.positional:
             return bus.attach(trace, callee, arguments.positional[0])
         case Named("super"):
@@ -231,14 +236,7 @@ def follow_guess(trace, node, methods, arguments):
 
 
 def follow_one_of(trace, methods, arguments):
-    done = []
-    for method in methods[:-1]:
-        others = trace.branch(conditions.OPAQUE, f"it calls {method.scope.full_name()}")
-        helpers.follow(trace, method, arguments)
-        done += trace.leave()
-        trace.land(others)
-    helpers.follow(trace, methods[-1], arguments)
-    trace.land(done)
+    helpers.run_one_of(trace, methods, lambda method: helpers.follow(trace, method, arguments))
 
 
 def range_of(limits):

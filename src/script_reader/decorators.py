@@ -10,7 +10,7 @@ from stet import Place, Warning
 
 from . import bus, calls, conditions, expressions
 from .program import Scope
-from .symbols import Function, Instance
+from .symbols import Function, Instance, options_of
 from .syntax import LOOPS, MUTATORS, last_name, source_of
 
 
@@ -26,11 +26,16 @@ class Wrapper:
 def apply(trace, node, defined):
     for layer, decorator in enumerate(reversed(node.decorator_list)):
         symbol = expressions.evaluate(trace, decorator)
-        if isinstance(symbol, (bus.Subscriber, Function, Scope, Instance)):
+        if is_own(symbol):
             wrapped = replace(defined, layers=layer)
             result = calls.call(trace, decorator, symbol, calls.Arguments([wrapped]))
             if result != wrapped:
                 note_wrapper(trace, decorator, symbol, result, wrapped)
+
+
+def is_own(decorator):
+    kinds = bus.Subscriber, Function, Scope, Instance
+    return any(isinstance(each, kinds) for each in options_of(decorator))
 
 
 def note_wrapper(trace, decorator, function, wrapper, wrapped):

@@ -3,8 +3,8 @@ import ast
 
 from stet import Base, Step, Warning
 
-from . import blocks, contents, decorators, inits, rows, statements
-from .symbols import UNKNOWN, Function, Generator, Instance, Items, Named, known
+from . import blocks, conditions, contents, decorators, inits, rows, statements
+from .symbols import UNKNOWN, Function, Generator, Instance, Items, Named, Unsure, known
 from .trace import RESULT, Frame
 
 # Helpers that each call the next one twice would take forever to write out call by call.
@@ -53,6 +53,20 @@ def follow(trace, function, arguments):
     return result
 
 
+def run_one_of(trace, callees, run):
+    """Writes a choice among some callees, and returns the result that `run` gives for each."""
+    results, done = [], []
+    for callee in callees[:-1]:
+        name = callee.scope.full_name() if isinstance(callee, Function) else "another"
+        others = trace.branch(conditions.OPAQUE, f"it calls {name}")
+        results.append(run(callee))
+        done += trace.leave()
+        trace.land(others)
+    results.append(run(callees[-1]))
+    trace.land(done)
+    return results
+
+
 def is_worth_following(trace, function, arguments):
     """A function that can't reach the bus may still build contents, edit them or call back."""
     relevance = trace.program.relevance
@@ -69,7 +83,7 @@ def may_matter(program, argument):
             return any(may_matter(program, symbol) for symbol in symbols)
         case Named(name):
             return program.is_verb(name)
-    return isinstance(argument, (contents.Dictionary, contents.Maybe, Function))
+    return isinstance(argument, (contents.Dictionary, contents.Maybe, Function, Unsure))
 
 
 def quiet_key(trace, function, arguments):

@@ -5,33 +5,51 @@ from dataclasses import replace
 from os.path import commonprefix
 from pathlib import PurePath
 
-from . import expressions
-from .contents import Dictionary
+from . import expressions, imports, unsure
+from .contents import Dictionary, either
 from .event_names import NAMES
 from .program import Scope
-from .symbols import UNKNOWN, Function, Instance, Items, Known, Member, Named
-from .syntax import DEFINITIONS, FUNCTIONS, Import, body_of, last_name
+from .symbols import (
+    UNKNOWN, Function, Instance, Items, Known, Member, Named, Unsure, one_of, options_of,
+)
+from .syntax import DEFINITIONS, FUNCTIONS, Import, body_of, last_name, start_of
 from .trace import Trace
 
 
 def look_up(trace, name):
-    scope = trace.frame.scope.holder_of(name)
+    program, scope = trace.program, trace.frame.scope.holder_of(name)
     if name in scope.shared_names:
         return UNKNOWN
 
     frame = trace.frame
     while frame and frame.scope is not scope:
         frame = frame.parent
-    if (frame, name) in trace.values:
-        return trace.get((frame, name))
-    return constant(trace.program, scope, name)
+
+    def symbol_of(value):
+        if (frame, name) in trace.values and not isinstance(value, Import):
+            return trace.get((frame, name))
+        return bound_to(program, scope, name, value)
+
+    values = imports.in_force(program, scope, name, position_in(trace, scope))
+    symbols = [symbol_of(value) for value in values or [own_binding(scope, name)]]
+    return symbols[0] if len(symbols) == 1 else either(*symbols) or one_of(symbols)
+
+
+def position_in(trace, scope):
+    """Returns how far a scope has run, when the current statement does."""
+    if scope is trace.frame.scope:
+        return trace.frame.at or imports.END
+    if scope.is_function:
+        return imports.ANY_TIME
+    is_loading = scope.file == trace.root.file and not trace.root.is_in_a_function()
+    return is_loading and trace.first_frame.at or imports.END
 
 
 def named_by(program, scope, node):
     """Returns what a name such as `a.b.c` stands for, whenever the scope uses it."""
     match node:
         case ast.Name(name):
-            return look_up(Trace(program, scope), name)
+            return look_up(Trace(program, scope, at=start_of(node)), name)
         case ast.Attribute(owner, name):
             return attribute(program, scope, named_by(program, scope, owner), name)
     return UNKNOWN
@@ -55,34 +73,49 @@ def unless_replaced(program, owner_names, symbol):
 
 def constant(program, scope, name):
     """Returns what a scope's name stands for, if that's the same whenever it's read."""
-    if (scope, name) not in program.constants:
-        program.constants[scope, name] = UNKNOWN  # This ends a definition that refers to itself.
-        program.constants[scope, name] = lasting(program, name, resolve(program, scope, name))
-    return program.constants[scope, name]
+    values = imports.in_force(program, scope, name, imports.END) or [own_binding(scope, name)]
+    return one_of(bound_to(program, scope, name, value) for value in values)
 
 
-def resolve(program, scope, name):
+def own_binding(scope, name):
+    """Returns the expression or definition that a name stands for, if it's never imported."""
     match scope.bindings.get(name, []):
-        case [_, *_, node] if isinstance(node, DEFINITIONS) and node not in body_of(scope.node):
-            return UNKNOWN  # It's under a condition, so an earlier one may be the real one.
-        case []:
-            return star_import(program, scope, name)
-        case [*_, ast.ClassDef() as node]:
-            return program.scopes[node]
-        case [*_, node] if isinstance(node, FUNCTIONS):
-            return Function(program.scopes[node])
-        case [Import() as source, *others] if all(isinstance(each, Import) for each in others):
-            module = find_module(program, scope, source.module)
-            if source.member is None:
-                return module
-            return attribute(program, scope, module, source.member)
-        case [ast.expr() as value]:
-            if program.attribute_stores[name] or name in scope.shared_names:
-                return UNKNOWN
-            symbol = as_member(scope, name, expressions.evaluate(Trace(program, scope), value))
+        case [value]:
+            return value
+        case [*_, node] if isinstance(node, DEFINITIONS) and node in body_of(scope.node):
+            return node  # If it were under a condition, an earlier one might be the real one.
+    return None
+
+
+def bound_to(program, scope, name, value):
+    key = scope, name, value
+    if key not in program.constants:
+        program.constants[key] = UNKNOWN  # This ends a definition that refers to itself.
+        program.constants[key] = lasting(program, name, resolve(program, scope, name, value))
+    return program.constants[key]
+
+
+def resolve(program, scope, name, value):
+    match value:
+        case ast.ClassDef():
+            return program.scopes[value]
+        case _ if isinstance(value, FUNCTIONS):
+            return Function(program.scopes[value])
+        case Import():
+            symbol = imported(program, scope, name, value)
+            return UNKNOWN if name in scope.shared_names and isinstance(symbol, Known) else symbol
+        case ast.expr() if not program.attribute_stores[name] and name not in scope.shared_names:
+            symbol = expressions.evaluate(Trace(program, scope, at=start_of(value)), value)
             module_names = [] if scope.parent else [scope.file, *scope.module_path[-1:]]
-            return unless_replaced(program, module_names, symbol)
+            return unless_replaced(program, module_names, as_member(scope, name, symbol))
     return UNKNOWN
+
+
+def imported(program, scope, name, source):
+    module = find_module(program, scope, source.module)
+    if source.member is None:
+        return module
+    return attribute(program, scope, module, name if source.member == "*" else source.member)
 
 
 def as_member(scope, name, symbol):
@@ -97,20 +130,12 @@ def as_member(scope, name, symbol):
 
 def first_name_of(enum, name):
     """Members with the same value are one member."""
-    [value] = enum.bindings[name]
+    value = enum.bindings[name][-1]
     for other, values in enum.bindings.items():
         match value, values:
             case ast.Constant(mine), [ast.Constant(theirs)] if mine == theirs:
                 return other
     return name
-
-
-def star_import(program, scope, name):
-    for source in reversed(scope.bindings.get("*", [])):
-        module = find_module(program, scope, source.module)
-        if isinstance(module, Scope) and (symbol := constant(program, module, name)):
-            return symbol
-    return UNKNOWN
 
 
 def find_module(program, importer, dotted_name):
@@ -130,17 +155,23 @@ def find_module(program, importer, dotted_name):
 def attribute(program, user, owner, name):
     """Returns what `owner.name` stands for, in the scope `user`."""
     match owner:
+        case Unsure(options):
+            return one_of(attribute(program, user, each, name) for each in options)
         case Member(inner=inner) if name == "value":
             return replace(inner, is_row=owner.is_row) if isinstance(inner, Known) else inner
         case Instance(scope) | (Scope(is_class=True) as scope):
             return class_attribute(program, scope, owner, name) or Named(name)
         case Scope() if symbol := constant(program, owner, name):
             return symbol
-        case Scope() if name in owner.bindings and owner is not user:
+        case Scope() if is_bound(program, owner, name) and owner is not user:
             return Named(name)
         case Scope() | Named(is_outside=True):
             return find_module(program, user, name)
-    return Named(name)
+    return unsure.attribute_of_unknown(program, name)
+
+
+def is_bound(program, module, name):
+    return name in module.bindings or bool(imports.in_force(program, module, name, imports.END))
 
 
 def class_attribute(program, scope, owner, name):
@@ -172,14 +203,22 @@ def lineage(program, scope):
     """Returns a class and those of its ancestors that are in the scripts, in Python's order."""
     if scope not in program.lineages:
         program.lineages[scope] = [scope]  # This ends a class that inherits from itself.
-        bases = [expressions.evaluate(Trace(program, scope.parent), x) for x in scope.node.bases]
-        bases = [base for base in bases if isinstance(base, Scope) and base.is_class]
+        trace = Trace(program, scope.parent, at=start_of(scope.node))
+        symbols = [expressions.evaluate(trace, each) for each in scope.node.bases]
+        bases = [base for each in symbols for base in classes_among(each)]
+        for base in bases:
+            if base not in symbols:
+                program.unsure_bases.update(lineage(program, base))
         classes, lines = [scope], [lineage(program, base) for base in bases] + [bases]
         while lines := [rest for line in lines if (rest := [x for x in line if x not in classes])]:
             ready = [line[0] for line in lines if all(line[0] not in other[1:] for other in lines)]
             classes.append(ready[0] if ready else lines[0][0])
         program.lineages[scope] = classes
     return program.lineages[scope]
+
+
+def classes_among(symbol):
+    return [each for each in options_of(symbol) if isinstance(each, Scope) and each.is_class]
 
 
 def overrides_of(program, scope, name):
@@ -194,7 +233,10 @@ def overrides_of(program, scope, name):
 
 def member(program, classes, name, owner):
     """Looks for a name in each class in turn, and binds it to `owner` if it's a method."""
-    holder = next((each for each in classes if name in each.bindings), None)
+    holders = [each for each in classes if name in each.bindings]
+    if holders[1:] and program.unsure_bases.issuperset(holders[:2]):
+        return one_of(member(program, [each], name, owner) for each in holders)
+    holder = holders[0] if holders else None
     symbol = constant(program, holder, name) if holder else UNKNOWN
     if isinstance(owner, Instance) and holder and name in holder.annotated_names():
         return Named(name)  # As in a dataclass, the class may only hold a default.

@@ -12,7 +12,8 @@ from .handoffs import Handoffs
 from .relevance import Relevance
 from .symbols import UNKNOWN, Instance, Items
 from .syntax import (
-    DEFINITIONS, FUNCTIONS, LOOPS, bindings_in, body_of, last_name, mere_mentions_in, own_nodes,
+    DEFINITIONS, FUNCTIONS, LOOPS, Import, bindings_in, body_of, last_name, mere_mentions_in,
+    own_nodes,
 )
 from .templates import Facts, of_pattern
 from .verbs import find_bus
@@ -33,8 +34,11 @@ class Scope:
         signature = ast.iter_child_nodes(node.args) if self.is_function else []
         self.parameter_names = [part.arg for part in signature if isinstance(part, ast.arg)]
         self.bindings = defaultdict(list, {name: [None] for name in self.parameter_names})
+        self.imported_names = set()
         for name, value in bindings_in(body_of(node)):
             self.bindings[name].append(value)
+            if isinstance(value, Import):
+                self.imported_names.add(name)
 
         nodes = list(own_nodes(body_of(node)))
         loops = [each for each in nodes if isinstance(each, LOOPS)]
@@ -68,6 +72,9 @@ class Scope:
             while scope.is_class:  # A method can't see its class's names.
                 scope = scope.parent
         return scope
+
+    def is_in_a_function(self):
+        return self.is_function or self.is_class and self.parent.is_in_a_function()
 
     def is_variable(self, name):
         """Whether a name that's used in this scope is set as the functions run."""
@@ -162,8 +169,10 @@ class Program:
         self.bundles = Facts()
         self.bundled_events = set()  # The templates whose bundles matter to some handler.
         self.effects, self.literals = {}, {}  # Caches, by node.
-        self.constants = {}  # A cache, by scope and name.
+        self.constants = {}  # A cache, by scope, name and binding.
+        self.timelines, self.imported, self.loose_modules = {}, {}, None  # Caches, for imports.
         self.lineages, self.families = {}, {}  # Caches, by class.
+        self.unsure_bases = set()  # The classes that another only may inherit from.
         self.init_counts, self.resets, self.runs = {}, None, {}  # Caches, for inits and census.
 
         self.uses = defaultdict(list)  # By name, each scope and node that reads it.
@@ -183,6 +192,10 @@ class Program:
         self.most_positions = 0  # The most values that an announcement passes by position.
 
         self.modules = [self.index(tree, None, file) for file, tree in trees.items()]
+        self.definers = defaultdict(list)  # By name, the modules that bind it.
+        for module in self.modules:
+            for name in module.bindings:
+                self.definers[name].append(module)
         self.flows = Flows(self.scopes.values(), verbs)
         self.bus_scopes = find_bus(self.scopes.values(), verbs)
         self.plain_enums = tuple(each.name for each in self.scopes.values() if each.is_plain_enum())

@@ -19,6 +19,10 @@ class Relevance:
             self.add(start)
 
     def index(self, scope):
+        for name in scope.imported_names:
+            for value in scope.bindings[name]:
+                if isinstance(value, Import) and value.member:
+                    self.dependents[value.member].add(name)
         if scope.is_function:
             self.depend(scope, scope.node)
             self.dependents[scope].add(scope.parent.name if scope.is_special() else scope.name)
@@ -32,9 +36,7 @@ class Relevance:
             self.depend(scope.name, base)
         for name, values in scope.bindings.items():
             for value in values:
-                if isinstance(value, Import) and value.member:
-                    self.dependents[value.member].add(name)
-                elif isinstance(value, ast.expr):
+                if isinstance(value, ast.expr):
                     self.depend(name, value)
 
     def depend(self, dependent, node):

@@ -6,7 +6,7 @@ from stet import Operator
 
 from . import blocks, contents, decorators, event_names, expressions, managers, rows, texts
 from .symbols import UNKNOWN
-from .syntax import last_name
+from .syntax import last_name, start_of
 from .trace import RESULT, Frame
 
 OPERATORS = {ast.Add: Operator.plus, ast.Sub: Operator.minus}
@@ -19,6 +19,8 @@ def run(trace, statements):
             return
         if trace.is_handler:  # Only a handler has fields to look up.
             starts.append((at, trace.checkpoint()))
+        if hasattr(statement, "col_offset"):  # Some are made up by the reader.
+            trace.frame.at = start_of(statement)
         statement, trace.early_work = as_if(trace, statement), None
         if isinstance(statement, (ast.Expr, ast.Return)) and not is_docstring(statement):
             trace.actions.update(actions_in(trace, statement.value))

@@ -100,6 +100,26 @@ class Built:
     size: int = 1
 
 
+@dataclass(frozen=True)
+class Unsure:
+    """Something that could come from either of two scripts. See unsure.py."""
+
+    options: tuple
+
+
+def options_of(symbol):
+    return symbol.options if isinstance(symbol, Unsure) else (symbol,)
+
+
+def one_of(symbols):
+    """Returns the symbol for what's one of these, if they agree or any of them could be called."""
+    options = tuple(dict.fromkeys(each for symbol in symbols for each in options_of(symbol)))
+    if len(options) == 1:
+        return options[0]
+    is_data = all(each is UNKNOWN or isinstance(each, (Known, Items, Built)) for each in options)
+    return UNKNOWN if is_data else Unsure(options)
+
+
 def leaves_of(symbol):
     if not isinstance(symbol, Choice):
         return [symbol]

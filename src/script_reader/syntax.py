@@ -29,6 +29,14 @@ def source_of(node):
         return f"what's at line {node.lineno}"
 
 
+def start_of(node):
+    return node.lineno, node.col_offset
+
+
+def end_of(node):
+    return node.end_lineno, node.end_col_offset
+
+
 def own_nodes(roots):
     """Yields these nodes and those inside them, but nothing inside a definition."""
     pending = list(reversed(roots))

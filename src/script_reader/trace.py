@@ -20,6 +20,7 @@ class Frame:
 
     scope: object
     parent: "Frame | None" = None
+    at: tuple | None = None  # The position of the statement that it has got to.
 
 
 @dataclass
@@ -48,7 +49,7 @@ class Checkpoint:
 
 
 class Trace:
-    def __init__(self, program, scope, is_handler=False):
+    def __init__(self, program, scope, is_handler=False, at=None):
         self.program = program
         self.root = scope
         self.is_handler = is_handler
@@ -79,7 +80,8 @@ class Trace:
         self.guesses = 0  # How many of `calls` were found by their name alone.
         self.recursive_calls = None  # Inside a recursion, the helpers that it has reached.
         self.quiet_calls = {}  # The results of the calls that had no effects.
-        self.enter(Frame(scope))
+        self.first_frame = Frame(scope, at=at)
+        self.enter(self.first_frame)
 
     def enter(self, frame):
         self.frame = frame
