@@ -1547,3 +1547,115 @@ test "a name that could come from either of two scripts isn't guessed" with scen
   files = [("deck.py", deck), ("win.py", win), ("mac.py", mac)]
   expect_report_on(files, "--with key=2 deck.press .", stdout)
 }
+
+test "an import takes the script in the folder that it names" with scenarios {
+  deck = """
+    from rig import bus, obs
+    from video import actions
+    SCENE = "brb"
+    from local_settings import *
+    @bus.on("deck.press")
+    def press(e):
+        actions.run()
+        bus.emit("scene", name=SCENE)
+    @bus.on("scene")
+    def on_air(e):
+        if e["name"] == "live":
+            bus.emit("mic.mute")
+    @bus.on("mic.mute")
+    def mute(e):
+        obs.mute()
+    """
+
+  local_settings = """
+    SCENE = "live"
+    """
+
+  audio_actions = """
+    from rig import bus, obs
+    def run():
+        obs.fade()
+    """
+
+  video_actions = """
+    from rig import bus, obs
+    def run():
+        bus.emit("mic.mute")
+    """
+
+  stdout = """
+    deck.press \{key=2, …}
+    └─ press()  deck.py:6
+       ├─ mic.mute  [*1]
+       │  └─ mute()  deck.py:14
+       └─ scene \{name="live"}
+          └─ on_air()  deck.py:10
+             └─ mic.mute  [same as *1]
+
+    Most runs of each handler:
+      2  mute()    deck.py:14  can fire more than once
+      1  press()   deck.py:6
+      1  on_air()  deck.py:10
+
+    Loops: none
+
+    Unheard events: none
+
+    """
+
+  files = [
+    ("deck.py", deck),
+    ("local_settings.py", local_settings),
+    ("audio/actions.py", audio_actions),
+    ("video/actions.py", video_actions),
+  ]
+  expect_report_on(files, "--with key=2 deck.press .", stdout)
+}
+
+test "a relative import starts as many folders up as it has dots" with scenarios {
+  cam_main = """
+    from rig import bus, obs
+    from ..helpers import cut
+    @bus.on("deck.press")
+    def press(e):
+        cut()
+    @bus.on("mic.mute")
+    def mute(e):
+        obs.mute()
+    """
+
+  helpers = """
+    from rig import bus, obs
+    def cut():
+        bus.emit("mic.mute")
+    """
+
+  cam_helpers = """
+    from rig import bus, obs
+    def cut():
+        obs.cut()
+    """
+
+  stdout = """
+    deck.press \{key=2, …}
+    └─ press()  show/cam/main.py:4
+       └─ mic.mute
+          └─ mute()  show/cam/main.py:7
+
+    Most runs of each handler:
+      1  press()  show/cam/main.py:4
+      1  mute()   show/cam/main.py:7
+
+    Loops: none
+
+    Unheard events: none
+
+    """
+
+  files = [
+    ("show/cam/main.py", cam_main),
+    ("show/helpers.py", helpers),
+    ("show/cam/helpers.py", cam_helpers),
+  ]
+  expect_report_on(files, "--with key=2 deck.press .", stdout)
+}

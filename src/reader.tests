@@ -1359,3 +1359,16 @@ test "a bus or a decorator from either of two libraries is read as usual" {
   ])
   expect found.listeners() == ["go press"] and found.events() == ["mic"] and found.warned() == []
 }
+
+test "a package is taken before a script of its name" {
+  expect read_files([
+    ("deck.py", "from helpers import MIC\nemit(MIC)"),
+    ("helpers.py", "MIC = 'old'"),
+    ("helpers/__init__.py", "MIC = 'mic'"),
+  ]).events() == ["mic"]
+}
+
+test "a package is found by its name from inside its folder" {
+  deck = each("from show import MIC\nemit(MIC)", "import show\nemit(show.MIC)")
+  expect read_files([("deck.py", deck), ("__init__.py", "MIC = 'mic'")]).events() == ["mic"]
+}
