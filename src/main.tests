@@ -1659,3 +1659,48 @@ test "a relative import starts as many folders up as it has dots" with scenarios
   ]
   expect_report_on(files, "--with key=2 deck.press .", stdout)
 }
+
+test "a script that's named like one of the bus's calls doesn't hide them" with scenarios {
+  deck = """
+    from rig import bus, obs
+    @bus.on("deck.press")
+    def press(e):
+        bus.announce("scene")
+    def show(e):
+        bus.announce("deck.press", key=2)
+    bus.subscribe("scene", show)
+    """
+
+  announce = """
+    print("We are live")
+    """
+
+  tools_subscribe = """
+    print("Please subscribe")
+    """
+
+  stdout = """
+    deck.press
+    └─ press()  deck.py:3
+       └─ scene  [*1]
+          └─ show()  deck.py:5
+             └─ deck.press \{key=2}
+                └─ press()  deck.py:3
+                   └─ scene  [loop 1 back to *1, cut here: NO GUARD]
+
+    Most runs of each handler:
+      unbounded  press()  deck.py:3  can fire more than once
+      unbounded  show()   deck.py:5  can fire more than once
+
+    Loops:
+      loop 1: NO GUARD
+        scene → show() → deck.press  deck.py:6
+        deck.press → press() → scene  deck.py:4
+
+    Unheard events: none
+
+    """
+
+  files = [("deck.py", deck), ("announce.py", announce), ("tools/subscribe.py", tools_subscribe)]
+  expect_report_on(files, "deck.press .", stdout)
+}
