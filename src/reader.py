@@ -28,7 +28,8 @@ def parse(source: Source) -> ast.Module:
 
 def read(sources: list[Source], verbs: Verbs) -> Scripts:
     trees = {source.name: parse(source) for source in sources}
+    other_files = {source.name: source.other_names for source in sources}
     try:
-        return survey(Program(trees, verbs))
+        return survey(Program(trees, other_files, verbs))
     except RecursionError as error:
         raise Unparsable("the scripts' calls or expressions are too deeply nested") from error

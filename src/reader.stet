@@ -2,7 +2,11 @@
 import ./scripts { Scripts }
 
 // The code is bytes, since a script may declare its own encoding.
-pub data Source { name: Text, code: List<u8> }
+pub data Source {
+  name: Text,
+  code: List<u8>,
+  other_names: List<Text> = [],  // It may be imported by these too, as by a link's.
+}
 
 // The names of the functions and methods that make up the event bus.
 pub data Verbs {

@@ -1372,3 +1372,43 @@ test "a package is found by its name from inside its folder" {
   deck = each("from show import MIC\nemit(MIC)", "import show\nemit(show.MIC)")
   expect read_files([("deck.py", deck), ("__init__.py", "MIC = 'mic'")]).events() == ["mic"]
 }
+
+// Returns the events of a deck.py that announces the MIC of one of these scripts, or its warnings.
+fn mic_from(imports: Str, names: [Str], deck: Str = "deck.py") -> List<Text> {
+  var scripts: List<(Text, Text)> = [(deck, "{imports}\nemit(MIC)")]
+  for name in names { scripts.push((name, "MIC = '{name}'")) }
+  found = read_files(scripts.map(each => (each.0[..], each.1[..])))
+  found.events() + found.warned()
+}
+
+const unknown_mic = "2: can't tell which event is announced here"
+
+test "a script's own folder is searched first, then those above it, and then any other" {
+  names: List<Str> = ["show/cam/names.py", "show/names.py", "names.py", "lib/names.py"]
+  first = each(0..4)
+  expect mic_from("from names import MIC", names[first..], "show/cam/deck.py") == [names[first]]
+}
+
+test "a script in another folder isn't taken for a library, unless it has all that's asked" {
+  expect mic_from("from rig import bus, MIC", ["tools/rig.py"]) == [unknown_mic]
+  expect mic_from("from signal import MIC", ["tools/signal.py"]) == [unknown_mic]
+  expect mic_from("from rig import MIC", ["tools/rig.py"]) == ["tools/rig.py"]
+}
+
+test "of two scripts in other folders, neither is guessed unless sys.path names its folder" {
+  names: List<Str> = ["lib/names.py", "old/names.py"]
+  expect mic_from("from names import MIC", names) == [unknown_mic]
+  expect mic_from("sys.path.append('../lib'); from names import MIC", names) == ["lib/names.py"]
+}
+
+test "a folder that's put first on sys.path may hide a script's own" {
+  names: List<Str> = ["lib/names.py", "names.py"]
+  expect mic_from("sys.path.insert(0, 'lib'); from names import MIC", names) == [unknown_mic]
+  expect mic_from("sys.path.append('lib'); from names import MIC", names) == ["names.py"]
+}
+
+test "a relative import is found however the command line spells its folder" {
+  (deck, name) =
+    each(("deck.py", "../names.py"), ("./cam/deck.py", "names.py"), ("/a/b/deck.py", "a/names.py"))
+  expect mic_from("from ..names import MIC", [name], deck) == [name]
+}

@@ -33,6 +33,10 @@ fn is_skipped(path: Str) -> Bool {
 
 fn add(edit loaded: Loaded, name: Str, path: Path) {
   stat = io.stat(path) else fail io.error(path, :missing)
-  if loaded.has((stat.device, stat.inode)) { return }
+  if edit loaded.get((stat.device, stat.inode)) is some(source) {
+    source.other_names.push(name)
+    return
+  }
+
   loaded[(stat.device, stat.inode)] = Source { name: name.trim_prefix("./"), code: io.read(path) }
 }

@@ -3,7 +3,6 @@ import ast
 from copy import copy
 from dataclasses import dataclass, replace
 
-from . import names
 from .symbols import options_of
 from .syntax import DEFINITIONS, LOOPS, Import, bindings_in, body_of, end_of, start_of
 
@@ -70,7 +69,7 @@ def bindings_of(program, scope, name, answers):
         program.timelines[scope] = timeline_of(scope)
     found = [*program.timelines[scope].get(name, [])]
     for star in program.timelines[scope].get("*", []):
-        modules = options_of(names.find_module(program, scope, star.value.module))
+        modules = options_of(program.finder.find(scope.file, star.value))
         for module in modules:
             if module not in answers:
                 answers[module] = exports(program, module, name, answers)

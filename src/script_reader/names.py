@@ -2,12 +2,11 @@
 import ast
 from copy import copy
 from dataclasses import replace
-from os.path import commonprefix
-from pathlib import PurePath
 
 from . import expressions, imports, unsure
 from .contents import Dictionary, either
 from .event_names import NAMES
+from .layout import path_of
 from .program import Scope
 from .symbols import (
     UNKNOWN, Function, Instance, Items, Known, Member, Named, Unsure, one_of, options_of,
@@ -106,13 +105,13 @@ def resolve(program, scope, name, value):
             return UNKNOWN if name in scope.shared_names and isinstance(symbol, Known) else symbol
         case ast.expr() if not program.attribute_stores[name] and name not in scope.shared_names:
             symbol = expressions.evaluate(Trace(program, scope, at=start_of(value)), value)
-            module_names = [] if scope.parent else [scope.file, *scope.module_path[-1:]]
+            module_names = [] if scope.parent else [scope.file, *path_of(scope.file)[-1:]]
             return unless_replaced(program, module_names, as_member(scope, name, symbol))
     return UNKNOWN
 
 
 def imported(program, scope, name, source):
-    module = find_module(program, scope, source.module)
+    module = program.finder.find(scope.file, source)
     if source.member is None:
         return module
     return attribute(program, scope, module, name if source.member == "*" else source.member)
@@ -138,20 +137,6 @@ def first_name_of(enum, name):
     return name
 
 
-def find_module(program, importer, dotted_name):
-    """Python's search path isn't known, so this takes the nearest script whose name fits best."""
-    folder = PurePath(importer.file).parent.parts
-    wanted = tuple(dotted_name.split(".")) if dotted_name else folder
-
-    def fit(module):
-        path = module.module_path
-        shared_end = commonprefix([path[::-1], wanted[::-1]])
-        return len(shared_end), len(commonprefix([path, folder])), -len(path)
-
-    candidates = [module for module in program.modules if module.module_path[-1:] == wanted[-1:]]
-    return max(candidates, key=fit, default=Named(dotted_name, is_outside=True))
-
-
 def attribute(program, user, owner, name):
     """Returns what `owner.name` stands for, in the scope `user`."""
     match owner:
@@ -166,7 +151,7 @@ def attribute(program, user, owner, name):
         case Scope() if is_bound(program, owner, name) and owner is not user:
             return Named(name)
         case Scope() | Named(is_outside=True):
-            return find_module(program, user, name)
+            return program.finder.inside(owner, name)
     return unsure.attribute_of_unknown(program, name)
 
 

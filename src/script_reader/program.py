@@ -3,12 +3,12 @@ import ast
 from collections import Counter, defaultdict
 from dataclasses import replace
 from functools import cached_property
-from pathlib import PurePath
 
 from stet import Place
 
 from .flows import Flows, attribute_set_by
 from .handoffs import Handoffs
+from .modules import Finder
 from .relevance import Relevance
 from .symbols import UNKNOWN, Instance, Items
 from .syntax import (
@@ -58,11 +58,6 @@ class Scope:
         kinds = set(map(type, nodes))
         self.is_generator = ast.Yield in kinds or ast.YieldFrom in kinds
         self.is_plain = not self.is_generator and not getattr(node, "decorator_list", [])
-
-    @cached_property
-    def module_path(self):
-        path = PurePath(self.file).with_suffix("")
-        return (path.parent if path.name == "__init__" else path).parts
 
     def holder_of(self, name):
         """Returns the scope whose variable the name is, when it's used in this one."""
@@ -157,9 +152,10 @@ class Scope:
 
 
 class Program:
-    def __init__(self, trees, verbs):
+    def __init__(self, trees, other_files, verbs):
         self.verbs = verbs
         self.scopes = {}
+        self.scopes_in = defaultdict(list)  # By file.
         self.methods = defaultdict(list)  # Scopes, by name.
         self.defined_names = set()
         self.used_names = set()
@@ -196,6 +192,7 @@ class Program:
         for module in self.modules:
             for name in module.bindings:
                 self.definers[name].append(module)
+        self.finder = Finder(self, other_files)
         self.flows = Flows(self.scopes.values(), verbs)
         self.bus_scopes = find_bus(self.scopes.values(), verbs)
         self.plain_enums = tuple(each.name for each in self.scopes.values() if each.is_plain_enum())
@@ -210,6 +207,7 @@ class Program:
 
     def index(self, root, parent, file):
         scope = self.scopes[root] = Scope(root, parent, file)
+        self.scopes_in[file].append(scope)
         self.defined_names.add(scope.name)
         self.decorators.update(getattr(root, "decorator_list", []))
         if scope.is_method():

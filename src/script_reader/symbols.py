@@ -57,6 +57,7 @@ class Named:
     name: str
     is_outside: bool = False  # It isn't the scripts' own, so it can't be one of their methods.
     has_known_class: bool = False  # It's called on something such as `super()`.
+    origin: tuple | None = None  # If it may be a folder of scripts, the file and its Import.
 
 
 @dataclass(frozen=True)

@@ -13,13 +13,22 @@ MUTATORS = {
 
 @dataclass(frozen=True)
 class Import:
-    module: str
+    names: tuple  # The parts of the module's dotted name.
+    level: int = 0  # How many dots come before them.
     member: str | None = None
 
 
 def last_name(node):
     """Returns `c` for `a.b.c` or `c`, and None for any other kind of expression."""
     return getattr(node, "attr", None) or getattr(node, "id", None)
+
+
+def dotted_name(node):
+    """Returns ("a", "b", "c") for `a.b.c`, and None for any other kind of expression."""
+    names = ()
+    while isinstance(node, ast.Attribute):
+        node, names = node.value, (node.attr, *names)
+    return (node.id, *names) if isinstance(node, ast.Name) else None
 
 
 def source_of(node):
@@ -91,11 +100,12 @@ def bindings_in(roots):
                 yield name, node
             case ast.Import(aliases):
                 for alias in aliases:
-                    top = alias.name.partition(".")[0]
-                    yield alias.asname or top, Import(alias.name if alias.asname else top)
-            case ast.ImportFrom(module, aliases):
+                    names = tuple(alias.name.split("."))
+                    yield alias.asname or names[0], Import(names if alias.asname else names[:1])
+            case ast.ImportFrom(module, aliases, level):
+                names = tuple(module.split(".")) if module else ()
                 for alias in aliases:
-                    yield alias.asname or alias.name, Import(module or "", alias.name)
+                    yield alias.asname or alias.name, Import(names, level, alias.name)
             case (
                 ast.ExceptHandler(name=str(name))
                 | ast.MatchAs(name=str(name))

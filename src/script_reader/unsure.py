@@ -1,5 +1,6 @@
 """Reads a call of something that could come from either of two scripts."""
 from . import bus, calls, contents, helpers, names
+from .layout import path_of
 from .program import Scope
 from .symbols import UNKNOWN, Function, Named, one_of, options_of
 from .syntax import last_name
@@ -61,7 +62,7 @@ def imports_as_values(program):
         for callee, call in program.calls.items()
         if call.args and last_name(callee) in ("getattr", "hasattr", "vars", "dir", "getmembers")
     }
-    spellings = {name for each in program.modules for name in each.module_path[-1:]}
+    spellings = {name for each in program.modules for name in path_of(each.file)[-1:]}
     for scope in program.scopes.values():
         spellings |= scope.imported_names
         for name in scope.imported_names & scope.shared_names:  # As with `global backend`.
