@@ -1704,3 +1704,50 @@ test "a script that's named like one of the bus's calls doesn't hide them" with 
   files = [("deck.py", deck), ("announce.py", announce), ("tools/subscribe.py", tools_subscribe)]
   expect_report_on(files, "deck.press .", stdout)
 }
+
+test "plugins that a loop makes may be of any subclass, and are reported" with scenarios {
+  deck = """
+    from rig import bus, obs
+    class Plugin:
+        def __init__(self):
+            bus.on("deck.press", self.handle)
+        def wants(self, e):
+            return False
+        def handle(self, e):
+            if self.wants(e):
+                bus.emit("mic.mute")
+    class Left(Plugin):
+        def wants(self, e):
+            return obs.live()
+    class Right(Plugin):
+        def wants(self, e):
+            return obs.recording()
+    for cls in Plugin.__subclasses__():
+        cls()
+    @bus.on("mic.mute")
+    def mute(e):
+        obs.mute()
+    """
+
+  stdout = """
+    deck.press \{key=2, …}
+    └─ Plugin.handle()  deck.py:7
+       └─ mic.mute  [if self.wants(e)]
+          └─ mute()  deck.py:19
+
+    Most runs of each handler:
+      1  Plugin.handle()  deck.py:7
+      1  mute()           deck.py:19
+
+    Loops: none
+
+    Unheard events: none
+
+    The report may be incomplete:
+      deck.py:4: a loop subscribes this on each round, but it's counted once
+
+    """
+
+  files = [("deck.py", deck)]
+  expect_report_on(files, "--with key=2 deck.press .", stdout)
+}

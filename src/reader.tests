@@ -1412,3 +1412,16 @@ test "a relative import is found however the command line spells its folder" {
     each(("deck.py", "../names.py"), ("./cam/deck.py", "names.py"), ("/a/b/deck.py", "a/names.py"))
   expect mic_from("from ..names import MIC", [name], deck) == [name]
 }
+
+test "plugins that a loop makes from a list that they're registered in are reported" {
+  expect read_lines([
+    "class Plugin:",
+    "  def __init__(self): on('go', lambda: emit('mic'))",
+    "def register(cls): PLUGINS.append(cls); return cls",
+    "@register",
+    "class Left(Plugin): pass",
+    "@register",
+    "class Right(Plugin): pass",
+    "for cls in PLUGINS: cls()",
+  ]).warned() == ["2: a loop subscribes this on each round, but it's counted once"]
+}
