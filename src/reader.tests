@@ -1425,3 +1425,37 @@ test "plugins that a loop makes from a list that they're registered in are repor
     "for cls in PLUGINS: cls()",
   ]).warned() == ["2: a loop subscribes this on each round, but it's counted once"]
 }
+
+// A plugin of a class that can't be told, whose `wants` may be either of these.
+fn plugin(base: Str, replaced: Str) -> Text {
+  """
+    class Plugin:
+      def handle(self, e):
+        if self.wants(e): emit('mic')
+      def wants(self, e): {base}
+    class Left(Plugin):
+      def wants(self, e): {replaced}
+    """
+}
+
+test "the result of a method that a subclass replaces is only known if they agree" {
+  expect mutes("anything.handle(e)", plugin("return False", "return False")) == "0"
+  expect mutes("anything.handle(e)", plugin("return False", "return True")) == "1"
+  expect mutes("Plugin().handle(e)", plugin("return False", "return True")) == "0"
+}
+
+test "a filter that a subclass replaces may be either" {
+  classes = """
+    class Plugin:
+      def __init__(self): on('scene', lambda: emit('mic'), when=self.wants)
+      def wants(self, e): return False
+    class Left(Plugin):
+      def wants(self, e): return e['name'] == NAME
+    """
+
+  expect mutes("pass", "NAME = 'brb'\n{classes}") == "1"
+}
+
+test "a subclass's method that does nothing is no guard on its base's loop" {
+  expect verdict("anything.handle(e)", "{plugin("emit('go')", "pass")}\n@on('go')") == :endless
+}

@@ -4,7 +4,7 @@ import builtins
 import io
 from dataclasses import dataclass, field, replace
 
-from stet import Base, Condition, Field
+from stet import Base, Condition, Field, Step
 
 from . import (
     bus, callbacks, conditions, contents, expressions, helpers, names, namesakes, rows,
@@ -174,8 +174,8 @@ def call(trace, node, callee, arguments):
             is_written_out = not arguments.positional and not arguments.spreads
             table = tables.written_out(node, items) if is_written_out else None
             return contents.Dictionary(trace, entries, table)
-        case Function() if any(each.scope in trace.program.relevance for each in callee.overrides):
-            return follow_one_of(trace, [*callee.overrides, callee], arguments)
+        case Function() if callee.overrides:
+            return follow_replaceable(trace, callee, arguments)
         case Function():
             return helpers.follow(trace, callee, arguments)
         case Instance():
@@ -197,6 +197,8 @@ def call_unknown(trace, node, callee, arguments):
     try:
         if len(methods) == 1 or any(method.scope in trace.program.relevance for method in methods):
             follow_guess(trace, node, methods, arguments)
+        elif contents.dictionaries_in(*arguments.symbols()) and has_override(trace, methods):
+            follow_one_of(trace, methods, arguments)  # Any of them may change the dictionary.
 
         # It may be a library's method after all, which calls what the scripts' own doesn't.
         name = callee.name if isinstance(callee, Named) else None
@@ -207,13 +209,19 @@ def call_unknown(trace, node, callee, arguments):
     return contents.part_of(*arguments.symbols())
 
 
+def has_override(trace, methods):
+    homes = {method.scope.parent for method in methods}
+    return any(len(homes & names.family(trace.program, home)) > 1 for home in homes)
+
+
 def follow_property(trace, node, owner, arguments):
     """Reading or setting a property is a call too. A setter is given its value."""
     methods = names.candidates(trace.program, Named(node.attr))
     is_wanted = Scope.is_setter if arguments.positional else Scope.is_getter
     methods = [method for method in methods if is_wanted(method.scope)]
     if methods and isinstance(owner, Instance):
-        classes = names.lineage(trace.program, owner.scope)
+        is_any = owner is owner.scope.any_instance
+        classes = (names.family if is_any else names.lineage)(trace.program, owner.scope)
         methods = [method for method in methods if method.scope.parent in classes]
     if not arguments.positional:
         methods = [method for method in methods if method.scope in trace.program.relevance]
@@ -236,7 +244,24 @@ def follow_guess(trace, node, methods, arguments):
 
 
 def follow_one_of(trace, methods, arguments):
-    helpers.run_one_of(trace, methods, lambda method: helpers.follow(trace, method, arguments))
+    return helpers.run_one_of(trace, methods, lambda each: helpers.follow(trace, each, arguments))
+
+
+def follow_replaceable(trace, method, arguments):
+    """A subclass's method that can't use the bus only casts doubt on values, and is no guard."""
+    start, exit_count, is_live = len(trace.steps), len(trace.exits), trace.is_live
+    results = follow_one_of(trace, [*method.overrides, method], arguments)
+    is_quiet = not any(each.scope in trace.program.relevance for each in method.overrides)
+    if is_live and is_quiet and len(trace.exits) == exit_count:
+        end = start
+        for _ in method.overrides:
+            end = trace.steps[end]._0.otherwise
+        skipped = trace.steps[start:end]
+        if not any(isinstance(step, Step.announce) for step in skipped):
+            trace.steps[start] = Step.jump(end)
+            if Step.work in skipped:
+                trace.add(Step.work)
+    return contents.agreed(results)
 
 
 def range_of(limits):

@@ -21,18 +21,13 @@ def count_runs(program, scope):
     if not scope.is_function:
         return runs(program, scope.parent) if scope.parent else 1
     if scope.is_method() and scope.name in inits.CONSTRUCTORS:
-        kinds = heirs(program, scope.parent)
+        kinds = names.heirs(program, scope.parent)
         times = {kind: inits.lifetime_counts(program, kind.any_instance)[scope] for kind in kinds}
         return max(objects(program, [kind for kind in kinds if times[kind]]), *times.values())
     decorators = set(map(last_name, getattr(scope.node, "decorator_list", [])))
     if decorators - {"classmethod", "staticmethod"} or scope.is_special() or scope.is_thread_body():
         return MANY
     return MANY if scope.name == "<lambda>" else max(calls_by(program, uses_of(program, scope)), 1)
-
-
-def heirs(program, base):
-    classes = [each for each in program.scopes.values() if each.is_class]
-    return [each for each in classes if base in names.lineage(program, each)]
 
 
 def objects(program, kinds):

@@ -91,6 +91,11 @@ def either(*symbols):
     return Maybe(frozenset(dictionaries)) if dictionaries else UNKNOWN
 
 
+def agreed(symbols):
+    """Returns the symbol for a result that's one of these, which is only known if they agree."""
+    return symbols[-1] if all(each == symbols[-1] for each in symbols) else either(*symbols)
+
+
 def part_of(*symbols):
     """Returns the symbol for a value that's made from the items of any collections among these."""
     return either(*(symbol for symbol in symbols if not isinstance(symbol, Dictionary)))

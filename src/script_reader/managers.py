@@ -31,7 +31,7 @@ def run_with(trace, node):
         if trace.is_live:
             calls.call(trace, node, leave, calls.Arguments(spreads=[UNKNOWN]))
 
-    if leave and leave.scope in trace.program.relevance:
+    if leave and any(each.scope in trace.program.relevance for each in [leave, *leave.overrides]):
         blocks.on_each_exit(trace, start, finish)
 
 

@@ -168,7 +168,7 @@ def class_attribute(program, scope, owner, name):
         found = member(program, classes, name, owner)
     if owner is scope.any_instance:
         if isinstance(found, Function):
-            return replace(found, overrides=overrides_of(program, scope, name))
+            return with_overrides(program, scope, name, found)
         others = [each for each in family(program, scope) if each not in classes]
         if any(name in each.bindings for each in others):
             return UNKNOWN
@@ -179,9 +179,17 @@ def class_attribute(program, scope, owner, name):
 def family(program, scope):
     """Returns the classes that an object may inherit from, if it's of this class or a subclass."""
     if scope not in program.families:
-        lines = [lineage(program, each) for each in program.scopes.values() if each.is_class]
-        program.families[scope] = {each for line in lines if scope in line for each in line}
+        lines = [lineage(program, heir) for heir in heirs(program, scope)]
+        program.families[scope] = {each for line in lines for each in line}
     return program.families[scope]
+
+
+def heirs(program, base):
+    """Returns a class and its subclasses."""
+    if base not in program.heirs:
+        classes = [each for each in program.scopes.values() if each.is_class]
+        program.heirs[base] = [each for each in classes if base in lineage(program, each)]
+    return program.heirs[base]
 
 
 def lineage(program, scope):
@@ -189,7 +197,8 @@ def lineage(program, scope):
     if scope not in program.lineages:
         program.lineages[scope] = [scope]  # This ends a class that inherits from itself.
         trace = Trace(program, scope.parent, at=start_of(scope.node))
-        symbols = [expressions.evaluate(trace, each) for each in scope.node.bases]
+        nodes = [x.value if isinstance(x, ast.Subscript) else x for x in scope.node.bases]
+        symbols = [expressions.evaluate(trace, each) for each in nodes]
         bases = [base for each in symbols for base in classes_among(each)]
         for base in bases:
             if base not in symbols:
@@ -206,14 +215,25 @@ def classes_among(symbol):
     return [each for each in options_of(symbol) if isinstance(each, Scope) and each.is_class]
 
 
-def overrides_of(program, scope, name):
-    """Returns the other methods of this name that an object of one of the subclasses may have."""
-    ancestors = lineage(program, scope)
-    return tuple(
-        method
-        for method in candidates(program, Named(name))
-        if method.scope.parent not in ancestors and scope in lineage(program, method.scope.parent)
-    )
+def with_overrides(program, scope, name, found, after=None):
+    """`found` is the class's own method, but the object may be of a subclass that has another.
+
+    For `super()`, the search starts after one of the classes.
+    """
+
+    def holder(kind):
+        classes = lineage(program, kind)
+        start = classes.index(after) + 1 if after else 0
+        return next((each for each in classes[start:] if name in each.bindings), None)
+
+    if name.startswith("__") and not name.endswith("__"):  # It's private to its class.
+        return found
+    holders = dict.fromkeys(map(holder, heirs(program, scope)))
+    holders = [each for each in holders if each not in (None, holder(scope))]
+    others = [member(program, [each], name, each.any_instance) for each in holders]
+    if all(isinstance(each, Function) for each in others):
+        return replace(found, overrides=tuple(others))
+    return Named(name)
 
 
 def member(program, classes, name, owner):
@@ -225,7 +245,7 @@ def member(program, classes, name, owner):
     symbol = constant(program, holder, name) if holder else UNKNOWN
     if isinstance(owner, Instance) and holder and name in holder.annotated_names():
         return Named(name)  # As in a dataclass, the class may only hold a default.
-    if isinstance(symbol, Function) and symbol.scope.takes_self():
+    if isinstance(symbol, Function) and not symbol.bound and not symbol.scope.is_static():
         if isinstance(owner, Instance) or symbol.scope.has_decorator("classmethod"):
             return Function(symbol.scope, symbol.frame, (owner,))
     return symbol or Named(name)
@@ -240,7 +260,10 @@ def inherited(trace, name):
     classes = lineage(trace.program, owner.scope) if isinstance(owner, Instance) else []
     if method.parent not in classes:
         classes = lineage(trace.program, method.parent)
-    return member(trace.program, classes[classes.index(method.parent) + 1:], name, owner)
+    found = member(trace.program, classes[classes.index(method.parent) + 1:], name, owner)
+    if owner is classes[0].any_instance and isinstance(found, Function):
+        return with_overrides(trace.program, classes[0], name, found, after=method.parent)
+    return found
 
 
 def candidates(program, symbol):

@@ -87,4 +87,4 @@ def classes_with(program, method):
             if isinstance(node, ast.Attribute) and node.attr == method.name
         )
 
-    return list(filter(has_it, census.heirs(program, method.parent)))
+    return list(filter(has_it, names.heirs(program, method.parent)))

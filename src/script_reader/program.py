@@ -128,8 +128,11 @@ class Scope:
     def is_plain_enum(self):
         return self.is_class and list(map(last_name, self.node.bases)) == ["Enum"]
 
+    def is_static(self):
+        return self.has_decorator("staticmethod")
+
     def takes_self(self):
-        return self.is_method() and not self.has_decorator("staticmethod")
+        return self.is_method() and not self.is_static()
 
     def class_of_self(self, node):
         """If an expression is a method's own object, or its class, returns the method's class."""
@@ -167,7 +170,7 @@ class Program:
         self.effects, self.literals = {}, {}  # Caches, by node.
         self.constants = {}  # A cache, by scope, name and binding.
         self.timelines, self.imported, self.loose_modules = {}, {}, None  # Caches, for imports.
-        self.lineages, self.families = {}, {}  # Caches, by class.
+        self.lineages, self.families, self.heirs = {}, {}, {}  # Caches, by class.
         self.unsure_bases = set()  # The classes that another only may inherit from.
         self.init_counts, self.resets, self.runs = {}, None, {}  # Caches, for inits and census.
 

@@ -49,7 +49,12 @@ def deliver(trace, function, event):
 
 def write_filter(trace, function, event):
     before = trace.checkpoint()
-    result = rows.picked(trace, deliver(trace, function, event))
+    results = helpers.run_one_of(
+        trace,
+        [*function.overrides, function],
+        lambda each: rows.picked(trace, deliver(trace, each, event)),
+    )
+    result = contents.agreed(results)
     condition = conditions.NEVER if trace.route.is_void else conditions.truth(trace, result)
     if not trace.announcements(before.steps) and not trace.edited_keys:
         rows.insist_on_a_way(trace, before, result)
