@@ -1,5 +1,6 @@
 """Turns loops, `try` and `match` into steps that only jump forward."""
 import ast
+from dataclasses import replace
 
 from stet import Comparison, Condition, Step, Warning
 
@@ -8,6 +9,8 @@ from .symbols import UNKNOWN, Items, Range, known, text_of
 from .syntax import bindings_in, source_of
 
 MAX_TIMES = 2**63 - 1  # The most that an Announcement can hold.
+
+ON_EACH_ROUND = "a loop subscribes this on each round, but it's counted once"
 
 
 def run_for(trace, node):
@@ -102,8 +105,9 @@ def repeat(trace, start, times):
 
 def warn_of_subscriptions(trace, before):
     for listener in trace.listeners[before.listeners:]:
-        message = "a loop subscribes this on each round, but it's counted once"
-        trace.warnings.add(Warning(listener.subscriber.place, message))
+        trace.warnings.add(Warning(listener.subscriber.place, ON_EACH_ROUND))
+    untold = trace.untold[before.untold:]
+    trace.untold[before.untold:] = [replace(each, is_in_a_loop=True) for each in untold]
 
 
 def repeat_freely(trace, before):

@@ -42,7 +42,8 @@ def callables_among(trace, symbols):
             case Function():
                 yield symbol
             case Scope(is_class=True) if symbol.name in program.relevance:
-                yield symbol
+                if symbol is not trace.defining:  # A hook usually just puts it in a list.
+                    yield symbol
             case Unsure(options) if any(callables_among(trace, options)):
                 yield symbol
             case Items(items):

@@ -7,15 +7,15 @@ from dataclasses import dataclass, field, replace
 from stet import Base, Condition, Field, Step
 
 from . import (
-    bus, callbacks, conditions, contents, expressions, helpers, names, namesakes, rows,
+    bus, callbacks, conditions, contents, expressions, helpers, names, namesakes, plugins, rows,
     statements, tables, texts, unsure,
 )
 from .event_names import NAMES
 from .flows import holders_of, items_of
 from .program import Scope
 from .symbols import (
-    NOTHING, UNKNOWN, Function, Instance, Items, Known, Named, Range, Unsure, is_row, known,
-    text_of,
+    NOTHING, UNKNOWN, AnyHeir, Function, Instance, Items, Known, Named, Range, Unsure, is_row,
+    known, text_of,
 )
 from .syntax import MUTATORS, last_name
 
@@ -43,7 +43,9 @@ def evaluate_call(trace, node):
     else:
         owner, callee = UNKNOWN, expressions.evaluate(trace, node.func)
         if last_name(node.func) == "cls" and isinstance(callee, Instance):
-            callee = callee.scope
+            is_any = callee is callee.scope.any_instance
+            has_heirs = is_any and len(names.heirs(trace.program, callee.scope)) > 1
+            callee = AnyHeir(callee.scope) if has_heirs else callee.scope
 
     arguments = evaluate_arguments(trace, node)
     if statements.has_effect(trace, node):
@@ -62,7 +64,9 @@ def evaluate_call(trace, node):
         return conditions.compared_to_any(trace, owner, comparison, arguments.positional[0])
     if callee is NOTHING:
         rows.note_failure(trace)
-    if trace.is_handler and is_computed(trace, node.func, owner, callee):
+    if not trace.is_handler:
+        plugins.note_call(trace, node, callee)
+    elif is_computed(trace, node.func, owner, callee):
         trace.warn(node, "can't tell which function is called here")
     if callee == Named(last_name(node.func)) and has_known_class(trace, node.func, owner):
         callee = replace(callee, has_known_class=True)
@@ -181,11 +185,19 @@ def call(trace, node, callee, arguments):
         case Instance():
             return call(trace, node, expressions.attribute(trace, callee, "__call__"), arguments)
         case Scope(is_class=True):
-            instance = Instance(callee, node)
-            call(trace, node, expressions.attribute(trace, instance, "__init__"), arguments)
-            call(trace, node, expressions.attribute(trace, instance, "__post_init__"), Arguments())
-            return instance
+            trace.made.add(callee)
+            return set_up(trace, node, Instance(callee, node), arguments)
+        case AnyHeir(scope):
+            if isinstance(expressions.attribute(trace, scope, "__init__"), Function):
+                trace.made.update(names.heirs(trace.program, scope))
+            return set_up(trace, node, scope.any_instance, arguments)
     return call_unknown(trace, node, callee, arguments)
+
+
+def set_up(trace, node, instance, arguments):
+    call(trace, node, expressions.attribute(trace, instance, "__init__"), arguments)
+    call(trace, node, expressions.attribute(trace, instance, "__post_init__"), Arguments())
+    return instance
 
 
 def call_unknown(trace, node, callee, arguments):
@@ -210,8 +222,7 @@ def call_unknown(trace, node, callee, arguments):
 
 
 def has_override(trace, methods):
-    homes = {method.scope.parent for method in methods}
-    return any(len(homes & names.family(trace.program, home)) > 1 for home in homes)
+    return any(names.is_replaced(trace.program, x.scope.parent, x.scope.name) for x in methods)
 
 
 def follow_property(trace, node, owner, arguments):
@@ -220,9 +231,10 @@ def follow_property(trace, node, owner, arguments):
     is_wanted = Scope.is_setter if arguments.positional else Scope.is_getter
     methods = [method for method in methods if is_wanted(method.scope)]
     if methods and isinstance(owner, Instance):
-        is_any = owner is owner.scope.any_instance
-        classes = (names.family if is_any else names.lineage)(trace.program, owner.scope)
-        methods = [method for method in methods if method.scope.parent in classes]
+        is_exact = owner is not owner.scope.any_instance
+        if is_exact or not names.is_replaced(trace.program, owner.scope, node.attr):
+            classes = names.lineage(trace.program, owner.scope)
+            methods = [method for method in methods if method.scope.parent in classes]
     if not arguments.positional:
         methods = [method for method in methods if method.scope in trace.program.relevance]
     if methods:

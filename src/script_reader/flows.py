@@ -186,13 +186,26 @@ class Flows:
         """What's changed under one name has changed under those that it came from."""
         pending = list(self.changes)
         while pending:
-            name, depth = holder = pending.pop()
-            for outer in range(depth + 1):
-                for source, inner in self.sources.get((name, outer), ()):
-                    found = source, inner + depth - outer
-                    if found[1] <= MAX_DEPTH and not self.changes[holder] <= self.changes[found]:
-                        self.changes[found] |= self.changes[holder]
-                        pending.append(found)
+            holder = pending.pop()
+            for found in self.sources_of(*holder):
+                if not self.changes[holder] <= self.changes[found]:
+                    self.changes[found] |= self.changes[holder]
+                    pending.append(found)
+
+    def sources_of(self, name, depth):
+        for outer in range(depth + 1):
+            for source, inner in self.sources.get((name, outer), ()):
+                if inner + depth - outer <= MAX_DEPTH:
+                    yield source, inner + depth - outer
+
+    def origins_of(self, holders):
+        """Returns these holders, and all whose values may get to them."""
+        found, pending = set(holders), list(holders)
+        while pending:
+            more = set(self.sources_of(*pending.pop())) - found
+            found |= more
+            pending += more
+        return found
 
     def may_change_items(self, name, depth):
         return ITEMS in self.changes.get((name, depth), ())

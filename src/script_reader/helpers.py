@@ -4,6 +4,7 @@ import ast
 from stet import Base, Step, Warning
 
 from . import blocks, conditions, contents, decorators, inits, rows, statements
+from .program import Scope
 from .symbols import UNKNOWN, Function, Generator, Instance, Items, Named, Unsure, known
 from .trace import RESULT, Frame
 
@@ -74,7 +75,8 @@ def is_worth_following(trace, function, arguments):
         return True
     if function.frame:  # It can get at the variables around it.
         return True
-    return any(may_matter(trace.program, each) for each in arguments.symbols() + arguments.spreads)
+    symbols = [*function.bound, *arguments.symbols(), *arguments.spreads]
+    return any(may_matter(trace.program, each) for each in symbols)
 
 
 def may_matter(program, argument):
@@ -83,6 +85,8 @@ def may_matter(program, argument):
             return any(may_matter(program, symbol) for symbol in symbols)
         case Named(name):
             return program.is_verb(name)
+        case Scope(is_class=True):
+            return argument.name in program.relevance
     return isinstance(argument, (contents.Dictionary, contents.Maybe, Function, Unsure))
 
 

@@ -169,11 +169,16 @@ def class_attribute(program, scope, owner, name):
     if owner is scope.any_instance:
         if isinstance(found, Function):
             return with_overrides(program, scope, name, found)
-        others = [each for each in family(program, scope) if each not in classes]
-        if any(name in each.bindings for each in others):
+        if is_replaced(program, scope, name):
             return UNKNOWN
-        classes = classes + others
+        classes = family(program, scope)
     return unless_replaced(program, [each.name for each in classes], found)
+
+
+def is_replaced(program, scope, name):
+    """Whether an object of one of a class's subclasses may find the name somewhere else."""
+    others = family(program, scope).difference(lineage(program, scope))
+    return any(name in each.bindings for each in others)
 
 
 def family(program, scope):
@@ -197,8 +202,7 @@ def lineage(program, scope):
     if scope not in program.lineages:
         program.lineages[scope] = [scope]  # This ends a class that inherits from itself.
         trace = Trace(program, scope.parent, at=start_of(scope.node))
-        nodes = [x.value if isinstance(x, ast.Subscript) else x for x in scope.node.bases]
-        symbols = [expressions.evaluate(trace, each) for each in nodes]
+        symbols = [expressions.evaluate(trace, each) for each in scope.bases()]
         bases = [base for each in symbols for base in classes_among(each)]
         for base in bases:
             if base not in symbols:
@@ -246,7 +250,7 @@ def member(program, classes, name, owner):
     if isinstance(owner, Instance) and holder and name in holder.annotated_names():
         return Named(name)  # As in a dataclass, the class may only hold a default.
     if isinstance(symbol, Function) and not symbol.bound and not symbol.scope.is_static():
-        if isinstance(owner, Instance) or symbol.scope.has_decorator("classmethod"):
+        if isinstance(owner, Instance) or symbol.scope.takes_a_class():
             return Function(symbol.scope, symbol.frame, (owner,))
     return symbol or Named(name)
 

@@ -80,7 +80,9 @@ class Scope:
         """Whether a function calls something that it has been given, or has looked up."""
         for node in ast.walk(self.node) if self.is_function else []:
             match node:
-                case ast.Call(ast.Attribute() | ast.Name("cls")):
+                case ast.Call(ast.Attribute()):
+                    pass
+                case ast.Call(ast.Name("cls") as callee) if self.class_of_self(callee):
                     pass
                 case ast.Call(ast.Name(name)):
                     if name in self.bindings or name in self.holder_of(name).shared_names:
@@ -101,6 +103,10 @@ class Scope:
             if default:
                 defaults[parameter.arg] = default
         return positional, defaults
+
+    def bases(self):
+        """Returns a class's bases, with `Base` for `Base[str]`."""
+        return [each.value if isinstance(each, ast.Subscript) else each for each in self.node.bases]
 
     def annotated_names(self):
         fields = [each for each in self.node.body if isinstance(each, ast.AnnAssign)]
@@ -130,6 +136,9 @@ class Scope:
 
     def is_static(self):
         return self.has_decorator("staticmethod")
+
+    def takes_a_class(self):
+        return self.has_decorator("classmethod") or self.name == "__init_subclass__"
 
     def takes_self(self):
         return self.is_method() and not self.is_static()
@@ -198,6 +207,7 @@ class Program:
         self.finder = Finder(self, other_files)
         self.flows = Flows(self.scopes.values(), verbs)
         self.bus_scopes = find_bus(self.scopes.values(), verbs)
+        self.class_names = {each.name for each in self.scopes.values() if each.is_class}
         self.plain_enums = tuple(each.name for each in self.scopes.values() if each.is_plain_enum())
 
         # The attributes that hold some function, as in `self.on_press = action`.

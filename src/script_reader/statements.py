@@ -4,7 +4,7 @@ from copy import copy
 
 from stet import Operator
 
-from . import blocks, contents, decorators, event_names, expressions, managers, rows, texts
+from . import blocks, contents, decorators, event_names, expressions, managers, plugins, rows, texts
 from .symbols import UNKNOWN
 from .syntax import last_name, start_of
 from .trace import RESULT, Frame
@@ -151,5 +151,6 @@ def run_one(trace, node):
             outer, trace.frame = trace.frame, Frame(trace.program.scopes[node], trace.frame)
             run(trace, node.body)
             trace.frame = outer
+            plugins.run_hooks(trace, node)
         case ast.expr():
             expressions.evaluate(trace, node)

@@ -4,13 +4,15 @@ from functools import partial
 
 from stet import Edits, Handler, Mention, Name, Scripts, Step, Subscription, Warning
 
-from . import conditions, contents, decorators, helpers, namesakes, rows, templates
+from . import blocks, conditions, contents, decorators, helpers, namesakes, plugins, rows, templates
 from .trace import Frame, Trace
 
 # Python calls the other special methods for operators and the like, which aren't followed.
 FOLLOWED_METHODS = {
     "__init__", "__post_init__", "__call__", "__enter__", "__exit__", "__aenter__", "__aexit__",
 }
+
+UNTOLD_OBJECTS = "can't tell how many objects subscribe this"
 
 
 def survey(program):
@@ -33,6 +35,7 @@ def read_all(program):
     for scope in program.modules + functions:
         if scope not in findings.visited and not program.is_inside_bus(scope):
             findings.read(scope)
+    findings.read_plugins()
     findings.read_late_listeners()
     return findings
 
@@ -84,6 +87,8 @@ class Findings:
         self.warnings = set()
         self.namesakes = set()
         self.visited = set()
+        self.roots = set()  # The scopes that have been read for their own sake.
+        self.made, self.untold = set(), set()
         self.subscribed = set()
         self.late_listeners = []  # Those that a handler subscribes as it runs.
 
@@ -93,9 +98,23 @@ class Findings:
         if scope.is_special() and scope.name not in FOLLOWED_METHODS:
             if trace.announcements() or trace.listeners:
                 trace.warn(scope.node, "can't tell when Python calls this method")
+        self.roots.add(scope)
         self.gather(trace)
         for listener in trace.listeners:
             self.read_handler(listener, listener.subscriber.is_once)
+
+    def read_plugins(self):
+        """A constructor that has been read for its own sake stands for one object of any class."""
+        for constructor, kinds, calls in list(plugins.doubts(self.program, self.made, self.untold)):
+            if not calls and len(kinds) == 1 and constructor in self.roots:
+                continue
+            trace = Trace(self.program, constructor)
+            helpers.run_for_any_object(trace)
+            is_in_a_loop = any(call.is_in_a_loop for call in calls)
+            message = blocks.ON_EACH_ROUND if is_in_a_loop else UNTOLD_OBJECTS
+            self.warnings |= {Warning(each.subscriber.place, message) for each in trace.listeners}
+            if calls and not kinds <= self.made and constructor not in self.roots:
+                self.read(constructor)
 
     def read_late_listeners(self):
         while self.late_listeners:
@@ -137,6 +156,8 @@ class Findings:
             if isinstance(each.event, Name.fixed):
                 self.announced.add(Mention(each.event._0, each.place))
         self.visited |= trace.visited
+        self.made |= trace.made
+        self.untold.update(trace.untold)
         self.warnings |= trace.warnings
         self.namesakes |= trace.namesakes
         self.warnings.update(subscriber.missing_handler() for subscriber in trace.unattached)

@@ -83,6 +83,13 @@ class Instance:
     attributes: dict = field(default_factory=dict)  # Those that only `__init__` sets.
 
 
+@dataclass(frozen=True)
+class AnyHeir:
+    """A class or one of its subclasses, as `cls` is if its method's object can't be told."""
+
+    scope: object
+
+
 @dataclass(eq=False)
 class Choice:
     """What a variable or a dictionary holds, if that depends on a lookup. See rows.py."""

@@ -46,6 +46,7 @@ class Checkpoint:
     listeners: int
     calls: int
     writes: int
+    untold: int
 
 
 class Trace:
@@ -72,6 +73,9 @@ class Trace:
         self.short_loops = frozenset()  # The running `for` loops that have only one round.
         self.listeners = []
         self.unattached = []  # Subscriptions that haven't been given a handler.
+        self.made = set()  # The classes that have been called.
+        self.untold = []  # The calls that may be of others. See plugins.py.
+        self.defining = None  # The class whose hooks are running.
         self.warnings = set()
         self.namesakes = set()  # The calls that may turn out to need a warning.
         self.visited = set()  # The scopes that have been entered.
@@ -193,7 +197,7 @@ class Trace:
     def checkpoint(self):
         sizes = len(self.steps), len(self.listeners), len(self.calls), len(self.writes)
         state = self.frame, self.is_live, self.route, dict(self.values), [*self.unattached]
-        return Checkpoint(*state, *sizes)
+        return Checkpoint(*state, *sizes, len(self.untold))
 
     def has_effects_since(self, before):
         return (

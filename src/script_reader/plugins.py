@@ -1,0 +1,175 @@
+"""Finds the objects that the scripts make without naming their class, as a loop over plugins does.
+
+The hooks that run as a class is defined are followed. Any other such object is left until all else
+has been read, and then the subscriptions that it may make are reported.
+"""
+import ast
+import builtins
+from collections import defaultdict
+from dataclasses import dataclass, replace
+
+from . import calls, census, contents, decorators, expressions, inits, names
+from .flows import holders_of
+from .handoffs import ANY_NAME, HANDED_BACK, HANDED_ON, within
+from .symbols import UNKNOWN, Function, Named
+from .syntax import last_name
+
+# These decorators, bases and metaclasses do nothing with a class that could make an object of it.
+INERT = {
+    "dataclass", "define", "frozen", "final", "total_ordering", "runtime_checkable",
+    "object", "ABC", "ABCMeta", "Generic", "Protocol",
+}
+
+
+@dataclass(frozen=True)
+class Untold:
+    """A call in setup code of something that can't be told, and so may be a class."""
+
+    scope: object
+    callee: ast.expr
+    is_in_a_loop: bool = False
+
+
+def run_hooks(trace, node):
+    """Gives a class that has just been defined to its bases, its metaclass and its decorators."""
+    program, kind = trace.program, trace.program.scopes[node]
+    hooks = [names.member(program, names.lineage(program, kind)[1:], "__init_subclass__", None)]
+    for scope, metaclass in metaclasses_of(program, kind)[:1]:
+        for each in names.classes_among(names.named_by(program, scope.parent, metaclass)):
+            hooks.append(names.member(program, names.lineage(program, each), "__init__", None))
+
+    outer, trace.defining = trace.defining, kind
+    try:
+        for hook in hooks:
+            if isinstance(hook, Function):
+                arguments = calls.Arguments(spreads=[UNKNOWN])
+                calls.call(trace, node, replace(hook, bound=(kind,)), arguments)
+        for decorator in reversed(node.decorator_list):
+            if decorators.is_own(symbol := expressions.evaluate(trace, decorator)):
+                calls.call(trace, decorator, symbol, calls.Arguments([kind]))
+    finally:
+        trace.defining = outer
+
+
+def metaclasses_of(program, kind):
+    return [
+        (scope, keyword.value)
+        for scope in names.lineage(program, kind)
+        for keyword in scope.node.keywords
+        if keyword.arg == "metaclass" and last_name(keyword.value) not in INERT
+    ]
+
+
+def note_call(trace, node, callee):
+    if isinstance(callee, Named) and callee.is_outside:
+        return
+    if callee is UNKNOWN or isinstance(callee, (Named, contents.Maybe)):
+        if may_name_a_class(trace, node.func):
+            trace.untold.append(Untold(trace.frame.scope, node.func))
+
+
+def may_name_a_class(trace, node):
+    match node:
+        case ast.Name(name):  # A function that the scripts don't call is given none of theirs.
+            holder = trace.frame.scope.holder_of(name)
+            is_uncalled = holder is trace.root or holder not in trace.visited
+            is_given = name in holder.parameter_names and is_uncalled
+            return not is_given and (name in holder.bindings or not hasattr(builtins, name))
+        case ast.Attribute(_, name):
+            program = trace.program
+            return name in program.callback_names or name in program.class_names
+    return True
+
+
+def doubts(program, made, untold):
+    """Yields each constructor that may run unseen, with the classes and the calls that may run it.
+
+    With no calls, the classes are those that outside code may make.
+    """
+    kinds_by_constructor = defaultdict(list)
+    for kind in (each for each in program.scopes.values() if each.is_class):
+        for name in inits.CONSTRUCTORS:
+            for constructor in inits.methods_in(program, names.lineage(program, kind), name):
+                if constructor in program.relevance and constructor.takes_self():
+                    kinds_by_constructor[constructor].append(kind)
+
+    makers = Makers(program, made)
+    for constructor, kinds in kinds_by_constructor.items():
+        pairs = [(kind, call) for kind in kinds for call in untold if makers.may_make(call, kind)]
+        if pairs:
+            yield constructor, {kind for kind, _ in pairs}, {call for _, call in pairs}
+        elif handed_on := set(filter(makers.may_be_made_outside, kinds)):
+            yield constructor, handed_on, set()
+
+
+class Makers:
+    """Goes by the names that a value can pass through, so it errs toward "may"."""
+
+    def __init__(self, program, made):
+        self.program, self.made = program, made
+        self.origins, self.values = {}, {}  # Caches.
+
+        # The names of the classes whose subclasses are looked for.
+        uses = program.uses.get("__subclasses__", [])
+        self.searched = {last_name(node.value) for _, node in uses if hasattr(node, "value")}
+        for _, node in program.uses.get("issubclass", []):
+            self.searched.update(map(last_name, getattr(program.calls.get(node), "args", [])[1:]))
+
+    def origins_of(self, holders):
+        key = frozenset(holders)
+        if key not in self.origins:
+            found = self.program.handoffs.origins_of(holders)
+            self.origins[key] = found, {name for name, _ in found}
+        return self.origins[key]
+
+    def may_make(self, call, kind):
+        holders, words = self.origins_of(holders_of(call.scope, call.callee))
+        if (kind.name, 0) in holders:
+            if last_name(call.callee) == kind.name or self.is_a_value(kind):
+                return True
+        is_from_outside = ANY_NAME in words or not holders.isdisjoint(HANDED_BACK)
+        if self.is_registered(kind):
+            is_handed_on = not holders.isdisjoint(HANDED_ON)
+            return is_from_outside or is_handed_on or not words.isdisjoint(self.program.class_names)
+        if not self.is_leaf(kind) or "__subclasses__" in words:
+            return False
+        return "globals" in words or is_from_outside and kind not in self.made
+
+    def may_be_made_outside(self, kind):
+        if kind in self.made or not (self.is_leaf(kind) or is_decorated(kind)):
+            return False
+        classes = names.lineage(self.program, kind)
+        if self.is_registered(kind) or base_names(classes) - self.program.class_names:
+            return True
+        holders, _ = self.origins_of(within(HANDED_ON))
+        return any((each.name, 0) in holders and self.is_a_value(each) for each in classes)
+
+    def is_leaf(self, kind):
+        return len(names.heirs(self.program, kind)) == 1
+
+    def is_a_value(self, kind):
+        program = self.program
+        if kind not in self.values:
+            nodes = {node for _, node in census.uses_of(program, kind)}
+            self.values[kind] = any(x not in program.calls for x in nodes - program.mere_mentions)
+        return self.values[kind]
+
+    def is_registered(self, kind):
+        """Whether other code can get hold of the class without naming it."""
+        program, classes = self.program, names.lineage(self.program, kind)
+        bases = base_names(classes) | {each.name for each in classes[1:]}
+        return bool(
+            is_decorated(kind)
+            or metaclasses_of(program, kind)
+            or any("__init_subclass__" in each.bindings for each in classes[1:])
+            or bases & self.searched
+            or bases and self.searched - program.base_names - program.class_names
+        )
+
+
+def base_names(classes):
+    return {last_name(base) for each in classes for base in each.bases()} - INERT
+
+
+def is_decorated(kind):
+    return any(last_name(getattr(x, "func", x)) not in INERT for x in kind.node.decorator_list)
