@@ -1751,3 +1751,48 @@ test "plugins that a loop makes may be of any subclass, and are reported" with s
   files = [("deck.py", deck)]
   expect_report_on(files, "--with key=2 deck.press .", stdout)
 }
+
+test "a function that's chosen for a timer or a thread is reported" with scenarios {
+  deck = """
+    from rig import bus, obs
+    from threading import Thread, Timer
+    def hush():
+        bus.emit("mic.mute")
+    def stay():
+        pass
+    ACTIONS = \{}
+    ACTIONS[2] = hush
+    @bus.on("deck.press")
+    def press(e):
+        Timer(3, hush if e["key"] == 2 else stay).start()
+        Thread(target=ACTIONS[e["key"]]).start()
+        Timer(5, hush).start()
+        Timer(e["wait"], obs.show, args=(e["title"],)).start()
+    @bus.on("mic.mute")
+    def mute(e):
+        obs.mute()
+    """
+
+  stdout = """
+    deck.press \{key=2, …}
+    └─ press()  deck.py:10
+       └─ mic.mute
+          └─ mute()  deck.py:16
+
+    Most runs of each handler:
+      1  press()  deck.py:10
+      1  mute()   deck.py:16
+
+    Loops: none
+
+    Unheard events: none
+
+    The report may be incomplete:
+      deck.py:11: can't tell which function is called here
+      deck.py:12: can't tell which function is called here
+
+    """
+
+  files = [("deck.py", deck)]
+  expect_report_on(files, "--with key=2 deck.press .", stdout)
+}
