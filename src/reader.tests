@@ -1459,3 +1459,42 @@ test "a filter that a subclass replaces may be either" {
 test "a subclass's method that does nothing is no guard on its base's loop" {
   expect verdict("anything.handle(e)", "{plugin("emit('go')", "pass")}\n@on('go')") == :endless
 }
+
+fn timer_warnings(use: Str) -> List<Text> {
+  read_lines(["on('a', lambda e: {use})", "from rig import bus, obs", "bus.emit('b')"]).warned()
+}
+
+test "each kind of timer and thread reports a function that can't be told" {
+  use = each(
+    "Process(target=e['then'])",
+    "_thread.start_new_thread(e['then'], ())",
+    "loop.run_in_executor(None, e['then'])",
+    "loop.call_at(1, e['then'])",
+    "loop.call_soon(e['then'])",
+    "loop.call_soon_threadsafe(e['then'])",
+    "plan.enterabs(1, 1, e['then'])",
+    "root.after(1, e['then'])",
+    "root.after_idle(e['then'])",
+    "QTimer.singleShot(1, e['then'])",
+    "obs.timer_add(e['then'], 1)",
+    "self.pool.map(e['then'], [1])",
+    "Pool().apply_async(e['then'])",
+    "Timer(*e['timer'])",
+    "Timer(1, getattr(bus, e['verb']))",
+  )
+  expect timer_warnings(use) == ["1: can't tell which function is called here"]
+}
+
+test "a library's function and plain data give a timer or a thread no warning" {
+  use = each(
+    "Timer(e['wait'], obs.show, (e['title'],), e['more'])",
+    "Thread(target=self.obs.show, name=e['name'], args=e['args'])",
+    "Timer(1, obs.show if e['on'] else obs.hide)",
+    "Timer(1, getattr(obs, e['action']))",
+    "Timer(1, partial(obs.show, e['title']))",
+    "Thread(daemon=e['daemon'])",
+    "(lambda f: Timer(1, f))(print)",
+    "poll.submit(e['vote'])",
+  )
+  expect timer_warnings(use) == []
+}

@@ -68,6 +68,8 @@ def evaluate_call(trace, node):
         plugins.note_call(trace, node, callee)
     elif is_computed(trace, node.func, owner, callee):
         trace.warn(node, "can't tell which function is called here")
+    if node in trace.program.timers:
+        callbacks.note_timer(trace, node, callee, arguments)
     if callee == Named(last_name(node.func)) and has_known_class(trace, node.func, owner):
         callee = replace(callee, has_known_class=True)
     by_name = Named(last_name(node.func), is_outside=isinstance(node.func, ast.Name))
@@ -83,14 +85,12 @@ def evaluate_call(trace, node):
 
 
 def has_known_class(trace, method, owner):
-    match owner, getattr(method, "value", None):
-        case Instance(), _:
+    match owner:
+        case Instance():
             return owner.made_at is not None
-        case Scope() | Items() | Known() | Named("super"), _:
+        case Scope() | Items() | Known() | Named("super"):
             return True
-        case _, ast.Name(name) if hasattr(builtins, name):  # As in `dict.update(self)`.
-            return name not in trace.frame.scope.holder_of(name).bindings
-    return False
+    return is_built_in(trace, getattr(method, "value", None))  # As in `dict.update(self)`.
 
 
 def follow_if_an_object(trace, node, owner, arguments):
@@ -125,7 +125,7 @@ def is_computed(trace, node, owner, callee):
             return True
     if isinstance(node, ast.Name) or isinstance(owner, Scope):
         is_explained = name in program.methods if is_own else hasattr(builtins, name)
-        is_stored = is_own and program.attribute_stores[name] > 0
+        is_stored = is_own and name in program.stored_names
         return (name in program.relevance or is_stored) and not is_explained
     return name in program.callback_names
 
@@ -142,14 +142,29 @@ def evaluate_arguments(trace, node):
         elif arguments.spreads:  # Positions aren't known after a `*x`.
             arguments.spreads.append(contents.either(expressions.evaluate(trace, argument)))
         else:
-            arguments.positional.append(expressions.evaluate(trace, argument))
+            arguments.positional.append(evaluate_argument(trace, argument))
     for keyword in node.keywords:
-        symbol = expressions.evaluate(trace, keyword.value)
+        symbol = evaluate_argument(trace, keyword.value)
         if keyword.arg:
             arguments.keywords[keyword.arg] = symbol
         else:
             arguments.spreads.append(symbol)
     return arguments
+
+
+def evaluate_argument(trace, node):
+    """One of Python's own functions is still a library's when a helper gives it to a timer."""
+    symbol = expressions.evaluate(trace, node)
+    if symbol is UNKNOWN and is_built_in(trace, node):
+        return Named(node.id, is_outside=True)
+    return symbol
+
+
+def is_built_in(trace, node):
+    if not isinstance(node, ast.Name) or not hasattr(builtins, node.id):
+        return False
+    holder = trace.frame.scope.holder_of(node.id)
+    return node.id not in holder.bindings and node.id not in holder.shared_names
 
 
 def call(trace, node, callee, arguments):

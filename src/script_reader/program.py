@@ -6,6 +6,7 @@ from functools import cached_property
 
 from stet import Place
 
+from . import timers
 from .flows import Flows, attribute_set_by
 from .handoffs import Handoffs
 from .modules import Finder
@@ -90,6 +91,14 @@ class Scope:
                 case ast.Call():
                     return True
         return False
+
+    def is_a_value(self, function):
+        """Whether a timer's function may be something that has been given, or looked up."""
+        if isinstance(function, ast.Name):
+            values = self.holder_of(function.id).bindings.get(function.id, [])
+            is_fixed = all(isinstance(each, (Import, *DEFINITIONS)) for each in values)
+            return not is_fixed or self.is_variable(function.id)
+        return not isinstance(function, (ast.Attribute, ast.Lambda))
 
     def statements(self):
         return [ast.Return(self.node.body)] if isinstance(self.node, ast.Lambda) else self.node.body
@@ -210,11 +219,20 @@ class Program:
         self.class_names = {each.name for each in self.scopes.values() if each.is_class}
         self.plain_enums = tuple(each.name for each in self.scopes.values() if each.is_plain_enum())
 
+        self.timers = timers.find(self)
+        timed = [(scope, slot.argument_of(call)) for call, (scope, slot) in self.timers.items()]
+        self.called_attributes |= {x.attr for _, x in timed if isinstance(x, ast.Attribute)}
+
         # The attributes that hold some function, as in `self.on_press = action`.
         fields = [scope.annotated_names() for scope in self.scopes.values() if scope.is_class]
         fields.append({scope.name for scope in self.scopes.values() if scope.is_getter()})
-        self.callback_names = self.called_attributes & set(self.attribute_stores).union(*fields)
+        self.stored_names = set(self.attribute_stores).union(*fields)
+        self.callback_names = self.called_attributes & self.stored_names
         dispatchers = [scope for scope in self.scopes.values() if scope.calls_a_value()]
+        for scope, function in timed:
+            while scope.is_function and scope.is_a_value(function):
+                dispatchers.append(scope)
+                scope = scope.parent
         starts = [*verbs.announce, *verbs.subscribe, *self.callback_names, *dispatchers]
         self.relevance = Relevance(self.scopes.values(), starts)
 
