@@ -1796,3 +1796,65 @@ test "a function that's chosen for a timer or a thread is reported" with scenari
   files = [("deck.py", deck)]
   expect_report_on(files, "--with key=2 deck.press .", stdout)
 }
+
+test "a counter that never stops has no guard as far as it's followed" with scenarios {
+  deck = """
+    from rig import bus, obs
+    @bus.on("tick")
+    def tick(e):
+        if e["n"] > 0:
+            bus.emit("tick", n=e["n"] + 1)
+    """
+
+  stdout = """
+    tick \{n=1, …}
+    └─ tick()  deck.py:3
+       └─ tick \{n=?}  [*1]
+          └─ tick()  deck.py:3
+             └─ tick \{n=?}  [if e['n'] > 0; loop 1 back to *1, cut here: NO GUARD as far as followed]
+
+    Most runs of each handler:
+      unbounded  tick()  deck.py:3  can fire more than once
+
+    Loops:
+      loop 1: NO GUARD as far as followed
+        tick → tick() → tick  deck.py:5  [if e['n'] > 0]
+
+    Unheard events: none
+
+    """
+
+  files = [("deck.py", deck)]
+  expect_report_on(files, "--with n=1 tick deck.py", stdout)
+}
+
+test "any other guard beside a counter leaves its loop guarded" with scenarios {
+  deck = """
+    from rig import bus, obs
+    @bus.on("tick")
+    def tick(e):
+        if e["n"] > 0 and obs.live():
+            bus.emit("tick", n=e["n"] + 1)
+    """
+
+  stdout = """
+    tick \{n=1, …}
+    └─ tick()  deck.py:3
+       └─ tick \{n=?}  [if e['n'] > 0 and obs.live(); *1]
+          └─ tick()  deck.py:3
+             └─ tick \{n=?}  [if e['n'] > 0 and obs.live(); loop 1 back to *1, cut here: guarded]
+
+    Most runs of each handler:
+      unbounded  tick()  deck.py:3  can fire more than once
+
+    Loops:
+      loop 1: guarded
+        tick → tick() → tick  deck.py:5  [if e['n'] > 0 and obs.live()]
+
+    Unheard events: none
+
+    """
+
+  files = [("deck.py", deck)]
+  expect_report_on(files, "--with n=1 tick deck.py", stdout)
+}
