@@ -30,7 +30,8 @@ class Report:
         self.context = "".join(f"\n# {name}\n{code}\n" for name, code in files.items()) + self.text
         self.has_warnings = "\nThe report may be incomplete:" in self.text
         self.labels = set(self.find(r"loop \d+: (.*)"))
-        for route in re.findall(r"^  loop \d+: guarded\n((?:    .*\n)+)", self.text, re.MULTILINE):
+        tested = r"^  loop \d+: (?:guarded|.* as far as followed)\n((?:    .*\n)+)"
+        for route in re.findall(tested, self.text, re.MULTILINE):
             assert re.search(r"\[(if|unless) ", route), f"no guard is shown\n{self.context}"
 
         self.most_runs = Counter()

@@ -9,6 +9,7 @@ import sys
 from itertools import product
 
 from harness import NOT_KNOWN, Pattern, Recorder, Report, Storm, check_match, kinds_of, try_seeds
+from trials import fill
 
 VALUES = ["", " aB", "é", 0, 1, -7, 2**53 - 1, 2 - 2**53, 0.5, True, None]
 FORMULAS = ["a + b", "a - b", "f'{a}.{b}'", "f'{a + b}'", "(a + b).strip().upper()", "a + b - b"]
@@ -56,6 +57,42 @@ SENDS = [
 ]
 HELPERS = [f"def send_{event}(n, t): bus.emit({event!r}, dict(n=n, t=t))" for event in EVENTS]
 
+FOLLOWED = "NO GUARD as far as followed"
+LABELS = ["guarded", FOLLOWED, "NO GUARD once it starts", "NO GUARD"]  # From best to worst.
+
+# Counters that never stop from n=1, each with its test and the fields that it passes on.
+COUNTERS = [
+    ("e['n'] > 0", "n=e['n'] + 1"),
+    ("e['n'] != 0", "n=e['n'] - 2"),
+    ("e['n']", "n=e['n'] + e['n']"),  # It gets to 2^53.
+    ("e['t'] != 'stop'", "t=e['t'] + 'x'"),
+    ("e['t'].lower() not in ('', 'stop')", "t=e['t'] + e['t']"),  # It gets to 10,000 characters.
+    ("e['t'] != 'c0'", "n=e['n'] + 1, t=f\"c{e['n']}\""),
+]
+
+# Ways to go round with one, each with the label that it should have.
+ROUNDS = [
+    ("if $test: emit('go', dict(e, $fields))", FOLLOWED),
+    ("if not ($test): return\n  emit('go', dict(e, $fields))", FOLLOWED),
+    ("emit('x', dict(e, $fields))\n@on('x')\ndef back(e): $test and emit('go', e)", FOLLOWED),
+    ("if $test or busy(): emit('go', dict(e, $fields))", FOLLOWED),
+    ("if $test and e['kept']: emit('go', dict(e, $fields))", FOLLOWED),
+    ("if $test: emit('go', dict(e, $fields, other=e['other'] + 1))", FOLLOWED),
+    ("if $test and busy(): emit('go', dict(e, $fields))", "guarded"),
+    ("emit('x', dict(e, $fields))\n@once('x')\ndef back(e): $test and emit('go', e)", "guarded"),
+    ("if $test and e['other']: emit('go', dict(e, $fields, other=e['other'] + 1))", "guarded"),
+    ("if busy(): emit('go', dict(e, $fields))\n  if $test: emit('go', load())", "guarded"),
+]
+
+
+def test_labels():
+    """A counter that was never known, or any other guard, leaves its loop guarded."""
+    for (test, fields), (body, label) in product(COUNTERS, ROUNDS):
+        files = {"show.py": fill(f"@on('go')\ndef go(e):\n  {body}", test=test, fields=fields)}
+        report = Report(files, "go", n=1, t="c")
+        assert max(report.labels, key=LABELS.index) == label, report.context
+        assert FOLLOWED not in (unknown := Report(files, "go")).labels, unknown.context
+
 
 def script(rng):
     lines = ["def after(n): return n + 1", *HELPERS]
@@ -99,16 +136,17 @@ def check(seed):
         for each in real.announced:
             assert any(pattern.fits(*each) for pattern in shown), f"{each} isn't shown"
         if real.is_storm:
-            assert "cut here" in tree
+            assert "cut here: NO GUARD" in tree, "it's a storm, and all of its tests can be read"
         else:
             check_match(report, real)
             assert "=?" not in tree
             for pattern in shown:
                 assert any(pattern.fits(*each) for each in real.announced), "it never happens"
-    return kinds_of(report, real) + ["runaway"] * ("=?" in tree)
+    return kinds_of(report, real) + ["runaway"] * ("=?" in tree) + [*report.labels]
 
 
 if __name__ == "__main__":
     sys.setrecursionlimit(10 * STORM_DEPTH)
     test_results()
-    try_seeds(check, 150, {"storm", "runaway", "repeat", "plain", "ruled out"})
+    test_labels()
+    try_seeds(check, 150, {"storm", "runaway", "repeat", "plain", "ruled out", FOLLOWED})
