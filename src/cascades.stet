@@ -11,6 +11,7 @@ import ./conditions
 import ./contents { Contents }
 import ./event_names
 import ./flow
+import ./formulas { Formula }
 import ./growth { Growth, Source }
 import ./listeners { Listeners, is_delivered_as }
 import ./payloads
@@ -39,7 +40,11 @@ pub data Node { event: Text, contents: Contents, runs: List<Run> = [] }
 pub fn Node.is_heard(self) -> Bool { not @runs.is_empty() }
 
 // The nodes are in breadth-first order, so the first is the starting event.
-pub data Cascade { subscriptions: List<Subscription>, nodes: List<Node> }
+pub data Cascade {
+  subscriptions: List<Subscription>,
+  nodes: List<Node>,
+  runaways: Map<Source, Formula> = Map(),  // What was there, for each field that was given up on.
+}
 
 type Expansion { listeners: Listeners, nodes: List<Node> = [], numbers: Map<NodeKey, Size> = Map() }
   claim every key, number in @numbers {
@@ -52,14 +57,21 @@ pub fn expand(subscriptions: [Subscription], event: Str, known: Contents) -> Cas
   claim are_same_but_for_runaways(subscriptions, result.subscriptions)
   claim result.starts_with(event, known) and result.is_whole()
 
-  var followed = copy subscriptions
+  var followed = copy subscriptions, runaways = Map<Source, Formula>()
   loop {
     invariant are_same_but_for_runaways(subscriptions, followed)
 
     var grown = Growth()
-    if try_to_expand(followed, event, known, edit grown) is some(cascade) { return cascade }
+    if try_to_expand(followed, event, known, edit grown) is some(cascade) {
+      return Cascade { ..cascade, runaways }
+    }
+
     for source in grown.runaways() {
       invariant are_same_but_for_runaways(subscriptions, followed)
+
+      if subscriptions[source.subscription].steps[source.at] is :announce(announcement) {
+        runaways[source] = announcement.payload.fields[source.field]
+      }
 
       give_up_on(edit followed, source)
     }

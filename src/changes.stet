@@ -2,6 +2,7 @@
 import ./cascades { Cascade }
 import ./conditions { Condition }
 import ./contents { Contents, Field, Term, first_position }
+import ./given_up
 import ./payloads { Payload }
 import ./values { TextMethod }
 
@@ -109,9 +110,17 @@ fn Changes.affects(self, term: Term, known: Contents) -> Bool {
   }
 }
 
-// Whether the fields that haven't changed could give the condition this outcome by themselves.
-pub fn Changes.can_hold(self, condition: Condition, known: Contents, outcome: Bool) -> Bool {
+// Whether the fields that haven't changed could give the condition this outcome by themselves, with
+// those that have been given up on.
+pub fn Changes.can_hold(
+  self,
+  condition: Condition,
+  known: Contents,
+  unfollowed: [Text],
+  outcome: Bool,
+) -> Bool {
   if condition.decide(known) is some(settled) { return settled == outcome }
+  if given_up.would_settle(condition, known, unfollowed) { return true }
   if condition is :compared(a, :equal, b)
       and (@decide_equal(a, b, known) else @decide_equal(b, a, known)) == some(not outcome) {
     return false
@@ -122,10 +131,13 @@ pub fn Changes.can_hold(self, condition: Condition, known: Contents, outcome: Bo
     :compared(left, _, right) => not @affects(left, known) and not @affects(right, known)
     :has_key(name) => not @affects(:field(Field { name }), known)
     :has_items => outcome
-    :negated(inner) => @can_hold(inner, known, not outcome)
-    :both(a, b) if outcome => @can_hold(a, known, true) and @can_hold(b, known, true)
-    :both(a, b) => @can_hold(a, known, false) or @can_hold(b, known, false)
-    :either(a, b) if outcome => @can_hold(a, known, true) or @can_hold(b, known, true)
-    :either(a, b) => @can_hold(a, known, false) and @can_hold(b, known, false)
+    :negated(inner) => @can_hold(inner, known, unfollowed, not outcome)
+    :both(a, b) if outcome =>
+      @can_hold(a, known, unfollowed, true) and @can_hold(b, known, unfollowed, true)
+    :both(a, b) => @can_hold(a, known, unfollowed, false) or @can_hold(b, known, unfollowed, false)
+    :either(a, b) if outcome =>
+      @can_hold(a, known, unfollowed, true) or @can_hold(b, known, unfollowed, true)
+    :either(a, b) =>
+      @can_hold(a, known, unfollowed, false) and @can_hold(b, known, unfollowed, false)
   }
 }

@@ -113,6 +113,26 @@ pub fn Formula.work_out(self, known: Contents) -> Value? {
   }
 }
 
+// Whether it would be known but for the limits on following a field, as those `given_up` would.
+pub fn Formula.could_be_followed(self, known: Contents, given_up: [Text]) -> Bool {
+  if @work_out(known) is not none { return true }
+  match self {
+    :term(term) | :operand(term, _) =>
+      term.source() is some(field) and given_up.has(field.name_in(known))
+    :formatted(inner) | :converted(inner, _) =>
+      inner.work_out(known) is none and inner.could_be_followed(known, given_up)
+    :combined(left, operator, right) => {
+      // If both sides are known and of the right kind, it's only the result that's too large.
+      sides = [left.work_out(known), right.work_out(known)].filter_map(side => side)
+      are_alike = sides.all(side => whole_number(side) is not none)
+        or (operator is :plus and sides.all(side => side is :text(_)))
+      are_alike
+        and left.could_be_followed(known, given_up)
+        and right.could_be_followed(known, given_up)
+    }
+  }
+}
+
 // Returns the names of the fields that it reads.
 pub fn Formula.inputs(self, known: Contents) -> List<Text> {
   match self {

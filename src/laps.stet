@@ -4,15 +4,17 @@
 // set of changes that can arrive there, and each of those visits is a lap.
 import ./cascades { Cascade, Link, Move, Node, Run }
 import ./changes { Changes }
+import ./given_up { ByNode }
 import ./storms { Hold }
 
-type Lap { node: Int, changes: Changes }
+type Lap { node: Int, changes: Changes, unfollowed: List<Text> }
 
 // An announcement that stays in the loop.
 type Passage { node: Int, run: read Run, link: Link }
 
 type Laps {
   cascade: read Cascade,
+  unfollowed: read ByNode,
   passages: Set<(Int, Int, Int)>,  // The node, the subscription and the step of those to follow.
   found: List<Lap> = [],
   numbers: Map<Lap, Size> = Map(),
@@ -20,9 +22,12 @@ type Laps {
   holds: Set<Hold> = Set(),
 }
 
-pub fn keep_going(cascade: Cascade, nodes: [Int]) -> Bool {
-  var laps = Laps { cascade, passages: repeatable_passages(cascade, nodes) }
-  for node in nodes { _ = laps.number_of(Lap { node, changes: Changes {} }) }
+// A test of the `unfollowed` fields is no guard, so long as the loop gives them no other value.
+pub fn keep_going(cascade: Cascade, nodes: [Int], unfollowed: ByNode) -> Bool {
+  var laps = Laps { cascade, unfollowed, passages: repeatable_passages(cascade, nodes, unfollowed) }
+  for node in nodes {
+    _ = laps.number_of(Lap { node, changes: Changes {}, unfollowed: unfollowed.get(node) else [] })
+  }
 
   // There may be very many laps, but a storm is usually among the first.
   while laps.expanded.size < laps.found.size {
@@ -54,7 +59,13 @@ fn Laps.expand_next(edit self) {
     for link in @cascade.links(run) {
       if not @passages.has((lap.node, run.subscription, link.at)) { continue }
       changes = lap.changes.after(@cascade, lap.node, link.announcement.payload, link.target)
-      moves[link.at] = :announce(@number_of(Lap { node: link.target, changes }), 1)
+      unfollowed = if @unfollowed.has(link.target) {
+        given_up.after(@cascade, lap.node, lap.unfollowed, run, link)
+      } else {
+        []
+      }
+
+      moves[link.at] = :announce(@number_of(Lap { node: link.target, changes, unfollowed }), 1)
     }
 
     runs.push(Run { ..run, moves })
@@ -65,11 +76,12 @@ fn Laps.expand_next(edit self) {
 }
 
 fn holds_of(cascade: Cascade, lap: Lap, number: Int, run: Run) -> Set<Hold> {
+  known = cascade.nodes[lap.node].contents
   var holds = Set<Hold>()
   for at, step in cascade.subscriptions[run.subscription].steps {
     :branch(branch) = step else continue
     for outcome in [true, false] {
-      if lap.changes.can_hold(branch.condition, cascade.nodes[lap.node].contents, outcome) {
+      if lap.changes.can_hold(branch.condition, known, lap.unfollowed, outcome) {
         holds.add(Hold { node: number, subscription: run.subscription, at, outcome })
       }
     }
@@ -80,7 +92,7 @@ fn holds_of(cascade: Cascade, lap: Lap, number: Int, run: Run) -> Set<Hold> {
 
 // Leaves out each announcement that gives its own handler a guard for good, as a counter does. No
 // storm can rely on one, and following them would take a lap for every set of counters.
-fn repeatable_passages(cascade: Cascade, nodes: [Int]) -> Set<(Int, Int, Int)> {
+fn repeatable_passages(cascade: Cascade, nodes: [Int], unfollowed: ByNode) -> Set<(Int, Int, Int)> {
   members = Set.of(nodes)
   var passages = List<Passage>()
   for node in nodes {
@@ -100,7 +112,12 @@ fn repeatable_passages(cascade: Cascade, nodes: [Int]) -> Set<(Int, Int, Int)> {
     applied = made.applied.filter(
       each => lasts(cascade, passages, Changes { applied: [each] }, edit answers)
     )
-    lap = Lap { node: passage.node, changes: Changes { fields, applied } }
+    lap = Lap {
+      node: passage.node,
+      changes: Changes { fields, applied },
+      unfollowed: unfollowed.get(passage.node) else [],
+    }
+
     can_repeat = goes_on.get_or_insert_by(
       (lap, passage.run.subscription),
       () => storms.announces(

@@ -1,5 +1,6 @@
 // Finds a cascade's feedback loops, and judges whether anything could stop each one.
 import ./cascades { Cascade }
+import ./given_up { ByNode }
 import ./laps
 import ./storms { Hold }
 
@@ -9,6 +10,9 @@ pub table Verdict      | label: Str {
 
   // It has conditions, but the right contents get past them on every round.
   endless_once_started | "NO GUARD once it starts"
+
+  // Its only guards test fields that were known, and then given up on.
+  endless_as_followed  | "NO GUARD as far as followed"
   guarded              | "guarded"
 }
 
@@ -27,14 +31,29 @@ pub fn find(cascade: Cascade) -> List<Loop> {
     if cycle is some(group) { groups.get_or_insert(group, []).push(node) }
   }
 
-  groups.values().map(nodes => Loop { nodes, verdict: judge(cascade, nodes) })
+  var unfollowed: ByNode? = none  // It's only found if a loop has a guard.
+  var found = List<Loop>()
+  for _, nodes in groups {
+    found.push(Loop { nodes, verdict: judge(cascade, nodes, edit unfollowed) })
+  }
+
+  found
 }
 
 const no_holds = Set<Hold>()
 
-fn judge(cascade: Cascade, nodes: [Int]) -> Verdict {
+fn judge(cascade: Cascade, nodes: [Int], edit unfollowed: ByNode?) -> Verdict {
   claim (result is :endless) == storms.hold_a_storm(cascade.nodes, nodes, no_holds)
 
   if storms.keeps_going(cascade.nodes, nodes, no_holds) { return :endless }
-  if laps.keep_going(cascade, nodes) { :endless_once_started } else { :guarded }
+  if laps.keep_going(cascade, nodes, Map()) { return :endless_once_started }
+
+  if unfollowed is none { unfollowed = given_up.find(cascade) }
+  if unfollowed is some(fields)
+      and nodes.any(node => fields.has(node))
+      and laps.keep_going(cascade, nodes, fields) {
+    :endless_as_followed
+  } else {
+    :guarded
+  }
 }

@@ -1305,6 +1305,34 @@ test "a loop whose counter never stops is still cut and labeled" {
   expect verdict("if e['n'] < 2: emit('tick', n=1 - e['n'])", start) == :endless
 }
 
+test "a test of a counter that's given up on is no guard, though the loop may end later" {
+  start = "on('go', lambda: emit('tick', n=3600))\n@on('tick')"
+  expect verdict("if e['n'] > 0: emit('tick', n=e['n'] - 1)", start) == :endless_as_followed
+  expect verdict("if e['n'] > 0: emit('tick', n=e['n'] - 2)", start) is none
+  expect verdict("if e['n'] != 0: emit('tick', n=e['n'] - 7)", start) == :endless_as_followed
+}
+
+test "a counter is a guard if it was never known, or is tested against what wasn't" {
+  start = "on('go', lambda: emit('tick', n=1, last=pick()))\n@on('tick')"
+  body = each(
+    "if e['n'] < e['last']: emit('tick', dict(e, n=e['n'] + 1))",
+    "if e['n'] > 0: emit('tick', dict(e, n=e['n'] + e['last']))",
+    "if e['n'] > 0: emit('tick', n=e['n'] + 0.5)",
+    "if e['n'] > 0: emit('tick', n=e['n'] * 2)",
+    "if e['n'] % 9: emit('tick', n=e['n'] + 1)",
+    "e['n'] += 1\nif e['n'] > 0: emit('tick', e)",
+  )
+  expect verdict(body, start) == :guarded
+}
+
+test "one announcement's counter is given up on in one loop, and never known in another" {
+  cascade = cascade_of([
+    "on('go', lambda: [emit('tick', 'a', 1), emit('tick', 'b', pick())])",
+    "on('tick', lambda who, n: n > 0 and emit('tick', who, n + 1))",
+  ])
+  expect loops.find(cascade).map(each => each.verdict) == [:guarded, :endless_as_followed]
+}
+
 test "a later import replaces an earlier value" {
   earlier = each("SCENE = 'brb'", "from defaults import SCENE", "from defaults import *")
   later = each("from local import *", "from local import SCENE")

@@ -107,7 +107,8 @@ pub fn circumstances(
 ) -> List<Text> {
   // Each round of a loop that's written out tests the same words again.
   var tests = Set<Text>()
-  for need in cascade.needs(run, link.at, wants_guards: verdict == :guarded) {
+  wants_guards = verdict is some(:guarded | :endless_as_followed)
+  for need in cascade.needs(run, link.at, wants_guards) {
     tests.add("{if need.outcome { "if" } else { "unless" }} {need.test}")
   }
 

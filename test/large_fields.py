@@ -47,8 +47,18 @@ def test_counted_layers():
     assert "unbounded  h1999()" in text
 
 
+def test_many_counters(count=10):
+    """Each handler tests and counts its own field, so any set of them may be given up on."""
+    start = ("e0", "start", ["emit('e1', " + ", ".join(f"n{n}=1" for n in range(count)) + ")"])
+    for guard, label in [("", "NO GUARD as far as followed"), (" and busy()", "guarded")]:
+        line = "if e['n{0}'] > 0{1}: emit('e1', dict(e, n{0}=e['n{0}'] + 1))"
+        text = report([start, *(("e1", f"h{n}", [line.format(n, guard)]) for n in range(count))])
+        assert text.count(f": {label}\n") == 2**count - 1
+
+
 if __name__ == "__main__":
     test_countdown()
     test_runaways()
     test_growing_tangle()
     test_counted_layers()
+    test_many_counters()
