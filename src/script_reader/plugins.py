@@ -81,25 +81,15 @@ def may_name_a_class(trace, node):
     return True
 
 
-def doubts(program, made, untold):
-    """Yields each constructor that may run unseen, with the classes and the calls that may run it.
-
-    With no calls, the classes are those that outside code may make.
-    """
-    kinds_by_constructor = defaultdict(list)
+def constructors(program):
+    """Returns each constructor that might subscribe, with the classes that have it."""
+    kinds = defaultdict(list)
     for kind in (each for each in program.scopes.values() if each.is_class):
         for name in inits.CONSTRUCTORS:
-            for constructor in inits.methods_in(program, names.lineage(program, kind), name):
-                if constructor in program.relevance and constructor.takes_self():
-                    kinds_by_constructor[constructor].append(kind)
-
-    makers = Makers(program, made)
-    for constructor, kinds in kinds_by_constructor.items():
-        pairs = [(kind, call) for kind in kinds for call in untold if makers.may_make(call, kind)]
-        if pairs:
-            yield constructor, {kind for kind, _ in pairs}, {call for _, call in pairs}
-        elif handed_on := set(filter(makers.may_be_made_outside, kinds)):
-            yield constructor, handed_on, set()
+            for method in inits.methods_in(program, names.lineage(program, kind), name):
+                if method in program.relevance and method in program.subscribers:
+                    kinds[method].append(kind)
+    return kinds
 
 
 class Makers:

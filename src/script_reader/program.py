@@ -306,6 +306,10 @@ class Program:
     def handoffs(self):
         return Handoffs(self)
 
+    @cached_property
+    def subscribers(self):
+        return Relevance(self.scopes.values(), self.verbs.subscribe)
+
     def is_verb(self, name):
         return name in self.verbs.announce or name in self.verbs.subscribe
 

@@ -104,17 +104,24 @@ class Findings:
             self.read_handler(listener, listener.subscriber.is_once)
 
     def read_plugins(self):
+        makers = plugins.Makers(self.program, set(self.made))
+        for constructor, kinds in plugins.constructors(self.program).items():
+            if self.untold or not makers.made.issuperset(kinds):
+                self.read_plugin(makers, constructor, kinds)
+
+    def read_plugin(self, makers, constructor, kinds):
         """A constructor that has been read for its own sake stands for one object of any class."""
-        for constructor, kinds, calls in list(plugins.doubts(self.program, self.made, self.untold)):
-            if not calls and len(kinds) == 1 and constructor in self.roots:
-                continue
-            trace = Trace(self.program, constructor)
-            helpers.run_for_any_object(trace)
-            is_in_a_loop = any(call.is_in_a_loop for call in calls)
+        trace, is_counted = Trace(self.program, constructor), constructor in self.roots
+        helpers.run_for_any_object(trace)
+        if not trace.listeners:
+            return
+        pairs = [(call, x) for call in self.untold for x in kinds if makers.may_make(call, x)]
+        if pairs or sum(map(makers.may_be_made_outside, kinds)) > int(is_counted):
+            is_in_a_loop = any(call.is_in_a_loop for call, _ in pairs)
             message = blocks.ON_EACH_ROUND if is_in_a_loop else UNTOLD_OBJECTS
             self.warnings |= {Warning(each.subscriber.place, message) for each in trace.listeners}
-            if calls and not kinds <= self.made and constructor not in self.roots:
-                self.read(constructor)
+        if not is_counted and any(kind not in makers.made for _, kind in pairs):
+            self.read(constructor)
 
     def read_late_listeners(self):
         while self.late_listeners:
