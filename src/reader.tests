@@ -1526,3 +1526,28 @@ test "a library's function and plain data give a timer or a thread no warning" {
   )
   expect timer_warnings(use) == []
 }
+
+test "a script that has been imported is one of its package's names" {
+  (deck, package) = each(
+    ("from video import *\nemit(names.MIC)", "from .names import MIC"),
+    ("import video.names\nemit(video.names.MIC)", ""),
+  )
+  scripts = [("deck.py", deck), ("video/__init__.py", package), ("video/names.py", "MIC = 'mic'")]
+  expect read_files(scripts).events() == ["mic"]
+}
+
+test "a script may have replaced a name that its package sets" {
+  expect read_files([
+    ("deck.py", "import video.actions\non('go', lambda: video.actions.run())"),
+    ("video/__init__.py", "actions = None"),
+    ("video/actions.py", "def run(): emit('mic')"),
+  ]).warned() == ["2: can't tell which function is called here"]
+}
+
+test "from inside a package, a script with its name doesn't hide it" {
+  expect read_files([
+    ("deck.py", "from show import names\nemit(names.MIC)"),
+    ("names.py", "MIC = 'mic'"),
+    ("show.py", "print('We are live')"),
+  ]).events() == ["mic"]
+}

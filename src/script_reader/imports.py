@@ -90,7 +90,8 @@ def exports(program, module, name, answers):
     if name.startswith("_") and not is_open:
         return False, False
     bindings = bindings_of(program, module, name, answers)
-    return bool(bindings), not is_open and any(each.is_sure_until == END for each in bindings)
+    may = bool(bindings or program.finder.loaded_in(module, name))
+    return may, not is_open and any(each.is_sure_until == END for each in bindings)
 
 
 def listed_names(program, module):

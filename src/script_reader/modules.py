@@ -8,7 +8,7 @@ from collections import defaultdict
 from os.path import commonprefix
 
 from .demands import Demands
-from .layout import Layout, above, folder_of, folders_around, is_package
+from .layout import Layout, above, folder_of, folders_around, is_package, path_of
 from .symbols import Named, one_of
 from .syntax import Import
 
@@ -39,6 +39,12 @@ class Finder:
             return self.find(owner.file, Import((name,), 1))
         return Named(name, is_outside=True)
 
+    def loaded_in(self, package, name):
+        """Returns a package's script of this name, if some import makes it one of its names."""
+        path = path_of(package.file) + (name,)
+        is_loaded = is_package(package.file) and path in self.layout.members
+        return self.layout.scripts.get(path) if is_loaded else None
+
     def by_dots(self, file, source):
         path = above(folder_of(file), source.level - 1) + source.names
         if path in self.layout.paths or not path:
@@ -68,7 +74,7 @@ class Finder:
         layout, demands = self.layout, self.demands
         path, demand = root + names[skipped:], demands.of(file, names)
         if not skipped and root in layout.roots[file] and layout.is_near(file, names[0]):
-            return True
+            return not self.only_shares_a_name(path, names, demand)
         if len(names) - skipped > 1:
             return demands.has_some(path, names, demand) or not demand.members
         if path not in layout.scripts:
@@ -86,6 +92,13 @@ class Finder:
         outer = [demands.of(file, names[:size]) for size in range(1, skipped + 1)]
         is_only_way = all(len(each.members) == 1 for each in outer[:-1])
         return is_only_way and demands.has_all(root, names[:skipped], outer[-1])
+
+    def only_shares_a_name(self, path, names, demand):
+        """Whether a script has none of what's asked, and the scripts beside it do."""
+        script = self.layout.scripts.get(path)
+        if not script or "*" in script.bindings or self.demands.has_some(path, names, demand):
+            return False
+        return any(path[:-1] + (each,) in self.layout.paths for each in demand.members)
 
     def distance(self, file, root):
         around = folders_around(folder_of(file))

@@ -146,6 +146,8 @@ def attribute(program, user, owner, name):
             return replace(inner, is_row=owner.is_row) if isinstance(inner, Known) else inner
         case Instance(scope) | (Scope(is_class=True) as scope):
             return class_attribute(program, scope, owner, name) or Named(name)
+        case Scope() if script := script_beside_a_value(program, owner, name):
+            return one_of([constant(program, owner, name), script])
         case Scope() if symbol := constant(program, owner, name):
             return symbol
         case Scope() if is_bound(program, owner, name) and owner is not user:
@@ -153,6 +155,12 @@ def attribute(program, user, owner, name):
         case Scope() | Named(is_outside=True):
             return program.finder.inside(owner, name)
     return unsure.attribute_of_unknown(program, name)
+
+
+def script_beside_a_value(program, package, name):
+    """Returns a script whose import may have replaced a name that its package sets."""
+    is_set = name in package.bindings and name not in package.imported_names
+    return is_set and program.finder.loaded_in(package, name)
 
 
 def is_bound(program, module, name):
