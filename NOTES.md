@@ -1,20 +1,22 @@
 # Notes
 
 ## Open questions
-- How far should a loop that works out its own field be followed? One such as `emit("tick", n=e["n"] + 1)` has new contents on every round, so knowing them all would break rule 4. For now that field stays `?`, as do those of a countdown from over about 3,000. See "Worked-out fields".
-- Should a test of such a `?` still be taken for a guard? It is, as before, so `if e["n"] > 0: emit("tick", n=e["n"] + 1)` is `guarded` though it never stops. That falls short of rule 5.
+- Should a `*` import of a module that isn't among the scripts make earlier values `?`? For now it doesn't, since it's usually a library's. So `from local_settings import *` is missed if that script isn't given.
+- Is a given-up counter that's tested against an unknown value, as in `e["n"] < e["last"]`, a guard? For now it is, since the loop could have stopped on any round that was followed.
 
 ## Rules that must always hold
 1. A handler that could act on my event is never missing from its cascade.
 2. A handler whose condition contradicts the event's known contents is left out.
 3. No handler runs more often than the report says, unless the report names a place that it couldn't read. Every separate route to a handler is counted. README.md gives the one limit, for a method that calls its namesake.
 4. Every loop is cut and labeled, so the report always ends.
-5. A loop that nothing can stop, and whose tests are all of the kinds that README.md lists, is reported as having no guard.
+5. A loop that nothing can stop, and whose tests are all of the kinds that README.md lists, is reported as having no guard. The exception is one that tests a counter which was never known, or tests it against a value that isn't.
 6. My scripts are only read. They're never run or changed.
 7. If an announcement or a subscription can't be read, the report says so. A name that's built from fields is only reported if the cascade reaches it with a part unknown.
 8. A table gives the same counts, loop labels and unheard events as its rows written out with `if` and `elif`, also where I check the key first.
 9. A lookup that can fail is still a guard, and the report shows it.
 10. A field that's shown as known has the value that my script would really give it, apart from the limits that README.md gives for f-strings. A handler whose condition contradicts it is left out.
+11. No import, plugin, timer or thread of the kinds that README.md lists hides a handler or lowers its count, unless the report warns of it.
+12. Adding a script that nothing imports, and that neither announces nor subscribes, never changes the report just by its name.
 
 ## Other rules
 - Calls are recognized by their names, such as `emit` and `on`, and options add more. All the scripts are taken to share one bus, which hands each handler just what was announced.
@@ -29,7 +31,7 @@
 - The starting event may have fields besides those of `--with`. An announcement that's written out in full has no others, so `event.get("synced")` is then known to be None.
 - A `--with` value is True, False, None (or true, false, null), a number, or else text. Quotes make it text, as in `--with "id='12'"`. A number of 2^53 or more isn't known, there or in a script.
 - A starting event that no script mentions, and that fits no pattern but a bare `*`, is refused, with the first place that can't be read, if there is one. So is any script that Python can't parse.
-- In a folder, hidden names, venv, site-packages, node_modules and links to folders are skipped. A file that's named twice is read once. A link to a script outside the folder is refused.
+- In a folder, hidden names, venv, site-packages, node_modules and links to folders are skipped. A file that's named twice is read once, and can be imported by either name. A link to a script outside the folder is refused.
 - A member of a plain Enum is named as in `Scene.BRB`, and `lower()` and the like aren't known of it.
 - A module's or an object's True, False or None is a switch that may change, and not a constant. Nor is a list that's changed under any name, or an attribute that `setattr` or a subclass may replace.
 - An attribute that only `__init__` sets isn't known if it may be set more than once on one object: in a loop that may go round again, by two calls of a base's `__init__`, by a later call of `__init__`, or because `__new__` may return an earlier object. A later call on `self` counts for every object of that class, and one on an object whose class can't be told counts for every class.
@@ -46,6 +48,21 @@
 - A method of an unknown object may be any of the scripts' methods with that name, apart from one that's already running. README.md says when that call is reported. A running method that does something unreadable is taken to be one that can announce.
 - The scripts may make several objects of a class if they call it more than once, in a loop, or in a handler, a callback or a function that may run twice. So may they if they pass the class on, store it, or copy one of its objects. An object of a subclass has a method if it keeps it or still calls it. If a handler runs a method and the scripts aren't seen to make any such object, there may be several.
 - Events with no subscriber are listed even if they're outside the cascade, and are marked so.
+
+### Imports
+- A script is taken to be run from its own folder. One that has a relative import, or that's imported as part of a package, is run from above the package. If it may be run from two places that both have a script of some name, neither is guessed.
+- A package comes before a script of its name. The folder that I map from may be a package of any name.
+- If the name isn't there, the folders that the scripts put on `sys.path` come next, then those above the script, and then any other. One that's put first on `sys.path` may come before the script's own, so neither is guessed.
+- A script that's only found in that way is taken for a library of its name if it has none of what's taken from it. So it is if it never leads to the bus and has a name of Python's own library, or lacks some of what's taken and isn't in a folder above.
+- A name has the binding that's in force where it's used, and a handler sees a module's last. One under `if`, `try`, `with`, `match` or a loop may or may not have been made. A `*` import goes by `__all__`, and may give any name if that isn't written out.
+- If a call could be of either of two scripts' functions and one uses the bus, neither is followed. That's reported in setup code too, and for a base class from either of two.
+- If a script is used as a value, as in `backend = mac`, a call on any unknown object may be of its function of that name, and is reported if that uses the bus.
+
+### Plugins
+- A subclass's method that can't announce only makes a result or a dictionary unknown. It's no guard on what its base class's method announces.
+- A call in setup code that can't be told may be of a class that's passed on, stored, decorated or found through its base. If it comes from a library or `getattr`, it may be of any class that the scripts don't otherwise make. What that class's constructor subscribes is reported, and is counted once if no such object is.
+- So it is reported if the scripts never make some classes that a library could get hold of, and those share a constructor with each other or with a class that is made.
+- A class that's given to outside code by its own decorator or hook isn't taken to be called there.
 
 ### Tables
 - A table is a dictionary that's written out with constant keys, and that the scripts never change under any name. `TABLE[key]`, `TABLE.get(key)`, `TABLE.get(key, default)` and `key in TABLE` are read if the key is a constant or a field, perhaps through the text methods.
@@ -74,7 +91,8 @@
 - A sum isn't worked out inside a condition, a table's key or an event's name, and nor is text that's built from a field with `+` or an f-string inside the first two.
 - A lone `data=` or `payload=` that's worked out is known as that field, but there may be others.
 - A key of a dictionary isn't known once a recursion, a generator or an `async` function that isn't awaited at once has changed it. A `for` takes a set's items as they're written.
-- A field that's worked out and isn't known counts as changed on each round of a loop, so a test of it is a guard.
+- A field that's worked out and isn't known counts as changed on each round of a loop, so a test of it is a guard. But a test of one that was given up on is only a guard beyond what was followed, and so is a test of a field that's passed on or worked out from it. A result that's too large or too long counts as given up on.
+- A loop is `NO GUARD as far as followed` if any route to it, and any way round it, makes it so.
 - If worked-out fields take so many values that they'd add about 50,000 lines to the tree, or a route of about 3,000 events, the ones that add most are `?` wherever that announcement is made. Long texts get there sooner. Those that are worked out from their own earlier values go first, and the rest stay known.
 
 ### Patterns

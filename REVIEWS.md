@@ -1,5 +1,7 @@
 # Reviews
 
+Since these were written, bugs 1 and 2 of the first review have been fixed, and bugs 1, 2 and 4 of the second. So have the plugins in the second's bug 6, and a counter that never stops now has its own label. The rest still stand, except that a class under `@bus.on` (the second's bug 5) is now reported.
+
 ## 2027-01-09, at a7b22f2 (fields that handlers work out)
 I ran about 100 small scripts through the built program, and most of them on a real bus too. They covered worked-out fields with helpers, subclasses, tasks, loops and shared dictionaries, imports across folders, and the gaps that README.md and NOTES.md name. I found nothing wrong with sums at 2^53, countdowns beside runaways, many counters at once, comments and texts that look like calls, a BOM, Latin-1, a link, a file that's cut short or named twice, or one project inside another. The slowest was 16 handlers that each count their own field, at 8 seconds and 314 MB.
 
