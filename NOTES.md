@@ -1,22 +1,15 @@
 # Notes
 
-## Open questions
-- Should a `*` import of a module that isn't among the scripts make earlier values `?`? For now it doesn't, since it's usually a library's. So `from local_settings import *` is missed if that script isn't given.
-- Is a given-up counter that's tested against an unknown value, as in `e["n"] < e["last"]`, a guard? For now it is, since the loop could have stopped on any round that was followed.
-
 ## Rules that must always hold
 1. A handler that could act on my event is never missing from its cascade.
-2. A handler whose condition contradicts the event's known contents is left out.
-3. No handler runs more often than the report says, unless the report names a place that it couldn't read. Every separate route to a handler is counted. README.md gives the one limit, for a method that calls its namesake.
-4. Every loop is cut and labeled, so the report always ends.
-5. A loop that nothing can stop, and whose tests are all of the kinds that README.md lists, is reported as having no guard. The exception is one that tests a counter which was never known, or tests it against a value that isn't.
-6. My scripts are only read. They're never run or changed.
-7. If an announcement or a subscription can't be read, the report says so. A name that's built from fields is only reported if the cascade reaches it with a part unknown.
-8. A table gives the same counts, loop labels and unheard events as its rows written out with `if` and `elif`, also where I check the key first.
-9. A lookup that can fail is still a guard, and the report shows it.
-10. A field that's shown as known has the value that my script would really give it, apart from the limits that README.md gives for f-strings. A handler whose condition contradicts it is left out.
-11. No import, plugin, timer or thread of the kinds that README.md lists hides a handler or lowers its count, unless the report warns of it.
-12. Adding a script that nothing imports, and that neither announces nor subscribes, never changes the report just by its name.
+2. A field that's shown as known has the value that my script would really give it, apart from the limits that README.md gives for f-strings. A handler whose condition contradicts the known contents is left out.
+3. No handler runs more often than the report says, unless the report names a place that it couldn't read. Every separate route to a handler is counted. README.md gives the one exception, for a method that calls its namesake.
+4. The report names each announcement or subscription that it can't read, and each import, plugin, timer or thread of the kinds that README.md lists that may hide a handler or lower its count. A name that's built from fields is only reported if the cascade reaches it with a part unknown.
+5. Every loop is cut and labeled, so the report always ends.
+6. A loop that nothing can stop, and whose tests are all of the kinds that README.md lists, is reported as having no guard. The exception is one that tests a counter which was never known, or tests it against a value that isn't, as `e["n"] < e["last"]` may. That's `guarded`, since it could have stopped on any round.
+7. A table gives the same counts, loop labels and unheard events as its rows written out with `if` and `elif`, also where I check the key first. So a lookup that can fail is a guard, and the report shows it.
+8. Adding a script that nothing imports, and that neither announces nor subscribes, never changes the report just by its name.
+9. My scripts are only read. They're never run or changed.
 
 ## Other rules
 - Calls are recognized by their names, such as `emit` and `on`, and options add more. All the scripts are taken to share one bus, which hands each handler just what was announced.
