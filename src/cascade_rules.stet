@@ -109,7 +109,7 @@ pub spec fn Cascade.starts_with(self, event: Str, known: Contents) -> Bool {
 
 // Whether the subscriptions that are followed are those that were found, except that a field that's
 // worked out may have become one that could hold anything.
-pub spec fn are_same_but_for_runaways(found: [Subscription], followed: [Subscription]) -> Bool {
+pub spec fn are_same_but_for_given_up(found: [Subscription], followed: [Subscription]) -> Bool {
   followed.size == found.size and every number, each in found {
     identical(Subscription { ..followed[number], steps: each.steps }, each)
       and followed[number].steps.size == each.steps.size

@@ -43,7 +43,7 @@ pub fn Node.is_heard(self) -> Bool { not @runs.is_empty() }
 pub data Cascade {
   subscriptions: List<Subscription>,
   nodes: List<Node>,
-  runaways: Map<Source, Formula> = Map(),  // What was there, for each field that was given up on.
+  given_up: Map<Source, Formula> = Map(),  // What was there, for each field that was given up on.
 }
 
 type Expansion { listeners: Listeners, nodes: List<Node> = [], numbers: Map<NodeKey, Size> = Map() }
@@ -52,25 +52,25 @@ type Expansion { listeners: Listeners, nodes: List<Node> = [], numbers: Map<Node
       and key.is_for(@listeners.subscriptions, @nodes[number].event, @nodes[number].contents)
   }
 
-// If some worked-out fields run away, this starts again as if they couldn't be read.
+// If some worked-out fields take too many values, this gives up on them and starts again.
 pub fn expand(subscriptions: [Subscription], event: Str, known: Contents) -> Cascade {
-  claim are_same_but_for_runaways(subscriptions, result.subscriptions)
+  claim are_same_but_for_given_up(subscriptions, result.subscriptions)
   claim result.starts_with(event, known) and result.is_whole()
 
-  var followed = copy subscriptions, runaways = Map<Source, Formula>()
+  var followed = copy subscriptions, given_up = Map<Source, Formula>()
   loop {
-    invariant are_same_but_for_runaways(subscriptions, followed)
+    invariant are_same_but_for_given_up(subscriptions, followed)
 
     var grown = Growth()
     if try_to_expand(followed, event, known, edit grown) is some(cascade) {
-      return Cascade { ..cascade, runaways }
+      return Cascade { ..cascade, given_up }
     }
 
-    for source in grown.runaways() {
-      invariant are_same_but_for_runaways(subscriptions, followed)
+    for source in grown.fields_to_give_up() {
+      invariant are_same_but_for_given_up(subscriptions, followed)
 
       if subscriptions[source.subscription].steps[source.at] is :announce(announcement) {
-        runaways[source] = announcement.payload.fields[source.field]
+        given_up[source] = announcement.payload.fields[source.field]
       }
 
       give_up_on(edit followed, source)
@@ -79,7 +79,7 @@ pub fn expand(subscriptions: [Subscription], event: Str, known: Contents) -> Cas
 }
 
 fn give_up_on(edit subscriptions: List<Subscription>, source: Source) {
-  claim are_same_but_for_runaways(old subscriptions, subscriptions)
+  claim are_same_but_for_given_up(old subscriptions, subscriptions)
 
   if edit subscriptions[source.subscription].steps[source.at] is :announce(announcement)
       and announcement.payload.works_out(source.field) {

@@ -2,7 +2,7 @@
 import ./cascades { Cascade }
 import ./conditions { Condition }
 import ./contents { Contents, Field, Term, first_position }
-import ./given_up
+import ./giving_up
 import ./payloads { Payload }
 import ./values { TextMethod }
 
@@ -116,11 +116,11 @@ pub fn Changes.can_hold(
   self,
   condition: Condition,
   known: Contents,
-  unfollowed: [Text],
+  given_up: [Text],
   outcome: Bool,
 ) -> Bool {
   if condition.decide(known) is some(settled) { return settled == outcome }
-  if given_up.would_settle(condition, known, unfollowed) { return true }
+  if giving_up.would_settle(condition, known, given_up) { return true }
   if condition is :compared(a, :equal, b)
       and (@decide_equal(a, b, known) else @decide_equal(b, a, known)) == some(not outcome) {
     return false
@@ -131,13 +131,12 @@ pub fn Changes.can_hold(
     :compared(left, _, right) => not @affects(left, known) and not @affects(right, known)
     :has_key(name) => not @affects(:field(Field { name }), known)
     :has_items => outcome
-    :negated(inner) => @can_hold(inner, known, unfollowed, not outcome)
+    :negated(inner) => @can_hold(inner, known, given_up, not outcome)
     :both(a, b) if outcome =>
-      @can_hold(a, known, unfollowed, true) and @can_hold(b, known, unfollowed, true)
-    :both(a, b) => @can_hold(a, known, unfollowed, false) or @can_hold(b, known, unfollowed, false)
+      @can_hold(a, known, given_up, true) and @can_hold(b, known, given_up, true)
+    :both(a, b) => @can_hold(a, known, given_up, false) or @can_hold(b, known, given_up, false)
     :either(a, b) if outcome =>
-      @can_hold(a, known, unfollowed, true) or @can_hold(b, known, unfollowed, true)
-    :either(a, b) =>
-      @can_hold(a, known, unfollowed, false) and @can_hold(b, known, unfollowed, false)
+      @can_hold(a, known, given_up, true) or @can_hold(b, known, given_up, true)
+    :either(a, b) => @can_hold(a, known, given_up, false) and @can_hold(b, known, given_up, false)
   }
 }

@@ -127,7 +127,7 @@ fn Growth.count(edit self, source: Source, value: Identity, inputs: [Origin]) ->
 
 // Returns the sources that add most. Those that feed on their own values go first, so that one
 // that only reads a counter isn't blamed for it.
-pub fn Growth.runaways(self) -> List<Source> {
+pub fn Growth.fields_to_give_up(self) -> List<Source> {
   inputs = graph.Graph.of(@tallies, (edges, tally) => {
     for input in tally.inputs { edges.add(input) }
   })

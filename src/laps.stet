@@ -4,17 +4,17 @@
 // set of changes that can arrive there, and each of those visits is a lap.
 import ./cascades { Cascade, Link, Move, Node, Run }
 import ./changes { Changes }
-import ./given_up { ByNode }
+import ./giving_up { ByNode }
 import ./storms { Hold }
 
-type Lap { node: Int, changes: Changes, unfollowed: List<Text> }
+type Lap { node: Int, changes: Changes, given_up: List<Text> }
 
 // An announcement that stays in the loop.
 type Passage { node: Int, run: read Run, link: Link }
 
 type Laps {
   cascade: read Cascade,
-  unfollowed: read ByNode,
+  given_up_by_node: read ByNode,
   passages: Set<(Int, Int, Int)>,  // The node, the subscription and the step of those to follow.
   found: List<Lap> = [],
   numbers: Map<Lap, Size> = Map(),
@@ -22,11 +22,21 @@ type Laps {
   holds: Set<Hold> = Set(),
 }
 
-// A test of the `unfollowed` fields is no guard, so long as the loop gives them no other value.
-pub fn keep_going(cascade: Cascade, nodes: [Int], unfollowed: ByNode) -> Bool {
-  var laps = Laps { cascade, unfollowed, passages: repeatable_passages(cascade, nodes, unfollowed) }
+// A test of the fields that are given up on is no guard, so long as the loop gives them no other
+// value.
+pub fn keep_going(cascade: Cascade, nodes: [Int], given_up_by_node: ByNode) -> Bool {
+  var laps = Laps {
+    cascade,
+    given_up_by_node,
+    passages: repeatable_passages(cascade, nodes, given_up_by_node),
+  }
+
   for node in nodes {
-    _ = laps.number_of(Lap { node, changes: Changes {}, unfollowed: unfollowed.get(node) else [] })
+    _ = laps.number_of(Lap {
+      node,
+      changes: Changes {},
+      given_up: given_up_by_node.get(node) else [],
+    })
   }
 
   // There may be very many laps, but a storm is usually among the first.
@@ -59,13 +69,13 @@ fn Laps.expand_next(edit self) {
     for link in @cascade.links(run) {
       if not @passages.has((lap.node, run.subscription, link.at)) { continue }
       changes = lap.changes.after(@cascade, lap.node, link.announcement.payload, link.target)
-      unfollowed = if @unfollowed.has(link.target) {
-        given_up.after(@cascade, lap.node, lap.unfollowed, run, link)
+      given_up = if @given_up_by_node.has(link.target) {
+        giving_up.after(@cascade, lap.node, lap.given_up, run, link)
       } else {
         []
       }
 
-      moves[link.at] = :announce(@number_of(Lap { node: link.target, changes, unfollowed }), 1)
+      moves[link.at] = :announce(@number_of(Lap { node: link.target, changes, given_up }), 1)
     }
 
     runs.push(Run { ..run, moves })
@@ -81,7 +91,7 @@ fn holds_of(cascade: Cascade, lap: Lap, number: Int, run: Run) -> Set<Hold> {
   for at, step in cascade.subscriptions[run.subscription].steps {
     :branch(branch) = step else continue
     for outcome in [true, false] {
-      if lap.changes.can_hold(branch.condition, known, lap.unfollowed, outcome) {
+      if lap.changes.can_hold(branch.condition, known, lap.given_up, outcome) {
         holds.add(Hold { node: number, subscription: run.subscription, at, outcome })
       }
     }
@@ -92,7 +102,11 @@ fn holds_of(cascade: Cascade, lap: Lap, number: Int, run: Run) -> Set<Hold> {
 
 // Leaves out each announcement that gives its own handler a guard for good, as a counter does. No
 // storm can rely on one, and following them would take a lap for every set of counters.
-fn repeatable_passages(cascade: Cascade, nodes: [Int], unfollowed: ByNode) -> Set<(Int, Int, Int)> {
+fn repeatable_passages(
+  cascade: Cascade,
+  nodes: [Int],
+  given_up_by_node: ByNode,
+) -> Set<(Int, Int, Int)> {
   members = Set.of(nodes)
   var passages = List<Passage>()
   for node in nodes {
@@ -115,7 +129,7 @@ fn repeatable_passages(cascade: Cascade, nodes: [Int], unfollowed: ByNode) -> Se
     lap = Lap {
       node: passage.node,
       changes: Changes { fields, applied },
-      unfollowed: unfollowed.get(passage.node) else [],
+      given_up: given_up_by_node.get(passage.node) else [],
     }
 
     can_repeat = goes_on.get_or_insert_by(

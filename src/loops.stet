@@ -1,6 +1,6 @@
 // Finds a cascade's feedback loops, and judges whether anything could stop each one.
 import ./cascades { Cascade }
-import ./given_up { ByNode }
+import ./giving_up { ByNode }
 import ./laps
 import ./storms { Hold }
 
@@ -31,10 +31,10 @@ pub fn find(cascade: Cascade) -> List<Loop> {
     if cycle is some(group) { groups.get_or_insert(group, []).push(node) }
   }
 
-  var unfollowed: ByNode? = none  // It's only found if a loop has a guard.
+  var given_up: ByNode? = none  // It's only found if a loop has a guard.
   var found = List<Loop>()
   for _, nodes in groups {
-    found.push(Loop { nodes, verdict: judge(cascade, nodes, edit unfollowed) })
+    found.push(Loop { nodes, verdict: judge(cascade, nodes, edit given_up) })
   }
 
   found
@@ -42,14 +42,14 @@ pub fn find(cascade: Cascade) -> List<Loop> {
 
 const no_holds = Set<Hold>()
 
-fn judge(cascade: Cascade, nodes: [Int], edit unfollowed: ByNode?) -> Verdict {
+fn judge(cascade: Cascade, nodes: [Int], edit given_up: ByNode?) -> Verdict {
   claim (result is :endless) == storms.hold_a_storm(cascade.nodes, nodes, no_holds)
 
   if storms.keeps_going(cascade.nodes, nodes, no_holds) { return :endless }
   if laps.keep_going(cascade, nodes, Map()) { return :endless_once_started }
 
-  if unfollowed is none { unfollowed = given_up.find(cascade) }
-  if unfollowed is some(fields)
+  if given_up is none { given_up = giving_up.find(cascade) }
+  if given_up is some(fields)
       and nodes.any(node => fields.has(node))
       and laps.keep_going(cascade, nodes, fields) {
     :endless_as_followed

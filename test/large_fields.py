@@ -12,7 +12,7 @@ def test_countdown(count=2900):
     assert f"{count:,}  tick()" in report([START, tick])
 
 
-def test_runaways(count=100):
+def test_giving_up(count=100):
     """Fields that never stop growing leave a short report, however their loops are made."""
     for field in GROWING:
 
@@ -58,7 +58,7 @@ def test_many_counters(count=10):
 
 if __name__ == "__main__":
     test_countdown()
-    test_runaways()
+    test_giving_up()
     test_growing_tangle()
     test_counted_layers()
     test_many_counters()

@@ -142,11 +142,11 @@ def check(seed):
             assert "=?" not in tree
             for pattern in shown:
                 assert any(pattern.fits(*each) for each in real.announced), "it never happens"
-    return kinds_of(report, real) + ["runaway"] * ("=?" in tree) + [*report.labels]
+    return kinds_of(report, real) + ["given up"] * ("=?" in tree) + [*report.labels]
 
 
 if __name__ == "__main__":
     sys.setrecursionlimit(10 * STORM_DEPTH)
     test_results()
     test_labels()
-    try_seeds(check, 150, {"storm", "runaway", "repeat", "plain", "ruled out", FOLLOWED})
+    try_seeds(check, 150, {"storm", "given up", "repeat", "plain", "ruled out", FOLLOWED})

@@ -1,6 +1,7 @@
 // Tells which of a cascade's `?` fields would be known, but for the limits on following a field.
 //
-// That's one that ran away or got too large, and any that's passed on or worked out from it.
+// That's one that took too many values or got too large, and any that's passed on or worked out
+// from it.
 import ./cascades { Cascade, Link, Run }
 import ./conditions { Condition }
 import ./contents { Contents }
@@ -41,7 +42,7 @@ pub fn after(cascade: Cascade, from: Int, received: [Text], run: Run, link: Link
   for name, value in cascade.nodes[link.target].contents.fields {
     if value is not none or is_changed_in_place(cascade, link.target, name) { continue }
     source = Source { subscription: run.subscription, at: link.at, field: name }
-    is_given_up = if cascade.runaways.get(source) is some(formula) {
+    is_given_up = if cascade.given_up.get(source) is some(formula) {
       formula.could_be_followed(known, received)
     } else if payload.fields.get(name) is some(formula) {
       formula.work_out(known) is none and formula.could_be_followed(known, received)
