@@ -22,9 +22,19 @@ type Laps {
   holds: Set<Hold> = Set(),
 }
 
-// A test of the fields that are given up on is no guard, so long as the loop gives them no other
-// value.
-pub fn keep_going(cascade: Cascade, nodes: [Int], given_up_by_node: ByNode) -> Bool {
+// Whether the right contents get past the loop's conditions on every round.
+pub fn keep_going_once_started(cascade: Cascade, nodes: [Int]) -> Bool {
+  nothing_given_up: ByNode = Map()
+  have_a_storm(cascade, nodes, nothing_given_up)
+}
+
+// Whether it's only tests of fields that are given up on that keep it from doing so.
+pub fn keep_going_as_followed(cascade: Cascade, nodes: [Int], given_up_by_node: ByNode) -> Bool {
+  nodes.any(node => given_up_by_node.has(node)) and have_a_storm(cascade, nodes, given_up_by_node)
+}
+
+// A test of a field that's given up on is no guard, so long as the loop gives it no other value.
+fn have_a_storm(cascade: Cascade, nodes: [Int], given_up_by_node: ByNode) -> Bool {
   var laps = Laps {
     cascade,
     given_up_by_node,

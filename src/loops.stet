@@ -1,6 +1,6 @@
 // Finds a cascade's feedback loops, and judges whether anything could stop each one.
 import ./cascades { Cascade }
-import ./giving_up { ByNode }
+import ./giving_up
 import ./laps
 import ./storms { Hold }
 
@@ -31,10 +31,16 @@ pub fn find(cascade: Cascade) -> List<Loop> {
     if cycle is some(group) { groups.get_or_insert(group, []).push(node) }
   }
 
-  var given_up: ByNode? = none  // It's only found if a loop has a guard.
   var found = List<Loop>()
-  for _, nodes in groups {
-    found.push(Loop { nodes, verdict: judge(cascade, nodes, edit given_up) })
+  for _, nodes in groups { found.push(Loop { nodes, verdict: judge(cascade, nodes) }) }
+  if found.all(each => each.verdict is not :guarded) { return found }
+
+  // Finding these takes a walk through the whole cascade, so it waits until a loop has a guard.
+  given_up = giving_up.find(cascade)
+  for edit each in found {
+    if each.verdict is :guarded and laps.keep_going_as_followed(cascade, each.nodes, given_up) {
+      each.verdict = :endless_as_followed
+    }
   }
 
   found
@@ -42,18 +48,10 @@ pub fn find(cascade: Cascade) -> List<Loop> {
 
 const no_holds = Set<Hold>()
 
-fn judge(cascade: Cascade, nodes: [Int], edit given_up: ByNode?) -> Verdict {
+// Here a field that's given up on is like any other that isn't known.
+fn judge(cascade: Cascade, nodes: [Int]) -> Verdict {
   claim (result is :endless) == storms.hold_a_storm(cascade.nodes, nodes, no_holds)
 
   if storms.keeps_going(cascade.nodes, nodes, no_holds) { return :endless }
-  if laps.keep_going(cascade, nodes, Map()) { return :endless_once_started }
-
-  if given_up is none { given_up = giving_up.find(cascade) }
-  if given_up is some(fields)
-      and nodes.any(node => fields.has(node))
-      and laps.keep_going(cascade, nodes, fields) {
-    :endless_as_followed
-  } else {
-    :guarded
-  }
+  if laps.keep_going_once_started(cascade, nodes) { :endless_once_started } else { :guarded }
 }
