@@ -12,7 +12,7 @@ import ./contents { Contents }
 import ./event_names
 import ./flow
 import ./formulas { Formula }
-import ./growth { Growth, Source }
+import ./growth { Growth, WorkedField }
 import ./listeners { Listeners, is_delivered_as }
 import ./payloads
 import ./scripts { Announcement, Branch, Place, Step, Steps, Subscription, Times, Way }
@@ -43,7 +43,9 @@ pub fn Node.is_heard(self) -> Bool { not @runs.is_empty() }
 pub data Cascade {
   subscriptions: List<Subscription>,
   nodes: List<Node>,
-  given_up: Map<Source, Formula> = Map(),  // What was there, for each field that was given up on.
+
+  // What was there, for each field that was given up on.
+  given_up: Map<WorkedField, Formula> = Map(),
 }
 
 type Expansion { listeners: Listeners, nodes: List<Node> = [], numbers: Map<NodeKey, Size> = Map() }
@@ -57,7 +59,7 @@ pub fn expand(subscriptions: [Subscription], event: Str, known: Contents) -> Cas
   claim are_same_but_for_given_up(subscriptions, result.subscriptions)
   claim result.starts_with(event, known) and result.is_whole()
 
-  var followed = copy subscriptions, given_up = Map<Source, Formula>()
+  var followed = copy subscriptions, given_up = Map<WorkedField, Formula>()
   loop {
     invariant are_same_but_for_given_up(subscriptions, followed)
 
@@ -66,24 +68,24 @@ pub fn expand(subscriptions: [Subscription], event: Str, known: Contents) -> Cas
       return Cascade { ..cascade, given_up }
     }
 
-    for source in grown.fields_to_give_up() {
+    for worked in grown.fields_to_give_up() {
       invariant are_same_but_for_given_up(subscriptions, followed)
 
-      if subscriptions[source.subscription].steps[source.at] is :announce(announcement) {
-        given_up[source] = announcement.payload.fields[source.field]
+      if subscriptions[worked.subscription].steps[worked.at] is :announce(announcement) {
+        given_up[worked] = announcement.payload.fields[worked.field]
       }
 
-      give_up_on(edit followed, source)
+      give_up_on(edit followed, worked)
     }
   }
 }
 
-fn give_up_on(edit subscriptions: List<Subscription>, source: Source) {
+fn give_up_on(edit subscriptions: List<Subscription>, worked: WorkedField) {
   claim are_same_but_for_given_up(old subscriptions, subscriptions)
 
-  if edit subscriptions[source.subscription].steps[source.at] is :announce(announcement)
-      and announcement.payload.works_out(source.field) {
-    announcement.payload.fields[source.field] = :term(:opaque)
+  if edit subscriptions[worked.subscription].steps[worked.at] is :announce(announcement)
+      and announcement.payload.works_out(worked.field) {
+    announcement.payload.fields[worked.field] = :term(:opaque)
   }
 }
 
@@ -210,6 +212,13 @@ fn Expansion.move_for(edit self, step: Step, known: Contents) -> Move {
 
 // An announcement that a run can reach, at its step `at`, and the node that it leads to.
 pub data Link { at: Size, announcement: read Announcement, target: Size }
+
+// Where a link is in the cascade. Unlike a Link, it can be a key.
+pub data Site { node: Int, subscription: Size, at: Size }
+
+pub fn Link.site(self, node: Int, run: Run) -> Site {
+  Site { node, subscription: run.subscription, at: @at }
+}
 
 pub fn Cascade.links(self, run: Run) -> List<Link> {
   var links = List<Link>()

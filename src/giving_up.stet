@@ -6,7 +6,7 @@ import ./cascades { Cascade, Link, Run }
 import ./conditions { Condition }
 import ./contents { Contents }
 import ./formulas { Formula }
-import ./growth { Source }
+import ./growth { WorkedField }
 
 // For each node that has any, the fields that are given up on by some route to it, in order.
 pub type ByNode = Map<Int, List<Text>>
@@ -41,8 +41,8 @@ pub fn after(cascade: Cascade, from: Int, received: [Text], run: Run, link: Link
   var names = List<Text>()
   for name, value in cascade.nodes[link.target].contents.fields {
     if value is not none or is_changed_in_place(cascade, link.target, name) { continue }
-    source = Source { subscription: run.subscription, at: link.at, field: name }
-    is_given_up = if cascade.given_up.get(source) is some(formula) {
+    worked = WorkedField { subscription: run.subscription, at: link.at, field: name }
+    is_given_up = if cascade.given_up.get(worked) is some(formula) {
       formula.could_be_followed(known, received)
     } else if payload.fields.get(name) is some(formula) {
       formula.work_out(known) is none and formula.could_be_followed(known, received)

@@ -19,16 +19,16 @@ const byte_weight = 5
 const max_weight = 10_000_000
 
 // A field that the announcement at step `at` of a subscription works out.
-pub data Source { subscription: Size, at: Size, field: Text }
+pub data WorkedField { subscription: Size, at: Size, field: Text }
 
 type Tally {
-  source: Source,
+  worked: WorkedField,
   values: Set<Identity> = Set(),
-  inputs: Set<Size> = Set(),  // The tallies of the sources whose values it has worked with.
+  inputs: Set<Size> = Set(),  // The tallies of the fields whose values it has worked with.
   weight: Int = 0,
 }
 
-// Where a value was last worked out. A source's first value only takes the place of a `?`, and it's
+// Where a value was last worked out. A field's first value only takes the place of a `?`, and it's
 // the extra ones that make a cascade grow.
 type Origin { tally: Size, is_extra: Bool }
 
@@ -51,7 +51,7 @@ fn Trail.weight_of_a_line(self, contents: Contents) -> Int {
 pub type Growth {
   trails: List<Trail> = [Trail {}],  // By node.
   tallies: List<Tally> = [],
-  numbers: Map<Source, Size> = Map(),
+  numbers: Map<WorkedField, Size> = Map(),
   weight: Int = 0,
 }
 
@@ -66,7 +66,7 @@ pub fn Growth.note(edit self, subscriptions: [Subscription], nodes: [Node], from
   for run in nodes[from].runs {
     for at, step in subscriptions[run.subscription].steps {
       if step is :announce(announcement) and run.moves[at] is :announce(to, _) {
-        passage = Passage {
+        delivery = Delivery {
           subscription: run.subscription,
           at,
           payload: announcement.payload,
@@ -74,7 +74,7 @@ pub fn Growth.note(edit self, subscriptions: [Subscription], nodes: [Node], from
           sent: nodes[to].contents,
         }
 
-        trail = @trail_after(from, passage)
+        trail = @trail_after(from, delivery)
         lines += 1
         blamed.extend(trail.extras())
         if to == @trails.size { @trails.push(trail) }
@@ -91,7 +91,7 @@ pub fn Growth.note(edit self, subscriptions: [Subscription], nodes: [Node], from
 }
 
 // An announcement that leads from one node to another.
-type Passage {
+type Delivery {
   subscription: Size,
   at: Size,
   payload: read Payload,
@@ -99,15 +99,15 @@ type Passage {
   sent: read Contents,
 }
 
-fn Growth.trail_after(edit self, from: Size, passage: Passage) -> Trail {
+fn Growth.trail_after(edit self, from: Size, delivery: Delivery) -> Trail {
   var trail = Trail { depth: @trails[from].depth + 1 }
-  for field, known in passage.sent.fields {
+  for field, known in delivery.sent.fields {
     value = known else continue
-    names = passage.payload.inputs_of(field, passage.received)
+    names = delivery.payload.inputs_of(field, delivery.received)
     inputs = names.filter_map(name => copy @trails[from].origins.get(name))
-    if passage.payload.works_out(field) {
-      source = Source { subscription: passage.subscription, at: passage.at, field }
-      trail.origins[field] = @count(source, value.identity(), inputs)
+    if delivery.payload.works_out(field) {
+      worked = WorkedField { subscription: delivery.subscription, at: delivery.at, field }
+      trail.origins[field] = @count(worked, value.identity(), inputs)
     } else if inputs.first() is some(origin) {
       trail.origins[field] = origin
     }
@@ -116,18 +116,18 @@ fn Growth.trail_after(edit self, from: Size, passage: Passage) -> Trail {
   trail
 }
 
-fn Growth.count(edit self, source: Source, value: Identity, inputs: [Origin]) -> Origin {
-  number = copy @numbers.get_or_insert(source, @tallies.size)
-  if number == @tallies.size { @tallies.push(Tally { source }) }
+fn Growth.count(edit self, worked: WorkedField, value: Identity, inputs: [Origin]) -> Origin {
+  number = copy @numbers.get_or_insert(worked, @tallies.size)
+  if number == @tallies.size { @tallies.push(Tally { worked }) }
   edit tally = @tallies[number]
   tally.values.add(value)
   for input in inputs { tally.inputs.add(input.tally) }
   Origin { tally: number, is_extra: tally.values.size > 1 }
 }
 
-// Returns the sources that add most. Those that feed on their own values go first, so that one
+// Returns the fields that add most. Those that feed on their own values go first, so that one
 // that only reads a counter isn't blamed for it.
-pub fn Growth.fields_to_give_up(self) -> List<Source> {
+pub fn Growth.fields_to_give_up(self) -> List<WorkedField> {
   inputs = graph.Graph.of(@tallies, (edges, tally) => {
     for input in tally.inputs { edges.add(input) }
   })
@@ -143,7 +143,7 @@ pub fn Growth.fields_to_give_up(self) -> List<Source> {
 
   // Taking those near the worst too saves starting again for each of many counters.
   worst = suspects.map(tally => tally.blame()).max() else return []
-  suspects.filter(tally => 2 * tally.blame() > worst).map(tally => copy tally.source)
+  suspects.filter(tally => 2 * tally.blame() > worst).map(tally => copy tally.worked)
 }
 
 // A field that only takes turns between two values weighs as much as a counter beside it.

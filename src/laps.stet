@@ -2,7 +2,7 @@
 //
 // One way round may change a field that another leaves alone. So a node is visited once for each
 // set of changes that can arrive there, and each of those visits is a lap.
-import ./cascades { Cascade, Link, Move, Node, Run }
+import ./cascades { Cascade, Link, Move, Node, Run, Site }
 import ./changes { Changes }
 import ./giving_up { ByNode }
 import ./storms { Hold }
@@ -15,7 +15,7 @@ type Passage { node: Int, run: read Run, link: Link }
 type Laps {
   cascade: read Cascade,
   given_up_by_node: read ByNode,
-  passages: Set<(Int, Int, Int)>,  // The node, the subscription and the step of those to follow.
+  passages: Set<Site>,  // Those to follow.
   found: List<Lap> = [],
   numbers: Map<Lap, Size> = Map(),
   expanded: List<Node> = [],  // The first of the laps, whose moves announce other laps.
@@ -77,7 +77,7 @@ fn Laps.expand_next(edit self) {
   for run in node.runs {
     var moves = run.moves.map(move => if move is :announce(_, _) { Move.next } else { move })
     for link in @cascade.links(run) {
-      if not @passages.has((lap.node, run.subscription, link.at)) { continue }
+      if not @passages.has(link.site(lap.node, run)) { continue }
       changes = lap.changes.after(@cascade, lap.node, link.announcement.payload, link.target)
       given_up = if @given_up_by_node.has(link.target) {
         giving_up.after(@cascade, lap.node, lap.given_up, run, link)
@@ -112,11 +112,7 @@ fn holds_of(cascade: Cascade, lap: Lap, number: Int, run: Run) -> Set<Hold> {
 
 // Leaves out each announcement that gives its own handler a guard for good, as a counter does. No
 // storm can rely on one, and following them would take a lap for every set of counters.
-fn repeatable_passages(
-  cascade: Cascade,
-  nodes: [Int],
-  given_up_by_node: ByNode,
-) -> Set<(Int, Int, Int)> {
+fn repeatable_passages(cascade: Cascade, nodes: [Int], given_up_by_node: ByNode) -> Set<Site> {
   members = Set.of(nodes)
   var passages = List<Passage>()
   for node in nodes {
@@ -127,7 +123,7 @@ fn repeatable_passages(
     }
   }
 
-  var answers = Map<Changes, Bool>(), repeatable = Set<(Int, Int, Int)>()
+  var answers = Map<Changes, Bool>(), repeatable = Set<Site>()
   var goes_on = Map<(Lap, Int), Bool>()  // A table's rows are many passages with one answer.
   for passage in passages {
     made = passage.carry(cascade, Changes {})
@@ -151,9 +147,7 @@ fn repeatable_passages(
         holds_of(cascade, lap, passage.node, passage.run),
       ),
     )
-    if can_repeat {
-      repeatable.add((passage.node, passage.run.subscription, passage.link.at))
-    }
+    if can_repeat { repeatable.add(passage.link.site(passage.node, passage.run)) }
   }
 
   repeatable

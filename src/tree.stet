@@ -1,17 +1,14 @@
 // Draws a cascade as a tree. Each node is expanded once, where it's nearest the start. Its other
 // announcements refer to that place, which also cuts every loop.
 import printf
-import ./cascades { Cascade, Link, Node, Run }
+import ./cascades { Cascade, Link, Node, Run, Site }
 import ./loops { Loop, Verdict }
-
-// An announcement's place in the cascade: its node, its subscription and its step.
-type Origin = (Int, Int, Int)
 
 type Tree {
   cascade: read Cascade,
   loops: [Loop],
   loop_of: Map<Int, Int> = Map(),
-  expanded_at: Map<Int, Origin> = Map(),
+  expanded_at: Map<Int, Site> = Map(),
   references: Map<Int, Int> = Map(),  // The numbers of the nodes that appear more than once.
 }
 
@@ -33,7 +30,7 @@ fn lay_out(cascade: Cascade, found: [Loop]) -> Tree {
     for run in node.runs {
       for link in cascade.links(run) {
         if link.target != 0 and not tree.expanded_at.has(link.target) {
-          tree.expanded_at[link.target] = (number, run.subscription, link.at)
+          tree.expanded_at[link.target] = link.site(number, run)
         } else if cascade.nodes[link.target].is_heard() and not tree.references.has(link.target) {
           tree.references[link.target] = tree.references.size + 1
         }
@@ -57,7 +54,7 @@ fn Tree.draw_runs(self, edit drawing: Text, node: Int, indent: Str) {
 fn Tree.draw_links(self, edit drawing: Text, node: Int, run: Run, indent: Str) {
   links = @cascade.links(run)
   for at, link in links {
-    is_expanded = @expanded_at.get(link.target) == (node, run.subscription, link.at)
+    is_expanded = @expanded_at.get(link.target) == link.site(node, run)
     var notes = circumstances(@cascade, run, link, @verdict_on(node, link.target))
     notes += if is_expanded {
       @notes_on_expansion(link.target)
