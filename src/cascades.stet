@@ -15,7 +15,7 @@ import ./formulas { Formula }
 import ./growth { Growth, WorkedField }
 import ./listeners { Listeners, is_delivered_as }
 import ./payloads
-import ./scripts { Announcement, Branch, Place, Step, Steps, Subscription, Times, Way }
+import ./scripts { Announcement, Place, Step, Steps, Subscription, Times }
 import ./sharing { NodeKey, are_alike }
 import ./values { Value }
 
@@ -266,67 +266,4 @@ pub fn Cascade.routes(self) -> graph.Graph {
       for link in @links(run) { edges.add(link.target) }
     }
   })
-}
-
-// A fork that has to go one way, or a lookup that has to take one of some ways, or else the step
-// that needs it is out of reach.
-pub data Need { at: Size, branch: read Branch, test: Text, outcome: Bool }
-
-// Returns the unsettled conditions that step `goal` of a run depends on. A row's own note stands
-// for the lookups before it, unless their guards are wanted.
-pub fn Cascade.needs(self, run: Run, goal: Size, wants_guards: Bool) -> List<Need> {
-  var leads_there = List.filled(goal + 1, true)
-  for at in reverse 0..goal {
-    leads_there[at] = match run.moves[at] {
-      :next | :announce(_, _) | :unnamed => leads_there[at + 1]
-      :jump(to) => to <= goal and leads_there[to]
-      :fork(to) => leads_there[at + 1] or (to <= goal and leads_there[to])
-    }
-  }
-
-  steps = @subscriptions[run.subscription].steps
-  var needs = List<Need>(), lookups = List<Need>()
-  var skipped_to = 0  // Some way to the goal skips the steps before this one.
-  for at, move in run.moves[..goal] {
-    if not leads_there[at] { continue }
-    (:jump(to) | :fork(to)) = move else continue
-    is_on_every_way = skipped_to <= at
-    jump_leads_there = to <= goal and leads_there[to]
-    if jump_leads_there { skipped_to = max(skipped_to, to) }
-    if move is :fork(_) and steps[at] is :branch(branch) {
-      if branch.role is :row(some(split)) and split.end <= goal {
-        // The only way through a lookup is no condition on what follows it.
-        if split.ways.size == 1 { continue }
-        passing = split.ways.filter(way => gets_past(run, way, leads_there))
-        if 0 < passing.size < split.ways.size {
-          lookups.push(Need { at: split.end, branch, test: split.note(passing), outcome: true })
-        }
-      }
-
-      is_needed = match branch.role {
-        :test => leads_there[at + 1] != jump_leads_there
-        :row(_) => is_on_every_way and leads_there[at + 1] and skipped_to <= at + 1
-      }
-
-      if is_needed {
-        needs.push(Need { at, branch, test: branch.source, outcome: leads_there[at + 1] })
-      }
-    }
-  }
-
-  rows = needs.filter(need => need.branch.role is :row(_))
-  lookups.retain(each => rows.all(row => wants_guards and not settles(row.branch, each.branch)))
-  (lookups + needs).sorted_by(need => need.at)
-}
-
-// Whether a way leads to the goal even where its key turns out to be missing.
-fn gets_past(run: Run, way: Way, leads_there: [Bool]) -> Bool {
-  leads_there[way.at + 1] and way.failures.all(at => run.moves[at] is :next or leads_there[at])
-}
-
-// Whether a row gives the value of the key that another row tests.
-fn settles(row: Branch, other: Branch) -> Bool {
-  row.condition is :compared(key, _, _)
-    and other.condition is :compared(tested, _, _)
-    and key == tested
 }

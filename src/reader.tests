@@ -3,6 +3,7 @@ import ./cascades { Cascade }
 import ./contents { Contents }
 import ./counts
 import ./loops { Verdict }
+import ./notes { circumstances }
 import ./tree
 
 fn read_files(files: [(Str, Str)]) -> Scripts {
@@ -991,7 +992,7 @@ fn noted(body: Str, above: Str = "@on('go')") -> List<Text> {
   expect cascade.unnamed_places().is_empty()
   run = cascade.nodes[0].runs[0]
   cascade.links(run).map(link => {
-    notes = tree.circumstances(cascade, run, link)
+    notes = circumstances(cascade, run, link)
     ([tree.describe(cascade.nodes[link.target])] + notes).join(" ")
   })
 }

@@ -5,6 +5,7 @@ import ./contents { Contents }
 import ./counts { Count }
 import ./listeners { Listeners }
 import ./loops { Loop }
+import ./notes
 import ./patterns
 import ./scripts { Mention, Scripts, Warning }
 import ./tree { add_line }
@@ -82,7 +83,7 @@ fn links_of(cascade: Cascade, cycle: Loop) -> Set<Text> {
         add_line(
           edit line,
           "  {route}  {link.announcement.place}",
-          tree.circumstances(cascade, run, link, cycle.verdict),
+          notes.circumstances(cascade, run, link, cycle.verdict),
         )
         lines.add(line)
       }

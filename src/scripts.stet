@@ -36,28 +36,6 @@ pub data Split {
   end: Size,  // The first step after its ways.
 }
 
-// Says that the key takes one of these ways.
-pub fn Split.note(self, ways: [Way]) -> Text {
-  rows = ways.filter_map(way => way.row)
-  if rows.size == ways.size {
-    if rows is [only] { return "{@key} == {@keys[only]}" }
-    return "{@key} in {@listed(rows)}"
-  }
-
-  taken = Set.of(rows)
-  var others = List<Size>()
-  for row in 0..@keys.size {
-    if not taken.has(row) { others.push(row) }
-  }
-
-  "{@key} not in {@listed(others)}"
-}
-
-fn Split.listed(self, rows: [Size]) -> Text {
-  if rows.size == @keys.size { return @table_name }
-  "[{rows.map(row => copy @keys[row]).join(", ")}]"
-}
-
 // A lookup in a table is written as an `if` and its `elif`s, but it isn't worded like them.
 pub type Role =
   | test

@@ -1,8 +1,9 @@
 // Draws a cascade as a tree. Each node is expanded once, where it's nearest the start. Its other
 // announcements refer to that place, which also cuts every loop.
 import printf
-import ./cascades { Cascade, Link, Node, Run, Site }
+import ./cascades { Cascade, Node, Run, Site }
 import ./loops { Loop, Verdict }
+import ./notes { circumstances }
 
 type Tree {
   cascade: read Cascade,
@@ -93,30 +94,6 @@ fn Tree.notes_on_repeat(self, from: Int, to: Int) -> List<Text> {
 fn Tree.verdict_on(self, from: Int, to: Int) -> Verdict? {
   number = try @loop_of.get(from)
   if @loop_of.get(to) == number { @loops[number].verdict } else { none }
-}
-
-// Says when an announcement is made, and how often. The verdict is on the loop that it's part of.
-pub fn circumstances(
-  cascade: Cascade,
-  run: Run,
-  link: Link,
-  verdict: Verdict? = none,
-) -> List<Text> {
-  // Each round of a loop that's written out tests the same words again.
-  var tests = Set<Text>()
-  wants_guards = verdict is some(:guarded | :endless_as_followed)
-  for need in cascade.needs(run, link.at, wants_guards) {
-    tests.add("{if need.outcome { "if" } else { "unless" }} {need.test}")
-  }
-
-  var notes = tests.keys()
-  match link.announcement.times {
-    some(1) => {}
-    some(times) => notes.push("{times} times")
-    none => notes.push("any number of times")
-  }
-
-  notes
 }
 
 pub fn describe(node: Node) -> Text {
