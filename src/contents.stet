@@ -36,8 +36,18 @@ pub fn Conversion.apply(self, value: Value) -> Value? {
   :text(try values.convert(text, @methods))
 }
 
+// Returns the value if a name or a formula can be built from it, as from a text or a number. The
+// members of these Enums are known by texts, but may give others.
+pub fn as_operand(value: Value, enums: [Text]) -> Value? {
+  match value {
+    :text(text) => if is_member(text, enums) { none } else { value }
+    :number(_) => value
+    :flag(_) | :null => none
+  }
+}
+
 // Whether the text stands for a member of one of these Enums.
-pub fn is_member(text: Str, enums: [Text]) -> Bool {
+fn is_member(text: Str, enums: [Text]) -> Bool {
   text.cut('.') is (owner, some(_)) and enums.has(owner)
 }
 

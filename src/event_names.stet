@@ -1,4 +1,11 @@
 // How an announcement builds its event's name from the contents that its handler received.
+//
+// A Name and a Formula read a value by the same two steps, `as_operand` and `in_f_string`. These
+// differences are meant:
+// - A name is text, so it has no sums, and a number is only part of one in an f-string.
+// - A plain Enum's member can name an event, so a part's `enums` are only set in an f-string. A
+//   formula can't work with such a member at all.
+// - A name isn't passed on to the next handler, so it can't grow, and has no limit on its length.
 import ./contents { Contents, Term }
 import ./values { TextMethod, Value }
 
@@ -18,11 +25,8 @@ pub fn Part.spell(self, value: Value) -> Text? {
     result is none
   }
 
-  match value {
-    :text(text) => if contents.is_member(text, @enums) { none } else { text }
-    :number(number) if @is_formatted and number == number.floor() => "{try number.to_int()}"
-    :number(_) | :flag(_) | :null => none
-  }
+  if value is :number(_) and not @is_formatted { return none }
+  (try contents.as_operand(value, @enums)).in_f_string()
 }
 
 // Whether the name could come out as `text` when a real event has these fields.

@@ -1,6 +1,8 @@
 // How an announcement works out a field from the contents that its handler received.
+//
+// event_names.stet says how a Formula differs from a Name, and why.
 import ./contents { Contents, Term }
-import ./values { TextMethod, Value }
+import ./values { TextMethod, Value, Whole }
 
 pub type Operator = plus | minus
 
@@ -13,32 +15,16 @@ pub type Formula =
   | converted(Formula, TextMethod)
   | combined(Formula, Operator, Formula)
 
-// The reader has the same limit on the texts that it builds from constants.
+// A field can be built from itself on each lap of a loop, so its text needs a limit, where a name
+// needs none. The reader has the same limit on the texts that it builds from constants.
 const max_text_chars = 10_000
 
 fn short_text(take text: Text) -> Value? {
   if text.char_count() <= max_text_chars { :text(text) } else { none }
 }
 
-type Whole = Int where -(1 << 53) < it < 1 << 53
-
-fn whole_number(value: Value) -> Whole? {
-  :number(number) = value else return none
-  if number == number.floor() { Whole.of(try number.to_int()) } else { none }
-}
-
-// Each of the next four returns what one step of a formula gives, or none if that isn't known.
-fn as_operand(value: Value, enums: [Text]) -> Value? {
-  match value {
-    :text(text) => if contents.is_member(text, enums) { none } else { value }
-    :number(_) => value
-    :flag(_) | :null => none
-  }
-}
-
-fn format(value: Value) -> Value? {
-  short_text(if value is :text(text) { text } else { "{try whole_number(value)}" })
-}
+// Each of the next three returns what one step of a formula gives, or none if that isn't known.
+fn format(value: Value) -> Value? { short_text(try value.in_f_string()) }
 
 fn convert(value: Value, method: TextMethod) -> Value? {
   :text(text) = value else return none
@@ -57,8 +43,8 @@ fn combine(left: Value, operator: Operator, right: Value) -> Value? {
     return short_text(start + end)
   }
 
-  a = try whole_number(left)
-  b = try whole_number(right)
+  a = try left.whole_number()
+  b = try right.whole_number()
   :number(F64(try Whole.of(if operator is :plus { a + b } else { a - b })))
 }
 
@@ -91,7 +77,7 @@ spec fn allows(known: Value?, real: Value) -> Bool {
 pub spec fn Formula.value_in(self, known: Contents) -> Value? {
   match self {
     :term(term) => known.value_of(term)
-    :operand(term, enums) => as_operand(try known.value_of(term), enums)
+    :operand(term, enums) => contents.as_operand(try known.value_of(term), enums)
     :formatted(inner) => format(try inner.value_in(known))
     :converted(inner, method) => convert(try inner.value_in(known), method)
     :combined(left, operator, right) =>
@@ -105,7 +91,7 @@ pub fn Formula.work_out(self, known: Contents) -> Value? {
 
   match self {
     :term(term) => known.value_of(term)
-    :operand(term, enums) => as_operand(try known.value_of(term), enums)
+    :operand(term, enums) => contents.as_operand(try known.value_of(term), enums)
     :formatted(inner) => format(try inner.work_out(known))
     :converted(inner, method) => convert(try inner.work_out(known), method)
     :combined(left, operator, right) =>
@@ -124,7 +110,7 @@ pub fn Formula.could_be_followed(self, known: Contents, given_up: [Text]) -> Boo
     :combined(left, operator, right) => {
       // If both sides are known and of the right kind, it's only the result that's too large.
       sides = [left.work_out(known), right.work_out(known)].filter_map(side => side)
-      are_alike = sides.all(side => whole_number(side) is not none)
+      are_alike = sides.all(side => side.whole_number() is not none)
         or (operator is :plus and sides.all(side => side is :text(_)))
       are_alike
         and left.could_be_followed(known, given_up)

@@ -51,6 +51,19 @@ pub fn parse(word: Str) -> Value? {
   }
 }
 
+// A whole number that an F64 holds exactly, as it does those on either side.
+pub type Whole = Int where -(1 << 53) < it < 1 << 53
+
+pub fn Value.whole_number(self) -> Whole? {
+  :number(number) = self else return none
+  if number == number.floor() { Whole.of(try number.to_int()) } else { none }
+}
+
+// Returns what it gives in an f-string, which is only known for a text or a whole number.
+pub fn Value.in_f_string(self) -> Text? {
+  if self is :text(text) { text } else { "{try @whole_number()}" }
+}
+
 pub fn Value.is_truthy(self) -> Bool {
   match self {
     :text(text) => not text.is_empty()
