@@ -3,8 +3,8 @@ from dataclasses import dataclass
 
 from stet import Announcement, Condition, Conversion, Field, Step, Warning
 
-from . import contents, event_names, names, rows, verbs
-from .event_names import NAMES
+from . import building, contents, names, rows, templates, verbs
+from .building import BUILT
 from .symbols import (
     UNKNOWN, Choice, Function, Instance, Items, Known, Named, is_row, known, text_of,
 )
@@ -67,9 +67,9 @@ def take_event(arguments):
 
 def announce(trace, node, arguments):
     def write(name):
-        if isinstance(name, event_names.Conditional):
+        if isinstance(name, building.Conditional):
             trace.choose(name.condition, name.test, lambda: write(name.yes), lambda: write(name.no))
-        elif event_names.is_readable(name):
+        elif building.is_readable(name):
             write_announcement(trace, node, name.name, arguments)
         else:
             trace.warn(node, "can't tell which event is announced here")
@@ -81,14 +81,14 @@ def announce(trace, node, arguments):
     if is_row(event) and text_of(event) is None and trace.is_handler:
         # A test may rule it out, as it usually does the None that `get` gives.
         rows.note_failure(trace)
-        write_announcement(trace, node, event_names.UNREAD, arguments)
+        write_announcement(trace, node, building.UNREAD, arguments)
     else:
-        write(event_names.piece(trace, event))
+        write(building.piece(trace, event))
     return UNKNOWN
 
 
 def write_announcement(trace, node, event, arguments):
-    template = event_names.template_of(event)
+    template = templates.of_name(event)
     entries = contents.announced_entries(trace, arguments)
     payload = contents.payload_of(trace, entries)
     if len(arguments.positional) == 1:
@@ -169,4 +169,4 @@ def is_for_one_event(symbol):
     """Whether it may depend on the running handler's event, which isn't the next one's."""
     if isinstance(symbol, Items):
         return any(map(is_for_one_event, symbol.symbols))
-    return is_row(symbol) or isinstance(symbol, (Field, Conversion, Condition, Choice, *NAMES))
+    return is_row(symbol) or isinstance(symbol, (Field, Conversion, Condition, Choice, *BUILT))

@@ -10,7 +10,7 @@ from . import (
     bus, callbacks, conditions, contents, expressions, helpers, names, namesakes, plugins, rows,
     statements, tables, texts, unsure,
 )
-from .event_names import NAMES
+from .building import BUILT
 from .flows import holders_of, items_of
 from .program import Scope
 from .symbols import (
@@ -113,7 +113,7 @@ def is_computed(trace, node, owner, callee):
     program = trace.program
     is_own = isinstance(callee, Named) and not callee.is_outside
     name = callee.name if is_own else last_name(node)
-    if isinstance(callee, (Field, Condition, *NAMES, contents.Dictionary, contents.Maybe)):
+    if isinstance(callee, (Field, Condition, *BUILT, contents.Dictionary, contents.Maybe)):
         return True
     if isinstance(callee, Function) and isinstance(node, ast.Attribute):
         is_settled = isinstance(owner, Instance) and name in owner.attributes

@@ -3,7 +3,7 @@ import ast
 
 from stet import Condition, Operator
 
-from . import blocks, calls, conditions, contents, event_names, inits, names, tables
+from . import blocks, building, calls, conditions, contents, inits, names, tables
 from .flows import holders_of
 from .symbols import (
     MAX_TEXT, UNKNOWN, Function, Instance, Items, Known, Named, is_row, known, text_of,
@@ -47,13 +47,13 @@ def evaluate(trace, node):
             evaluate(trace, spec)
             if isinstance(symbol, Known) and not has_format:
                 return known(str(symbol.value), symbol.is_row)
-            return event_names.formatted(trace, symbol, has_format)
+            return building.formatted(trace, symbol, has_format)
         case ast.BinOp(left, ast.Add(), right):
             sides = [evaluate(trace, left), evaluate(trace, right)]
             return contents.part_of(*sides) or joined(trace, sides)
         case ast.BinOp(left, ast.Sub(), right):
             sides = [evaluate(trace, left), evaluate(trace, right)]
-            return event_names.joined(trace, sides, Operator.minus)
+            return building.joined(trace, sides, Operator.minus)
         case ast.UnaryOp(ast.Not(), operand):
             return conditions.negated(test(trace, operand))
         case ast.Compare(first, operators, rest):
@@ -107,8 +107,8 @@ def conditional(trace, node):
     )
     if condition is conditions.ALWAYS or condition is conditions.NEVER:
         return sides[condition is conditions.NEVER]
-    pieces = [event_names.piece(trace, side) for side in sides]
-    return contents.either(*sides) or event_names.conditional(condition, node.test, *pieces)
+    pieces = [building.piece(trace, side) for side in sides]
+    return contents.either(*sides) or building.conditional(condition, node.test, *pieces)
 
 
 def short_circuit(trace, node):
@@ -171,7 +171,7 @@ def attribute(trace, owner, name):
 def joined(trace, symbols):
     texts = [text_of(symbol) for symbol in symbols]
     if None in texts:
-        return event_names.joined(trace, symbols)
+        return building.joined(trace, symbols)
     is_too_long = sum(map(len, texts)) > MAX_TEXT
     return UNKNOWN if is_too_long else known("".join(texts), any(map(is_row, symbols)))
 

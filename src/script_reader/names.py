@@ -4,8 +4,8 @@ from copy import copy
 from dataclasses import replace
 
 from . import expressions, imports, unsure
+from .building import BUILT
 from .contents import Dictionary, either
-from .event_names import NAMES
 from .layout import path_of
 from .program import Scope
 from .symbols import (
@@ -67,7 +67,7 @@ def unless_replaced(program, owner_names, symbol):
     if is_open and isinstance(symbol, Dictionary) and symbol.table:
         symbol = copy(symbol)
         symbol.table = None
-    return UNKNOWN if is_open and isinstance(symbol, (Known, Items, *NAMES)) else symbol
+    return UNKNOWN if is_open and isinstance(symbol, (Known, Items, *BUILT)) else symbol
 
 
 def constant(program, scope, name):

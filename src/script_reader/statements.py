@@ -4,7 +4,7 @@ from copy import copy
 
 from stet import Operator
 
-from . import blocks, contents, decorators, event_names, expressions, managers, plugins, rows, texts
+from . import blocks, building, contents, decorators, expressions, managers, plugins, rows, texts
 from .symbols import UNKNOWN
 from .syntax import last_name, start_of
 from .trace import RESULT, Frame
@@ -113,7 +113,7 @@ def run_one(trace, node):
                 if isinstance(operator, ast.BitOr):
                     contents.edit_untracked(trace, left, None)
                 sign = OPERATORS.get(type(operator))
-                built = UNKNOWN if sign is None else event_names.joined(trace, [left, right], sign)
+                built = UNKNOWN if sign is None else building.joined(trace, [left, right], sign)
                 expressions.assign(trace, target, built or contents.part_of(left, right))
         case ast.Delete(targets):
             for target in targets:

@@ -100,7 +100,10 @@ class Choice:
 
 @dataclass(frozen=True)
 class Built:
-    """A text or a sum that's only known where it names an event or fills a field."""
+    """A text or a sum that's only known where it names an event or fills a field.
+
+    See building.py.
+    """
 
     name: object  # Its Name, or None if it can't be read as one, as with `a - b`.
     formula: object

@@ -4,9 +4,22 @@ A template is a tuple of texts, with any run of characters between each and the 
 """
 from collections import defaultdict
 
+from stet import Name
+
 
 def of_pattern(pattern):
     return tuple(pattern.split("*"))
+
+
+def of_name(name):
+    """Returns a template that an announcement's Name fits, whatever the contents."""
+    match name:
+        case Name.fixed(text):
+            return (text,)
+        case Name.joined(left, right):
+            start, end = of_name(left), of_name(right)
+            return (*start[:-1], start[-1] + end[0], *end[1:])
+    return ("", "")
 
 
 def may_agree(first, second):

@@ -3,7 +3,7 @@ import ast
 
 from stet import Comparison, Conversion, Step, Term, TextMethod
 
-from . import conditions, contents, event_names
+from . import building, conditions, contents
 from .symbols import UNKNOWN, Member, known, text_of
 
 METHODS = {"lower": TextMethod.lower, "upper": TextMethod.upper, "strip": TextMethod.strip}
@@ -28,8 +28,8 @@ def convert(trace, node, owner):
 
 
 def converted(trace, owner, name):
-    if isinstance(owner, event_names.NAMES):
-        return event_names.on_each_side(owner, lambda built: event_names.converted(built, name))
+    if isinstance(owner, building.BUILT):
+        return building.on_each_side(owner, lambda built: building.converted(built, name))
     match contents.term_of(trace, owner):
         case Term.field(field):
             return Conversion(field, (METHODS[name],), trace.program.plain_enums)

@@ -1,4 +1,11 @@
-"""Builds the Names of event_names.stet and the Formulas of formulas.stet."""
+"""Reads a text or a sum that's built from fields, as `f"light.{e['key']}"` or `e["n"] + 1` is.
+
+There's no telling yet whether it will name an event or fill a field, so a Built holds both its
+Name and its Formula. event_names.stet says why those differ. Here, that shows in three ways:
+- `a - b` has a Formula but no Name.
+- A plain Enum's member has a Name, but its Formula is opaque.
+- A Conditional can only be a name, since each side is written as an announcement of its own.
+"""
 from dataclasses import dataclass, replace
 
 from stet import Condition, Formula, Name, Operator, Part, Term, TextMethod, Value
@@ -6,7 +13,7 @@ from stet import Condition, Formula, Name, Operator, Part, Term, TextMethod, Val
 from .contents import term_of
 from .symbols import MAX_TEXT, UNKNOWN, Built, Known, Member, text_of
 
-# A name that's built from itself in a loop can get too deep to pass on, or double each time.
+# A text that's built from itself in a loop can get too deep to pass on, or double each time.
 MAX_PIECES = 100
 
 UNREAD = Name.part(Part(Term.opaque, True, ()))
@@ -24,7 +31,7 @@ class Conditional:
     size: int
 
 
-NAMES = (Built, Conditional)
+BUILT = (Built, Conditional)  # The kinds of symbol that this module makes.
 
 
 def conditional(condition, test, yes, no):
@@ -43,8 +50,8 @@ def on_each_side(symbol, change):
 
 
 def piece(trace, symbol):
-    """Returns the symbol as one of the NAMES, if it can be part of a name or a formula."""
-    if isinstance(symbol, NAMES):
+    """Returns the symbol as one of the BUILT kinds, if it can be part of a name or a formula."""
+    if isinstance(symbol, BUILT):
         return symbol
     if (term := term_of(trace, symbol)) == Term.opaque:
         return UNKNOWN
@@ -119,14 +126,3 @@ def is_readable(built):
     """If a field is in it, the cascade tells whether it's known."""
     is_name = isinstance(built, Built) and built.name is not None
     return is_name and (built.has_field or isinstance(built.name, Name.fixed))
-
-
-def template_of(name):
-    """Returns a template that the name fits, whatever the contents."""
-    match name:
-        case Name.fixed(text):
-            return (text,)
-        case Name.joined(left, right):
-            start, end = template_of(left), template_of(right)
-            return (*start[:-1], start[-1] + end[0], *end[1:])
-    return ("", "")
