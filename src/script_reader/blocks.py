@@ -4,13 +4,11 @@ from dataclasses import replace
 
 from stet import Comparison, Condition, Step, Warning
 
-from . import conditions, contents, expressions, statements
+from . import conditions, contents, doubts, expressions, statements
 from .symbols import UNKNOWN, Items, Range, known, text_of
 from .syntax import bindings_in, source_of
 
 MAX_TIMES = 2**63 - 1  # The most that an Announcement can hold.
-
-ON_EACH_ROUND = "a loop subscribes this on each round, but it's counted once"
 
 
 def run_for(trace, node):
@@ -105,7 +103,7 @@ def repeat(trace, start, times):
 
 def warn_of_subscriptions(trace, before):
     for listener in trace.listeners[before.listeners:]:
-        trace.warnings.add(Warning(listener.subscriber.place, ON_EACH_ROUND))
+        trace.warnings.add(Warning(listener.subscriber.place, doubts.ON_EACH_ROUND))
     untold = trace.untold[before.untold:]
     trace.untold[before.untold:] = [replace(each, is_in_a_loop=True) for each in untold]
 

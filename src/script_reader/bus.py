@@ -3,7 +3,7 @@ from dataclasses import dataclass
 
 from stet import Announcement, Condition, Conversion, Field, Step, Warning
 
-from . import building, contents, names, rows, templates, verbs
+from . import building, contents, doubts, names, rows, templates, verbs
 from .building import BUILT
 from .symbols import (
     UNKNOWN, Choice, Function, Instance, Items, Known, Named, is_row, known, text_of,
@@ -24,7 +24,7 @@ class Subscriber:
     is_once: bool
 
     def missing_handler(self):
-        return Warning(self.place, "can't tell which handler is subscribed here")
+        return Warning(self.place, doubts.WHICH_HANDLER)
 
 
 @dataclass
@@ -72,7 +72,7 @@ def announce(trace, node, arguments):
         elif building.is_readable(name):
             write_announcement(trace, node, name.name, arguments)
         else:
-            trace.warn(node, "can't tell which event is announced here")
+            trace.warn(node, doubts.WHICH_ANNOUNCED)
 
     is_first = any(map(is_row, arguments.positional[:1]))  # A row may be a function.
     event = arguments.positional.pop(0) if is_first else take_event(arguments)
@@ -113,7 +113,7 @@ def subscribe(trace, node, verb, arguments):
     events = [text_of(each) for each in (first.symbols if isinstance(first, Items) else [first])]
     events += [text_of(each) for each in arguments.positional if text_of(each)]
     if None in events:
-        trace.warn(node, "can't tell which event is subscribed to here")
+        trace.warn(node, doubts.WHICH_SUBSCRIBED)
     events = tuple(event for event in events if event is not None)
     if not events:
         return UNKNOWN

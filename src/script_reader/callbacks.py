@@ -2,7 +2,7 @@
 import ast
 import re
 
-from . import blocks, bus, calls, contents, expressions, names
+from . import blocks, bus, calls, contents, doubts, expressions, names
 from .program import Scope
 from .symbols import NOTHING, UNKNOWN, Function, Instance, Items, Named, Unsure
 from .syntax import last_name
@@ -25,7 +25,7 @@ def follow(trace, node, name, arguments, already_followed):
     before = trace.checkpoint() if name in REPEATING else None
     for callback in callables_among(trace, arguments.symbols()):
         if bus.verb_of(trace.program, callback) in trace.program.verbs.announce:
-            trace.warn(node, "can't tell which event is announced here")
+            trace.warn(node, doubts.WHICH_ANNOUNCED)
         elif already_followed.isdisjoint(scopes_of(trace.program, callback)):
             call_later(trace, node, callback, arguments.blurred())
     if before:
@@ -49,7 +49,7 @@ def note_timer(trace, node, timer, arguments):
         for function in callables_among(trace, functions):
             arguments.keywords[slot.keyword] = function
     if trace.is_handler and any(is_chosen(trace, slot.argument_of(node), x) for x in functions):
-        trace.warn(node, "can't tell which function is called here")
+        trace.warn(node, doubts.WHICH_FUNCTION)
 
 
 def is_chosen(trace, node, function):

@@ -7,8 +7,8 @@ from dataclasses import dataclass, field, replace
 from stet import Base, Condition, Field, Step
 
 from . import (
-    bus, callbacks, conditions, contents, expressions, helpers, names, namesakes, plugins, rows,
-    statements, tables, texts, unsure,
+    bus, callbacks, conditions, contents, doubts, expressions, helpers, names, namesakes, plugins,
+    rows, statements, tables, texts, unsure,
 )
 from .building import BUILT
 from .flows import holders_of, items_of
@@ -67,7 +67,7 @@ def evaluate_call(trace, node):
     if not trace.is_handler:
         plugins.note_call(trace, node, callee)
     elif is_computed(trace, node.func, owner, callee):
-        trace.warn(node, "can't tell which function is called here")
+        trace.warn(node, doubts.WHICH_FUNCTION)
     if node in trace.program.timers:
         callbacks.note_timer(trace, node, callee, arguments)
     if callee == Named(last_name(node.func)) and has_known_class(trace, node.func, owner):
@@ -170,7 +170,7 @@ def is_built_in(trace, node):
 def call(trace, node, callee, arguments):
     verb = bus.verb_of(trace.program, callee)
     if trace.program.is_verb(verb) and bus.may_be_a_helper(trace.program, callee):
-        trace.warn(node, f"can't tell whose {verb}() is called here")
+        trace.warn(node, doubts.whose(verb))
     if verb in trace.program.verbs.announce:
         return bus.announce(trace, node, arguments)
     if verb in trace.program.verbs.subscribe:
@@ -261,7 +261,7 @@ def follow_guess(trace, node, methods, arguments):
     name = methods[0].scope.name
     if trace.guesses and (len(methods) > 1 or name in BUILT_IN_METHODS):
         if any(method.scope in trace.program.relevance for method in methods):
-            trace.warn(node, f"can't tell whose {name}() is called here")
+            trace.warn(node, doubts.whose(name))
         return
     trace.guesses += 1
     try:

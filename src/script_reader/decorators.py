@@ -8,7 +8,7 @@ from dataclasses import dataclass, replace
 
 from stet import Place, Warning
 
-from . import bus, calls, conditions, expressions
+from . import bus, calls, conditions, doubts, expressions
 from .program import Scope
 from .symbols import Function, Instance, options_of
 from .syntax import LOOPS, MUTATORS, last_name, source_of
@@ -46,7 +46,7 @@ def note_wrapper(trace, decorator, function, wrapper, wrapped):
         is_guard = any(can_skip(each, call) for each in nodes)
         is_doubtful = call is None or not passes_arguments_on(wrapper.scope, nodes, call)
         if wrapper.scope in trace.program.relevance:
-            trace.warn(decorator, "the events that this decorator announces aren't followed")
+            trace.warn(decorator, doubts.DECORATOR_ANNOUNCES)
             is_doubtful = False  # One warning is enough.
     source, place = source_of(decorator), trace.place(decorator)
     found = Wrapper(wrapped.layers, source, place, is_guard, is_doubtful)
@@ -101,7 +101,6 @@ def write_guards(trace, function):
 
 
 def warn_of_wrappers(trace, function):
-    message = "can't tell how often this decorator calls its function, or with what"
     for wrapper in wrappers_of(trace.program, function):
         if wrapper.is_doubtful:
-            trace.warnings.add(Warning(wrapper.place, message))
+            trace.warnings.add(Warning(wrapper.place, doubts.HOW_DECORATOR_CALLS))

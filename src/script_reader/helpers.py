@@ -3,7 +3,7 @@ import ast
 
 from stet import Base, Step, Warning
 
-from . import blocks, conditions, contents, decorators, inits, rows, statements
+from . import blocks, conditions, contents, decorators, doubts, inits, rows, statements
 from .program import Scope
 from .symbols import UNKNOWN, Function, Generator, Instance, Items, Named, Unsure, known
 from .trace import RESULT, Frame
@@ -121,8 +121,7 @@ def write_roughly(trace, function, arguments):
     start = len(trace.steps)
     write_recursion(trace, function, arguments)
     if trace.announcements(start):
-        message = "there are too many calls to follow, so this one may repeat any number of times"
-        warn_of(trace, function, message)
+        warn_of(trace, function, doubts.TOO_MANY_CALLS)
     return UNKNOWN
 
 
@@ -150,7 +149,7 @@ def write_call(trace, function, arguments):
     if trace.announcements(before.steps) or len(trace.listeners) > before.listeners:
         decorators.warn_of_wrappers(trace, function)
         if function.scope.is_generator and not trace.is_handler and not is_decorated(function):
-            warn_of(trace, function, "can't tell when this generator runs")
+            warn_of(trace, function, doubts.WHEN_GENERATOR_RUNS)
     if not trace.announcements(before.steps):
         rows.insist_on_a_way(trace, before, result)
         is_ended_by_row = trace.route.is_void and not before.route.is_void

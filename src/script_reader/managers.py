@@ -1,7 +1,7 @@
 """Turns a `with` block into steps."""
 import ast
 
-from . import blocks, calls, expressions, statements
+from . import blocks, calls, doubts, expressions, statements
 from .symbols import UNKNOWN, Function, Generator, Instance
 from .syntax import body_of, last_name, own_nodes
 
@@ -44,7 +44,7 @@ def warn_if_it_may_announce(trace, node):
     program = trace.program
     for name in METHODS[type(node)]:
         if any(method in program.relevance for method in program.methods.get(name, [])):
-            return trace.warn(node, f"can't tell whose {name}() is called here")
+            return trace.warn(node, doubts.whose(name))
 
 
 def may_suppress(manager, leave):

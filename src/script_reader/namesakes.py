@@ -8,7 +8,7 @@ from functools import cache
 
 from stet import Step, Warning
 
-from . import census, helpers, names
+from . import census, doubts, helpers, names
 from .symbols import Named
 from .syntax import last_name
 from .trace import Trace
@@ -29,7 +29,7 @@ def note(trace, node, callee):
         if method.is_special() and last_name(getattr(node, "func", None)) != method.name:
             return  # Python makes the call, as when a class has no `__init__` of its own.
         if method in running and method in trace.program.relevance:
-            warning = Warning(trace.place(node), f"can't tell whose {callee.name}() is called here")
+            warning = Warning(trace.place(node), doubts.whose(callee.name))
             trace.namesakes.add(Namesake(method, warning, trace.is_handler))
 
 

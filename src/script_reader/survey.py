@@ -4,15 +4,13 @@ from functools import partial
 
 from stet import Edits, Handler, Mention, Name, Scripts, Step, Subscription, Warning
 
-from . import blocks, conditions, contents, decorators, helpers, namesakes, plugins, rows, templates
+from . import conditions, contents, decorators, doubts, helpers, namesakes, plugins, rows, templates
 from .trace import Frame, Trace
 
 # Python calls the other special methods for operators and the like, which aren't followed.
 FOLLOWED_METHODS = {
     "__init__", "__post_init__", "__call__", "__enter__", "__exit__", "__aenter__", "__aexit__",
 }
-
-UNTOLD_OBJECTS = "can't tell how many objects subscribe this"
 
 
 def survey(program):
@@ -97,7 +95,7 @@ class Findings:
         helpers.run_for_any_object(trace)
         if scope.is_special() and scope.name not in FOLLOWED_METHODS:
             if trace.announcements() or trace.listeners:
-                trace.warn(scope.node, "can't tell when Python calls this method")
+                trace.warn(scope.node, doubts.WHEN_METHOD_RUNS)
         self.roots.add(scope)
         self.gather(trace)
         for listener in trace.listeners:
@@ -118,7 +116,7 @@ class Findings:
         pairs = [(call, x) for call in self.untold for x in kinds if makers.may_make(call, x)]
         if pairs or sum(map(makers.may_be_made_outside, kinds)) > int(is_counted):
             is_in_a_loop = any(call.is_in_a_loop for call, _ in pairs)
-            message = blocks.ON_EACH_ROUND if is_in_a_loop else UNTOLD_OBJECTS
+            message = doubts.ON_EACH_ROUND if is_in_a_loop else doubts.HOW_MANY_OBJECTS
             self.warnings |= {Warning(each.subscriber.place, message) for each in trace.listeners}
         if not is_counted and any(kind not in makers.made for _, kind in pairs):
             self.read(constructor)
@@ -126,8 +124,7 @@ class Findings:
     def read_late_listeners(self):
         while self.late_listeners:
             listener = self.late_listeners.pop(0)
-            message = "a handler subscribes this each time it runs, but it's counted once"
-            self.warnings.add(Warning(listener.subscriber.place, message))
+            self.warnings.add(Warning(listener.subscriber.place, doubts.ON_EACH_RUN))
             if listener.identity() not in self.subscribed:
                 self.read_handler(listener, is_once=False)
 

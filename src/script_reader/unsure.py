@@ -1,5 +1,5 @@
 """Reads a call of something that could come from either of two scripts."""
-from . import bus, calls, contents, helpers, names
+from . import bus, calls, contents, doubts, helpers, names
 from .layout import path_of
 from .program import Scope
 from .symbols import UNKNOWN, Function, Named, one_of, options_of
@@ -21,7 +21,7 @@ def call(trace, node, callee, arguments):
 
     trace.restore(before)
     trace.visited = visited
-    trace.warn(node, "can't tell which function is called here")
+    trace.warn(node, doubts.WHICH_FUNCTION)
     method = next((x for x in options if isinstance(x, Named) and not x.is_outside), UNKNOWN)
     return calls.call(trace, node, method, arguments)
 
