@@ -2,10 +2,9 @@
 import ast
 import re
 
-from . import blocks, bus, calls, contents, doubts, expressions, names
+from . import blocks, bus, calls, chosen, contents, doubts, expressions, names
 from .program import Scope
-from .symbols import NOTHING, UNKNOWN, Function, Instance, Items, Named, Unsure
-from .syntax import last_name
+from .symbols import NOTHING, Function, Instance, Items, Named, Unsure
 
 # Calls like these are given a function or a class, but don't call it.
 NOT_CALLING = re.compile(
@@ -48,62 +47,9 @@ def note_timer(trace, node, timer, arguments):
         functions = [contents.read_key(trace, x, slot.keyword, NOTHING) for x in arguments.spreads]
         for function in callables_among(trace, functions):
             arguments.keywords[slot.keyword] = function
-    if trace.is_handler and any(is_chosen(trace, slot.argument_of(node), x) for x in functions):
+    given = slot.argument_of(node)
+    if trace.is_handler and any(chosen.is_chosen_for_a_timer(trace, given, x) for x in functions):
         trace.warn(node, doubts.WHICH_FUNCTION)
-
-
-def is_chosen(trace, node, function):
-    """The node is None if the function comes from a `**x`."""
-    program, name = trace.program, last_name(node)
-    if is_outside(function):
-        return may_be_set_to_a_helper(program, function.name, function)
-    if node is None and isinstance(function, Named):
-        return function.name in program.stored_names
-    if is_from_a_library(trace, node):
-        return False
-    owner = peek(trace, node.value) if isinstance(node, ast.Attribute) else UNKNOWN
-    if calls.is_computed(trace, node, owner, function):
-        return True
-    is_global = isinstance(node, ast.Name) and not trace.frame.scope.is_variable(name)
-    is_global |= isinstance(owner, Scope)
-    return is_global and may_be_set_to_a_helper(program, name, function)
-
-
-def may_be_set_to_a_helper(program, name, function):
-    """A module's variable may be set from a dictionary that the scripts fill, or from outside."""
-    if function not in (UNKNOWN, Named(name)) and not program.attribute_stores[name]:
-        return False
-    origins = {each for each, _ in program.flows.origins_of({(name, 0)})} - {name}
-    return any(each in ("getattr", "globals") or each in program.relevance for each in origins)
-
-
-def is_outside(symbol):
-    return isinstance(symbol, Named) and symbol.is_outside
-
-
-def is_from_a_library(trace, node):
-    """Whether all that may be chosen is a library's, and none of it the bus's."""
-    program = trace.program
-    match node:
-        case ast.IfExp(_, yes, no):
-            return is_from_a_library(trace, yes) and is_from_a_library(trace, no)
-        case ast.Call(ast.Name("getattr"), [owner, _]):
-            uses = [use for verb in program.verbs.announce for _, use in program.uses.get(verb, [])]
-            buses = {last_name(use.value) for use in uses if isinstance(use, ast.Attribute)}
-            return is_from_a_library(trace, owner) and last_name(owner) not in buses
-    if not is_outside(symbol := peek(trace, node)) or program.is_verb(symbol.name):
-        return False
-    return not may_be_set_to_a_helper(program, symbol.name, symbol)
-
-
-def peek(trace, node):
-    """Returns what a name such as `a.b.c` stands for, without following any property again."""
-    match node:
-        case ast.Name(name):
-            return names.look_up(trace, name)
-        case ast.Attribute(owner, name):
-            return expressions.attribute(trace, peek(trace, owner), name)
-    return UNKNOWN
 
 
 def scopes_of(program, callback):

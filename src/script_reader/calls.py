@@ -4,13 +4,12 @@ import builtins
 import io
 from dataclasses import dataclass, field, replace
 
-from stet import Base, Condition, Field, Step
+from stet import Base, Field, Step
 
 from . import (
-    bus, callbacks, conditions, contents, doubts, expressions, helpers, names, namesakes, plugins,
-    rows, statements, tables, texts, unsure,
+    bus, callbacks, chosen, conditions, contents, doubts, expressions, helpers, names, namesakes,
+    plugins, rows, statements, tables, texts, unsure,
 )
-from .building import BUILT
 from .flows import holders_of, items_of
 from .program import Scope
 from .symbols import (
@@ -66,7 +65,7 @@ def evaluate_call(trace, node):
         rows.note_failure(trace)
     if not trace.is_handler:
         plugins.note_call(trace, node, callee)
-    elif is_computed(trace, node.func, owner, callee):
+    elif chosen.is_chosen(trace, node.func, owner, callee):
         trace.warn(node, doubts.WHICH_FUNCTION)
     if node in trace.program.timers:
         callbacks.note_timer(trace, node, callee, arguments)
@@ -104,30 +103,6 @@ def note_mutation(trace, method, owner, arguments):
         contents.share(trace, kept, items_of(holders_of(trace.frame.scope, method.value)))
     if isinstance(owner, Field) or hasattr(dict, method.attr):
         contents.edit_untracked(trace, owner, None)
-
-
-def is_computed(trace, node, owner, callee):
-    """Whether a callee is chosen as the script runs, as from a table of actions."""
-    if isinstance(callee, Unsure):
-        return any(is_computed(trace, node, owner, each) for each in callee.options)
-    program = trace.program
-    is_own = isinstance(callee, Named) and not callee.is_outside
-    name = callee.name if is_own else last_name(node)
-    if isinstance(callee, (Field, Condition, *BUILT, contents.Dictionary, contents.Maybe)):
-        return True
-    if isinstance(callee, Function) and isinstance(node, ast.Attribute):
-        is_settled = isinstance(owner, Instance) and name in owner.attributes
-        return name in program.callback_names and not is_settled and not program.is_verb(name)
-    if callee is not UNKNOWN and not is_own or program.is_verb(name):
-        return False
-    if callee is UNKNOWN and not isinstance(node, ast.Attribute):
-        if name is None or trace.frame.scope.is_variable(name):
-            return True
-    if isinstance(node, ast.Name) or isinstance(owner, Scope):
-        is_explained = name in program.methods if is_own else hasattr(builtins, name)
-        is_stored = is_own and name in program.stored_names
-        return (name in program.relevance or is_stored) and not is_explained
-    return name in program.callback_names
 
 
 def evaluate_arguments(trace, node):

@@ -2,6 +2,7 @@
 import ast
 from copy import copy
 from dataclasses import replace
+from functools import partial
 
 from . import expressions, imports, unsure
 from .building import BUILT
@@ -46,11 +47,29 @@ def position_in(trace, scope):
 
 def named_by(program, scope, node):
     """Returns what a name such as `a.b.c` stands for, whenever the scope uses it."""
+
+    def read_first(first):
+        return look_up(Trace(program, scope, at=start_of(first)), first.id)
+
+    return follow_dots(node, read_first, partial(attribute, program, scope))
+
+
+def peek(trace, node):
+    """Returns what such a name stands for at this point of a trace, where `a` may be contents."""
+
+    def read_first(first):
+        return look_up(trace, first.id)
+
+    return follow_dots(node, read_first, partial(expressions.attribute, trace))
+
+
+def follow_dots(node, read_first, read_attribute):
+    """Unlike evaluating the name, this follows no property. Any other expression is unknown."""
     match node:
-        case ast.Name(name):
-            return look_up(Trace(program, scope, at=start_of(node)), name)
+        case ast.Name():
+            return read_first(node)
         case ast.Attribute(owner, name):
-            return attribute(program, scope, named_by(program, scope, owner), name)
+            return read_attribute(follow_dots(owner, read_first, read_attribute), name)
     return UNKNOWN
 
 
