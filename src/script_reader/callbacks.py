@@ -1,6 +1,7 @@
 """Follows the functions that are passed to outside code, such as a timer."""
 import ast
 import re
+from dataclasses import replace
 
 from . import blocks, bus, calls, chosen, contents, doubts, expressions, names
 from .program import Scope
@@ -31,22 +32,35 @@ def follow(trace, node, name, arguments, already_followed):
         blocks.repeat_freely(trace, before)
 
 
-def note_timer(trace, node, timer, arguments):
-    """Reports a timer's or a thread's function if a direct call of it would be reported."""
-    if isinstance(timer, Scope) and timer.is_class:
-        timer = expressions.attribute(trace, timer, "__init__")
-    if isinstance(timer, Function):  # It's the scripts' own, and is followed.
-        return
-
+def slot_of_timer(trace, node, callee):
+    """Returns where a call takes its function, if it's of a library's timer or thread."""
+    if node not in trace.program.timers:
+        return None
+    if isinstance(callee, Scope) and callee.is_class:
+        callee = expressions.attribute(trace, callee, "__init__")
     _, slot = trace.program.timers[node]
+    return None if isinstance(callee, Function) else slot  # The scripts' own is followed.
+
+
+def functions_in(trace, slot, arguments):
+    """Returns what's in a timer's slot, or else what each `**x` may put there."""
     if slot.position < len(arguments.positional):
-        functions = [arguments.positional[slot.position]]
-    elif slot.keyword in arguments.keywords:
-        functions = [arguments.keywords[slot.keyword]]
-    else:
-        functions = [contents.read_key(trace, x, slot.keyword, NOTHING) for x in arguments.spreads]
-        for function in callables_among(trace, functions):
-            arguments.keywords[slot.keyword] = function
+        return [arguments.positional[slot.position]]
+    if slot.keyword in arguments.keywords:
+        return [arguments.keywords[slot.keyword]]
+    return [contents.read_key(trace, each, slot.keyword, NOTHING) for each in arguments.spreads]
+
+
+def with_function_named(trace, slot, functions, arguments):
+    """Returns the arguments, with a function from a `**x` as a keyword, where `follow` finds it."""
+    if slot.position < len(arguments.positional) or slot.keyword in arguments.keywords:
+        return arguments
+    named = {slot.keyword: function for function in callables_among(trace, functions)}
+    return replace(arguments, keywords=arguments.keywords | named)
+
+
+def warn_if_chosen(trace, node, slot, functions):
+    """Reports a timer's or a thread's function if a direct call of it would be reported."""
     given = slot.argument_of(node)
     if trace.is_handler and any(chosen.is_chosen_for_a_timer(trace, given, x) for x in functions):
         trace.warn(node, doubts.WHICH_FUNCTION)

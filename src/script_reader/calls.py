@@ -36,51 +36,96 @@ class Arguments:
 
 
 def evaluate_call(trace, node):
-    if isinstance(node.func, ast.Attribute):
-        owner = expressions.evaluate(trace, node.func.value)
-        callee = expressions.attribute(trace, owner, node.func.attr)
-    else:
-        owner, callee = UNKNOWN, expressions.evaluate(trace, node.func)
-        if last_name(node.func) == "cls" and isinstance(callee, Instance):
-            is_any = callee is callee.scope.any_instance
-            has_heirs = is_any and len(names.heirs(trace.program, callee.scope)) > 1
-            callee = AnyHeir(callee.scope) if has_heirs else callee.scope
-
+    """Reads a call in five stages, whose order matters."""
+    # As in Python, the callee is evaluated before the arguments. Either may write steps.
+    is_method = isinstance(node.func, ast.Attribute)
+    start = expressions.evaluate(trace, node.func.value if is_method else node.func)
+    owner, callee = owner_and_callee(trace, node.func, start)
     arguments = evaluate_arguments(trace, node)
-    if statements.has_effect(trace, node):
-        trace.early_work = None
-    if isinstance(node.func, ast.Attribute) and node.func.attr in MUTATORS:
-        note_mutation(trace, node.func, owner, arguments)
-    if isinstance(owner, contents.Dictionary):
-        if hasattr(dict, node.func.attr):
-            follow_if_an_object(trace, node, owner, arguments)
-            if node.func.attr == "get":
-                return tables.get(trace, node, owner, arguments)
-            return contents.call_method(trace, owner, node.func.attr, arguments)
-        callee = UNKNOWN
+
+    # These hold for every call, so they come before any return.
+    note_effects(trace, node, owner, arguments)
+
+    # These methods are understood, so they return before anything is doubted.
+    if isinstance(owner, contents.Dictionary) and hasattr(dict, node.func.attr):
+        return call_dictionary_method(trace, node, owner, arguments)
     if last_name(node.func) in conditions.AFFIX_TESTS and len(arguments.positional) == 1:
         comparison = conditions.AFFIX_TESTS[last_name(node.func)]
         return conditions.compared_to_any(trace, owner, comparison, arguments.positional[0])
+
+    # The doubts are about the callee as it was found, before its name stands in for it.
+    note_doubts(trace, node, owner, callee)
+    if slot := callbacks.slot_of_timer(trace, node, callee):
+        functions = callbacks.functions_in(trace, slot, arguments)
+        arguments = callbacks.with_function_named(trace, slot, functions, arguments)
+        callbacks.warn_if_chosen(trace, node, slot, functions)
+
+    # The call itself. Even `lower()` is followed first, since it may be the scripts' own method.
+    before_task = trace.checkpoint() if is_task(trace.program, node) else None
+    result = call(trace, node, as_called(trace, node.func, owner, callee), arguments)
+    if before_task:
+        let_run_later(trace, before_task)
+    if texts.is_conversion(node):
+        return texts.convert(trace, node, owner) or result
+    return result
+
+
+def owner_and_callee(trace, node, start):
+    """`start` is the symbol for a method's owner, or else for the whole of the callee's node."""
+    if isinstance(node, ast.Attribute):
+        callee = expressions.attribute(trace, start, node.attr)  # This may have to pick a row.
+        return start, UNKNOWN if isinstance(start, contents.Dictionary) else callee
+    if last_name(node) == "cls" and isinstance(start, Instance):  # An object stands for its class.
+        is_any = start is start.scope.any_instance
+        has_heirs = is_any and len(names.heirs(trace.program, start.scope)) > 1
+        return UNKNOWN, AnyHeir(start.scope) if has_heirs else start.scope
+    return UNKNOWN, start
+
+
+def note_effects(trace, node, owner, arguments):
+    if statements.has_effect(trace, node):
+        trace.early_work = None
+    if isinstance(node.func, ast.Attribute) and node.func.attr in MUTATORS:
+        for kept in arguments.positional[-1:]:
+            contents.share(trace, kept, items_of(holders_of(trace.frame.scope, node.func.value)))
+        if isinstance(owner, Field) or hasattr(dict, node.func.attr):
+            contents.edit_untracked(trace, owner, None)
+
+
+def call_dictionary_method(trace, node, owner, arguments):
+    # A lone parameter may be one of the scripts' objects, with its own `update` or `clear`.
+    if isinstance(contents.entries_of(trace, owner).base, Base.parameter):
+        call_unknown(trace, node, Named(node.func.attr), arguments)
+    if node.func.attr == "get":
+        return tables.get(trace, node, owner, arguments)
+    return contents.call_method(trace, owner, node.func.attr, arguments)
+
+
+def note_doubts(trace, node, owner, callee):
+    """A callee that can't be told may make a plugin in setup code, or use the bus in a handler."""
     if callee is NOTHING:
         rows.note_failure(trace)
     if not trace.is_handler:
         plugins.note_call(trace, node, callee)
     elif chosen.is_chosen(trace, node.func, owner, callee):
         trace.warn(node, doubts.WHICH_FUNCTION)
-    if node in trace.program.timers:
-        callbacks.note_timer(trace, node, callee, arguments)
-    if callee == Named(last_name(node.func)) and has_known_class(trace, node.func, owner):
-        callee = replace(callee, has_known_class=True)
-    by_name = Named(last_name(node.func), is_outside=isinstance(node.func, ast.Name))
-    is_task = last_name(node.func) in trace.program.coroutines and node not in trace.program.awaited
-    before = trace.checkpoint() if is_task else None
-    result = call(trace, node, callee or by_name, arguments)
-    if is_task:  # It runs later.
-        trace.land(trace.take_exits(before.steps, ast.Raise))
-        contents.loosen_changes(trace, before)
-    if texts.is_conversion(node):
-        return texts.convert(trace, node, owner) or result
-    return result
+
+
+def is_task(program, node):
+    return last_name(node.func) in program.coroutines and node not in program.awaited
+
+
+def let_run_later(trace, before):
+    """A task that raises doesn't end its maker, and there's no telling when it changes things."""
+    trace.land(trace.take_exits(before.steps, ast.Raise))
+    contents.loosen_changes(trace, before)
+
+
+def as_called(trace, node, owner, callee):
+    """Returns the callee, or what's known of it by its name."""
+    if callee == Named(last_name(node)) and has_known_class(trace, node, owner):
+        return replace(callee, has_known_class=True)
+    return callee or Named(last_name(node), is_outside=isinstance(node, ast.Name))
 
 
 def has_known_class(trace, method, owner):
@@ -90,19 +135,6 @@ def has_known_class(trace, method, owner):
         case Scope() | Items() | Known() | Named("super"):
             return True
     return is_built_in(trace, getattr(method, "value", None))  # As in `dict.update(self)`.
-
-
-def follow_if_an_object(trace, node, owner, arguments):
-    """A lone parameter may be one of the scripts' objects, with its own `update` or `clear`."""
-    if isinstance(contents.entries_of(trace, owner).base, Base.parameter):
-        call_unknown(trace, node, Named(node.func.attr), arguments)
-
-
-def note_mutation(trace, method, owner, arguments):
-    for kept in arguments.positional[-1:]:
-        contents.share(trace, kept, items_of(holders_of(trace.frame.scope, method.value)))
-    if isinstance(owner, Field) or hasattr(dict, method.attr):
-        contents.edit_untracked(trace, owner, None)
 
 
 def evaluate_arguments(trace, node):
