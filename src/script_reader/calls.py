@@ -282,17 +282,25 @@ def follow_one_of(trace, methods, arguments):
 
 
 def follow_replaceable(trace, method, arguments):
-    """A subclass's method that can't use the bus only casts doubt on values, and is no guard."""
+    """Follows a method and its overrides.
+
+    Overrides that can't use the bus or leave early only cast doubt on values, and are no guard. So
+    their steps, which run_one_of writes before the method's own, are skipped.
+    """
     start, exit_count, is_live = len(trace.steps), len(trace.exits), trace.is_live
-    results = follow_one_of(trace, [*method.overrides, method], arguments)
+    body_starts = []
+
+    def follow(each):
+        body_starts.append(len(trace.steps))
+        return helpers.follow(trace, each, arguments)
+
+    results = helpers.run_one_of(trace, [*method.overrides, method], follow)
     is_quiet = not any(each.scope in trace.program.relevance for each in method.overrides)
     if is_live and is_quiet and len(trace.exits) == exit_count:
-        end = start
-        for _ in method.overrides:
-            end = trace.steps[end]._0.otherwise
-        skipped = trace.steps[start:end]
+        own_start = body_starts[-1]
+        skipped = trace.steps[start:own_start]
         if not any(isinstance(step, Step.announce) for step in skipped):
-            trace.steps[start] = Step.jump(end)
+            trace.skip(start, own_start)
             if Step.work in skipped:
                 trace.add(Step.work)
     return contents.agreed(results)

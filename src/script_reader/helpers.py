@@ -55,7 +55,11 @@ def follow(trace, function, arguments):
 
 
 def run_one_of(trace, callees, run):
-    """Writes a choice among some callees, and returns the result that `run` gives for each."""
+    """Writes a choice among some callees, and returns the result that `run` gives for each.
+
+    Each callee but the last gets a branch, its own steps and a jump to the end. The last callee's
+    steps come after all of those, with no branch.
+    """
     results, done = [], []
     for callee in callees[:-1]:
         name = callee.scope.full_name() if isinstance(callee, Function) else "another"

@@ -5,7 +5,7 @@ A variable that the ways leave different holds a Choice, so that other statement
 """
 from dataclasses import dataclass, replace
 
-from stet import Comparison, Condition, Role, Split, Step, Way
+from stet import Comparison, Condition, Role, Split, Way
 
 from . import checks, conditions, routes
 from .symbols import MISSING, NOTHING, Choice, is_row
@@ -201,7 +201,7 @@ def close_ways(trace, closed, last):
     Each way is given by the position of its branch. The last that's left becomes the `else`.
     """
     for at in closed:
-        trace.steps[at] = Step.jump(trace.steps[at]._0.otherwise)
+        trace.skip(at, trace.steps[at]._0.otherwise)
     trace.change_branch(last, otherwise=last + 1)
 
 

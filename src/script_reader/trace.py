@@ -135,6 +135,10 @@ class Trace:
     def change_branch(self, at, **changes):
         self.steps[at] = Step.branch(self.steps[at]._0._replace(**changes))
 
+    def skip(self, start, end):
+        """Puts a jump in place of the branch at `start`. No step moves, so all exits hold."""
+        self.steps[start] = Step.jump(end)
+
     def is_abort(self, exit):
         return exit.kind is ast.Raise and isinstance(self.steps[exit.at], Step.branch)
 
