@@ -4,7 +4,7 @@ import re
 from dataclasses import replace
 
 from . import blocks, bus, calls, chosen, contents, doubts, expressions, names
-from .program import Scope
+from .scopes import Scope
 from .symbols import NOTHING, Function, Instance, Items, Named, Unsure
 
 # Calls like these are given a function or a class, but don't call it.

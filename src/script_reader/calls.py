@@ -11,7 +11,7 @@ from . import (
     plugins, rows, statements, tables, texts, unsure,
 )
 from .flows import holders_of, items_of
-from .program import Scope
+from .scopes import Scope
 from .symbols import (
     NOTHING, UNKNOWN, AnyHeir, Function, Instance, Items, Known, Named, Range, Unsure, is_row,
     known, text_of,

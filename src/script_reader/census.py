@@ -3,7 +3,7 @@
 It goes by the places that name them, so it errs toward many.
 """
 from . import inits, names
-from .program import Scope
+from .scopes import Scope
 from .symbols import Function, Named
 from .syntax import body_of, last_name
 from .tallies import MANY, most_times

@@ -9,7 +9,7 @@ from stet import Condition, Field
 
 from . import contents, names
 from .building import BUILT
-from .program import Scope
+from .scopes import Scope
 from .symbols import UNKNOWN, Function, Instance, Named, Unsure
 from .syntax import last_name
 

@@ -9,7 +9,7 @@ from dataclasses import dataclass, replace
 from stet import Place, Warning
 
 from . import bus, calls, conditions, doubts, expressions
-from .program import Scope
+from .scopes import Scope
 from .symbols import Function, Instance, options_of
 from .syntax import LOOPS, MUTATORS, last_name, source_of
 

@@ -4,7 +4,7 @@ import ast
 from stet import Base, Step, Warning
 
 from . import blocks, conditions, contents, decorators, doubts, inits, rows, statements
-from .program import Scope
+from .scopes import Scope
 from .symbols import UNKNOWN, Function, Generator, Instance, Items, Named, Unsure, known
 from .trace import RESULT, Frame
 

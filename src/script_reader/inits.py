@@ -7,7 +7,7 @@ from collections import Counter
 
 from . import census, names
 from .flows import attribute_set_by
-from .program import Scope
+from .scopes import Scope
 from .symbols import UNKNOWN, Function, Instance, Named
 from .syntax import LOOPS, body_of, last_name, own_nodes
 from .tallies import MANY, most_times, repeated

@@ -8,7 +8,7 @@ from . import expressions, imports, unsure
 from .building import BUILT
 from .contents import Dictionary, either
 from .layout import path_of
-from .program import Scope
+from .scopes import Scope
 from .symbols import (
     UNKNOWN, Function, Instance, Items, Known, Member, Named, Unsure, one_of, options_of,
 )

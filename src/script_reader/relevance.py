@@ -5,7 +5,7 @@ It goes by names alone, so it may include functions that never do.
 import ast
 from collections import defaultdict
 
-from .syntax import Import, last_name
+from .syntax import DEFINITIONS, Import, last_name
 
 
 class Relevance:
@@ -52,3 +52,41 @@ class Relevance:
 
     def __contains__(self, scope_or_name):
         return scope_or_name in self.relevant
+
+
+def to_the_bus(scopes, verbs, callback_names, timed):
+    """A function that calls a value is relevant too, since that value may be any function.
+
+    `timed` has each function that's given to a timer, and the scope that gives it.
+    """
+    dispatchers = [scope for scope in scopes if calls_a_value(scope)]
+    for scope, function in timed:
+        while scope.is_function and may_be_given(scope, function):
+            dispatchers.append(scope)
+            scope = scope.parent
+    return Relevance(scopes, [*verbs.announce, *verbs.subscribe, *callback_names, *dispatchers])
+
+
+def calls_a_value(scope):
+    """Whether a function calls something that it has been given, or has looked up."""
+    for node in ast.walk(scope.node) if scope.is_function else []:
+        match node:
+            case ast.Call(ast.Attribute()):
+                pass
+            case ast.Call(ast.Name("cls") as callee) if scope.class_of_self(callee):
+                pass
+            case ast.Call(ast.Name(name)):
+                if name in scope.bindings or name in scope.holder_of(name).shared_names:
+                    return True
+            case ast.Call():
+                return True
+    return False
+
+
+def may_be_given(scope, function):
+    """Whether a timer's function may be something that the scope has been given, or looked up."""
+    if isinstance(function, ast.Name):
+        values = scope.holder_of(function.id).bindings.get(function.id, [])
+        is_fixed = all(isinstance(each, (Import, *DEFINITIONS)) for each in values)
+        return not is_fixed or scope.is_variable(function.id)
+    return not isinstance(function, (ast.Attribute, ast.Lambda))

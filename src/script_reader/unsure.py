@@ -1,7 +1,7 @@
 """Reads a call of something that could come from either of two scripts."""
 from . import bus, calls, contents, doubts, helpers, names
 from .layout import path_of
-from .program import Scope
+from .scopes import Scope
 from .symbols import UNKNOWN, Function, Named, one_of, options_of
 from .syntax import last_name
 
