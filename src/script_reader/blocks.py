@@ -1,10 +1,9 @@
 """Turns loops, `try` and `match` into steps that only jump forward."""
 import ast
-from dataclasses import replace
 
 from stet import Comparison, Condition, Step, Warning
 
-from . import conditions, contents, doubts, expressions, statements
+from . import conditions, contents, doubts, expressions, plugins, statements
 from .symbols import UNKNOWN, Items, Range, known, text_of
 from .syntax import bindings_in, source_of
 
@@ -68,6 +67,7 @@ def run_loop(trace, node, begin_round, times):
     if goes_round_after_announcing(trace, start):
         repeat(trace, start, times)
     warn_of_subscriptions(trace, before)
+    plugins.note_loop(trace, before)
 
     breaks = trace.take_exits(start, ast.Break)
     if breaks and node.orelse:  # A later round may break, and so skip the else.
@@ -104,14 +104,13 @@ def repeat(trace, start, times):
 def warn_of_subscriptions(trace, before):
     for listener in trace.listeners[before.listeners:]:
         trace.warnings.add(Warning(listener.subscriber.place, doubts.ON_EACH_ROUND))
-    untold = trace.untold[before.untold:]
-    trace.untold[before.untold:] = [replace(each, is_in_a_loop=True) for each in untold]
 
 
 def repeat_freely(trace, before):
     """Lets all that's been done since the checkpoint happen any number of times."""
     repeat(trace, before.steps, None)
     warn_of_subscriptions(trace, before)
+    plugins.note_loop(trace, before)
 
 
 def run_comprehension(trace, node):

@@ -53,13 +53,12 @@ class Handoffs(Flows):
         scope = self.scope
         if scope.name == "<lambda>":
             self.link({(scope.name, 0)}, self.holders(scope.node.body))
-        if self.is_a_value(scope):
+        if self.may_be_called_by_another_name(scope):
             parameters = scope.parameter_names[scope.takes_self():]
             self.link_loosely({(name, 0) for name in parameters}, HANDED_ON)
             self.link(HANDED_BACK, within({(scope.name, 0)}))
 
-    def is_a_value(self, scope):
-        """Whether a function may be called by some other name than its own."""
+    def may_be_called_by_another_name(self, scope):
         if scope.name == "<lambda>":
             return scope.node not in self.followed or scope.node in self.program.calls
         wrappers = [last_name(getattr(each, "func", each)) for each in scope.node.decorator_list]

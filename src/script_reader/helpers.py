@@ -133,9 +133,9 @@ def warn_of(trace, function, message):
     trace.warnings.add(Warning(function.scope.place(function.scope.node), message))
 
 
-def is_decorated(function):
-    """A generator that is, as by `contextmanager`, is taken to run where it's called."""
-    return bool(getattr(function.scope.node, "decorator_list", []))
+def is_bare_generator(scope):
+    """One that's decorated, as by `contextmanager`, is taken to run where it's called."""
+    return scope.is_generator and not getattr(scope.node, "decorator_list", [])
 
 
 def write_call(trace, function, arguments):
@@ -152,7 +152,7 @@ def write_call(trace, function, arguments):
 
     if trace.announcements(before.steps) or len(trace.listeners) > before.listeners:
         decorators.warn_of_wrappers(trace, function)
-        if function.scope.is_generator and not trace.is_handler and not is_decorated(function):
+        if is_bare_generator(function.scope) and not trace.is_handler:
             warn_of(trace, function, doubts.WHEN_GENERATOR_RUNS)
     if not trace.announcements(before.steps):
         rows.insist_on_a_way(trace, before, result)

@@ -68,6 +68,12 @@ def note_call(trace, node, callee):
             trace.untold.append(Untold(trace.frame.scope, node.func))
 
 
+def note_loop(trace, before):
+    """Marks the untold calls since the checkpoint as ones that may be made again and again."""
+    untold = trace.untold[before.untold:]
+    trace.untold[before.untold:] = [replace(each, is_in_a_loop=True) for each in untold]
+
+
 def may_name_a_class(trace, node):
     match node:
         case ast.Name(name):  # A function that the scripts don't call is given none of theirs.
@@ -97,7 +103,7 @@ class Makers:
 
     def __init__(self, program, made):
         self.program, self.made = program, made
-        self.origins, self.values = {}, {}  # Caches.
+        self.origins, self.passed_around = {}, {}  # Caches.
 
         # The names of the classes whose subclasses are looked for.
         uses = program.uses.get("__subclasses__", [])
@@ -115,7 +121,7 @@ class Makers:
     def may_make(self, call, kind):
         holders, words = self.origins_of(holders_of(call.scope, call.callee))
         if (kind.name, 0) in holders:
-            if last_name(call.callee) == kind.name or self.is_a_value(kind):
+            if last_name(call.callee) == kind.name or self.is_passed_around(kind):
                 return True
         is_from_outside = ANY_NAME in words or not holders.isdisjoint(HANDED_BACK)
         if self.is_registered(kind):
@@ -126,30 +132,32 @@ class Makers:
         return "globals" in words or is_from_outside and kind not in self.made
 
     def may_be_made_outside(self, kind):
-        if kind in self.made or not (self.is_leaf(kind) or is_decorated(kind)):
+        if kind in self.made or not (self.is_leaf(kind) or has_an_active_decorator(kind)):
             return False
         classes = names.lineage(self.program, kind)
         if self.is_registered(kind) or base_names(classes) - self.program.class_names:
             return True
         holders, _ = self.origins_of(within(HANDED_ON))
-        return any((each.name, 0) in holders and self.is_a_value(each) for each in classes)
+        return any((x.name, 0) in holders and self.is_passed_around(x) for x in classes)
 
     def is_leaf(self, kind):
         return len(names.heirs(self.program, kind)) == 1
 
-    def is_a_value(self, kind):
+    def is_passed_around(self, kind):
+        """Whether the scripts use a class for more than calling it or mentioning it."""
         program = self.program
-        if kind not in self.values:
+        if kind not in self.passed_around:
             nodes = {node for _, node in census.uses_of(program, kind)}
-            self.values[kind] = any(x not in program.calls for x in nodes - program.mere_mentions)
-        return self.values[kind]
+            uses = nodes - program.mere_mentions
+            self.passed_around[kind] = any(each not in program.calls for each in uses)
+        return self.passed_around[kind]
 
     def is_registered(self, kind):
         """Whether other code can get hold of the class without naming it."""
         program, classes = self.program, names.lineage(self.program, kind)
         bases = base_names(classes) | {each.name for each in classes[1:]}
         return bool(
-            is_decorated(kind)
+            has_an_active_decorator(kind)
             or metaclasses_of(program, kind)
             or any("__init_subclass__" in each.bindings for each in classes[1:])
             or bases & self.searched
@@ -161,5 +169,6 @@ def base_names(classes):
     return {last_name(base) for each in classes for base in each.bases()} - INERT
 
 
-def is_decorated(kind):
+def has_an_active_decorator(kind):
+    """Whether one of a class's decorators could make an object of it."""
     return any(last_name(getattr(x, "func", x)) not in INERT for x in kind.node.decorator_list)
