@@ -92,9 +92,9 @@ def write_announcement(trace, node, event, arguments):
     entries = contents.announced_entries(trace, arguments)
     payload = contents.payload_of(trace, entries)
     if len(arguments.positional) == 1:
-        trace.program.bundles.add(template, [contents.bundle_of(trace, arguments)])
+        trace.program.lessons.bundles.add(template, [contents.bundle_of(trace, arguments)])
     trace.add(Step.announce(Announcement(event, payload, 1, trace.place(node))))
-    if keys := trace.program.edited_keys.about(template):
+    if keys := trace.program.lessons.edited_keys.about(template):
         by_position = {f"#{at}": each for at, each in enumerate(arguments.positional, 1)}
         for name, symbol in (by_position | arguments.keywords).items():
             # A handler may have taken the dictionary for one field, and changed any part of it.

@@ -9,11 +9,17 @@ from .syntax import body_of, last_name
 from .tallies import MANY, most_times
 
 
+class Cache:
+    def __init__(self):
+        self.runs = {}  # By scope.
+
+
 def runs(program, scope):
-    if scope not in program.runs:
-        program.runs[scope] = MANY  # This ends a recursion.
-        program.runs[scope] = min(count_runs(program, scope), MANY)
-    return program.runs[scope]
+    counts = program.caches[Cache].runs
+    if scope not in counts:
+        counts[scope] = MANY  # This ends a recursion.
+        counts[scope] = min(count_runs(program, scope), MANY)
+    return counts[scope]
 
 
 def count_runs(program, scope):

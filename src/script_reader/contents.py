@@ -332,7 +332,7 @@ def receive(trace, bound_count, event):
     required = set(others) - defaults.keys()
 
     # A dictionary's keys are listed with the keywords, but this function may tell them apart.
-    bundles = trace.program.bundles_of(event) if first and not is_alone else []
+    bundles = trace.program.lessons.bundles_of(event) if first and not is_alone else []
     bundles = [each for each in bundles if each.fits(first, required)]
 
     if first and not required:

@@ -50,7 +50,7 @@ def note_wrapper(trace, decorator, function, wrapper, wrapped):
             is_doubtful = False  # One warning is enough.
     source, place = source_of(decorator), trace.place(decorator)
     found = Wrapper(wrapped.layers, source, place, is_guard, is_doubtful)
-    trace.program.wrappers[wrapped.scope].add(found)
+    trace.program.lessons.wrappers[wrapped.scope].add(found)
 
 
 def only_call(nodes, names):
@@ -87,7 +87,7 @@ def passes_arguments_on(scope, nodes, call):
 
 
 def wrappers_of(program, function):
-    found = sorted(program.wrappers[function.scope])
+    found = sorted(program.lessons.wrappers[function.scope])
     return [each for each in found if function.layers is None or each.layer < function.layers]
 
 

@@ -13,6 +13,11 @@ from .symbols import (
 MAX_NESTING = 4
 
 
+class Cache:
+    def __init__(self):
+        self.literals = {}  # By a dictionary's node, its entries and its table.
+
+
 def evaluate(trace, node):
     if node in trace.actions:
         trace.begin_work()
@@ -138,7 +143,7 @@ def short_circuit(trace, node):
 
 def dictionary(trace, node):
     """One that's all literals is only read once, since it may be met again for each row."""
-    cache = trace.program.literals
+    cache = trace.program.caches[Cache].literals
     if node in cache:
         return contents.Dictionary(trace, *cache[node])
     entries, items = contents.EMPTY, []

@@ -21,6 +21,12 @@ class Binding:
     is_sure_until: tuple  # Beyond its own block, there's no telling whether it has been made.
 
 
+class Cache:
+    def __init__(self):
+        self.timelines = {}  # By scope.
+        self.bindings = {}  # By scope and name, with what star imports may give.
+
+
 def timeline_of(scope):
     by_name = {}
     for each in bindings_among(body_of(scope.node), END):
@@ -50,9 +56,10 @@ def in_force(program, scope, name, at):
     """Returns the values that the name may have at a position, or none if it's never imported."""
     if name not in scope.imported_names and "*" not in scope.bindings:
         return []
-    if (scope, name) not in program.imported:
-        program.imported[scope, name] = bindings_of(program, scope, name, {})
-    bindings = program.imported[scope, name]
+    cache = program.caches[Cache].bindings
+    if (scope, name) not in cache:
+        cache[scope, name] = bindings_of(program, scope, name, {})
+    bindings = cache[scope, name]
     if not any(isinstance(each.value, Import) for each in bindings):
         return []
     if at is not ANY_TIME:
@@ -65,10 +72,11 @@ def in_force(program, scope, name, at):
 def bindings_of(program, scope, name, answers):
     """Includes each star import that may give the name. `answers` has what each module exports."""
     answers[scope] = False, False  # This ends a circle of imports.
-    if scope not in program.timelines:
-        program.timelines[scope] = timeline_of(scope)
-    found = [*program.timelines[scope].get(name, [])]
-    for star in program.timelines[scope].get("*", []):
+    timelines = program.caches[Cache].timelines
+    if scope not in timelines:
+        timelines[scope] = timeline_of(scope)
+    found = [*timelines[scope].get(name, [])]
+    for star in timelines[scope].get("*", []):
         modules = options_of(program.finder.find(scope.file, star.value))
         for module in modules:
             if module not in answers:

@@ -15,6 +15,12 @@ from .tallies import MANY, most_times, repeated
 CONSTRUCTORS = ("__init__", "__post_init__")
 
 
+class Cache:
+    def __init__(self):
+        self.call_counts = {}  # By class, method and short loops.
+        self.resets = None
+
+
 def sets_once(trace, owner, name):
     """Whether the running `__init__` is sure to be setting this attribute for the only time."""
     program, init, short_loops = trace.program, trace.frame.scope, trace.short_loops
@@ -66,7 +72,7 @@ def call_counts(program, kind, method, short_loops):
         reached = reached_by(program, method, node, kind.any_instance)
         return sum((call_counts(program, kind, each, short_loops) for each in reached), Counter())
 
-    key, cache = (kind, method, short_loops), program.init_counts
+    key, cache = (kind, method, short_loops), program.caches[Cache].call_counts
     if key not in cache:
         cache[key] = None
         cache[key] = most_times(body_of(method.node), tally, short_loops) + Counter([method])
@@ -77,13 +83,14 @@ def call_counts(program, kind, method, short_loops):
 
 def resets(program):
     """Returns the uses of `__init__` that aren't just part of making an object."""
-    if program.resets is None:
-        program.resets = []
+    cache = program.caches[Cache]
+    if cache.resets is None:
+        cache.resets = []
         for scope, node in program.uses.get("__init__", []):
             is_setup = scope.name in CONSTRUCTORS or is_setup_helper(program, scope.name)
             if not is_setup or not is_setup_call(program, scope, node):
-                program.resets.append((scope, node))
-    return program.resets
+                cache.resets.append((scope, node))
+    return cache.resets
 
 
 def is_setup_call(program, scope, node):

@@ -16,6 +16,13 @@ from .syntax import DEFINITIONS, FUNCTIONS, Import, body_of, last_name, start_of
 from .trace import Trace
 
 
+class Cache:
+    def __init__(self):
+        self.constants = {}  # By scope, name and binding.
+        self.lineages, self.families, self.heirs = {}, {}, {}  # By class.
+        self.unsure_bases = set()  # Of the lineages so far, the classes that only may be in one.
+
+
 def look_up(trace, name):
     program, scope = trace.program, trace.frame.scope.holder_of(name)
     if name in scope.shared_names:
@@ -106,11 +113,11 @@ def own_binding(scope, name):
 
 
 def bound_to(program, scope, name, value):
-    key = scope, name, value
-    if key not in program.constants:
-        program.constants[key] = UNKNOWN  # This ends a definition that refers to itself.
-        program.constants[key] = lasting(program, name, resolve(program, scope, name, value))
-    return program.constants[key]
+    key, constants = (scope, name, value), program.caches[Cache].constants
+    if key not in constants:
+        constants[key] = UNKNOWN  # This ends a definition that refers to itself.
+        constants[key] = lasting(program, name, resolve(program, scope, name, value))
+    return constants[key]
 
 
 def resolve(program, scope, name, value):
@@ -210,36 +217,39 @@ def is_replaced(program, scope, name):
 
 def family(program, scope):
     """Returns the classes that an object may inherit from, if it's of this class or a subclass."""
-    if scope not in program.families:
+    families = program.caches[Cache].families
+    if scope not in families:
         lines = [lineage(program, heir) for heir in heirs(program, scope)]
-        program.families[scope] = {each for line in lines for each in line}
-    return program.families[scope]
+        families[scope] = {each for line in lines for each in line}
+    return families[scope]
 
 
 def heirs(program, base):
     """Returns a class and its subclasses."""
-    if base not in program.heirs:
+    found = program.caches[Cache].heirs
+    if base not in found:
         classes = [each for each in program.scopes.values() if each.is_class]
-        program.heirs[base] = [each for each in classes if base in lineage(program, each)]
-    return program.heirs[base]
+        found[base] = [each for each in classes if base in lineage(program, each)]
+    return found[base]
 
 
 def lineage(program, scope):
     """Returns a class and those of its ancestors that are in the scripts, in Python's order."""
-    if scope not in program.lineages:
-        program.lineages[scope] = [scope]  # This ends a class that inherits from itself.
+    lineages = program.caches[Cache].lineages
+    if scope not in lineages:
+        lineages[scope] = [scope]  # This ends a class that inherits from itself.
         trace = Trace(program, scope.parent, at=start_of(scope.node))
         symbols = [expressions.evaluate(trace, each) for each in scope.bases()]
         bases = [base for each in symbols for base in classes_among(each)]
         for base in bases:
             if base not in symbols:
-                program.unsure_bases.update(lineage(program, base))
+                program.caches[Cache].unsure_bases.update(lineage(program, base))
         classes, lines = [scope], [lineage(program, base) for base in bases] + [bases]
         while lines := [rest for line in lines if (rest := [x for x in line if x not in classes])]:
             ready = [line[0] for line in lines if all(line[0] not in other[1:] for other in lines)]
             classes.append(ready[0] if ready else lines[0][0])
-        program.lineages[scope] = classes
-    return program.lineages[scope]
+        lineages[scope] = classes
+    return lineages[scope]
 
 
 def classes_among(symbol):
@@ -270,7 +280,7 @@ def with_overrides(program, scope, name, found, after=None):
 def member(program, classes, name, owner):
     """Looks for a name in each class in turn, and binds it to `owner` if it's a method."""
     holders = [each for each in classes if name in each.bindings]
-    if holders[1:] and program.unsure_bases.issuperset(holders[:2]):
+    if holders[1:] and program.caches[Cache].unsure_bases.issuperset(holders[:2]):
         return one_of(member(program, [each], name, owner) for each in holders)
     holder = holders[0] if holders else None
     symbol = constant(program, holder, name) if holder else UNKNOWN

@@ -7,16 +7,24 @@ from functools import cached_property
 from . import relevance, timers
 from .flows import Flows, attribute_set_by
 from .handoffs import Handoffs
+from .lessons import Lessons
 from .modules import Finder
 from .relevance import Relevance
 from .scopes import Scope
 from .symbols import UNKNOWN, Items
 from .syntax import DEFINITIONS, body_of, last_name, mere_mentions_in, own_nodes
-from .templates import Facts, of_pattern
 from .verbs import find_bus
 
 # The keywords that mean "these are the contents", as in `emit("scene", data={...})`.
 CONTENTS_KEYWORDS = ("data", "payload")
+
+
+class Caches(dict):
+    """Holds one object of each module's own Cache class, made when it's first asked for."""
+
+    def __missing__(self, kind):
+        self[kind] = kind()
+        return self[kind]
 
 
 class Program:
@@ -28,16 +36,8 @@ class Program:
         self.defined_names = set()
         self.used_names = set()
         self.decorators = set()  # Their expressions.
-        self.wrappers = defaultdict(set)  # By scope, as each definition is read.
-        self.edited_keys = Facts()  # The keys that an event's handlers change in place.
-        self.bundles = Facts()
-        self.bundled_events = set()  # The templates whose bundles matter to some handler.
-        self.effects, self.literals = {}, {}  # Caches, by node.
-        self.constants = {}  # A cache, by scope, name and binding.
-        self.timelines, self.imported, self.loose_modules = {}, {}, None  # Caches, for imports.
-        self.lineages, self.families, self.heirs = {}, {}, {}  # Caches, by class.
-        self.unsure_bases = set()  # The classes that another only may inherit from.
-        self.init_counts, self.resets, self.runs = {}, None, {}  # Caches, for inits and census.
+        self.lessons = Lessons()
+        self.caches = Caches()
 
         self.uses = defaultdict(list)  # By name, each scope and node that reads it.
         self.aliases = defaultdict(list)  # By name, those that it's imported as.
@@ -160,12 +160,3 @@ class Program:
 
     def is_inside_bus(self, scope):
         return scope is not None and (self.is_bus(scope) or self.is_inside_bus(scope.parent))
-
-    def bundles_of(self, event):
-        self.bundled_events.add(of_pattern(event))
-        return self.bundles.about(of_pattern(event))
-
-    def learned(self):
-        """Returns how many facts about edits, decorators and bundles reading has turned up."""
-        bundles = map(self.bundles.about, self.bundled_events)
-        return self.edited_keys.size() + sum(map(len, [*self.wrappers.values(), *bundles]))

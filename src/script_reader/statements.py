@@ -12,6 +12,11 @@ from .trace import RESULT, Frame
 OPERATORS = {ast.Add: Operator.plus, ast.Sub: Operator.minus}
 
 
+class Cache:
+    def __init__(self):
+        self.effects = {}  # By node, whether it has any.
+
+
 def run(trace, statements):
     starts = []
     for at, statement in enumerate(statements):
@@ -78,7 +83,7 @@ def is_work(trace, node):
 
 def has_effects(trace, node):
     """A call such as `lower()` is left to be judged once its owner is known."""
-    effects = trace.program.effects
+    effects = trace.program.caches[Cache].effects
     if node not in effects:
         effects[node] = any(has_effect(trace, each) for each in ast.walk(node))
     if not effects[node]:

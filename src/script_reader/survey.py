@@ -16,9 +16,9 @@ FOLLOWED_METHODS = {
 def survey(program):
     """What's learned late can affect code that was read early, so this repeats until it settles."""
     while True:
-        learned = program.learned()
+        learned = program.lessons.size()
         findings = read_all(program)
-        if program.learned() == learned:
+        if program.lessons.size() == learned:
             return findings.scripts()
 
 
@@ -150,7 +150,7 @@ class Findings:
     def note_edits(self, event, trace):
         if not trace.edited_keys:
             return None
-        self.program.edited_keys.add(templates.of_pattern(event), trace.edited_keys)
+        self.program.lessons.edited_keys.add(templates.of_pattern(event), trace.edited_keys)
         if None in trace.edited_keys:
             return Edits.anything
         return Edits.fields(sorted(trace.edited_keys))

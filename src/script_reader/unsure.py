@@ -6,6 +6,11 @@ from .symbols import UNKNOWN, Function, Named, one_of, options_of
 from .syntax import last_name
 
 
+class Cache:
+    def __init__(self):
+        self.loose_modules = None
+
+
 def call(trace, node, callee, arguments):
     """Tries each option. If any of them uses the bus, none is followed and the call is reported."""
     by_name = Named(last_name(getattr(node, "func", node)), is_outside=True)
@@ -49,11 +54,12 @@ def may_use_bus(program, symbol):
 
 
 def loose_modules(program):
-    if program.loose_modules is None:
-        program.loose_modules = set()  # Nothing more is known while they're being found.
+    cache = program.caches[Cache]
+    if cache.loose_modules is None:
+        cache.loose_modules = set()  # Nothing more is known while they're being found.
         symbols = [each for symbol in imports_as_values(program) for each in options_of(symbol)]
-        program.loose_modules = {each for each in symbols if each in program.modules}
-    return program.loose_modules
+        cache.loose_modules = {each for each in symbols if each in program.modules}
+    return cache.loose_modules
 
 
 def imports_as_values(program):
