@@ -55,7 +55,7 @@ def piece(trace, symbol):
         return symbol
     if (term := term_of(trace, symbol)) == Term.opaque:
         return UNKNOWN
-    operand = Formula.operand(term, trace.program.plain_enums)
+    operand = Formula.operand(term, trace.index.plain_enums)
     if text_of(symbol) is None:
         return Built(Name.part(Part(term, False, ())), operand, not isinstance(symbol, Known))
     is_text = not (isinstance(symbol, Member) and symbol.only_equals_itself)
@@ -78,7 +78,7 @@ def formatted(trace, symbol, has_format):
             case Name.part(Part(Term.literal(Value.number(number)))) if number.is_integer():
                 return fixed(str(int(number)))
             case Name.part(Part(term)):
-                return replace(built, name=Name.part(Part(term, True, trace.program.plain_enums)))
+                return replace(built, name=Name.part(Part(term, True, trace.index.plain_enums)))
         return built
 
     return on_each_side(piece(trace, symbol), format_one)

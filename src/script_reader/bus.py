@@ -43,7 +43,7 @@ def verb_of(program, callee):
     match callee:
         case Named(name):
             return name
-        case Function(scope) if program.is_bus(scope):
+        case Function(scope) if program.index.is_bus(scope):
             return scope.name
     return None
 
@@ -51,7 +51,7 @@ def verb_of(program, callee):
 def may_be_a_helper(program, callee):
     """Whether an unknown object's `trigger`, say, may be a method that only uses the bus."""
     scopes = [each.scope for each in names.candidates(program, callee)]
-    return any(not program.is_bus(each) and not verbs.calls_its_namesake(each) for each in scopes)
+    return any(not program.index.is_bus(x) and not verbs.calls_its_namesake(x) for x in scopes)
 
 
 def take_event(arguments):
@@ -120,7 +120,7 @@ def subscribe(trace, node, verb, arguments):
 
     subscriber = Subscriber(events, trace.place(node), filters, is_unreadable, is_once)
     trace.unattached.append(subscriber)
-    if node in trace.program.decorators:  # Its handler is the function below it.
+    if node in trace.index.decorators:  # Its handler is the function below it.
         return subscriber
 
     choices = [names.candidates(trace.program, symbol) for symbol in arguments.symbols()]

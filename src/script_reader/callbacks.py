@@ -24,7 +24,7 @@ def follow(trace, node, name, arguments, already_followed):
         return
     before = trace.checkpoint() if name in REPEATING else None
     for callback in callables_among(trace, arguments.symbols()):
-        if bus.verb_of(trace.program, callback) in trace.program.verbs.announce:
+        if bus.verb_of(trace.program, callback) in trace.index.verbs.announce:
             trace.warn(node, doubts.WHICH_ANNOUNCED)
         elif already_followed.isdisjoint(scopes_of(trace.program, callback)):
             call_later(trace, node, callback, arguments.blurred())
@@ -86,9 +86,9 @@ def callables_among(trace, symbols):
             case Instance():
                 method = expressions.attribute(trace, symbol, "__call__")
                 yield from callables_among(trace, [method])
-            case Named(name) if name in program.verbs.announce:
+            case Named(name) if name in program.index.verbs.announce:
                 yield symbol
-            case Named(name) if name not in program.verbs.subscribe:
+            case Named(name) if name not in program.index.verbs.subscribe:
                 scopes = scopes_of(program, symbol)
                 is_property = any(each.is_getter() for each in scopes)
                 if not is_property and any(each in program.relevance for each in scopes):
@@ -105,7 +105,7 @@ def call_later(trace, node, callback, arguments):
         match key:
             case frame, name if name in frame.scope.captured_names:
                 for dictionary in contents.dictionaries_in(symbol):
-                    dictionary.loose_keys |= trace.program.flows.changed_keys({(name, 0)})
+                    dictionary.loose_keys |= trace.index.flows.changed_keys({(name, 0)})
                 if name in frame.scope.rebound:
                     current[key] = symbol
     trace.values |= {key: contents.either(symbol) for key, symbol in current.items()}

@@ -61,7 +61,7 @@ def evaluate_call(trace, node):
         callbacks.warn_if_chosen(trace, node, slot, functions)
 
     # The call itself. Even `lower()` is followed first, since it may be the scripts' own method.
-    before_task = trace.checkpoint() if is_task(trace.program, node) else None
+    before_task = trace.checkpoint() if is_task(trace.index, node) else None
     result = call(trace, node, as_called(trace, node.func, owner, callee), arguments)
     if before_task:
         let_run_later(trace, before_task)
@@ -111,8 +111,8 @@ def note_doubts(trace, node, owner, callee):
         trace.warn(node, doubts.WHICH_FUNCTION)
 
 
-def is_task(program, node):
-    return last_name(node.func) in program.coroutines and node not in program.awaited
+def is_task(index, node):
+    return last_name(node.func) in index.coroutines and node not in index.awaited
 
 
 def let_run_later(trace, before):
@@ -176,11 +176,11 @@ def is_built_in(trace, node):
 
 def call(trace, node, callee, arguments):
     verb = bus.verb_of(trace.program, callee)
-    if trace.program.is_verb(verb) and bus.may_be_a_helper(trace.program, callee):
+    if trace.index.is_verb(verb) and bus.may_be_a_helper(trace.program, callee):
         trace.warn(node, doubts.whose(verb))
-    if verb in trace.program.verbs.announce:
+    if verb in trace.index.verbs.announce:
         return bus.announce(trace, node, arguments)
-    if verb in trace.program.verbs.subscribe:
+    if verb in trace.index.verbs.subscribe:
         return bus.subscribe(trace, node, verb, arguments)
     match callee:
         case Unsure():

@@ -40,13 +40,13 @@ def objects(program, kinds):
     """Counts the objects of just these classes."""
     uses = [use for kind in kinds for use in uses_of(program, kind)]
     ancestors = {each for kind in kinds for each in names.lineage(program, kind)}
-    if any(program.flows.may_copy(each.name) for each in ancestors):
+    if any(program.index.flows.may_copy(each.name) for each in ancestors):
         return MANY
-    for scope, node in program.uses.get("cls", []):
+    for scope, node in program.index.uses.get("cls", []):
         method = scope.holder_of("cls")
         if method.parent in ancestors and method.has_decorator("classmethod"):
             uses.append((scope, node))
-    for scope, node in program.class_calls:
+    for scope, node in program.index.class_calls:
         if scope.class_of_self(node) in [None, *ancestors]:
             uses.append((scope, node))
     return calls_by(program, uses)
@@ -63,14 +63,15 @@ def uses_of(program, target):
                 return False
         return True
 
-    spellings = [target.name, *program.aliases.get(target.name, [])]
-    return [use for name in spellings for use in program.uses.get(name, []) if may_be_it(*use)]
+    index = program.index
+    spellings = [target.name, *index.aliases.get(target.name, [])]
+    return [use for name in spellings for use in index.uses.get(name, []) if may_be_it(*use)]
 
 
 def calls_by(program, uses):
     """What's passed on or stored may be called any number of times."""
-    nodes = {node for _, node in uses if node not in program.mere_mentions}
-    if not nodes <= program.calls.keys():
+    nodes = {node for _, node in uses if node not in program.index.mere_mentions}
+    if not nodes <= program.index.calls.keys():
         return MANY
     total = 0
     for scope in dict.fromkeys(scope for scope, node in uses if node in nodes):

@@ -5,7 +5,7 @@ from dataclasses import dataclass
 from stet import Base, Conversion, Field, Formula, Payload, Step, Term, Value
 
 from .flows import items_of
-from .program import CONTENTS_KEYWORDS
+from .index import CONTENTS_KEYWORDS
 from .symbols import UNKNOWN, Built, Choice, Items, Known, known, leaves_of, text_of
 
 CONTENTS_NAMES = ("e", "ev", "evt", "event", "payload")
@@ -149,7 +149,7 @@ def read_key(trace, dictionary, key, fallback=UNKNOWN):
     if key is None:
         return either(*values_in(trace, dictionary))
     if key in (own := dict(entries.pairs)):
-        return trace.program.unless_mutated(key, own[key]) or either(own[key])
+        return trace.index.unless_mutated(key, own[key]) or either(own[key])
     if entries.base == Base.unreadable:
         return UNKNOWN
     return fallback if entries.base == Base.empty else Field(key, None, value_of(fallback))
@@ -176,7 +176,7 @@ def share(trace, symbol, holders):
     if isinstance(symbol, Items):
         for each in symbol.symbols:
             share(trace, each, items_of(holders))
-    elif dictionaries_in(symbol) and (keys := trace.program.flows.changed_keys(holders)):
+    elif dictionaries_in(symbol) and (keys := trace.index.flows.changed_keys(holders)):
         doubt(trace, symbol, keys)
         for dictionary in dictionaries_in(symbol):
             dictionary.loose_keys |= keys
@@ -337,7 +337,7 @@ def receive(trace, bound_count, event):
 
     if first and not required:
         if looks_into(node, first):
-            if first not in trace.program.nesting_keywords:
+            if first not in trace.index.nesting_keywords:
                 keywords = {name for each in bundles for name in each.keywords}
                 return receive_whole(trace, first, Entries(Base.received).in_doubt(keywords))
         elif is_alone:
@@ -354,7 +354,7 @@ def receive(trace, bound_count, event):
         trace.bind(name, Field(name, None, value_of(default_of(defaults.get(name)))))
         rest = rest.with_key(name, UNKNOWN)
     if node.args.vararg:
-        rest = rest.in_doubt([f"#{at + 1}" for at in range(trace.program.most_positions)])
+        rest = rest.in_doubt([f"#{at + 1}" for at in range(trace.index.most_positions)])
 
     for bundle in bundles:
         rest = rest.in_doubt(bundle.keys)

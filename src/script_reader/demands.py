@@ -18,11 +18,11 @@ class Demand:
 
 
 class Demands:
-    def __init__(self, program, layout):
-        self.program, self.layout = program, layout
+    def __init__(self, index, layout):
+        self.index, self.layout = index, layout
         self.near, self.far = Demand(), Demand()
         self.defined = set()  # The names that a star import may give from one of the scripts.
-        for module in program.modules:
+        for module in index.modules:
             self.defined |= module.bindings.keys() - module.imported_names
             self.note(module)
 
@@ -44,7 +44,7 @@ class Demands:
 
     def note(self, module):
         file, nodes, spellings = module.file, self.layout.nodes[module.file], defaultdict(set)
-        for scope in self.program.scopes_in[file]:
+        for scope in self.index.scopes_in[file]:
             for name in scope.imported_names:
                 for each in scope.bindings[name]:
                     if isinstance(each, Import) and not each.level:
@@ -54,7 +54,7 @@ class Demands:
         for node in nodes:
             first, *rest = dotted_name(node) or [None]
             for start in spellings.get(first, []):
-                chains.add((*start, *rest, *[CALL] * (node in self.program.calls)))
+                chains.add((*start, *rest, *[CALL] * (node in self.index.calls)))
         for chain in chains - spellings["*"]:
             self.add(file, chain)
         for chain in spellings["*"]:
@@ -78,7 +78,7 @@ class Demands:
     def has_all(self, path, names, demand):
         return all(
             each.startswith("__")
-            or self.program.attribute_stores[each]
+            or self.index.attribute_stores[each]
             or self.gives(path, names, each)
             or path + (each,) in self.layout.paths
             and self.has_all(path + (each,), (*names, each), inner)
@@ -89,12 +89,12 @@ class Demands:
     def bus_users(self):
         """The scripts that name one of the bus's calls, or may import one that does."""
         found, importers = set(), defaultdict(list)
-        for module in self.program.modules:
+        for module in self.index.modules:
             imported = {name for each in self.layout.imports[module.file] for name in each.names}
             for name in imported:
                 importers[name].append(module)
             used = map(last_name, self.layout.nodes[module.file])
-            if any(map(self.program.is_verb, imported.union(used))):
+            if any(map(self.index.is_verb, imported.union(used))):
                 found.add(module)
         pending = list(found)
         for module in pending:

@@ -187,7 +187,7 @@ def nesting_of(symbol):
 
 def function(trace, node):
     frame = trace.frame if trace.frame.scope.is_function else None
-    return Function(trace.program.scopes[node], frame)
+    return Function(trace.index.scopes[node], frame)
 
 
 def assign(trace, target, symbol):
@@ -228,7 +228,7 @@ def set_attribute(trace, owner, name, symbol):
     elif not isinstance(owner, Instance):
         contents.edit_untracked(trace, owner, name)
     elif owner is not owner.scope.any_instance:
-        if trace.frame.scope.name == "__init__" and trace.program.attribute_stores[name] == 1:
+        if trace.frame.scope.name == "__init__" and trace.index.attribute_stores[name] == 1:
             if not any(name in each.bindings for each in names.lineage(trace.program, owner.scope)):
                 keep_attribute(trace, owner, name, names.lasting(trace.program, name, symbol))
                 if isinstance(symbol, Function) and symbol.scope in trace.program.relevance:

@@ -24,19 +24,19 @@ def within(holders):
 
 
 class Handoffs(Flows):
-    def __init__(self, program):
-        self.program = program
-        scopes = program.scopes.values()
+    def __init__(self, index):
+        self.index = index
+        scopes = index.scopes.values()
 
         # The names whose calls flows.py follows.
         self.callees = {each.name for each in scopes if each.is_function and not each.is_special()}
-        self.callees |= {each.parent.name for each in program.methods.get("__init__", [])}
-        self.callees -= set(program.verbs.announce)
+        self.callees |= {each.parent.name for each in index.methods.get("__init__", [])}
+        self.callees -= set(index.verbs.announce)
 
-        calls = program.calls.items()
-        subscribing = [call for name, call in calls if last_name(name) in program.verbs.subscribe]
-        self.followed = {*program.calls, *(each for call in subscribing for each in call.args)}
-        super().__init__(scopes, program.verbs)
+        calls = index.calls.items()
+        subscribing = [call for name, call in calls if last_name(name) in index.verbs.subscribe]
+        self.followed = {*index.calls, *(each for call in subscribing for each in call.args)}
+        super().__init__(scopes, index.verbs)
 
     def may_change(self, node):
         return self.may_change_items(node, 0) or self.may_change_items(ANY_NAME, 0)
@@ -60,13 +60,13 @@ class Handoffs(Flows):
 
     def may_be_called_by_another_name(self, scope):
         if scope.name == "<lambda>":
-            return scope.node not in self.followed or scope.node in self.program.calls
+            return scope.node not in self.followed or scope.node in self.index.calls
         wrappers = [last_name(getattr(each, "func", each)) for each in scope.node.decorator_list]
         return (
             scope.is_special()
-            or scope.name in self.program.aliases
+            or scope.name in self.index.aliases
             or not set(wrappers) <= {*self.verbs.subscribe, "staticmethod", "classmethod"}
-            or any(node not in self.followed for _, node in self.program.uses.get(scope.name, []))
+            or any(node not in self.followed for _, node in self.index.uses.get(scope.name, []))
         )
 
     def index_flow(self, node):

@@ -88,7 +88,7 @@ def may_matter(program, argument):
         case Items(symbols):
             return any(may_matter(program, symbol) for symbol in symbols)
         case Named(name):
-            return program.is_verb(name)
+            return program.index.is_verb(name)
         case Scope(is_class=True):
             return argument.name in program.relevance
     return isinstance(argument, (contents.Dictionary, contents.Maybe, Function, Unsure))

@@ -89,7 +89,7 @@ def bindings_of(program, scope, name, answers):
 
 def exports(program, module, name, answers):
     """Returns whether a star import of the module may give the name, and whether it must."""
-    if module not in program.modules:
+    if module not in program.index.modules:
         return False, False
     listed = listed_names(program, module)
     if listed is not None:
@@ -104,7 +104,7 @@ def exports(program, module, name, answers):
 
 def listed_names(program, module):
     """Returns the names in `__all__`, if it's written out and never changed."""
-    is_used = any(scope.file == module.file for scope, _ in program.uses.get("__all__", []))
+    is_used = any(scope.file == module.file for scope, _ in program.index.uses.get("__all__", []))
     match module.bindings.get("__all__"):
         case [ast.List(items) | ast.Tuple(items)] if not is_used:
             if all(isinstance(each, ast.Constant) for each in items):

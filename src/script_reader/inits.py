@@ -77,7 +77,7 @@ def call_counts(program, kind, method, short_loops):
         cache[key] = None
         cache[key] = most_times(body_of(method.node), tally, short_loops) + Counter([method])
     if cache[key] is None:  # It's a recursion, which may repeat anything.
-        return repeated([*program.attribute_stores, *program.methods["__init__"]])
+        return repeated([*program.index.attribute_stores, *program.index.methods["__init__"]])
     return cache[key]
 
 
@@ -86,7 +86,7 @@ def resets(program):
     cache = program.caches[Cache]
     if cache.resets is None:
         cache.resets = []
-        for scope, node in program.uses.get("__init__", []):
+        for scope, node in program.index.uses.get("__init__", []):
             is_setup = scope.name in CONSTRUCTORS or is_setup_helper(program, scope.name)
             if not is_setup or not is_setup_call(program, scope, node):
                 cache.resets.append((scope, node))
@@ -102,16 +102,16 @@ def is_setup_call(program, scope, node):
 
 def is_setup_helper(program, name):
     """Whether a method of this name uses `__init__`, and is only called as its object is made."""
-    uses = program.uses.get(name, [])
+    uses = program.index.uses.get(name, [])
     return (
-        any(scope.name == name for scope, _ in program.uses.get("__init__", []))
+        any(scope.name == name for scope, _ in program.index.uses.get("__init__", []))
         and bool(uses)
         and all(x.name in CONSTRUCTORS and is_called_on_self(program, x, node) for x, node in uses)
     )
 
 
 def is_called_on_self(program, scope, node):
-    match program.calls.get(node):
+    match program.index.calls.get(node):
         case ast.Call(ast.Attribute(owner), _) if scope.class_of_self(owner):
             return True
         case ast.Call(ast.Attribute(owner), [first, *_]) if scope.class_of_self(first):
@@ -123,7 +123,7 @@ def is_a_class(program, scope, node):
     symbol = names.named_by(program, scope, node)
     if isinstance(symbol, Scope) or isinstance(symbol, Named) and symbol.is_outside:
         return True
-    return last_name(node) in program.base_names
+    return last_name(node) in program.index.base_names
 
 
 def reached_by(program, scope, node, owner):
@@ -146,7 +146,7 @@ def reached_by(program, scope, node, owner):
     if not is_a_class(program, scope, holder):
         return [method for each in classes for method in methods_in(program, [each], "__init__")]
     if is_called_on_self(program, scope, node):
-        is_it = scope.class_of_self(program.calls[node].args[0]) in classes
+        is_it = scope.class_of_self(program.index.calls[node].args[0]) in classes
     else:
         is_it = symbol in classes
     if is_it and isinstance(symbol, Scope) and symbol.is_class:

@@ -14,7 +14,7 @@ def run_with(trace, node):
     manager = expressions.evaluate(trace, item.context_expr)
     maker = last_name(getattr(item.context_expr, "func", None))
     enter, leave = [own_method(trace, manager, name) for name in METHODS[type(node)]]
-    is_from_library = maker and maker not in trace.program.defined_names
+    is_from_library = maker and maker not in trace.index.defined_names
     if not isinstance(manager, (Instance, Generator)) and not is_from_library:
         warn_if_it_may_announce(trace, node)
 
@@ -43,7 +43,7 @@ def own_method(trace, manager, name):
 def warn_if_it_may_announce(trace, node):
     program = trace.program
     for name in METHODS[type(node)]:
-        if any(method in program.relevance for method in program.methods.get(name, [])):
+        if any(method in program.relevance for method in program.index.methods.get(name, [])):
             return trace.warn(node, doubts.whose(name))
 
 

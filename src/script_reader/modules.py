@@ -14,10 +14,10 @@ from .syntax import Import
 
 
 class Finder:
-    def __init__(self, program, other_files):
-        self.program = program
-        self.layout = Layout(program.modules, other_files)
-        self.demands = Demands(program, self.layout)
+    def __init__(self, index, other_files):
+        self.index = index
+        self.layout = Layout(index.modules, other_files)
+        self.demands = Demands(index, self.layout)
         self.found = {}  # A cache.
 
     def find(self, file, source):
@@ -84,7 +84,7 @@ class Finder:
         is_wanted = gives_one or demand.has_star and not skipped
         if layout.scripts[path] in demands.bus_users:
             is_handed_on = not demand.members and Import(names) in layout.imports[file]
-            return is_wanted or is_handed_on and not self.program.is_verb(names[-1])
+            return is_wanted or is_handed_on and not self.index.is_verb(names[-1])
         if not is_wanted or names[0] in sys.stdlib_module_names:
             return False
         if not skipped:

@@ -84,12 +84,12 @@ def lasting(program, name, symbol):
     """Returns the symbol, unless it's state or a switch, which may differ when a handler runs."""
     if isinstance(symbol, Known) and symbol.kind in (bool, type(None)):
         return UNKNOWN
-    return program.unless_mutated(name, symbol)
+    return program.index.unless_mutated(name, symbol)
 
 
 def unless_replaced(program, owner_names, symbol):
     """Returns the symbol, unless it's a value that `setattr` or the like may have replaced."""
-    is_open = any(map(program.flows.may_replace_attributes, owner_names))
+    is_open = any(map(program.index.flows.may_replace_attributes, owner_names))
     if is_open and isinstance(symbol, Dictionary) and symbol.table:
         symbol = copy(symbol)
         symbol.table = None
@@ -123,13 +123,15 @@ def bound_to(program, scope, name, value):
 def resolve(program, scope, name, value):
     match value:
         case ast.ClassDef():
-            return program.scopes[value]
+            return program.index.scopes[value]
         case _ if isinstance(value, FUNCTIONS):
-            return Function(program.scopes[value])
+            return Function(program.index.scopes[value])
         case Import():
             symbol = imported(program, scope, name, value)
             return UNKNOWN if name in scope.shared_names and isinstance(symbol, Known) else symbol
-        case ast.expr() if not program.attribute_stores[name] and name not in scope.shared_names:
+        case ast.expr() if name in scope.shared_names or program.index.attribute_stores[name]:
+            return UNKNOWN
+        case ast.expr():
             symbol = expressions.evaluate(Trace(program, scope, at=start_of(value)), value)
             module_names = [] if scope.parent else [scope.file, *path_of(scope.file)[-1:]]
             return unless_replaced(program, module_names, as_member(scope, name, symbol))
@@ -228,7 +230,7 @@ def heirs(program, base):
     """Returns a class and its subclasses."""
     found = program.caches[Cache].heirs
     if base not in found:
-        classes = [each for each in program.scopes.values() if each.is_class]
+        classes = [each for each in program.index.scopes.values() if each.is_class]
         found[base] = [each for each in classes if base in lineage(program, each)]
     return found[base]
 
@@ -315,6 +317,6 @@ def candidates(program, symbol):
         case Named(str(name), is_outside=False) if not name.startswith("__"):
             return [
                 Function(scope, None, (scope.parent.any_instance,) if scope.takes_self() else ())
-                for scope in program.methods.get(name, [])
+                for scope in program.index.methods.get(name, [])
             ]
     return []

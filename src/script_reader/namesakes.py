@@ -25,7 +25,7 @@ def note(trace, node, callee):
     if not isinstance(callee, Named) or callee.is_outside or callee.has_known_class:
         return
     running = [trace.root, trace.frame.scope, *trace.calls]
-    for method in trace.program.methods.get(callee.name, []):
+    for method in trace.index.methods.get(callee.name, []):
         if method.is_special() and last_name(getattr(node, "func", None)) != method.name:
             return  # Python makes the call, as when a class has no `__init__` of its own.
         if method in running and method in trace.program.relevance:
@@ -81,8 +81,9 @@ def classes_with(program, method):
         return all(calls_inherited(each) for each in nearer if method.name in each.bindings)
 
     def calls_inherited(kind):
+        bases = {"super", *program.index.base_names}
         return any(
-            last_name(getattr(node.value, "func", node.value)) in {"super", *program.base_names}
+            last_name(getattr(node.value, "func", node.value)) in bases
             for node in ast.walk(kind.node)
             if isinstance(node, ast.Attribute) and node.attr == method.name
         )

@@ -32,7 +32,7 @@ class Untold:
 
 def run_hooks(trace, node):
     """Gives a class that has just been defined to its bases, its metaclass and its decorators."""
-    program, kind = trace.program, trace.program.scopes[node]
+    program, kind = trace.program, trace.index.scopes[node]
     hooks = [names.member(program, names.lineage(program, kind)[1:], "__init_subclass__", None)]
     for scope, metaclass in metaclasses_of(program, kind)[:1]:
         for each in names.classes_among(names.named_by(program, scope.parent, metaclass)):
@@ -83,14 +83,14 @@ def may_name_a_class(trace, node):
             return not is_given and (name in holder.bindings or not hasattr(builtins, name))
         case ast.Attribute(_, name):
             program = trace.program
-            return name in program.callback_names or name in program.class_names
+            return name in program.callback_names or name in program.index.class_names
     return True
 
 
 def constructors(program):
     """Returns each constructor that might subscribe, with the classes that have it."""
     kinds = defaultdict(list)
-    for kind in (each for each in program.scopes.values() if each.is_class):
+    for kind in (each for each in program.index.scopes.values() if each.is_class):
         for name in inits.CONSTRUCTORS:
             for method in inits.methods_in(program, names.lineage(program, kind), name):
                 if method in program.relevance and method in program.subscribers:
@@ -102,19 +102,20 @@ class Makers:
     """Goes by the names that a value can pass through, so it errs toward "may"."""
 
     def __init__(self, program, made):
-        self.program, self.made = program, made
+        self.program, self.index, self.made = program, program.index, made
         self.origins, self.passed_around = {}, {}  # Caches.
 
         # The names of the classes whose subclasses are looked for.
-        uses = program.uses.get("__subclasses__", [])
+        uses = self.index.uses.get("__subclasses__", [])
         self.searched = {last_name(node.value) for _, node in uses if hasattr(node, "value")}
-        for _, node in program.uses.get("issubclass", []):
-            self.searched.update(map(last_name, getattr(program.calls.get(node), "args", [])[1:]))
+        for _, node in self.index.uses.get("issubclass", []):
+            bases = getattr(self.index.calls.get(node), "args", [])[1:]
+            self.searched.update(map(last_name, bases))
 
     def origins_of(self, holders):
         key = frozenset(holders)
         if key not in self.origins:
-            found = self.program.handoffs.origins_of(holders)
+            found = self.index.handoffs.origins_of(holders)
             self.origins[key] = found, {name for name, _ in found}
         return self.origins[key]
 
@@ -126,7 +127,7 @@ class Makers:
         is_from_outside = ANY_NAME in words or not holders.isdisjoint(HANDED_BACK)
         if self.is_registered(kind):
             is_handed_on = not holders.isdisjoint(HANDED_ON)
-            return is_from_outside or is_handed_on or not words.isdisjoint(self.program.class_names)
+            return is_from_outside or is_handed_on or not words.isdisjoint(self.index.class_names)
         if not self.is_leaf(kind) or "__subclasses__" in words:
             return False
         return "globals" in words or is_from_outside and kind not in self.made
@@ -135,7 +136,7 @@ class Makers:
         if kind in self.made or not (self.is_leaf(kind) or has_an_active_decorator(kind)):
             return False
         classes = names.lineage(self.program, kind)
-        if self.is_registered(kind) or base_names(classes) - self.program.class_names:
+        if self.is_registered(kind) or base_names(classes) - self.index.class_names:
             return True
         holders, _ = self.origins_of(within(HANDED_ON))
         return any((x.name, 0) in holders and self.is_passed_around(x) for x in classes)
@@ -145,11 +146,10 @@ class Makers:
 
     def is_passed_around(self, kind):
         """Whether the scripts use a class for more than calling it or mentioning it."""
-        program = self.program
         if kind not in self.passed_around:
-            nodes = {node for _, node in census.uses_of(program, kind)}
-            uses = nodes - program.mere_mentions
-            self.passed_around[kind] = any(each not in program.calls for each in uses)
+            nodes = {node for _, node in census.uses_of(self.program, kind)}
+            uses = nodes - self.index.mere_mentions
+            self.passed_around[kind] = any(each not in self.index.calls for each in uses)
         return self.passed_around[kind]
 
     def is_registered(self, kind):
@@ -161,7 +161,7 @@ class Makers:
             or metaclasses_of(program, kind)
             or any("__init_subclass__" in each.bindings for each in classes[1:])
             or bases & self.searched
-            or bases and self.searched - program.base_names - program.class_names
+            or bases and self.searched - self.index.base_names - self.index.class_names
         )
 
 

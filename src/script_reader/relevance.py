@@ -54,17 +54,22 @@ class Relevance:
         return scope_or_name in self.relevant
 
 
-def to_the_bus(scopes, verbs, callback_names, timed):
-    """A function that calls a value is relevant too, since that value may be any function.
+def callback_names(index, timers):
+    """Returns the attributes that hold some function, as in `self.on_press = action`."""
+    timed = [slot.argument_of(call) for call, (_, slot) in timers.items()]
+    called = index.called_attributes | {x.attr for x in timed if isinstance(x, ast.Attribute)}
+    return called & index.stored_names
 
-    `timed` has each function that's given to a timer, and the scope that gives it.
-    """
+
+def to_the_bus(index, timers, callbacks):
+    """A function that calls a value is relevant too, since that value may be any function."""
+    scopes, verbs = index.scopes.values(), index.verbs
     dispatchers = [scope for scope in scopes if calls_a_value(scope)]
-    for scope, function in timed:
-        while scope.is_function and may_be_given(scope, function):
+    for call, (scope, slot) in timers.items():
+        while scope.is_function and may_be_given(scope, slot.argument_of(call)):
             dispatchers.append(scope)
             scope = scope.parent
-    return Relevance(scopes, [*verbs.announce, *verbs.subscribe, *callback_names, *dispatchers])
+    return Relevance(scopes, [*verbs.announce, *verbs.subscribe, *callbacks, *dispatchers])
 
 
 def calls_a_value(scope):

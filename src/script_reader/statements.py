@@ -52,7 +52,7 @@ def as_if(trace, node):
     value = node.value if isinstance(node, (ast.Expr, ast.Return)) else None
     match value.value if isinstance(value, ast.Await) else value:
         case ast.Call(callee, [ast.IfExp(question, yes, no), *_]):
-            if last_name(callee) in trace.program.verbs.announce:
+            if last_name(callee) in trace.index.verbs.announce:
                 return ast.If(question, [with_name(node, yes)], [with_name(node, no)])
     return node
 
@@ -153,7 +153,7 @@ def run_one(trace, node):
             decorators.apply(trace, node, defined)
             trace.bind(node.name, defined)
         case ast.ClassDef():
-            outer, trace.frame = trace.frame, Frame(trace.program.scopes[node], trace.frame)
+            outer, trace.frame = trace.frame, Frame(trace.index.scopes[node], trace.frame)
             run(trace, node.body)
             trace.frame = outer
             plugins.run_hooks(trace, node)

@@ -27,11 +27,11 @@ def read_all(program):
 
     Something else may call the functions that this doesn't reach, so each of those is read once.
     """
-    findings = Findings(program)
-    functions = [scope for scope in program.scopes.values() if scope in program.relevance]
-    functions.sort(key=lambda scope: scope.name in program.used_names or scope.name == "__init__")
-    for scope in program.modules + functions:
-        if scope not in findings.visited and not program.is_inside_bus(scope):
+    findings, index = Findings(program), program.index
+    functions = [scope for scope in index.scopes.values() if scope in program.relevance]
+    functions.sort(key=lambda scope: scope.name in index.used_names or scope.name == "__init__")
+    for scope in index.modules + functions:
+        if scope not in findings.visited and not index.is_inside_bus(scope):
             findings.read(scope)
     findings.read_plugins()
     findings.read_late_listeners()

@@ -60,7 +60,7 @@ def lookup_of(trace, owner, key, owner_node=None, key_node=None):
     table = owner.table if isinstance(owner, contents.Dictionary) else None
     if not table or (term := contents.term_of(trace, key)) == Term.opaque:
         return None
-    if trace.program.may_change_table(table.node):
+    if trace.index.may_change_table(table.node):
         return None
     return rows.Lookup(table, term, key_node, owner_node)
 

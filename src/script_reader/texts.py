@@ -21,7 +21,7 @@ def convert(trace, node, owner):
     name = node.func.attr
     result = converted(trace, owner, name)
     is_read = contents.term_of(trace, result) != Term.opaque
-    if node in trace.conversions and (not is_read or name in trace.program.methods):
+    if node in trace.conversions and (not is_read or name in trace.index.methods):
         is_text = conditions.compared(trace, result, Comparison.starts_with, known(""))
         trace.choose(is_text, node, lambda: None, lambda: trace.add(Step.work))
     return result
@@ -32,7 +32,7 @@ def converted(trace, owner, name):
         return building.on_each_side(owner, lambda built: building.converted(built, name))
     match contents.term_of(trace, owner):
         case Term.field(field):
-            return Conversion(field, (METHODS[name],), trace.program.plain_enums)
+            return Conversion(field, (METHODS[name],), trace.index.plain_enums)
         case Term.converted(conversion):
             return conversion._replace(methods=(*conversion.methods, METHODS[name]))
     if text_of(owner) is None or isinstance(owner, Member) and owner.only_equals_itself:

@@ -47,23 +47,23 @@ SLOTS = {
 POOL = re.compile(r".*(executor|pool)", re.IGNORECASE)
 
 
-def find(program):
+def find(index):
     """Returns each such call's scope and slot. A `partial` that's given to one takes its place."""
-    slots, found = slots_by_name(program), {}
-    uses = [(*use, slot) for name, slot in slots.items() for use in program.uses.get(name, [])]
-    for scope, callee, slot in [*uses, *inherited_inits(program, slots)]:
-        call = program.calls.get(callee)
-        if call and (not slot.needs_a_pool or is_on_a_pool(program, scope, callee)):
+    slots, found = slots_by_name(index), {}
+    uses = [(*use, slot) for name, slot in slots.items() for use in index.uses.get(name, [])]
+    for scope, callee, slot in [*uses, *inherited_inits(index, slots)]:
+        call = index.calls.get(callee)
+        if call and (not slot.needs_a_pool or is_on_a_pool(index, scope, callee)):
             while last_name(getattr(slot.argument_of(call), "func", None)) == "partial":
                 call, slot = slot.argument_of(call), Slot(0)
             found[call] = scope, slot
     return found
 
 
-def slots_by_name(program):
+def slots_by_name(index):
     """Adds the names that the scripts give to timers and threads, and to their subclasses."""
-    others = {name: [*aliases] for name, aliases in program.aliases.items()}
-    for scope in program.scopes.values():
+    others = {name: [*aliases] for name, aliases in index.aliases.items()}
+    for scope in index.scopes.values():
         for base in scope.bases() if scope.is_class else []:
             others.setdefault(last_name(base), []).append(scope.name)
         for name, values in scope.bindings.items():
@@ -78,21 +78,21 @@ def slots_by_name(program):
     return slots
 
 
-def inherited_inits(program, slots):
+def inherited_inits(index, slots):
     """Yields each `super().__init__` or the like in a subclass of a timer or a thread."""
-    for scope, callee in program.uses.get("__init__", []):
-        if scope.is_method() and scope.parent.name in slots and callee in program.calls:
+    for scope, callee in index.uses.get("__init__", []):
+        if scope.is_method() and scope.parent.name in slots and callee in index.calls:
             slot = slots[scope.parent.name]
             if not isinstance(getattr(callee, "value", None), ast.Call):  # It's given `self`.
                 slot = replace(slot, position=slot.position + 1)
             has_own_run = slot.keyword == "target" and "run" in scope.parent.bindings
-            if slot.argument_of(program.calls[callee]) or not has_own_run:
+            if slot.argument_of(index.calls[callee]) or not has_own_run:
                 yield scope, callee, slot
 
 
-def is_on_a_pool(program, scope, callee):
+def is_on_a_pool(index, scope, callee):
     if not isinstance(callee, ast.Attribute):
         return False
-    origins = program.handoffs.origins_of(holders_of(scope, callee.value))
+    origins = index.handoffs.origins_of(holders_of(scope, callee.value))
     names = [name for name, depth in origins if isinstance(name, str) and depth == 0]
     return any(map(POOL.fullmatch, names))

@@ -51,7 +51,7 @@ class Checkpoint:
 
 class Trace:
     def __init__(self, program, scope, is_handler=False, at=None):
-        self.program = program
+        self.program, self.index = program, program.index
         self.root = scope
         self.is_handler = is_handler
         self.steps = []
@@ -196,7 +196,7 @@ class Trace:
             self.set(key, UNKNOWN)
 
     def bind(self, name, symbol):
-        self.set((self.frame, name), self.program.unless_mutated(name, symbol) or either(symbol))
+        self.set((self.frame, name), self.index.unless_mutated(name, symbol) or either(symbol))
 
     def checkpoint(self):
         sizes = len(self.steps), len(self.listeners), len(self.calls), len(self.writes)

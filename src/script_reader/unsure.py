@@ -34,7 +34,7 @@ def call(trace, node, callee, arguments):
 def as_one(program, options):
     """Returns a callee for them all, if they're only known by one name, or are all the bus's."""
     verbs = {bus.verb_of(program, each) for each in options}
-    if None in verbs or len(verbs) > 1 and not verbs <= set(program.verbs.announce):
+    if None in verbs or len(verbs) > 1 and not verbs <= set(program.index.verbs.announce):
         return None
     is_own = any(isinstance(each, Named) and not each.is_outside for each in options)
     return Named(min(verbs), is_outside=not is_own)
@@ -42,7 +42,7 @@ def as_one(program, options):
 
 def attribute_of_unknown(program, name):
     """An unknown object may be any script that's used as a value, as in `backend = mac`."""
-    holders = [each for each in program.definers.get(name, []) if each in loose_modules(program)]
+    holders = [x for x in program.index.definers.get(name, []) if x in loose_modules(program)]
     found = [names.constant(program, each, name) for each in holders]
     return one_of([Named(name), *(each for each in found if may_use_bus(program, each))])
 
@@ -58,22 +58,23 @@ def loose_modules(program):
     if cache.loose_modules is None:
         cache.loose_modules = set()  # Nothing more is known while they're being found.
         symbols = [each for symbol in imports_as_values(program) for each in options_of(symbol)]
-        cache.loose_modules = {each for each in symbols if each in program.modules}
+        cache.loose_modules = {each for each in symbols if each in program.index.modules}
     return cache.loose_modules
 
 
 def imports_as_values(program):
+    index = program.index
     looked_into = {
         call.args[0]
-        for callee, call in program.calls.items()
+        for callee, call in index.calls.items()
         if call.args and last_name(callee) in ("getattr", "hasattr", "vars", "dir", "getmembers")
     }
-    spellings = {name for each in program.modules for name in path_of(each.file)[-1:]}
-    for scope in program.scopes.values():
+    spellings = {name for each in index.modules for name in path_of(each.file)[-1:]}
+    for scope in index.scopes.values():
         spellings |= scope.imported_names
         for name in scope.imported_names & scope.shared_names:  # As with `global backend`.
             yield from (names.bound_to(program, scope, name, x) for x in scope.bindings[name])
     for name in sorted(spellings):
-        for scope, node in program.uses.get(name, []):
-            if not (node in program.mere_mentions or node in program.calls or node in looked_into):
+        for scope, node in index.uses.get(name, []):
+            if not (node in index.mere_mentions or node in index.calls or node in looked_into):
                 yield names.named_by(program, scope, node)
