@@ -77,7 +77,7 @@ def callables_among(trace, symbols):
             case Function():
                 yield symbol
             case Scope(is_class=True) if symbol.name in program.relevance:
-                if symbol is not trace.defining:  # A hook usually just puts it in a list.
+                if symbol is not trace.plugins.defining:  # A hook usually just puts it in a list.
                     yield symbol
             case Unsure(options) if any(callables_among(trace, options)):
                 yield symbol

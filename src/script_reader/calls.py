@@ -207,11 +207,11 @@ def call(trace, node, callee, arguments):
         case Instance():
             return call(trace, node, expressions.attribute(trace, callee, "__call__"), arguments)
         case Scope(is_class=True):
-            trace.made.add(callee)
+            trace.plugins.made.add(callee)
             return set_up(trace, node, Instance(callee, node), arguments)
         case AnyHeir(scope):
             if isinstance(expressions.attribute(trace, scope, "__init__"), Function):
-                trace.made.update(names.heirs(trace.program, scope))
+                trace.plugins.made.update(names.heirs(trace.program, scope))
             return set_up(trace, node, scope.any_instance, arguments)
     return call_unknown(trace, node, callee, arguments)
 
@@ -225,7 +225,7 @@ def set_up(trace, node, instance, arguments):
 def call_unknown(trace, node, callee, arguments):
     # A method often wraps a library's method of the same name, and that isn't recursion.
     namesakes.note(trace, node, callee)
-    running = [trace.frame.scope, *trace.calls]
+    running = [trace.frame.scope, *trace.helpers.running]
     methods = [one for one in names.candidates(trace.program, callee) if one.scope not in running]
     earlier, trace.visited = trace.visited, set()
     try:
@@ -266,15 +266,15 @@ def follow_property(trace, node, owner, arguments):
 def follow_guess(trace, node, methods, arguments):
     """Follows the methods with the right name. Doubtful guesses multiply, so they don't nest."""
     name = methods[0].scope.name
-    if trace.guesses and (len(methods) > 1 or name in BUILT_IN_METHODS):
+    if trace.helpers.guesses and (len(methods) > 1 or name in BUILT_IN_METHODS):
         if any(method.scope in trace.program.relevance for method in methods):
             trace.warn(node, doubts.whose(name))
         return
-    trace.guesses += 1
+    trace.helpers.guesses += 1
     try:
         follow_one_of(trace, methods, arguments)
     finally:
-        trace.guesses -= 1
+        trace.helpers.guesses -= 1
 
 
 def follow_one_of(trace, methods, arguments):

@@ -45,7 +45,7 @@ def is_same_but_for_default(trace, key, values, other):
     if field._replace(fallback=other_field.fallback) != other_field or methods != other_methods:
         return False
     if field.fallback is None:
-        return field.name not in trace.unread_defaults
+        return field.name not in trace.tables.unread_defaults
     default = plain(field.fallback)
     for method in methods if isinstance(default, str) else ():
         default = getattr(default, method.name)()

@@ -220,7 +220,7 @@ def call_method(trace, dictionary, method, arguments):
             return read_key(trace, dictionary, text_of(key), known(None))
         case "get", [key, fallback]:
             if not isinstance(fallback, Known):
-                trace.unread_defaults.add(text_of(key))
+                trace.tables.unread_defaults.add(text_of(key))
             return read_key(trace, dictionary, text_of(key), fallback)
         case "copy", [] if not arguments.keywords:
             return Dictionary(trace, EMPTY.updated(entries))

@@ -23,20 +23,20 @@ def follow(trace, function, arguments):
     if not is_worth_following(trace, function, arguments):
         inits.skip(trace, function, arguments)
         return UNKNOWN
-    if trace.recursive_calls is not None:
-        if scope in trace.recursive_calls:
+    if trace.helpers.recursive_calls is not None:
+        if scope in trace.helpers.recursive_calls:
             return UNKNOWN
-        trace.recursive_calls.add(scope)
+        trace.helpers.recursive_calls.add(scope)
         return write_call(trace, function, arguments.blurred())
-    if scope in trace.calls:
+    if scope in trace.helpers.running:
         raise Recursion(scope)
 
     key = quiet_key(trace, function, arguments)
-    if key in trace.quiet_calls:
-        return trace.quiet_calls[key]
+    if key in trace.helpers.quiet_calls:
+        return trace.helpers.quiet_calls[key]
 
-    trace.call_count += 1
-    if trace.call_count > MAX_CALLS:
+    trace.helpers.call_count += 1
+    if trace.helpers.call_count > MAX_CALLS:
         return write_roughly(trace, function, arguments)
 
     before = trace.checkpoint()
@@ -50,7 +50,7 @@ def follow(trace, function, arguments):
 
     is_reusable = not function.frame and not isinstance(result, (contents.Dictionary, Instance))
     if is_reusable and not trace.has_effects_since(before):
-        trace.quiet_calls[key] = result
+        trace.helpers.quiet_calls[key] = result
     return result
 
 
@@ -74,8 +74,8 @@ def run_one_of(trace, callees, run):
 
 def is_worth_following(trace, function, arguments):
     """A function that can't reach the bus may still build contents, edit them or call back."""
-    relevance = trace.program.relevance
-    if function.scope in relevance or not trace.calls or trace.calls[-1] in relevance:
+    relevance, running = trace.program.relevance, trace.helpers.running
+    if function.scope in relevance or not running or running[-1] in relevance:
         return True
     if function.frame:  # It can get at the variables around it.
         return True
@@ -104,16 +104,16 @@ def quiet_key(trace, function, arguments):
         return entries, symbol.table if entries.base == Base.unreadable else None
 
     symbols = arguments.symbols() + arguments.spreads
-    where = trace.picks, trace.route.is_void
+    where = trace.tables.picks, trace.route.is_void
     return function, where, len(arguments.positional), *arguments.keywords, *map(state, symbols)
 
 
 def write_recursion(trace, function, arguments):
     """Writes each function once, for any arguments, and lets it all repeat without limit."""
     before = trace.checkpoint()
-    trace.recursive_calls = set()
+    trace.helpers.recursive_calls = set()
     follow(trace, function, arguments)
-    trace.recursive_calls = None
+    trace.helpers.recursive_calls = None
     if contents.loosen_changes(trace, before):  # Later calls see these changes, so start again.
         trace.restore(before)
         return write_recursion(trace, function, arguments)
@@ -140,14 +140,14 @@ def is_bare_generator(scope):
 
 def write_call(trace, function, arguments):
     before, edited_keys = trace.checkpoint(), set(trace.edited_keys)
-    trace.calls.append(function.scope)
+    trace.helpers.running.append(function.scope)
     trace.enter(Frame(function.scope, function.frame))
     bind_arguments(trace, function.bound, arguments)
     refusals = decorators.write_guards(trace, function)
     result = run_body(trace)
     trace.land(refusals)
     result = rows.picked(trace, result)
-    trace.calls.pop()
+    trace.helpers.running.pop()
     trace.frame = before.frame
 
     if trace.announcements(before.steps) or len(trace.listeners) > before.listeners:

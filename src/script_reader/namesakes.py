@@ -24,7 +24,7 @@ class Namesake:
 def note(trace, node, callee):
     if not isinstance(callee, Named) or callee.is_outside or callee.has_known_class:
         return
-    running = [trace.root, trace.frame.scope, *trace.calls]
+    running = [trace.root, trace.frame.scope, *trace.helpers.running]
     for method in trace.index.methods.get(callee.name, []):
         if method.is_special() and last_name(getattr(node, "func", None)) != method.name:
             return  # Python makes the call, as when a class has no `__init__` of its own.

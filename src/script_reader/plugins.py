@@ -38,7 +38,7 @@ def run_hooks(trace, node):
         for each in names.classes_among(names.named_by(program, scope.parent, metaclass)):
             hooks.append(names.member(program, names.lineage(program, each), "__init__", None))
 
-    outer, trace.defining = trace.defining, kind
+    outer, trace.plugins.defining = trace.plugins.defining, kind
     try:
         for hook in hooks:
             if isinstance(hook, Function):
@@ -48,7 +48,7 @@ def run_hooks(trace, node):
             if decorators.is_own(symbol := expressions.evaluate(trace, decorator)):
                 calls.call(trace, decorator, symbol, calls.Arguments([kind]))
     finally:
-        trace.defining = outer
+        trace.plugins.defining = outer
 
 
 def metaclasses_of(program, kind):
@@ -65,13 +65,13 @@ def note_call(trace, node, callee):
         return
     if callee is UNKNOWN or isinstance(callee, (Named, contents.Maybe)):
         if may_name_a_class(trace, node.func):
-            trace.untold.append(Untold(trace.frame.scope, node.func))
+            trace.plugins.untold.append(Untold(trace.frame.scope, node.func))
 
 
 def note_loop(trace, before):
     """Marks the untold calls since the checkpoint as ones that may be made again and again."""
-    untold = trace.untold[before.untold:]
-    trace.untold[before.untold:] = [replace(each, is_in_a_loop=True) for each in untold]
+    untold = trace.plugins.untold
+    untold[before.untold:] = [replace(each, is_in_a_loop=True) for each in untold[before.untold:]]
 
 
 def may_name_a_class(trace, node):

@@ -49,7 +49,7 @@ class Unpicked(Exception):
 
 
 def picks_of(trace, key):
-    return [(lookup, way) for lookup, way in trace.picks if lookup.key == key]
+    return [(lookup, way) for lookup, way in trace.tables.picks if lookup.key == key]
 
 
 def open_ways(trace, lookup):
@@ -73,8 +73,8 @@ def way_of(trace, lookup):
 
 def can_split(trace):
     """In a recursion, one call of a helper stands for all."""
-    is_too_many = trace.picks and trace.nested_ways > MAX_NESTED_WAYS
-    return trace.recursive_calls is None and not is_too_many and not trace.route.is_void
+    is_too_many = trace.tables.picks and trace.tables.nested_ways > MAX_NESTED_WAYS
+    return trace.helpers.recursive_calls is None and not is_too_many and not trace.route.is_void
 
 
 def picked(trace, symbol):
@@ -128,12 +128,12 @@ def write_again(trace, need, starts, write_from):
 
 def write_each_way(trace, lookup, write):
     ways, before = open_ways(trace, lookup), trace.checkpoint()
-    outer, done, does_matter = trace.picks, [], False
+    outer, done, does_matter = trace.tables.picks, [], False
     numbers, written, closed = {way: at for at, way in enumerate(lookup.table.rows)}, [], []
-    trace.nested_ways += len(ways) if outer else 0
+    trace.tables.nested_ways += len(ways) if outer else 0
     try:
         for way in ways:
-            trace.picks = (*outer, (lookup, way))
+            trace.tables.picks = (*outer, (lookup, way))
             others = trace.branch(lookup.condition(way), lookup.note(way), Role.row(None))
             if way is ways[-1]:  # No other way is left, so this only gives it its note.
                 trace.land(others)
@@ -144,7 +144,7 @@ def write_each_way(trace, lookup, write):
             goes_on = trace.is_live and not trace.route.is_void
             exits = [each for each in trace.exits[exit_count:] if not each.route.is_void]
             does_matter |= bool(trace.announcements(start) or goes_on and exits)
-            has_failed = (lookup, way) in trace.failed_picks
+            has_failed = (lookup, way) in trace.tables.failed_picks
             if has_failed and is_ruled_out(trace, before.route.found, lookup.key):
                 closed.append(start - 1)
             else:
@@ -154,12 +154,12 @@ def write_each_way(trace, lookup, write):
             done += trace.leave()
             trace.land(others)
     finally:
-        trace.picks = outer
+        trace.tables.picks = outer
     if written:
         close_ways(trace, closed, written[-1].at)
         list_ways(trace, lookup, written)
     else:  # The way around this lookup is the one that's ruled out.
-        trace.failed_picks.update(picks_of(trace, lookup.key)[-1:])
+        trace.tables.failed_picks.update(picks_of(trace, lookup.key)[-1:])
     trace.land(done)
     if closed and len(written) == 1:
         keep_lone_row(trace, lookup, before)
@@ -173,16 +173,16 @@ def write_each_way(trace, lookup, write):
 
 def note_found(trace, lookup, way, exits):
     """An `in` that's settled by the way leaves no test behind, but has found its key even so."""
-    if (lookup, way) in trace.tested_picks and way is not MISSING:
+    if (lookup, way) in trace.tables.tested_picks and way is not MISSING:
         for each in [trace, *exits]:
             each.route = each.route.finding({lookup.key: frozenset([way])})
 
 
 def note_failure(trace, key=None):
     """Blames the innermost pick of a missing key. With no key, a `get`'s None has been used."""
-    picks = picks_of(trace, key) if key else [pick for pick in trace.picks if pick[1] is MISSING]
+    picks = picks_of(trace, key) if key else [x for x in trace.tables.picks if x[1] is MISSING]
     if not trace.route.is_void:
-        trace.failed_picks.update(picks[-1:])
+        trace.tables.failed_picks.update(picks[-1:])
 
 
 def is_ruled_out(trace, found, key):

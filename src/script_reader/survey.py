@@ -160,8 +160,8 @@ class Findings:
             if isinstance(each.event, Name.fixed):
                 self.announced.add(Mention(each.event._0, each.place))
         self.visited |= trace.visited
-        self.made |= trace.made
-        self.untold.update(trace.untold)
+        self.made |= trace.plugins.made
+        self.untold.update(trace.plugins.untold)
         self.warnings |= trace.warnings
         self.namesakes |= trace.namesakes
         self.warnings.update(subscriber.missing_handler() for subscriber in trace.unattached)

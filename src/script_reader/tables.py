@@ -110,12 +110,12 @@ def has_key(trace, owner, key):
         return None
     ways = [way_of(trace, lookup, key)] if isinstance(key, Known) else rows.open_ways(trace, lookup)
     if len(ways) == 1:
-        trace.tested_picks.update(rows.picks_of(trace, lookup.key))
+        trace.tables.tested_picks.update(rows.picks_of(trace, lookup.key))
         return conditions.settled(ways[0] is not MISSING)
 
     # As in `e.get("a") in T and T[e["a"]]`, the pick may have read the field in another way.
     found = {lookup.key: frozenset(lookup.table.rows)}
-    is_missing = any(rows.is_ruled_out(trace, found, each.key) for each, _ in trace.picks)
+    is_missing = any(rows.is_ruled_out(trace, found, each.key) for each, _ in trace.tables.picks)
     return conditions.NEVER if is_missing else lookup.finds_a_row()
 
 

@@ -8,6 +8,7 @@ from . import checks, rows
 from .conditions import ALWAYS, NEVER, OPAQUE
 from .contents import Dictionary, either
 from .routes import Route, meet
+from .states import HelperState, PluginState, TableState
 from .symbols import UNKNOWN
 from .syntax import source_of
 
@@ -44,7 +45,7 @@ class Checkpoint:
     unattached: list
     steps: int
     listeners: int
-    calls: int
+    running: int
     writes: int
     untold: int
 
@@ -54,36 +55,33 @@ class Trace:
         self.program, self.index = program, program.index
         self.root = scope
         self.is_handler = is_handler
+
+        # The steps so far, and what holds where they've got to.
         self.steps = []
-        self.actions = set()  # The expressions that are work wherever they're evaluated.
-        self.conversions = set()  # The calls like `lower()` that are work unless they're on text.
-        self.values = {}  # Each variable's symbol, by its frame and name.
-        self.writes = []  # The keys of `values`, each time that one is set.
         self.is_live = True  # False just after a jump, where nothing can arrive.
         self.route = Route()
-        self.picks = ()  # Each lookup whose ways are being written, and the current one of those.
-        self.nested_ways = 0  # How many have been written inside another lookup's.
-        self.failed_picks = set()  # The picks on which a key has turned out to be missing.
-        self.tested_picks = set()  # Those that have settled an `in`.
-        self.unread_defaults = set()  # The fields that `get` has read with an unknown default.
-        self.early_work = None  # The step for a statement's work, until some of that is done.
         self.exits = []  # Each return, raise, break and continue that hasn't landed.
-        self.received = None  # In a handler, the Dictionary of its event's contents.
-        self.edited_keys = set()  # The keys that it changes there. None stands for any key.
+        self.values = {}  # Each variable's symbol, by its frame and name.
+        self.writes = []  # The keys of `values`, each time that one is set.
         self.short_loops = frozenset()  # The running `for` loops that have only one round.
+
+        # Where a statement does work, as statements.py decides.
+        self.actions = set()  # The expressions that are work wherever they're evaluated.
+        self.conversions = set()  # The calls like `lower()` that are work unless they're on text.
+        self.early_work = None  # The step for a statement's work, until some of that is done.
+
+        # A handler's own event, which contents.py follows.
+        self.received = None  # The Dictionary of its contents.
+        self.edited_keys = set()  # The keys that it changes there. None stands for any key.
+
+        # What survey.py gathers when the walk is over.
         self.listeners = []
         self.unattached = []  # Subscriptions that haven't been given a handler.
-        self.made = set()  # The classes that have been called.
-        self.untold = []  # The calls that may be of others. See plugins.py.
-        self.defining = None  # The class whose hooks are running.
         self.warnings = set()
         self.namesakes = set()  # The calls that may turn out to need a warning.
         self.visited = set()  # The scopes that have been entered.
-        self.calls = []  # The helpers that are being written out.
-        self.call_count = 0  # How many have been, in all.
-        self.guesses = 0  # How many of `calls` were found by their name alone.
-        self.recursive_calls = None  # Inside a recursion, the helpers that it has reached.
-        self.quiet_calls = {}  # The results of the calls that had no effects.
+
+        self.tables, self.plugins, self.helpers = TableState(), PluginState(), HelperState()
         self.first_frame = Frame(scope, at=at)
         self.enter(self.first_frame)
 
@@ -97,7 +95,7 @@ class Trace:
         return self.frame.scope.place(node)
 
     def warn(self, node, message):
-        if not (self.picks and self.route.is_void):  # It's for another row.
+        if not (self.tables.picks and self.route.is_void):  # It's for another row.
             self.warnings.add(Warning(self.place(node), message))
 
     def add(self, step):
@@ -113,7 +111,7 @@ class Trace:
         if not self.is_live:
             return []
         text = source if isinstance(source, str) else source_of(source)
-        if self.recursive_calls is not None and condition != Condition.has_items:
+        if self.helpers.recursive_calls is not None and condition != Condition.has_items:
             condition = OPAQUE  # One call of a helper stands for all, so it can't be ruled out.
         self.add(Step.branch(Branch(condition, text, None, role)))
         holds, fails = checks.found_by(condition) if role == Role.test else ({}, {})
@@ -199,9 +197,9 @@ class Trace:
         self.set((self.frame, name), self.index.unless_mutated(name, symbol) or either(symbol))
 
     def checkpoint(self):
-        sizes = len(self.steps), len(self.listeners), len(self.calls), len(self.writes)
+        sizes = len(self.steps), len(self.listeners), len(self.helpers.running), len(self.writes)
         state = self.frame, self.is_live, self.route, dict(self.values), [*self.unattached]
-        return Checkpoint(*state, *sizes, len(self.untold))
+        return Checkpoint(*state, *sizes, len(self.plugins.untold))
 
     def has_effects_since(self, before):
         return (
@@ -223,6 +221,6 @@ class Trace:
 
     def restore(self, before):
         self.drop_steps(before)
-        del self.listeners[before.listeners:], self.calls[before.calls:]
+        del self.listeners[before.listeners:], self.helpers.running[before.running:]
         self.frame, self.values = before.frame, dict(before.values)
         self.unattached = [*before.unattached]
