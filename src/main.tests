@@ -16,9 +16,16 @@ const show = """
   def echo(event): bus.emit("ping")
   """
 
-fn with_tool(scene: fn()) {
-  files = [("show/a.py", show), ("show/.venv/bad.py", "("), ("show/notes/todo.txt", "(")]
+fn with_files(files: [(Str, Str)], scene: fn()) {
   scenarios.run(main, autostart: false, files: files.map(x => (x.0, x.1.bytes)), scene)
+}
+
+fn with_tool(scene: fn()) {
+  with_files([("show/a.py", show), ("show/.venv/bad.py", "("), ("show/notes/todo.txt", "(")], scene)
+}
+
+fn expect_report(arguments: Str, files: [(Str, Str)], stdout: Str) {
+  with_files(files, () => { expect run_command(arguments) == CommandResult { stdout } })
 }
 
 fn refusal(message: Str) -> CommandResult {
@@ -125,14 +132,6 @@ test "a reader that goes away ends the tool with 141" with scenarios {
   })
 }
 
-// The second argument names the script.
-fn expect_report(arguments: [Str], script: Str, stdout: Str) {
-  with_tool(() => {
-    write_file(arguments[1], script)
-    expect run_command(shlex.join(arguments)) == CommandResult { stdout }
-  })
-}
-
 test "an attribute isn't known if __init__ is called again" with scenarios {
   script = """
     from lib import bus
@@ -170,7 +169,7 @@ test "an attribute isn't known if __init__ is called again" with scenarios {
 
     """
 
-  expect_report(["button", "mic.py"], script, stdout)
+  expect_report("button mic.py", [("mic.py", script)], stdout)
 }
 
 test "an attribute isn't known if __init__ sets it in a loop" with scenarios {
@@ -208,7 +207,7 @@ test "an attribute isn't known if __init__ sets it in a loop" with scenarios {
 
     """
 
-  expect_report(["button", "show.py"], script, stdout)
+  expect_report("button show.py", [("show.py", script)], stdout)
 }
 
 test "a call of a base class's __init__ is no second call" with scenarios {
@@ -257,7 +256,7 @@ test "a call of a base class's __init__ is no second call" with scenarios {
 
     """
 
-  expect_report(["button", "screens.py"], script, stdout)
+  expect_report("button screens.py", [("screens.py", script)], stdout)
 }
 
 test "a method that may call itself on another object is reported" with scenarios {
@@ -300,7 +299,7 @@ test "a method that may call itself on another object is reported" with scenario
 
     """
 
-  expect_report(["button", "panels.py"], script, stdout)
+  expect_report("button panels.py", [("panels.py", script)], stdout)
 }
 
 test "the only wrapper of a library's method isn't reported" with scenarios {
@@ -337,7 +336,7 @@ test "the only wrapper of a library's method isn't reported" with scenarios {
 
     """
 
-  expect_report(["button", "audio.py"], script, stdout)
+  expect_report("button audio.py", [("audio.py", script)], stdout)
 }
 
 test "a loop through tests of lowered and stripped text has no guard" with scenarios {
@@ -380,7 +379,7 @@ test "a loop through tests of lowered and stripped text has no guard" with scena
 
     """
 
-  expect_report(["chat", "chat.py", "--with", "text= !BRB"], script, stdout)
+  expect_report("chat chat.py --with 'text= !BRB'", [("chat.py", script)], stdout)
 }
 
 test "a field is announced as its text methods leave it" with scenarios {
@@ -415,7 +414,7 @@ test "a field is announced as its text methods leave it" with scenarios {
 
     """
 
-  expect_report(["chat", "chat.py", "--with", "text= BRB ", "--with", "user=7"], script, stdout)
+  expect_report("chat chat.py --with 'text= BRB ' --with user=7", [("chat.py", script)], stdout)
 }
 
 test "a text method doesn't make an unchanged field a guard" with scenarios {
@@ -445,7 +444,7 @@ test "a text method doesn't make an unchanged field a guard" with scenarios {
 
     """
 
-  expect_report(["scene", "sync.py"], script, stdout)
+  expect_report("scene sync.py", [("sync.py", script)], stdout)
 }
 
 test "each pattern that fits is a run, and a bare * keeps nothing off the unheard events"
@@ -488,7 +487,7 @@ test "each pattern that fits is a run, and a bare * keeps nothing off the unhear
 
     """
 
-  expect_report(["deck.press", "deck.py"], script, stdout)
+  expect_report("deck.press deck.py", [("deck.py", script)], stdout)
 }
 
 test "a loop through patterns shows real names" with scenarios {
@@ -524,7 +523,7 @@ test "a loop through patterns shows real names" with scenarios {
 
     """
 
-  expect_report(["scene.brb", "deck.py"], script, stdout)
+  expect_report("scene.brb deck.py", [("deck.py", script)], stdout)
 }
 
 test "a bare * neither accepts a starting event nor hides one that's ruled out" with scenarios {
@@ -576,7 +575,7 @@ test "a name is built from known fields, and only reported if it's reached" with
 
     """
 
-  expect_report(["deck.press", "deck.py", "--with", "scene=BRB", "--with", "key=3"], script, stdout)
+  expect_report("deck.press deck.py --with scene=BRB --with key=3", [("deck.py", script)], stdout)
 }
 
 test "a known key picks its row, and a misspelled row is unheard" with scenarios {
@@ -615,7 +614,7 @@ test "a known key picks its row, and a misspelled row is unheard" with scenarios
 
     """
 
-  expect_report(["deck.press", "deck.py", "--with", "key=brb"], script, stdout)
+  expect_report("deck.press deck.py --with key=brb", [("deck.py", script)], stdout)
 }
 
 test "an unknown key shows every row, and the largest counts" with scenarios {
@@ -658,7 +657,7 @@ test "an unknown key shows every row, and the largest counts" with scenarios {
 
     """
 
-  expect_report(["deck.press", "deck.py"], script, stdout)
+  expect_report("deck.press deck.py", [("deck.py", script)], stdout)
 }
 
 test "rows are tested and called" with scenarios {
@@ -707,7 +706,7 @@ test "rows are tested and called" with scenarios {
 
     """
 
-  expect_report(["chat", "deck.py", "--with", "text=!BRB"], script, stdout)
+  expect_report("chat deck.py --with 'text=!BRB'", [("deck.py", script)], stdout)
 }
 
 test "a missing key ends the handler, or gives the default" with scenarios {
@@ -754,7 +753,7 @@ test "a missing key ends the handler, or gives the default" with scenarios {
 
     """
 
-  expect_report(["deck.press", "deck.py", "--with", "key=9"], script, stdout)
+  expect_report("deck.press deck.py --with key=9", [("deck.py", script)], stdout)
 }
 
 test "a dictionary that's changed under another name is no table" with scenarios {
@@ -789,7 +788,7 @@ test "a dictionary that's changed under another name is no table" with scenarios
 
     """
 
-  expect_report(["deck.press", "deck.py", "--with", "key=1"], script, stdout)
+  expect_report("deck.press deck.py --with key=1", [("deck.py", script)], stdout)
 }
 
 test "a checked lookup doesn't guard a loop" with scenarios {
@@ -835,7 +834,7 @@ test "a checked lookup doesn't guard a loop" with scenarios {
 
     """
 
-  expect_report(["scene.changed", "show.py", "--with", "scene=brb"], script, stdout)
+  expect_report("scene.changed show.py --with scene=brb", [("show.py", script)], stdout)
 }
 
 test "a checked lookup of a field that never changes is no condition on a loop" with scenarios {
@@ -880,7 +879,7 @@ test "a checked lookup of a field that never changes is no condition on a loop" 
 
     """
 
-  expect_report(["scene.changed", "show.py"], script, stdout)
+  expect_report("scene.changed show.py", [("show.py", script)], stdout)
 }
 
 test "a lookup is checked under an else, and through a helper" with scenarios {
@@ -929,7 +928,7 @@ test "a lookup is checked under an else, and through a helper" with scenarios {
 
     """
 
-  expect_report(["scene.changed", "show.py"], script, stdout)
+  expect_report("scene.changed show.py", [("show.py", script)], stdout)
 }
 
 test "a lookup is checked by an and, and by a table whose keys it all has" with scenarios {
@@ -975,7 +974,7 @@ test "a lookup is checked by an and, and by a table whose keys it all has" with 
 
     """
 
-  expect_report(["scene.changed", "show.py"], script, stdout)
+  expect_report("scene.changed show.py", [("show.py", script)], stdout)
 }
 
 test "a loop has no guard if each row and the else go round it" with scenarios {
@@ -1027,7 +1026,7 @@ test "a loop has no guard if each row and the else go round it" with scenarios {
 
     """
 
-  expect_report(["deck", "show.py"], script, stdout)
+  expect_report("deck show.py", [("show.py", script)], stdout)
 }
 
 test "a lookup that can fail is a guard, and what follows it says so" with scenarios {
@@ -1071,7 +1070,7 @@ test "a lookup that can fail is a guard, and what follows it says so" with scena
 
     """
 
-  expect_report(["scene.changed", "show.py"], script, stdout)
+  expect_report("scene.changed show.py", [("show.py", script)], stdout)
 }
 
 test "a check of another key leaves the lookup as a guard, which is shown" with scenarios {
@@ -1116,7 +1115,7 @@ test "a check of another key leaves the lookup as a guard, which is shown" with 
 
     """
 
-  expect_report(["scene.changed", "show.py"], script, stdout)
+  expect_report("scene.changed show.py", [("show.py", script)], stdout)
 }
 
 test "a check of a larger table leaves the lookup as a guard, which is shown" with scenarios {
@@ -1162,7 +1161,7 @@ test "a check of a larger table leaves the lookup as a guard, which is shown" wi
 
     """
 
-  expect_report(["scene.changed", "show.py"], script, stdout)
+  expect_report("scene.changed show.py", [("show.py", script)], stdout)
 }
 
 test "a row on a guarded loop also shows an earlier lookup that can fail" with scenarios {
@@ -1222,7 +1221,7 @@ test "text that's worked out from a known field rules out a handler" with scenar
 
     """
 
-  expect_report(["deck.press", "deck.py", "--with", "key=2"], script, stdout)
+  expect_report("deck.press deck.py --with key=2", [("deck.py", script)], stdout)
 }
 
 test "text that's worked out from an unknown field isn't known" with scenarios {
@@ -1266,7 +1265,7 @@ test "text that's worked out from an unknown field isn't known" with scenarios {
 
     """
 
-  expect_report(["deck.press", "deck.py"], script, stdout)
+  expect_report("deck.press deck.py", [("deck.py", script)], stdout)
 }
 
 test "a sum is known through a variable and a helper" with scenarios {
@@ -1314,7 +1313,7 @@ test "a sum is known through a variable and a helper" with scenarios {
 
     """
 
-  expect_report(["knob.turn", "deck.py", "--with", "level=5", "--with", "step=10"], script, stdout)
+  expect_report("knob.turn deck.py --with level=5 --with step=10", [("deck.py", script)], stdout)
 }
 
 test "a worked-out field picks a row and builds a name" with scenarios {
@@ -1359,8 +1358,8 @@ test "a worked-out field picks a row and builds a name" with scenarios {
     """
 
   expect_report(
-    ["deck.press", "deck.py", "--with", "scene=BRB", "--with", "side=left"],
-    script,
+    "deck.press deck.py --with scene=BRB --with side=left",
+    [("deck.py", script)],
     stdout,
   )
 }
@@ -1402,8 +1401,8 @@ test "anything else that's worked out stays unknown, with no warning" with scena
     """
 
   expect_report(
-    ["deck.press", "deck.py", "--with", "key=2", "--with", "gain=0.5", "--with", "live=true"],
-    script,
+    "deck.press deck.py --with key=2 --with gain=0.5 --with live=true",
+    [("deck.py", script)],
     stdout,
   )
 }
@@ -1441,7 +1440,7 @@ test "a worked-out field shares a place with an equal constant" with scenarios {
 
     """
 
-  expect_report(["deck.next", "deck.py", "--with", "page=1"], script, stdout)
+  expect_report("deck.next deck.py --with page=1", [("deck.py", script)], stdout)
 }
 
 test "a countdown is followed to its end" with scenarios {
@@ -1484,13 +1483,7 @@ test "a countdown is followed to its end" with scenarios {
 
     """
 
-  expect_report(["deck.start", "deck.py"], script, stdout)
-}
-
-fn expect_report_on(files: [(Str, Str)], arguments: Str, stdout: Str) {
-  scenarios.run(main, autostart: false, files: files.map(x => (x.0, x.1.bytes)), () => {
-    expect run_command(arguments) == CommandResult { stdout }
-  })
+  expect_report("deck.start deck.py", [("deck.py", script)], stdout)
 }
 
 test "a name that could come from either of two scripts isn't guessed" with scenarios {
@@ -1545,7 +1538,7 @@ test "a name that could come from either of two scripts isn't guessed" with scen
     """
 
   files = [("deck.py", deck), ("win.py", win), ("mac.py", mac)]
-  expect_report_on(files, "--with key=2 deck.press .", stdout)
+  expect_report("--with key=2 deck.press .", files, stdout)
 }
 
 test "an import takes the script in the folder that it names" with scenarios {
@@ -1609,7 +1602,7 @@ test "an import takes the script in the folder that it names" with scenarios {
     ("audio/actions.py", audio_actions),
     ("video/actions.py", video_actions),
   ]
-  expect_report_on(files, "--with key=2 deck.press .", stdout)
+  expect_report("--with key=2 deck.press .", files, stdout)
 }
 
 test "a relative import starts as many folders up as it has dots" with scenarios {
@@ -1657,7 +1650,7 @@ test "a relative import starts as many folders up as it has dots" with scenarios
     ("show/helpers.py", helpers),
     ("show/cam/helpers.py", cam_helpers),
   ]
-  expect_report_on(files, "--with key=2 deck.press .", stdout)
+  expect_report("--with key=2 deck.press .", files, stdout)
 }
 
 test "a script that's named like one of the bus's calls doesn't hide them" with scenarios {
@@ -1702,7 +1695,7 @@ test "a script that's named like one of the bus's calls doesn't hide them" with 
     """
 
   files = [("deck.py", deck), ("announce.py", announce), ("tools/subscribe.py", tools_subscribe)]
-  expect_report_on(files, "deck.press .", stdout)
+  expect_report("deck.press .", files, stdout)
 }
 
 test "plugins that a loop makes may be of any subclass, and are reported" with scenarios {
@@ -1749,7 +1742,7 @@ test "plugins that a loop makes may be of any subclass, and are reported" with s
     """
 
   files = [("deck.py", deck)]
-  expect_report_on(files, "--with key=2 deck.press .", stdout)
+  expect_report("--with key=2 deck.press .", files, stdout)
 }
 
 test "a function that's chosen for a timer or a thread is reported" with scenarios {
@@ -1794,7 +1787,7 @@ test "a function that's chosen for a timer or a thread is reported" with scenari
     """
 
   files = [("deck.py", deck)]
-  expect_report_on(files, "--with key=2 deck.press .", stdout)
+  expect_report("--with key=2 deck.press .", files, stdout)
 }
 
 test "a counter that never stops has no guard as far as it's followed" with scenarios {
@@ -1825,7 +1818,7 @@ test "a counter that never stops has no guard as far as it's followed" with scen
     """
 
   files = [("deck.py", deck)]
-  expect_report_on(files, "--with n=1 tick deck.py", stdout)
+  expect_report("--with n=1 tick deck.py", files, stdout)
 }
 
 test "any other guard beside a counter leaves its loop guarded" with scenarios {
@@ -1856,5 +1849,5 @@ test "any other guard beside a counter leaves its loop guarded" with scenarios {
     """
 
   files = [("deck.py", deck)]
-  expect_report_on(files, "--with n=1 tick deck.py", stdout)
+  expect_report("--with n=1 tick deck.py", files, stdout)
 }
