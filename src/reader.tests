@@ -12,15 +12,18 @@ fn read_files(files: [(Str, Str)]) -> Scripts {
 
 fn read_lines(lines: [Str]) -> Scripts { read_files([("show.py", lines.join("\n"))]) }
 
-fn Scripts.listeners(self) -> List<Text> {
-  @subscriptions.map(each => "{each.event} {each.handler.name}")
+fn listeners(found: Scripts) -> List<Text> {
+  found.subscriptions.map(each => "{each.event} {each.handler.name}")
 }
 
-fn Scripts.events(self) -> List<Text> { @announced.map(mention => copy mention.event) }
-fn Scripts.warned(self) -> List<Text> { @warnings.map(each => "{each.place.line}: {each.message}") }
+fn events(found: Scripts) -> List<Text> { found.announced.map(mention => copy mention.event) }
+
+fn warned(found: Scripts) -> List<Text> {
+  found.warnings.map(each => "{each.place.line}: {each.message}")
+}
 
 test "subscriptions are found as decorators and as calls" {
-  expect read_lines([
+  expect listeners(read_lines([
     `@bus.on("a")`,
     `@subscribe("b", "c")`,
     `async def mute(event): pass`,
@@ -31,7 +34,7 @@ test "subscriptions are found as decorators and as calls" {
     `class Screen:`,
     `    @on("i")`,
     `    def draw(self): pass`,
-  ]).listeners()
+  ]))
     == [
       "b mute", "c mute", "a mute", "d mute", "e mute", "f mute", "g <lambda>", "h mute",
       "i Screen.draw",
@@ -45,19 +48,19 @@ test "names are followed through constants and imports" {
     ("show/a.py", "import events as ev\nfrom bus import emit as say\nsay(f'\{ev.MIC}.muted')"),
     ("show/b.py", "from .events import *\nbus.emit(Scene.SET)\nbus.on(MIC, log)"),
   ])
-  expect found.events() == ["mic.muted", "scene.set"] and found.listeners() == ["mic log"]
-  expect found.warned() == []
+  expect events(found) == ["mic.muted", "scene.set"] and listeners(found) == ["mic log"]
+  expect warned(found) == []
 }
 
 test "what can't be read is reported" {
-  expect read_lines([
+  expect warned(read_lines([
     `name = "a"`,
     `def rename(): global name; name = "b"`,
     `def press(): bus.emit(name)`,
     `bus.on(pick(), press)`,
     `bus.on("a", handlers[0])`,
     `bus.on("scene.*", press)`,
-  ]).warned()
+  ]))
     == [
       "3: can't tell which event is announced here",
       "4: can't tell which event is subscribed to here",
@@ -66,16 +69,16 @@ test "what can't be read is reported" {
 }
 
 test "the bus's own code isn't reported" {
-  expect read_lines([
+  expect warned(read_lines([
     `class Bus:`,
     `    def on(self, name):`,
     `        return lambda handler: self.subscribe(name, handler)`,
-  ]).warned() == []
+  ])) == []
 }
 
 test "a script is read in the encoding that it declares" {
   code = concat(["# coding: latin-1\nemit('caf", [0xe9], "')"])
-  expect Reader.read([Source { name: "a.py", code }], Verbs {}).events() == ["café"]
+  expect events(Reader.read([Source { name: "a.py", code }], Verbs {})) == ["café"]
 }
 
 test "a script that Python can't parse is refused" {
@@ -239,7 +242,7 @@ test "a variable is only known if it's the same on every path" {
 }
 
 test "a parameter that's only sometimes replaced isn't known" {
-  expect read_lines(["def say(name):", "  if not name: name = 'a'", "  emit(name)"]).events() == []
+  expect events(read_lines(["def say(name):", "  if not name: name = 'a'", "  emit(name)"])) == []
 }
 
 test "an announcement in a loop counts for each round" {
@@ -265,7 +268,7 @@ test "any line of a try may raise" {
 test "a with block calls its manager, which may let the handler go on" {
   quiet = "class Quiet:\n  def __enter__(self): emit('mic')\n  def __exit__(self, *a): emit('mic')"
   expect mutes("with lock(), Quiet():\n  if a: return", quiet) == "2"
-  expect read_lines([quiet, "def f(x):", "  with x: emit('a')"]).warned()
+  expect warned(read_lines([quiet, "def f(x):", "  with x: emit('a')"]))
     == ["5: can't tell whose __enter__() is called here"]
   calm = each(
     "class calm:\n  def __exit__(self, *a): return True",
@@ -344,7 +347,7 @@ test "methods are found by their class, or else by their name" {
 test "a callback is taken to be called, unless it's being unsubscribed" {
   expect mutes("Timer(1, lambda: emit('mic')).start()") == "1"
   expect mutes("bus.off('scene', handle)\nemit('mic')") == "1"
-  expect read_lines(["later(1, bus.emit, 'a')"]).warned()
+  expect warned(read_lines(["later(1, bus.emit, 'a')"]))
     == ["1: can't tell which event is announced here"]
 }
 
@@ -367,7 +370,7 @@ test "setup code subscribes each time that it's called" {
 
 test "a handler that subscribes is reported" {
   found = read_lines(["@on('a')", "def again(): on('a', again)"])
-  expect found.warned() == ["2: a handler subscribes this each time it runs, but it's counted once"]
+  expect warned(found) == ["2: a handler subscribes this each time it runs, but it's counted once"]
 }
 
 test "helpers that announce nothing don't take exponential time" {
@@ -391,7 +394,7 @@ test "a decorator may guard a loop, or announce events itself" {
   decorated = "def wrap(f):\n  def wrapper(e):\n    BODY\n  return wrapper\n@on('go')\n@wrap"
   expect verdict("emit('go')", decorated.replace("BODY", "if not busy: f(e)")) == :guarded
   expect verdict("emit('go')", decorated.replace("BODY", "log(); f(e)")) == :endless
-  expect read_lines([decorated.replace("BODY", "emit('ran')"), "def f(): pass"]).warned()
+  expect warned(read_lines([decorated.replace("BODY", "emit('ran')"), "def f(): pass"]))
     == ["6: the events that this decorator announces aren't followed"]
 }
 
@@ -418,10 +421,10 @@ test "a decorator that repeats a call or changes its arguments is reported, if t
     )
   )
   warning = "6: can't tell how often this decorator calls its function, or with what"
-  expect read_lines([wrap, "@on('a')", "@wrap", "def g(): pass"]).warned() == [warning]
-  expect read_lines([wrap, "", "@wrap", "def g(): emit('a')", "on('b', lambda: g())"]).warned()
+  expect warned(read_lines([wrap, "@on('a')", "@wrap", "def g(): pass"])) == [warning]
+  expect warned(read_lines([wrap, "", "@wrap", "def g(): emit('a')", "on('b', lambda: g())"]))
     == [warning]
-  expect read_lines([wrap, "", "@wrap", "def g(): pass", "on('b', lambda: g())"]).warned() == []
+  expect warned(read_lines([wrap, "", "@wrap", "def g(): pass", "on('b', lambda: g())"])) == []
 }
 
 test "a dictionary that's built in steps is followed" {
@@ -541,15 +544,15 @@ test "a subscribed method that a subclass may replace is reported" {
       def draw(self): pass
     """
 
-  expect read_lines([classes]).warned() == ["2: can't tell which handler is subscribed here"]
+  expect warned(read_lines([classes])) == ["2: can't tell which handler is subscribed here"]
   made = read_lines([classes, "Screen()"])
-  expect made.listeners() == ["a Screen.draw"] and made.warned() == []
+  expect listeners(made) == ["a Screen.draw"] and warned(made) == []
 }
 
 test "a handler's call through a table is reported" {
   found =
     read_lines(["@on('a')", "def f(e): " + each("ACTIONS[e.key]()", "g = ACTIONS.get(e); g()")])
-  expect found.warned() == ["2: can't tell which function is called here"]
+  expect warned(found) == ["2: can't tell which function is called here"]
 }
 
 test "a call of a function that may have been replaced is reported" {
@@ -558,9 +561,9 @@ test "a call of a function that may have been replaced is reported" {
     "if a:\n  def act(): emit('b')\nelse:\n  def act(): pass",
   )
   warning: List<Text> = ["1: can't tell which function is called here"]
-  expect read_lines(["on('a', lambda: act())", replaced]).warned() == warning
+  expect warned(read_lines(["on('a', lambda: act())", replaced])) == warning
   importer = each("from b import act; on('a', lambda: act())", "import b; on('a', lambda: b.act())")
-  expect read_files([("a.py", importer), ("b.py", replaced)]).warned() == warning
+  expect warned(read_files([("a.py", importer), ("b.py", replaced)])) == warning
 }
 
 test "a call of a stored callback is reported, but not one of a library's method" {
@@ -572,13 +575,13 @@ test "a call of a stored callback is reported, but not one of a library's method
     "@on('a')",
     "def mute(): Button().press(); emit('b')",
   ])
-  expect found.warned() == ["4: can't tell which function is called here"]
+  expect warned(found) == ["4: can't tell which function is called here"]
 }
 
 test "a library's function isn't taken for a method of the same name" {
   desk = "class Desk:\n  def print(self): self.obs.print(); emit('mic')"
   expect mutes("print(e)\ndesk.print()", desk) == "1"
-  expect read_lines([desk, "on('a', lambda: print())"]).warned() == []
+  expect warned(read_lines([desk, "on('a', lambda: print())"])) == []
 }
 
 test "a bus that announces events of its own is still the bus" {
@@ -594,9 +597,9 @@ test "a decorator guards a handler that an earlier script subscribes" {
 }
 
 test "a subscription in a loop counts for each item, or else is reported" {
-  expect read_lines(["for name in ('a', 'b'): on(name, lambda: 1)"]).listeners()
+  expect listeners(read_lines(["for name in ('a', 'b'): on(name, lambda: 1)"]))
     == ["a <lambda>", "b <lambda>"]
-  expect read_lines(["for screen in screens: on('a', lambda: 1)"]).warned()
+  expect warned(read_lines(["for screen in screens: on('a', lambda: 1)"]))
     == ["1: a loop subscribes this on each round, but it's counted once"]
 }
 
@@ -657,13 +660,12 @@ test "a call of a function that arrives in the contents, or from a registry, is 
     "def f(): (chosen or hush)()",
     "def run(name): ACTIONS[name]()\ndef press(): run('brb')\ndef f(): press()",
   )
-  expect read_lines([code, "on('a', f)"]).warned()
-    == ["1: can't tell which function is called here"]
+  expect warned(read_lines([code, "on('a', f)"])) == ["1: can't tell which function is called here"]
 }
 
 test "a method that Python calls by itself is reported if it announces" {
   state = "class State:\n  def {each("__setattr__", "__setitem__")}(self, k, v): emit('changed')"
-  expect read_lines([state]).warned() == ["2: can't tell when Python calls this method"]
+  expect warned(read_lines([state])) == ["2: can't tell when Python calls this method"]
 }
 
 test "a method of the contents isn't taken for a dictionary's" {
@@ -688,7 +690,7 @@ test "a function that's given to a subscribing decorator isn't its handler" {
     "@on('a', {each("", "check=")}is_live)",
     "def f(e): 1",
   ])
-  expect found.listeners() == ["a f"]
+  expect listeners(found) == ["a f"]
 }
 
 test "a filter that can't be read may guard a loop" {
@@ -696,11 +698,14 @@ test "a filter that can't be read may guard a loop" {
 }
 
 test "subscriptions that aren't all counted are reported" {
-  expect read_lines(["on('a', lambda: 1, lambda: 2)"]).warned()
+  expect warned(read_lines(["on('a', lambda: 1, lambda: 2)"]))
     == ["1: can't tell which handler is subscribed here"]
-  expect read_lines(["def wire(n):", "  on('a', lambda: 1)", "  if n: wire(n - 1)", "wire(2)"])
-      .warned()
-    == ["2: a loop subscribes this on each round, but it's counted once"]
+  expect warned(read_lines([
+    "def wire(n):",
+    "  on('a', lambda: 1)",
+    "  if n: wire(n - 1)",
+    "wire(2)",
+  ])) == ["2: a loop subscribes this on each round, but it's counted once"]
 }
 
 test "a dictionary isn't confused with the keywords or the parameters beside it" {
@@ -743,11 +748,11 @@ test "a recursion's second call of a helper isn't lost with its first" {
 }
 
 test "a kept generator, a class that's a callback and a property's function aren't lost" {
-  expect read_lines(["def steps():", "  yield; emit('b')", "show = steps()"]).warned()
+  expect warned(read_lines(["def steps():", "  yield; emit('b')", "show = steps()"]))
     == ["1: can't tell when this generator runs"]
   expect mutes("later(1, Alert)", "class Alert:\n  def __init__(self): emit('mic')") == "1"
   key = "class Key:\n  @property\n  def action(self): return chosen"
-  expect read_lines(["on('a', lambda: Key().action())", key]).warned()
+  expect warned(read_lines(["on('a', lambda: Key().action())", key]))
     == ["1: can't tell which function is called here"]
 }
 
@@ -769,7 +774,7 @@ test "a text beyond ASCII that a loop never changes isn't a guard" {
 
 test "making an object of a known class isn't a doubtful call of __init__" {
   classes = "class Part: pass\nclass Screen:\n  def __init__(self): Part(); parts[0](); emit('a')"
-  expect read_lines([classes, "Screen(), Screen()"]).warned() == []
+  expect warned(read_lines([classes, "Screen(), Screen()"])) == []
 }
 
 test "a pattern's filter, once and changes in place work as a name's do" {
@@ -799,7 +804,7 @@ fn names_from(body: Str, others: Str = "") -> Text {
     body.lines().map(line => "  {line}").join("\n"),
   ])
 
-  expect found.warned() == []
+  expect warned(found) == []
   cascade = cascades.expand(found.subscriptions, "go", Contents {})
   names = cascade.nodes[2..].map(node => copy node.event)
   (names + cascade.unnamed_places().map(_ => "?")).join(",")
@@ -842,7 +847,7 @@ test "an Enum's member can name an event through a field, but isn't text in an f
 
 test "an unknown name that isn't built from fields and constants is reported wherever it is" {
   name = each(`f"{e['x']}.{pick()}"`, `f"light.{3:02}"`)
-  expect read_lines(["on('a', lambda e: emit({name}))"]).warned()
+  expect warned(read_lines(["on('a', lambda e: emit({name}))"]))
     == ["1: can't tell which event is announced here"]
 }
 
@@ -865,14 +870,14 @@ test "events that differ in what a name could be built from don't share a place"
 
 test "a field that a later handler has captured isn't read from that handler's event" {
   found = read_lines(["@on('a')", "def f(e):", "  to = e['to']", "  on('b', lambda e: emit(to))"])
-  expect found.warned().has("4: can't tell which event is announced here")
+  expect warned(found).has("4: can't tell which event is announced here")
   kept = read_lines([
     "class Reply:",
     "  def __init__(self, to): self.to = to; on('b', self.send)",
     "  def send(self, e): emit(self.to)",
     "on('a', lambda e: Reply(e['to']))",
   ])
-  expect kept.warned().has("3: can't tell which event is announced here")
+  expect warned(kept).has("3: can't tell which event is announced here")
 }
 
 test "a conditional name is read like an if" {
@@ -891,8 +896,8 @@ test "a conditional name is read like an if" {
 
 test "each side of a conditional name is announced or reported, but neither fills a field" {
   found = read_lines(["def f(): emit('a' if x else 'b' if y else pick())"])
-  expect found.events() == ["a", "b"]
-  expect found.warned() == ["1: can't tell which event is announced here"]
+  expect events(found) == ["a", "b"]
+  expect warned(found) == ["1: can't tell which event is announced here"]
   expect passed_on("a=1", "e", "b='x' if e['a'] else 'y'") == `{b=?}`
 }
 
@@ -908,7 +913,7 @@ test "a constant key picks its row" {
     == "three,away,two"
   expect names_from("emit(NAMES.get(9, 'other')); emit(NAMES.get(9) or 'or')", tables) == "other,or"
   expect names_from("emit('in' if 9 in NAMES else 'out'); emit(NAMES.get(9))", tables) == "out,?"
-  expect read_lines([tables, "on(NAMES[3], ACTIONS[3])"]).listeners() == ["three hush"]
+  expect listeners(read_lines([tables, "on(NAMES[3], ACTIONS[3])"])) == ["three hush"]
 }
 
 test "a row is unpacked, indexed, tested and called" {
@@ -951,7 +956,7 @@ test "any other row is reported if it's used as a name or called" {
     "  emit(T[1][0])",
     "  T[1]()",
   ]
-  expect read_lines(lines.map(line => line[..])).warned() == [
+  expect warned(read_lines(lines.map(line => line[..]))) == [
     "5: can't tell which event is announced here",
     "6: can't tell which function is called here",
   ]
@@ -967,14 +972,14 @@ test "a dictionary that's changed, replaced or not written out with constant key
     "T = \{1: 'a', pick(): 'b'}",
     "T = \{}",
   )
-  expect read_lines([made, "on('x', lambda: emit(T[1]))"]).warned()
+  expect warned(read_lines([made, "on('x', lambda: emit(T[1]))"]))
     == ["2: can't tell which event is announced here"]
 }
 
 test "code that a row rules out still has its own events and subscriptions listed" {
   found =
     read_lines(["T = \{1: 0, 2: 'row'}", "if T[1]: emit('own'); emit(T[2]); on('a', lambda: 1)"])
-  expect found.events() == ["own"] and found.listeners() == ["a <lambda>"]
+  expect events(found) == ["own"] and listeners(found) == ["a <lambda>"]
 }
 
 // Returns what a handler announces with this body when nothing is known, with the notes on each.
@@ -987,7 +992,7 @@ fn noted(body: Str, above: Str = "@on('go')") -> List<Text> {
     body.lines().map(line => "  {line}").join("\n"),
   ])
 
-  expect found.warned() == []
+  expect warned(found) == []
   cascade = cascades.expand(found.subscriptions, "go", Contents {})
   expect cascade.unnamed_places().is_empty()
   run = cascade.nodes[0].runs[0]
@@ -1045,7 +1050,7 @@ test "a row that's used twice is still one row" {
 }
 
 test "a key that's neither a constant nor a field isn't looked up" {
-  expect read_lines(["T = \{1: 'a'}", "on('x', lambda e: emit(T[int(e['key'])]))"]).warned()
+  expect warned(read_lines(["T = \{1: 'a'}", "on('x', lambda e: emit(T[int(e['key'])]))"]))
     == ["2: can't tell which event is announced here"]
 }
 
@@ -1193,7 +1198,7 @@ fn worked_out(body: Str, others: Str = "") -> Text {
     body.lines().map(line => "  {line}").join("\n"),
   ])
 
-  expect found.warned() == []
+  expect warned(found) == []
   cascade = cascades.expand(found.subscriptions, "go", Contents {})
   cascade.nodes.filter(node => node.event == "out").map(node => "{node.contents}").join(" ")
 }
@@ -1285,7 +1290,7 @@ test "a sum isn't worked out in a condition, a key or a name" {
   expect worked_out(`emit("out", n=T[e["key"] - 1])`, "T = \{1: 5}") == `{n=?}`
   expect names_from(`emit(f"page.{e['key'] + 1}")`) == "?"
   name = each(`f"{e['a']}.{e['key'] - 1}"`, `(e["key"] - 1) if busy() else e["key"] - 2`)
-  expect read_lines(["on('a', lambda e: emit({name}))"]).warned()
+  expect warned(read_lines(["on('a', lambda e: emit({name}))"]))
     == ["1: can't tell which event is announced here"]
 }
 
@@ -1337,11 +1342,11 @@ test "one announcement's counter is given up on in one loop, and never known in 
 test "a later import replaces an earlier value" {
   earlier = each("SCENE = 'brb'", "from defaults import SCENE", "from defaults import *")
   later = each("from local import *", "from local import SCENE")
-  expect read_files([
+  expect events(read_files([
     ("deck.py", "{earlier}\n{later}\ndef press(): emit(SCENE)"),
     ("defaults.py", "SCENE = 'brb'"),
     ("local.py", "SCENE = 'live'"),
-  ]).events() == ["live"]
+  ])) == ["live"]
 }
 
 // Reads deck.py, whose handler has this body, beside a win.py and a mac.py.
@@ -1354,15 +1359,15 @@ const either_it = "if a: from win import it\nelse: from mac import it"
 
 test "what either of two scripts gives is known if they agree" {
   (body, code) = each(("emit(it)", "it = 'mic'"), ("emit(it())", "def it(): return 'mic'"))
-  expect on_either(either_it, body, code, code).events() == ["mic"]
-  expect on_either(either_it, body, code, code.replace("mic", "cam")).warned()
+  expect events(on_either(either_it, body, code, code)) == ["mic"]
+  expect warned(on_either(either_it, body, code, code.replace("mic", "cam")))
     == ["1: can't tell which event is announced here"]
 }
 
 test "a call from either of two scripts is only reported if it could use the bus" {
   quiet = "def it(): obs.press()"
-  expect on_either(either_it, "it()", quiet, quiet).warned() == []
-  expect on_either(either_it, "it()", quiet, "def it(): emit('mic')").warned()
+  expect warned(on_either(either_it, "it()", quiet, quiet)) == []
+  expect warned(on_either(either_it, "it()", quiet, "def it(): emit('mic')"))
     == ["1: can't tell which function is called here"]
 }
 
@@ -1374,7 +1379,7 @@ test "a call is reported if its script or its base class is chosen as the script
     "try: from win import Base\nexcept: from mac import Base\nclass Deck(Base): pass\nit = Deck()",
   )
   win = "def cut(): pass\nclass Base:\n  def cut(self): pass"
-  expect on_either(imports, "it.cut()", win, win.replace("pass", "emit('mic')")).warned()
+  expect warned(on_either(imports, "it.cut()", win, win.replace("pass", "emit('mic')")))
     == ["1: can't tell which function is called here"]
 }
 
@@ -1386,20 +1391,20 @@ test "a bus or a decorator from either of two libraries is read as usual" {
     "@timed",
     "def press(): bus.emit('mic')",
   ])
-  expect found.listeners() == ["go press"] and found.events() == ["mic"] and found.warned() == []
+  expect listeners(found) == ["go press"] and events(found) == ["mic"] and warned(found) == []
 }
 
 test "a package is taken before a script of its name" {
-  expect read_files([
+  expect events(read_files([
     ("deck.py", "from helpers import MIC\nemit(MIC)"),
     ("helpers.py", "MIC = 'old'"),
     ("helpers/__init__.py", "MIC = 'mic'"),
-  ]).events() == ["mic"]
+  ])) == ["mic"]
 }
 
 test "a package is found by its name from inside its folder" {
   deck = each("from show import MIC\nemit(MIC)", "import show\nemit(show.MIC)")
-  expect read_files([("deck.py", deck), ("__init__.py", "MIC = 'mic'")]).events() == ["mic"]
+  expect events(read_files([("deck.py", deck), ("__init__.py", "MIC = 'mic'")])) == ["mic"]
 }
 
 // Returns the events of a deck.py that announces the MIC of one of these scripts, or its warnings.
@@ -1407,7 +1412,7 @@ fn mic_from(imports: Str, names: [Str], deck: Str = "deck.py") -> List<Text> {
   var scripts: List<(Text, Text)> = [(deck, "{imports}\nemit(MIC)")]
   for name in names { scripts.push((name, "MIC = '{name}'")) }
   found = read_files(scripts.map(each => (each.0[..], each.1[..])))
-  found.events() + found.warned()
+  events(found) + warned(found)
 }
 
 const unknown_mic = "2: can't tell which event is announced here"
@@ -1443,7 +1448,7 @@ test "a relative import is found however the command line spells its folder" {
 }
 
 test "plugins that a loop makes from a list that they're registered in are reported" {
-  expect read_lines([
+  expect warned(read_lines([
     "class Plugin:",
     "  def __init__(self): on('go', lambda: emit('mic'))",
     "def register(cls): PLUGINS.append(cls); return cls",
@@ -1452,7 +1457,7 @@ test "plugins that a loop makes from a list that they're registered in are repor
     "@register",
     "class Right(Plugin): pass",
     "for cls in PLUGINS: cls()",
-  ]).warned() == ["2: a loop subscribes this on each round, but it's counted once"]
+  ])) == ["2: a loop subscribes this on each round, but it's counted once"]
 }
 
 // A plugin of a class that can't be told, whose `wants` may be either of these.
@@ -1490,7 +1495,7 @@ test "a subclass's method that does nothing is no guard on its base's loop" {
 }
 
 fn timer_warnings(use: Str) -> List<Text> {
-  read_lines(["on('a', lambda e: {use})", "from rig import bus, obs", "bus.emit('b')"]).warned()
+  warned(read_lines(["on('a', lambda e: {use})", "from rig import bus, obs", "bus.emit('b')"]))
 }
 
 test "each kind of timer and thread reports a function that can't be told" {
@@ -1534,21 +1539,21 @@ test "a script that has been imported is one of its package's names" {
     ("import video.names\nemit(video.names.MIC)", ""),
   )
   scripts = [("deck.py", deck), ("video/__init__.py", package), ("video/names.py", "MIC = 'mic'")]
-  expect read_files(scripts).events() == ["mic"]
+  expect events(read_files(scripts)) == ["mic"]
 }
 
 test "a script may have replaced a name that its package sets" {
-  expect read_files([
+  expect warned(read_files([
     ("deck.py", "import video.actions\non('go', lambda: video.actions.run())"),
     ("video/__init__.py", "actions = None"),
     ("video/actions.py", "def run(): emit('mic')"),
-  ]).warned() == ["2: can't tell which function is called here"]
+  ])) == ["2: can't tell which function is called here"]
 }
 
 test "from inside a package, a script with its name doesn't hide it" {
-  expect read_files([
+  expect events(read_files([
     ("deck.py", "from show import names\nemit(names.MIC)"),
     ("names.py", "MIC = 'mic'"),
     ("show.py", "print('We are live')"),
-  ]).events() == ["mic"]
+  ])) == ["mic"]
 }
