@@ -20,15 +20,15 @@ fn with_files(files: [(Str, Str)], scene: fn()) {
   scenarios.run(main, autostart: false, files: files.map(x => (x.0, x.1.bytes)), scene)
 }
 
-fn with_tool(scene: fn()) {
+pub fn with_tool(scene: fn()) {
   with_files([("show/a.py", show), ("show/.venv/bad.py", "("), ("show/notes/todo.txt", "(")], scene)
 }
 
-fn expect_report(arguments: Str, files: [(Str, Str)], stdout: Str) {
+pub fn expect_report(arguments: Str, files: [(Str, Str)], stdout: Str) {
   with_files(files, () => { expect run_command(arguments) == CommandResult { stdout } })
 }
 
-fn refusal(message: Str) -> CommandResult {
+pub fn refusal(message: Str) -> CommandResult {
   CommandResult { exit_code: 2, stderr: "cascade: {message}\n" }
 }
 
@@ -339,49 +339,6 @@ test "the only wrapper of a library's method isn't reported" with scenarios {
   expect_report("button audio.py", [("audio.py", script)], stdout)
 }
 
-test "a loop through tests of lowered and stripped text has no guard" with scenarios {
-  script = """
-    from lib import bus
-    @bus.on("chat")
-    def brb(e):
-        if e["text"].strip().lower() == "!brb":
-            bus.emit("scene", name="Break")
-    @bus.on("chat")
-    def live(e):
-        text = e["text"].lower()
-        if text.startswith("!live"):
-            bus.emit("scene", name="Live")
-    @bus.on("scene")
-    def echo(e):
-        if e["name"].upper() == "BREAK":
-            bus.emit("chat", text="!Brb")
-    """
-
-  stdout = """
-    chat \{text=" !BRB", …}
-    └─ brb()  chat.py:3
-       └─ scene \{name="Break"}  [*1]
-          └─ echo()  chat.py:12
-             └─ chat \{text="!Brb"}
-                └─ brb()  chat.py:3
-                   └─ scene \{name="Break"}  [loop 1 back to *1, cut here: NO GUARD]
-
-    Most runs of each handler:
-      unbounded  brb()   chat.py:3   can fire more than once
-      unbounded  echo()  chat.py:12  can fire more than once
-
-    Loops:
-      loop 1: NO GUARD
-        scene → echo() → chat  chat.py:14
-        chat → brb() → scene  chat.py:5
-
-    Unheard events: none
-
-    """
-
-  expect_report("chat chat.py --with 'text= !BRB'", [("chat.py", script)], stdout)
-}
-
 test "a field is announced as its text methods leave it" with scenarios {
   script = """
     from lib import bus
@@ -415,36 +372,6 @@ test "a field is announced as its text methods leave it" with scenarios {
     """
 
   expect_report("chat chat.py --with 'text= BRB ' --with user=7", [("chat.py", script)], stdout)
-}
-
-test "a text method doesn't make an unchanged field a guard" with scenarios {
-  script = """
-    from lib import bus
-    @bus.on("scene")
-    def sync(e):
-        if e["name"].lower() == "brb":
-            bus.emit("scene", name=e["name"])
-    """
-
-  stdout = """
-    scene
-    └─ sync()  sync.py:3
-       └─ scene \{name=?}  [if e['name'].lower() == 'brb'; *1]
-          └─ sync()  sync.py:3
-             └─ scene \{name=?}  [if e['name'].lower() == 'brb'; loop 1 back to *1, cut here: NO GUARD once it starts]
-
-    Most runs of each handler:
-      unbounded  sync()  sync.py:3  can fire more than once
-
-    Loops:
-      loop 1: NO GUARD once it starts
-        scene → sync() → scene  sync.py:5  [if e['name'].lower() == 'brb']
-
-    Unheard events: none
-
-    """
-
-  expect_report("scene sync.py", [("sync.py", script)], stdout)
 }
 
 test "each pattern that fits is a run, and a bare * keeps nothing off the unheard events"
@@ -488,42 +415,6 @@ test "each pattern that fits is a run, and a bare * keeps nothing off the unhear
     """
 
   expect_report("deck.press deck.py", [("deck.py", script)], stdout)
-}
-
-test "a loop through patterns shows real names" with scenarios {
-  script = """
-    from rig import bus
-    @bus.on("scene.*")
-    def sync(e):
-        bus.emit("screen.left.show")
-    @bus.on("screen.*")
-    def shown(e):
-        bus.emit("scene.synced")
-    """
-
-  stdout = """
-    scene.brb
-    └─ sync()  deck.py:3
-       └─ screen.left.show  [*1]
-          └─ shown()  deck.py:6
-             └─ scene.synced
-                └─ sync()  deck.py:3
-                   └─ screen.left.show  [loop 1 back to *1, cut here: NO GUARD]
-
-    Most runs of each handler:
-      unbounded  sync()   deck.py:3  can fire more than once
-      unbounded  shown()  deck.py:6  can fire more than once
-
-    Loops:
-      loop 1: NO GUARD
-        screen.left.show → shown() → scene.synced  deck.py:7
-        scene.synced → sync() → screen.left.show  deck.py:4
-
-    Unheard events: none
-
-    """
-
-  expect_report("scene.brb deck.py", [("deck.py", script)], stdout)
 }
 
 test "a bare * neither accepts a starting event nor hides one that's ruled out" with scenarios {
@@ -1443,261 +1334,6 @@ test "a worked-out field shares a place with an equal constant" with scenarios {
   expect_report("deck.next deck.py --with page=1", [("deck.py", script)], stdout)
 }
 
-test "a countdown is followed to its end" with scenarios {
-  script = """
-    from rig import bus, obs
-    @bus.on("deck.start")
-    def start(e):
-        bus.emit("count.down", left=2)
-    @bus.on("count.down")
-    def tick(e):
-        if e["left"] > 0:
-            bus.emit("count.down", left=e["left"] - 1)
-        else:
-            bus.emit("stream.live")
-    @bus.on("stream.live")
-    def go_live(e):
-        obs.start()
-    """
-
-  stdout = """
-    deck.start
-    └─ start()  deck.py:3
-       └─ count.down \{left=2}
-          └─ tick()  deck.py:6
-             └─ count.down \{left=1}
-                └─ tick()  deck.py:6
-                   └─ count.down \{left=0}
-                      └─ tick()  deck.py:6
-                         └─ stream.live
-                            └─ go_live()  deck.py:12
-
-    Most runs of each handler:
-      3  tick()     deck.py:6   can fire more than once
-      1  start()    deck.py:3
-      1  go_live()  deck.py:12
-
-    Loops: none
-
-    Unheard events: none
-
-    """
-
-  expect_report("deck.start deck.py", [("deck.py", script)], stdout)
-}
-
-test "a name that could come from either of two scripts isn't guessed" with scenarios {
-  deck = """
-    from rig import bus, obs
-    import sys
-    if sys.platform == "win32":
-        from win import switch, SCENE
-    else:
-        from mac import switch, SCENE
-    @bus.on("deck.press")
-    def press(e):
-        switch()
-        bus.emit("scene", name=SCENE)
-    @bus.on("scene")
-    def on_air(e):
-        if e["name"] == "live":
-            obs.go()
-    """
-
-  win = """
-    from rig import bus, obs
-    SCENE = "brb"
-    def switch():
-        obs.cut()
-    """
-
-  mac = """
-    from rig import bus, obs
-    SCENE = "live"
-    def switch():
-        bus.emit("deck.press", key=2)
-    """
-
-  stdout = """
-    deck.press \{key=2, …}
-    └─ press()  deck.py:8
-       └─ scene \{name=?}
-          └─ on_air()  deck.py:12
-
-    Most runs of each handler:
-      1  press()   deck.py:8
-      1  on_air()  deck.py:12
-
-    Loops: none
-
-    Unheard events: none
-
-    The report may be incomplete:
-      deck.py:9: can't tell which function is called here
-
-    """
-
-  files = [("deck.py", deck), ("win.py", win), ("mac.py", mac)]
-  expect_report("--with key=2 deck.press .", files, stdout)
-}
-
-test "an import takes the script in the folder that it names" with scenarios {
-  deck = """
-    from rig import bus, obs
-    from video import actions
-    SCENE = "brb"
-    from local_settings import *
-    @bus.on("deck.press")
-    def press(e):
-        actions.run()
-        bus.emit("scene", name=SCENE)
-    @bus.on("scene")
-    def on_air(e):
-        if e["name"] == "live":
-            bus.emit("mic.mute")
-    @bus.on("mic.mute")
-    def mute(e):
-        obs.mute()
-    """
-
-  local_settings = """
-    SCENE = "live"
-    """
-
-  audio_actions = """
-    from rig import bus, obs
-    def run():
-        obs.fade()
-    """
-
-  video_actions = """
-    from rig import bus, obs
-    def run():
-        bus.emit("mic.mute")
-    """
-
-  stdout = """
-    deck.press \{key=2, …}
-    └─ press()  deck.py:6
-       ├─ mic.mute  [*1]
-       │  └─ mute()  deck.py:14
-       └─ scene \{name="live"}
-          └─ on_air()  deck.py:10
-             └─ mic.mute  [same as *1]
-
-    Most runs of each handler:
-      2  mute()    deck.py:14  can fire more than once
-      1  press()   deck.py:6
-      1  on_air()  deck.py:10
-
-    Loops: none
-
-    Unheard events: none
-
-    """
-
-  files = [
-    ("deck.py", deck),
-    ("local_settings.py", local_settings),
-    ("audio/actions.py", audio_actions),
-    ("video/actions.py", video_actions),
-  ]
-  expect_report("--with key=2 deck.press .", files, stdout)
-}
-
-test "a relative import starts as many folders up as it has dots" with scenarios {
-  cam_main = """
-    from rig import bus, obs
-    from ..helpers import cut
-    @bus.on("deck.press")
-    def press(e):
-        cut()
-    @bus.on("mic.mute")
-    def mute(e):
-        obs.mute()
-    """
-
-  helpers = """
-    from rig import bus, obs
-    def cut():
-        bus.emit("mic.mute")
-    """
-
-  cam_helpers = """
-    from rig import bus, obs
-    def cut():
-        obs.cut()
-    """
-
-  stdout = """
-    deck.press \{key=2, …}
-    └─ press()  show/cam/main.py:4
-       └─ mic.mute
-          └─ mute()  show/cam/main.py:7
-
-    Most runs of each handler:
-      1  press()  show/cam/main.py:4
-      1  mute()   show/cam/main.py:7
-
-    Loops: none
-
-    Unheard events: none
-
-    """
-
-  files = [
-    ("show/cam/main.py", cam_main),
-    ("show/helpers.py", helpers),
-    ("show/cam/helpers.py", cam_helpers),
-  ]
-  expect_report("--with key=2 deck.press .", files, stdout)
-}
-
-test "a script that's named like one of the bus's calls doesn't hide them" with scenarios {
-  deck = """
-    from rig import bus, obs
-    @bus.on("deck.press")
-    def press(e):
-        bus.announce("scene")
-    def show(e):
-        bus.announce("deck.press", key=2)
-    bus.subscribe("scene", show)
-    """
-
-  announce = """
-    print("We are live")
-    """
-
-  tools_subscribe = """
-    print("Please subscribe")
-    """
-
-  stdout = """
-    deck.press
-    └─ press()  deck.py:3
-       └─ scene  [*1]
-          └─ show()  deck.py:5
-             └─ deck.press \{key=2}
-                └─ press()  deck.py:3
-                   └─ scene  [loop 1 back to *1, cut here: NO GUARD]
-
-    Most runs of each handler:
-      unbounded  press()  deck.py:3  can fire more than once
-      unbounded  show()   deck.py:5  can fire more than once
-
-    Loops:
-      loop 1: NO GUARD
-        scene → show() → deck.press  deck.py:6
-        deck.press → press() → scene  deck.py:4
-
-    Unheard events: none
-
-    """
-
-  files = [("deck.py", deck), ("announce.py", announce), ("tools/subscribe.py", tools_subscribe)]
-  expect_report("deck.press .", files, stdout)
-}
-
 test "plugins that a loop makes may be of any subclass, and are reported" with scenarios {
   deck = """
     from rig import bus, obs
@@ -1788,66 +1424,4 @@ test "a function that's chosen for a timer or a thread is reported" with scenari
 
   files = [("deck.py", deck)]
   expect_report("--with key=2 deck.press .", files, stdout)
-}
-
-test "a counter that never stops has no guard as far as it's followed" with scenarios {
-  deck = """
-    from rig import bus, obs
-    @bus.on("tick")
-    def tick(e):
-        if e["n"] > 0:
-            bus.emit("tick", n=e["n"] + 1)
-    """
-
-  stdout = """
-    tick \{n=1, …}
-    └─ tick()  deck.py:3
-       └─ tick \{n=?}  [*1]
-          └─ tick()  deck.py:3
-             └─ tick \{n=?}  [if e['n'] > 0; loop 1 back to *1, cut here: NO GUARD as far as followed]
-
-    Most runs of each handler:
-      unbounded  tick()  deck.py:3  can fire more than once
-
-    Loops:
-      loop 1: NO GUARD as far as followed
-        tick → tick() → tick  deck.py:5  [if e['n'] > 0]
-
-    Unheard events: none
-
-    """
-
-  files = [("deck.py", deck)]
-  expect_report("--with n=1 tick deck.py", files, stdout)
-}
-
-test "any other guard beside a counter leaves its loop guarded" with scenarios {
-  deck = """
-    from rig import bus, obs
-    @bus.on("tick")
-    def tick(e):
-        if e["n"] > 0 and obs.live():
-            bus.emit("tick", n=e["n"] + 1)
-    """
-
-  stdout = """
-    tick \{n=1, …}
-    └─ tick()  deck.py:3
-       └─ tick \{n=?}  [if e['n'] > 0 and obs.live(); *1]
-          └─ tick()  deck.py:3
-             └─ tick \{n=?}  [if e['n'] > 0 and obs.live(); loop 1 back to *1, cut here: guarded]
-
-    Most runs of each handler:
-      unbounded  tick()  deck.py:3  can fire more than once
-
-    Loops:
-      loop 1: guarded
-        tick → tick() → tick  deck.py:5  [if e['n'] > 0 and obs.live()]
-
-    Unheard events: none
-
-    """
-
-  files = [("deck.py", deck)]
-  expect_report("--with n=1 tick deck.py", files, stdout)
 }

@@ -6,20 +6,163 @@ import ./loops { Verdict }
 import ./notes { circumstances }
 import ./tree
 
-fn read_files(files: [(Str, Str)]) -> Scripts {
+const tables = """
+  def hush(): emit('quiet')
+  NAMES = \{3: 'three', 'brb': 'away', 2: 'one', 2.0: 'two', None: 'none'}
+  PAIRS = \{3: ('scene', 'brb'), 4: ('mic', 'desk')}
+  ACTIONS = \{3: hush, 4: lambda: emit('loud'), 5: (lambda a, b: a < b and emit('xy'), 'x', 'y')}
+  """
+
+// S's keys are all in L, and ONE's in S.
+const checked_tables = """
+  S = \{1: 'a', 2: 'b'}
+  L = \{3: 'c', 1: 'a', 2: 'b'}
+  ONE = \{1: 'a'}
+  """
+
+pub fn read_files(files: [(Str, Str)]) -> Scripts {
   Reader.read(files.map(((name, code)) => Source { name, code: code.bytes }), Verbs {})
 }
 
-fn read_lines(lines: [Str]) -> Scripts { read_files([("show.py", lines.join("\n"))]) }
+pub fn read_lines(lines: [Str]) -> Scripts { read_files([("show.py", lines.join("\n"))]) }
 
-fn listeners(found: Scripts) -> List<Text> {
+pub fn listeners(found: Scripts) -> List<Text> {
   found.subscriptions.map(each => "{each.event} {each.handler.name}")
 }
 
-fn events(found: Scripts) -> List<Text> { found.announced.map(mention => copy mention.event) }
+pub fn events(found: Scripts) -> List<Text> { found.announced.map(mention => copy mention.event) }
 
-fn warned(found: Scripts) -> List<Text> {
+pub fn warned(found: Scripts) -> List<Text> {
   found.warnings.map(each => "{each.place.line}: {each.message}")
+}
+
+pub fn cascade_of(lines: [Str]) -> Cascade {
+  cascades.expand(read_lines(lines).subscriptions, "go", Contents {})
+}
+
+// Announces `sent` to a handler with these parameters, and returns what that passes on.
+fn passed_on(sent: Str, parameters: Str, passed: Str) -> Text {
+  cascade = cascade_of([
+    "on('go', lambda: emit('in', {sent}))",
+    "on('in', lambda {parameters}: emit('out', {passed}))",
+  ])
+  "{cascade.nodes[2].contents}"
+}
+
+// Returns the most runs of `target`, after `handle(e)` has been given a scene with this body.
+pub fn runs_of(target: Str, body: Str, others: Str = "") -> Text {
+  cascade = cascade_of([
+    `on("go", lambda: emit("scene", name="brb", volume=3, muted=True))`,
+    `@on("mic")`,
+    `def mute(e): pass`,
+    others,
+    `@on("scene")`,
+    `def handle(e):`,
+    body.lines().map(line => "  {line}").join("\n"),
+  ])
+
+  for handler, count in counts.most_runs(cascade) {
+    if handler.name == target {
+      return if count is :finite(most) { "{most}" } else { "unbounded" }
+    }
+  }
+
+  "0"
+}
+
+pub fn mutes(body: Str, others: Str = "") -> Text { runs_of("mute", body, others) }
+
+// Says whether the condition holds, fails or may do either.
+fn outcome(condition: Str) -> Str {
+  constants = "BRB = 'brb'\nBREAKS = [BRB, 'ad']\nSEEN = ['x']\nSEEN.append(y)\nENABLED = False"
+  then = mutes("if {condition}: emit('mic')", constants)
+  otherwise = mutes("if {condition}: return\nemit('mic')", constants)
+  expect then == "1" or otherwise == "1"
+  if then == "0" { "fails" } else if otherwise == "0" { "holds" } else { "either" }
+}
+
+// Returns the verdict on the loop that a handler of "go" makes with this body.
+pub fn verdict(body: Str, above: Str = "@on('go')") -> Verdict? {
+  cascade = cascade_of([above, "def handle(e):", body.lines().map(line => "  {line}").join("\n")])
+  loops.find(cascade).first()?.verdict
+}
+
+fn wrapper(body: Str) -> Text {
+  "def wrap(f):\n  def wrapper(*a, **k):\n    {body}\n  return wrapper"
+}
+
+// Returns what `handle(e)` announces with this body, and a ? if it reaches a name that isn't known.
+fn names_from(body: Str, others: Str = "") -> Text {
+  found = read_lines([
+    `on("go", lambda: emit("in", scene="Brb ", key=3, level=0.5, on=True, free=pick()))`,
+    others,
+    `@on("in")`,
+    `def handle(e):`,
+    body.lines().map(line => "  {line}").join("\n"),
+  ])
+
+  expect warned(found) == []
+  cascade = cascades.expand(found.subscriptions, "go", Contents {})
+  names = cascade.nodes[2..].map(node => copy node.event)
+  (names + cascade.unnamed_places().map(_ => "?")).join(",")
+}
+
+// Returns what a handler announces with this body when nothing is known, with the notes on each.
+fn noted(body: Str, above: Str = "@on('go')") -> List<Text> {
+  found = read_lines([
+    "T = \{2: 'b', 1: 'a'}",
+    "U = \{1: ('x', True), 2: ('y', False), 3: ('x', True)}",
+    above,
+    "def handle(e):",
+    body.lines().map(line => "  {line}").join("\n"),
+  ])
+
+  expect warned(found) == []
+  cascade = cascades.expand(found.subscriptions, "go", Contents {})
+  expect cascade.unnamed_places().is_empty()
+  run = cascade.nodes[0].runs[0]
+  cascade.links(run).map(link => {
+    notes = circumstances(cascade, run, link)
+    ([tree.describe(cascade.nodes[link.target])] + notes).join(" ")
+  })
+}
+
+// Returns the verdict on a loop that goes round, with a new key, if this body lets it.
+fn verdict_after(body: Str) -> Verdict? {
+  lines = body.lines().map(line => "  {line}").join("\n")
+  verdict("play(e)\nemit('go', k=pick())", "{checked_tables}\ndef play(e):\n{lines}\n@on('go')")
+}
+
+// Returns the contents of "out", after a handler with this body has been given some fields.
+fn worked_out(body: Str, others: Str = "") -> Text {
+  found = read_lines([
+    "class Scene(Enum): BRB = 1",
+    `on("go", lambda: emit("in", key=2, side=" Left", on=True, scene=Scene.BRB))`,
+    others,
+    `@on("in")`,
+    `def handle(e):`,
+    body.lines().map(line => "  {line}").join("\n"),
+  ])
+
+  expect warned(found) == []
+  cascade = cascades.expand(found.subscriptions, "go", Contents {})
+  cascade.nodes.filter(node => node.event == "out").map(node => "{node.contents}").join(" ")
+}
+
+// A plugin of a class that can't be told, whose `wants` may be either of these.
+fn plugin(base: Str, replaced: Str) -> Text {
+  """
+    class Plugin:
+      def handle(self, e):
+        if self.wants(e): emit('mic')
+      def wants(self, e): {base}
+    class Left(Plugin):
+      def wants(self, e): {replaced}
+    """
+}
+
+fn timer_warnings(use: Str) -> List<Text> {
+  warned(read_lines(["on('a', lambda e: {use})", "from rig import bus, obs", "bus.emit('b')"]))
 }
 
 test "subscriptions are found as decorators and as calls" {
@@ -39,17 +182,6 @@ test "subscriptions are found as decorators and as calls" {
       "b mute", "c mute", "a mute", "d mute", "e mute", "f mute", "g <lambda>", "h mute",
       "i Screen.draw",
     ]
-}
-
-test "names are followed through constants and imports" {
-  found = read_files([
-    ("show/events.py", "MIC = 'mic'\nclass Scene:\n  SET = 'scene' + '.set'\ndef log(e): pass"),
-    ("other/events.py", "MIC = 'wrong'"),
-    ("show/a.py", "import events as ev\nfrom bus import emit as say\nsay(f'\{ev.MIC}.muted')"),
-    ("show/b.py", "from .events import *\nbus.emit(Scene.SET)\nbus.on(MIC, log)"),
-  ])
-  expect events(found) == ["mic.muted", "scene.set"] and listeners(found) == ["mic log"]
-  expect warned(found) == []
 }
 
 test "what can't be read is reported" {
@@ -88,19 +220,6 @@ test "a script that Python can't parse is refused" {
   expect read_lines(["a" + "+a".repeat(each(5000, 100_000))]) fails Unparsable { .. }
 }
 
-fn cascade_of(lines: [Str]) -> Cascade {
-  cascades.expand(read_lines(lines).subscriptions, "go", Contents {})
-}
-
-// Announces `sent` to a handler with these parameters, and returns what that passes on.
-fn passed_on(sent: Str, parameters: Str, passed: Str) -> Text {
-  cascade = cascade_of([
-    "on('go', lambda: emit('in', {sent}))",
-    "on('in', lambda {parameters}: emit('out', {passed}))",
-  ])
-  "{cascade.nodes[2].contents}"
-}
-
 test "contents are followed as a dictionary" {
   sent = each(`{"a": 1}`, `a=1`, `dict(a=1)`, `**{"a": 1}`)
   expect passed_on(sent, "e", each("e", "**e", "e.copy()", "dict(e)")) == `{a=1}`
@@ -122,38 +241,6 @@ test "what might be anything isn't taken as known" {
   expect passed_on("a=1", "e", `x=e["a"] * 2, y=9007199254740993, z="\ud800"`) == `{x=?, y=?, z=?}`
   expect passed_on(each("load()", "data=load()", `e={"a": 1}`), "e", `x=e.get("a")`) == `{x=?}`
   expect passed_on("a=1", "e=None", "x=e") == `{x=?}`
-}
-
-// Returns the most runs of `target`, after `handle(e)` has been given a scene with this body.
-fn runs_of(target: Str, body: Str, others: Str = "") -> Text {
-  cascade = cascade_of([
-    `on("go", lambda: emit("scene", name="brb", volume=3, muted=True))`,
-    `@on("mic")`,
-    `def mute(e): pass`,
-    others,
-    `@on("scene")`,
-    `def handle(e):`,
-    body.lines().map(line => "  {line}").join("\n"),
-  ])
-
-  for handler, count in counts.most_runs(cascade) {
-    if handler.name == target {
-      return if count is :finite(most) { "{most}" } else { "unbounded" }
-    }
-  }
-
-  "0"
-}
-
-fn mutes(body: Str, others: Str = "") -> Text { runs_of("mute", body, others) }
-
-// Says whether the condition holds, fails or may do either.
-fn outcome(condition: Str) -> Str {
-  constants = "BRB = 'brb'\nBREAKS = [BRB, 'ad']\nSEEN = ['x']\nSEEN.append(y)\nENABLED = False"
-  then = mutes("if {condition}: emit('mic')", constants)
-  otherwise = mutes("if {condition}: return\nemit('mic')", constants)
-  expect then == "1" or otherwise == "1"
-  if then == "0" { "fails" } else if otherwise == "0" { "holds" } else { "either" }
 }
 
 test "simple conditions are settled" {
@@ -285,41 +372,6 @@ test "a match takes its first case that fits" {
   expect mutes("match e:\n  case \{'name': 'brb'} if not e['muted']: emit('mic')") == "0"
 }
 
-// Returns the verdict on the loop that a handler of "go" makes with this body.
-fn verdict(body: Str, above: Str = "@on('go')") -> Verdict? {
-  cascade = cascade_of([above, "def handle(e):", body.lines().map(line => "  {line}").join("\n")])
-  loops.find(cascade).first()?.verdict
-}
-
-test "a for isn't a guard, but a condition inside it may be" {
-  expect verdict("for screen in screens: emit('go')") == :endless_once_started
-  expect verdict("for screen in screens:\n  if screen.busy: return\nemit('go')") == :guarded
-}
-
-test "a field that one way round changes doesn't guard another way" {
-  unseen = "if not e.get('seen'): emit('go', e)"
-  other = each("load()", "dict(e, seen=now())")
-  expect verdict(unseen, "on('go', lambda e: busy() and emit('go', {other}))\n@on('go')")
-    == :endless_once_started
-}
-
-test "a field isn't a guard if it's kept while the others change" {
-  expect verdict("if e['on']: emit('go', dict(load(), on=e['on']))") == :endless_once_started
-  expect verdict("if e['on']: emit('go', dict(load(), off=e['on']))") == :guarded
-}
-
-test "a guard is no use if a field can get round it" {
-  expect verdict("if e['force'] or busy(): emit('go', e)") == :endless_once_started
-  expect verdict("if e['force'] and busy(): emit('go', e)") == :guarded
-}
-
-test "a counter guards a loop, unless the loop sets it back" {
-  count = "if e['n'] < 3: emit('x', dict(e, n=e['n'] + 1))"
-  expect verdict(count, "on('x', lambda e: emit('go', e))\n@on('go')") == :guarded
-  expect verdict(count, "on('x', lambda e: emit('go', dict(e, n=e['first'])))\n@on('go')")
-    == :endless_once_started
-}
-
 test "announcements are followed into helpers, with their arguments" {
   say = "def say(name, loud=False, **rest):\n  if not loud: emit(name, **rest)"
   expect mutes("say('mic')\nsay(name='mic')\nsay('mic', e['muted'])", say) == "2"
@@ -398,10 +450,6 @@ test "a decorator may guard a loop, or announce events itself" {
     == ["6: the events that this decorator announces aren't followed"]
 }
 
-fn wrapper(body: Str) -> Text {
-  "def wrap(f):\n  def wrapper(*a, **k):\n    {body}\n  return wrapper"
-}
-
 test "a decorator only guards what it wraps and can skip" {
   calm = wrapper("if not busy: f(*a, **k)")
   expect verdict("emit('go')", "{calm}\n@wrap\n@on('go')") == :endless
@@ -474,12 +522,6 @@ test "values that go to *args aren't passed on with the keywords" {
   expect passed_on("1, a=2", "*args, **rest", "**rest") == `{#1=?, a=2}`
 }
 
-test "a mark that's left in the contents ends or guards a loop" {
-  expect verdict("if e.get('seen'): return\ne['seen'] = True\nemit('go', e)") is none
-  expect verdict("if 'a' in e['seen']: return\ne['seen'].add('a')\nemit('go', e)") == :guarded
-  expect verdict("if e.get('seen'): return\nemit('go', e)") == :endless_once_started
-}
-
 test "a tangle of methods that never reach the bus isn't explored" {
   var tangle = ""
   for n in 0..40 {
@@ -487,10 +529,6 @@ test "a tangle of methods that never reach the bus isn't explored" {
   }
 
   expect mutes("x.m0('')\nemit('mic')", tangle) == "1"
-}
-
-test "an event that returns without the field that set it off isn't a loop" {
-  expect verdict("if {each("e.get('again')", "'again' in e")}: emit('go')") is none
 }
 
 test "an Enum's members can be events and contents" {
@@ -767,11 +805,6 @@ test "a field's own lower() is followed, since it may be one of the scripts' obj
   expect mutes("emit('x', it=Fader())", fader) == "1"
 }
 
-test "a text beyond ASCII that a loop never changes isn't a guard" {
-  field = each("e['text']", "e.get('other', 'É')")
-  expect verdict("if {field}.lower() == 'é': emit('go', text='É')") == :endless_once_started
-}
-
 test "making an object of a known class isn't a doubtful call of __init__" {
   classes = "class Part: pass\nclass Screen:\n  def __init__(self): Part(); parts[0](); emit('a')"
   expect warned(read_lines([classes, "Screen(), Screen()"])) == []
@@ -792,22 +825,6 @@ test "a pattern's filter, once and changes in place work as a name's do" {
 test "a pattern's handler doesn't confuse a dictionary with the parameters beside it" {
   loud = "@on('x.*')\ndef f(e, quiet=False):\n  if not quiet: emit('mic')"
   expect mutes("emit('x.a', \{'quiet': True})", loud) == "1"
-}
-
-// Returns what `handle(e)` announces with this body, and a ? if it reaches a name that isn't known.
-fn names_from(body: Str, others: Str = "") -> Text {
-  found = read_lines([
-    `on("go", lambda: emit("in", scene="Brb ", key=3, level=0.5, on=True, free=pick()))`,
-    others,
-    `@on("in")`,
-    `def handle(e):`,
-    body.lines().map(line => "  {line}").join("\n"),
-  ])
-
-  expect warned(found) == []
-  cascade = cascades.expand(found.subscriptions, "go", Contents {})
-  names = cascade.nodes[2..].map(node => copy node.event)
-  (names + cascade.unnamed_places().map(_ => "?")).join(",")
 }
 
 test "a name is built from fields and constants" {
@@ -901,13 +918,6 @@ test "each side of a conditional name is announced or reported, but neither fill
   expect passed_on("a=1", "e", "b='x' if e['a'] else 'y'") == `{b=?}`
 }
 
-const tables = """
-  def hush(): emit('quiet')
-  NAMES = \{3: 'three', 'brb': 'away', 2: 'one', 2.0: 'two', None: 'none'}
-  PAIRS = \{3: ('scene', 'brb'), 4: ('mic', 'desk')}
-  ACTIONS = \{3: hush, 4: lambda: emit('loud'), 5: (lambda a, b: a < b and emit('xy'), 'x', 'y')}
-  """
-
 test "a constant key picks its row" {
   expect names_from("emit(NAMES[3]); emit(NAMES.get('BRB'.lower())); emit(NAMES[2])", tables)
     == "three,away,two"
@@ -982,26 +992,6 @@ test "code that a row rules out still has its own events and subscriptions liste
   expect events(found) == ["own"] and listeners(found) == ["a <lambda>"]
 }
 
-// Returns what a handler announces with this body when nothing is known, with the notes on each.
-fn noted(body: Str, above: Str = "@on('go')") -> List<Text> {
-  found = read_lines([
-    "T = \{2: 'b', 1: 'a'}",
-    "U = \{1: ('x', True), 2: ('y', False), 3: ('x', True)}",
-    above,
-    "def handle(e):",
-    body.lines().map(line => "  {line}").join("\n"),
-  ])
-
-  expect warned(found) == []
-  cascade = cascades.expand(found.subscriptions, "go", Contents {})
-  expect cascade.unnamed_places().is_empty()
-  run = cascade.nodes[0].runs[0]
-  cascade.links(run).map(link => {
-    notes = circumstances(cascade, run, link)
-    ([tree.describe(cascade.nodes[link.target])] + notes).join(" ")
-  })
-}
-
 test "each row has one note, in the lookup's words, and a default comes last" {
   body = each("emit(T.get(k, 'c'))", "name = T.get(k)\nif name is None: name = 'c'\nemit(name)")
   expect noted("k = e.key.lower()\n{body}") == ["b if k == 2", "a if k == 1", "c if k not in T"]
@@ -1064,19 +1054,6 @@ test "a missing key in a callback or a task doesn't end the handler" {
 test "a name isn't reported in code that no row gets to" {
   expect noted("log()\nif T[e.k] != 'z': return\nname = T.get(e.j)\nif on: name = 'c'\nemit(name)")
     == []
-}
-
-// S's keys are all in L, and ONE's in S.
-const checked_tables = """
-  S = \{1: 'a', 2: 'b'}
-  L = \{3: 'c', 1: 'a', 2: 'b'}
-  ONE = \{1: 'a'}
-  """
-
-// Returns the verdict on a loop that goes round, with a new key, if this body lets it.
-fn verdict_after(body: Str) -> Verdict? {
-  lines = body.lines().map(line => "  {line}").join("\n")
-  verdict("play(e)\nemit('go', k=pick())", "{checked_tables}\ndef play(e):\n{lines}\n@on('go')")
 }
 
 test "a checked lookup is no guard, whichever table its statement reads first" {
@@ -1187,22 +1164,6 @@ test "a helper that's given two tables reads each of them" {
   expect mutes("if has(A, e.volume): return\nif has(B, e.volume): emit('mic')", others) == "1"
 }
 
-// Returns the contents of "out", after a handler with this body has been given some fields.
-fn worked_out(body: Str, others: Str = "") -> Text {
-  found = read_lines([
-    "class Scene(Enum): BRB = 1",
-    `on("go", lambda: emit("in", key=2, side=" Left", on=True, scene=Scene.BRB))`,
-    others,
-    `@on("in")`,
-    `def handle(e):`,
-    body.lines().map(line => "  {line}").join("\n"),
-  ])
-
-  expect warned(found) == []
-  cascade = cascades.expand(found.subscriptions, "go", Contents {})
-  cascade.nodes.filter(node => node.event == "out").map(node => "{node.contents}").join(" ")
-}
-
 test "a sum is worked out however it gets to its field" {
   body = each(
     `emit("out", n=e["key"] + 1)`,
@@ -1303,150 +1264,6 @@ test "events that differ in what a field could be worked out from don't share a 
   ]).nodes.size == 2
 }
 
-test "a loop whose counter never stops is still cut and labeled" {
-  start = "on('go', lambda: emit('tick', n=0))\n@on('tick')"
-  expect verdict("emit('tick', n=e['n'] + 1)", start) == :endless
-  expect verdict("if busy(): emit('tick', n=e['n'] - 1)", start) == :guarded
-  expect verdict("if e['n'] < 500: emit('tick', n=e['n'] + 1)", start) is none
-  expect verdict("if e['n'] < 2: emit('tick', n=1 - e['n'])", start) == :endless
-}
-
-test "a test of a counter that's given up on is no guard, though the loop may end later" {
-  start = "on('go', lambda: emit('tick', n=3600))\n@on('tick')"
-  expect verdict("if e['n'] > 0: emit('tick', n=e['n'] - 1)", start) == :endless_as_followed
-  expect verdict("if e['n'] > 0: emit('tick', n=e['n'] - 2)", start) is none
-  expect verdict("if e['n'] != 0: emit('tick', n=e['n'] - 7)", start) == :endless_as_followed
-}
-
-test "a counter is a guard if it was never known, or is tested against what wasn't" {
-  start = "on('go', lambda: emit('tick', n=1, last=pick()))\n@on('tick')"
-  body = each(
-    "if e['n'] < e['last']: emit('tick', dict(e, n=e['n'] + 1))",
-    "if e['n'] > 0: emit('tick', dict(e, n=e['n'] + e['last']))",
-    "if e['n'] > 0: emit('tick', n=e['n'] + 0.5)",
-    "if e['n'] > 0: emit('tick', n=e['n'] * 2)",
-    "if e['n'] % 9: emit('tick', n=e['n'] + 1)",
-    "e['n'] += 1\nif e['n'] > 0: emit('tick', e)",
-  )
-  expect verdict(body, start) == :guarded
-}
-
-test "one announcement's counter is given up on in one loop, and never known in another" {
-  cascade = cascade_of([
-    "on('go', lambda: [emit('tick', 'a', 1), emit('tick', 'b', pick())])",
-    "on('tick', lambda who, n: n > 0 and emit('tick', who, n + 1))",
-  ])
-  expect loops.find(cascade).map(each => each.verdict) == [:guarded, :endless_as_followed]
-}
-
-test "a later import replaces an earlier value" {
-  earlier = each("SCENE = 'brb'", "from defaults import SCENE", "from defaults import *")
-  later = each("from local import *", "from local import SCENE")
-  expect events(read_files([
-    ("deck.py", "{earlier}\n{later}\ndef press(): emit(SCENE)"),
-    ("defaults.py", "SCENE = 'brb'"),
-    ("local.py", "SCENE = 'live'"),
-  ])) == ["live"]
-}
-
-// Reads deck.py, whose handler has this body, beside a win.py and a mac.py.
-fn on_either(imports: Str, body: Str, win: Str, mac: Str) -> Scripts {
-  deck = "def press(e): {body}\non('go', press)\n{imports}"
-  read_files([("deck.py", deck), ("win.py", win), ("mac.py", mac)])
-}
-
-const either_it = "if a: from win import it\nelse: from mac import it"
-
-test "what either of two scripts gives is known if they agree" {
-  (body, code) = each(("emit(it)", "it = 'mic'"), ("emit(it())", "def it(): return 'mic'"))
-  expect events(on_either(either_it, body, code, code)) == ["mic"]
-  expect warned(on_either(either_it, body, code, code.replace("mic", "cam")))
-    == ["1: can't tell which event is announced here"]
-}
-
-test "a call from either of two scripts is only reported if it could use the bus" {
-  quiet = "def it(): obs.press()"
-  expect warned(on_either(either_it, "it()", quiet, quiet)) == []
-  expect warned(on_either(either_it, "it()", quiet, "def it(): emit('mic')"))
-    == ["1: can't tell which function is called here"]
-}
-
-test "a call is reported if its script or its base class is chosen as the scripts run" {
-  imports = each(
-    "import win, mac\nit = win if a else mac",
-    "import win, mac\nit = \{'win': win, 'mac': mac}[platform]",
-    "import win as it\ndef choose():\n  global it\n  import mac as it",
-    "try: from win import Base\nexcept: from mac import Base\nclass Deck(Base): pass\nit = Deck()",
-  )
-  win = "def cut(): pass\nclass Base:\n  def cut(self): pass"
-  expect warned(on_either(imports, "it.cut()", win, win.replace("pass", "emit('mic')")))
-    == ["1: can't tell which function is called here"]
-}
-
-test "a bus or a decorator from either of two libraries is read as usual" {
-  found = read_lines([
-    "try: from rig import bus, timed",
-    "except ImportError: from old import hub as bus, logged as timed",
-    "@bus.on('go')",
-    "@timed",
-    "def press(): bus.emit('mic')",
-  ])
-  expect listeners(found) == ["go press"] and events(found) == ["mic"] and warned(found) == []
-}
-
-test "a package is taken before a script of its name" {
-  expect events(read_files([
-    ("deck.py", "from helpers import MIC\nemit(MIC)"),
-    ("helpers.py", "MIC = 'old'"),
-    ("helpers/__init__.py", "MIC = 'mic'"),
-  ])) == ["mic"]
-}
-
-test "a package is found by its name from inside its folder" {
-  deck = each("from show import MIC\nemit(MIC)", "import show\nemit(show.MIC)")
-  expect events(read_files([("deck.py", deck), ("__init__.py", "MIC = 'mic'")])) == ["mic"]
-}
-
-// Returns the events of a deck.py that announces the MIC of one of these scripts, or its warnings.
-fn mic_from(imports: Str, names: [Str], deck: Str = "deck.py") -> List<Text> {
-  var scripts: List<(Text, Text)> = [(deck, "{imports}\nemit(MIC)")]
-  for name in names { scripts.push((name, "MIC = '{name}'")) }
-  found = read_files(scripts.map(each => (each.0[..], each.1[..])))
-  events(found) + warned(found)
-}
-
-const unknown_mic = "2: can't tell which event is announced here"
-
-test "a script's own folder is searched first, then those above it, and then any other" {
-  names: List<Str> = ["show/cam/names.py", "show/names.py", "names.py", "lib/names.py"]
-  first = each(0..4)
-  expect mic_from("from names import MIC", names[first..], "show/cam/deck.py") == [names[first]]
-}
-
-test "a script in another folder isn't taken for a library, unless it has all that's asked" {
-  expect mic_from("from rig import bus, MIC", ["tools/rig.py"]) == [unknown_mic]
-  expect mic_from("from signal import MIC", ["tools/signal.py"]) == [unknown_mic]
-  expect mic_from("from rig import MIC", ["tools/rig.py"]) == ["tools/rig.py"]
-}
-
-test "of two scripts in other folders, neither is guessed unless sys.path names its folder" {
-  names: List<Str> = ["lib/names.py", "old/names.py"]
-  expect mic_from("from names import MIC", names) == [unknown_mic]
-  expect mic_from("sys.path.append('../lib'); from names import MIC", names) == ["lib/names.py"]
-}
-
-test "a folder that's put first on sys.path may hide a script's own" {
-  names: List<Str> = ["lib/names.py", "names.py"]
-  expect mic_from("sys.path.insert(0, 'lib'); from names import MIC", names) == [unknown_mic]
-  expect mic_from("sys.path.append('lib'); from names import MIC", names) == ["names.py"]
-}
-
-test "a relative import is found however the command line spells its folder" {
-  (deck, name) =
-    each(("deck.py", "../names.py"), ("./cam/deck.py", "names.py"), ("/a/b/deck.py", "a/names.py"))
-  expect mic_from("from ..names import MIC", [name], deck) == [name]
-}
-
 test "plugins that a loop makes from a list that they're registered in are reported" {
   expect warned(read_lines([
     "class Plugin:",
@@ -1458,18 +1275,6 @@ test "plugins that a loop makes from a list that they're registered in are repor
     "class Right(Plugin): pass",
     "for cls in PLUGINS: cls()",
   ])) == ["2: a loop subscribes this on each round, but it's counted once"]
-}
-
-// A plugin of a class that can't be told, whose `wants` may be either of these.
-fn plugin(base: Str, replaced: Str) -> Text {
-  """
-    class Plugin:
-      def handle(self, e):
-        if self.wants(e): emit('mic')
-      def wants(self, e): {base}
-    class Left(Plugin):
-      def wants(self, e): {replaced}
-    """
 }
 
 test "the result of a method that a subclass replaces is only known if they agree" {
@@ -1492,10 +1297,6 @@ test "a filter that a subclass replaces may be either" {
 
 test "a subclass's method that does nothing is no guard on its base's loop" {
   expect verdict("anything.handle(e)", "{plugin("emit('go')", "pass")}\n@on('go')") == :endless
-}
-
-fn timer_warnings(use: Str) -> List<Text> {
-  warned(read_lines(["on('a', lambda e: {use})", "from rig import bus, obs", "bus.emit('b')"]))
 }
 
 test "each kind of timer and thread reports a function that can't be told" {
@@ -1531,29 +1332,4 @@ test "a library's function and plain data give a timer or a thread no warning" {
     "poll.submit(e['vote'])",
   )
   expect timer_warnings(use) == []
-}
-
-test "a script that has been imported is one of its package's names" {
-  (deck, package) = each(
-    ("from video import *\nemit(names.MIC)", "from .names import MIC"),
-    ("import video.names\nemit(video.names.MIC)", ""),
-  )
-  scripts = [("deck.py", deck), ("video/__init__.py", package), ("video/names.py", "MIC = 'mic'")]
-  expect events(read_files(scripts)) == ["mic"]
-}
-
-test "a script may have replaced a name that its package sets" {
-  expect warned(read_files([
-    ("deck.py", "import video.actions\non('go', lambda: video.actions.run())"),
-    ("video/__init__.py", "actions = None"),
-    ("video/actions.py", "def run(): emit('mic')"),
-  ])) == ["2: can't tell which function is called here"]
-}
-
-test "from inside a package, a script with its name doesn't hide it" {
-  expect events(read_files([
-    ("deck.py", "from show import names\nemit(names.MIC)"),
-    ("names.py", "MIC = 'mic'"),
-    ("show.py", "print('We are live')"),
-  ])) == ["mic"]
 }
