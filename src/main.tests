@@ -469,611 +469,6 @@ test "a name is built from known fields, and only reported if it's reached" with
   expect_report("deck.press deck.py --with scene=BRB --with key=3", [("deck.py", script)], stdout)
 }
 
-test "a known key picks its row, and a misspelled row is unheard" with scenarios {
-  script = """
-    from rig import bus, obs
-    BUTTONS = \{"brb": "scene.brb", "live": "scene.live", "mute": "mic.mutte"}
-    @bus.on("deck.press")
-    def press(e):
-        bus.emit(BUTTONS[e["key"]])
-    @bus.on("scene.brb")
-    def light_button(e):
-        bus.emit("deck.press", key="brb")
-    @bus.on("scene.live")
-    def go_live(e):
-        obs.start()
-    """
-
-  stdout = """
-    deck.press \{key="brb", …}  [*1]
-    └─ press()  deck.py:4
-       └─ scene.brb
-          └─ light_button()  deck.py:7
-             └─ deck.press \{key="brb", …}  [loop 1 back to *1, cut here: NO GUARD]
-
-    Most runs of each handler:
-      unbounded  press()         deck.py:4  can fire more than once
-      unbounded  light_button()  deck.py:7  can fire more than once
-
-    Loops:
-      loop 1: NO GUARD
-        deck.press → press() → scene.brb  deck.py:5
-        scene.brb → light_button() → deck.press  deck.py:8
-
-    Unheard events:
-      mic.mutte: announced at deck.py:5, but nothing subscribes  [outside this cascade]
-
-    """
-
-  expect_report("deck.press deck.py --with key=brb", [("deck.py", script)], stdout)
-}
-
-test "an unknown key shows every row, and the largest counts" with scenarios {
-  script = """
-    from rig import bus, obs
-    BUTTONS = \{1: ("scene.switch", "brb"), 2: ("scene.switch", "game"), 3: ("mic.mute", "desk")}
-    @bus.on("deck.press")
-    def press(e):
-        event, name = BUTTONS[e["key"]]
-        bus.emit(event, name=name)
-    @bus.on("scene.switch")
-    def switch(e):
-        obs.show(e["name"])
-        if e["name"] == "brb":
-            bus.emit("mic.mute", name="desk")
-    @bus.on("mic.mute")
-    def mute(e):
-        obs.mute(e["name"])
-    """
-
-  stdout = """
-    deck.press
-    └─ press()  deck.py:4
-       ├─ scene.switch \{name="brb"}  [if e['key'] == 1]
-       │  └─ switch()  deck.py:8
-       │     └─ mic.mute \{name="desk"}  [same as *1]
-       ├─ scene.switch \{name="game"}  [if e['key'] == 2]
-       │  └─ switch()  deck.py:8
-       └─ mic.mute \{name="desk"}  [if e['key'] == 3; *1]
-          └─ mute()  deck.py:13
-
-    Most runs of each handler:
-      1  press()   deck.py:4
-      1  switch()  deck.py:8
-      1  mute()    deck.py:13
-
-    Loops: none
-
-    Unheard events: none
-
-    """
-
-  expect_report("deck.press deck.py", [("deck.py", script)], stdout)
-}
-
-test "rows are tested and called" with scenarios {
-  script = """
-    from rig import bus, obs
-    SCENES = \{"!brb": "brb", "!game": "game"}
-    def hush():
-        bus.emit("mic.mute")
-    ACTIONS = \{"brb": hush, "game": lambda: bus.emit("audio.duck")}
-    @bus.on("chat")
-    def command(e):
-        text = e["text"].lower()
-        if text in SCENES:
-            bus.emit("scene", name=SCENES[text])
-    @bus.on("chat")
-    def read_aloud(e):
-        if e["text"].lower() not in SCENES:
-            obs.speak(e["text"])
-    @bus.on("scene")
-    def enter(e):
-        action = ACTIONS.get(e["name"])
-        if action:
-            action()
-    @bus.on("mic.mute")
-    def mute(e):
-        obs.mute()
-    """
-
-  stdout = """
-    chat \{text="!BRB", …}
-    └─ command()  deck.py:7
-       └─ scene \{name="brb"}
-          └─ enter()  deck.py:16
-             └─ mic.mute
-                └─ mute()  deck.py:21
-
-    Most runs of each handler:
-      1  command()  deck.py:7
-      1  enter()    deck.py:16
-      1  mute()     deck.py:21
-
-    Loops: none
-
-    Unheard events:
-      audio.duck: announced at deck.py:5, but nothing subscribes  [outside this cascade]
-
-    """
-
-  expect_report("chat deck.py --with 'text=!BRB'", [("deck.py", script)], stdout)
-}
-
-test "a missing key ends the handler, or gives the default" with scenarios {
-  script = """
-    from rig import bus, obs
-    BUTTONS = \{1: "scene.brb"}
-    @bus.on("deck.press")
-    def strict(e):
-        bus.emit("click")
-        bus.emit(BUTTONS[e["key"]])
-        bus.emit("click")
-    @bus.on("deck.press")
-    def lenient(e):
-        bus.emit(BUTTONS.get(e["key"], "deck.unbound"))
-        bus.emit("light.on" if e["key"] == 1 else "light.off")
-    @bus.on("scene.brb")
-    @bus.on("light.on")
-    def show(e):
-        obs.show()
-    @bus.on("click")
-    def click(e):
-        obs.click()
-    """
-
-  stdout = """
-    deck.press \{key=9, …}
-    ├─ strict()  deck.py:4
-    │  └─ click
-    │     └─ click()  deck.py:17
-    └─ lenient()  deck.py:9
-       ├─ deck.unbound  [unheard]
-       └─ light.off  [unheard]
-
-    Most runs of each handler:
-      1  strict()   deck.py:4
-      1  lenient()  deck.py:9
-      1  click()    deck.py:17
-
-    Loops: none
-
-    Unheard events:
-      deck.unbound: announced at deck.py:10, but nothing subscribes
-      light.off: announced at deck.py:11, but nothing subscribes
-
-    """
-
-  expect_report("deck.press deck.py --with key=9", [("deck.py", script)], stdout)
-}
-
-test "a dictionary that's changed under another name is no table" with scenarios {
-  script = """
-    from rig import bus, obs
-    BUTTONS = \{1: "scene.brb"}
-    @bus.on("deck.press")
-    def press(e):
-        bus.emit(BUTTONS[e["key"]])
-    @bus.on("deck.bind")
-    def bind(e):
-        page = BUTTONS
-        page[e["key"]] = e["event"]
-    @bus.on("scene.brb")
-    def brb(e):
-        obs.show("brb")
-    """
-
-  stdout = """
-    deck.press \{key=1, …}
-    └─ press()  deck.py:4
-
-    Most runs of each handler:
-      1  press()  deck.py:4
-
-    Loops: none
-
-    Unheard events: none
-
-    The report may be incomplete:
-      deck.py:5: can't tell which event is announced here
-
-    """
-
-  expect_report("deck.press deck.py --with key=1", [("deck.py", script)], stdout)
-}
-
-test "a checked lookup doesn't guard a loop" with scenarios {
-  script = """
-    from rig import bus, obs
-    SOUNDS = \{"brb": "sound.chime", "live": "sound.horn"}
-    @bus.on("scene.changed")
-    def on_scene(e):
-        if e["scene"] in SOUNDS:
-            bus.emit(SOUNDS[e["scene"]])
-        bus.emit("screen.show", scene=e["scene"])
-    @bus.on("screen.show")
-    def keep_in_sync(e):
-        bus.emit("scene.changed", scene=obs.current_scene())
-    """
-
-  stdout = """
-    scene.changed \{scene="brb", …}
-    └─ on_scene()  show.py:4
-       ├─ sound.chime  [unheard]
-       └─ screen.show \{scene="brb"}
-          └─ keep_in_sync()  show.py:9
-             └─ scene.changed \{scene=?}  [*1]
-                └─ on_scene()  show.py:4
-                   ├─ sound.chime  [if e['scene'] in SOUNDS; if e['scene'] == 'brb'; unheard]
-                   ├─ sound.horn  [if e['scene'] in SOUNDS; if e['scene'] == 'live'; unheard]
-                   └─ screen.show \{scene=?}
-                      └─ keep_in_sync()  show.py:9
-                         └─ scene.changed \{scene=?}  [loop 1 back to *1, cut here: NO GUARD]
-
-    Most runs of each handler:
-      unbounded  on_scene()      show.py:4  can fire more than once
-      unbounded  keep_in_sync()  show.py:9  can fire more than once
-
-    Loops:
-      loop 1: NO GUARD
-        scene.changed → on_scene() → screen.show  show.py:7
-        screen.show → keep_in_sync() → scene.changed  show.py:10
-
-    Unheard events:
-      sound.chime: announced at show.py:6, but nothing subscribes
-      sound.horn: announced at show.py:6, but nothing subscribes
-
-    """
-
-  expect_report("scene.changed show.py --with scene=brb", [("show.py", script)], stdout)
-}
-
-test "a checked lookup of a field that never changes is no condition on a loop" with scenarios {
-  script = """
-    from rig import bus, obs
-    SOUNDS = \{"brb": "sound.chime", "live": "sound.horn"}
-    @bus.on("scene.changed")
-    def on_scene(e):
-        if e["scene"] in SOUNDS:
-            bus.emit(SOUNDS[e["scene"]])
-        bus.emit("screen.show", scene=e["scene"])
-    @bus.on("screen.show")
-    def keep_in_sync(e):
-        bus.emit("scene.changed", scene=e["scene"])
-    """
-
-  stdout = """
-    scene.changed
-    └─ on_scene()  show.py:4
-       ├─ sound.chime  [if e['scene'] in SOUNDS; if e['scene'] == 'brb'; unheard]
-       ├─ sound.horn  [if e['scene'] in SOUNDS; if e['scene'] == 'live'; unheard]
-       └─ screen.show \{scene=?}  [*1]
-          └─ keep_in_sync()  show.py:9
-             └─ scene.changed \{scene=?}
-                └─ on_scene()  show.py:4
-                   ├─ sound.chime  [if e['scene'] in SOUNDS; if e['scene'] == 'brb'; unheard]
-                   ├─ sound.horn  [if e['scene'] in SOUNDS; if e['scene'] == 'live'; unheard]
-                   └─ screen.show \{scene=?}  [loop 1 back to *1, cut here: NO GUARD]
-
-    Most runs of each handler:
-      unbounded  on_scene()      show.py:4  can fire more than once
-      unbounded  keep_in_sync()  show.py:9  can fire more than once
-
-    Loops:
-      loop 1: NO GUARD
-        screen.show → keep_in_sync() → scene.changed  show.py:10
-        scene.changed → on_scene() → screen.show  show.py:7
-
-    Unheard events:
-      sound.chime: announced at show.py:6, but nothing subscribes
-      sound.horn: announced at show.py:6, but nothing subscribes
-
-    """
-
-  expect_report("scene.changed show.py", [("show.py", script)], stdout)
-}
-
-test "a lookup is checked under an else, and through a helper" with scenarios {
-  script = """
-    from rig import bus, obs
-    SOUNDS = \{"brb": "sound.chime", "live": "sound.horn"}
-    def play(name):
-        if name not in SOUNDS:
-            obs.log("no sound")
-        else:
-            bus.emit(SOUNDS[name])
-    @bus.on("scene.changed")
-    def on_scene(e):
-        play(e["scene"].lower())
-        bus.emit("screen.show", scene=e["scene"])
-    @bus.on("screen.show")
-    def keep_in_sync(e):
-        bus.emit("scene.changed", scene=obs.current_scene())
-    """
-
-  stdout = """
-    scene.changed
-    └─ on_scene()  show.py:9
-       ├─ sound.chime  [unless name not in SOUNDS; if name == 'brb'; unheard]
-       ├─ sound.horn  [unless name not in SOUNDS; if name == 'live'; unheard]
-       └─ screen.show \{scene=?}  [*1]
-          └─ keep_in_sync()  show.py:13
-             └─ scene.changed \{scene=?}
-                └─ on_scene()  show.py:9
-                   ├─ sound.chime  [unless name not in SOUNDS; if name == 'brb'; unheard]
-                   ├─ sound.horn  [unless name not in SOUNDS; if name == 'live'; unheard]
-                   └─ screen.show \{scene=?}  [loop 1 back to *1, cut here: NO GUARD]
-
-    Most runs of each handler:
-      unbounded  on_scene()      show.py:9   can fire more than once
-      unbounded  keep_in_sync()  show.py:13  can fire more than once
-
-    Loops:
-      loop 1: NO GUARD
-        screen.show → keep_in_sync() → scene.changed  show.py:14
-        scene.changed → on_scene() → screen.show  show.py:11
-
-    Unheard events:
-      sound.chime: announced at show.py:7, but nothing subscribes
-      sound.horn: announced at show.py:7, but nothing subscribes
-
-    """
-
-  expect_report("scene.changed show.py", [("show.py", script)], stdout)
-}
-
-test "a lookup is checked by an and, and by a table whose keys it all has" with scenarios {
-  script = """
-    from rig import bus, obs
-    SOUNDS = \{"brb": "sound.chime", "live": "sound.horn"}
-    VOLUMES = \{"brb": 3, "live": 8, "end": 1}
-    @bus.on("scene.changed")
-    def on_scene(e):
-        if e["scene"] in SOUNDS and obs.is_streaming():
-            bus.emit(SOUNDS[e["scene"]], volume=VOLUMES[e["scene"]])
-        bus.emit("screen.show", scene=e["scene"])
-    @bus.on("screen.show")
-    def keep_in_sync(e):
-        bus.emit("scene.changed", scene=obs.current_scene())
-    """
-
-  stdout = """
-    scene.changed
-    └─ on_scene()  show.py:5
-       ├─ sound.chime \{volume=3}  [if e['scene'] in SOUNDS and obs.is_streaming(); if e['scene'] == 'brb'; unheard]
-       ├─ sound.horn \{volume=8}  [if e['scene'] in SOUNDS and obs.is_streaming(); if e['scene'] == 'live'; unheard]
-       └─ screen.show \{scene=?}  [*1]
-          └─ keep_in_sync()  show.py:10
-             └─ scene.changed \{scene=?}
-                └─ on_scene()  show.py:5
-                   ├─ sound.chime \{volume=3}  [if e['scene'] in SOUNDS and obs.is_streaming(); if e['scene'] == 'brb'; unheard]
-                   ├─ sound.horn \{volume=8}  [if e['scene'] in SOUNDS and obs.is_streaming(); if e['scene'] == 'live'; unheard]
-                   └─ screen.show \{scene=?}  [loop 1 back to *1, cut here: NO GUARD]
-
-    Most runs of each handler:
-      unbounded  on_scene()      show.py:5   can fire more than once
-      unbounded  keep_in_sync()  show.py:10  can fire more than once
-
-    Loops:
-      loop 1: NO GUARD
-        screen.show → keep_in_sync() → scene.changed  show.py:11
-        scene.changed → on_scene() → screen.show  show.py:8
-
-    Unheard events:
-      sound.chime: announced at show.py:7, but nothing subscribes
-      sound.horn: announced at show.py:7, but nothing subscribes
-
-    """
-
-  expect_report("scene.changed show.py", [("show.py", script)], stdout)
-}
-
-test "a loop has no guard if each row and the else go round it" with scenarios {
-  script = """
-    from rig import bus, obs
-    SOUNDS = \{"brb": "sound.chime", "live": "sound.horn"}
-    @bus.on("deck")
-    def press(e):
-        if e["key"] in SOUNDS:
-            bus.emit(SOUNDS[e["key"]])
-        else:
-            bus.emit("sound.buzz")
-    @bus.on("sound.*")
-    def echo(e):
-        bus.emit("deck", key=obs.last_key())
-    """
-
-  stdout = """
-    deck
-    └─ press()  show.py:4
-       ├─ sound.chime  [if e['key'] in SOUNDS; if e['key'] == 'brb'; *2]
-       │  └─ echo()  show.py:10
-       │     └─ deck \{key=?}  [*1]
-       │        └─ press()  show.py:4
-       │           ├─ sound.chime  [if e['key'] in SOUNDS; if e['key'] == 'brb'; loop 1 back to *2, cut here: NO GUARD]
-       │           ├─ sound.horn  [if e['key'] in SOUNDS; if e['key'] == 'live'; loop 1 back to *3, cut here: NO GUARD]
-       │           └─ sound.buzz  [unless e['key'] in SOUNDS; loop 1 back to *4, cut here: NO GUARD]
-       ├─ sound.horn  [if e['key'] in SOUNDS; if e['key'] == 'live'; *3]
-       │  └─ echo()  show.py:10
-       │     └─ deck \{key=?}  [loop 1 back to *1, cut here: NO GUARD]
-       └─ sound.buzz  [unless e['key'] in SOUNDS; *4]
-          └─ echo()  show.py:10
-             └─ deck \{key=?}  [loop 1 back to *1, cut here: NO GUARD]
-
-    Most runs of each handler:
-      unbounded  press()  show.py:4   can fire more than once
-      unbounded  echo()   show.py:10  can fire more than once
-
-    Loops:
-      loop 1: NO GUARD
-        sound.chime → echo() → deck  show.py:11
-        sound.horn → echo() → deck  show.py:11
-        sound.buzz → echo() → deck  show.py:11
-        deck → press() → sound.chime  show.py:6  [if e['key'] in SOUNDS; if e['key'] == 'brb']
-        deck → press() → sound.horn  show.py:6  [if e['key'] in SOUNDS; if e['key'] == 'live']
-        deck → press() → sound.buzz  show.py:8  [unless e['key'] in SOUNDS]
-
-    Unheard events: none
-
-    """
-
-  expect_report("deck show.py", [("show.py", script)], stdout)
-}
-
-test "a lookup that can fail is a guard, and what follows it says so" with scenarios {
-  script = """
-    from rig import bus, obs
-    SOUNDS = \{"brb": "sound.chime", "live": "sound.horn"}
-    @bus.on("scene.changed")
-    def on_scene(e):
-        bus.emit(SOUNDS[e["scene"]])
-        bus.emit("screen.show", scene=e["scene"])
-    @bus.on("screen.show")
-    def keep_in_sync(e):
-        bus.emit("scene.changed", scene=obs.current_scene())
-    """
-
-  stdout = """
-    scene.changed
-    └─ on_scene()  show.py:4
-       ├─ sound.chime  [if e['scene'] == 'brb'; unheard]
-       ├─ sound.horn  [if e['scene'] == 'live'; unheard]
-       └─ screen.show \{scene=?}  [if e['scene'] in SOUNDS; *1]
-          └─ keep_in_sync()  show.py:8
-             └─ scene.changed \{scene=?}
-                └─ on_scene()  show.py:4
-                   ├─ sound.chime  [if e['scene'] == 'brb'; unheard]
-                   ├─ sound.horn  [if e['scene'] == 'live'; unheard]
-                   └─ screen.show \{scene=?}  [if e['scene'] in SOUNDS; loop 1 back to *1, cut here: guarded]
-
-    Most runs of each handler:
-      unbounded  on_scene()      show.py:4  can fire more than once
-      unbounded  keep_in_sync()  show.py:8  can fire more than once
-
-    Loops:
-      loop 1: guarded
-        screen.show → keep_in_sync() → scene.changed  show.py:9
-        scene.changed → on_scene() → screen.show  show.py:6  [if e['scene'] in SOUNDS]
-
-    Unheard events:
-      sound.chime: announced at show.py:5, but nothing subscribes
-      sound.horn: announced at show.py:5, but nothing subscribes
-
-    """
-
-  expect_report("scene.changed show.py", [("show.py", script)], stdout)
-}
-
-test "a check of another key leaves the lookup as a guard, which is shown" with scenarios {
-  script = """
-    from rig import bus, obs
-    SOUNDS = \{"brb": "sound.chime", "live": "sound.horn"}
-    @bus.on("scene.changed")
-    def on_scene(e):
-        if e["scene"].lower() in SOUNDS:
-            bus.emit(SOUNDS[e["scene"]])
-        bus.emit("screen.show", scene=e["scene"])
-    @bus.on("screen.show")
-    def keep_in_sync(e):
-        bus.emit("scene.changed", scene=obs.current_scene())
-    """
-
-  stdout = """
-    scene.changed
-    └─ on_scene()  show.py:4
-       ├─ sound.chime  [if e['scene'].lower() in SOUNDS; if e['scene'] == 'brb'; unheard]
-       ├─ sound.horn  [if e['scene'].lower() in SOUNDS; if e['scene'] == 'live'; unheard]
-       └─ screen.show \{scene=?}  [if e['scene'] in SOUNDS; *1]
-          └─ keep_in_sync()  show.py:9
-             └─ scene.changed \{scene=?}
-                └─ on_scene()  show.py:4
-                   ├─ sound.chime  [if e['scene'].lower() in SOUNDS; if e['scene'] == 'brb'; unheard]
-                   ├─ sound.horn  [if e['scene'].lower() in SOUNDS; if e['scene'] == 'live'; unheard]
-                   └─ screen.show \{scene=?}  [if e['scene'] in SOUNDS; loop 1 back to *1, cut here: guarded]
-
-    Most runs of each handler:
-      unbounded  on_scene()      show.py:4  can fire more than once
-      unbounded  keep_in_sync()  show.py:9  can fire more than once
-
-    Loops:
-      loop 1: guarded
-        screen.show → keep_in_sync() → scene.changed  show.py:10
-        scene.changed → on_scene() → screen.show  show.py:7  [if e['scene'] in SOUNDS]
-
-    Unheard events:
-      sound.chime: announced at show.py:6, but nothing subscribes
-      sound.horn: announced at show.py:6, but nothing subscribes
-
-    """
-
-  expect_report("scene.changed show.py", [("show.py", script)], stdout)
-}
-
-test "a check of a larger table leaves the lookup as a guard, which is shown" with scenarios {
-  script = """
-    from rig import bus, obs
-    SOUNDS = \{"brb": "sound.chime", "live": "sound.horn"}
-    VOLUMES = \{"brb": 3, "live": 8, "end": 1}
-    @bus.on("scene.changed")
-    def on_scene(e):
-        if e["scene"] in VOLUMES:
-            bus.emit(SOUNDS[e["scene"]])
-        bus.emit("screen.show", scene=e["scene"])
-    @bus.on("screen.show")
-    def keep_in_sync(e):
-        bus.emit("scene.changed", scene=obs.current_scene())
-    """
-
-  stdout = """
-    scene.changed
-    └─ on_scene()  show.py:5
-       ├─ sound.chime  [if e['scene'] in VOLUMES; if e['scene'] == 'brb'; unheard]
-       ├─ sound.horn  [if e['scene'] in VOLUMES; if e['scene'] == 'live'; unheard]
-       └─ screen.show \{scene=?}  [if e['scene'] in SOUNDS; *1]
-          └─ keep_in_sync()  show.py:10
-             └─ scene.changed \{scene=?}
-                └─ on_scene()  show.py:5
-                   ├─ sound.chime  [if e['scene'] in VOLUMES; if e['scene'] == 'brb'; unheard]
-                   ├─ sound.horn  [if e['scene'] in VOLUMES; if e['scene'] == 'live'; unheard]
-                   └─ screen.show \{scene=?}  [if e['scene'] in SOUNDS; loop 1 back to *1, cut here: guarded]
-
-    Most runs of each handler:
-      unbounded  on_scene()      show.py:5   can fire more than once
-      unbounded  keep_in_sync()  show.py:10  can fire more than once
-
-    Loops:
-      loop 1: guarded
-        screen.show → keep_in_sync() → scene.changed  show.py:11
-        scene.changed → on_scene() → screen.show  show.py:8  [if e['scene'] in SOUNDS]
-
-    Unheard events:
-      sound.chime: announced at show.py:7, but nothing subscribes
-      sound.horn: announced at show.py:7, but nothing subscribes
-
-    """
-
-  expect_report("scene.changed show.py", [("show.py", script)], stdout)
-}
-
-test "a row on a guarded loop also shows an earlier lookup that can fail" with scenarios {
-  script = """
-    SOUNDS = \{"brb": "chime", "live": "horn"}
-    SCREENS = \{1: "go"}
-    @bus.on("go")
-    def press(e):
-        if obs.is_live(): obs.play(SOUNDS[e["scene"]])
-        bus.emit(SCREENS.get(e["screen"], "go"), obs.state())
-    """
-
-  with_tool(() => {
-    write_file("show.py", script)
-    report = run_command("go show.py").stdout
-    notes = "[if e['scene'] in SOUNDS; if e['screen'] {each("== 1", "not in SCREENS")}"
-    expect report.contains("{notes}; loop 1 back to *1, cut here: guarded]")
-    expect report.contains("go → press() → go  show.py:6  {notes}]")
-  })
-}
-
 test "text that's worked out from a known field rules out a handler" with scenarios {
   script = """
     from rig import bus, obs

@@ -6,20 +6,6 @@ import ./loops { Verdict }
 import ./notes { circumstances }
 import ./tree
 
-const tables = """
-  def hush(): emit('quiet')
-  NAMES = \{3: 'three', 'brb': 'away', 2: 'one', 2.0: 'two', None: 'none'}
-  PAIRS = \{3: ('scene', 'brb'), 4: ('mic', 'desk')}
-  ACTIONS = \{3: hush, 4: lambda: emit('loud'), 5: (lambda a, b: a < b and emit('xy'), 'x', 'y')}
-  """
-
-// S's keys are all in L, and ONE's in S.
-const checked_tables = """
-  S = \{1: 'a', 2: 'b'}
-  L = \{3: 'c', 1: 'a', 2: 'b'}
-  ONE = \{1: 'a'}
-  """
-
 pub fn read_files(files: [(Str, Str)]) -> Scripts {
   Reader.read(files.map(((name, code)) => Source { name, code: code.bytes }), Verbs {})
 }
@@ -92,7 +78,7 @@ fn wrapper(body: Str) -> Text {
 }
 
 // Returns what `handle(e)` announces with this body, and a ? if it reaches a name that isn't known.
-fn names_from(body: Str, others: Str = "") -> Text {
+pub fn names_from(body: Str, others: Str = "") -> Text {
   found = read_lines([
     `on("go", lambda: emit("in", scene="Brb ", key=3, level=0.5, on=True, free=pick()))`,
     others,
@@ -108,7 +94,7 @@ fn names_from(body: Str, others: Str = "") -> Text {
 }
 
 // Returns what a handler announces with this body when nothing is known, with the notes on each.
-fn noted(body: Str, above: Str = "@on('go')") -> List<Text> {
+pub fn noted(body: Str, above: Str = "@on('go')") -> List<Text> {
   found = read_lines([
     "T = \{2: 'b', 1: 'a'}",
     "U = \{1: ('x', True), 2: ('y', False), 3: ('x', True)}",
@@ -125,12 +111,6 @@ fn noted(body: Str, above: Str = "@on('go')") -> List<Text> {
     notes = circumstances(cascade, run, link)
     ([tree.describe(cascade.nodes[link.target])] + notes).join(" ")
   })
-}
-
-// Returns the verdict on a loop that goes round, with a new key, if this body lets it.
-fn verdict_after(body: Str) -> Verdict? {
-  lines = body.lines().map(line => "  {line}").join("\n")
-  verdict("play(e)\nemit('go', k=pick())", "{checked_tables}\ndef play(e):\n{lines}\n@on('go')")
 }
 
 // Returns the contents of "out", after a handler with this body has been given some fields.
@@ -916,252 +896,6 @@ test "each side of a conditional name is announced or reported, but neither fill
   expect events(found) == ["a", "b"]
   expect warned(found) == ["1: can't tell which event is announced here"]
   expect passed_on("a=1", "e", "b='x' if e['a'] else 'y'") == `{b=?}`
-}
-
-test "a constant key picks its row" {
-  expect names_from("emit(NAMES[3]); emit(NAMES.get('BRB'.lower())); emit(NAMES[2])", tables)
-    == "three,away,two"
-  expect names_from("emit(NAMES.get(9, 'other')); emit(NAMES.get(9) or 'or')", tables) == "other,or"
-  expect names_from("emit('in' if 9 in NAMES else 'out'); emit(NAMES.get(9))", tables) == "out,?"
-  expect listeners(read_lines([tables, "on(NAMES[3], ACTIONS[3])"])) == ["three hush"]
-}
-
-test "a row is unpacked, indexed, tested and called" {
-  body = each(
-    "a, b = PAIRS[3]; emit(f'\{a}.\{b}')",
-    "row = PAIRS.get(3)\nif row is not None: emit(row[0] + '.' + row[-1])",
-    "(lambda a, b: emit(a + '.' + b))(*PAIRS[3])",
-  )
-  expect names_from(body, tables) == "scene.brb"
-  expect names_from("ACTIONS[3](); f, *rest = ACTIONS[5]; f(*rest)", tables) == "quiet,xy"
-  expect names_from("for name in PAIRS.get(9, ()): emit(name)", tables) == ""
-  expect verdict("f = T.get(1)\nif f: f()", "T = \{1: lambda: emit('go')}\n@on('go')") == :endless
-}
-
-test "a table is found wherever it's kept" {
-  (home, name) = each(
-    ("class Desk: keys = \{3: 'mic'}", "Desk.keys"),
-    ("class Desk:\n  def __init__(self): self.keys = \{3: 'mic'}\ndesk = Desk()", "desk.keys"),
-    ("def keys(): return \{3: 'mic'}", "keys()"),
-    ("", "\{3: 'mic'}"),
-  )
-  expect mutes("emit({name}[3])", home) == "1"
-  expect mutes("emit(KEYS['a'])", "KEYS = dict(a='mic')") == "1"
-}
-
-test "a missing key ends the handler, which is left out if it has done nothing yet" {
-  expect names_from("emit('a'); emit(NAMES[9]); emit('b')", tables) == "a"
-  expect names_from("try: emit(NAMES[9])\nexcept KeyError: emit('b')", tables) == "b"
-  expect runs_of("handle", each("emit(NAMES[9])", "desk.scene = NAMES[9]"), tables) == "0"
-  expect runs_of("handle", each("show(log(), NAMES[9])", "log()\nif NAMES[9]: pass"), tables) == "1"
-}
-
-test "any other row is reported if it's used as a name or called" {
-  row = each("pick()", "['a']", "('a', pick())", "\{0: 'a'}", "Desk")
-  lines = [
-    "class Desk: pass",
-    "T = \{1: {row}}",
-    "@on('a')",
-    "def f(e):",
-    "  emit(T[1][0])",
-    "  T[1]()",
-  ]
-  expect warned(read_lines(lines.map(line => line[..]))) == [
-    "5: can't tell which event is announced here",
-    "6: can't tell which function is called here",
-  ]
-}
-
-test "a dictionary that's changed, replaced or not written out with constant keys is no table" {
-  made = each(
-    "T = \{1: 'a'}; T[2] = 'b'",
-    "T = \{1: 'a'}; U = T; U.update(more)",
-    "T = \{1: 'a'}; T = \{1: 'b'}",
-    "T = \{1: 'a'}; globals().update(saved)",
-    "T = \{1: 'a', **more}",
-    "T = \{1: 'a', pick(): 'b'}",
-    "T = \{}",
-  )
-  expect warned(read_lines([made, "on('x', lambda: emit(T[1]))"]))
-    == ["2: can't tell which event is announced here"]
-}
-
-test "code that a row rules out still has its own events and subscriptions listed" {
-  found =
-    read_lines(["T = \{1: 0, 2: 'row'}", "if T[1]: emit('own'); emit(T[2]); on('a', lambda: 1)"])
-  expect events(found) == ["own"] and listeners(found) == ["a <lambda>"]
-}
-
-test "each row has one note, in the lookup's words, and a default comes last" {
-  body = each("emit(T.get(k, 'c'))", "name = T.get(k)\nif name is None: name = 'c'\nemit(name)")
-  expect noted("k = e.key.lower()\n{body}") == ["b if k == 2", "a if k == 1", "c if k not in T"]
-  expect noted("emit(T[e.k]); emit(T[e.j])")
-    == ["b if e.k == 2", "a if e.k == 1", "b if e.j == 2", "a if e.j == 1"]
-  expect noted("name, _ = U[e.k]\nemit(name)")
-    == ["x if e.k == 1", "y if e.k == 2", "x if e.k == 3"]
-}
-
-test "what doesn't use the row is shown once" {
-  expect noted("name = T.get(e.k)\nemit('c')\nif name: emit(name)\nemit('d')")
-    == ["c", "b if e.k == 2", "a if e.k == 1", "d"]
-  expect noted("emit(T[e.k] if on else 'c')")
-    == ["b if on if e.k == 2", "a if on if e.k == 1", "c unless on"]
-  expect noted("p, q = T[e.k], 1\nr = T[e.j]\nemit(p)\nemit(r)").size == 4
-}
-
-test "what only some rows get to says which" {
-  expect noted("T[e.k]\nemit('c')") == ["c if e.k in T"]
-  expect noted("if not U[e.k][1]: return\nemit('c')") == ["c if e.k in [1, 3]"]
-  expect noted("if T.get(e.k) == 'a': return\nemit('c')") == ["c if e.k not in [1]"]
-  expect noted("emit('c')", "@on('go', when=lambda e: T[e.k] == 'a')") == ["c if e.k == 1"]
-}
-
-test "a row is followed out of a helper, into a dictionary and through another table" {
-  rows: List<Text> = ["b if k == 2", "a if k == 1"]
-  expect noted("emit(find(e.k))", "def find(k): return T[k]\n@on('go')") == rows
-  expect noted("k = e.k\nd = \{}\nd['to'] = T[k]\nemit(d['to'])") == rows
-  expect noted("k = e.k\nemit(\{'a': 'a', 'b': 'b'}[T[k]])") == rows
-  expect noted("emit(find(e.k))", "def find(k): return \{1: 'a'}[k]\n@on('go')") == ["a if k == 1"]
-}
-
-test "one key picks the same row of two tables" {
-  expect noted("emit(T[e.k], to=U[e.k][0])") == [`b {to="y"} if e.k == 2`, `a {to="x"} if e.k == 1`]
-}
-
-test "a row that's used twice is still one row" {
-  sides = "SIDES = \{1: ('mic', 'x'), 2: ('x', 'mic')}"
-  uses = each(
-    "emit(a)\nemit(b)",
-    "if c: emit(a)\nother = b\nemit(other)",
-    "for n in (0, 1): emit(a if n else b)",
-    "def say(): emit(a)\nsay()\nemit(b)",
-  )
-  expect mutes("a, b = SIDES[e.sender]\n{uses}", sides) == "1"
-}
-
-test "a key that's neither a constant nor a field isn't looked up" {
-  expect warned(read_lines(["T = \{1: 'a'}", "on('x', lambda e: emit(T[int(e['key'])]))"]))
-    == ["2: can't tell which event is announced here"]
-}
-
-test "a missing key in a callback or a task doesn't end the handler" {
-  others = "T = \{1: 'a'}\nasync def press(e): emit(T[e['name']])"
-  later = each("Timer(1, lambda: emit(T[e['name']])).start()", "create_task(press(e))")
-  expect mutes("{later}\nemit('mic')", others) == "1"
-  expect mutes("await press(e)\nemit('mic')", others) == "0"
-}
-
-test "a name isn't reported in code that no row gets to" {
-  expect noted("log()\nif T[e.k] != 'z': return\nname = T.get(e.j)\nif on: name = 'c'\nemit(name)")
-    == []
-}
-
-test "a checked lookup is no guard, whichever table its statement reads first" {
-  use = each(
-    "emit(L[e.k], to=S[e.k])",
-    "row = L[e.k]\n  emit(row, to=S[e.k])",
-    "if L[e.k] != 'a': emit(S[e.k])",
-    "emit(ONE.get(e.k) or \{2: 'b'}.get(e.k) or S[e.k])",
-  )
-  expect verdict_after("if e.k in S:\n  {use}") == :endless
-  expect verdict_after("if e.k in L:\n  {use}") == :guarded
-}
-
-test "a key is checked by an equality, a list, a match, or two tests together" {
-  check = each(
-    "if e.k == 1:",
-    "if e.k in (2, True):",
-    "match e.k:\n  case 1 | 2:",
-    "if e.k in L and e.k in [1, 2, 4]:",
-  )
-  expect verdict_after("{check} emit(S[e.k])") == :endless
-  expect verdict_after("if e.k {each("!= 1", "in (1, 3)", "< 3")}: emit(S[e.k])") == :guarded
-}
-
-test "a check only counts for the same field, unchanged, whose default can't pass it" {
-  expect verdict_after("if e.get('k') in S: emit(S[e['k']])") == :endless
-  expect verdict_after("if e['k'] in S: emit(S[e.get('k')])") == :endless
-  expect verdict_after("if e.get('k') in S and L[e['k']] != 'a': emit(S[e['k']])") == :endless
-  expect verdict_after("k = e.get('k', pick())\nif k in S: emit(S[k])") == :endless
-  expect verdict_after("if e.get('k', {each("1", "pick()")}) in S: emit(S[e.get('k')])") == :guarded
-  expect verdict_after("if e.k in S:\n  e['k'] = e['j']\n  emit(S[e.k])") == :guarded
-  expect verdict_after("k = e.k\nif k in S:\n  k = k.upper()\n  emit(S[k])") == :guarded
-}
-
-test "a check doesn't reach code that can run without it" {
-  body = each(
-    "try: assert e.k in S\nexcept AssertionError: emit(S[e.k])",
-    "try:\n  if e.k not in S: return\nfinally: emit(S[e.k])",
-    "while e.k not in S and busy(): log()\nemit(S[e.k])",
-    "def need(k): assert k in S\nneed(e.k)\nemit(S[e.k])",
-  )
-  expect verdict_after(body) == :guarded
-}
-
-test "a checked get doesn't give a None that's used as a name, a row or a function" {
-  above = "T = \{1: 'go'}\nP = \{1: ('go', 0)}\nF = \{1: lambda: emit('go', k=pick())}\n@on('go')"
-  use = each("emit(T.get(e.k), k=pick())", "emit(P.get(e.k)[0], k=pick())", "F.get(e.k)()")
-  expect verdict("if e.k in T: {use}\nelse: emit('go', k=pick())", above) == :endless
-}
-
-test "a check leaves each row its own note, even one that it rules out" {
-  above = "{checked_tables}\n@on('go')"
-  expect noted("if e.k in ONE: emit(ONE[e.k])", above) == ["a if e.k in ONE if e.k == 1"]
-  expect noted("if e.k in ONE: emit(S.get(e.k, 'c'))", above) == [
-    "a if e.k in ONE if e.k == 1",
-    "b if e.k in ONE if e.k == 2",
-    "c if e.k in ONE if e.k not in S",
-  ]
-}
-
-test "a variable that's set and used under the same check is no guard" {
-  expect verdict_after("if e.k in S: name = S[e.k]\nif e.k in S: emit(name)") == :endless
-}
-
-test "what follows a lookup that can fail says so, wherever the lookup is" {
-  above = "{checked_tables}\n@on('go')"
-  lookup = each(
-    "if on: emit(S[e.k])",
-    "if on: log()\nelif S[e.k] == 'z': log()",
-    "for side in sides: emit(S[e.k])",
-    "try: emit(S[e.k])\nexcept KeyError: return",
-    "def play(): return emit(S[e.k])\nplay()",
-  )
-  expect noted("{lookup}\nemit('end')", above).last() is some(line)
-    and line.starts_with("end if e.k in S")
-  expect noted("on and emit(S[e.k])\nemit('end')", above).last() == "end unless on if e.k in S"
-  expect noted("if on: emit(ONE[e.k])\nemit('end')", above).last() == "end if e.k == 1"
-  expect noted("if on and L.get(e.k) == 'c': return\nemit('end')", above).last()
-    == "end unless on and L.get(e.k) == 'c'"
-  expect noted("if on:\n  if L.get(e.k) == 'c': return\nemit('end')", above).last()
-    == "end if e.k not in [3]"
-}
-
-test "a lookup that can't fail, or can't keep the handler from going on, gives no note" {
-  above = "{checked_tables}\n@on('go')"
-  lookup = each(
-    "if e.k in ONE: emit(S[e.k])",
-    "if e.k in S: emit(L[e.k], to=S[e.k])",
-    "if False: emit(S[e.k])",
-    "if on: emit(S.get(e.k, 'c'))",
-    "try: emit(S[e.k])\nexcept KeyError: log()",
-    "if on: Timer(1, lambda: emit(S[e.k]))",
-  )
-  expect noted("{lookup}\nemit('end')", above).last() == "end"
-  expect noted("if on:\n  emit(S[e.k])\n  return\nemit('end')", above).last() == "end unless on"
-}
-
-test "a checked table of one row has its note on the row's uses alone" {
-  use = each("emit(ONE[e.k])", "name = ONE[e.k]\nemit(name)")
-  expect noted("assert e.k in ONE\n{use}\nemit('end')", "{checked_tables}\n@on('go')")
-    == ["a if e.k in ONE if e.k == 1", "end if e.k in ONE"]
-}
-
-test "a helper that's given two tables reads each of them" {
-  helpers = "def has(table, key): return key in table\ndef find(table, key): return table[key]"
-  others = "A = \{'brb': 'light'}\nB = \{'brb': 'mic', 3: 'mic'}\n{helpers}"
-  expect mutes("emit(find(A, 'brb')); emit(find(B, 'brb'))", others) == "1"
-  expect mutes("if has(A, e.volume): return\nif has(B, e.volume): emit('mic')", others) == "1"
 }
 
 test "a sum is worked out however it gets to its field" {
