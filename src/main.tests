@@ -1,5 +1,4 @@
 // These tests run the real main, and the real Python, on a simulated machine.
-import shlex
 import server/scenarios { CommandResult, run_command, start_command, write_file }
 
 const show = """
@@ -337,396 +336,6 @@ test "the only wrapper of a library's method isn't reported" with scenarios {
     """
 
   expect_report("button audio.py", [("audio.py", script)], stdout)
-}
-
-test "a field is announced as its text methods leave it" with scenarios {
-  script = """
-    from lib import bus
-    @bus.on("chat")
-    def switch(e):
-        bus.emit("scene", by=e["user"].lower(), name=e["text"].strip().lower())
-    @bus.on("scene")
-    def on_break(e):
-        if e["name"] == "brb":
-            print("back soon")
-    @bus.on("scene")
-    def on_live(e):
-        if e["name"] == "live":
-            print("hello")
-    """
-
-  stdout = """
-    chat \{text=" BRB ", user=7, …}
-    └─ switch()  chat.py:3
-       └─ scene \{by=?, name="brb"}
-          └─ on_break()  chat.py:6
-
-    Most runs of each handler:
-      1  switch()    chat.py:3
-      1  on_break()  chat.py:6
-
-    Loops: none
-
-    Unheard events: none
-
-    """
-
-  expect_report("chat chat.py --with 'text= BRB ' --with user=7", [("chat.py", script)], stdout)
-}
-
-test "each pattern that fits is a run, and a bare * keeps nothing off the unheard events"
-    with scenarios {
-  script = """
-    from rig import bus, obs
-    @bus.on("deck.press")
-    def press(e):
-        bus.emit("scene.brb")
-        bus.emit("mic.mutte")
-    @bus.on("scene.*")
-    @bus.on("*.brb")
-    def redraw(e):
-        obs.draw()
-    @bus.on("*")
-    def log(e):
-        print(e)
-    """
-
-  stdout = """
-    deck.press
-    ├─ press()  deck.py:3
-    │  ├─ scene.brb
-    │  │  ├─ redraw()  deck.py:8
-    │  │  ├─ redraw()  deck.py:8
-    │  │  └─ log()  deck.py:11
-    │  └─ mic.mutte
-    │     └─ log()  deck.py:11
-    └─ log()  deck.py:11
-
-    Most runs of each handler:
-      3  log()     deck.py:11  can fire more than once
-      2  redraw()  deck.py:8   can fire more than once
-      1  press()   deck.py:3
-
-    Loops: none
-
-    Unheard events:
-      mic.mutte: announced at deck.py:5, but nothing subscribes
-
-    """
-
-  expect_report("deck.press deck.py", [("deck.py", script)], stdout)
-}
-
-test "a bare * neither accepts a starting event nor hides one that's ruled out" with scenarios {
-  with_tool(() => {
-    write_file("b.py", "on('*', lambda e: log(e))\non('a*', lambda e: e['on'] and act())")
-    start = each("b", "*")
-    expect run_command(shlex.join([start, "b.py"]))
-      == refusal("the scripts never mention \"{start}\". Their events are: a*")
-    report = run_command("ab b.py --with on=False").stdout
-    expect report.starts_with("ab \{on=False, …}\n└─ <lambda>()  b.py:1\n\n")
-    expect report.ends_with("ab \{on=False, …}: every handler's condition rules it out\n")
-  })
-}
-
-test "a name is built from known fields, and only reported if it's reached" with scenarios {
-  script = """
-    from rig import bus, obs
-    @bus.on("deck.press")
-    def press(e):
-        bus.emit(f"scene.\{e['scene'].lower()}")
-        bus.emit(f"light.\{e['key']}")
-        bus.emit("sound." + e["sound"])
-    @bus.on("scene.brb")
-    def brb(e):
-        obs.show("brb")
-    @bus.on("chat")
-    def chat(e):
-        bus.emit("command." + e["text"])
-    """
-
-  stdout = """
-    deck.press \{key=3, scene="BRB", …}
-    └─ press()  deck.py:3
-       ├─ scene.brb
-       │  └─ brb()  deck.py:8
-       └─ light.3  [unheard]
-
-    Most runs of each handler:
-      1  press()  deck.py:3
-      1  brb()    deck.py:8
-
-    Loops: none
-
-    Unheard events:
-      light.3: announced at deck.py:5, but nothing subscribes
-
-    The report may be incomplete:
-      deck.py:6: can't tell which event is announced here
-
-    """
-
-  expect_report("deck.press deck.py --with scene=BRB --with key=3", [("deck.py", script)], stdout)
-}
-
-test "text that's worked out from a known field rules out a handler" with scenarios {
-  script = """
-    from rig import bus, obs
-    @bus.on("deck.press")
-    def press(e):
-        bus.emit("scene.switch", name=f"cam\{e['key']}")
-    @bus.on("scene.switch")
-    def face(e):
-        if e["name"] == "cam1":
-            bus.emit("mic.open")
-    @bus.on("scene.switch")
-    def desk(e):
-        if e["name"] == "cam2":
-            bus.emit("mic.open")
-    @bus.on("mic.open")
-    def open_mic(e):
-        obs.unmute()
-    """
-
-  stdout = """
-    deck.press \{key=2, …}
-    └─ press()  deck.py:3
-       └─ scene.switch \{name="cam2"}
-          └─ desk()  deck.py:10
-             └─ mic.open
-                └─ open_mic()  deck.py:14
-
-    Most runs of each handler:
-      1  press()     deck.py:3
-      1  desk()      deck.py:10
-      1  open_mic()  deck.py:14
-
-    Loops: none
-
-    Unheard events: none
-
-    """
-
-  expect_report("deck.press deck.py --with key=2", [("deck.py", script)], stdout)
-}
-
-test "text that's worked out from an unknown field isn't known" with scenarios {
-  script = """
-    from rig import bus, obs
-    @bus.on("deck.press")
-    def press(e):
-        bus.emit("scene.switch", name=f"cam\{e['key']}")
-    @bus.on("scene.switch")
-    def face(e):
-        if e["name"] == "cam1":
-            bus.emit("mic.open")
-    @bus.on("scene.switch")
-    def desk(e):
-        if e["name"] == "cam2":
-            bus.emit("mic.open")
-    @bus.on("mic.open")
-    def open_mic(e):
-        obs.unmute()
-    """
-
-  stdout = """
-    deck.press
-    └─ press()  deck.py:3
-       └─ scene.switch \{name=?}
-          ├─ face()  deck.py:6
-          │  └─ mic.open  [if e['name'] == 'cam1'; *1]
-          │     └─ open_mic()  deck.py:14
-          └─ desk()  deck.py:10
-             └─ mic.open  [if e['name'] == 'cam2'; same as *1]
-
-    Most runs of each handler:
-      2  open_mic()  deck.py:14  can fire more than once
-      1  press()     deck.py:3
-      1  face()      deck.py:6
-      1  desk()      deck.py:10
-
-    Loops: none
-
-    Unheard events: none
-
-    """
-
-  expect_report("deck.press deck.py", [("deck.py", script)], stdout)
-}
-
-test "a sum is known through a variable and a helper" with scenarios {
-  script = """
-    from rig import bus, obs
-    def show(level):
-        bus.emit("meter.show", level + 1)
-    @bus.on("knob.turn")
-    def turn(e):
-        quieter = e["level"] - e["step"]
-        bus.emit("music.set", \{"level": quieter})
-        show(e["level"] + e["step"])
-    @bus.on("music.set")
-    def silence(e):
-        if e["level"] <= 0:
-            obs.mute()
-    @bus.on("music.set")
-    def play(e):
-        if e["level"] > 0:
-            obs.play()
-    @bus.on("meter.show")
-    def meter(height):
-        if height == 16:
-            bus.emit("light.red")
-    """
-
-  stdout = """
-    knob.turn \{level=5, step=10, …}
-    └─ turn()  deck.py:5
-       ├─ music.set \{level=-5}
-       │  └─ silence()  deck.py:10
-       └─ meter.show \{#1=16}
-          └─ meter()  deck.py:18
-             └─ light.red  [unheard]
-
-    Most runs of each handler:
-      1  turn()     deck.py:5
-      1  silence()  deck.py:10
-      1  meter()    deck.py:18
-
-    Loops: none
-
-    Unheard events:
-      light.red: announced at deck.py:20, but nothing subscribes
-
-    """
-
-  expect_report("knob.turn deck.py --with level=5 --with step=10", [("deck.py", script)], stdout)
-}
-
-test "a worked-out field picks a row and builds a name" with scenarios {
-  script = """
-    from rig import bus, obs
-    SOUNDS = \{"left-brb": "sound.chime", "left-live": "sound.horn"}
-    @bus.on("deck.press")
-    def press(e):
-        bus.emit("view.pick", view=e["side"] + "-" + e["scene"].lower())
-    @bus.on("view.pick")
-    def pick(e):
-        bus.emit(SOUNDS[e["view"]])
-        bus.emit(f"screen.\{e['view']}")
-    @bus.on("sound.*")
-    def play(e):
-        obs.play()
-    @bus.on("screen.left-*")
-    def left(e):
-        obs.draw()
-    """
-
-  stdout = """
-    deck.press \{scene="BRB", side="left", …}
-    └─ press()  deck.py:4
-       └─ view.pick \{view="left-brb"}
-          └─ pick()  deck.py:7
-             ├─ sound.chime
-             │  └─ play()  deck.py:11
-             └─ screen.left-brb
-                └─ left()  deck.py:14
-
-    Most runs of each handler:
-      1  press()  deck.py:4
-      1  pick()   deck.py:7
-      1  play()   deck.py:11
-      1  left()   deck.py:14
-
-    Loops: none
-
-    Unheard events: none
-
-    """
-
-  expect_report(
-    "deck.press deck.py --with scene=BRB --with side=left",
-    [("deck.py", script)],
-    stdout,
-  )
-}
-
-test "anything else that's worked out stays unknown, with no warning" with scenarios {
-  script = """
-    from rig import bus, obs
-    @bus.on("deck.press")
-    def press(e):
-        bus.emit("log.sums", a=e["key"] + 1, b=e["key"] * 2, c=e["gain"] + 1, d=e["live"] + 1)
-        bus.emit("log.large", a=e["key"] + 9007199254740989, b=e["key"] + 9007199254740990)
-        bus.emit("log.texts", a=f"cam\{e['key']:02}", b=f"\{e['who']}\{e['key']}", c="cam" + obs.name())
-        bus.emit("log.mixed", a="cam" + e["key"])
-    @bus.on("log.*")
-    def log(e):
-        print(e)
-    """
-
-  stdout = """
-    deck.press \{gain=0.5, key=2, live=True, …}
-    └─ press()  deck.py:3
-       ├─ log.sums \{a=3, b=?, c=?, d=?}
-       │  └─ log()  deck.py:9
-       ├─ log.large \{a=9007199254740991, b=?}
-       │  └─ log()  deck.py:9
-       ├─ log.texts \{a=?, b=?, c=?}
-       │  └─ log()  deck.py:9
-       └─ log.mixed \{a=?}
-          └─ log()  deck.py:9
-
-    Most runs of each handler:
-      4  log()    deck.py:9  can fire more than once
-      1  press()  deck.py:3
-
-    Loops: none
-
-    Unheard events: none
-
-    """
-
-  expect_report(
-    "deck.press deck.py --with key=2 --with gain=0.5 --with live=true",
-    [("deck.py", script)],
-    stdout,
-  )
-}
-
-test "a worked-out field shares a place with an equal constant" with scenarios {
-  script = """
-    from rig import bus, obs
-    @bus.on("deck.next")
-    def next_page(e):
-        bus.emit("page.show", page=e["page"] + 1)
-    @bus.on("deck.next")
-    def sound_page(e):
-        bus.emit("page.show", page=2)
-    @bus.on("page.show")
-    def draw(e):
-        obs.draw(e["page"])
-    """
-
-  stdout = """
-    deck.next \{page=1, …}
-    ├─ next_page()  deck.py:3
-    │  └─ page.show \{page=2}  [*1]
-    │     └─ draw()  deck.py:9
-    └─ sound_page()  deck.py:6
-       └─ page.show \{page=2}  [same as *1]
-
-    Most runs of each handler:
-      2  draw()        deck.py:9  can fire more than once
-      1  next_page()   deck.py:3
-      1  sound_page()  deck.py:6
-
-    Loops: none
-
-    Unheard events: none
-
-    """
-
-  expect_report("deck.next deck.py --with page=1", [("deck.py", script)], stdout)
 }
 
 test "plugins that a loop makes may be of any subclass, and are reported" with scenarios {

@@ -27,7 +27,7 @@ pub fn cascade_of(lines: [Str]) -> Cascade {
 }
 
 // Announces `sent` to a handler with these parameters, and returns what that passes on.
-fn passed_on(sent: Str, parameters: Str, passed: Str) -> Text {
+pub fn passed_on(sent: Str, parameters: Str, passed: Str) -> Text {
   cascade = cascade_of([
     "on('go', lambda: emit('in', {sent}))",
     "on('in', lambda {parameters}: emit('out', {passed}))",
@@ -59,7 +59,7 @@ pub fn runs_of(target: Str, body: Str, others: Str = "") -> Text {
 pub fn mutes(body: Str, others: Str = "") -> Text { runs_of("mute", body, others) }
 
 // Says whether the condition holds, fails or may do either.
-fn outcome(condition: Str) -> Str {
+pub fn outcome(condition: Str) -> Str {
   constants = "BRB = 'brb'\nBREAKS = [BRB, 'ad']\nSEEN = ['x']\nSEEN.append(y)\nENABLED = False"
   then = mutes("if {condition}: emit('mic')", constants)
   otherwise = mutes("if {condition}: return\nemit('mic')", constants)
@@ -111,22 +111,6 @@ pub fn noted(body: Str, above: Str = "@on('go')") -> List<Text> {
     notes = circumstances(cascade, run, link)
     ([tree.describe(cascade.nodes[link.target])] + notes).join(" ")
   })
-}
-
-// Returns the contents of "out", after a handler with this body has been given some fields.
-fn worked_out(body: Str, others: Str = "") -> Text {
-  found = read_lines([
-    "class Scene(Enum): BRB = 1",
-    `on("go", lambda: emit("in", key=2, side=" Left", on=True, scene=Scene.BRB))`,
-    others,
-    `@on("in")`,
-    `def handle(e):`,
-    body.lines().map(line => "  {line}").join("\n"),
-  ])
-
-  expect warned(found) == []
-  cascade = cascades.expand(found.subscriptions, "go", Contents {})
-  cascade.nodes.filter(node => node.event == "out").map(node => "{node.contents}").join(" ")
 }
 
 // A plugin of a class that can't be told, whose `wants` may be either of these.
@@ -774,228 +758,9 @@ test "a kept generator, a class that's a callback and a property's function aren
     == ["1: can't tell which function is called here"]
 }
 
-test "a plain Enum's member isn't text that can be lowered" {
-  scenes = "class Scene(Enum): BRB = 1\non('x', lambda s: s.lower() == 'brb' and emit('mic'))"
-  expect mutes("emit('x', Scene.BRB)", scenes) == "1"
-  expect mutes("emit('x', 'Show.BRB')", scenes) == "0"
-}
-
-test "a field's own lower() is followed, since it may be one of the scripts' objects" {
-  fader = "class Fader:\n  def lower(self): emit('mic')\non('x', lambda e: e['it'].lower())"
-  expect mutes("emit('x', it=Fader())", fader) == "1"
-}
-
 test "making an object of a known class isn't a doubtful call of __init__" {
   classes = "class Part: pass\nclass Screen:\n  def __init__(self): Part(); parts[0](); emit('a')"
   expect warned(read_lines([classes, "Screen(), Screen()"])) == []
-}
-
-test "a pattern's filter, once and changes in place work as a name's do" {
-  filtered = "@on('sc*', when=lambda e: e['name'] == NAME)\ndef f(e): pass"
-  expect runs_of("f", "pass", "NAME = 'brb'\n{filtered}") == "1"
-  expect runs_of("f", "pass", "NAME = 'live'\n{filtered}") == "0"
-  expect runs_of("f", "emit('x.a'); emit('x.b')", "@once('x.*')\ndef f(e): pass") == "1"
-
-  body = "e = \{'name': 'brb'}\nemit('x.a.b', e)\nif e['name'] == 'live': emit('mic')"
-  rename = "def rename(e): e['name'] = 'live'"
-  expect mutes(body, "{rename}\non('{each("*", "x.*", "*a*b")}', rename)") == "1"
-  expect mutes(body, "{rename}\non('{each("y*", "*b*a*", "x.a.*.b")}', rename)") == "0"
-}
-
-test "a pattern's handler doesn't confuse a dictionary with the parameters beside it" {
-  loud = "@on('x.*')\ndef f(e, quiet=False):\n  if not quiet: emit('mic')"
-  expect mutes("emit('x.a', \{'quiet': True})", loud) == "1"
-}
-
-test "a name is built from fields and constants" {
-  expect names_from("emit(e['scene'])") == "Brb "
-  expect names_from(
-    each(
-      `emit(f"{TOP}.{e['scene'].strip().lower()}.{e['key']}")`,
-      `emit((TOP + "." + e["scene"]).lower().strip() + f".{e.key}")`,
-      `name = f"SCENE.{e.scene}".strip(); name += ".3"; emit(event=name.lower())`,
-      `(lambda name: emit(f"scene.{name}"))(e["scene"].strip().lower() + ".3")`,
-    ),
-    "TOP = 'scene'",
-  ) == "scene.brb.3"
-  expect names_from("emit('x', 'a')", "on('x', lambda it: emit(it) or emit(f'\{it}b'))") == "x,a,ab"
-}
-
-test "a name isn't known if a part is unknown, isn't text or has a format" {
-  name = each(
-    `e["free"]`,
-    `e["key"]`,
-    `"a" + e["key"]`,
-    `f"a{e['level']}"`,
-    `f"a{e['on']}"`,
-    `f"a{e.get('other')}"`,
-    `f"a{e['key']:02}"`,
-    `f"a{e['scene']!r}"`,
-    `f"{3:02}{e['scene']}"`,
-  )
-  expect names_from("emit({name})") == "?"
-  expect names_from("if not e['on']: emit({name})") == ""
-}
-
-test "an Enum's member can name an event through a field, but isn't text in an f-string" {
-  relay = "class Ev(Enum): A = 1\non('x', lambda e: emit(e['to']) or emit(f'to.\{e.to}'))"
-  expect names_from("emit('x', to=Ev.A)", relay) == "x,Ev.A,?"
-}
-
-test "an unknown name that isn't built from fields and constants is reported wherever it is" {
-  name = each(`f"{e['x']}.{pick()}"`, `f"light.{3:02}"`)
-  expect warned(read_lines(["on('a', lambda e: emit({name}))"]))
-    == ["1: can't tell which event is announced here"]
-}
-
-test "text that's built from a field fills another" {
-  expect passed_on("a='x'", "e", `b=f"{e['a']}", c=e["a"] + "y"`) == `{b="x", c="xy"}`
-}
-
-test "a built name's handlers may change the contents, or take them beside other parameters" {
-  body = "d = \{'n': 1}\nemit('x.' + e['name'], d)\nif d['n'] == 2: emit('mic')"
-  expect mutes(body, "def f(e): e['n'] = 2\non('{each("x.brb", "*b")}', f)") == "1"
-  expect mutes(body, "def f(e): e['n'] = 2\non('{each("y.brb", "y*")}', f)") == "0"
-  loud = "@on('brb')\ndef f(e, quiet=False):\n  if not quiet: emit('mic')"
-  expect mutes("emit(e['name'], \{'quiet': True})", loud) == "1"
-}
-
-test "events that differ in what a name could be built from don't share a place" {
-  relay = "on('x', lambda e: emit(e.get('to', 'a')))"
-  expect names_from("emit('x')\nemit('x', **load())", relay) == "x,x,a,?"
-}
-
-test "a field that a later handler has captured isn't read from that handler's event" {
-  found = read_lines(["@on('a')", "def f(e):", "  to = e['to']", "  on('b', lambda e: emit(to))"])
-  expect warned(found).has("4: can't tell which event is announced here")
-  kept = read_lines([
-    "class Reply:",
-    "  def __init__(self, to): self.to = to; on('b', self.send)",
-    "  def send(self, e): emit(self.to)",
-    "on('a', lambda e: Reply(e['to']))",
-  ])
-  expect warned(kept).has("3: can't tell which event is announced here")
-}
-
-test "a conditional name is read like an if" {
-  body = each(
-    `emit("light.1" if TEST else "light.0")`,
-    `name = "LIGHT.1" if TEST else "LIGHT.0"; emit(name.lower())`,
-    `emit(f"light.{1 if TEST else 0}")`,
-    `emit("light." + ("1" if TEST else "0" if e["on"] else "2"))`,
-  )
-  expect names_from(body.replace("TEST", "e['key'] == 3")) == "light.1"
-  expect names_from(body.replace("TEST", "e['key'] == 4")) == "light.0"
-  expect names_from(body.replace("TEST", "busy()")) == "light.1,light.0"
-  expect mutes("emit('mic' if a else 'mic')") == "1"
-  expect names_from(`emit(f"light.{e['key'] if a else e['free']}")`) == "light.3,?"
-}
-
-test "each side of a conditional name is announced or reported, but neither fills a field" {
-  found = read_lines(["def f(): emit('a' if x else 'b' if y else pick())"])
-  expect events(found) == ["a", "b"]
-  expect warned(found) == ["1: can't tell which event is announced here"]
-  expect passed_on("a=1", "e", "b='x' if e['a'] else 'y'") == `{b=?}`
-}
-
-test "a sum is worked out however it gets to its field" {
-  body = each(
-    `emit("out", n=e["key"] + 1)`,
-    `emit("out", {"n": 5 - e["key"]})`,
-    `emit("out", n=e.get("other", 1) + e.key)`,
-    `emit("out", n=LAST)`,
-    `n = e["key"]; n += 4; n -= 3; emit("out", n=n)`,
-    `d = {"n": 1}; d["n"] += e["key"]; emit("out", **d)`,
-    `emit("out", n=before(before(e["key"] + 3)))`,
-    `emit("out", n=PAGES[e["key"]] - 7)`,
-  )
-  others = "LAST = 4 - 1\nPAGES = \{1: 0, 2: 10}\ndef before(n): return n - 1"
-  expect worked_out(body, others) == `{n=3}`
-  expect passed_on("1", "n", "n + 1, n - 1") == `{#1=2, #2=0}`
-}
-
-test "text is worked out as a name is, and may hold a sum" {
-  body = each(
-    `emit("out", t=f"{e['side'].strip().lower()}{e['key']}")`,
-    `emit("out", t=(e["side"] + "2").lower().strip())`,
-    `t = "le"; t += "ft"; t += f"{e['key']}"; emit("out", t=t)`,
-    `emit("out", t=f"LEFT{e['key'] + 1 - 1}".lower())`,
-  )
-  expect worked_out(body) == `{t="left2"}`
-}
-
-test "an f-string makes text of a sum" {
-  expect worked_out(`n = e["key"] + e["key"]; emit("out", a=n + n, b=f"{n}", c=f"{n}" + f"{n}")`)
-    == `{a=8, b="4", c="44"}`
-}
-
-test "anything else that's worked out isn't known" {
-  value = each(
-    `-e["key"]`,
-    `e["key"] + True`,
-    `e["key"] - pick()`,
-    `e["key"] + 0.5 + 0.5`,
-    `f"{e['key']}" + 1`,
-    `f"{e['key'] - 1:02}"`,
-    `f"{e['side']!r}"`,
-    `f"{e['on']}"`,
-    `"ab" - "b"`,
-    `e["scene"] + "x"`,
-    `Scene.BRB + e["side"]`,
-    `(1 if e["on"] else 2) + 1`,
-  )
-  expect worked_out("emit('out', x={value})") == `{x=?}`
-  expect worked_out(`x = Scene.BRB; x += "x"; emit("out", x=x)`) == `{x=?}`
-}
-
-test "a formula has at most 100 parts" {
-  (ones, wanted) = each((99, `{n=101}`), (100, `{n=?}`))
-  expect worked_out("emit('out', n=e['key']{" + 1".repeat(ones)})") == wanted
-}
-
-test "a sum isn't known if its variable or its field may have changed" {
-  body = each(
-    "n = 0\nwhile busy(): n += 1; emit('out', n=n)",
-    "n = e['key']\nif busy(): n -= 1\nemit('out', n=n)",
-    "d = \{'n': 0}\nfor _ in range(3): d['n'] += 1; emit('out', n=d['n'])",
-    "e['key'] += 1\nemit('out', n=e['key'])",
-    "n = 0\ndef bump():\n  nonlocal n\n  n += 1\nbump()\nemit('out', n=n + 1)",
-  )
-  expect worked_out(body) == `{n=?}`
-}
-
-test "a count in a dictionary isn't known if a recursion, a generator or a task changes it" {
-  body = each(
-    "def again():\n  emit('out', n=d['n'] + 1, m=d['m'])\n  d['n'] += 1\n  again()\nagain()",
-    "def again():\n  d['n'] += 1\n  if busy(): again()\nagain()\nemit('out', d)",
-    "def steps():\n  d['n'] += 1\n  yield\nlater = steps()\nemit('out', d)",
-    "async def bump(): d['n'] += 1\ncreate_task(bump())\nemit('out', d)",
-  )
-  expect worked_out("d = dict(n=0, m=1 + 1)\n{body}") == `{m=2, n=?}`
-}
-
-test "a lone data= that's worked out is a field" {
-  expect worked_out(`emit("out", data=e["key"] + 1)`) == `{data=3, …}`
-  expect worked_out(`emit("out", data=e["other"] + 1)`) == `{data=?, …}`
-}
-
-test "a sum isn't worked out in a condition, a key or a name" {
-  expect outcome("e['volume'] {each("+", "-")} 1 == 9") == "either"
-  expect mutes("next = e['volume'] - 1\nif next == 9: emit('mic')") == "1"
-  expect worked_out(`emit("out", n=T[e["key"] - 1])`, "T = \{1: 5}") == `{n=?}`
-  expect names_from(`emit(f"page.{e['key'] + 1}")`) == "?"
-  name = each(`f"{e['a']}.{e['key'] - 1}"`, `(e["key"] - 1) if busy() else e["key"] - 2`)
-  expect warned(read_lines(["on('a', lambda e: emit({name}))"]))
-    == ["1: can't tell which event is announced here"]
-}
-
-test "events that differ in what a field could be worked out from don't share a place" {
-  relay = "on('x', lambda e: emit('out', n=e.get('n', 0) + 1))"
-  expect worked_out("emit('x')\nemit('x', **load())", relay) == `{n=1} {n=?}`
-  expect cascade_of([
-    "on('go', lambda e: emit('x', n=e['n'] + 1))",
-    "on('x', lambda: emit('go'))",
-  ]).nodes.size == 2
 }
 
 test "plugins that a loop makes from a list that they're registered in are reported" {
