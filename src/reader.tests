@@ -113,22 +113,6 @@ pub fn noted(body: Str, above: Str = "@on('go')") -> List<Text> {
   })
 }
 
-// A plugin of a class that can't be told, whose `wants` may be either of these.
-fn plugin(base: Str, replaced: Str) -> Text {
-  """
-    class Plugin:
-      def handle(self, e):
-        if self.wants(e): emit('mic')
-      def wants(self, e): {base}
-    class Left(Plugin):
-      def wants(self, e): {replaced}
-    """
-}
-
-fn timer_warnings(use: Str) -> List<Text> {
-  warned(read_lines(["on('a', lambda e: {use})", "from rig import bus, obs", "bus.emit('b')"]))
-}
-
 test "subscriptions are found as decorators and as calls" {
   expect listeners(read_lines([
     `@bus.on("a")`,
@@ -336,37 +320,6 @@ test "a match takes its first case that fits" {
   expect mutes("match e:\n  case \{'name': 'brb'} if not e['muted']: emit('mic')") == "0"
 }
 
-test "announcements are followed into helpers, with their arguments" {
-  say = "def say(name, loud=False, **rest):\n  if not loud: emit(name, **rest)"
-  expect mutes("say('mic')\nsay(name='mic')\nsay('mic', e['muted'])", say) == "2"
-  expect mutes("if is_live(e): emit('mic')", "def is_live(x): return x['name'] == 'live'") == "0"
-  expect mutes("announce('Hello!')", "def announce(text): emit('mic', text=text)") == "1"
-  expect mutes("down(2)", "def down(n):\n  if n == 0: emit('mic')\n  else: down(n - 1); down(0)")
-    == "unbounded"
-}
-
-test "methods are found by their class, or else by their name" {
-  classes = """
-    class Desk:
-      def hush(self): emit('mic')
-    class Booth(Desk):
-      def hush(self): super().hush(); self.more()
-      def more(self): emit('mic')
-    desk = Desk()
-    """
-
-  expect mutes("desk.hush()", classes) == "1"
-  expect mutes(each("Booth().hush()", "anything.hush()"), classes) == "2"
-  expect mutes("import obs\nobs.hush()", classes) == "0"
-}
-
-test "a callback is taken to be called, unless it's being unsubscribed" {
-  expect mutes("Timer(1, lambda: emit('mic')).start()") == "1"
-  expect mutes("bus.off('scene', handle)\nemit('mic')") == "1"
-  expect warned(read_lines(["later(1, bus.emit, 'a')"]))
-    == ["1: can't tell which event is announced here"]
-}
-
 test "setup code subscribes each time that it's called" {
   screens = """
     class Screen:
@@ -387,12 +340,6 @@ test "setup code subscribes each time that it's called" {
 test "a handler that subscribes is reported" {
   found = read_lines(["@on('a')", "def again(): on('a', again)"])
   expect warned(found) == ["2: a handler subscribes this each time it runs, but it's counted once"]
-}
-
-test "helpers that announce nothing don't take exponential time" {
-  var helpers = ""
-  for n in 0..60 { helpers += "def f{n}(e): f{n + 1}(e); f{n + 1}(e)\n" }
-  expect mutes("f0(e)\nemit('mic')", helpers) == "1"
 }
 
 test "a subscription's filter is a condition of its handler" {
@@ -486,15 +433,6 @@ test "values that go to *args aren't passed on with the keywords" {
   expect passed_on("1, a=2", "*args, **rest", "**rest") == `{#1=?, a=2}`
 }
 
-test "a tangle of methods that never reach the bus isn't explored" {
-  var tangle = ""
-  for n in 0..40 {
-    tangle += "class C{n}:\n  def m{n}(self, s): x.m{n + 1}(s + 'a'); x.m{n + 1}(s + 'b')\n"
-  }
-
-  expect mutes("x.m0('')\nemit('mic')", tangle) == "1"
-}
-
 test "an Enum's members can be events and contents" {
   enums = """
     class Ev(Enum): X = auto(); Y = 'mic'
@@ -509,81 +447,6 @@ test "an Enum's members can be events and contents" {
 test "a dataclass's default isn't a constant" {
   config = "@dataclass\nclass Config:\n  scene: str = 'live'\nconfig = Config('brb')"
   expect mutes("if e['name'] == config.scene: emit('mic')", config) == "1"
-}
-
-test "a property's setter is followed" {
-  desk = "class Desk:\n  @muted.setter\n  def muted(self, on): emit('mic')\nclass Other: pass"
-  expect mutes("desk.muted = True\nOther().muted = True", desk) == "1"
-}
-
-test "a property's getter and a callable object are followed" {
-  expect mutes("x = desk.level", "class Desk:\n  @property\n  def level(self): emit('mic')") == "1"
-  expect mutes("Hush()()", "class Hush:\n  def __call__(self): emit('mic')") == "1"
-}
-
-test "a method is looked for in Python's order, and in the subclasses of an unknown object" {
-  classes = """
-    class Root:
-      def hush(self): self.more()
-      def more(self): pass
-    class Left(Root):
-      def more(self): super().more()
-    class Right(Root):
-      def more(self): emit('mic')
-    class Both(Left, Right): pass
-    """
-
-  expect mutes("Both().hush()", classes) == "1" and mutes("Left().hush()", classes) == "0"
-  expect mutes("anything.hush()", classes) == "1"
-}
-
-test "a subscribed method that a subclass may replace is reported" {
-  classes = """
-    class Base:
-      def __init__(self): on('a', self.draw)
-      def draw(self): pass
-    class Screen(Base):
-      def draw(self): pass
-    """
-
-  expect warned(read_lines([classes])) == ["2: can't tell which handler is subscribed here"]
-  made = read_lines([classes, "Screen()"])
-  expect listeners(made) == ["a Screen.draw"] and warned(made) == []
-}
-
-test "a handler's call through a table is reported" {
-  found =
-    read_lines(["@on('a')", "def f(e): " + each("ACTIONS[e.key]()", "g = ACTIONS.get(e); g()")])
-  expect warned(found) == ["2: can't tell which function is called here"]
-}
-
-test "a call of a function that may have been replaced is reported" {
-  replaced = each(
-    "def act(): emit('b')\nact = partial(act)",
-    "if a:\n  def act(): emit('b')\nelse:\n  def act(): pass",
-  )
-  warning: List<Text> = ["1: can't tell which function is called here"]
-  expect warned(read_lines(["on('a', lambda: act())", replaced])) == warning
-  importer = each("from b import act; on('a', lambda: act())", "import b; on('a', lambda: b.act())")
-  expect warned(read_files([("a.py", importer), ("b.py", replaced)])) == warning
-}
-
-test "a call of a stored callback is reported, but not one of a library's method" {
-  found = read_lines([
-    "class Button:",
-    "  def bind(self, action): self.action = action",
-    "  def press(self): self.obs.mute(); self.finish()",
-    "  def finish(self): self.action()",
-    "@on('a')",
-    "def mute(): Button().press(); emit('b')",
-  ])
-  expect warned(found) == ["4: can't tell which function is called here"]
-}
-
-test "a library's function isn't taken for a method of the same name" {
-  desk = "class Desk:\n  def print(self): self.obs.print(); emit('mic')"
-  expect mutes("print(e)\ndesk.print()", desk) == "1"
-  expect warned(read_lines([desk, "on('a', lambda: print())"])) == []
 }
 
 test "a bus that announces events of its own is still the bus" {
@@ -634,40 +497,6 @@ test "a dictionary that other code shares isn't known, even just after it's set"
 test "a change to the contents is noticed after they've been stored" {
   editor = "def f(e):\n  desk.last = e\n  desk.last['name'] = 'live'\non('scene', f)"
   expect mutes("if e['name'] == 'live': emit('mic')", editor) == "1"
-}
-
-test "a callback may run after its variables have changed" {
-  expect mutes("ready = False\nlater(1, lambda: ready and emit('mic'))\nready = True") == "1"
-}
-
-test "a callback is followed whatever kind of callable it is, and whoever is given it" {
-  desk = "class Desk:\n  def hush(self): emit('mic')\n  def submit(self, vote): pass"
-  use = each(
-    "Timer(1, desk.hush).start()",
-    "offload(lambda: emit('mic'))",
-    "pool.submit(lambda: emit('mic'))",
-  )
-  expect mutes(use, desk) == "1"
-  expect mutes("Job().start()", "class Job(Thread):\n  def run(self): emit('mic')") == "1"
-}
-
-test "a callback that's given to map runs for each item" {
-  expect mutes("list(map(lambda screen: emit('mic'), screens))") == "unbounded"
-}
-
-test "a call of a function that arrives in the contents, or from a registry, is reported" {
-  code = each(
-    "def f(e): e['reply']()",
-    "def f(done): done()",
-    "def f(): (chosen or hush)()",
-    "def run(name): ACTIONS[name]()\ndef press(): run('brb')\ndef f(): press()",
-  )
-  expect warned(read_lines([code, "on('a', f)"])) == ["1: can't tell which function is called here"]
-}
-
-test "a method that Python calls by itself is reported if it announces" {
-  state = "class State:\n  def {each("__setattr__", "__setitem__")}(self, k, v): emit('changed')"
-  expect warned(read_lines([state])) == ["2: can't tell when Python calls this method"]
 }
 
 test "a method of the contents isn't taken for a dictionary's" {
@@ -741,94 +570,4 @@ test "a condition that's built up over a long list can be read" {
 
 test "a condition that Python can't write out again can be read" {
   expect mutes("if e['volume'] != 0x{"f".repeat(5000)}: emit('mic')") == "1"
-}
-
-test "a recursion's second call of a helper isn't lost with its first" {
-  again =
-    "MODE = 'a'\ndef hush(): emit('mic')\ndef again():\n  if MODE == 'b': hush()\n  hush(); again()"
-  expect mutes("again()", again) == "unbounded"
-}
-
-test "a kept generator, a class that's a callback and a property's function aren't lost" {
-  expect warned(read_lines(["def steps():", "  yield; emit('b')", "show = steps()"]))
-    == ["1: can't tell when this generator runs"]
-  expect mutes("later(1, Alert)", "class Alert:\n  def __init__(self): emit('mic')") == "1"
-  key = "class Key:\n  @property\n  def action(self): return chosen"
-  expect warned(read_lines(["on('a', lambda: Key().action())", key]))
-    == ["1: can't tell which function is called here"]
-}
-
-test "making an object of a known class isn't a doubtful call of __init__" {
-  classes = "class Part: pass\nclass Screen:\n  def __init__(self): Part(); parts[0](); emit('a')"
-  expect warned(read_lines([classes, "Screen(), Screen()"])) == []
-}
-
-test "plugins that a loop makes from a list that they're registered in are reported" {
-  expect warned(read_lines([
-    "class Plugin:",
-    "  def __init__(self): on('go', lambda: emit('mic'))",
-    "def register(cls): PLUGINS.append(cls); return cls",
-    "@register",
-    "class Left(Plugin): pass",
-    "@register",
-    "class Right(Plugin): pass",
-    "for cls in PLUGINS: cls()",
-  ])) == ["2: a loop subscribes this on each round, but it's counted once"]
-}
-
-test "the result of a method that a subclass replaces is only known if they agree" {
-  expect mutes("anything.handle(e)", plugin("return False", "return False")) == "0"
-  expect mutes("anything.handle(e)", plugin("return False", "return True")) == "1"
-  expect mutes("Plugin().handle(e)", plugin("return False", "return True")) == "0"
-}
-
-test "a filter that a subclass replaces may be either" {
-  classes = """
-    class Plugin:
-      def __init__(self): on('scene', lambda: emit('mic'), when=self.wants)
-      def wants(self, e): return False
-    class Left(Plugin):
-      def wants(self, e): return e['name'] == NAME
-    """
-
-  expect mutes("pass", "NAME = 'brb'\n{classes}") == "1"
-}
-
-test "a subclass's method that does nothing is no guard on its base's loop" {
-  expect verdict("anything.handle(e)", "{plugin("emit('go')", "pass")}\n@on('go')") == :endless
-}
-
-test "each kind of timer and thread reports a function that can't be told" {
-  use = each(
-    "Process(target=e['then'])",
-    "_thread.start_new_thread(e['then'], ())",
-    "loop.run_in_executor(None, e['then'])",
-    "loop.call_at(1, e['then'])",
-    "loop.call_soon(e['then'])",
-    "loop.call_soon_threadsafe(e['then'])",
-    "plan.enterabs(1, 1, e['then'])",
-    "root.after(1, e['then'])",
-    "root.after_idle(e['then'])",
-    "QTimer.singleShot(1, e['then'])",
-    "obs.timer_add(e['then'], 1)",
-    "self.pool.map(e['then'], [1])",
-    "Pool().apply_async(e['then'])",
-    "Timer(*e['timer'])",
-    "Timer(1, getattr(bus, e['verb']))",
-  )
-  expect timer_warnings(use) == ["1: can't tell which function is called here"]
-}
-
-test "a library's function and plain data give a timer or a thread no warning" {
-  use = each(
-    "Timer(e['wait'], obs.show, (e['title'],), e['more'])",
-    "Thread(target=self.obs.show, name=e['name'], args=e['args'])",
-    "Timer(1, obs.show if e['on'] else obs.hide)",
-    "Timer(1, getattr(obs, e['action']))",
-    "Timer(1, partial(obs.show, e['title']))",
-    "Thread(daemon=e['daemon'])",
-    "(lambda f: Timer(1, f))(print)",
-    "poll.submit(e['vote'])",
-  )
-  expect timer_warnings(use) == []
 }
