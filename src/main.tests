@@ -15,6 +15,13 @@ const show = """
   def echo(event): bus.emit("ping")
   """
 
+const deck = """
+  from rig import bus
+  @bus.on("deck.press")
+  def press(e):
+      bus.emit("mic.mute")
+  """
+
 fn with_files(files: [(Str, Str)], scene: fn()) {
   scenarios.run(main, autostart: false, files: files.map(x => (x.0, x.1.bytes)), scene)
 }
@@ -110,6 +117,20 @@ test "bad input is refused with its reason" with scenarios {
     expect run_command("mic show --announce x --subscribe x")
       == refusal(`"x" can't both announce and subscribe`)
     expect run_command("mic").exit_code == 2
+  })
+}
+
+test "a misspelled event is refused with the events that there are" with scenarios {
+  with_files([("deck.py", deck)], () => {
+    expect run_command("deck.pres deck.py")
+      == refusal(`the scripts never mention "deck.pres". Their events are: deck.press, mic.mute`)
+  })
+}
+
+test "one script that Python can't parse stops the whole report" with scenarios {
+  audio = "from rig import bus\ndef mute(e)\n    pass\n"
+  with_files([("deck.py", deck), ("audio.py", audio)], () => {
+    expect run_command("deck.press .") == refusal("audio.py:2: expected ':'")
   })
 }
 

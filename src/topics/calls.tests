@@ -196,3 +196,43 @@ test "a function that's chosen for a timer or a thread is reported" with scenari
   files = [("deck.py", deck)]
   expect_report("--with key=2 deck.press .", files, stdout)
 }
+
+test "a timer's function is picked from a table, row by row" with scenarios {
+  script = """
+    from threading import Timer
+    from rig import bus, obs
+    def hush():
+        bus.emit("mic.mute")
+    def leave():
+        bus.emit("mic.mute")
+        bus.emit("stream.stop")
+    ACTIONS = \{1: hush, 2: leave}
+    @bus.on("deck.press")
+    def press(e):
+        Timer(3, ACTIONS[e["key"]]).start()
+    @bus.on("mic.mute")
+    def mute(e):
+        obs.mute()
+    """
+
+  stdout = """
+    deck.press
+    └─ press()  deck.py:10
+       ├─ mic.mute  [if e['key'] == 1; *1]
+       │  └─ mute()  deck.py:13
+       ├─ mic.mute  [if e['key'] == 2; same as *1]
+       └─ stream.stop  [if e['key'] == 2; unheard]
+
+    Most runs of each handler:
+      1  press()  deck.py:10
+      1  mute()   deck.py:13
+
+    Loops: none
+
+    Unheard events:
+      stream.stop: announced at deck.py:7, but nothing subscribes
+
+    """
+
+  expect_report("deck.press deck.py", [("deck.py", script)], stdout)
+}

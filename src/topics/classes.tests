@@ -368,3 +368,44 @@ test "plugins that a loop makes may be of any subclass, and are reported" with s
   files = [("deck.py", deck)]
   expect_report("--with key=2 deck.press .", files, stdout)
 }
+
+test "a class's decorator that makes an object subscribes once for each class" with scenarios {
+  script = """
+    from rig import bus, obs
+    def start(cls):
+        cls()
+        return cls
+    class Screen:
+        def __init__(self):
+            bus.on("scene", self.draw)
+        def draw(self, e):
+            bus.emit("overlay")
+    @start
+    class Left(Screen): pass
+    @start
+    class Right(Screen): pass
+    @bus.on("overlay")
+    def overlay(e):
+        obs.refresh()
+    """
+
+  stdout = """
+    scene
+    ├─ Screen.draw()  screens.py:8
+    │  └─ overlay  [*1]
+    │     └─ overlay()  screens.py:15
+    └─ Screen.draw()  screens.py:8
+       └─ overlay  [same as *1]
+
+    Most runs of each handler:
+      2  Screen.draw()  screens.py:8   can fire more than once
+      2  overlay()      screens.py:15  can fire more than once
+
+    Loops: none
+
+    Unheard events: none
+
+    """
+
+  expect_report("scene screens.py", [("screens.py", script)], stdout)
+}

@@ -1,4 +1,6 @@
 // The conditions and the blocks that decide how often a handler announces.
+import server/scenarios
+import ../main { expect_report }
 import ../reader { events, mutes, outcome, read_lines, runs_of, warned }
 
 test "simple conditions are settled" {
@@ -137,4 +139,43 @@ test "a condition that's built up over a long list can be read" {
 
 test "a condition that Python can't write out again can be read" {
   expect mutes("if e['volume'] != 0x{"f".repeat(5000)}: emit('mic')") == "1"
+}
+
+test "a for over a range counts its rounds, and any other has no limit" with scenarios {
+  script = """
+    from rig import bus, obs
+    @bus.on("raid")
+    def celebrate(e):
+        for n in range(3):
+            bus.emit("light.flash")
+        for viewer in obs.viewers():
+            bus.emit("chat.greet")
+    @bus.on("light.flash")
+    def flash(e):
+        obs.flash()
+    @bus.on("chat.greet")
+    def greet(e):
+        obs.say("hello")
+    """
+
+  stdout = """
+    raid
+    └─ celebrate()  alerts.py:3
+       ├─ light.flash  [3 times]
+       │  └─ flash()  alerts.py:9
+       └─ chat.greet  [if obs.viewers() has items; any number of times]
+          └─ greet()  alerts.py:12
+
+    Most runs of each handler:
+      unbounded  greet()      alerts.py:12  can fire more than once
+              3  flash()      alerts.py:9   can fire more than once
+              1  celebrate()  alerts.py:3
+
+    Loops: none
+
+    Unheard events: none
+
+    """
+
+  expect_report("raid alerts.py", [("alerts.py", script)], stdout)
 }

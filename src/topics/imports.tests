@@ -359,3 +359,35 @@ test "a script that's named like one of the bus's calls doesn't hide them" with 
   files = [("deck.py", deck), ("announce.py", announce), ("tools/subscribe.py", tools_subscribe)]
   expect_report("deck.press .", files, stdout)
 }
+
+test "a star import of a module that isn't given replaces nothing" with scenarios {
+  script = """
+    from rig import bus, obs
+    SCENE = "brb"
+    from tkinter import *
+    @bus.on("deck.press")
+    def press(e):
+        bus.emit("scene", name=SCENE)
+    @bus.on("scene")
+    def unmute(e):
+        if e["name"] == "live":
+            obs.unmute()
+    """
+
+  stdout = """
+    deck.press
+    └─ press()  deck.py:5
+       └─ scene \{name="brb"}  [unheard]
+
+    Most runs of each handler:
+      1  press()  deck.py:5
+
+    Loops: none
+
+    Unheard events:
+      scene \{name="brb"}: every handler's condition rules it out
+
+    """
+
+  expect_report("deck.press deck.py", [("deck.py", script)], stdout)
+}

@@ -297,3 +297,33 @@ test "any other guard beside a counter leaves its loop guarded" with scenarios {
   files = [("deck.py", deck)]
   expect_report("--with n=1 tick deck.py", files, stdout)
 }
+
+test "a counter that's tested against an unknown field leaves its loop guarded" with scenarios {
+  script = """
+    from rig import bus
+    @bus.on("page")
+    def turn(e):
+        if e["n"] < e["last"]:
+            bus.emit("page", n=e["n"] + 1, last=e["last"])
+    """
+
+  stdout = """
+    page \{n=1, …}
+    └─ turn()  deck.py:3
+       └─ page \{last=?, n=?}  [if e['n'] < e['last']; *1]
+          └─ turn()  deck.py:3
+             └─ page \{last=?, n=?}  [if e['n'] < e['last']; loop 1 back to *1, cut here: guarded]
+
+    Most runs of each handler:
+      unbounded  turn()  deck.py:3  can fire more than once
+
+    Loops:
+      loop 1: guarded
+        page → turn() → page  deck.py:5  [if e['n'] < e['last']]
+
+    Unheard events: none
+
+    """
+
+  expect_report("--with n=1 page deck.py", [("deck.py", script)], stdout)
+}

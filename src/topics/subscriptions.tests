@@ -1,7 +1,9 @@
 // How handlers are subscribed, filtered and decorated.
+import server/scenarios
 import ../cascades
 import ../contents { Contents }
 import ../loops
+import ../main { expect_report }
 import ../reader { listeners, mutes, read_files, read_lines, runs_of, verdict, warned }
 
 fn wrapper(body: Str) -> Text {
@@ -130,4 +132,48 @@ test "a decorator guards a handler that an earlier script subscribes" {
     ("b.py", "def calm(f):\n  def g():\n    if ok: f()\n  return g\n@calm\ndef f(): emit('go')"),
   ])
   expect loops.find(cascades.expand(found.subscriptions, "go", Contents {}))[0].verdict == :guarded
+}
+
+test "a bus with its own names still has filters, and handlers that run once" with scenarios {
+  script = """
+    from rig import bus, obs
+    @bus.hook("deck.press", when=lambda e: e["key"] == 1)
+    def go_live(e):
+        obs.start()
+    @bus.hook("deck.press", when=lambda e: e["key"] == 2)
+    def take_a_break(e):
+        bus.send("mic.mute")
+        bus.send("mic.mute")
+    @bus.once("mic.mute")
+    def greet(e):
+        obs.say("brb")
+    @bus.hook("mic.mute")
+    def mute(e):
+        obs.mute()
+    """
+
+  stdout = """
+    deck.press \{key=2, …}
+    └─ take_a_break()  deck.py:6
+       ├─ mic.mute  [*1]
+       │  ├─ greet()  deck.py:10
+       │  └─ mute()  deck.py:13
+       └─ mic.mute  [same as *1]
+
+    Most runs of each handler:
+      2  mute()          deck.py:13  can fire more than once
+      1  take_a_break()  deck.py:6
+      1  greet()         deck.py:10
+
+    Loops: none
+
+    Unheard events: none
+
+    """
+
+  expect_report(
+    "--announce send --subscribe hook --with key=2 deck.press deck.py",
+    [("deck.py", script)],
+    stdout,
+  )
 }
