@@ -1,4 +1,4 @@
-"""What the tests on a real bus share: running the built program, and reading its report."""
+"""What the test scripts share: running the built program, reading its report, and a real bus."""
 import ast
 import os
 import re
@@ -19,14 +19,25 @@ def write_files(folder, files):
         Path(folder, name).write_text(code)
 
 
+def run_program(files, event, start, timeout=60):
+    """Returns what the built program prints. `files` has each script's code, by its name."""
+    with tempfile.TemporaryDirectory(dir=".") as folder:
+        write_files(folder, files)
+        fields = [f"--with={name}={value}" for name, value in start.items()]
+        command = [os.path.abspath(os.environ["PROGRAM"]), event, ".", *fields]
+        return subprocess.check_output(command, cwd=folder, encoding="utf-8", timeout=timeout)
+
+
+def large_report(handlers, script=""):
+    """Returns the text of the report on "e0". Each handler is its event, its name and its lines."""
+    for event, name, lines in handlers:
+        script += f"@on({event!r})\ndef {name}(e):\n" + "".join(f"  {line}\n" for line in lines)
+    return run_program({"show.py": script}, "e0", {}, timeout=120)
+
+
 class Report:
     def __init__(self, files, event, **start):
-        """`files` has each script's code, by its name."""
-        with tempfile.TemporaryDirectory(dir=".") as folder:
-            write_files(folder, files)
-            fields = [f"--with={name}={value}" for name, value in start.items()]
-            command = [os.path.abspath(os.environ["PROGRAM"]), event, ".", *fields]
-            self.text = subprocess.check_output(command, cwd=folder, encoding="utf-8", timeout=60)
+        self.text = run_program(files, event, start)
         self.context = "".join(f"\n# {name}\n{code}\n" for name, code in files.items()) + self.text
         self.has_warnings = "\nThe report may be incomplete:" in self.text
         self.labels = set(self.find(r"loop \d+: (.*)"))
@@ -109,6 +120,16 @@ class Recorder:
         finally:
             is_heard = self.is_heard.pop()
         (self.heard if is_heard else self.ignored).append((event, announced))
+
+
+class RecordingBus(Recorder):
+    """Gives each handler the contents as one dictionary."""
+
+    def on(self, event):
+        return self.handlers[event].append
+
+    def emit(self, event, contents=None, **fields):
+        self.deliver(event, contents or fields, lambda handler: handler(contents or fields))
 
 
 def check_bounds(report, real):

@@ -1,17 +1,6 @@
 #!/usr/bin/env python3
 """Runs the built program on cascades with far too many routes to list one by one."""
-import os
-import subprocess
-from pathlib import Path
-
-
-def report(handlers, script=""):
-    """Each handler is its event, its name and its lines. They follow the script."""
-    for event, name, lines in handlers:
-        script += f"@on({event!r})\ndef {name}(e):\n" + "".join(f"  {line}\n" for line in lines)
-    Path("show.py").write_text(script)
-    command = [os.environ["PROGRAM"], "e0", "show.py"]
-    return subprocess.check_output(command, encoding="utf-8", timeout=120)
+from harness import large_report as report
 
 
 def test_layers():

@@ -1,6 +1,6 @@
 #!/usr/bin/env python3
 """Runs the built program on cascades whose worked-out fields take very many values."""
-from large import report
+from harness import large_report as report
 
 START = ("e0", "start", ["emit('e1', n=0, t='')"])
 GROWING = ["n=e['n'] + {}", "t=e['t'] + '.{}'"]

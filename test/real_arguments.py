@@ -6,8 +6,7 @@ The handler tests for the value that it really gets, so the report can't leave i
 from itertools import product
 from types import SimpleNamespace
 
-from shapes import BOUNDED, EXACT
-from trials import Trial, try_all
+from trials import BOUNDED, EXACT, Trial, try_all
 
 ARGUMENTS = [
     "{'on': 1}",

@@ -6,7 +6,7 @@ others also flip coins and edit the contents in place, so their counts have to b
 """
 import random
 
-from harness import Recorder, Report, Storm, check_bounds, check_match, kinds_of, try_seeds
+from harness import RecordingBus, Report, Storm, check_bounds, check_match, kinds_of, try_seeds
 
 EVENTS = ["go", "scene", "mic", "screen"]
 SCENES = ["brb", "live"]
@@ -94,16 +94,8 @@ class Writer:
         return "\n".join(lines)
 
 
-class Bus(Recorder):
-    def on(self, event):
-        return self.handlers[event].append
-
-    def emit(self, event, contents=None, **fields):
-        self.deliver(event, contents or fields, lambda handler: handler(contents or fields))
-
-
 def execute(script, rng):
-    bus = Bus(STORM_DEPTH)
+    bus = RecordingBus(STORM_DEPTH)
     names = {"bus": bus, "ran": bus.ran, "coin": lambda: rng.random() < 0.5}
     exec(compile(script, "show.py", "exec"), names)
     try:

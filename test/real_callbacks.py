@@ -2,8 +2,7 @@
 """What outside code calls back has to be in the report, however and whenever it's called."""
 from itertools import product
 
-from shapes import BOUNDED, EXACT
-from trials import Trial, fill, try_all
+from trials import BOUNDED, EXACT, Trial, fill, try_all
 
 SCRIPT = """
 import threading

@@ -2,8 +2,8 @@
 """However a handler gets a function to run, the report covers it or says that it may not."""
 from itertools import product
 
-from shapes import BOUNDED, EXACT, WARNED
-from trials import Trial, fill, try_all
+from templates import CALLERS
+from trials import BOUNDED, EXACT, WARNED, Trial, fill, try_all
 
 SCRIPT = """
 import dataclasses, functools
@@ -11,12 +11,6 @@ def hush(*args): bus.emit('mic')
 $code
 $caller
 """
-
-# The $use may be in the handler, or under helpers that never mention the bus.
-CALLERS = [
-    "@bus.on('go')\ndef handle():\n  $use",
-    "def deep():\n  $use\ndef near(): deep()\nbus.on('go', lambda: near())",
-]
 
 # Ways to hold a function, each with the setup that puts `hush` there.
 HOLDERS = [

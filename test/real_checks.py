@@ -11,8 +11,7 @@ from traceback import walk_tb
 from types import SimpleNamespace
 
 from harness import Report, try_seeds
-from real_tables import indented
-from trials import fill
+from trials import fill, indented
 
 TABLES = "STU"
 ROWS = ["a", "b", "c"]

@@ -2,8 +2,8 @@
 """Whatever a script changes, by whichever name, mustn't be taken for a constant."""
 from itertools import product
 
-from shapes import EXACT
-from trials import Trial, fill, try_all
+from templates import ALIASES
+from trials import EXACT, Trial, fill, try_all
 
 # Where a list is kept, and an expression for it.
 HOMES = [
@@ -12,27 +12,7 @@ HOMES = [
     ("class Desk: screens = ['left']", "Desk.screens"),
 ]
 
-# Ways to get a second name, `xs`, for the $list, and to $change it there.
-ALIASES = [
-    "xs = $list\n$change",
-    "xs: list = $list\n$change",
-    "xs, n = $list, 1\n$change",
-    "if (xs := $list): $change",
-    "xs = $list or []\n$change",
-    "xs = [] if outside is None else $list\n$change",
-    "for xs in ($list, []): $change",
-    "both = [$list, []]\nxs = both[0]\n$change",
-    "both = []\nboth.append($list)\nfor xs in both: $change",
-    "show = {'all': $list}\nxs = show['all']\n$change",
-    "show = dict(all=$list)\nxs = show.get('all')\n$change",
-    "show = {'all': $list}\nfor xs in show.values(): $change",
-    "def get(): return $list\nxs = get()\n$change",
-    "def add(xs): $change\nadd($list)",
-    "def add(xs=$list): $change\nadd()",
-    "def add(*lists):\n  for xs in lists: $change\nadd($list)",
-    "@bus.on('add')\ndef add(xs): $change\nbus.emit('add', $list)",
-    "@bus.on('add')\ndef add(e):\n  xs = e['all']\n  $change\nbus.emit('add', {'all': $list})",
-]
+# Ways to make the $change in one of the ALIASES.
 CHANGES = ["xs.append('right')", "xs += ['right']", "xs[1:] = ['right']"]
 
 

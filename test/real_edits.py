@@ -2,8 +2,7 @@
 """A change to a dictionary has to be noticed, wherever that's kept and however it's reached."""
 from itertools import product
 
-from shapes import EXACT
-from trials import Trial, fill, try_all
+from trials import EXACT, Trial, fill, try_all
 
 SCRIPT = """
 STATE, history = {'on': True}, []

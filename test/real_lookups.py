@@ -3,7 +3,8 @@
 import random
 
 from harness import Report, check_bounds, try_seeds
-from real_tables import EVENTS, KEYS, execute, indented
+from keypad import EVENTS, KEYS, execute
+from trials import indented
 
 HELPERS = """
 def find(table, key): return table[key]

@@ -2,8 +2,7 @@
 """What a helper is called mustn't change the report, even if the bus could have that name."""
 from itertools import product
 
-from shapes import EXACT, WARNED
-from trials import Trial, fill, try_all
+from trials import EXACT, WARNED, Trial, fill, try_all
 
 SCRIPT = """
 def hush(): bus.emit('mic')

@@ -2,8 +2,7 @@
 """However plugins are made, and whatever they replace, the report covers them or warns."""
 from itertools import product
 
-from shapes import BOUNDED, EXACT, WARNED
-from trials import Trial, fill, try_all
+from trials import BOUNDED, EXACT, WARNED, Trial, fill, try_all
 
 CLASSES = """
 import inspect, sys

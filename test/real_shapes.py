@@ -7,8 +7,8 @@ import textwrap
 from types import ModuleType
 
 from harness import Recorder, Report, Storm, check_bounds, check_match, kinds_of, try_seeds
-from shapes import BY_KEYWORD, CONVENTIONS, EXACT, LISTENERS, ROUTES, WARNED
-from trials import fill
+from shapes import BY_KEYWORD, CONVENTIONS, LISTENERS, ROUTES
+from trials import EXACT, WARNED, fill
 
 EVENTS = ["go", "scene", "mic"]
 SCENES = ["brb", "live"]

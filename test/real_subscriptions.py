@@ -2,8 +2,7 @@
 """Each handler counts as often as it's subscribed, whatever else its subscription is given."""
 from itertools import product
 
-from shapes import EXACT, WARNED
-from trials import Trial, fill, try_all
+from trials import EXACT, WARNED, Trial, fill, try_all
 
 FUNCTIONS = "def hush(): bus.emit('mic')\ndef other(): return True\n"
 SUBSCRIPTIONS = [

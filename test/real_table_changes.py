@@ -2,9 +2,8 @@
 """A dictionary is a table just if the scripts never change it, by whichever name."""
 from itertools import product
 
-from real_constants import ALIASES
-from shapes import EXACT, WARNED
-from trials import Trial, fill, try_all
+from templates import ALIASES
+from trials import EXACT, WARNED, Trial, fill, try_all
 
 SCRIPT = """
 import contextlib, dataclasses, functools, json, operator

@@ -5,12 +5,9 @@ Each script is written twice: with lookups, and with an `if` and its `elif`s in 
 """
 import random
 
-from harness import Report, Storm, check_bounds, check_match, kinds_of, try_seeds
-from real_bus import Bus
-
-EVENTS = ["go", "scene", "mic", "screen"]
-KEYS = [1, 2, "a", "b"]
-STORM_DEPTH = len(EVENTS) * len(KEYS) + 1
+from harness import Report, check_bounds, check_match, kinds_of, try_seeds
+from keypad import EVENTS, KEYS, execute
+from trials import indented
 
 # Ways to set `a` and `b` from the table T, each with what's done if the key is missing. The rest of
 # the handler follows, and is also at any $body.
@@ -32,10 +29,6 @@ HELPERS = [
     "def find(table, key): return table[key]",
     "def say(name, key): bus.emit(name, key=key)",
 ]
-
-
-def indented(lines):
-    return ["  " + line for line in lines]
 
 
 class Writer:
@@ -104,33 +97,6 @@ class Writer:
             self.handler(number, EVENTS[at], events)
         self.both("def start(): say('go', 1)")  # An unused helper's name couldn't be told.
         return "\n".join(self.with_tables), "\n".join(self.written_out)
-
-
-class ForgivingBus(Bus):
-    """A handler's missing key ends that handler alone."""
-
-    def on(self, event):
-        def subscribe(handler):
-            def call(contents):
-                try:
-                    handler(contents)
-                except KeyError:
-                    pass
-
-            self.handlers[event].append(call)
-
-        return subscribe
-
-
-def execute(script, rng, key):
-    bus = ForgivingBus(STORM_DEPTH)
-    names = {"bus": bus, "ran": bus.ran, "coin": lambda: rng.random() < 0.5}
-    exec(compile(script, "show.py", "exec"), names | {"fresh": lambda: rng.choice(KEYS)})
-    try:
-        bus.emit("go", key=key)
-    except Storm:
-        pass
-    return bus
 
 
 def summary(report):

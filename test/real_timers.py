@@ -2,9 +2,8 @@
 """A function that a timer or a thread is given is followed or reported, as a direct call's is."""
 from itertools import product
 
-from real_calls import CALLERS
-from shapes import EXACT, WARNED
-from trials import Trial, fill, try_all
+from templates import CALLERS
+from trials import EXACT, WARNED, Trial, fill, try_all
 
 SCRIPT = """
 import asyncio, dataclasses, functools, sched, threading

@@ -4,10 +4,7 @@ In a template, $name is a new name, and $body is more generated code.
 """
 from dataclasses import dataclass
 
-# How well the reader has to follow a shape.
-EXACT = 0  # The report matches the run.
-BOUNDED = 1  # The report covers the run.
-WARNED = 2  # The report covers the run, or else says that it may be incomplete.
+from trials import BOUNDED, EXACT, WARNED
 
 
 @dataclass

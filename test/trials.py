@@ -13,7 +13,11 @@ from multiprocessing import Pool
 from types import ModuleType
 
 from harness import Report
-from shapes import BOUNDED, EXACT, WARNED
+
+# How well the reader has to follow a script.
+EXACT = 0  # The report matches the run.
+BOUNDED = 1  # The report covers the run.
+WARNED = 2  # The report covers the run, or else says that it may be incomplete.
 
 HEADER = "@bus.on('mic')\ndef mute(*args): count()\nbus.on('go', lambda: None)\n"
 
@@ -32,6 +36,10 @@ def fill(template, **parts):
         return textwrap.indent(text, match[1]) if match[1] else text
 
     return re.sub(r"(^ +)?\$([a-z]+)", part, template.strip("\n"), flags=re.MULTILINE)
+
+
+def indented(lines):
+    return ["  " + line for line in lines]
 
 
 class Bus:
