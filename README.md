@@ -1,12 +1,9 @@
 # Event Cascade Mapper
 
-This command reads Python scripts, without running them, and shows everything that one event can set off: the tree of handlers and events, the most times each handler could run, the feedback loops, and the events that nobody hears.
+If your scripts switch scenes and mute microphones by announcing named events, one button can set off a storm. This command reads the Python scripts, without running them, and shows what one event can set off. It prints the tree of handlers and events, the most times that each handler could run, the feedback loops, and the events that nobody hears. It can misread a script, so see [Limits](#limits) before you trust a quiet report.
 
-Build it with `stet build`, which needs Python 3.11 or later and writes tmp/main. Keep the folder main.foreign beside that.
-
-    tmp/main [--with FIELD=VALUE]... [--announce NAME]... [--subscribe NAME]... EVENT SCRIPT...
-
-Each SCRIPT is a file or a folder. `--with` says what's known of the starting event, as in `tmp/main scene.changed example --with scene=live`. The exit code is 0 for any report, 2 for bad input and 3 if output was lost.
+## Mapping a button
+Run `stet build`, which needs Python 3.11 or later. It writes the program tmp/main, and a folder main.foreign that has to stay beside it. Then give the program a button's event and your scripts. Here it maps the "be right back" button of the scripts in example/, and finds a storm:
 
 ```
 $ tmp/main button.brb example
@@ -42,13 +39,50 @@ Unheard events:
   chat.say: announced at example/scenes.py:20, but nothing subscribes  [outside this cascade]
 ```
 
+The whole command line is this:
+
+    tmp/main [--with FIELD=VALUE]... [--announce NAME]... [--subscribe NAME]... EVENT SCRIPT...
+
+Each SCRIPT is a file or a folder. `--with` says what's known of the starting event, as in `tmp/main scene.changed example --with scene=live`. If your bus has other names than the usual `emit` and `on`, give them by `--announce` and `--subscribe`. The exit code is 0 for any report, 2 for bad input and 3 if output was lost.
+
 ## Reading the report
-- An event is expanded once for each set of known contents. `*1` marks that place, and `same as *1` is another route to it. Counts include every route.
-- `?` is a field that isn't known, `…` means there may be others, and `#1` is a value that was passed by position.
-- A loop with `NO GUARD` has a way round that never stops. With `NO GUARD once it starts`, it has conditions, but they can be passed on fields that it never changes, so the right contents keep it going. A `guarded` loop has a condition that could stop it, which is shown for you to judge.
-- A loop with `NO GUARD as far as followed` is only guarded by tests of fields that were known, and then given up on, as in `if e["n"] > 0: emit("tick", n=e["n"] + 1)` from `n=1`. Its conditions are shown. **It may still stop beyond the limit, which is about 3,000 events in a row,** so a countdown from 3,600 has this label too. The limit comes sooner for a long text or a wide tree, and at a number of 2^53 or a text of 10,000 characters.
-- **A `guarded` loop may be one whose test couldn't be read, and it may never stop.** Any test that isn't of the kinds below, such as `e["text"].title() == "Brb"`, is taken to be a guard. So is a test of a field that a handler changes in place, of a counter that was never known, or of one against a value that isn't known, as in `e["n"] < e["last"]`.
-- A count is an upper bound. A condition that the known contents don't settle may go either way, each time that it's tested.
+The tree shows each event's handlers, and under each handler the events that it announces. A handler is left out if its condition contradicts what's known of the event.
+- The braces hold an event's contents. `?` is a field that isn't known, `…` means that there may be others, and `#1` is a value that was passed by position.
+- A note such as `if e['key'] == 2` or `3 times` says when an announcement is made, or how often.
+- An event is expanded once for each set of known contents. `*1` marks that place, and `same as *1` is another route to it.
+
+A count is the most times that a handler could run, by all of its routes together. A condition that the known contents don't settle is taken to go either way, each time that it's tested.
+
+Each loop is cut, and gets one of four labels.
+- `NO GUARD` means that the loop has a way round that never stops.
+- `NO GUARD once it starts` means that its conditions can be passed on fields that it never changes, so the right contents keep it going.
+- `NO GUARD as far as followed` means that it tests a field that was known but was given up on, as with `if e["n"] > 0: emit("tick", n=e["n"] + 1)` from `n=1`. It may stop later than the program looked.
+- `guarded` means that it has a condition that might stop it. The condition is shown for you to judge.
+
+An event is unheard if nothing subscribes to it, or if every handler's condition rules it out. Last, "The report may be incomplete" lists the places where the program noticed that it couldn't read something.
+
+## What's proved, and what's only tested
+The Python in src/script_reader turns each handler into a list of steps, which are its tests, its announcements and its other work. The Stet in src does the rest. The proofs are about those steps, and not about your scripts. They don't cover printing the report, or show that the program finishes.
+
+These things are proved, if the steps are right:
+- No handler or route is missing. For any starting event that fits `--with`, the cascade has every handler that could act and every event that those could announce, under its real name. It stops at a built name with a part that isn't known, and collects that place for the list of what can't be read.
+- A contradicted handler is left out. A handler is listed under an event exactly if its name or pattern fits, and it can get to something that it does without passing a test that the known fields contradict. An early `return` counts. Each subscription is listed once, in its order.
+- A known field is true. One that's passed on keeps its value, and one that's worked out has the only value that its parts could give.
+- A known field stays known, unless one of the event's handlers may change it in place, or it's worked out and is given up on. A `?` rules no handler out. The proofs would allow giving up on every worked-out field, so it's only tested that any of them is known.
+- Two announcements only share a place in the tree if they're of the same event, and every handler's tests and announcements come out the same for both.
+- No count is too low for the routes in the cascade, however deep. What lies beyond a name that can't be read isn't counted. A handler that only subscribes with `once` may be capped at its number of subscriptions.
+- A loop is labeled plain `NO GUARD` exactly if no condition could stop it, taking each condition that the known fields don't settle to be able to go either way. So a loop with another label may still never stop.
+
+The proofs assume that your bus gives a handler's only parameter the field of that name, if the event has one listed, and otherwise all of the contents.
+
+The rest is only tested:
+- Reading Python, and warning of what can't be read, are compared with scripts that Python really runs on a bus. The tests generate or combine many ways to write control flow, classes, imports, plugins, timers, tables and fields. Other ways have only examples, or no test. Among those are some of the timers, and folders that Python wouldn't search by itself.
+- Comparing values, judging their truth, and what `+`, `-`, f-strings and the text methods give are compared with Python's own answers. The proofs take these as given.
+- Finding the loops, cutting them, and that no count is too high are compared with plain models and with real runs.
+- Choosing among the other three loop labels is compared with real runs, and with trying every way to stop generated loops.
+- Giving up on fields, unheard events, the tree's notes, the command line, printing and that the report ends have examples, those same runs and some very large cascades.
+
+It's checked as the program runs that it only reads the paths on its command line, that its Python has no access to your files or the network, and that a handler's steps only jump forward.
 
 ## What it reads
 | | For example |
@@ -63,13 +97,17 @@ Unheard events:
 | Patterns, where `*` is any run of characters | `@bus.on("scene.*")`, `bus.on("*", log)` |
 | Conditions, in `if`, `while`, `assert` and `match` | `==`, `!=`, `<`, `<=`, `>`, `>=`, `is`, `in`, `startswith`, `endswith`, `and`, `or`, `not` |
 
-It follows constants, imports, helpers, methods, properties, callbacks and `with` blocks across the scripts that you give it, and can't see into other modules. If it can't tell a call's event, handler or function, what a decorator does, or when Python calls a method such as `__setattr__`, the report ends with a list of those places. NOTES.md says what it takes for granted.
+It follows constants, imports, helpers, methods, properties, callbacks and `with` blocks across the scripts that you give it. NOTES.md has the finer rules.
 
-**An import means what it does in Python.** It's looked for in the script's own folder, or above its package, and a later import replaces an earlier value. A script in any other folder is taken if it has what your scripts take from that name. If a name could come from either of two scripts, as under `if` and `else`, a value that differs is `?`, and a call that could announce or subscribe is listed as `can't tell which function is called here`. A `*` import of a module that you didn't give is taken to replace nothing.
+A known key picks its row of a table, and otherwise every row is shown with a note. A lookup that can fail, such as `SOUNDS[e["scene"]]`, is a guard, and what follows it has the note `if e['scene'] in SOUNDS`. It's no guard where `in` or `not in` has already found the same key in that table, or in one whose keys it all has.
 
-**Plugins that are made without naming their class are counted or reported.** What your own class decorators, `__init_subclass__` and metaclass `__init__` make is counted. For `for cls in Plugin.__subclasses__(): cls()`, or a loop over a list that you fill, the subscription is listed as `a loop subscribes this on each round`. For other ways it's `can't tell how many objects subscribe this`. If an object's class can't be told, it may have any subclass's method. **A library is taken not to make objects of a class that your scripts make themselves.**
+A built name is followed if all of its parts are known, and is otherwise listed at the end if the cascade reaches it. A field that's worked out from known parts is known like any other, so a countdown is followed to its end.
 
-**A function that you give to one of these timers or threads is treated like a direct call.** In a handler, it's followed if it can be told, and is otherwise listed at that line. A library's function and the call's other arguments give no warning.
+An import is looked for in the script's own folder, or above its package, and a later import replaces an earlier value. A script in any other folder is taken if it has what your scripts take from that name. If a name could come from either of two scripts, as under `if` and `else`, a value that differs is `?`, and a call that could use the bus is listed at the end.
+
+The plugins that your own class decorators, `__init_subclass__` and metaclass `__init__` make are counted. If they're made in another way that doesn't name their class, as by `for cls in Plugin.__subclasses__(): cls()`, their subscriptions are listed at the end. An object whose class can't be told may have any subclass's method.
+
+A function that a handler gives to one of these timers or threads is treated like a direct call. It's followed if it can be told, and is otherwise listed at that line. A library's function and the call's other arguments give no warning.
 
 | | The calls, which are recognized by their names |
 |-|-|
@@ -78,57 +116,53 @@ It follows constants, imports, helpers, methods, properties, callbacks and `with
 | Pools | `submit`, `map` and `apply_async`, on something whose name or class ends in `pool` or `executor` |
 | sched, Tk, Qt and OBS | `enter`, `enterabs`, `after`, `after_idle`, `singleShot(ms, function)`, `timer_add` |
 
-Any other library's call only follows a function that can be told, **and loses one that's chosen as the script runs, with no warning.**
+## Limits
+These are the known ways for a report to be wrong or slow. None gives a warning, unless its line says so.
 
-A known key picks its row of a table. If the key isn't known, every row is shown with a note such as `if e['key'] == 2`. A built name is followed if all of its parts are known, and is otherwise listed at the end, if the cascade reaches it.
+### A handler is missing, or its count is too low
+- `--announce bus.send` is accepted, but matches nothing. Use `--announce send`.
+- Your own wrapper may be taken for the bus, and then what it adds or changes is lost. That happens to `def announce(event, **fields)` that passes the event on, and to an `emit` or a `trigger` beside an `on` or a `listen`.
+- A handler is lost if it subscribes through `partial(bus.on, "go")` or `hook = bus.once if testing else bus.on`. Setup code that's called twice through `partial` counts once.
+- Your own decorator is passed over if it's a `@contextmanager`, or can be used both with and without arguments.
+- What a library does isn't seen. A repeating timer or a library's `@retry` counts once, and your own `logging.Handler` isn't followed. A library is taken not to make objects of a class that your scripts make themselves. A function that's chosen as the script runs is lost if it's given to a call that isn't among the timers above.
+- `start()` isn't followed on a stored timer, a subclass of `Timer`, or a subclass of your own subclass of `Thread`.
+- A method that calls its namesake, as `refresh` does by `child.refresh()`, isn't followed back into itself. There's a warning if the scripts may make several objects that have the method, but not if they make only one.
+- A call is lost if it goes through a replaced or saved function (`helpers.cut = loud`, `old = cut`), `property(...)`, `setattr` on a property, `partialmethod`, `@singledispatch`, a `__private` method that a subclass also has, or an `import` inside a handler.
+- A handler is left out if its only action is inside a test, as in `elif obs.mute() and e["key"] == 3`, and sometimes if it's in an assignment under `else`.
 
-A field that's worked out from known parts is known like any other, so a countdown is followed to its end. Any other operator, a fraction, True or False in a sum, text plus a number, or a result of 2^53 or more in size gives `?`, with no warning. A sum isn't worked out inside a condition, a table's key or an event's name.
+### A field is wrong
+A wrong field can rule out a handler that really runs.
+- A change to a dictionary is missed if it's made by an unknown object's method, through `.values()` or `.items()`, or under another name in a loop. So are a list's `reverse` and `sort`, and a set's `difference_update`.
+- A table that's handed to a library is still trusted. So is a setting that's changed from outside, as by `parse_args(namespace=Settings)` or `exec`.
+- A task or a generator gets the values from when it was made, and not from when it runs.
+- A helper that's called again may give its earlier answer, if only a nested dictionary or a closure's variable has changed.
+- In an f-string, 3.0 is taken for 3, even in a sum. An Enum's member may give the wrong text if the Enum has its own `__str__`, is a `Flag`, or also inherits from `str`, `int` or another of your Enums.
+- A comprehension's variable may hide a module's, a `:=` in `any(...)` is taken to run on every item, and a set's items are taken as they're written, even if two are equal.
+- A first parameter that takes the whole dictionary, but is named for one of its keys, is taken to be that field.
 
-**A field that never stops changing stays `?`, so that the report ends.** That goes for a counter in a loop that the known contents don't end, for a countdown from over about 3,000, and for fields whose values would add about 50,000 lines to the tree. Such a field is `?` each time that its announcement is made, even the first. The fields that add most go first, and the rest stay known.
+A field can also be `?` where you could tell its value, and then handlers that can't run are listed.
+- A field that never stops changing is given up on, so that the report ends. So is a countdown from over about 3,000, and so are fields that would add about 50,000 lines to the tree. Such a field is `?` each time that its announcement is made, even the first.
+- Any operator but `+` and `-` gives `?`. So do a fraction, True or False in a sum, text plus a number, any number of 2^53 or more in size, and a built text of over 10,000 characters. A sum isn't worked out inside a condition, a table's key or an event's name.
+- A field is often `?` if it's worked out by a helper's helper, a `@staticmethod`, or a default such as `by=STEP`. One that's changed in place is `?` even to the handler that changes it.
+- A key such as `int(e["key"])` isn't looked up. There's a warning if the lookup gives a name or a function.
 
-A lookup that can fail, such as `SOUNDS[e["scene"]]`, is a guard, and what follows it has the note `if e['scene'] in SOUNDS`. It's no guard where `in` or `not in` has already found the same key in that table, or in one whose keys it all has. Tables have these limits:
-- **If some other kind of test rules out a missing key, the lookup may still be taken for a guard.** `key in SOUNDS.keys()` is one, and so are an earlier `if SOUNDS.get(key)` and a flag that's set under an `if`.
-- A row or a default that a check rules out is still shown and counted, and is taken for a guard if it leads out of the loop. It's only left out if the same statement would fail on it.
-- **A table that's handed to a library, as in `rig.load(BUTTONS)`, is still trusted.** If the library changes it, a handler may be missing with no warning.
-- A key such as `int(e["key"])` isn't looked up, since it's neither a constant nor a field. The lookup is reported if it gives a name or a function.
+### A loop's label or a note is wrong
+- A `guarded` loop may never stop, since a test that can't be read is taken for a guard. `.title()`, `in T.keys()`, a helper that ends in `return True` and `case {"key": k}` are such tests. So is a test of a field that's changed in place, passed on by `e | {...}`, chosen by `if` and `else`, or put through an f-string while unknown.
+- A counter is a guard if it was never known, or is tested against an unknown value, as in `e["n"] < e["last"]`.
+- A lookup may be taken for a guard though `SOUNDS.keys()`, an earlier `SOUNDS.get(key)` or a flag has ruled out a missing key. A row or a default that a check rules out is usually still shown and counted, and is taken for a guard if it leads out of the loop.
+- `NO GUARD as far as followed` can be a false alarm. A countdown from 3,600 gets that label. After `if e["n"] > 3 and obs.busy(): return`, so does a counter that climbs from 1, though `busy()` can stop it.
+- A loop may get too bad a label if its conditions contradict each other, if only a text method ends it, or if it's stopped by a `raise` or an `assert` in a helper that doesn't announce.
+- The keyword in `@bus.on("x", scene="live")` isn't read as a filter. The handler is listed for every scene, and a loop that the filter stops is `NO GUARD`.
+- After a `return` inside nested `if`s, a note such as `unless obs.muted()` may be false, since it leaves out the outer test. The counts are still right.
 
-**In an f-string, 3.0 can't be told from 3.** A field that holds either gives `light.3`, though Python would announce `light.3.0` for the first. That holds for text that fills a field too, and for a sum with 3.0 in it. In the same way, a member of a `str` Enum gives its value, though Python may give its name.
+### A script is skipped
+- In a folder, .pyw files, links to folders, hidden names, venv, site-packages and node_modules are skipped.
+- A module that you don't give isn't read, and a `*` import of one is taken to replace nothing.
+- A script that's too deeply nested, as with a chain of 800 `elif`s, is refused with an error, so there's no report at all.
 
-**A tree of objects is counted once.** Say that `refresh` can announce or subscribe, and calls `child.refresh()` on an object whose class can't be told. That may be a library's method, so it isn't followed back into `refresh`, and the counts may be too low. If the scripts may make more than one object that has the method, the call is listed as `can't tell whose refresh() is called here`. If they make only one, as with a wrapper around a library, nothing is said. That holds even if the one object is its own child, or if a script that you didn't give makes more.
-
-A cascade of 2,000 handlers takes about a second. Time grows with the number of different contents, which doubles for each handler that adds its own mark to an event and announces it again: 15 of those take two seconds. Worked-out fields add contents too: a countdown from 2,900 takes half a second and prints 50 MB, and 2,000 handlers that each add their own number take about ten seconds. Ten lookups in a table of 200 rows take under a second, or about three if every row is in a loop. Lookups of different keys in one statement multiply, and two of 200 rows take from 5 to 20 seconds. A tangled program of 30,000 lines can take several minutes to read.
-
-## What's proved, and what's tested
-The Python in src/script_reader turns each handler into a list of steps: its tests, its announcements and its other work. The Stet in src does the rest. **The proofs are about those steps, and not about your scripts.** If a script is misread, a handler can be missing, a count too low or a field wrong, with no warning. REVIEWS.md lists the cases that have been found, and which are fixed. Nor do the proofs cover printing the report, or show that the program finishes.
-
-**Proved**
-- **No handler or route is missing.** For any starting event that fits `--with`, the cascade has every handler that could act and every event that those could announce, under its real name. It stops at a built name with a part that isn't known, and collects that place for the list of what can't be read.
-- **A contradicted handler is left out.** A handler is listed under an event exactly if its name or pattern fits, and it can get to something that it does without passing a test that the known fields contradict. An early `return` counts. Each subscription is listed once, in its order.
-- **A known field is true.** A field that's passed on keeps its value, and one that's worked out has the only value that its parts could give.
-- **A known field stays known, with two exceptions.** It becomes `?` if one of the event's handlers may change it in place, or if it's worked out and is given up on. A `?` rules no handler out. The proofs would allow giving up on every worked-out field, so it's only tested that any of them is known.
-- **Sharing loses nothing.** Two announcements only share a place in the tree if they're of the same event, and every handler's tests and announcements come out the same for both.
-- **No count is too low for the routes in the cascade.** Each handler's count covers all of them, however deep. What lies beyond a name that can't be read isn't counted. A handler that only subscribes with `once` may be capped at its number of subscriptions.
-- **A loop is labeled plain `NO GUARD` exactly if no condition could stop it,** taking each condition that the known fields don't settle to be able to go either way. So a loop with another label may still never stop. Finding the loops, and choosing among the other three labels, are only tested.
-
-A handler's only parameter is taken to be the field of that name if the event has one listed, and otherwise all of the contents. The proofs assume that your bus does the same.
-
-**Only tested**
-
-| What | Against |
-|-|-|
-| Reading Python, and warning of what can't be read | Generated scripts that are run on a real bus. test/real_bus.py varies the control flow, and test/real_shapes.py the classes, imports, parameters, filters, `once`, decorators, `with` blocks and callbacks. The other test/real_*.py scripts combine listed ways to change a constant or a dictionary, set an attribute in `__init__`, make a tree of objects, pass arguments, test them, subscribe, name a helper and reach a function. Other ways to write a script have only examples, or no test, and may be misread with no warning. |
-| Imports | Generated folders that Python really imports. test/real_imports.py varies the folders and the ways to name a script, and test/real_rebinding.py the order and the conditions of a name's bindings. test/real_bystanders.py adds scripts that nothing imports, and wants the same report. Scripts in folders that Python wouldn't search by itself have only examples. |
-| Plugins, timers and threads | Listed ways to make plugins, replace their methods, choose a function and hand it over, which test/real_plugins.py and test/real_timers.py combine and run. Some of the calls in the table of timers have only examples. |
-| Tables, which the reader writes out as steps | test/real_tables.py compares generated ones with their rows written out with `if` and `elif`, and with real runs. test/real_lookups.py runs handlers that mix several lookups, and checks that no count is too low. test/real_checks.py runs handlers that check their keys, and wants a lookup to be a guard, and to be shown, exactly if some run fails there. test/real_table_changes.py combines listed ways to change a table, and test/real_repeats.py ways to hand two to one helper. |
-| Reading patterns and built names, and the digits that a number gives | Generated scripts on a real bus, in test/real_patterns.py, and examples |
-| Reading the fields that are worked out, and what each `+`, `-` and f-string gives, which the proofs take as given | Python's own answers and generated scripts on a real bus, in test/real_fields.py, and examples |
-| Giving up on the fields that never stop changing, and keeping the others | The same scripts, examples, and the runaway loops of test/large_fields.py |
-| Unheard events, reading `--with`, and which starting events are accepted | The same runs, and examples |
-| Comparing values, judging their truth and what `lower()`, `upper()` and `strip()` give, which the proofs take as given | Python's own answers, in test/comparisons.py and test/real_texts.py |
-| That no count is too high | A plain model, and those real runs whose conditions are all known |
-| Finding the loops, and cutting each in the tree | Plain models, on generated cascades |
-| `NO GUARD once it starts` or `guarded` | Trying every way to stop generated loops, in test/real_loops.py. It checks each script's worst label, and its conditions never contradict each other. Ones that do can be given the worse label. test/real_texts.py runs listed loops that test a field, or pass it on, through text methods. One that its own method ends can get the worse label too, unless the test that ends it is `==`, `!=` or `in` a list. |
-| `NO GUARD as far as followed` or `guarded` | test/real_fields.py, where no real storm may be `guarded`, and listed counters go round with and without another guard. Examples. |
-| Printing, that a `guarded` loop shows a condition, that equal contents are expanded once, and that the report ends | All of the above, examples, and the large cascades of test/large.py |
-
-**Checked at run time.** The program can only read the paths on its command line, and its Python has no access to your files or the network. A handler's steps from the reader have to jump forward.
+### A run is slow
+- A cascade of 2,000 handlers takes about a second, but time doubles for each handler that adds its own mark to an event and announces it again. Fifteen of those take two seconds.
+- A countdown from 2,900 prints 50 MB, and 2,000 handlers that each add their own number to a field take about ten seconds.
+- Lookups of different keys in one statement multiply, so two in tables of 200 rows take from 5 to 20 seconds.
+- A dictionary of 10,000 rows takes ten seconds to read, and one of 30,000 takes three minutes, even if nothing uses it.
+- A tangled script of 1,800 lines can take over a minute.
